@@ -1,0 +1,39 @@
+// Positions on a flat map. Lengths are whole centimeters, so every run gives the same scores.
+
+pub const meter = 100
+
+// 10,000 km is enough for UTM coordinates, and keeps a squared distance within an Int.
+pub const max_coordinate = 1_000_000_000
+
+pub type Coordinate = Int where -max_coordinate <= it <= max_coordinate
+
+// x grows to the east, and y to the north.
+pub data Position { x: Coordinate, y: Coordinate }
+
+// The straight-line distance, rounded down.
+pub fn distance(from: Position, to: Position) -> Int {
+  claim result >= 0
+
+  east = to.x - from.x
+  north = to.y - from.y
+  (east * east + north * north).isqrt()
+}
+
+// The position that is `part / whole` of the way along a straight line.
+pub fn between(from: Position, to: Position, part: Int, whole: Int) -> Position {
+  require 0 <= part <= whole and whole > 0
+
+  Position {
+    x: from.x + (to.x - from.x) * part / whole,
+    y: from.y + (to.y - from.y) * part / whole,
+  }
+}
+
+expect distance(Position { x: 1, y: 1 }, Position { x: -2, y: 5 }) == 5
+expect between(Position { x: 0, y: 8 }, Position { x: 8, y: 0 }, 1, 4) == Position { x: 2, y: 6 }
+
+test "the corners of the map are in range" {
+  south_west = Position { x: -max_coordinate, y: -max_coordinate }
+  north_east = Position { x: max_coordinate, y: max_coordinate }
+  expect distance(south_west, north_east) == 2_828_427_124
+}

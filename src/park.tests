@@ -1,0 +1,65 @@
+import ./fixtures { Sketch, at, point_at, sketched_park, switchback, trail }
+
+fn neighbors_at(area: Park, x: Int, y: Int) -> List<Position> {
+  area.points[point_at(area, x, y)].neighbors.map(id => area.position(id))
+}
+
+test "a trail has a point every 4 m" {
+  area = Park([trail("Creek", [(0, 0), (12, 0)])])
+  expect area.points.size == 4
+  expect neighbors_at(area, 4, 0) == [at(0, 0), at(8, 0)]
+}
+
+test "trails join at a corner that they share" {
+  area = Park([trail("Creek", [(0, 0), (8, 0), (16, 0)]), trail("Ridge", [(8, 0), (8, 8)])])
+  expect neighbors_at(area, 8, 0) == [at(4, 0), at(12, 0), at(8, 4)]
+  expect area.trail_name(point_at(area, 8, 0)) == "Creek"
+  expect area.trail_name(point_at(area, 8, 4)) == "Ridge"
+}
+
+test "trails that only cross don't join" {
+  area = Park([trail("Creek", [(0, 4), (8, 4)]), trail("Bridge", [(4, 0), (4, 8)])])
+  expect area.points_near(at(4, 4), 0).map(id => area.points[id].neighbors.size) == [2, 2]
+}
+
+test "a line that two trails share is laid once" {
+  area = Park([trail("Out", [(0, 0), (8, 0)]), trail("Back", [(8, 0), (8, 0), (0, 0)])])
+  expect area.points.size == 3
+}
+
+test "a place has to be on a trail" {
+  var area = switchback()
+  expect area.add_place("Bench", at(41, 1)) and not area.add_place("Cave", at(40, 6))
+  expect area.places == [Place { name: "Bench", point: point_at(area, 40, 0) }]
+}
+
+// The corners are rounded, so this allows a few centimeters.
+fn is_on_line(position: Position, from: Position, to: Position) -> Bool {
+  distance(from, position) + distance(position, to) <= distance(from, to) + 3
+}
+
+test "every link is short, goes both ways and lies along a trail" (sketch: Sketch) {
+  area = sketched_park(sketch)
+  for id, point in area.points {
+    for neighbor in point.neighbors {
+      other = area.points[neighbor]
+      expect other.neighbors.has(id) and distance(point.position, other.position) <= 402
+      expect area.trails.any(drawn => [1, 2].any(end => {
+        (from, to) = (drawn.corners[end - 1], drawn.corners[end])
+        is_on_line(point.position, from, to) and is_on_line(other.position, from, to)
+      }))
+    }
+  }
+}
+
+test "the nearby points are all those in the radius" (sketch: Sketch, x: u8, y: u8, radius: u8) {
+  area = sketched_park(sketch)
+  center = at(x % 32, y % 32)
+  limit = Int(radius) * 10
+  found = area.points_near(center, limit)
+  expect found.map(id => distance(area.position(id), center)).is_sorted()
+  for id, point in area.points {
+    expect found.count(each_id => each_id == id)
+      == if distance(point.position, center) <= limit { 1 } else { 0 }
+  }
+}
