@@ -1,5 +1,5 @@
 // Small parks for the tests. All of their numbers are in meters.
-import ./geometry { Position, meter }
+import ./geometry { Position, distance, meter }
 import ./park { Park, PointId, Trail }
 
 pub fn at(x: Int, y: Int) -> Position { Position { x: x * meter, y: y * meter } }
@@ -23,4 +23,39 @@ pub type Sketch = List<[(GridLine, GridLine); 3]> where 1 <= it.size <= 4
 
 pub fn sketched_park(sketch: Sketch) -> Park {
   Park(sketch.map(corners => trail("Trail", corners.map(((x, y)) => (x * 7, y * 7)))))
+}
+
+// The walking distance between every two points, by Floyd and Warshall's algorithm.
+pub fn all_distances(area: Park) -> List<List<Int?>> {
+  count = area.points.size
+  var known = List.filled(count, List<Int?>.filled(count, none))
+  for from, point in area.points {
+    known[from][from] = 0
+    for to in point.neighbors {
+      known[from][to] = distance(point.position, area.position(to))
+    }
+  }
+
+  for via in 0..count {
+    for from in 0..count {
+      first = known[from][via] else continue
+      for to in 0..count {
+        total = first + (known[via][to] else continue)
+        known[from][to] = min(total, known[from][to] else total)
+      }
+    }
+  }
+
+  known
+}
+
+// A path's length. It panics if the path leaves the trails.
+pub fn measure(area: Park, path: [PointId]) -> Int {
+  var total = 0
+  for index in 1..path.size {
+    if not area.points[path[index - 1]].neighbors.has(path[index]) { panic("the path hops") }
+    total += distance(area.position(path[index - 1]), area.position(path[index]))
+  }
+
+  total
 }
