@@ -1,5 +1,6 @@
 // Small parks for the tests. All of their numbers are in meters.
 import ./geometry { Position, distance, meter }
+import ./matching { Matching, Reading, Settings }
 import ./park { Park, PointId, Trail }
 
 pub fn at(x: Int, y: Int) -> Position { Position { x: x * meter, y: y * meter } }
@@ -58,4 +59,32 @@ pub fn measure(area: Park, path: [PointId]) -> Int {
   }
 
   total
+}
+
+// Readings that are 10 s apart. With the default settings, the visitor can walk 29 m in that time.
+pub fn walk(positions: [(Int, Int)]) -> List<Reading> {
+  List.filled_by(positions.size, index => {
+    (x, y) = positions[index]
+    Reading { seconds: u32(10 * index), position: at(x, y) }
+  })
+}
+
+pub fn matched(area: Park, positions: [(Int, Int)]) -> Matching {
+  Matching(area, Settings {}, walk(positions))
+}
+
+// A generated walk across a sketched park: each reading's pause in seconds, and its x and y.
+pub type Pause = Int where 0 <= it <= 12
+pub type Meters = Int where 0 <= it <= 32
+pub type Stroll = List<(Pause, Meters, Meters)> where it.size <= 12
+
+// The noise is low, so that a stroll is sometimes off the trails or out of reach.
+pub fn strolled(sketch: Sketch, stroll: [(Pause, Meters, Meters)]) -> Matching {
+  var readings = List<Reading>(), seconds = 0
+  for (pause, x, y) in stroll {
+    seconds += pause
+    readings.push(Reading { seconds: u32(seconds), position: at(x, y) })
+  }
+
+  Matching(sketched_park(sketch), Settings { noise: 3 }, readings)
 }

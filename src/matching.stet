@@ -1,0 +1,174 @@
+// Matches readings to trail points with the Viterbi algorithm.
+//
+// Scores are costs, so lower is better. They're hundredths of a negative log-likelihood: an
+// explanation that costs 100 more than another is e times less likely.
+import ./geometry { Position, distance, meter }
+import ./park { Park, PointId }
+import ./paths { Paths }
+
+pub data Reading { seconds: u32, position: Position }
+
+pub type Positive = u16 where it > 0
+
+pub data Settings {
+  // The standard deviation of a reading's error, in meters.
+  noise: Positive = 10,
+  // The fastest that the visitor can go, in km/h.
+  top_speed: Positive = 9,
+}
+
+// How far from a reading a trail point can be and still count as nearby.
+pub fn Settings.radius(self) -> Int { 3 * Int(@noise) * meter }
+
+// The furthest that the visitor can walk between two readings. The visitor is usually between two
+// trail points, so this allows for one more link.
+pub fn Settings.reach(self, earlier: Reading, later: Reading) -> Int {
+  seconds = max(Int(later.seconds) - Int(earlier.seconds), 0)
+  seconds * Int(@top_speed) * 1000 * meter / 3600 + park.spacing
+}
+
+// The cost of a trail point that's `offset` away from the reading: 50 at one standard deviation.
+pub fn Settings.closeness(self, offset: Int) -> Int {
+  deviation = Int(@noise) * meter
+  50 * offset * offset / (deviation * deviation)
+}
+
+// The cost of walking some way between two readings: 0 for standing still, and 200 at top speed.
+pub fn effort(walked: Int, reach: Int) -> Int {
+  percent = 100 * walked / reach
+  percent * percent / 50
+}
+
+// A trail point where the visitor may have been at a reading, with the best way to have got there.
+pub data Candidate {
+  point: PointId,
+  closeness: Int,
+  effort: Int = 0,
+  // The cost of the whole explanation that ends here, since the walk was last split.
+  total: Int,
+  // The rank of the previous reading's candidate that this follows, or none if it starts a piece.
+  from: Size? = none,
+  // The points on the way from that candidate, including both ends.
+  leg: List<PointId>,
+  walked: Int = 0,
+}
+
+// How a reading joins on to the one before it.
+pub type Join =
+  | continues
+  | starts       // It's the first reading, or the first since the visitor was off the trails.
+  | unreachable  // Trail points are nearby, but none can be reached. A new piece starts here.
+  | off_trail    // No trail point is nearby.
+
+pub data Step {
+  reading: Reading,
+  join: Join,
+  // Best first, so a candidate's index is its rank. Of equally good ones, the nearest is first.
+  candidates: List<Candidate>,
+  // The nearby points that are too far to walk to from every previous candidate, nearest first.
+  out_of_reach: List<PointId> = [],
+}
+
+pub fn Step.live_guess(self) -> PointId? { @candidates.first()?.point }
+
+pub fn Step.is_split(self) -> Bool { @join is :unreachable | :off_trail }
+
+// The rank of the previous reading's candidate in the explanation that goes through `rank` here. An
+// earlier piece of the walk is settled, so across a gap that's its best one.
+pub fn Step.rank_before(self, rank: Size) -> Size { @candidates.get(rank)?.from else 0 }
+
+// The visitor's path to each of a run of readings. It's empty where they were off the trails.
+pub type Route = List<List<PointId>>
+
+pub type Matching {
+  pub readonly area: Park,
+  pub readonly settings: Settings,
+  pub readonly steps: List<Step> = [],
+}
+
+pub fn Matching.new(take area: Park, settings: Settings, readings: [Reading]) -> Matching {
+  var matching = Matching { area, settings }
+  for reading in readings { matching.add(reading) }
+  matching
+}
+
+fn Matching.add(edit self, reading: Reading) {
+  step = if @steps.last() is some(previous) and not previous.candidates.is_empty() {
+    next_step(@area, @settings, previous, reading)
+  } else {
+    first_step(@area, @settings, reading, :starts)
+  }
+
+  @steps.push(step)
+}
+
+// The explanation that ends in the candidate with this rank at reading `last`, back to `first`.
+pub fn Matching.route(self, first: Size, last: Size, rank: Size = 0) -> Route {
+  require first <= last < @steps.size
+
+  var legs = Route(), current = rank
+  for index in reverse first..last + 1 {
+    step = @steps[index]
+    legs.push(if step.candidates.is_empty() { [] } else { step.candidates[current].leg })
+    current = step.rank_before(current)
+  }
+
+  legs.reversed()
+}
+
+pub fn Matching.final_route(self) -> Route {
+  if @steps.is_empty() { [] } else { @route(0, @steps.size - 1) }
+}
+
+// Starts a piece of the walk. There's nowhere to have walked from, so only closeness counts.
+fn first_step(area: Park, settings: Settings, reading: Reading, join: Join) -> Step {
+  var candidates = List<Candidate>()
+  for point in area.points_near(reading.position, settings.radius()) {
+    closeness = settings.closeness(distance(area.position(point), reading.position))
+    candidates.push(Candidate { point, closeness, total: closeness, leg: [point] })
+  }
+
+  Step { reading, join: if candidates.is_empty() { :off_trail } else { join }, candidates }
+}
+
+fn next_step(area: Park, settings: Settings, previous: Step, reading: Reading) -> Step {
+  reach = settings.reach(previous.reading, reading)
+  searches = previous.candidates.map(candidate => Paths(area, candidate.point, reach))
+  var candidates = List<Candidate>(), out_of_reach = List<PointId>()
+  for point in area.points_near(reading.position, settings.radius()) {
+    if best_arrival(previous.candidates, searches, point, reach) is some(arrival) {
+      closeness = settings.closeness(distance(area.position(point), reading.position))
+      candidates.push(Candidate {
+        point,
+        closeness,
+        effort: effort(arrival.walked, reach),
+        total: arrival.cost + closeness,
+        from: arrival.from,
+        leg: searches[arrival.from].path_to(point),
+        walked: arrival.walked,
+      })
+    } else {
+      out_of_reach.push(point)
+    }
+  }
+
+  if candidates.is_empty() { return first_step(area, settings, reading, :unreachable) }
+  candidates.sort_by(candidate => candidate.total)
+  Step { reading, join: :continues, candidates, out_of_reach }
+}
+
+// `cost` is the total of the candidate with the rank `from`, plus the effort of walking from it.
+data Arrival { from: Size, walked: Int, cost: Int }
+
+// The cheapest way to get to a point, given a search from each of the previous candidates.
+fn best_arrival(previous: [Candidate], searches: [Paths], point: PointId, reach: Int) -> Arrival? {
+  var best: Arrival? = none
+  for from, search in searches {
+    walked = search.distance_to(point) else continue
+    cost = previous[from].total + effort(walked, reach)
+    if best is some(known) and known.cost <= cost { continue }
+    best = Arrival { from, walked, cost }
+  }
+
+  best
+}

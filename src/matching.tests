@@ -1,0 +1,146 @@
+import ./fixtures { Sketch, Stroll, at, matched, measure, strolled, switchback, trail }
+
+fn positions(matching: Matching, route: Route) -> List<Position?> {
+  route.map(leg => leg.last().map(point => matching.area.position(point)))
+}
+
+fn joins(matching: Matching) -> List<Join> { matching.steps.map(step => step.join) }
+
+test "the scores and limits are as documented" {
+  settings = Settings {}
+  [earlier, later] = fixtures.walk([(0, 0), (0, 0)]) else panic("there are two readings")
+  expect settings.radius() == 3000 and settings.reach(earlier, later) == 2900
+  expect [0, 1000, 3000].map(offset => settings.closeness(offset)) == [0, 50, 450]
+  expect [0, 1450, 2900].map(walked => effort(walked, 2900)) == [0, 50, 200]
+}
+
+test "a reading on the next switchback doesn't pull the route over to it" {
+  matching = matched(switchback(), [(20, 0), (32, -2), (44, 12), (56, 1), (68, 0)])
+  expect positions(matching, matching.final_route()).all(position => position?.y == 0)
+  expect joins(matching) == [:starts, :continues, :continues, :continues, :continues]
+}
+
+test "the route goes around the bend of a switchback" {
+  matching = matched(switchback(), [(170, -6), (186, -6), (204, 2), (190, 18), (174, 18)])
+  route = matching.final_route()
+  expect route.first()?.last().map(point => matching.area.position(point).y) == 0
+  expect route.join([]).has(fixtures.point_at(matching.area, 200, 8))
+}
+
+test "the walk is split where no candidate is reachable" {
+  matching = matched(switchback(), [(20, 0), (32, 0), (160, 0), (172, 0)])
+  expect joins(matching) == [:starts, :continues, :unreachable, :continues]
+  expect matching.final_route()[2].size == 1
+}
+
+test "a long pause makes the same jump walkable" {
+  readings = [
+    Reading { seconds: 0, position: at(32, 0) },
+    Reading { seconds: 120, position: at(160, 0) },
+  ]
+  expect joins(Matching(switchback(), Settings {}, readings)) == [:starts, :continues]
+}
+
+test "a reading that's far from every trail isn't matched" {
+  matching = matched(switchback(), [(20, -90), (20, 0), (20, -31), (20, -30)])
+  expect joins(matching) == [:off_trail, :starts, :off_trail, :starts]
+  expect positions(matching, matching.final_route()) == [none, at(20, 0), none, at(20, 0)]
+}
+
+test "a tie between two trails goes the same way each time" {
+  area = Park([trail("South", [(0, 0), (80, 0)]), trail("North", [(0, 20), (80, 20)])])
+  matching = matched(area, [(20, 10), (20, 10), (20, 10)])
+  expect matching.steps.all(step => step.live_guess() == fixtures.point_at(area, 20, 0))
+}
+
+test "an empty walk has an empty route" {
+  expect matched(switchback(), []).final_route().is_empty()
+}
+
+test "later readings don't change a step" (sketch: Sketch, stroll: Stroll) {
+  whole = strolled(sketch, stroll)
+  for count in 0..stroll.size {
+    expect strolled(sketch, stroll[..count]).steps == whole.steps[..count]
+  }
+}
+
+// The rest is a slow model, which shares nothing with the matcher but the park and `distance`.
+
+fn model_reach(earlier: Reading, later: Reading) -> Int {
+  (Int(later.seconds) - Int(earlier.seconds)) * 250 + 400
+}
+
+fn model_closeness(area: Park, point: PointId, reading: Reading) -> Int? {
+  offset = distance(area.points[point].position, reading.position)
+  if offset <= 900 { offset * offset / 1800 } else { none }
+}
+
+fn model_effort(walked: Int, reach: Int) -> Int { (walked * 100 / reach).pow(2) / 50 }
+
+// The cost of every sequence of points that explains these readings, with none of them pruned.
+fn every_cost(area: Park, distances: [List<Int?>], readings: [Reading]) -> List<(PointId, Int)> {
+  latest = readings[readings.size - 1]
+  earlier = readings[..readings.size - 1]
+  before = if earlier.is_empty() { [] } else { every_cost(area, distances, earlier) }
+  var costs = List<(PointId, Int)>()
+  for point in 0..area.points.size {
+    closeness = model_closeness(area, point, latest) else continue
+    if earlier.is_empty() { costs.push((point, closeness)) }
+    for (from, cost) in before {
+      reach = model_reach(earlier[earlier.size - 1], latest)
+      if distances[from][point] is some(walked) and walked <= reach {
+        costs.push((point, cost + model_effort(walked, reach) + closeness))
+      }
+    }
+  }
+
+  // Sequences with the same end and the same cost needn't be told apart.
+  Set.of(costs).keys()
+}
+
+test "splits and best costs agree with trying every sequence" (sketch: Sketch, stroll: Stroll) {
+  matching = strolled(sketch, stroll.first_items(5))
+  readings = matching.steps.map(step => step.reading)
+  distances = fixtures.all_distances(matching.area)
+  var piece_start = 0
+  for index, step in matching.steps {
+    var costs = every_cost(matching.area, distances, readings[piece_start..index + 1])
+    expect step.is_split() == costs.is_empty()
+    if costs.is_empty() {
+      costs = every_cost(matching.area, distances, [step.reading])
+      piece_start = if costs.is_empty() { index + 1 } else { index }
+    }
+
+    expect step.candidates.size == Set.of(costs.map(((point, _)) => point)).size
+    expect step.candidates.map(candidate => candidate.total).is_sorted()
+    for candidate in step.candidates {
+      own = costs.filter(((point, _)) => point == candidate.point)
+      expect own.map(((_, cost)) => cost).min() == candidate.total
+    }
+  }
+}
+
+test "the final route is walkable, and has each piece's best cost" (
+  sketch: Sketch,
+  stroll: Stroll,
+) {
+  matching = strolled(sketch, stroll)
+  route = matching.final_route()
+  var cost = 0
+  for index, step in matching.steps {
+    leg = route[index]
+    expect leg.is_empty() == (step.join is :off_trail)
+    end = leg.last() else continue
+    if step.join is :continues {
+      reach = model_reach(matching.steps[index - 1].reading, step.reading)
+      expect leg.first() == route[index - 1].last() and measure(matching.area, leg) <= reach
+      cost += model_effort(measure(matching.area, leg), reach)
+    } else {
+      expect leg.size == 1
+      cost = 0
+    }
+
+    cost += model_closeness(matching.area, end, step.reading) else panic("it isn't nearby")
+    if matching.steps.get(index + 1)?.join != :continues { expect cost == step.candidates[0].total }
+  }
+}
