@@ -1,0 +1,103 @@
+// Reads park files and walk files. README.md describes both.
+import ./geometry { Coordinate, Position, max_coordinate, meter }
+import ./matching { Reading }
+import ./park { Park, Trail }
+
+pub table Problem  | message: LogLine {
+  unknown_line     | "expected `trail NAME: X,Y X,Y ...` or `place NAME: X,Y`"
+  no_name          | "the name is missing"
+  bad_position     | "expected a position such as 12.5,-40, in meters and within 10,000 km of 0,0"
+  short_trail      | "a trail needs at least two different positions"
+  not_one_position | "a place has exactly one position"
+  place_off_trail  | "a place has to be within 4 m of a trail point"
+  no_trails        | "there are no trails"
+  bad_reading      | "expected `SECONDS X,Y`, where SECONDS is a whole number from 0 to 4294967295"
+  out_of_order     | "this reading is earlier than the one before it"
+  no_readings      | "there are no readings"
+}
+
+// `line` counts from 1. It's none if the problem is with the whole file.
+pub data Mistake { line: Int?, problem: Problem }
+
+pub fn parse_park(text: Str) -> Park {
+  var trails = List<Trail>(), places = List<(Int, Text, Position)>()
+  for (line, content) in content_lines(text) {
+    match parse_entry(content) catch problem { fail Mistake { line, problem } } {
+      :trail(trail) => trails.push(trail)
+      :place(name, position) => places.push((line, name, position))
+    }
+  }
+
+  if trails.is_empty() { fail Mistake { line: none, problem: :no_trails } }
+  var area = Park(trails)
+  for (line, name, position) in places {
+    if not area.add_place(name, position) { fail Mistake { line, problem: :place_off_trail } }
+  }
+
+  area
+}
+
+pub fn parse_walk(text: Str) -> List<Reading> {
+  claim if succeeds { result.size > 0 }
+
+  var readings = List<Reading>()
+  for (line, content) in content_lines(text) {
+    reading = parse_reading(content) catch problem { fail Mistake { line, problem } }
+    if readings.last() is some(previous) and reading.seconds < previous.seconds {
+      fail Mistake { line, problem: :out_of_order }
+    }
+
+    readings.push(reading)
+  }
+
+  if readings.is_empty() { fail Mistake { line: none, problem: :no_readings } }
+  readings
+}
+
+// The lines that aren't blank or comments, with their numbers.
+fn content_lines(text: Str) -> List<(Int, Str)> {
+  var lines = List<(Int, Str)>()
+  for index, line in text.lines() {
+    content = line.trim()
+    if not content.is_empty() and not content.starts_with("#") { lines.push((index + 1, content)) }
+  }
+
+  lines
+}
+
+type Entry = trail(Trail) | place(Text, Position)
+
+fn parse_entry(line: Str) -> Entry {
+  (heading, some(rest)) = line.cut_last(':') else fail Problem.unknown_line
+  keyword = heading.words().first() else fail Problem.unknown_line
+  if keyword is not "trail" | "place" { fail Problem.unknown_line }
+  name = heading.trim_prefix(keyword).trim()
+  if name.is_empty() { fail Problem.no_name }
+
+  positions = rest.words().list().map(word => parse_position(word))
+  if keyword == "place" {
+    [position] = positions else fail Problem.not_one_position
+    return :place(name, position)
+  }
+
+  if positions.all(position => position == positions[0]) { fail Problem.short_trail }
+  :trail(Trail { name, corners: positions })
+}
+
+fn parse_reading(line: Str) -> Reading {
+  [time, position] = line.words().list() else fail Problem.bad_reading
+  number = time.to_u64() else fail Problem.bad_reading
+  seconds = u32.of(number) else fail Problem.bad_reading
+  Reading { seconds, position: parse_position(position) }
+}
+
+fn parse_position(word: Str) -> Position {
+  (x, some(y)) = word.cut(',') else fail Problem.bad_position
+  Position { x: parse_coordinate(x), y: parse_coordinate(y) }
+}
+
+fn parse_coordinate(text: Str) -> Coordinate {
+  meters = text.to_float() else fail Problem.bad_position
+  (meters * F64(meter)).round().to_int(-max_coordinate, max_coordinate)
+    else fail Problem.bad_position
+}

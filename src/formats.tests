@@ -1,0 +1,54 @@
+import ./fixtures { at, point_at, trail }
+
+test "a park file has trails and places, in any order" {
+  area =
+    parse_park("# Ours\r\n\r\nplace Gate #2: the arch: 8,0\r\n  trail  Creek Trail : 0,0  8,0\r\n")
+  expect area.trails == [trail("Creek Trail", [(0, 0), (8, 0)])]
+  expect area.places == [park.Place { name: "Gate #2: the arch", point: point_at(area, 8, 0) }]
+}
+
+test "a mistake in a park file has a line number" {
+  (line, problem) = each(
+    ("road A: 0,0 1,1", Problem.unknown_line),
+    ("trail A 0,0 1,1", Problem.unknown_line),
+    (": 0,0", Problem.unknown_line),
+    ("trail : 0,0 1,1", Problem.no_name),
+    ("trail A: 0,0 1", Problem.bad_position),
+    ("trail A: 0,0 nan,1", Problem.bad_position),
+    ("trail A: 0,0 1,10000000.01", Problem.bad_position),
+    ("trail A:", Problem.short_trail),
+    ("trail A: 1,1 1,1", Problem.short_trail),
+    ("place A: 0,0 4,0", Problem.not_one_position),
+    ("place A: 4,5", Problem.place_off_trail),
+  )
+  _ = parse_park("trail Creek: 0,0 8,0\n\n{line}") catch mistake {
+    expect mistake == Mistake { line: 3, problem }
+    return
+  }
+
+  panic("the line was accepted")
+}
+
+test "a walk file has times and positions, which are rounded to centimeters" {
+  expect parse_walk("# Ours\n0 1,2\n7\t-0.126,10000000\n7 3,4") == [
+    Reading { seconds: 0, position: at(1, 2) },
+    Reading { seconds: 7, position: Position { x: -13, y: max_coordinate } },
+    Reading { seconds: 7, position: at(3, 4) },
+  ]
+}
+
+expect parse_park("# Nothing yet") fails Mistake { line: none, problem: :no_trails }
+expect parse_walk("") fails Mistake { line: none, problem: :no_readings }
+expect parse_walk("5 0,0\n4 0,0") fails Mistake { line: 2, problem: :out_of_order }
+expect parse_walk("5 0;0") fails Mistake { line: 1, problem: :bad_position }
+
+test "a reading needs a whole number of seconds and one position" {
+  line = each("0,0", "1.5 0,0", "-1 0,0", "4294967296 0,0", "1 0,0 0,0")
+  expect parse_walk(line) fails Mistake { line: 1, problem: :bad_reading }
+}
+
+test "no text makes the readers panic" (text: Text) {
+  _ = parse_park(text) catch _ {}
+  _ = parse_park("trail {text}") catch _ {}
+  _ = parse_walk(text) catch _ {}
+}
