@@ -88,3 +88,19 @@ pub fn strolled(sketch: Sketch, stroll: [(Pause, Meters, Meters)]) -> Matching {
 
   Matching(sketched_park(sketch), Settings { noise: 3 }, readings)
 }
+
+// The ridge runs 20 m above the creek, and turns north after passing over the waterfall.
+pub fn ridge_and_creek() -> Park {
+  var area = Park([
+    trail("Creek", [(0, 0), (400, 0)]),
+    trail("Ridge", [(0, 0), (0, 20), (200, 20), (200, 200)]),
+  ])
+  if not area.add_place("Waterfall", at(180, 0)) { panic("the waterfall is on the creek") }
+  area
+}
+
+// A walk along the ridge, whose readings are nearer to the creek until the ridge turns north.
+pub fn misleading_walk() -> Matching {
+  readings = [(140, 9), (154, 9), (168, 9), (182, 9), (196, 9), (200, 28), (200, 42), (200, 56)]
+  matched(ridge_and_creek(), readings)
+}

@@ -1,0 +1,42 @@
+// Finds the live guesses that later readings overturn.
+import ./geometry { meter }
+import ./matching { Matching }
+import ./park { Park, PointId }
+import ./paths { Paths }
+
+// Nearly every reading nudges the ones before it along their trail. A guess stands unless it moves
+// further than this on foot.
+pub const tolerance = 25 * meter
+
+pub fn agrees(area: Park, guess: PointId, revised: PointId) -> Bool {
+  guess == revised or Paths(area, guess, tolerance).distance_to(revised) is not none
+}
+
+// The earlier readings whose live guess stood until reading `latest` and then didn't, in order.
+pub fn overturned_by(matching: Matching, latest: Size) -> List<Size> {
+  var overturned = List<Size>()
+
+  // These are the ranks in the best explanations before and after the latest reading. Once the two
+  // meet, they're the same all the way back.
+  var before: Size = 0, after = matching.steps[latest].rank_before(0)
+  for index in reverse 0..latest {
+    if before == after { break }
+    step = matching.steps[index]
+    guess = step.candidates[0].point
+    if not agrees(matching.area, guess, step.candidates[after].point)
+        and agrees(matching.area, guess, step.candidates[before].point) {
+      overturned.push(index)
+    }
+
+    (before, after) = (step.rank_before(before), step.rank_before(after))
+  }
+
+  overturned.reversed()
+}
+
+// Whether a reading's live guess differs from the end of `leg`, its part of some later route.
+pub fn is_mistaken(matching: Matching, reading: Size, leg: [PointId]) -> Bool {
+  matching.steps[reading].live_guess() is some(guess)
+    and leg.last() is some(revised)
+    and not agrees(matching.area, guess, revised)
+}

@@ -1,0 +1,45 @@
+import ./fixtures { Sketch, Stroll, matched, point_at, ridge_and_creek, strolled }
+
+fn overturns(matching: Matching) -> List<List<Size>> {
+  List.filled_by(matching.steps.size, latest => overturned_by(matching, latest))
+}
+
+test "a guess stands if it moves a little along its trail, but not if it moves to the next one" {
+  area = ridge_and_creek()
+  expect agrees(area, point_at(area, 100, 0), point_at(area, 124, 0))
+  expect not agrees(area, point_at(area, 100, 0), point_at(area, 128, 0))
+  expect not agrees(area, point_at(area, 100, 0), point_at(area, 100, 20))
+}
+
+test "the turn in the ridge overturns the guesses on the creek" {
+  expect overturns(fixtures.misleading_walk()) == [[], [], [], [], [], [0, 1, 2, 3, 4], [], []]
+}
+
+test "a split settles the guesses before it" {
+  matching = matched(ridge_and_creek(), [(140, 9), (154, 9), (200, 150), (200, 164)])
+  expect overturns(matching).all(readings => readings.is_empty())
+}
+
+test "a guess is overturned just when the best route stops agreeing" (
+  sketch: Sketch,
+  stroll: Stroll,
+) {
+  matching = strolled(sketch, stroll)
+  distances = fixtures.all_distances(matching.area)
+  var stood = List<Bool>()
+  for latest in 0..matching.steps.size {
+    route = matching.route(0, latest)
+    stands = List.filled_by(latest + 1, index => {
+      guess = matching.steps[index].live_guess() else return true
+      distances[guess][route[index][route[index].size - 1]] is some(walked) and walked <= 2500
+    })
+
+    for index in 0..=latest {
+      expect is_mistaken(matching, index, route[index]) == not stands[index]
+      expect overturned_by(matching, latest).has(index)
+        == (not stands[index] and (index == latest or stood[index]))
+    }
+
+    stood = stands
+  }
+}
