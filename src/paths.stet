@@ -44,6 +44,8 @@ fn Paths.offer(edit self, visit: Visit) {
   @visits.push(visit)
 }
 
+pub fn Paths.reached(self) -> List<PointId> { @shortest.keys() }
+
 // How far it is to walk to a point, or none if that's over the limit.
 pub fn Paths.distance_to(self, point: PointId) -> Int? { @visits[try @shortest.get(point)].walked }
 

@@ -1,0 +1,131 @@
+// What the guide would announce after a given wait, and how that compares with the final route.
+import ./geometry { meter }
+import ./hindsight
+import ./matching { Matching, Route }
+import ./park { Park, PointId }
+import ./paths { Paths }
+
+// Both are walking distances. The visitor arrives at a place on coming within the first, and is
+// still there until they're beyond the second.
+const arrival_range = 20 * meter
+const stay_range = arrival_range + hindsight.tolerance
+
+pub type Verdict =
+  | right  // By the final route, the visitor is at the place as it's announced.
+  | late   // They were there, but have moved on.
+  | wrong  // They weren't there.
+
+// The guide decides that the visitor arrived at the reading `about`, and says so at `heard`.
+pub data Announcement { place: Size, about: Size, heard: Size, verdict: Verdict }
+
+// A visit to a place. The readings from `first` to `last` are in range, and `arrival` is the first
+// that's close enough to announce it.
+pub data Visit { place: Size, first: Size, arrival: Size, last: Size }
+
+// `missed` has the final route's visits that were never announced.
+pub data Trial { wait: Size, announcements: List<Announcement>, missed: List<Visit> }
+
+pub fn Trial.count(self, verdict: Verdict) -> Int {
+  @announcements.count(announcement => announcement.verdict == verdict)
+}
+
+pub fn Trial.faults(self) -> Int { @count(:late) + @count(:wrong) + @missed.size }
+
+// The wait with the fewest faults. Of those, it has the fewest wrong announcements, and is
+// shortest.
+pub fn best_wait(trials: [Trial]) -> Size? {
+  trials.min_by(trial => (trial.faults(), trial.count(:wrong), trial.wait))?.wait
+}
+
+// Replays the walk with a guide that waits for `wait` more readings before it trusts a position.
+pub fn try_wait(matching: Matching, wait: Size) -> Trial {
+  ranges = Ranges(matching.area)
+  final_route = matching.final_route()
+  visits = ranges.visits(final_route)
+  announcements = ranges.visits(trusted_legs(matching, wait)).map(supposed => {
+    (place, about, heard) = (supposed.place, supposed.arrival, supposed.arrival + wait)
+    verdict: Verdict = if ranges.touches(place, final_route[heard].last_items(1)) {
+      :right
+    } else if ranges.touches(place, final_route[about]) {
+      :late
+    } else {
+      :wrong
+    }
+
+    Announcement { place, about, heard, verdict }
+  })
+
+  missed = visits.filter(visit => not announcements.any(announcement => announcement.covers(visit)))
+  Trial { wait, announcements, missed }
+}
+
+// The leg to each reading, as it looked `wait` readings later. The guide can't know that the walk
+// is about to end, so it never gets to trust the last `wait` of them.
+fn trusted_legs(matching: Matching, wait: Size) -> Route {
+  List.filled_by(
+    max(matching.steps.size - wait, 0),
+    about => matching.route(about, about + wait)[0],
+  )
+}
+
+fn Announcement.covers(self, visit: Visit) -> Bool {
+  @place == visit.place and [@about, @heard].any(reading => visit.first <= reading <= visit.last)
+}
+
+data InRange { place: Size, walked: Int }
+
+// The places that are within `stay_range` of each trail point.
+type Ranges { by_point: Map<PointId, List<InRange>> }
+
+fn Ranges.new(area: Park) -> Ranges {
+  var by_point = Map<PointId, List<InRange>>()
+  for place, spot in area.places {
+    search = Paths(area, spot.point, stay_range)
+    for point in search.reached() {
+      walked = search.distance_to(point) else panic("the search reached this point")
+      by_point.get_or_insert(point, []).push(InRange { place, walked })
+    }
+  }
+
+  Ranges { by_point }
+}
+
+// Each place that's in range of some part of a leg, with how close the leg comes to it.
+fn Ranges.along(self, leg: [PointId]) -> Map<Size, Int> {
+  var closest = Map<Size, Int>()
+  for point in leg {
+    for near in @by_point.get(point) else continue {
+      closest[near.place] = min(near.walked, closest.get(near.place) else near.walked)
+    }
+  }
+
+  closest
+}
+
+fn Ranges.touches(self, place: Size, leg: [PointId]) -> Bool { @along(leg).has(place) }
+
+// The reading at which a place came into range, and its index in the visits once it's arrived at.
+data Approach { first: Size, visit: Size? = none }
+
+// A route's visits, in order of arrival. An arrival depends only on the legs up to it.
+fn Ranges.visits(self, route: Route) -> List<Visit> {
+  var visits = List<Visit>(), approaches = Map<Size, Approach>()
+  for reading, leg in route {
+    // A stray reading shouldn't end a visit, and have the place announced again.
+    if leg.is_empty() { continue }
+
+    closest = @along(leg)
+    approaches.retain((place, _) => closest.has(place))
+    for place, walked in closest {
+      edit approach = approaches.get_or_insert(place, Approach { first: reading })
+      if approach.visit is some(index) {
+        visits[index].last = reading
+      } else if walked <= arrival_range {
+        approach.visit = visits.size
+        visits.push(Visit { place, first: approach.first, arrival: reading, last: reading })
+      }
+    }
+  }
+
+  visits
+}
