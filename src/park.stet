@@ -45,6 +45,19 @@ pub fn Park.position(self, point: PointId) -> Position { @points[point].position
 
 pub fn Park.trail_name(self, point: PointId) -> Str { @trails[@points[point].trail].name }
 
+// The south-west and north-east corners of a box around the trails.
+pub fn Park.bounds(self) -> (Position, Position) {
+  var low = @points[0].position, high = @points[0].position
+  for trail in @trails {
+    for corner in trail.corners {
+      low = Position { x: min(low.x, corner.x), y: min(low.y, corner.y) }
+      high = Position { x: max(high.x, corner.x), y: max(high.y, corner.y) }
+    }
+  }
+
+  (low, high)
+}
+
 // The trail points within `radius` in a straight line, nearest first.
 pub fn Park.points_near(self, center: Position, radius: Int) -> List<PointId> {
   first = @west_to_east.partition_point(id => @position(id).x < center.x - radius)

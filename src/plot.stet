@@ -58,6 +58,13 @@ fn Plot.set(edit self, dot: Dot, style: Style) {
   cell.dots |= dot_bits[dot.y % 4][dot.x % 2]
 }
 
+// Whether `width` cells of a row are all on the screen, and have no dots.
+pub fn Plot.is_blank(self, column: Int, row: Int, width: Size) -> Bool {
+  0 <= row < @rows
+    and 0 <= column <= @columns - width
+    and @cells[row * @columns + column..][..width].all(cell => cell.dots == 0)
+}
+
 pub fn Plot.paint(self, edit frame: Frame) {
   for index, cell in @cells {
     if cell.dots == 0 { continue }

@@ -1,0 +1,131 @@
+// Draws the trail map, with routes and markers on it.
+import extra/tui { Frame, Style }
+import ./app { App }
+import ./geometry { Position, meter }
+import ./matching { Route, Step }
+import ./park { Park, PointId }
+import ./plot { Plot }
+import ./styles
+
+// How many readings before the current one are marked.
+const trailing_readings = 8
+
+// Text on the map, which starts at a position.
+data Marker { position: Position, text: Text, style: Style }
+
+// Whatever is added later goes on top, and markers go over all lines.
+type Picture { area: read Park, plot: Plot, markers: List<Marker> = [] }
+
+pub fn draw(edit frame: Frame, state: App) {
+  area = state.matching.area
+  (center, scale) = viewpoint(state, frame.columns, frame.rows)
+  var picture = Picture { area, plot: Plot(frame.columns, frame.rows, center, scale) }
+  picture.add_park()
+  picture.add_route(state.matching.steps, state.matching.route(0, state.reading))
+  mark_past_readings(edit frame, picture.plot, state)
+  picture.paint(edit frame)
+  mark_reading(edit frame, picture.plot.dot(state.step().reading.position))
+  draw_scale(edit frame, scale)
+}
+
+// The center of the map, and the centimeters to a dot. A map that's zoomed in follows the reading.
+fn viewpoint(state: App, columns: Size, rows: Size) -> (Position, Int) {
+  (south_west, north_east) = state.matching.area.bounds()
+
+  // The margins leave room for readings that stray, and for the scale.
+  whole_park = max(
+    (north_east.x - south_west.x) / max(2 * columns - 4, 1),
+    (north_east.y - south_west.y) / max(4 * rows - 10, 1),
+  )
+  scale = (whole_park >> state.zoom) + 1
+  if state.zoom > 0 { return (state.step().reading.position, scale) }
+  (geometry.between(south_west, north_east, 1, 2), scale)
+}
+
+fn Picture.mark(edit self, position: Position, text: Str, style: Style) {
+  @markers.push(Marker { position, text, style })
+}
+
+fn Picture.add_park(edit self) {
+  for trail in @area.trails {
+    for index in 1..trail.corners.size {
+      @plot.line(trail.corners[index - 1], trail.corners[index], styles.quiet)
+    }
+  }
+
+  for place in @area.places { @mark(@area.position(place.point), "◆", styles.place) }
+}
+
+fn Picture.add_leg(edit self, leg: [PointId], style: Style) {
+  for index, point in leg {
+    @plot.line(@area.position(leg[max(index - 1, 0)]), @area.position(point), style)
+  }
+}
+
+// Adds a route that starts at the first reading. Its gaps are dashed, by way of any readings that
+// were off the trails.
+fn Picture.add_route(edit self, steps: [Step], route: Route) {
+  var previous: Position? = none
+  for index, leg in route {
+    step = steps[index]
+    end = if leg.last() is some(point) { @area.position(point) } else { step.reading.position }
+    if step.join is not :continues and previous is some(start) {
+      @plot.line(start, end, styles.gap, is_dashed: true)
+      if steps[index - 1].join is not :off_trail { @mark(start, "╳ gap", styles.gap) }
+    }
+
+    @add_leg(leg, styles.route)
+    previous = end
+  }
+}
+
+fn Picture.paint(self, edit frame: Frame) {
+  for place in @area.places { @paint_name(edit frame, place) }
+  @plot.paint(edit frame)
+  for marker in @markers {
+    dot = @plot.dot(marker.position)
+    frame.put(dot.column(), dot.row(), marker.text, marker.style)
+  }
+}
+
+// A name goes in the first spot beside its place where it hides no line, or else is left out.
+fn Picture.paint_name(self, edit frame: Frame, place: park.Place) {
+  dot = @plot.dot(@area.position(place.point))
+  width = tui.display_width(place.name)
+  spots = [(2, 0), (-1 - width, 0), (-width / 2, 1), (-width / 2, -1), (1 - width, 1), (0, -1)]
+  for (right, down) in spots {
+    if @plot.is_blank(dot.column() + right, dot.row() + down, width) {
+      return frame.put(dot.column() + right, dot.row() + down, place.name, styles.place)
+    }
+  }
+}
+
+fn mark_past_readings(edit frame: Frame, lines: Plot, state: App) {
+  for step in state.matching.steps[..state.reading].last_items(trailing_readings) {
+    dot = lines.dot(step.reading.position)
+    frame.put(dot.column(), dot.row(), "·", styles.past_reading)
+  }
+}
+
+// A reading that's off the map gets an arrow at the edge.
+fn mark_reading(edit frame: Frame, dot: plot.Dot) {
+  column = min(max(dot.column(), 0), frame.columns - 1)
+  row = min(max(dot.row(), 0), frame.rows - 1)
+  symbol = marker_toward((dot.column() - column).sign(), (dot.row() - row).sign())
+  frame.put(column, row, symbol, styles.reading)
+}
+
+table marker_toward(right: Int, down: Int) -> Str {
+  _  | -1 => "↑"
+  _  | 1  => "↓"
+  -1 | _  => "←"
+  1  | _  => "→"
+  _  | _  => "●"
+}
+
+// The bar is six cells long, which is twelve dots.
+fn draw_scale(edit frame: Frame, scale: Int) {
+  meters = F64(12 * scale) / F64(meter)
+  label = "├────┤ {meters.to_fixed(if meters < 10.0 { 1 } else { 0 })} m"
+  frame.put(frame.columns - label.char_count(), frame.rows - 1, label, styles.quiet)
+}
