@@ -1,5 +1,6 @@
 // The state of the interface, and what the user can do to it. It knows nothing about the screen.
 import ./matching { Matching, Step }
+import ./rivals { Rival }
 
 // Each level doubles the map's scale. At 0 it shows the whole park.
 const max_zoom = 12
@@ -11,6 +12,9 @@ pub type App {
   pub readonly matching: Frozen<Matching>,
   // The index of the reading that's shown.
   pub readonly reading: Size = 0,
+  // A row of `rivals()`.
+  pub readonly selected: Size = 0,
+  pub readonly lists_all_points: Bool = false,
   pub readonly zoom: Zoom = 0,
   pub readonly is_playing: Bool = false,
 }
@@ -28,6 +32,7 @@ pub fn App.last_reading(self) -> Size { @matching.steps.size - 1 }
 // Stops at either end of the walk.
 pub fn App.go_to(edit self, reading: Int) {
   @reading = reading.clamp(0, @last_reading())
+  @selected = 0
   @is_playing = false
 }
 
@@ -43,3 +48,18 @@ pub fn App.play_next(edit self) {
 }
 
 pub fn App.zoom_by(edit self, levels: Int) { @zoom = (@zoom + levels).clamp(0, max_zoom) }
+
+pub fn App.rivals(self) -> List<Rival> {
+  if @lists_all_points {
+    rivals.all_points(@step())
+  } else {
+    rivals.distinct(@matching.area, @step())
+  }
+}
+
+pub fn App.select(edit self, row: Size) { @selected = row }
+
+pub fn App.toggle_all_points(edit self) {
+  @lists_all_points = not @lists_all_points
+  @selected = 0
+}

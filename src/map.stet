@@ -5,10 +5,14 @@ import ./geometry { Position, meter }
 import ./matching { Route, Step }
 import ./park { Park, PointId }
 import ./plot { Plot }
+import ./rivals { Rival }
 import ./styles
 
 // How many readings before the current one are marked.
 const trailing_readings = 8
+
+// The rivals after these are drawn only when they're selected.
+const numbered_rivals = 5
 
 // Text on the map, which starts at a position.
 data Marker { position: Position, text: Text, style: Style }
@@ -21,7 +25,7 @@ pub fn draw(edit frame: Frame, state: App) {
   (center, scale) = viewpoint(state, frame.columns, frame.rows)
   var picture = Picture { area, plot: Plot(frame.columns, frame.rows, center, scale) }
   picture.add_park()
-  picture.add_route(state.matching.steps, state.matching.route(0, state.reading))
+  picture.add_explanations(state)
   mark_past_readings(edit frame, picture.plot, state)
   picture.paint(edit frame)
   mark_reading(edit frame, picture.plot.dot(state.step().reading.position))
@@ -59,6 +63,32 @@ fn Picture.add_park(edit self) {
 fn Picture.add_leg(edit self, leg: [PointId], style: Style) {
   for index, point in leg {
     @plot.line(@area.position(leg[max(index - 1, 0)]), @area.position(point), style)
+  }
+}
+
+// Adds the best explanation so far, and its rivals back to where they part from it.
+fn Picture.add_explanations(edit self, state: App) {
+  best = state.matching.route(0, state.reading)
+  listed = state.rivals()
+  for row, rival in listed.first_items(numbered_rivals) {
+    @add_rival(state, best, rival, styles.rival(row, rival.rank))
+  }
+
+  @add_route(state.matching.steps, best)
+  for row, rival in reverse listed.first_items(numbered_rivals) {
+    @mark(@area.position(rival.point), "{row + 1}", styles.rival(row, rival.rank))
+  }
+
+  if listed.get(state.selected) is some(rival) {
+    style = Style { ..styles.rival(state.selected, rival.rank), bold: true }
+    @add_rival(state, best, rival, style)
+    @mark(@area.position(rival.point), "{state.selected + 1}", Style { ..style, reverse: true })
+  }
+}
+
+fn Picture.add_rival(edit self, state: App, best: Route, rival: Rival, style: Style) {
+  for index, leg in state.matching.route(0, state.reading, rival.rank else return) {
+    if leg != best[index] { @add_leg(leg, style) }
   }
 }
 

@@ -1,8 +1,10 @@
 // What the screen shows, and what each key does.
 import extra/term_ui as ui
 import ./app { App }
+import ./explanations
 import ./map
 import ./styles
+import ./words
 
 const play_interval = 400ms
 
@@ -12,8 +14,14 @@ pub fn show(edit state: App) {
   if state.is_playing and ui.every("play", play_interval) { state.play_next() }
 
   header(state)
-  ui.panel("Map", height: :fill, () => ui.canvas((edit frame) => map.draw(edit frame, state)))
-  ui.label("←→ step  space play  +- zoom  q quit", style: styles.quiet)
+  ui.with_size((columns, _) => ui.row(height: :fill, () => {
+    ui.panel("Map", width: :fill, () => ui.canvas((edit frame) => map.draw(edit frame, state)))
+    ui.panel("Explanations", width: :fixed((columns / 3).clamp(39, 52)), () => {
+      explanations.show(edit state)
+    })
+  }))
+
+  ui.label("←→ step  ↑↓ select  a all points  space play  +- zoom  q quit", style: styles.quiet)
 }
 
 fn handle_keys(edit state: App) {
@@ -27,6 +35,7 @@ fn handle_keys(edit state: App) {
       :char(' ') => state.toggle_playing()
       :char('+' | '=') => state.zoom_by(1)
       :char('-') => state.zoom_by(-1)
+      :char('a') => state.toggle_all_points()
       :char('q') => ui.quit()
       else => return false
     }
@@ -37,10 +46,9 @@ fn handle_keys(edit state: App) {
 
 fn header(state: App) {
   elapsed = state.step().reading.seconds - state.matching.steps[0].reading.seconds
-  clock = "{elapsed / 60}:{(elapsed % 60).zero_pad(2)}"
   playing = if state.is_playing { "▶ " } else { "" }
   ui.label(
-    "{playing}Reading {state.reading + 1} of {state.last_reading() + 1}, at {clock}",
+    "{playing}Reading {state.reading + 1} of {state.last_reading() + 1}, at {words.clock(elapsed)}",
     style: styles.strong,
     align: :right,
   )

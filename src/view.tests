@@ -5,6 +5,7 @@ import ./sample
 
 const right = "\x1b[C"
 const left = "\x1b[D"
+const down = "\x1b[B"
 const home = "\x1b[H"
 const end = "\x1b[F"
 
@@ -57,4 +58,23 @@ test "zooming in follows the reading" {
   expect sample_screen("").contains("Lookout") and not sample_screen("++").contains("Lookout")
   expect sample_screen(to_reading(53) + "++").contains("Lookout")
   expect sample_screen("+--") == sample_screen("")
+}
+
+test "the rivals are listed with their scores, and one can be selected" {
+  shown = sample_screen(to_reading(16))
+  expect shown.contains("1 Creek Trail     114   13    4  88%")
+  expect shown.contains("2 Ridge Trail      65   14  251  12%")
+  expect shown.contains("8 m from Creek Trail.")
+  expect sample_screen(to_reading(16) + down).contains("8 m from Ridge Trail.")
+  expect sample_screen(to_reading(15) + down + right) == shown
+}
+
+test "a lists every nearby trail point" {
+  expect sample_screen(to_reading(16) + "a").contains("2 Creek Trail      99   30    4  15%")
+}
+
+test "a point that's out of reach says so, and so does a reading with no trail nearby" {
+  shown = screen(fixtures.matched(fixtures.switchback(), [(40, -25), (52, 12)]), right + down)
+  expect shown.contains("2 Zigzag            0  far    -    -") and shown.contains("too far")
+  expect sample_screen(to_reading(58)).contains("No trail is within 30 m.")
 }

@@ -1,0 +1,65 @@
+// The panel that lists the rival explanations of a reading, with their scores.
+import extra/term_ui as ui
+import ./app { App }
+import ./geometry { distance }
+import ./matching { Candidate }
+import ./rivals { Rival }
+import ./styles
+import ./words
+
+const columns = [
+  ui.TableColumn { title: "Trail" },
+  ui.TableColumn { title: "Near", width: :fixed(4), align: :right },
+  ui.TableColumn { title: "Walk", width: :fixed(4), align: :right },
+  ui.TableColumn { title: "Past", width: :fixed(4), align: :right },
+  ui.TableColumn { title: "Odds", width: :fixed(4), align: :right },
+]
+
+pub fn show(edit state: App) {
+  listed = state.rivals()
+  if listed.is_empty() {
+    return ui.text("No trail is within {words.meters(state.matching.settings.radius())}.")
+  }
+
+  odds = rivals.odds(state.step(), listed)
+  selected = ui.table_list("rivals", columns, listed.size, state.selected, (row, column) => {
+    ui.label(
+      cells(state, row, listed[row], odds[row])[column],
+      style: styles.rival(row, listed[row].rank),
+      align: columns[column].align,
+    )
+  })
+
+  state.select(selected)
+
+  ui.column(height: :fixed(3), () => ui.text(details(state, listed[state.selected])))
+  ui.label("Costs add up, and the lowest wins.", style: styles.quiet)
+}
+
+fn cells(state: App, row: Size, rival: Rival, odds: F64) -> [Text; 5] {
+  name = "{row + 1} {state.matching.area.trail_name(rival.point)}"
+  near = "{state.matching.settings.closeness(offset(state, rival))}"
+  rank = rival.rank else return [name, near, "far", "-", "-"]
+  candidate = state.step().candidates[rank]
+  [name, near, "{candidate.effort}", "{handicap(state, candidate)}", "{odds.to_fixed(0)}%"]
+}
+
+fn offset(state: App, rival: Rival) -> Int {
+  distance(state.matching.area.position(rival.point), state.step().reading.position)
+}
+
+// How far a candidate's explanation was behind the best one at the previous reading.
+fn handicap(state: App, candidate: Candidate) -> Int {
+  from = candidate.from else return 0
+  previous = state.matching.steps[state.reading - 1].candidates
+  previous[from].total - previous[0].total
+}
+
+fn details(state: App, rival: Rival) -> Text {
+  near = "{words.meters(offset(state, rival))} from the reading"
+  rank = rival.rank else return "{near}, but too far to walk from any previous candidate."
+  candidate = state.step().candidates[rank]
+  if candidate.from is none { return "{near}, with no earlier candidate to walk from." }
+  start = state.matching.area.trail_name(candidate.leg[0])
+  "{near}, after walking {words.meters(candidate.walked)} from {start}."
+}

@@ -1,0 +1,19 @@
+import ./fixtures { at, matched, ridge_and_creek, switchback }
+
+test "there's one rival on each of two trails, and a tie is even odds" {
+  matching = matched(ridge_and_creek(), [(100, 10)])
+  step = matching.steps[0]
+  rivals = distinct(matching.area, step)
+  expect rivals.map(rival => matching.area.position(rival.point)) == [at(100, 0), at(100, 20)]
+  expect odds(step, rivals) == [50.0, 50.0]
+  expect all_points(step).size == 30
+}
+
+test "a switchback that can't be reached is listed, with no chance" {
+  matching = matched(switchback(), [(40, -25), (52, 12)])
+  step = matching.steps[1]
+  rivals = distinct(matching.area, step)
+  expect rivals.map(rival => rival.rank) == [some(0), none]
+  expect matching.area.position(rivals[1].point) == at(52, 12)
+  expect odds(step, rivals) == [100.0, 0.0]
+}
