@@ -1,4 +1,5 @@
 // The state of the interface, and what the user can do to it. It knows nothing about the screen.
+import ./hindsight
 import ./matching { Matching, Step }
 import ./rivals { Rival }
 
@@ -10,6 +11,8 @@ pub type Zoom = Int where 0 <= it <= max_zoom
 pub type App {
   // The state is copied at every key, so what's large is shared.
   pub readonly matching: Frozen<Matching>,
+  // For each reading, the earlier ones whose live guess it overturns.
+  pub readonly overturned: Frozen<List<List<Size>>>,
   // The index of the reading that's shown.
   pub readonly reading: Size = 0,
   // A row of `rivals()`.
@@ -22,7 +25,9 @@ pub type App {
 pub fn App.new(take matching: Matching) -> App {
   require matching.steps.size > 0
 
-  App { matching: Frozen.of(matching) }
+  overturned =
+    List.filled_by(matching.steps.size, latest => hindsight.overturned_by(matching, latest))
+  App { matching: Frozen.of(matching), overturned: Frozen.of(overturned) }
 }
 
 pub fn App.step(self) -> read Step { @matching.steps[@reading] }
@@ -34,6 +39,22 @@ pub fn App.go_to(edit self, reading: Int) {
   @reading = reading.clamp(0, @last_reading())
   @selected = 0
   @is_playing = false
+}
+
+fn App.has_event(self, reading: Size) -> Bool {
+  @matching.steps[reading].is_split() or not @overturned[reading].is_empty()
+}
+
+pub fn App.go_to_next_event(edit self) {
+  for reading in @reading + 1..@matching.steps.size {
+    if @has_event(reading) { return @go_to(reading) }
+  }
+}
+
+pub fn App.go_to_previous_event(edit self) {
+  for reading in reverse 0..@reading {
+    if @has_event(reading) { return @go_to(reading) }
+  }
 }
 
 // At the end of the walk, this plays it again from the start.

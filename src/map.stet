@@ -75,6 +75,7 @@ fn Picture.add_explanations(edit self, state: App) {
   }
 
   @add_route(state.matching.steps, best)
+  for reading in state.overturned[state.reading] { @mark_mistake(state.matching.steps[reading]) }
   for row, rival in reverse listed.first_items(numbered_rivals) {
     @mark(@area.position(rival.point), "{row + 1}", styles.rival(row, rival.rank))
   }
@@ -84,6 +85,10 @@ fn Picture.add_explanations(edit self, state: App) {
     @add_rival(state, best, rival, style)
     @mark(@area.position(rival.point), "{state.selected + 1}", Style { ..style, reverse: true })
   }
+}
+
+fn Picture.mark_mistake(edit self, step: Step) {
+  if step.live_guess() is some(guess) { @mark(@area.position(guess), "x", styles.overturn) }
 }
 
 fn Picture.add_rival(edit self, state: App, best: Route, rival: Rival, style: Style) {

@@ -3,7 +3,9 @@ import extra/term_ui as ui
 import ./app { App }
 import ./explanations
 import ./map
+import ./story
 import ./styles
+import ./timeline
 import ./words
 
 const play_interval = 400ms
@@ -21,7 +23,12 @@ pub fn show(edit state: App) {
     })
   }))
 
-  ui.label("←→ step  ↑↓ select  a all points  space play  +- zoom  q quit", style: styles.quiet)
+  ui.canvas(height: :fixed(timeline.height), (edit frame) => timeline.draw(edit frame, state))
+  ui.column(height: :fixed(2), () => ui.styled_text(story.sentences(state)))
+  ui.label(
+    "←→ step  n/p event  ↑↓ select  a all points  space play  +- zoom  q quit",
+    style: styles.quiet,
+  )
 }
 
 fn handle_keys(edit state: App) {
@@ -32,6 +39,8 @@ fn handle_keys(edit state: App) {
       :left => state.go_to(state.reading - 1)
       :home => state.go_to(0)
       :end => state.go_to(state.last_reading())
+      :char('n') => state.go_to_next_event()
+      :char('p') => state.go_to_previous_event()
       :char(' ') => state.toggle_playing()
       :char('+' | '=') => state.zoom_by(1)
       :char('-') => state.zoom_by(-1)

@@ -46,8 +46,9 @@ test "space plays the walk to its end, and then again from the start" {
 }
 
 test "the map shows a gap once the walk has reached it" {
-  expect [57, 58, 77, 78].map(number => sample_screen(to_reading(number)).count("╳"))
-    == [0, 1, 1, 2]
+  (number, gaps) = each((57, 0), (58, 1), (77, 1), (78, 2))
+  panels = sample_screen(to_reading(number)).lines().filter(line => line.starts_with("│")).join("")
+  expect panels.count("╳") == gaps
 }
 
 test "a reading that's off the map is pointed to" {
@@ -77,4 +78,32 @@ test "a point that's out of reach says so, and so does a reading with no trail n
   shown = screen(fixtures.matched(fixtures.switchback(), [(40, -25), (52, 12)]), right + down)
   expect shown.contains("2 Zigzag            0  far    -    -") and shown.contains("too far")
   expect sample_screen(to_reading(58)).contains("No trail is within 30 m.")
+}
+
+test "an overturn is told, and the timeline keeps the guesses that it overturned" {
+  expect sample_screen(to_reading(17)).contains("Now    CCCCCCCCCCCCCCCCC")
+  shown = sample_screen(to_reading(18))
+  expect shown.contains("Overturns 4 guesses, back to reading 14: Ridge Trail, not Creek Trail.")
+  expect shown.contains("Live   CCCCCRRRRRRRRCCCCR") and shown.contains("Now    CCCCRRRRRRRRRRRRRR")
+  expect shown.contains("Events ─────────────!───!")
+}
+
+test "each kind of gap is told" {
+  expect sample_screen(to_reading(58)).contains("Gap: no trail is within 30 m")
+  expect sample_screen(to_reading(78)).contains("Gap: no nearby point is within a 29 m walk")
+}
+
+test "n and p go from one event to the next" {
+  expect sample_screen("nn").contains("Reading 18 of")
+    and sample_screen("nnp").contains("Reading 14 of")
+  expect sample_screen(right + "p").contains("Reading 2 of")
+}
+
+test "the screen shows nothing of the readings to come" {
+  whole = sample.matched(Settings {})
+  count = each(14, 17, 36)
+  start = Matching(whole.area, whole.settings, whole.steps[..count].map(step => step.reading))
+
+  // The first line has the number of readings.
+  expect screen(start, end).lines()[1..] == screen(whole, to_reading(count)).lines()[1..]
 }

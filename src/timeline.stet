@@ -1,0 +1,45 @@
+// The strip below the map. It has a column for each reading, with the initial of its trail.
+import extra/tui { Frame, Style }
+import ./app { App }
+import ./hindsight
+import ./park { Park, PointId }
+import ./styles
+
+pub const height = 4
+
+const label_width = 7
+
+pub fn draw(edit frame: Frame, state: App) {
+  width = frame.columns - label_width
+  if width <= 0 { return }
+
+  // The current reading is kept in the middle, except near the ends of the walk.
+  first = max(min(state.reading - width / 2, state.last_reading() + 1 - width), 0)
+  for row, label in ["Live", "Now", "Events"] { frame.put(0, row, label, styles.quiet) }
+  for offset, leg in state.matching.route(first, state.reading) {
+    (reading, column) = (first + offset, label_width + offset)
+    (guess, guess_style) = initial(state.matching.area, state.matching.steps[reading].live_guess())
+    is_mistaken = hindsight.is_mistaken(state.matching, reading, leg)
+    frame.put(column, 0, guess, if is_mistaken { styles.mistaken } else { guess_style })
+
+    (revised, revised_style) = initial(state.matching.area, leg.last())
+    frame.put(column, 1, revised, revised_style)
+
+    (event, event_style) = event_symbol(state, reading)
+    frame.put(column, 2, event, event_style)
+  }
+
+  frame.put(label_width + state.reading - first, 3, "▲", styles.reading)
+}
+
+fn initial(area: Park, point: PointId?) -> (Text, Style) {
+  id = point else return ("·", styles.gap)
+  letter = tui.truncate("{area.trail_name(id).char_list().first() else '?'}", 1)
+  (letter, styles.trail(area.points[id].trail))
+}
+
+fn event_symbol(state: App, reading: Size) -> (Str, Style) {
+  if state.matching.steps[reading].is_split() { return ("╳", styles.gap) }
+  if not state.overturned[reading].is_empty() { return ("!", styles.overturn) }
+  ("─", styles.quiet)
+}
