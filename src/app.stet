@@ -1,5 +1,5 @@
 // The state of the interface, and what the user can do to it. It knows nothing about the screen.
-import ./hindsight
+import ./hindsight { Review }
 import ./matching { Matching, Step }
 import ./rivals { Rival }
 
@@ -8,11 +8,16 @@ const max_zoom = 12
 
 pub type Zoom = Int where 0 <= it <= max_zoom
 
+pub table Tab  | title: Str {
+  explanations | "Explanations"
+  comparison   | "Live and final"
+}
+
 pub type App {
   // The state is copied at every key, so what's large is shared.
   pub readonly matching: Frozen<Matching>,
-  // For each reading, the earlier ones whose live guess it overturns.
-  pub readonly overturned: Frozen<List<List<Size>>>,
+  pub readonly review: Frozen<Review>,
+  pub tab: Tab = :explanations,
   // The index of the reading that's shown.
   pub readonly reading: Size = 0,
   // A row of `rivals()`.
@@ -25,14 +30,18 @@ pub type App {
 pub fn App.new(take matching: Matching) -> App {
   require matching.steps.size > 0
 
-  overturned =
-    List.filled_by(matching.steps.size, latest => hindsight.overturned_by(matching, latest))
-  App { matching: Frozen.of(matching), overturned: Frozen.of(overturned) }
+  review = Review(matching)
+  App { matching: Frozen.of(matching), review: Frozen.of(review) }
 }
 
 pub fn App.step(self) -> read Step { @matching.steps[@reading] }
 
 pub fn App.last_reading(self) -> Size { @matching.steps.size - 1 }
+
+// The first tab shows only what was known at the current reading.
+pub fn App.is_live(self) -> Bool { @tab is :explanations }
+
+pub fn App.next_tab(edit self) { @tab = Tab.all[(Int(@tab) + 1) % Tab.all.size] }
 
 // Stops at either end of the walk.
 pub fn App.go_to(edit self, reading: Int) {
@@ -42,7 +51,7 @@ pub fn App.go_to(edit self, reading: Int) {
 }
 
 fn App.has_event(self, reading: Size) -> Bool {
-  @matching.steps[reading].is_split() or not @overturned[reading].is_empty()
+  @matching.steps[reading].is_split() or not @review.overturned[reading].is_empty()
 }
 
 pub fn App.go_to_next_event(edit self) {

@@ -1,6 +1,6 @@
 // Finds the live guesses that later readings overturn.
 import ./geometry { meter }
-import ./matching { Matching }
+import ./matching { Matching, Route }
 import ./park { Park, PointId }
 import ./paths { Paths }
 
@@ -40,3 +40,29 @@ pub fn is_mistaken(matching: Matching, reading: Size, leg: [PointId]) -> Bool {
     and leg.last() is some(revised)
     and not agrees(matching.area, guess, revised)
 }
+
+// What's known once the walk is over.
+pub data Review {
+  final_route: Route,
+  // For each reading, the earlier ones whose live guess it overturns.
+  overturned: List<List<Size>>,
+  // The readings whose live guess differs from the final route, each with the last reading that
+  // overturned it.
+  mistaken: Map<Size, Size>,
+}
+
+pub fn Review.new(matching: Matching) -> Review {
+  final_route = matching.final_route()
+  overturned = List.filled_by(matching.steps.size, latest => overturned_by(matching, latest))
+
+  // A guess may be overturned and later restored, and then it isn't mistaken.
+  var mistaken = Map<Size, Size>()
+  for latest, readings in overturned {
+    for reading in readings { mistaken[reading] = latest }
+  }
+
+  mistaken.retain((reading, _) => is_mistaken(matching, reading, final_route[reading]))
+  Review { final_route, overturned, mistaken }
+}
+
+pub fn Review.is_mistaken(self, reading: Size) -> Bool { @mistaken.has(reading) }

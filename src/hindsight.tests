@@ -43,3 +43,22 @@ test "a guess is overturned just when the best route stops agreeing" (
     stood = stands
   }
 }
+
+test "every mistaken guess names a later reading that overturned it" (
+  sketch: Sketch,
+  stroll: Stroll,
+) {
+  matching = strolled(sketch, stroll)
+  review = Review(matching)
+  for reading, leg in review.final_route {
+    expect review.is_mistaken(reading) == is_mistaken(matching, reading, leg)
+    if review.mistaken.get(reading) is some(latest) {
+      expect latest > reading and review.overturned[latest].has(reading)
+    }
+  }
+}
+
+test "a guess that's overturned and then restored isn't mistaken" {
+  review = Review(matched(ridge_and_creek(), [(100, 8), (112, 16), (124, 0)]))
+  expect review.overturned == [[], [0], [1]] and review.mistaken.keys() == [1]
+}

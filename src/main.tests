@@ -2,6 +2,7 @@
 import sockets { FakeSignals }
 import system { FakeDisk, FakeEnv, FakeLog, FakeStdin, FakeStdout }
 import unix { FakeTerminal }
+import extra/tui
 
 with Env = FakeEnv.new(),
   Fs, Disk = FakeDisk.new(),
@@ -45,10 +46,18 @@ fn prepare(park: Str, walk: Str, arguments: Str) {
   Env.arguments = arguments.words().map(word => Text(word))
 }
 
+// Plays the output on a terminal emulator, up to where the program leaves the full screen.
+fn last_screen() -> Text {
+  var pane = tui.Pane.new(80, 24, 0)
+  _ = pane.push(Stdout.out.cut_bytes("\x1b[?1049l").0)
+  pane.frame(0).text()
+}
+
 test "it shows the files that are named" {
   prepare("trail Loop: 0,0 90,0\nplace Pond: 40,0", "0 5,5\n10 15,5", "my.park my.walk")
   Stdin.after(1s, "q")
-  expect main() == 0 and Stdout.out.contains("Pond") and Stdout.out.contains("Reading 1 of 2")
+  expect main() == 0
+  expect last_screen().contains("Pond") and last_screen().contains("Reading 1 of 2")
 }
 
 test "a bad file is reported before the screen opens" {

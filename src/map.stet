@@ -25,7 +25,7 @@ pub fn draw(edit frame: Frame, state: App) {
   (center, scale) = viewpoint(state, frame.columns, frame.rows)
   var picture = Picture { area, plot: Plot(frame.columns, frame.rows, center, scale) }
   picture.add_park()
-  picture.add_explanations(state)
+  if state.is_live() { picture.add_explanations(state) } else { picture.add_comparison(state) }
   mark_past_readings(edit frame, picture.plot, state)
   picture.paint(edit frame)
   mark_reading(edit frame, picture.plot.dot(state.step().reading.position))
@@ -75,7 +75,10 @@ fn Picture.add_explanations(edit self, state: App) {
   }
 
   @add_route(state.matching.steps, best)
-  for reading in state.overturned[state.reading] { @mark_mistake(state.matching.steps[reading]) }
+  for reading in state.review.overturned[state.reading] {
+    @mark_mistake(state.matching.steps[reading])
+  }
+
   for row, rival in reverse listed.first_items(numbered_rivals) {
     @mark(@area.position(rival.point), "{row + 1}", styles.rival(row, rival.rank))
   }
@@ -84,6 +87,22 @@ fn Picture.add_explanations(edit self, state: App) {
     style = Style { ..styles.rival(state.selected, rival.rank), bold: true }
     @add_rival(state, best, rival, style)
     @mark(@area.position(rival.point), "{state.selected + 1}", Style { ..style, reverse: true })
+  }
+}
+
+// Adds the final route and the guesses that it proved wrong. At the current reading, L marks the
+// live guess and F the final route.
+fn Picture.add_comparison(edit self, state: App) {
+  @add_route(state.matching.steps, state.review.final_route)
+  for reading, _ in state.review.mistaken { @mark_mistake(state.matching.steps[reading]) }
+
+  if state.step().live_guess() is some(guess) {
+    style = if state.review.is_mistaken(state.reading) { styles.mistaken } else { styles.strong }
+    @mark(@area.position(guess), "L", style)
+  }
+
+  if state.review.final_route[state.reading].last() is some(point) {
+    @mark(@area.position(point), "F", Style { ..styles.route, reverse: true })
   }
 }
 

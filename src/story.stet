@@ -6,10 +6,24 @@ import ./styles
 import ./words
 
 pub fn sentences(state: App) -> List<Run> {
-  if gap(state) is some(text) { return [Run { text, style: styles.gap }] }
-  if overturn(state) is some(text) { return [Run { text, style: styles.overturn }] }
-  guess = state.step().live_guess() else panic("a reading with no guess is a gap")
-  [Run { text: "The live guess is {state.matching.area.trail_name(guess)}." }]
+  var runs = List<Run>()
+  if gap(state) is some(text) { runs.push(Run { text: text + " ", style: styles.gap }) }
+  if overturn(state) is some(text) { runs.push(Run { text: text + " ", style: styles.overturn }) }
+  if state.step().live_guess() is some(guess) { runs.push(verdict_on(state, guess)) }
+  runs
+}
+
+fn verdict_on(state: App, guess: PointId) -> Run {
+  area = state.matching.area
+  if state.is_live() {
+    return Run { text: "The live guess is {area.trail_name(guess)}." }
+  }
+
+  latest = state.review.mistaken.get(state.reading)
+    else return Run { text: "The live guess of {area.trail_name(guess)} held." }
+
+  change = correction(area, guess, state.review.final_route[state.reading])
+  Run { text: "Reading {latest + 1} overturned this guess: {change}.", style: styles.overturn }
 }
 
 fn gap(state: App) -> Text? {
@@ -26,11 +40,11 @@ fn gap(state: App) -> Text? {
 }
 
 fn overturn(state: App) -> Text? {
-  overturned = state.overturned[state.reading]
+  overturned = state.review.overturned[state.reading]
   first = try overturned.first()
   guess = state.matching.steps[first].live_guess() else panic("only a guess is overturned")
   leg = state.matching.route(first, state.reading)[0]
-  change = correction(state.matching.area, guess, leg[leg.size - 1])
+  change = correction(state.matching.area, guess, leg)
   if overturned.size == 1 {
     return "Overturns the guess at reading {first + 1}: {change}."
   }
@@ -38,7 +52,7 @@ fn overturn(state: App) -> Text? {
   "Overturns {overturned.size} guesses, back to reading {first + 1}: {change}."
 }
 
-fn correction(area: Park, guess: PointId, revised: PointId) -> Text {
-  (before, after) = (area.trail_name(guess), area.trail_name(revised))
+fn correction(area: Park, guess: PointId, leg: [PointId]) -> Text {
+  (before, after) = (area.trail_name(guess), area.trail_name(leg[leg.size - 1]))
   if before == after { "another part of {after}" } else { "{after}, not {before}" }
 }

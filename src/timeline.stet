@@ -15,8 +15,15 @@ pub fn draw(edit frame: Frame, state: App) {
 
   // The current reading is kept in the middle, except near the ends of the walk.
   first = max(min(state.reading - width / 2, state.last_reading() + 1 - width), 0)
-  for row, label in ["Live", "Now", "Events"] { frame.put(0, row, label, styles.quiet) }
-  for offset, leg in state.matching.route(first, state.reading) {
+  legs = if state.is_live() {
+    state.matching.route(first, state.reading)
+  } else {
+    copy state.review.final_route[first..].first_items(width)
+  }
+
+  labels = ["Live", if state.is_live() { "Now" } else { "Final" }, "Events"]
+  for row, label in labels { frame.put(0, row, label, styles.quiet) }
+  for offset, leg in legs {
     (reading, column) = (first + offset, label_width + offset)
     (guess, guess_style) = initial(state.matching.area, state.matching.steps[reading].live_guess())
     is_mistaken = hindsight.is_mistaken(state.matching, reading, leg)
@@ -40,6 +47,6 @@ fn initial(area: Park, point: PointId?) -> (Text, Style) {
 
 fn event_symbol(state: App, reading: Size) -> (Str, Style) {
   if state.matching.steps[reading].is_split() { return ("╳", styles.gap) }
-  if not state.overturned[reading].is_empty() { return ("!", styles.overturn) }
+  if not state.review.overturned[reading].is_empty() { return ("!", styles.overturn) }
   ("─", styles.quiet)
 }

@@ -1,6 +1,8 @@
 // What the screen shows, and what each key does.
 import extra/term_ui as ui
-import ./app { App }
+import extra/tui { Run, Style }
+import ./app { App, Tab }
+import ./comparison
 import ./explanations
 import ./map
 import ./story
@@ -18,8 +20,11 @@ pub fn show(edit state: App) {
   header(state)
   ui.with_size((columns, _) => ui.row(height: :fill, () => {
     ui.panel("Map", width: :fill, () => ui.canvas((edit frame) => map.draw(edit frame, state)))
-    ui.panel("Explanations", width: :fixed((columns / 3).clamp(39, 52)), () => {
-      explanations.show(edit state)
+    ui.panel(state.tab.title, width: :fixed((columns / 3).clamp(39, 52)), () => {
+      match state.tab {
+        :explanations => explanations.show(edit state)
+        :comparison => comparison.show(edit state)
+      }
     })
   }))
 
@@ -39,6 +44,9 @@ fn handle_keys(edit state: App) {
       :left => state.go_to(state.reading - 1)
       :home => state.go_to(0)
       :end => state.go_to(state.last_reading())
+      :tab => state.next_tab()
+      :char('1') => state.tab = :explanations
+      :char('2') => state.tab = :comparison
       :char('n') => state.go_to_next_event()
       :char('p') => state.go_to_previous_event()
       :char(' ') => state.toggle_playing()
@@ -54,11 +62,16 @@ fn handle_keys(edit state: App) {
 }
 
 fn header(state: App) {
+  tabs = Tab.all.map(tab => {
+    style = if tab == state.tab { Style { bold: true, reverse: true } } else { styles.quiet }
+    Run { text: " {Int(tab) + 1} {tab.title} ", style }
+  })
+
   elapsed = state.step().reading.seconds - state.matching.steps[0].reading.seconds
   playing = if state.is_playing { "▶ " } else { "" }
-  ui.label(
-    "{playing}Reading {state.reading + 1} of {state.last_reading() + 1}, at {words.clock(elapsed)}",
-    style: styles.strong,
-    align: :right,
-  )
+  count = state.last_reading() + 1
+  ui.row(() => {
+    ui.styled_text(tabs, wraps: false, width: :fill)
+    ui.label("{playing}Reading {state.reading + 1} of {count}, at {words.clock(elapsed)}")
+  })
 }

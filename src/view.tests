@@ -107,3 +107,13 @@ test "the screen shows nothing of the readings to come" {
   // The first line has the number of readings.
   expect screen(start, end).lines()[1..] == screen(whole, to_reading(count)).lines()[1..]
 }
+
+test "the second tab sets each live guess beside the final route" {
+  shown = sample_screen("2" + to_reading(15))
+  expect shown.contains(" 15 Creek Trail    Ridge Trail     x")
+    and shown.contains("Final  CCCCRRRRRRRRRRRRRRRRZ")
+  expect shown.contains("Reading 18 overturned this guess: Ridge Trail, not Creek Trail.")
+  expect shown.contains("90 of 96 live guesses held.")
+  expect sample_screen("\t" + down).contains("Reading 2 of")
+  expect sample_screen("2").contains("The live guess of Creek Trail held.")
+}
