@@ -1,4 +1,5 @@
 // The state of the interface, and what the user can do to it. It knows nothing about the screen.
+import ./guide { Trial }
 import ./hindsight { Review }
 import ./matching { Matching, Step }
 import ./rivals { Rival }
@@ -6,17 +7,25 @@ import ./rivals { Rival }
 // Each level doubles the map's scale. At 0 it shows the whole park.
 const max_zoom = 12
 
+// How many waits are tried beyond the chosen one.
+const waits_ahead = 8
+
 pub type Zoom = Int where 0 <= it <= max_zoom
 
-pub table Tab  | title: Str {
-  explanations | "Explanations"
-  comparison   | "Live and final"
+pub table Tab   | title: Str {
+  explanations  | "Explanations"
+  comparison    | "Live and final"
+  announcements | "Announcements"
 }
 
 pub type App {
   // The state is copied at every key, so what's large is shared.
   pub readonly matching: Frozen<Matching>,
   pub readonly review: Frozen<Review>,
+  // The outcome of each wait that has been tried, from 0 up.
+  pub readonly trials: Frozen<List<Trial>> = Frozen.of([]),
+  // How many readings an announcement waits for.
+  pub readonly wait: Size = 0,
   pub tab: Tab = :explanations,
   // The index of the reading that's shown.
   pub readonly reading: Size = 0,
@@ -31,12 +40,34 @@ pub fn App.new(take matching: Matching) -> App {
   require matching.steps.size > 0
 
   review = Review(matching)
-  App { matching: Frozen.of(matching), review: Frozen.of(review) }
+  var state = App { matching: Frozen.of(matching), review: Frozen.of(review) }
+  state.set_wait(0)
+  state
 }
 
 pub fn App.step(self) -> read Step { @matching.steps[@reading] }
 
 pub fn App.last_reading(self) -> Size { @matching.steps.size - 1 }
+
+pub fn App.elapsed(self, reading: Size) -> Int {
+  @matching.steps[reading].reading.seconds - @matching.steps[0].reading.seconds
+}
+
+// How long a wait lasts at the walk's average rate of readings.
+pub fn App.typical_seconds(self, wait: Size) -> Int {
+  if wait == 0 { 0 } else { @elapsed(@last_reading()) * wait / @last_reading() }
+}
+
+pub fn App.trial(self) -> read Trial { @trials.value[@wait] }
+
+// A wait can be at most as long as the walk.
+pub fn App.set_wait(edit self, wait: Int) {
+  @wait = wait.clamp(0, @last_reading())
+  for untried in @trials.value.size..=min(@wait + waits_ahead, @last_reading()) {
+    trial = guide.try_wait(@matching.value, untried)
+    @trials.edit_value(trials => trials.push(trial))
+  }
+}
 
 // The first tab shows only what was known at the current reading.
 pub fn App.is_live(self) -> Bool { @tab is :explanations }
@@ -51,7 +82,10 @@ pub fn App.go_to(edit self, reading: Int) {
 }
 
 fn App.has_event(self, reading: Size) -> Bool {
-  @matching.steps[reading].is_split() or not @review.overturned[reading].is_empty()
+  @matching.steps[reading].is_split()
+    or not @review.overturned[reading].is_empty()
+    or not @trial().heard_at(reading).is_empty()
+    or not @trial().missed_at(reading).is_empty()
 }
 
 pub fn App.go_to_next_event(edit self) {

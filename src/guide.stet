@@ -29,6 +29,14 @@ pub fn Trial.count(self, verdict: Verdict) -> Int {
   @announcements.count(announcement => announcement.verdict == verdict)
 }
 
+pub fn Trial.heard_at(self, reading: Size) -> List<Announcement> {
+  @announcements.filter(announcement => announcement.heard == reading)
+}
+
+pub fn Trial.missed_at(self, reading: Size) -> List<Visit> {
+  @missed.filter(visit => visit.arrival == reading)
+}
+
 pub fn Trial.faults(self) -> Int { @count(:late) + @count(:wrong) + @missed.size }
 
 // The wait with the fewest faults. Of those, it has the fewest wrong announcements, and is

@@ -27,8 +27,7 @@ pub fn draw(edit frame: Frame, state: App) {
   picture.add_park()
   if state.is_live() { picture.add_explanations(state) } else { picture.add_comparison(state) }
   mark_past_readings(edit frame, picture.plot, state)
-  picture.paint(edit frame)
-  mark_reading(edit frame, picture.plot.dot(state.step().reading.position))
+  picture.paint(edit frame, state.step().reading.position)
   draw_scale(edit frame, scale)
 }
 
@@ -133,24 +132,39 @@ fn Picture.add_route(edit self, steps: [Step], route: Route) {
   }
 }
 
-fn Picture.paint(self, edit frame: Frame) {
-  for place in @area.places { @paint_name(edit frame, place) }
+fn Picture.paint(self, edit frame: Frame, reading: Position) {
   @plot.paint(edit frame)
+
+  // These are the cells that have text in them.
+  var taken = Set<(Int, Int)>()
   for marker in @markers {
     dot = @plot.dot(marker.position)
     frame.put(dot.column(), dot.row(), marker.text, marker.style)
+    taken.extend(cells(dot.column(), dot.row(), marker.text))
   }
+
+  here = @plot.dot(reading)
+  taken.add((here.column(), here.row()))
+  for place in @area.places { @paint_name(edit frame, edit taken, place) }
+  mark_reading(edit frame, here)
 }
 
-// A name goes in the first spot beside its place where it hides no line, or else is left out.
-fn Picture.paint_name(self, edit frame: Frame, place: park.Place) {
+fn cells(column: Int, row: Int, text: Str) -> List<(Int, Int)> {
+  List.filled_by(tui.display_width(text), offset => (column + offset, row))
+}
+
+// A name goes in the first spot beside its place where it hides nothing, or else is left out.
+fn Picture.paint_name(self, edit frame: Frame, edit taken: Set<(Int, Int)>, place: park.Place) {
   dot = @plot.dot(@area.position(place.point))
   width = tui.display_width(place.name)
-  spots = [(2, 0), (-1 - width, 0), (-width / 2, 1), (-width / 2, -1), (1 - width, 1), (0, -1)]
-  for (right, down) in spots {
-    if @plot.is_blank(dot.column() + right, dot.row() + down, width) {
-      return frame.put(dot.column() + right, dot.row() + down, place.name, styles.place)
-    }
+  beside = [(2, 0), (-1 - width, 0), (-width / 2, 1), (-width / 2, -1)]
+  diagonal = [(0, 1), (0, -1), (1 - width, 1), (1 - width, -1), (-1 - width, -1), (2, 1)]
+  for (right, down) in beside[..] + diagonal {
+    (column, row) = (dot.column() + right, dot.row() + down)
+    if not @plot.is_blank(column, row, width) { continue }
+    if cells(column, row, place.name).any(cell => taken.has(cell)) { continue }
+    taken.extend(cells(column, row, place.name))
+    return frame.put(column, row, place.name, styles.place)
   }
 }
 

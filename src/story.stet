@@ -1,6 +1,7 @@
 // Says in words what happened at the current reading.
 import extra/tui { Run }
 import ./app { App }
+import ./guide { Announcement }
 import ./park { Park, PointId }
 import ./styles
 import ./words
@@ -9,8 +10,31 @@ pub fn sentences(state: App) -> List<Run> {
   var runs = List<Run>()
   if gap(state) is some(text) { runs.push(Run { text: text + " ", style: styles.gap }) }
   if overturn(state) is some(text) { runs.push(Run { text: text + " ", style: styles.overturn }) }
+  for said in state.trial().heard_at(state.reading) { runs.push(announcement(state, said)) }
+  if not state.is_live() {
+    for visit in state.trial().missed_at(state.reading) {
+      name = state.matching.area.places[visit.place].name
+      runs.push(Run { text: "{name} is reached, but never announced. ", style: styles.missed })
+    }
+  }
+
   if state.step().live_guess() is some(guess) { runs.push(verdict_on(state, guess)) }
   runs
+}
+
+fn announcement(state: App, said: Announcement) -> Run {
+  text = "The guide announces {state.matching.area.places[said.place].name}"
+  if state.is_live() { return Run { text: "{text}. ", style: styles.place } }
+
+  position = state.review.final_route[said.heard].last()
+  trail = if position is some(point) { state.matching.area.trail_name(point) } else { "no trail" }
+  outcome = match said.verdict {
+    :right => "while the visitor is there"
+    :late => "after the visitor has left"
+    :wrong => "but the visitor is elsewhere, on {trail}"
+  }
+
+  Run { text: "{text}, {outcome}. ", style: styles.verdict(said.verdict) }
 }
 
 fn verdict_on(state: App, guess: PointId) -> Run {

@@ -5,9 +5,9 @@ import ./hindsight
 import ./park { Park, PointId }
 import ./styles
 
-pub const height = 4
+pub const height = 5
 
-const label_width = 7
+const label_width = 9
 
 pub fn draw(edit frame: Frame, state: App) {
   width = frame.columns - label_width
@@ -21,7 +21,12 @@ pub fn draw(edit frame: Frame, state: App) {
     copy state.review.final_route[first..].first_items(width)
   }
 
-  labels = ["Live", if state.is_live() { "Now" } else { "Final" }, "Events"]
+  labels: [Text; 4] = [
+    "Live",
+    if state.is_live() { "Now" } else { "Final" },
+    "Events",
+    "Wait {state.wait}",
+  ]
   for row, label in labels { frame.put(0, row, label, styles.quiet) }
   for offset, leg in legs {
     (reading, column) = (first + offset, label_width + offset)
@@ -34,9 +39,12 @@ pub fn draw(edit frame: Frame, state: App) {
 
     (event, event_style) = event_symbol(state, reading)
     frame.put(column, 2, event, event_style)
+
+    (said, said_style) = guide_symbol(state, reading)
+    frame.put(column, 3, said, said_style)
   }
 
-  frame.put(label_width + state.reading - first, 3, "▲", styles.reading)
+  frame.put(label_width + state.reading - first, 4, "▲", styles.reading)
 }
 
 fn initial(area: Park, point: PointId?) -> (Text, Style) {
@@ -49,4 +57,14 @@ fn event_symbol(state: App, reading: Size) -> (Str, Style) {
   if state.matching.steps[reading].is_split() { return ("╳", styles.gap) }
   if not state.review.overturned[reading].is_empty() { return ("!", styles.overturn) }
   ("─", styles.quiet)
+}
+
+// Verdicts and missed visits are hindsight, so the live tab leaves them out.
+fn guide_symbol(state: App, reading: Size) -> (Str, Style) {
+  if state.trial().heard_at(reading).first() is some(said) {
+    return ("♪", if state.is_live() { styles.place } else { styles.verdict(said.verdict) })
+  }
+
+  is_missed = not state.is_live() and not state.trial().missed_at(reading).is_empty()
+  (if is_missed { "?" } else { " " }, styles.missed)
 }

@@ -1,6 +1,7 @@
 // What the screen shows, and what each key does.
 import extra/term_ui as ui
 import extra/tui { Run, Style }
+import ./announcements
 import ./app { App, Tab }
 import ./comparison
 import ./explanations
@@ -24,6 +25,7 @@ pub fn show(edit state: App) {
       match state.tab {
         :explanations => explanations.show(edit state)
         :comparison => comparison.show(edit state)
+        :announcements => announcements.show(edit state)
       }
     })
   }))
@@ -47,6 +49,9 @@ fn handle_keys(edit state: App) {
       :tab => state.next_tab()
       :char('1') => state.tab = :explanations
       :char('2') => state.tab = :comparison
+      :char('3') => state.tab = :announcements
+      :char(']') => state.set_wait(state.wait + 1)
+      :char('[') => state.set_wait(state.wait - 1)
       :char('n') => state.go_to_next_event()
       :char('p') => state.go_to_previous_event()
       :char(' ') => state.toggle_playing()
@@ -67,11 +72,12 @@ fn header(state: App) {
     Run { text: " {Int(tab) + 1} {tab.title} ", style }
   })
 
-  elapsed = state.step().reading.seconds - state.matching.steps[0].reading.seconds
   playing = if state.is_playing { "▶ " } else { "" }
   count = state.last_reading() + 1
   ui.row(() => {
     ui.styled_text(tabs, wraps: false, width: :fill)
-    ui.label("{playing}Reading {state.reading + 1} of {count}, at {words.clock(elapsed)}")
+    ui.label(
+      "{playing}Reading {state.reading + 1} of {count}, at {words.clock(state.elapsed(state.reading))}"
+    )
   })
 }

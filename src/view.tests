@@ -81,11 +81,12 @@ test "a point that's out of reach says so, and so does a reading with no trail n
 }
 
 test "an overturn is told, and the timeline keeps the guesses that it overturned" {
-  expect sample_screen(to_reading(17)).contains("Now    CCCCCCCCCCCCCCCCC")
+  expect sample_screen(to_reading(17)).contains("Now      CCCCCCCCCCCCCCCCC")
   shown = sample_screen(to_reading(18))
   expect shown.contains("Overturns 4 guesses, back to reading 14: Ridge Trail, not Creek Trail.")
-  expect shown.contains("Live   CCCCCRRRRRRRRCCCCR") and shown.contains("Now    CCCCRRRRRRRRRRRRRR")
-  expect shown.contains("Events ─────────────!───!")
+  expect shown.contains("Live     CCCCCRRRRRRRRCCCCR")
+    and shown.contains("Now      CCCCRRRRRRRRRRRRRR")
+  expect shown.contains("Events   ─────────────!───!")
 }
 
 test "each kind of gap is told" {
@@ -94,7 +95,7 @@ test "each kind of gap is told" {
 }
 
 test "n and p go from one event to the next" {
-  expect sample_screen("nn").contains("Reading 18 of")
+  expect sample_screen("nnn").contains("Reading 18 of")
     and sample_screen("nnp").contains("Reading 14 of")
   expect sample_screen(right + "p").contains("Reading 2 of")
 }
@@ -111,9 +112,31 @@ test "the screen shows nothing of the readings to come" {
 test "the second tab sets each live guess beside the final route" {
   shown = sample_screen("2" + to_reading(15))
   expect shown.contains(" 15 Creek Trail    Ridge Trail     x")
-    and shown.contains("Final  CCCCRRRRRRRRRRRRRRRRZ")
+    and shown.contains("Final    CCCCRRRRRRRRRRRRRRRRZ")
   expect shown.contains("Reading 18 overturned this guess: Ridge Trail, not Creek Trail.")
   expect shown.contains("90 of 96 live guesses held.")
   expect sample_screen("\t" + down).contains("Reading 2 of")
   expect sample_screen("2").contains("The live guess of Creek Trail held.")
+}
+
+test "the third tab counts each wait's faults, and stars the best" {
+  shown = sample_screen("3")
+  expect shown.contains("0 (0 s)          3     1    0      0")
+  expect shown.contains("3 (30 s) ★       3     0    0      0")
+  expect shown.contains("2:20 Waterfall                wrong")
+  expect sample_screen("3" + down.repeat(3)) == sample_screen("3]]]")
+  expect sample_screen("]]]][").contains("Wait 3") and sample_screen("[").contains("Wait 0")
+  expect not sample_screen("3]]]").contains("wrong")
+}
+
+test "an announcement is judged only in hindsight" {
+  expect sample_screen(to_reading(15)).contains("The guide announces Waterfall. ")
+  expect sample_screen("3" + to_reading(15))
+    .contains("announces Waterfall, but the visitor is elsewhere, on Ridge Trail.")
+}
+
+test "a wait as long as the walk misses the waterfall" {
+  matched = fixtures.matched(fixtures.ridge_and_creek(), [(140, -8), (160, -8), (180, -8)])
+  shown = screen(matched, "3]]]]]n")
+  expect shown.contains("Wait 2") and shown.contains("Waterfall is reached, but never announced.")
 }

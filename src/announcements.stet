@@ -1,0 +1,83 @@
+// The panel for tuning the wait: how each wait does, and what the chosen one announces.
+import extra/term_ui as ui
+import extra/tui { Style }
+import ./app { App }
+import ./guide { Trial }
+import ./styles
+import ./words
+
+const columns = [
+  ui.TableColumn { title: "Wait" },
+  ui.TableColumn { title: "Right", width: :fixed(5), align: :right },
+  ui.TableColumn { title: "Wrong", width: :fixed(5), align: :right },
+  ui.TableColumn { title: "Late", width: :fixed(4), align: :right },
+  ui.TableColumn { title: "Missed", width: :fixed(6), align: :right },
+]
+
+pub fn show(edit state: App) {
+  trials = state.trials.value
+  best = guide.best_wait(trials)
+  selected = ui.table_list(
+    "waits",
+    columns,
+    trials.size,
+    state.wait,
+    height: :weighted(2),
+    (wait, column) => {
+      style = if best == wait { styles.route } else { Style {} }
+      ui.label(
+        cells(state, trials[wait], best == wait)[column],
+        style: style,
+        align: columns[column].align,
+      )
+    },
+  )
+  if selected != state.wait { state.set_wait(selected) }
+
+  ui.separator()
+  ui.with_size((_, rows) => outcomes(state, rows))
+}
+
+fn cells(state: App, trial: Trial, is_best: Bool) -> [Text; 5] {
+  star = if is_best { " ★" } else { "" }
+  [
+    "{trial.wait} ({state.typical_seconds(trial.wait)} s){star}",
+    "{trial.count(:right)}",
+    "{trial.count(:wrong)}",
+    "{trial.count(:late)}",
+    "{trial.missed.size}",
+  ]
+}
+
+data Outcome { reading: Size, place: Size, label: Text, style: Style }
+
+// Lists what's announced and what's missed, scrolled to the current reading.
+fn outcomes(state: App, rows: Size) {
+  trial = state.trial()
+  heard = trial.announcements.map(said => Outcome {
+    reading: said.heard,
+    place: said.place,
+    label: said.verdict.name,
+    style: styles.verdict(said.verdict),
+  })
+
+  missed = trial.missed.map(visit => {
+    Outcome { reading: visit.arrival, place: visit.place, label: "missed", style: styles.missed }
+  })
+
+  all = (heard + missed).sorted_by(outcome => outcome.reading)
+  if all.is_empty() {
+    return ui.label("Nothing is announced.", style: styles.quiet)
+  }
+
+  passed = all.count(outcome => outcome.reading < state.reading)
+  first = max(min(passed - rows / 2, all.size - rows), 0)
+  for outcome in all[first..].first_items(rows) {
+    style = Style { ..outcome.style, reverse: outcome.reading == state.reading }
+    ui.row(gap: 1, () => {
+      ui.label(words.clock(state.elapsed(outcome.reading)).pad_start(6), style: styles.quiet)
+      ui.label(state.matching.area.places[outcome.place].name, width: :fill)
+      ui.label(outcome.label, style: style)
+    })
+  }
+}
