@@ -34,6 +34,7 @@ pub type App {
   pub readonly lists_all_points: Bool = false,
   pub readonly zoom: Zoom = 0,
   pub readonly is_playing: Bool = false,
+  pub shows_help: Bool = false,
 }
 
 pub fn App.new(take matching: Matching) -> App {

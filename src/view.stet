@@ -5,6 +5,7 @@ import ./announcements
 import ./app { App, Tab }
 import ./comparison
 import ./explanations
+import ./help
 import ./map
 import ./story
 import ./styles
@@ -12,6 +13,7 @@ import ./timeline
 import ./words
 
 const play_interval = 400ms
+const key_hints = "←→ step  n/p event  space play  ↑↓ select  [ ] wait  +- zoom  ? help  q quit"
 
 // This runs again after every key or timer, so it changes the state only inside a handler.
 pub fn show(edit state: App) {
@@ -32,16 +34,18 @@ pub fn show(edit state: App) {
 
   ui.canvas(height: :fixed(timeline.height), (edit frame) => timeline.draw(edit frame, state))
   ui.column(height: :fixed(2), () => ui.styled_text(story.sentences(state)))
-  ui.label(
-    "←→ step  n/p event  ↑↓ select  a all points  space play  +- zoom  q quit",
-    style: styles.quiet,
-  )
+  ui.label(key_hints, style: styles.quiet)
+  if state.shows_help {
+    ui.dialog("help", "Any key closes this", width: :fixed(80), help.show)
+  }
 }
 
 fn handle_keys(edit state: App) {
   ui.intercept_keys(event => {
     :key(key, :plain) = event else return false
     match key {
+      _ if state.shows_help => state.shows_help = false
+      :char('?') => state.shows_help = true
       :right => state.go_to(state.reading + 1)
       :left => state.go_to(state.reading - 1)
       :home => state.go_to(0)

@@ -140,3 +140,32 @@ test "a wait as long as the walk misses the waterfall" {
   shown = screen(matched, "3]]]]]n")
   expect shown.contains("Wait 2") and shown.contains("Waterfall is reached, but never announced.")
 }
+
+test "? opens the help, and the next key only closes it" {
+  expect sample_screen("?").contains("zoom the map") and sample_screen("?").contains("? missed")
+  expect sample_screen("?" + right) == sample_screen("")
+  expect sample_screen("2?" + down) == sample_screen("2")
+}
+
+const moves: List<Text> = [right, right, left, home, end, down, "\x1b[A", "\x1b[6~"]
+const letters = "123\tnpa[]+- ?"
+
+type Choices = List<u8> where it.size <= 20
+type ScreenSide = Int where 0 <= it <= 100
+
+test "no keys break the screen, at any size" (
+  sketch: fixtures.Sketch,
+  stroll: fixtures.Stroll,
+  choices: Choices,
+  size: (ScreenSide, ScreenSide),
+) {
+  keys = moves + letters.char_list().map(letter => "{letter}")
+  var state = App(fixtures.strolled(sketch, [(0, 7, 7)] + stroll)), session = ui.Session.new(size)
+  for choice in choices {
+    session.send_keys(keys[choice % keys.size])
+    session.advance(play_interval)
+    _ = render(edit session, edit state)
+    expect state.selected == 0 or state.selected < state.rivals().size
+    expect state.trial().wait == state.wait
+  }
+}
