@@ -1,11 +1,16 @@
 // The state of the interface, and what the user can do to it. It knows nothing about the screen.
+import ./geometry { meter }
 import ./guide { Trial }
 import ./hindsight { Review }
 import ./matching { Matching, Step }
+import ./park { Park }
 import ./rivals { Rival }
 
 // Each level doubles the map's scale. At 0 it shows the whole park.
 const max_zoom = 12
+
+// At first the map spans no more than this, so that neighboring trails can be told apart.
+const opening_span = 250 * meter
 
 // How many waits are tried beyond the chosen one.
 const waits_ahead = 8
@@ -32,7 +37,7 @@ pub type App {
   // A row of `rivals()`.
   pub readonly selected: Size = 0,
   pub readonly lists_all_points: Bool = false,
-  pub readonly zoom: Zoom = 0,
+  pub readonly zoom: Zoom,
   pub readonly is_playing: Bool = false,
   pub shows_help: Bool = false,
 }
@@ -41,9 +46,18 @@ pub fn App.new(take matching: Matching) -> App {
   require matching.steps.size > 0
 
   review = Review(matching)
-  var state = App { matching: Frozen.of(matching), review: Frozen.of(review) }
+  zoom = opening_zoom(matching.area)
+  var state = App { matching: Frozen.of(matching), review: Frozen.of(review), zoom }
   state.set_wait(0)
   state
+}
+
+fn opening_zoom(area: Park) -> Zoom {
+  (south_west, north_east) = area.bounds()
+  span = max(north_east.x - south_west.x, north_east.y - south_west.y)
+  var zoom: Zoom = 0
+  while zoom < max_zoom and (span >> zoom) > opening_span { zoom += 1 }
+  zoom
 }
 
 pub fn App.step(self) -> read Step { @matching.steps[@reading] }

@@ -56,10 +56,10 @@ fn handicap(state: App, candidate: Candidate) -> Int {
 }
 
 fn details(state: App, rival: Rival) -> Text {
-  near = "{words.meters(offset(state, rival))} from the reading"
-  rank = rival.rank else return "{near}, but too far to walk from any previous candidate."
+  near = "{words.meters(offset(state, rival))} from the reading.\n"
+  rank = rival.rank else return near + "It's too far to walk to from every previous candidate."
   candidate = state.step().candidates[rank]
-  if candidate.from is none { return "{near}, with no earlier candidate to walk from." }
+  if candidate.from is none { return near + "A piece of the walk starts here." }
   start = state.matching.area.trail_name(candidate.leg[0])
-  "{near}, after walking {words.meters(candidate.walked)} from {start}."
+  near + "Walked {words.meters(candidate.walked)} from {start}."
 }

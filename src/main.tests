@@ -18,7 +18,7 @@ test "q quits, and the terminal is put back" {
   Stdin.after(1s, "\x1b[C")
   Stdin.after(2s, "q")
   expect main() == 0 and Terminal.mode is :normal
-  expect Stdout.out.contains("Waterfall")
+  expect last_screen().contains("Reading 2 of 100")
 }
 
 test "Ctrl-C isn't a success" {

@@ -41,8 +41,24 @@ fn viewpoint(state: App, columns: Size, rows: Size) -> (Position, Int) {
     (north_east.y - south_west.y) / max(4 * rows - 10, 1),
   )
   scale = (whole_park >> state.zoom) + 1
-  if state.zoom > 0 { return (state.step().reading.position, scale) }
-  (geometry.between(south_west, north_east, 1, 2), scale)
+  if state.zoom == 0 {
+    return (geometry.between(south_west, north_east, 1, 2), scale)
+  }
+
+  reading = state.step().reading.position
+  center = Position {
+    x: follow(reading.x, south_west.x, north_east.x, columns * scale),
+    y: follow(reading.y, south_west.y, north_east.y, 2 * rows * scale),
+  }
+
+  (center, scale)
+}
+
+// Centers one axis on the reading. Near the park's edges, at `low` and `high`, the center moves
+// inward by up to two thirds of `half_span`, so that less of the map is empty.
+fn follow(reading: Int, low: Int, high: Int, half_span: Int) -> Int {
+  inset = min(half_span * 2 / 3, (high - low) / 2)
+  reading.clamp(low + inset, high - inset).clamp(reading - inset, reading + inset)
 }
 
 fn Picture.mark(edit self, position: Position, text: Str, style: Style) {

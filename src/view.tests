@@ -47,18 +47,20 @@ test "space plays the walk to its end, and then again from the start" {
 
 test "the map shows a gap once the walk has reached it" {
   (number, gaps) = each((57, 0), (58, 1), (77, 1), (78, 2))
-  panels = sample_screen(to_reading(number)).lines().filter(line => line.starts_with("│")).join("")
+  panels =
+    sample_screen("-" + to_reading(number)).lines().filter(line => line.starts_with("│")).join("")
   expect panels.count("╳") == gaps
 }
 
 test "a reading that's off the map is pointed to" {
-  expect screen(fixtures.matched(fixtures.switchback(), [(100, -9000)]), "").contains(" ↓ ")
+  expect screen(fixtures.matched(fixtures.switchback(), [(100, -9000)]), "-").contains(" ↓ ")
 }
 
-test "zooming in follows the reading" {
-  expect sample_screen("").contains("Lookout") and not sample_screen("++").contains("Lookout")
+test "the map opens close up and follows the reading, and zooms out to the whole park" {
+  expect not sample_screen("").contains("Lookout") and sample_screen("-").contains("Lookout")
+  expect sample_screen(to_reading(53)).contains("Lookout")
   expect sample_screen(to_reading(53) + "++").contains("Lookout")
-  expect sample_screen("+--") == sample_screen("")
+  expect sample_screen("+---") == sample_screen("-")
 }
 
 test "the rivals are listed with their scores, and one can be selected" {
