@@ -1,6 +1,6 @@
 // Finds the live guesses that later readings overturn.
 import ./geometry { meter }
-import ./matching { Matching, Route }
+import ./matching { Matching, Route, Step }
 import ./park { Park, PointId }
 import ./paths { Paths }
 
@@ -8,27 +8,27 @@ import ./paths { Paths }
 // further than this on foot.
 pub const tolerance = 25 * meter
 
-pub fn agrees(area: Park, guess: PointId, revised: PointId) -> Bool {
+fn agrees(area: Park, guess: PointId, revised: PointId) -> Bool {
   guess == revised or Paths(area, guess, tolerance).distance_to(revised) is not none
 }
 
+// For each of a step's candidates, whether it agrees with the live guess.
+fn agreement(area: Park, step: Step) -> List<Bool> {
+  search = Paths(area, step.live_guess() else return [], tolerance)
+  step.candidates.map(candidate => search.distance_to(candidate.point) is not none)
+}
+
 // The earlier readings whose live guess stood until reading `latest` and then didn't, in order.
-pub fn overturned_by(matching: Matching, latest: Size) -> List<Size> {
+fn overturned_by(steps: [Step], agreements: [List<Bool>], latest: Size) -> List<Size> {
   var overturned = List<Size>()
 
   // These are the ranks in the best explanations before and after the latest reading. Once the two
   // meet, they're the same all the way back.
-  var before: Size = 0, after = matching.steps[latest].rank_before(0)
+  var before: Size = 0, after = steps[latest].rank_before(0)
   for index in reverse 0..latest {
     if before == after { break }
-    step = matching.steps[index]
-    guess = step.candidates[0].point
-    if not agrees(matching.area, guess, step.candidates[after].point)
-        and agrees(matching.area, guess, step.candidates[before].point) {
-      overturned.push(index)
-    }
-
-    (before, after) = (step.rank_before(before), step.rank_before(after))
+    if agreements[index][before] and not agreements[index][after] { overturned.push(index) }
+    (before, after) = (steps[index].rank_before(before), steps[index].rank_before(after))
   }
 
   overturned.reversed()
@@ -53,7 +53,10 @@ pub data Review {
 
 pub fn Review.new(matching: Matching) -> Review {
   final_route = matching.final_route()
-  overturned = List.filled_by(matching.steps.size, latest => overturned_by(matching, latest))
+  agreements = matching.steps.map(step => agreement(matching.area, step))
+  overturned = List.filled_by(matching.steps.size, latest => {
+    overturned_by(matching.steps, agreements, latest)
+  })
 
   // A guess may be overturned and later restored, and then it isn't mistaken.
   var mistaken = Map<Size, Size>()

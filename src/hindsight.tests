@@ -1,8 +1,6 @@
 import ./fixtures { Sketch, Stroll, matched, point_at, ridge_and_creek, strolled }
 
-fn overturns(matching: Matching) -> List<List<Size>> {
-  List.filled_by(matching.steps.size, latest => overturned_by(matching, latest))
-}
+fn overturns(matching: Matching) -> List<List<Size>> { Review(matching).overturned }
 
 test "a guess stands if it moves a little along its trail, but not if it moves to the next one" {
   area = ridge_and_creek()
@@ -26,6 +24,7 @@ test "a guess is overturned just when the best route stops agreeing" (
 ) {
   matching = strolled(sketch, stroll)
   distances = fixtures.all_distances(matching.area)
+  overturned = overturns(matching)
   var stood = List<Bool>()
   for latest in 0..matching.steps.size {
     route = matching.route(0, latest)
@@ -36,7 +35,7 @@ test "a guess is overturned just when the best route stops agreeing" (
 
     for index in 0..=latest {
       expect is_mistaken(matching, index, route[index]) == not stands[index]
-      expect overturned_by(matching, latest).has(index)
+      expect overturned[latest].has(index)
         == (not stands[index] and (index == latest or stood[index]))
     }
 

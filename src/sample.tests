@@ -14,7 +14,7 @@ test "the final route takes the trails that the sample walk was made up along" {
 
 test "the sample has an overturned guess and both kinds of gap" {
   sample = matched(Settings {})
-  expect hindsight.overturned_by(sample, 17) == [13, 14, 15, 16]
+  expect hindsight.Review(sample).overturned[17] == [13, 14, 15, 16]
   expect sample.steps.count(step => step.join is :unreachable) == 1
   expect sample.steps.count(step => step.join is :off_trail) == 4
 }
