@@ -2,32 +2,84 @@
 import ./geometry { distance }
 import ./park { Park, PointId }
 
+pub spec fn is_link(area: Park, from: PointId, to: PointId) -> Bool {
+  from < area.points.size and to < area.points.size and area.points[from].neighbors.has(to)
+}
+
+pub spec fn link_length(area: Park, from: PointId, to: PointId) -> Int {
+  claim result >= 0
+
+  if not is_link(area, from, to) { return 0 }
+  distance(area.points[from].position, area.points[to].position)
+}
+
+pub spec fn length(area: Park, path: [PointId]) -> Int {
+  claim result >= 0
+
+  if path.size < 2 {
+    0
+  } else {
+    link_length(area, path[0], path[1]) + length(area, path[1..])
+  }
+}
+
+// Whether a path goes from one point to another without leaving the trails.
+pub spec fn connects(area: Park, path: [PointId], from: PointId, to: PointId) -> Bool {
+  path.size > 0
+    and path[0] == from
+    and path[path.size - 1] == to
+    and every i in 1..path.size { is_link(area, path[i - 1], path[i]) }
+}
+
 // A way to get to `point`, which extends the earlier visit at the index `previous`.
 data Visit { point: PointId, walked: Int, previous: Size? }
 
+// `shortest` has the index of each point's shortest visit.
+type Search { visits: List<Visit>, shortest: Map<PointId, Size> }
+
 // The shortest paths from one point to all those within a limit.
 pub type Paths {
-  visits: List<Visit>,
-  // The index of each point's shortest visit.
-  shortest: Map<PointId, Size>,
+  pub readonly area: read Park,
+  pub readonly start: PointId,
+  pub readonly limit: Int,
+  search: Search,
 }
+  claim @search.is_sound(@area, @start, @limit)
+  claim @search.has_reached(@start, 0)
+  claim @search.is_expanded(@area, @limit, @search.visits.size)
 
 // Links are all about as long as each other, so a breadth-first search seldom has to visit a point
 // again, and needs no priority queue. `visits` is its queue.
 pub fn Paths.new(area: Park, start: PointId, limit: Int) -> Paths {
-  var paths = Paths {
+  require limit >= 0
+  claim identical(result.area, area) and result.start == start and result.limit == limit
+
+  var search = Search {
     visits: [Visit { point: start, walked: 0, previous: none }],
-    shortest: Map.of_pairs([(start, 0)]),
+    shortest: Map(),
   }
 
+  search.shortest[start] = 0
+
   var next: Size = 0
-  while next < paths.visits.size {
-    visit = paths.visits[next]
-    if paths.shortest.get(visit.point) == next {
-      for neighbor in area.points[visit.point].neighbors {
+  while next < search.visits.size {
+    invariant next <= search.visits.size
+    invariant search.is_sound(area, start, limit) and search.has_reached(start, 0)
+    invariant search.is_expanded(area, limit, next)
+
+    visit = search.visits[next]
+    if search.shortest.get(visit.point) == next {
+      for done, neighbor in area.points[visit.point].neighbors {
+        invariant next < search.visits.size and search.visits[next] == visit
+        invariant search.is_sound(area, start, limit) and search.has_reached(start, 0)
+        invariant search.is_expanded(area, limit, next)
+        invariant every i in 0..done {
+          search.has_tried(area, limit, visit, area.points[visit.point].neighbors[i])
+        }
+
         walked = visit.walked + distance(area.position(visit.point), area.position(neighbor))
         if walked <= limit {
-          paths.offer(Visit { point: neighbor, walked, previous: next })
+          search.offer(Visit { point: neighbor, walked, previous: next })
         }
       }
     }
@@ -35,28 +87,100 @@ pub fn Paths.new(area: Park, start: PointId, limit: Int) -> Paths {
     next += 1
   }
 
-  paths
+  Paths { area, start, limit, search }
 }
 
-fn Paths.offer(edit self, visit: Visit) {
-  if @distance_to(visit.point) is some(known) and known <= visit.walked { return }
+fn Search.offer(edit self, visit: Visit) {
+  if @shortest.get(visit.point) is some(index) and @visits[index].walked <= visit.walked { return }
   @shortest[visit.point] = @visits.size
   @visits.push(visit)
 }
 
-pub fn Paths.reached(self) -> List<PointId> { @shortest.keys() }
+pub fn Paths.reached(self) -> List<PointId> { @search.shortest.keys() }
 
 // How far it is to walk to a point, or none if that's over the limit.
-pub fn Paths.distance_to(self, point: PointId) -> Int? { @visits[try @shortest.get(point)].walked }
+pub fn Paths.distance_to(self, point: PointId) -> Int? {
+  claim if result is some(walked) { 0 <= walked <= @limit }
+
+  @search.visits[try @search.shortest.get(point)].walked
+}
 
 // The points on the way, including both ends.
 pub fn Paths.path_to(self, point: PointId) -> List<PointId> {
-  var index = @shortest.get(point) else panic("the point is within the limit")
+  claim connects(@area, result, @start, point)
+  claim @distance_to(point) is some(walked) and walked == length(@area, result)
+
+  visits = @search.visits
+  var index = @search.shortest.get(point) else panic("the point is within the limit")
+  spec total = visits[index].walked
   var path: List<PointId> = [point]
-  while @visits[index].previous is some(previous) {
+  while visits[index].previous is some(previous) {
+    invariant index < visits.size and connects(@area, path.reversed(), visits[index].point, point)
+    invariant visits[index].walked + length(@area, path.reversed()) == total
+
     index = previous
-    path.push(@visits[index].point)
+    path.push(visits[index].point)
   }
 
   path.reversed()
+}
+
+// The search misses nothing: however a point can be walked to within the limit, it finds a way
+// that's no longer.
+pub proof fn finds_every_path(paths: Paths, path: [PointId], end: PointId) {
+  require connects(paths.area, path, paths.start, end) and length(paths.area, path) <= paths.limit
+  claim paths.distance_to(end) is some(walked) and walked <= length(paths.area, path)
+
+  follows_path(paths.search, paths.area, paths.limit, path, 0)
+}
+
+// Each visit is the start, or is one link on from an earlier visit.
+spec fn Search.is_sound(self, area: Park, start: PointId, limit: Int) -> Bool {
+  (every point, index in @shortest { index < @visits.size and @visits[index].point == point })
+    and every index, visit in @visits {
+      0 <= visit.walked <= limit
+        and if visit.previous is some(previous) {
+          previous < index
+            and is_link(area, @visits[previous].point, visit.point)
+            and visit.walked
+              == @visits[previous].walked + link_length(area, @visits[previous].point, visit.point)
+        } else {
+          visit.point == start and visit.walked == 0
+        }
+    }
+}
+
+spec fn Search.has_reached(self, point: PointId, walked: Int) -> Bool {
+  @shortest.get(point) is some(index) and index < @visits.size and @visits[index].walked <= walked
+}
+
+spec fn Search.has_tried(self, area: Park, limit: Int, visit: Visit, neighbor: PointId) -> Bool {
+  walked = visit.walked + link_length(area, visit.point, neighbor)
+  walked > limit or @has_reached(neighbor, walked)
+}
+
+// Every link has been tried from each of the first `count` visits that's still a shortest one.
+spec fn Search.is_expanded(self, area: Park, limit: Int, count: Int) -> Bool {
+  every index, visit in @visits {
+    if index < count and @shortest.get(visit.point) == index {
+      visit.point < area.points.size and every neighbor in area.points[visit.point].neighbors {
+        @has_tried(area, limit, visit, neighbor)
+      }
+    }
+  }
+}
+
+proof fn follows_path(search: Search, area: Park, limit: Int, path: [PointId], walked: Int) {
+  require every point, index in search.shortest {
+    index < search.visits.size and search.visits[index].point == point
+  }
+
+  require search.is_expanded(area, limit, search.visits.size)
+  require path.size > 0 and connects(area, path, path[0], path[path.size - 1])
+  require search.has_reached(path[0], walked) and walked + length(area, path) <= limit
+  claim search.has_reached(path[path.size - 1], walked + length(area, path))
+
+  if path.size > 1 {
+    follows_path(search, area, limit, path[1..], walked + link_length(area, path[0], path[1]))
+  }
 }
