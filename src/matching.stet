@@ -2,9 +2,11 @@
 //
 // Scores are costs, so lower is better. They're hundredths of a negative log-likelihood: an
 // explanation that costs 100 more than another is e times less likely.
+part matching_rules
+
 import ./geometry { Position, distance, meter }
 import ./park { Park, PointId }
-import ./paths { Paths }
+import ./paths { Paths, connects, length }
 
 pub data Reading { seconds: u32, position: Position }
 
@@ -23,6 +25,11 @@ pub fn Settings.radius(self) -> Int { 3 * Int(@noise) * meter }
 // The furthest that the visitor can walk between two readings. The visitor is usually between two
 // trail points, so this allows for one more link.
 pub fn Settings.reach(self, earlier: Reading, later: Reading) -> Int {
+  // It's the distance at top speed, in whole centimeters, and 4 m more.
+  claim if later.seconds >= earlier.seconds {
+    result == (Int(later.seconds) - Int(earlier.seconds)) * Int(@top_speed) * 250 / 9 + 400
+  }
+
   seconds = max(Int(later.seconds) - Int(earlier.seconds), 0)
   seconds * Int(@top_speed) * 1000 * meter / 3600 + park.spacing
 }
@@ -85,29 +92,44 @@ pub type Matching {
   pub readonly settings: Settings,
   pub readonly steps: List<Step> = [],
 }
+  // A step is worked out from its own reading and the step before it, and from nothing else.
+  claim every index, step in @steps {
+    known_step(@area, @settings, @steps.get(index - 1), step.reading) == step
+  }
+  claim every index, step in @steps { step.follows(@area, @settings, @steps.get(index - 1)) }
+  claim every index in 1..@steps.size {
+    @steps[index].splits_only_if_stuck(@area, @settings, @steps[index - 1])
+  }
 
 pub fn Matching.new(take area: Park, settings: Settings, readings: [Reading]) -> Matching {
+  claim identical(result.area, old area) and result.settings == settings
+  claim result.steps.map(step => step.reading) == readings
+
   var matching = Matching { area, settings }
   for reading in readings { matching.add(reading) }
   matching
 }
 
 fn Matching.add(edit self, reading: Reading) {
-  step = if @steps.last() is some(previous) and not previous.candidates.is_empty() {
-    next_step(@area, @settings, previous, reading)
-  } else {
-    first_step(@area, @settings, reading, :starts)
-  }
+  claim identical(@area, old @area) and @settings == old @settings
+  claim @steps.map(step => step.reading) == (old @steps).map(step => step.reading) + [reading]
 
-  @steps.push(step)
+  @steps.push(step_after(@area, @settings, @steps.last(), reading))
 }
 
 // The explanation that ends in the candidate with this rank at reading `last`, back to `first`.
 pub fn Matching.route(self, first: Size, last: Size, rank: Size = 0) -> Route {
   require first <= last < @steps.size
+  claim result.size == last + 1 - first and @is_walkable(first, result)
 
   var legs = Route(), current = rank
   for index in reverse first..last + 1 {
+    invariant legs.size == last + 1 - index and @is_walkable(index, legs.reversed())
+    invariant if index <= last and @steps[index].join is :continues {
+      current < @steps[index - 1].candidates.size
+        and @steps[index - 1].candidates[current].point == legs[legs.size - 1][0]
+    }
+
     step = @steps[index]
     legs.push(if step.candidates.is_empty() { [] } else { step.candidates[current].leg })
     current = step.rank_before(current)
@@ -117,11 +139,28 @@ pub fn Matching.route(self, first: Size, last: Size, rank: Size = 0) -> Route {
 }
 
 pub fn Matching.final_route(self) -> Route {
+  claim result.size == @steps.size and @is_walkable(0, result)
+
   if @steps.is_empty() { [] } else { @route(0, @steps.size - 1) }
+}
+
+fn step_after(area: Park, settings: Settings, previous: Step?, reading: Reading) -> Step {
+  claim result.reading == reading and result.follows(area, settings, previous)
+  claim if previous is some(before) { result.splits_only_if_stuck(area, settings, before) }
+
+  if previous is some(before) and not before.candidates.is_empty() {
+    next_step(area, settings, before, reading)
+  } else {
+    first_step(area, settings, reading, :starts)
+  }
 }
 
 // Starts a piece of the walk. There's nowhere to have walked from, so only closeness counts.
 fn first_step(area: Park, settings: Settings, reading: Reading, join: Join) -> Step {
+  claim result.reading == reading
+  claim result.join == if result.candidates.is_empty() { :off_trail } else { join }
+  claim every candidate in result.candidates { candidate.leg == [candidate.point] }
+
   var candidates = List<Candidate>()
   for point in area.points_near(reading.position, settings.radius()) {
     closeness = settings.closeness(distance(area.position(point), reading.position))
@@ -132,10 +171,20 @@ fn first_step(area: Park, settings: Settings, reading: Reading, join: Join) -> S
 }
 
 fn next_step(area: Park, settings: Settings, previous: Step, reading: Reading) -> Step {
+  claim result.reading == reading and result.follows(area, settings, previous)
+  claim result.splits_only_if_stuck(area, settings, previous)
+
   reach = settings.reach(previous.reading, reading)
   searches = previous.candidates.map(candidate => Paths(area, candidate.point, reach))
   var candidates = List<Candidate>(), out_of_reach = List<PointId>()
-  for point in area.points_near(reading.position, settings.radius()) {
+  nearby = area.points_near(reading.position, settings.radius())
+  for done, point in nearby {
+    invariant if candidates.is_empty() {
+      every index in 0..done {
+        is_out_of_reach(area, previous.candidates, nearby[index], reach)
+      }
+    }
+
     if best_arrival(previous.candidates, searches, point, reach) is some(arrival) {
       closeness = settings.closeness(distance(area.position(point), reading.position))
       candidates.push(Candidate {
@@ -148,6 +197,7 @@ fn next_step(area: Park, settings: Settings, previous: Step, reading: Reading) -
         walked: arrival.walked,
       })
     } else {
+      proof none_arrives(area, previous.candidates, searches, point, reach)
       out_of_reach.push(point)
     }
   }
@@ -162,6 +212,11 @@ data Arrival { from: Size, walked: Int, cost: Int }
 
 // The cheapest way to get to a point, given a search from each of the previous candidates.
 fn best_arrival(previous: [Candidate], searches: [Paths], point: PointId, reach: Int) -> Arrival? {
+  claim (result is none) == searches.all(search => search.distance_to(point) is none)
+  claim if result is some(arrival) {
+    arrival.from < searches.size and searches[arrival.from].distance_to(point) == arrival.walked
+  }
+
   var best: Arrival? = none
   for from, search in searches {
     walked = search.distance_to(point) else continue
