@@ -31,7 +31,7 @@ pub fn Settings.reach(self, earlier: Reading, later: Reading) -> Int {
   }
 
   seconds = max(Int(later.seconds) - Int(earlier.seconds), 0)
-  seconds * Int(@top_speed) * 1000 * meter / 3600 + park.spacing
+  seconds * Int(@top_speed) * (10 * meter) / 36 + park.spacing  // 1 km/h is 10 m in 36 s.
 }
 
 // The cost of a trail point that's `offset` away from the reading: 50 at one standard deviation.

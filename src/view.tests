@@ -1,5 +1,6 @@
 // A Session runs the view with no terminal.
 import ./fixtures
+import ./formats
 import ./matching { Matching, Settings }
 import ./sample
 
@@ -170,4 +171,20 @@ test "no keys break the screen, at any size" (
     expect state.selected == 0 or state.selected < state.rivals().size
     expect state.trial().wait == state.wait
   }
+}
+
+test "the largest times, coordinates and settings can be shown" {
+  area = formats.parse_park("trail Edge: -10000000,-10000000 -9999980,-9999990")
+  readings = formats.parse_walk(
+    "0 -10000000,-10000000\n4294967295 -9999990,-9999995\n4294967295 10000000,10000000"
+  )
+  settings = each(Settings { noise: 1, top_speed: 1 }, Settings { noise: 65535, top_speed: 65535 })
+  keys = end + each("", "2", "3]]", "+".repeat(20))
+  expect screen(Matching(area, settings, readings), keys).contains("Reading 3 of 3")
+}
+
+test "a name can't send commands to the terminal" {
+  area = formats.parse_park("trail \x1b[2J滝: 0,0 90,0\nplace 滝\x07: 40,0")
+  shown = screen(Matching(area, Settings {}, fixtures.walk([(40, 5)])), each("1", "2", "3"))
+  expect shown.contains("滝") and not shown.contains("\x1b") and not shown.contains("\x07")
 }
