@@ -12,3 +12,17 @@
 4. The final route is the best-scoring explanation of each piece of the walk.
 5. If the final route disagrees with a live guess, some later reading is shown as overturning it.
 6. A place is announced by how far away it is along the trails, so the waterfall isn't announced to someone who is matched to the ridge above it.
+
+## Other rules
+- A guess is overturned when the best explanation moves that reading more than 25 m from it, on foot. So near a junction, a guess can hold although the trail's name changes.
+- A later reading can restore an overturned guess, which then counts as held. A split settles all the guesses before it.
+- A rival is a nearby point with no better neighbor. Its odds compare the best explanations that end at the listed points, and so they change when all the points are listed.
+- Of two equally cheap candidates, the nearer one wins, and then the one that was laid first from the park file.
+- The visitor arrives at a place on coming within 20 m of it on foot, and leaves beyond 45 m. It's announced once for each visit. A reading that's off the trails doesn't end a visit.
+- With a wait of N, the guide acts on where the best explanation puts the visitor N readings ago. It never acts on the last N readings of a walk.
+- By the final route, an announcement is right if the visitor is at the place when it plays, late if they were there but have left, and otherwise wrong. A visit that gets no announcement is missed.
+- The starred wait has the fewest wrong, late and missed, then the fewest wrong, and then is the shortest. Only the listed waits are compared, and the list goes 8 beyond the longest that has been chosen.
+- The wait in seconds is at the walk's average rate of readings.
+- A junction, or a line that two trails share, takes the name of the trail that comes first in the file.
+- A place has to be within 4 m of a trail point. Readings may share a time, but can't go back in time. Coordinates are rounded to centimeters, and are within 10,000 km of 0,0.
+- A bad file is reported before the screen opens, with exit code 1. A bad command line exits with 2.
