@@ -97,6 +97,40 @@ test "each kind of gap is told" {
   expect sample_screen(to_reading(78)).contains("Gap: no nearby point is within a 29 m walk")
 }
 
+// Whether there's a ╳ in each of the timeline's first `count` columns.
+fn timeline_gaps(shown: Str, count: Size) -> List<Bool> {
+  line = shown.lines().first_where(line => line.starts_with("Events")) else panic("it's missing")
+  line.char_list()[9..][..count].map(symbol => symbol == '╳')
+}
+
+// Whether there's a ╳ in each of the first `count` rows on the second tab.
+fn listed_gaps(shown: Str, count: Size) -> List<Bool> {
+  shown.lines()[3..][..count].map(line => line.cut_text("││").1?.contains("╳") == true)
+}
+
+test "both kinds of gap are on every tab's timeline, and in the second tab's list" {
+  readings = [(20, 0), (32, 0), (160, 0), (172, 0), (172, -90), (172, 0)]
+  walk = fixtures.matched(fixtures.switchback(), readings)
+  gaps = [false, false, true, false, true, false]
+  expect timeline_gaps(screen(walk, each("1", "2", "3") + end), 6) == gaps
+  expect listed_gaps(screen(walk, "2"), 6) == gaps
+}
+
+test "a gap is shown at each split, and nowhere else" (
+  sketch: fixtures.Sketch,
+  stroll: fixtures.Stroll,
+) {
+  walk = fixtures.strolled(sketch, [(0, 7, 7)] + stroll)
+  splits = walk.steps.map(step => step.join is :unreachable | :off_trail)
+  listed = splits.first_items(11)  // The list has room for this many.
+  expect listed_gaps(screen(walk, "2"), listed.size) == listed
+  for tab in ["1", "2", "3"] {
+    shown = screen(walk, tab + end)
+    expect timeline_gaps(shown, splits.size) == splits
+    expect shown.contains("Gap: ") == splits.last()
+  }
+}
+
 test "n and p go from one event to the next" {
   expect sample_screen("nnn").contains("Reading 18 of")
     and sample_screen("nnp").contains("Reading 14 of")

@@ -1,0 +1,105 @@
+import ./app { Tab }
+import ./fixtures { Sketch, Stroll, matched, trail }
+import ./matching { Matching }
+
+// The whole park, at the walk's last reading.
+fn overview(take matching: Matching, tab: Tab) -> App {
+  var state = App(matching)
+  state.tab = tab
+  state.go_to(state.last_reading())
+  state.zoom_by(-state.zoom)
+  state
+}
+
+data Ink { column: Int, row: Int, symbol: Char, style: Style }
+
+// Each cell that isn't blank.
+fn inked(frame: Frame) -> List<Ink> {
+  var cells = List<Ink>()
+  for row, runs in frame.runs() {
+    var column = 0
+    for run in runs {
+      for symbol in run.text.chars {
+        if symbol != ' ' { cells.push(Ink { column, row, symbol, style: run.style }) }
+        column += 1
+      }
+    }
+  }
+
+  cells
+}
+
+fn drawn(state: App) -> Frame {
+  var frame = Frame((40, 12))
+  draw(edit frame, state)
+  frame
+}
+
+fn Ink.is_line(self) -> Bool { @symbol is '⠁'..='⣿' }
+
+// Two trails that run north, with 300 m of open ground between them.
+fn two_banks() -> Park {
+  Park([trail("West", [(0, 0), (0, 80)]), trail("East", [(300, 0), (300, 80)])])
+}
+
+test "a gap is dashed, and is marked where the route stops" {
+  // The second walk has a reading that's off the trails, half way across.
+  crossing = each([(0, 40), (300, 40)][..], [(0, 40), (150, 40), (300, 40)][..])
+  readings = [(0, 0), (0, 20)] + crossing + [(300, 60), (300, 80)]
+  frame = drawn(overview(matched(two_banks(), readings), each(Tab.all)))
+  cells = inked(frame)
+  expect frame.text().count("╳ gap") == 1
+  expect cells.has(Ink { column: 1, row: 6, symbol: '╳', style: styles.gap })
+
+  // Between the label and the east trail, each cell has one dot where a solid line has two.
+  across = cells.filter(ink => ink.is_line() and 6 <= ink.column < 38)
+  expect across.map(ink => ink.column).sorted() == List.filled_by(32, index => 6 + index)
+  expect across.all(ink => ink.symbol is '⠁' | '⠂' | '⠄' | '⡀' and ink.style == styles.gap)
+
+  // The route is drawn on both sides.
+  route = cells.filter(ink => ink.is_line() and ink.style == styles.route)
+  expect Set.of(route.map(ink => ink.column)) == Set.of([1, 38])
+}
+
+test "a walk that isn't split has no gap on the map" {
+  state = overview(matched(two_banks(), [(0, 0), (0, 20), (0, 40)]), each(Tab.all))
+  expect not inked(drawn(state)).any(ink => ink.style == styles.gap)
+}
+
+// A blank plot with the map's center and scale.
+fn overlay(state: App) -> Plot {
+  (center, scale) = viewpoint(state, 40, 12)
+  Plot(40, 12, center, scale)
+}
+
+fn Plot.has_dots_at(self, ink: Ink) -> Bool { not @is_blank(ink.column, ink.row, 1) }
+
+test "routes and rivals keep to the trails, and the route to its own legs" (
+  sketch: Sketch,
+  stroll: Stroll,
+  tab: Tab,
+  row: u8,
+) {
+  var state = overview(fixtures.strolled(sketch, [(0, 7, 7)] + stroll), tab)
+  state.select(Int(row) % max(state.rivals().size, 1))
+  area = state.matching.area
+  var links = overlay(state), legs = overlay(state)
+  for point in area.points {
+    links.line(point.position, point.position, Style {})
+    for neighbor in point.neighbors {
+      links.line(point.position, area.position(neighbor), Style {})
+    }
+  }
+
+  for leg in state.matching.final_route() {
+    for index, point in leg {
+      legs.line(area.position(point), area.position(leg.get(index + 1) else point), Style {})
+    }
+  }
+
+  for ink in inked(drawn(state)) {
+    if not ink.is_line() or ink.style == styles.quiet or ink.style == styles.gap { continue }
+    expect links.has_dots_at(ink)
+    if ink.style == styles.route { expect legs.has_dots_at(ink) }
+  }
+}
