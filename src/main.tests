@@ -60,6 +60,31 @@ test "it shows the files that are named" {
   expect last_screen().contains("Pond") and last_screen().contains("Reading 1 of 2")
 }
 
+// The second reading is too far to walk to, and the third is off the trails. Their gaps are told
+// with the reach, which comes from the top speed, and the radius, which comes from the noise.
+test "--noise and --top-speed reach the matcher" {
+  (options, radius, reach) = each(
+    ("", 30, 29),
+    ("--noise 7", 21, 29),
+    ("--top-speed 18", 30, 54),
+    ("--noise 7 --top-speed 18", 21, 54),
+  )
+  (keys, told) = each(
+    ("n", "Gap: no nearby point is within a {reach} m walk"),
+    ("nn", "Gap: no trail is within {radius} m,"),
+  )
+  prepare("trail Long: 0,0 900,0", "0 0,0\n10 500,0\n20 500,99", "my.park my.walk {options}")
+  Stdin.after(1s, keys)
+  Stdin.after(2s, "q")
+  expect main() == 0 and last_screen().contains(told)
+}
+
+test "--noise and --top-speed apply to the sample too" {
+  prepare("", "", "--noise 7 --top-speed 18")
+  options = cli.read<Options>("which-trail")
+  expect match_walk(options).settings == Settings { noise: 7, top_speed: 18 }
+}
+
 test "a bad file is reported before the screen opens" {
   (arguments, message) = each(
     (
