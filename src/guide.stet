@@ -98,19 +98,12 @@ fn Ranges.new(area: Park) -> Ranges {
   Ranges { by_point }
 }
 
-// Each place that's in range of some part of a leg, with how close the leg comes to it.
-fn Ranges.along(self, leg: [PointId]) -> Map<Size, Int> {
-  var closest = Map<Size, Int>()
-  for point in leg {
-    for near in @by_point.get(point) else continue {
-      closest[near.place] = min(near.walked, closest.get(near.place) else near.walked)
-    }
-  }
+fn Ranges.at(self, point: PointId) -> [InRange] { @by_point.get(point) else return [] }
 
-  closest
+// Whether a place is in range of some part of a leg.
+fn Ranges.touches(self, place: Size, leg: [PointId]) -> Bool {
+  leg.any(point => @at(point).any(near => near.place == place))
 }
-
-fn Ranges.touches(self, place: Size, leg: [PointId]) -> Bool { @along(leg).has(place) }
 
 // The reading at which a place came into range, and its index in the visits once it's arrived at.
 data Approach { first: Size, visit: Size? = none }
@@ -119,18 +112,23 @@ data Approach { first: Size, visit: Size? = none }
 fn Ranges.visits(self, route: Route) -> List<Visit> {
   var visits = List<Visit>(), approaches = Map<Size, Approach>()
   for reading, leg in route {
-    // A stray reading shouldn't end a visit, and have the place announced again.
-    if leg.is_empty() { continue }
-
-    closest = @along(leg)
-    approaches.retain((place, _) => closest.has(place))
-    for place, walked in closest {
-      edit approach = approaches.get_or_insert(place, Approach { first: reading })
-      if approach.visit is some(index) {
-        visits[index].last = reading
-      } else if walked <= arrival_range {
-        approach.visit = visits.size
-        visits.push(Visit { place, first: approach.first, arrival: reading, last: reading })
+    // A stray reading has no points, so it doesn't end a visit and have the place announced again.
+    for point in leg {
+      nearby = @at(point)
+      approaches.retain((place, _) => nearby.any(near => near.place == place))
+      for near in nearby {
+        edit approach = approaches.get_or_insert(near.place, Approach { first: reading })
+        if approach.visit is some(index) {
+          visits[index].last = reading
+        } else if near.walked <= arrival_range {
+          approach.visit = visits.size
+          visits.push(Visit {
+            place: near.place,
+            first: approach.first,
+            arrival: reading,
+            last: reading,
+          })
+        }
       }
     }
   }

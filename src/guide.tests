@@ -1,4 +1,5 @@
-import ./fixtures { matched, misleading_walk, ridge_and_creek }
+import ./fixtures { at, matched, misleading_walk, ridge_and_creek }
+import ./matching { Reading, Settings }
 
 fn verdicts(matching: Matching, wait: Size) -> List<Verdict> {
   try_wait(matching, wait).announcements.map(announcement => announcement.verdict)
@@ -36,6 +37,15 @@ test "a place is announced once for each visit" {
   lingering = along_the_creek([170, 180, 204, 214, 204, 180])
   returning = along_the_creek([180, 200, 220, 240, 260, 260, 240, 220, 200, 180])
   expect verdicts(lingering, 0) == [:right] and verdicts(returning, 0) == [:right, :right]
+}
+
+test "one reading that's far from a place is enough to end a visit" {
+  readings = [
+    Reading { seconds: 0, position: at(180, -8) },
+    Reading { seconds: 300, position: at(380, -8) },
+    Reading { seconds: 600, position: at(180, -8) },
+  ]
+  expect verdicts(Matching(ridge_and_creek(), Settings {}, readings), 0) == [:right, :right]
 }
 
 test "a stray reading doesn't repeat an announcement" {
