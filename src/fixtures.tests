@@ -1,4 +1,5 @@
 // Small parks for the tests. All of their numbers are in meters.
+import random
 import ./geometry { Position, distance, meter }
 import ./matching { Matching, Reading, Settings }
 import ./park { Park, PointId, Trail }
@@ -103,4 +104,47 @@ pub fn ridge_and_creek() -> Park {
 pub fn misleading_walk() -> Matching {
   readings = [(140, 9), (154, 9), (168, 9), (182, 9), (196, 9), (200, 28), (200, 42), (200, 56)]
   matched(ridge_and_creek(), readings)
+}
+
+// A loop with a ridge above its creek. Two places are close together, and one is over another.
+fn valley() -> Park {
+  var area = Park([
+    trail("Creek", [(0, 0), (53, 2), (101, -3), (150, 0)]),
+    trail("Ridge", [(0, 0), (3, 17), (70, 19), (108, 16), (150, 0)]),
+    trail("Spur", [(70, 19), (75, 90)]),
+  ])
+  places = [("Waterfall", 80, -1), ("Pool", 101, -3), ("Lookout", 70, 19), ("Gate", 0, 0)]
+  for (name, x, y) in places {
+    if not area.add_place(name, at(x, y)) { panic("{name} is on a trail") }
+  }
+
+  area
+}
+
+// A visitor who wanders in the valley. The readings are pulled north or south for a while, and now
+// and then there's a long pause, a stray reading or a jump that can't be walked.
+pub fn ramble(seed: Int, count: Size) -> Matching {
+  area = valley()
+  var rng = random.new(seed), readings = List<Reading>(), seconds = 0
+  var here = rng.below(area.points.size), last = here, pull = 0
+  for _ in 0..count {
+    pause = if rng.chance(0.1) { 40 } else { 10 }
+    seconds += pause
+    if rng.chance(0.03) { here = rng.below(area.points.size) }
+    for _ in 0..rng.between(0, pause * 6 / 10) {
+      onward = area.points[here].neighbors.filter(next => next != last)
+      (last, here) = (here, rng.choice(onward) else last)
+    }
+
+    if rng.chance(0.3) { pull = rng.between(-14 * meter, 14 * meter) }
+    stray = if rng.chance(0.05) { 150 * meter } else { 0 }
+    position = Position {
+      x: area.position(here).x + rng.between(-5 * meter, 5 * meter),
+      y: area.position(here).y + rng.between(-5 * meter, 5 * meter) + pull - stray,
+    }
+
+    readings.push(Reading { seconds: u32(seconds), position })
+  }
+
+  Matching(area, Settings { noise: 6 }, readings)
 }

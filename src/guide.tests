@@ -1,4 +1,6 @@
 import ./fixtures { at, matched, misleading_walk, ridge_and_creek }
+import ./geometry { Position, distance }
+import ./park { Trail }
 import ./matching { Reading, Settings }
 
 fn verdicts(matching: Matching, wait: Size) -> List<Verdict> {
@@ -39,6 +41,29 @@ test "a place is announced once for each visit" {
   expect verdicts(lingering, 0) == [:right] and verdicts(returning, 0) == [:right, :right]
 }
 
+// A walk with a reading exactly at each of these distances from a place, in centimeters.
+fn exactly_at(distances: [Int]) -> Matching {
+  corners = ([0] + distances).sorted().map(x => Position { x, y: 0 })
+  var area = Park([Trail { name: "Creek", corners }])
+  if not area.add_place("Waterfall", corners[0]) { panic("the waterfall is on the creek") }
+
+  // With little noise and much time, the route goes to the point that's at each reading.
+  readings = List.filled_by(distances.size, index => {
+    Reading { seconds: u32(1000 * index), position: Position { x: distances[index], y: 0 } }
+  })
+
+  Matching(area, Settings { noise: 1 }, readings)
+}
+
+test "the visitor arrives within 20 m, and leaves beyond 45 m" {
+  expect verdicts(exactly_at([9000, 2000]), 0) == [:right]
+  expect verdicts(exactly_at([9000, 2001]), 0).is_empty()
+  expect verdicts(exactly_at([0, 4500, 0]), 0) == [:right]
+  expect verdicts(exactly_at([0, 4501, 0]), 0) == [:right, :right]
+  expect verdicts(exactly_at([0, 4500]), 1) == [:right]
+  expect verdicts(exactly_at([0, 4501]), 1) == [:late]
+}
+
 test "one reading that's far from a place is enough to end a visit" {
   readings = [
     Reading { seconds: 0, position: at(180, -8) },
@@ -50,6 +75,15 @@ test "one reading that's far from a place is enough to end a visit" {
 
 test "a stray reading doesn't repeat an announcement" {
   expect verdicts(matched(ridge_and_creek(), [(180, -8), (180, -90), (180, -8)]), 0) == [:right]
+}
+
+test "announcing one place doesn't make up for missing another" {
+  var area = ridge_and_creek()
+  expect area.add_place("Lookout", at(160, 20))
+  trial = try_wait(matched(area, [(140, 9), (154, 9), (168, 9), (182, 9), (200, 45)]), 0)
+  expect trial.announcements.first()
+    == Announcement { place: 0, about: 2, heard: 2, verdict: :wrong }
+  expect trial.missed.map(visit => visit.place) == [1]
 }
 
 test "the best wait is the shortest with the fewest faults" {
@@ -79,4 +113,89 @@ test "later readings don't change what has been announced" (strides: Strides, wa
     expect said(matched(ridge_and_creek(), readings[..count]), wait)
       == whole.filter(((_, heard)) => heard < count)
   }
+}
+
+// The rest is a slow model of the rules in NOTES.md, which takes one place at a time. It shares
+// nothing with the guide but the matcher's routes.
+
+// How far it is to walk from a point to each of the others.
+fn model_distances(area: Park, start: PointId) -> List<Int> {
+  var known = List.filled(area.points.size, 1_000_000), has_changed = true
+  known[start] = 0
+  while has_changed {
+    has_changed = false
+    for from, point in area.points {
+      for to in point.neighbors {
+        walked = known[from] + distance(point.position, area.points[to].position)
+        if walked < known[to] { (known[to], has_changed) = (walked, true) }
+      }
+    }
+  }
+
+  known
+}
+
+// A visit is an unbroken run of points within 45 m, of which one is within 20 m.
+fn model_visits(place: Size, away: [Int], route: Route) -> List<Visit> {
+  var track = List<(Size, Int)>(), visits = List<Visit>()
+  for reading, leg in route {
+    for point in leg { track.push((reading, away[point])) }
+  }
+
+  for run in track.split_where(((_, walked)) => walked > 4500) {
+    (arrival, _) = run.first_where(((_, walked)) => walked <= 2000) else continue
+    visits.push(Visit { place, first: run[0].0, arrival, last: run[run.size - 1].0 })
+  }
+
+  visits
+}
+
+fn model_trial(matching: Matching, wait: Size) -> Trial {
+  final_route = matching.final_route()
+  var believed = Route(), trial = Trial { wait, announcements: [], missed: [] }
+  for now in wait..matching.steps.size { believed.push(matching.route(0, now)[now - wait]) }
+
+  for place, spot in matching.area.places {
+    away = model_distances(matching.area, spot.point)
+    var covered = Set<Int>()
+    for supposed in model_visits(place, away, believed) {
+      (about, heard) = (supposed.arrival, supposed.arrival + wait)
+      is_there = final_route[heard].last() is some(point) and away[point] <= 4500
+      was_there = final_route[about].any(point => away[point] <= 4500)
+      verdict: Verdict = if is_there { :right } else if was_there { :late } else { :wrong }
+      trial.announcements.push(Announcement { place, about, heard, verdict })
+      covered.extend([about, heard])
+    }
+
+    for visit in model_visits(place, away, final_route) {
+      if not covered.any(reading => visit.first <= reading <= visit.last) {
+        trial.missed.push(visit)
+      }
+    }
+  }
+
+  trial
+}
+
+fn Trial.by_place(self) -> Trial {
+  Trial {
+    wait: @wait,
+    announcements: @announcements.sorted_by(announcement => announcement.place),
+    missed: @missed.sorted_by(visit => visit.place),
+  }
+}
+
+test "each wait's announcements, verdicts and missed visits agree with the model" (seed: Int) {
+  matching = fixtures.ramble(seed, 24)
+  for wait in [0, 1, 2, 3, 6, 23, 24] {
+    trial = try_wait(matching, wait)
+    expect trial.by_place() == model_trial(matching, wait)
+    expect trial.announcements.map(announcement => announcement.heard).is_sorted()
+  }
+}
+
+test "the rambles have every verdict, and missed visits" {
+  trials = List.filled_by(12, seed => try_wait(fixtures.ramble(seed, 24), seed % 4))
+  expect Verdict.all.all(verdict => trials.any(trial => trial.count(verdict) > 0))
+  expect trials.any(trial => not trial.missed.is_empty())
 }
