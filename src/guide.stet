@@ -42,7 +42,29 @@ pub fn Trial.faults(self) -> Int { @count(:late) + @count(:wrong) + @missed.size
 // The wait with the fewest faults. Of those, it has the fewest wrong announcements, and is
 // shortest.
 pub fn best_wait(trials: [Trial]) -> Size? {
+  claim (result is none) == trials.is_empty()
+  claim if result is some(wait) {
+    any best in trials {
+      best.wait == wait and every other in trials { not other.beats(best) }
+    }
+  }
+
   trials.min_by(trial => (trial.faults(), trial.count(:wrong), trial.wait))?.wait
+}
+
+// The rule for the star. It does its own counting, so that it also checks `faults` and `count`.
+spec fn Trial.beats(self, other: Trial) -> Bool {
+  if @mistakes() != other.mistakes() { return @mistakes() < other.mistakes() }
+  if @false_alarms() != other.false_alarms() { return @false_alarms() < other.false_alarms() }
+  @wait < other.wait
+}
+
+spec fn Trial.mistakes(self) -> Int {
+  @announcements.count(announcement => announcement.verdict != :right) + @missed.size
+}
+
+spec fn Trial.false_alarms(self) -> Int {
+  @announcements.count(announcement => announcement.verdict == :wrong)
 }
 
 // Replays the walk with a guide that waits for `wait` more readings before it trusts a position.

@@ -90,6 +90,28 @@ test "the best wait is the shortest with the fewest faults" {
   expect best_wait([0, 1, 3, 4].map(wait => try_wait(misleading_walk(), wait))) == 3
 }
 
+fn trial_with(wait: Size, outcomes: [Verdict], missed: Size = 0) -> Trial {
+  Trial {
+    wait,
+    announcements: outcomes.map(verdict => Announcement {
+      place: 0,
+      about: 0,
+      heard: wait,
+      verdict,
+    }),
+    missed: List.filled(missed, Visit { place: 0, first: 0, arrival: 0, last: 0 }),
+  }
+}
+
+test "each kind of fault counts against a wait, and a tie goes to the fewest wrong" {
+  faulty = each(trial_with(0, [:wrong]), trial_with(0, [:late]), trial_with(0, [], missed: 1))
+  expect best_wait([faulty, trial_with(1, [:right, :right])]) == 1
+  expect best_wait([trial_with(0, [:wrong]), trial_with(1, [:late])]) == 1
+  expect best_wait([trial_with(0, [:wrong]), trial_with(1, [:late], missed: 1)]) == 0
+  expect best_wait([trial_with(2, [:late]), trial_with(1, [], missed: 1)]) == 1
+  expect best_wait([]) is none
+}
+
 // The verdict is left out, since that's hindsight.
 fn said(matching: Matching, wait: Size) -> List<(Size, Size)> {
   try_wait(matching, wait).announcements

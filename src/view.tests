@@ -1,6 +1,7 @@
 // A Session runs the view with no terminal.
 import ./fixtures
 import ./formats
+import ./guide
 import ./matching { Matching, Settings }
 import ./sample
 
@@ -164,6 +165,22 @@ test "the third tab counts each wait's faults, and stars the best" {
   expect sample_screen("3" + down.repeat(3)) == sample_screen("3]]]")
   expect sample_screen("]]]][").contains("Wait 3") and sample_screen("[").contains("Wait 0")
   expect not sample_screen("3]]]").contains("wrong")
+}
+
+test "each row of the third tab has its wait's own counts, and only the best is starred" (
+  seed: Int,
+) {
+  walk = fixtures.ramble(seed, 24)
+  trials = List.filled_by(9, wait => guide.try_wait(walk, wait))
+  var state = App(walk), session = ui.Session.new((80, 30))
+  session.send_keys("3")
+  lines = render(edit session, edit state).lines().map(line => Text(line))
+  for wait, trial in trials {
+    row = lines[3 + wait].cut_text("││").1 else panic("the row is beside the map")
+    counts = [trial.count(:right), trial.count(:wrong), trial.count(:late), trial.missed.size]
+    expect row.words().filter_map(word => word.to_int()) == [wait][..] + counts
+    expect row.contains("★") == (guide.best_wait(trials) == wait)
+  }
 }
 
 test "an announcement is judged only in hindsight" {
