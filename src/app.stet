@@ -96,11 +96,12 @@ pub fn App.go_to(edit self, reading: Int) {
   @is_playing = false
 }
 
+// A missed visit is hindsight, so the live tab doesn't stop at one.
 fn App.has_event(self, reading: Size) -> Bool {
   @matching.steps[reading].is_split()
     or not @review.overturned[reading].is_empty()
     or not @trial().heard_at(reading).is_empty()
-    or not @trial().missed_at(reading).is_empty()
+    or (not @is_live() and not @trial().missed_at(reading).is_empty())
 }
 
 pub fn App.go_to_next_event(edit self) {

@@ -1,8 +1,9 @@
 // A Session runs the view with no terminal.
 import ./fixtures
 import ./formats
+import ./geometry { Position }
 import ./guide
-import ./matching { Matching, Settings }
+import ./matching { Matching, Reading, Settings }
 import ./sample
 
 const right = "\x1b[C"
@@ -145,6 +146,63 @@ test "the screen shows nothing of the readings to come" {
 
   // The first line has the number of readings.
   expect screen(start, end).lines()[1..] == screen(whole, to_reading(count)).lines()[1..]
+}
+
+// The same walk up to the reading `last`, and then one that goes another way at another pace. It
+// has as many readings, since the header and the timeline's scrolling tell how many there are.
+fn with_another_future(walk: Matching, last: Size, elsewhere: Position) -> Matching {
+  readings = List.filled_by(walk.steps.size, index => {
+    reading = walk.steps[index].reading
+    if index <= last {
+      reading
+    } else {
+      Reading { seconds: reading.seconds + 60, position: elsewhere }
+    }
+  })
+
+  Matching(walk.area, walk.settings, readings)
+}
+
+// The first tab, with its colors, at a reading and after each of these keys.
+fn live_screens(state: App, reading: Size, wait: Size, keys: [Text]) -> List<List<List<Run>>> {
+  var shown = copy state, session = ui.Session.new((80, 24))
+  shown.go_to(reading)
+  shown.set_wait(wait)
+  keys.map(key => {
+    session.send_keys(key)
+    session.render((edit provider) => with ui.View = edit provider { show(edit shown) }).runs()
+  })
+}
+
+test "the first tab doesn't depend on the future, at any reading of the sample" {
+  set_time_limit(120s)
+  whole = App(sample.matched(Settings {}))
+  for reading in 0..=whole.last_reading() {
+    other = App(with_another_future(whole.matching.value, reading, fixtures.at(188, 8)))
+    for wait in [0, 3] {
+      expect live_screens(whole, reading, wait, ["", "-"])
+        == live_screens(other, reading, wait, ["", "-"])
+    }
+  }
+}
+
+test "the first tab doesn't depend on the future, whatever the wait and the keys" (
+  seed: Int,
+  choice: (u8, u8),
+  elsewhere: (u8, u8),
+) {
+  walk = fixtures.ramble(seed, 16)
+  (reading, wait) = (Int(choice.0) % 16, Int(choice.1) % 7)
+  other = with_another_future(walk, reading, fixtures.at(elsewhere.0, elsewhere.1 % 64))
+  keys: List<Text> = ["", down, "a", down, "+", "]", left, "p", "p"]
+  expect live_screens(App(walk), reading, wait, keys)
+    == live_screens(App(other), reading, wait, keys)
+}
+
+test "only the tabs that show a missed visit stop at one" {
+  walk = fixtures.matched(fixtures.ridge_and_creek(), [(140, -8), (164, -8), (180, -8)])
+  expect screen(walk, "3]]" + end + "p").contains("Reading 2 of")
+  expect screen(walk, "1]]" + end + "p").contains("Reading 3 of")
 }
 
 test "the second tab sets each live guess beside the final route" {
