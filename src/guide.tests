@@ -35,6 +35,10 @@ test "a longer wait makes a real visit late, and then misses it" {
   expect try_wait(matching, 7).missed == [Visit { place: 0, first: 0, arrival: 2, last: 7 }]
 }
 
+test "a place that's passed between two readings is announced, but late" {
+  expect verdicts(exactly_at([9000, -9000]), 0) == [:late]
+}
+
 test "a place is announced once for each visit" {
   lingering = along_the_creek([170, 180, 204, 214, 204, 180])
   returning = along_the_creek([180, 200, 220, 240, 260, 260, 240, 220, 200, 180])
@@ -45,7 +49,7 @@ test "a place is announced once for each visit" {
 fn exactly_at(distances: [Int]) -> Matching {
   corners = ([0] + distances).sorted().map(x => Position { x, y: 0 })
   var area = Park([Trail { name: "Creek", corners }])
-  if not area.add_place("Waterfall", corners[0]) { panic("the waterfall is on the creek") }
+  if not area.add_place("Waterfall", at(0, 0)) { panic("the waterfall is on the creek") }
 
   // With little noise and much time, the route goes to the point that's at each reading.
   readings = List.filled_by(distances.size, index => {

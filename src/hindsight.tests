@@ -57,6 +57,13 @@ test "every mistaken guess names a later reading that overturned it" (
   }
 }
 
+test "a guess that's overturned twice names the second time" {
+  readings = [(100, 8), (112, 16), (124, 0), (136, 30)]
+  review = Review(matched(ridge_and_creek(), readings))
+  expect review.overturned[1].has(0) and review.overturned[3].has(0)
+  expect review.mistaken.get(0) == 3
+}
+
 test "a guess that's overturned and then restored isn't mistaken" {
   review = Review(matched(ridge_and_creek(), [(100, 8), (112, 16), (124, 0)]))
   expect review.overturned == [[], [0], [1]] and review.mistaken.keys() == [1]

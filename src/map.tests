@@ -74,6 +74,28 @@ fn overlay(state: App) -> Plot {
 
 fn Plot.has_dots_at(self, ink: Ink) -> Bool { not @is_blank(ink.column, ink.row, 1) }
 
+// The symbol that's drawn at a trail point.
+fn symbol_at(state: App, point: PointId?) -> Char? {
+  dot = overlay(state).dot(state.matching.area.position(try point))
+  inked(drawn(state)).first_where(ink => (ink.column, ink.row) == (dot.column(), dot.row()))?.symbol
+}
+
+test "an overturned guess is crossed out, and the live guess and the final route are marked" {
+  var state = App(fixtures.misleading_walk())
+  steps = state.matching.steps
+  state.go_to(4)
+  expect symbol_at(state, steps[0].live_guess()) != 'x'
+  state.go_to(5)
+  expect [0, 1, 2].all(reading => symbol_at(state, steps[reading].live_guess()) == 'x')
+
+  state.tab = :comparison
+  state.zoom_by(1)
+  state.go_to(1)
+  expect symbol_at(state, steps[0].live_guess()) == 'x'
+  expect symbol_at(state, steps[1].live_guess()) == 'L'
+  expect symbol_at(state, state.review.final_route[1].last()) == 'F'
+}
+
 test "routes and rivals keep to the trails, and the route to its own legs" (
   sketch: Sketch,
   stroll: Stroll,

@@ -33,11 +33,20 @@ pub fn show(edit state: App) {
   }))
 
   ui.canvas(height: :fixed(timeline.height), (edit frame) => timeline.draw(edit frame, state))
-  ui.column(height: :fixed(2), () => ui.styled_text(story.sentences(state)))
+  tell_story(state)
   ui.label(key_hints, style: styles.quiet)
   if state.shows_help {
     ui.dialog("help", "Any key closes this", width: :fixed(80), help.show)
   }
+}
+
+// Two rows are nearly always enough, so the map seldom moves. A busy reading can have more.
+fn tell_story(state: App) {
+  sentences = story.sentences(state)
+  ui.with_size(height: :auto, (columns, _) => {
+    rows = tui.wrap(sentences, columns).size.clamp(2, 6)
+    ui.column(height: :fixed(rows), () => ui.styled_text(sentences))
+  })
 }
 
 fn handle_keys(edit state: App) {

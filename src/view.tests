@@ -3,6 +3,7 @@ import ./fixtures
 import ./formats
 import ./geometry { Position }
 import ./guide
+import ./hindsight
 import ./matching { Matching, Reading, Settings }
 import ./sample
 
@@ -92,6 +93,38 @@ test "an overturn is told, and the timeline keeps the guesses that it overturned
   expect shown.contains("Live     CCCCCRRRRRRRRCCCCR")
     and shown.contains("Now      CCCCRRRRRRRRRRRRRR")
   expect shown.contains("Events   ─────────────!───!")
+}
+
+// The sentences below the timeline, on one line.
+fn told(shown: Str) -> Text {
+  below = shown.cut_text("▲").1 else panic("the timeline points to the reading")
+  below.words().list().join(" ")
+}
+
+test "a reading with much to tell has none of it cut off" {
+  shown = screen(fixtures.ramble(12, 24), "2" + to_reading(22))
+  expect told(shown).starts_with("Overturns the guess at reading 21: Ridge, not Creek. The guide")
+  expect told(shown).contains("Reading 23 overturned this guess: Creek, not Ridge. ←→ step")
+}
+
+test "a guess that the final route disagrees with is marked, and its overturn is told" (seed: Int) {
+  var state = App(fixtures.ramble(seed, 24)), session = ui.Session.new((80, 24))
+  state.tab = :comparison
+  frame = session.render((edit provider) => with ui.View = edit provider { show(edit state) })
+  row = frame.text().lines().find_where(line => line.starts_with("Live")) else panic("it's missing")
+  guesses = frame.runs()[row].flat_map(run => run.text.char_list().map(_ => run.style))[9..]
+  for reading, leg in copy state.review.final_route {
+    is_mistaken = hindsight.is_mistaken(state.matching, reading, leg)
+    expect (guesses[reading] == styles.mistaken) == is_mistaken
+    if not is_mistaken { continue }
+
+    latest = state.review.mistaken.get(reading) else panic("nothing overturned it")
+    state.go_to(reading)
+    expect told(render(edit session, edit state))
+      .contains("Reading {latest + 1} overturned this guess")
+    state.go_to(latest)
+    expect latest > reading and told(render(edit session, edit state)).starts_with("Overturns ")
+  }
 }
 
 test "each kind of gap is told" {
@@ -199,8 +232,11 @@ test "the first tab doesn't depend on the future, whatever the wait and the keys
     == live_screens(App(other), reading, wait, keys)
 }
 
-test "only the tabs that show a missed visit stop at one" {
+test "the first tab neither shows a missed visit nor stops at one" {
   walk = fixtures.matched(fixtures.ridge_and_creek(), [(140, -8), (164, -8), (180, -8)])
+  (third, live) = (screen(walk, "3]]" + right), screen(walk, "1]]" + right))
+  expect third.contains("Wait 2    ?") and third.contains("never announced")
+  expect not live.contains("Wait 2    ?") and not live.contains("never announced")
   expect screen(walk, "3]]" + end + "p").contains("Reading 2 of")
   expect screen(walk, "1]]" + end + "p").contains("Reading 3 of")
 }
