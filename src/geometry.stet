@@ -10,9 +10,15 @@ pub type Coordinate = Int where -max_coordinate <= it <= max_coordinate
 // x grows to the east, and y to the north.
 pub data Position { x: Coordinate, y: Coordinate }
 
+pub spec fn squared_distance(from: Position, to: Position) -> Int {
+  (to.x - from.x) * (to.x - from.x) + (to.y - from.y) * (to.y - from.y)
+}
+
 // The straight-line distance, rounded down.
 pub fn distance(from: Position, to: Position) -> Int {
   claim result >= 0
+  claim result * result <= squared_distance(from, to) < (result + 1) * (result + 1)
+  claim (to.x - from.x).abs() <= result
 
   east = to.x - from.x
   north = to.y - from.y

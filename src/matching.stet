@@ -97,8 +97,13 @@ pub type Matching {
     known_step(@area, @settings, @steps.get(index - 1), step.reading) == step
   }
   claim every index, step in @steps { step.follows(@area, @settings, @steps.get(index - 1)) }
+  claim every step in @steps { step.is_near_its_reading(@area, @settings) }
   claim every index in 1..@steps.size {
     @steps[index].splits_only_if_stuck(@area, @settings, @steps[index - 1])
+  }
+  // A route never breaks off without a split to show for it.
+  claim every index in 1..@steps.size {
+    if @steps[index].join is :starts { @steps[index - 1].join is :off_trail }
   }
 
 pub fn Matching.new(take area: Park, settings: Settings, readings: [Reading]) -> Matching {
@@ -146,7 +151,9 @@ pub fn Matching.final_route(self) -> Route {
 
 fn step_after(area: Park, settings: Settings, previous: Step?, reading: Reading) -> Step {
   claim result.reading == reading and result.follows(area, settings, previous)
+  claim result.is_near_its_reading(area, settings)
   claim if previous is some(before) { result.splits_only_if_stuck(area, settings, before) }
+  claim if previous is some(before) and result.join is :starts { before.candidates.is_empty() }
 
   if previous is some(before) and not before.candidates.is_empty() {
     next_step(area, settings, before, reading)
@@ -157,7 +164,8 @@ fn step_after(area: Park, settings: Settings, previous: Step?, reading: Reading)
 
 // Starts a piece of the walk. There's nowhere to have walked from, so only closeness counts.
 fn first_step(area: Park, settings: Settings, reading: Reading, join: Join) -> Step {
-  claim result.reading == reading
+  proved require join is not :off_trail
+  claim result.reading == reading and result.is_near_its_reading(area, settings)
   claim result.join == if result.candidates.is_empty() { :off_trail } else { join }
   claim every candidate in result.candidates { candidate.leg == [candidate.point] }
 
@@ -172,7 +180,8 @@ fn first_step(area: Park, settings: Settings, reading: Reading, join: Join) -> S
 
 fn next_step(area: Park, settings: Settings, previous: Step, reading: Reading) -> Step {
   claim result.reading == reading and result.follows(area, settings, previous)
-  claim result.splits_only_if_stuck(area, settings, previous)
+  claim result.is_near_its_reading(area, settings)
+  claim result.splits_only_if_stuck(area, settings, previous) and result.join is not :starts
 
   reach = settings.reach(previous.reading, reading)
   searches = previous.candidates.map(candidate => Paths(area, candidate.point, reach))

@@ -13,16 +13,17 @@ pub proof fn ignores_the_future(one: Matching, other: Matching, count: Size) {
 }
 
 // Whether a route's legs, from the reading `first` on, make a walk that the visitor could have
-// taken. Each starts where the last ended, keeps to the trails and fits in the time. Where a piece
-// starts there's just a point, so nothing crosses a gap.
+// taken. Each starts where the last ended, keeps to the trails, fits in the time and ends near its
+// own reading. Where a piece starts there's just a point, so nothing crosses a gap.
 pub spec fn Matching.is_walkable(self, first: Int, route: [List<PointId>]) -> Bool {
   first >= 0 and first + route.size <= @steps.size and every offset, leg in route {
     step = @steps[first + offset]
     match step.join {
       :off_trail => leg.size == 0
-      :starts | :unreachable => leg.size == 1
+      :starts | :unreachable => leg.size == 1 and is_nearby(@area, @settings, leg[0], step.reading)
       :continues => first + offset > 0
         and leg.size > 0
+        and is_nearby(@area, @settings, leg[leg.size - 1], step.reading)
         and connects(@area, leg, leg[0], leg[leg.size - 1])
         and length(@area, leg) <= @settings.reach(@steps[first + offset - 1].reading, step.reading)
         and (offset == 0 or route[offset - 1].last() == leg[0])
@@ -47,9 +48,24 @@ spec fn Step.follows(self, area: Park, settings: Settings, previous: Step?) -> B
 
 // A step has to continue the walk if there's any way to get to a nearby point in time.
 spec fn Step.splits_only_if_stuck(self, area: Park, settings: Settings, previous: Step) -> Bool {
-  @join is :continues or every point in area.points_near(@reading.position, settings.radius()) {
-    is_out_of_reach(area, previous.candidates, point, settings.reach(previous.reading, @reading))
+  @join is :continues or every point in 0..area.points.size {
+    if is_nearby(area, settings, point, @reading) {
+      is_out_of_reach(area, previous.candidates, point, settings.reach(previous.reading, @reading))
+    }
   }
+}
+
+// Whether a point is within three times the noise of a reading.
+spec fn is_nearby(area: Park, settings: Settings, point: Int, reading: Reading) -> Bool {
+  area.is_within(point, reading.position, 300 * Int(settings.noise))
+}
+
+// Every candidate is nearby, and a reading is off the trails only if no point of the park is.
+spec fn Step.is_near_its_reading(self, area: Park, settings: Settings) -> Bool {
+  (every candidate in @candidates { is_nearby(area, settings, candidate.point, @reading) })
+    and if @join is :off_trail {
+      every point in 0..area.points.size { not is_nearby(area, settings, point, @reading) }
+    }
 }
 
 spec fn is_out_of_reach(area: Park, previous: [Candidate], point: PointId, reach: Int) -> Bool {

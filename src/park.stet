@@ -22,6 +22,14 @@ pub type Park {
   pub readonly places: List<Place> = [],
   west_to_east: List<PointId>,
 }
+  // `west_to_east` has every point, in order.
+  claim every id in @west_to_east { id < @points.size }
+  claim every id in 0..@points.size { @west_to_east.has(id) }
+  claim every later in 0..@west_to_east.size {
+    every earlier in 0..later {
+      @points[@west_to_east[earlier]].position.x <= @points[@west_to_east[later]].position.x
+    }
+  }
 
 // Trails join only where they have a corner in common, so one can pass over another on a bridge.
 pub fn Park.new(take trails: List<Trail>) -> Park {
@@ -58,10 +66,32 @@ pub fn Park.bounds(self) -> (Position, Position) {
   (low, high)
 }
 
+pub spec fn Park.is_within(self, point: Int, center: Position, radius: Int) -> Bool {
+  0 <= point < @points.size and distance(@points[point].position, center) <= radius
+}
+
 // The trail points within `radius` in a straight line, nearest first.
 pub fn Park.points_near(self, center: Position, radius: Int) -> List<PointId> {
+  claim every id in result { @is_within(id, center, radius) }
+  claim every id in 0..@points.size {
+    if @is_within(id, center, radius) { result.has(id) }
+  }
+
   first = @west_to_east.partition_point(id => @position(id).x < center.x - radius)
   end = @west_to_east.partition_point(id => @position(id).x <= center.x + radius)
+  prove every at in 0..first { @points[@west_to_east[at]].position.x < center.x - radius }
+  prove every at in end..@west_to_east.size {
+    @points[@west_to_east[at]].position.x > center.x + radius
+  }
+
+  prove every at in 0..@west_to_east.size {
+    if @is_within(@west_to_east[at], center, radius) { first <= at < end }
+  }
+
+  prove every id in 0..@points.size {
+    if @is_within(id, center, radius) { @west_to_east[first..end].has(id) }
+  }
+
   @west_to_east[first..end]
     .filter(id => distance(@position(id), center) <= radius)
     .sorted_by(id => (distance(@position(id), center), id))
