@@ -2,7 +2,7 @@
 //
 // Scores are costs, so lower is better. They're hundredths of a negative log-likelihood: an
 // explanation that costs 100 more than another is e times less likely.
-part matching_rules
+part matching_rules, matching_costs
 
 import ./geometry { Position, distance, meter }
 import ./park { Park, PointId }
@@ -42,6 +42,8 @@ pub fn Settings.closeness(self, offset: Int) -> Int {
 
 // The cost of walking some way between two readings: 0 for standing still, and 200 at top speed.
 pub fn effort(walked: Int, reach: Int) -> Int {
+  claim if reach > 0 { result == walk_cost(walked, reach) }
+
   percent = 100 * walked / reach
   percent * percent / 50
 }
@@ -98,6 +100,8 @@ pub type Matching {
   }
   claim every index, step in @steps { step.follows(@area, @settings, @steps.get(index - 1)) }
   claim every step in @steps { step.is_near_its_reading(@area, @settings) }
+  claim every index, step in @steps { step.is_scored(@area, @settings, @steps.get(index - 1)) }
+  claim every index, step in @steps { step.misses_nothing(@area, @settings, @steps.get(index - 1)) }
   claim every index in 1..@steps.size {
     @steps[index].splits_only_if_stuck(@area, @settings, @steps[index - 1])
   }
@@ -126,10 +130,14 @@ fn Matching.add(edit self, reading: Reading) {
 pub fn Matching.route(self, first: Size, last: Size, rank: Size = 0) -> Route {
   require first <= last < @steps.size
   claim result.size == last + 1 - first and @is_walkable(first, result)
+  claim if rank == 0 { result[last - first].last() == @steps[last].live_guess() }
+  claim if rank == 0 and first == 0 { @is_cheapest(result) }
 
   var legs = Route(), current = rank
   for index in reverse first..last + 1 {
     invariant legs.size == last + 1 - index and @is_walkable(index, legs.reversed())
+    invariant @traces(index, legs.reversed(), rank)
+      and (index == 0 or current == @rank_at(index - 1, last, rank))
     invariant if index <= last and @steps[index].join is :continues {
       current < @steps[index - 1].candidates.size
         and @steps[index - 1].candidates[current].point == legs[legs.size - 1][0]
@@ -140,11 +148,15 @@ pub fn Matching.route(self, first: Size, last: Size, rank: Size = 0) -> Route {
     current = step.rank_before(current)
   }
 
+  prove if rank == 0 and first == 0 { @is_cheapest(legs.reversed()) } by {
+    best_is_cheapest(self, legs.reversed())
+  }
+
   legs.reversed()
 }
 
 pub fn Matching.final_route(self) -> Route {
-  claim result.size == @steps.size and @is_walkable(0, result)
+  claim result.size == @steps.size and @is_walkable(0, result) and @is_cheapest(result)
 
   if @steps.is_empty() { [] } else { @route(0, @steps.size - 1) }
 }
@@ -152,6 +164,8 @@ pub fn Matching.final_route(self) -> Route {
 fn step_after(area: Park, settings: Settings, previous: Step?, reading: Reading) -> Step {
   claim result.reading == reading and result.follows(area, settings, previous)
   claim result.is_near_its_reading(area, settings)
+  claim result.is_scored(area, settings, previous)
+  claim result.misses_nothing(area, settings, previous)
   claim if previous is some(before) { result.splits_only_if_stuck(area, settings, before) }
   claim if previous is some(before) and result.join is :starts { before.candidates.is_empty() }
 
@@ -164,7 +178,8 @@ fn step_after(area: Park, settings: Settings, previous: Step?, reading: Reading)
 
 // Starts a piece of the walk. There's nowhere to have walked from, so only closeness counts.
 fn first_step(area: Park, settings: Settings, reading: Reading, join: Join) -> Step {
-  proved require join is not :off_trail
+  proved require join is :starts | :unreachable
+  claim result.is_scored(area, settings, none) and result.misses_nothing(area, settings, none)
   claim result.reading == reading and result.is_near_its_reading(area, settings)
   claim result.join == if result.candidates.is_empty() { :off_trail } else { join }
   claim every candidate in result.candidates { candidate.leg == [candidate.point] }
@@ -182,19 +197,26 @@ fn next_step(area: Park, settings: Settings, previous: Step, reading: Reading) -
   claim result.reading == reading and result.follows(area, settings, previous)
   claim result.is_near_its_reading(area, settings)
   claim result.splits_only_if_stuck(area, settings, previous) and result.join is not :starts
+  claim result.is_scored(area, settings, previous)
+  claim result.misses_nothing(area, settings, previous)
 
   reach = settings.reach(previous.reading, reading)
   searches = previous.candidates.map(candidate => Paths(area, candidate.point, reach))
   var candidates = List<Candidate>(), out_of_reach = List<PointId>()
   nearby = area.points_near(reading.position, settings.radius())
   for done, point in nearby {
-    invariant if candidates.is_empty() {
-      every index in 0..done {
-        is_out_of_reach(area, previous.candidates, nearby[index], reach)
-      }
+    invariant every index in 0..done {
+      (any candidate in candidates { candidate.point == nearby[index] })
+        or is_out_of_reach(area, previous.candidates, nearby[index], reach)
+    }
+
+    invariant every candidate in candidates {
+      candidate.closeness == near_cost(area, settings, candidate.point, reading)
+        and candidate.took_best_way(area, previous.candidates, reach)
     }
 
     if best_arrival(previous.candidates, searches, point, reach) is some(arrival) {
+      proof none_is_cheaper(area, previous.candidates, searches, point, reach, arrival.cost)
       closeness = settings.closeness(distance(area.position(point), reading.position))
       candidates.push(Candidate {
         point,
@@ -221,9 +243,20 @@ data Arrival { from: Size, walked: Int, cost: Int }
 
 // The cheapest way to get to a point, given a search from each of the previous candidates.
 fn best_arrival(previous: [Candidate], searches: [Paths], point: PointId, reach: Int) -> Arrival? {
+  proved require reach > 0
   claim (result is none) == searches.all(search => search.distance_to(point) is none)
   claim if result is some(arrival) {
     arrival.from < searches.size and searches[arrival.from].distance_to(point) == arrival.walked
+  }
+
+  claim if result is some(arrival) {
+    arrival.from < previous.size
+      and arrival.cost == previous[arrival.from].total + walk_cost(arrival.walked, reach)
+      and every from, search in searches {
+        if search.distance_to(point) is some(walked) {
+          from < previous.size and arrival.cost <= previous[from].total + walk_cost(walked, reach)
+        }
+      }
   }
 
   var best: Arrival? = none

@@ -53,6 +53,18 @@ test "a tie between two trails goes the same way each time" {
   expect matching.steps.all(step => step.live_guess() == fixtures.point_at(area, 20, 0))
 }
 
+test "of equally cheap candidates, the nearer is first, and then the first laid" (seed: Int) {
+  matching = fixtures.ramble(seed, 12)
+  for step in matching.steps {
+    order = step.candidates.map(candidate => {
+      offset = distance(matching.area.position(candidate.point), step.reading.position)
+      (candidate.total, offset, candidate.point)
+    })
+
+    expect order.is_sorted()
+  }
+}
+
 test "an empty walk has an empty route" {
   expect matched(switchback(), []).final_route().is_empty()
 }

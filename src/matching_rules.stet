@@ -12,6 +12,26 @@ pub proof fn ignores_the_future(one: Matching, other: Matching, count: Size) {
   if count > 0 { ignores_the_future(one, other, count - 1) }
 }
 
+// A split can't be avoided: however the visitor might have walked past the readings before it, no
+// path goes on from there to a nearby point in time.
+pub proof fn splits_only_at_a_dead_end(
+  matching: Matching,
+  route: Route,
+  path: List<PointId>,
+  end: PointId,
+) {
+  require 0 < route.size < matching.steps.size and matching.is_walkable(0, route)
+  require route[route.size - 1].last() is some(start) and connects(matching.area, path, start, end)
+  require is_nearby(matching.area, matching.settings, end, matching.steps[route.size].reading)
+  require length(matching.area, path) <= matching.settings.reach(
+    matching.steps[route.size - 1].reading,
+    matching.steps[route.size].reading,
+  )
+  claim matching.steps[route.size].join is :continues
+
+  ends_at_a_candidate(matching, route, route.size - 1)
+}
+
 // Whether a route's legs, from the reading `first` on, make a walk that the visitor could have
 // taken. Each starts where the last ended, keeps to the trails, fits in the time and ends near its
 // own reading. Where a piece starts there's just a point, so nothing crosses a gap.

@@ -77,6 +77,10 @@ pub fn Park.points_near(self, center: Position, radius: Int) -> List<PointId> {
     if @is_within(id, center, radius) { result.has(id) }
   }
 
+  claim every id in result {
+    distance(@points[result[0]].position, center) <= distance(@points[id].position, center)
+  }
+
   first = @west_to_east.partition_point(id => @position(id).x < center.x - radius)
   end = @west_to_east.partition_point(id => @position(id).x <= center.x + radius)
   prove every at in 0..first { @points[@west_to_east[at]].position.x < center.x - radius }
