@@ -25,9 +25,25 @@ pub fn distance(from: Position, to: Position) -> Int {
   (east * east + north * north).isqrt()
 }
 
+// Whether a position is less than a centimeter, on each axis, from `part / whole` of the way along
+// a straight line.
+pub spec fn is_part_way(
+  position: Position,
+  from: Position,
+  to: Position,
+  part: Int,
+  whole: Int,
+) -> Bool {
+  opaque
+
+  -whole < (position.x - from.x) * whole - (to.x - from.x) * part < whole
+    and -whole < (position.y - from.y) * whole - (to.y - from.y) * part < whole
+}
+
 // The position that is `part / whole` of the way along a straight line.
 pub fn between(from: Position, to: Position, part: Int, whole: Int) -> Position {
   require 0 <= part <= whole and whole > 0
+  claim is_part_way(result, from, to, part, whole)
 
   Position {
     x: from.x + (to.x - from.x) * part / whole,

@@ -1,5 +1,7 @@
 // A park's trails, as a network of closely spaced trail points.
-import ./geometry { Position, distance, meter }
+part park_rules
+
+import ./geometry { Position, distance, is_part_way, meter }
 
 // Neighboring trail points are at most this far apart, give or take rounding.
 pub const spacing = 4 * meter
@@ -21,7 +23,20 @@ pub type Park {
   pub readonly points: List<Point>,
   pub readonly places: List<Place> = [],
   west_to_east: List<PointId>,
+  // These record how the points were laid, for the claims.
+  laid: ProofOnly<List<Line>>,
+  corners: ProofOnly<Map<Position, PointId>>,
 }
+  // Every link lies along a straight line that some trail draws.
+  claim links_follow(@laid, @points)
+  claim every line in @laid { line.is_straight(@points) }
+  claim every line in @laid {
+    any trail in @trails { line.is_drawn_by(trail.corners) }
+  }
+  // Lines join at the corners that they share, and nowhere else.
+  claim share_corners(@laid, @corners, @points) and meet_only_at_ends(@laid)
+  // No part of a trail is left out.
+  claim every trail in @trails { is_laid(trail.corners, @laid, @corners) }
   // `west_to_east` has every point, in order.
   claim every id in @west_to_east { id < @points.size }
   claim every id in 0..@points.size { @west_to_east.has(id) }
@@ -33,13 +48,27 @@ pub type Park {
 
 // Trails join only where they have a corner in common, so one can pass over another on a bridge.
 pub fn Park.new(take trails: List<Trail>) -> Park {
-  var builder = Builder {}
-  for index, trail in trails { builder.add_trail(index, trail.corners) }
+  claim result.trails == old trails
 
+  var builder = Builder {}
+  for index, trail in trails {
+    invariant builder.is_sound() and builder.knows_its_lines()
+    invariant every line in builder.laid {
+      any drawn in trails { line.is_drawn_by(drawn.corners) }
+    }
+
+    invariant every done in 0..index {
+      is_laid(trails[done].corners, builder.laid, builder.corners)
+    }
+
+    builder.add_trail(index, trail.corners)
+  }
+
+  spec corners = builder.corners
   points = take builder.points
   west_to_east =
     List.filled_by(points.size, id => PointId(id)).sorted_by(id => points[id].position.x)
-  Park { trails, points, west_to_east }
+  Park { trails, points, west_to_east, laid: builder.laid, corners: proof_only(corners) }
 }
 
 // Puts a place on the nearest trail point. Returns false if the position isn't on a trail.
@@ -106,10 +135,22 @@ type Builder {
   corners: Map<Position, PointId> = Map(),
   // Each pair of corners that's already joined, with the lower id first.
   lines: Set<(PointId, PointId)> = Set(),
+  laid: ProofOnly<List<Line>> = proof_only([]),
 }
 
 fn Builder.add_trail(edit self, trail: Size, corners: [Position]) {
+  proved require @is_sound() and @knows_its_lines()
+  claim @is_sound() and @knows_its_lines() and is_laid(corners, @laid, @corners)
+  claim keeps_corners(old @corners, @corners) and (old @laid).is_prefix_of(@laid)
+  claim every new in (old @laid).size..@laid.size { @laid[new].is_drawn_by(corners) }
+
   for index in 1..corners.size {
+    invariant @is_sound()
+      and @knows_its_lines()
+      and is_laid(corners[..min(index, corners.size)], @laid, @corners)
+    invariant keeps_corners(old @corners, @corners) and (old @laid).is_prefix_of(@laid)
+    invariant every new in (old @laid).size..@laid.size { @laid[new].is_drawn_by(corners) }
+
     from = @corner(trail, corners[index - 1])
     to = @corner(trail, corners[index])
 
@@ -123,6 +164,11 @@ fn Builder.add_trail(edit self, trail: Size, corners: [Position]) {
 }
 
 fn Builder.corner(edit self, trail: Size, position: Position) -> PointId {
+  proved require @is_sound()
+  claim @is_sound() and @corners.get(position) == result
+  claim keeps_corners(old @corners, @corners) and keeps_positions(old @points, @points)
+  claim identical(@laid, old @laid) and identical(@lines, old @lines)
+
   if @corners.get(position) is some(id) { return id }
   id = @add_point(trail, position)
   @corners[position] = id
@@ -130,17 +176,40 @@ fn Builder.corner(edit self, trail: Size, position: Position) -> PointId {
 }
 
 fn Builder.add_line(edit self, trail: Size, from: PointId, to: PointId) {
+  proved require @is_sound() and from != to and from < @points.size and to < @points.size
+  proved require @corners.get(@points[from].position) == from
+    and @corners.get(@points[to].position) == to
+  claim @is_sound() and keeps_positions(old @points, @points)
+  claim identical(@corners, old @corners) and identical(@lines, old @lines)
+  claim @laid.size == (old @laid).size + 1 and (old @laid).is_prefix_of(@laid)
+  claim @laid[@laid.size - 1].start == @points[from].position
+    and @laid[@laid.size - 1].end == @points[to].position
+
   start = @points[from].position
   end = @points[to].position
   parts = distance(start, end).ceil_div(spacing)
   var last = from
+  spec var ids: List<PointId> = [from]
+  prove parts >= 1
   for part in 1..parts {
+    invariant ids.size == part and ids[0] == from and ids[part - 1] == last
+    invariant @points.size == (old @points).size + part - 1
+      and keeps_positions(old @points, @points)
+    invariant every index in 1..part { ids[index] == (old @points).size + index - 1 }
+    invariant every index, id in ids {
+      id < @points.size and is_part_way(@points[id].position, start, end, index, parts)
+    }
+
+    invariant adds_links(old @points, @points, ids)
+
     next = @add_point(trail, geometry.between(start, end, part, parts))
     @link(last, next)
     last = next
+    spec ids = ids + [next]
   }
 
   @link(last, to)
+  @laid = proof_only(@laid + [Line { start, end, points: ids + [to] }])
 }
 
 fn Builder.add_point(edit self, trail: Size, position: Position) -> PointId {
