@@ -7,6 +7,31 @@ test "a park file has trails and places, in any order" {
   expect area.places == [park.Place { name: "Gate #2: the arch", point: point_at(area, 8, 0) }]
 }
 
+// Long enough to have many corners, and small enough to lay out quickly.
+type Centimeters = Int where -20_000 <= it <= 20_000
+type Corners = List<(Centimeters, Centimeters)> where it.size <= 30
+
+fn written(position: Position) -> Text {
+  "{(F64(position.x) / 100.0).to_fixed(2)},{(F64(position.y) / 100.0).to_fixed(2)}"
+}
+
+test "a park has just the trails that its file lists" (drawn: [Corners; 3]) {
+  trails = List.filled_by(3, index => Trail {
+    name: "Trail {index}",
+    corners: [at(0, 0), at(1, 0)][..] + drawn[index].map(((x, y)) => Position { x, y }),
+  })
+
+  lines = trails.map(listed => "trail {listed.name}: {listed.corners.map(written).join(" ")}")
+  expect parse_park(lines.join("\n")).trails == trails
+}
+
+test "a walk has just the readings that its file lists" (listed: List<Reading>) {
+  readings = listed.sorted_by(reading => reading.seconds)
+  if readings.is_empty() { return }
+  lines = readings.map(reading => "{reading.seconds} {written(reading.position)}")
+  expect parse_walk(lines.join("\n")) == readings
+}
+
 test "a mistake in a park file has a line number" {
   (line, problem) = each(
     ("road A: 0,0 1,1", Problem.unknown_line),

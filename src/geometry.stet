@@ -51,6 +51,38 @@ pub fn between(from: Position, to: Position, part: Int, whole: Int) -> Position 
   }
 }
 
+// Neighboring parts of a line are as far apart as they should be, give or take rounding.
+pub proof fn parts_are_short(
+  one: Position,
+  next: Position,
+  from: Position,
+  to: Position,
+  part: Int,
+  whole: Int,
+) {
+  require whole >= 1 and distance(from, to) <= 400 * whole
+  require is_part_way(one, from, to, part - 1, whole) and is_part_way(next, from, to, part, whole)
+  claim squared_distance(one, next) < 404 * 404
+
+  (east, north) = ((next.x - one.x).abs(), (next.y - one.y).abs())
+
+  // Rounding adds less than 2 cm on each axis.
+  (a, b) = (max(east - 2, 0), max(north - 2, 0))
+  prove a * whole <= (to.x - from.x).abs() and b * whole <= (to.y - from.y).abs()
+  squares_keep_order(a * whole, to.x - from.x)
+  squares_keep_order(b * whole, to.y - from.y)
+  prove (a * whole) * (a * whole) + (b * whole) * (b * whole) <= squared_distance(from, to)
+  prove squared_distance(from, to) < (401 * whole) * (401 * whole)
+  prove a * a + b * b < 401 * 401
+  prove a + b <= 568
+  prove east * east + north * north <= (a + 2) * (a + 2) + (b + 2) * (b + 2)
+}
+
+proof fn squares_keep_order(small: Int, large: Int) {
+  require 0 <= small <= large.abs()
+  claim small * small <= large * large
+}
+
 expect distance(Position { x: 1, y: 1 }, Position { x: -2, y: 5 }) == 5
 expect between(Position { x: 0, y: 8 }, Position { x: 8, y: 0 }, 1, 4) == Position { x: 2, y: 6 }
 

@@ -2,6 +2,7 @@
 part park_rules
 
 import ./geometry { Position, distance, is_part_way, meter }
+import ./paths { connects, is_link }
 
 // Neighboring trail points are at most this far apart, give or take rounding.
 pub const spacing = 4 * meter

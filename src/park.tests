@@ -52,6 +52,14 @@ test "every link is short, goes both ways and lies along a trail" (sketch: Sketc
   }
 }
 
+test "every point lies on the trail that it's named after" (sketch: Sketch) {
+  area = sketched_park(sketch)
+  for point in area.points {
+    corners = area.trails[point.trail].corners
+    expect [1, 2].any(end => is_on_line(point.position, corners[end - 1], corners[end]))
+  }
+}
+
 test "the nearby points are all those in the radius" (sketch: Sketch, x: u8, y: u8, radius: u8) {
   area = sketched_park(sketch)
   center = at(x % 32, y % 32)

@@ -1,6 +1,105 @@
 // What's claimed of the network that a park's trails become, and its lemmas. None of this runs.
 part of park
 
+// A link is never long enough to cut a corner: it's 4 m at most, and 3 cm for rounding.
+pub proof fn links_are_short(area: Park, from: PointId, to: PointId) {
+  require is_link(area, from, to)
+  claim distance(area.points[from].position, area.points[to].position) <= 403
+
+  prove every line in area.laid {
+    every index in 1..line.points.size {
+      geometry.squared_distance(
+        area.points[line.points[index - 1]].position,
+        area.points[line.points[index]].position,
+      ) < 404 * 404
+    }
+  } by {
+    geometry.parts_are_short(
+      area.points[line.points[index - 1]].position,
+      area.points[line.points[index]].position,
+      line.start,
+      line.end,
+      index,
+      line.points.size - 1,
+    )
+  }
+
+  prove are_linked(area.points, from, to)
+  prove geometry.squared_distance(area.points[from].position, area.points[to].position) < 404 * 404
+}
+
+// A trail can be walked from its first corner to its last, through all the others.
+pub proof fn trails_are_connected(area: Park, trail: Trail) {
+  require area.trails.has(trail) and trail.corners.size >= 2
+  claim area.runs_through(area.along(trail.corners), trail.corners)
+
+  follows_corners(area, trail.corners, trail.corners.size)
+}
+
+// Whether a path keeps to the links from the first of these corners to the last, and has them all.
+spec fn Park.runs_through(self, path: [PointId], corners: [Position]) -> Bool {
+  corners.size > 0
+    and (every corner in corners { @corners.get(corner) is some(id) and path.has(id) })
+    and connects(self, path, @corner(corners[0]), @corner(corners[corners.size - 1]))
+}
+
+spec fn Park.corner(self, position: Position) -> PointId { @corners.get(position) else 0 }
+
+// The points of the lines from each of these corners to the next.
+spec fn Park.along(self, corners: [Position]) -> [PointId] {
+  if corners.size == 0 { return [] }
+  if corners.size == 1 { return [@corner(corners[0])] }
+  @along(corners[..corners.size - 1])
+    + @onward(corners[corners.size - 2], corners[corners.size - 1])
+}
+
+// The points after one corner, up to and including the next.
+spec fn Park.onward(self, from: Position, to: Position) -> [PointId] {
+  if @laid.first_where(line => line.start == from and line.end == to) is some(line) {
+    return line.points[1..]
+  }
+
+  if @laid.first_where(line => line.start == to and line.end == from) is some(line) {
+    return line.points.reversed()[1..]
+  }
+
+  []
+}
+
+proof fn follows_line(area: Park, from: Position, to: Position) {
+  require area.corners.has(from) and (from == to or has_line(area.laid, from, to))
+  claim connects(
+    area,
+    [area.corner(from)] + area.onward(from, to),
+    area.corner(from),
+    area.corner(to),
+  )
+
+  prove every line in area.laid {
+    every index in 1..line.points.size {
+      is_link(area, line.points[index - 1], line.points[index])
+        and is_link(area, line.points[index], line.points[index - 1])
+    }
+  } by {
+    prove are_adjacent(line.points, line.points[index - 1], line.points[index])
+    prove are_adjacent(line.points, line.points[index], line.points[index - 1])
+    prove are_linked(area.points, line.points[index - 1], line.points[index])
+    prove are_linked(area.points, line.points[index], line.points[index - 1])
+  }
+}
+
+proof fn follows_corners(area: Park, corners: [Position], count: Size) {
+  require 1 <= count <= corners.size
+    and corners.size >= 2
+    and is_laid(corners, area.laid, area.corners)
+  claim area.runs_through(area.along(corners[..count]), corners[..count])
+
+  if count > 1 {
+    follows_corners(area, corners, count - 1)
+    follows_line(area, corners[count - 2], corners[count - 1])
+  }
+}
+
 // The points that were laid from one corner to another, in order and including both ends.
 spec data Line { start: Position, end: Position, points: List<PointId> }
 
