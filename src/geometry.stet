@@ -68,10 +68,8 @@ pub proof fn parts_are_short(
 
   // Rounding adds less than 2 cm on each axis.
   (a, b) = (max(east - 2, 0), max(north - 2, 0))
-  prove a * whole <= (to.x - from.x).abs() and b * whole <= (to.y - from.y).abs()
   squares_keep_order(a * whole, to.x - from.x)
   squares_keep_order(b * whole, to.y - from.y)
-  prove (a * whole) * (a * whole) + (b * whole) * (b * whole) <= squared_distance(from, to)
   prove squared_distance(from, to) < (401 * whole) * (401 * whole)
   prove a * a + b * b < 401 * 401
   prove a + b <= 568

@@ -235,6 +235,13 @@ fn next_step(area: Park, settings: Settings, previous: Step, reading: Reading) -
 
   if candidates.is_empty() { return first_step(area, settings, reading, :unreachable) }
   candidates.sort_by(candidate => candidate.total)
+
+  // Sorting loses no candidate. Without this step, `misses_nothing` needs a long search.
+  prove every point in nearby {
+    (any candidate in candidates { candidate.point == point })
+      or is_out_of_reach(area, previous.candidates, point, reach)
+  }
+
   Step { reading, join: :continues, candidates, out_of_reach }
 }
 

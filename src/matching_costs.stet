@@ -184,8 +184,6 @@ proof fn ends_at_a_candidate(matching: Matching, route: Route, last: Size) {
   if last > 0 and matching.steps[last].join is :continues {
     ends_at_a_candidate(matching, route, last - 1)
     (before, step, leg) = (matching.steps[last - 1], matching.steps[last], route[last])
-    prove step.is_scored(matching.area, matching.settings, before)
-    prove step.misses_nothing(matching.area, matching.settings, before)
     so_far = matching.cost(route, last - 1)
     if before.candidates.first_where(start => start.point == leg[0] and start.total <= so_far)
         is some(start) {
@@ -216,13 +214,6 @@ proof fn goes_on(
           + walk_cost(length(area, leg), settings.reach(before.reading, step.reading))
           + near_cost(area, settings, leg[leg.size - 1], step.reading)
   }
-
-  prove not is_out_of_reach(
-    area,
-    before.candidates,
-    leg[leg.size - 1],
-    settings.reach(before.reading, step.reading),
-  )
 }
 
 proof fn best_is_cheapest(matching: Matching, route: [List<PointId>]) {

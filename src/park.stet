@@ -53,11 +53,6 @@ pub fn Park.new(take trails: List<Trail>) -> Park {
 
   var builder = Builder {}
   for index, trail in trails {
-    invariant builder.is_sound() and builder.knows_its_lines()
-    invariant every line in builder.laid {
-      any drawn in trails { line.is_drawn_by(drawn.corners) }
-    }
-
     invariant every done in 0..index {
       is_laid(trails[done].corners, builder.laid, builder.corners)
     }
@@ -113,13 +108,8 @@ pub fn Park.points_near(self, center: Position, radius: Int) -> List<PointId> {
 
   first = @west_to_east.partition_point(id => @position(id).x < center.x - radius)
   end = @west_to_east.partition_point(id => @position(id).x <= center.x + radius)
-  prove every at in 0..first { @points[@west_to_east[at]].position.x < center.x - radius }
   prove every at in end..@west_to_east.size {
     @points[@west_to_east[at]].position.x > center.x + radius
-  }
-
-  prove every at in 0..@west_to_east.size {
-    if @is_within(@west_to_east[at], center, radius) { first <= at < end }
   }
 
   prove every id in 0..@points.size {
@@ -149,7 +139,6 @@ fn Builder.add_trail(edit self, trail: Size, corners: [Position]) {
     invariant @is_sound()
       and @knows_its_lines()
       and is_laid(corners[..min(index, corners.size)], @laid, @corners)
-    invariant keeps_corners(old @corners, @corners) and (old @laid).is_prefix_of(@laid)
     invariant every new in (old @laid).size..@laid.size { @laid[new].is_drawn_by(corners) }
 
     from = @corner(trail, corners[index - 1])
@@ -191,7 +180,6 @@ fn Builder.add_line(edit self, trail: Size, from: PointId, to: PointId) {
   parts = distance(start, end).ceil_div(spacing)
   var last = from
   spec var ids: List<PointId> = [from]
-  prove parts >= 1
   for part in 1..parts {
     invariant ids.size == part and ids[0] == from and ids[part - 1] == last
     invariant @points.size == (old @points).size + part - 1
