@@ -3,6 +3,7 @@
 ## Open questions
 - **Is one wild reading enough to split a walk?** The spec says to split when no candidate is reachable, so a reading with no trail nearby splits it too. A real guide might skip such a reading and carry on.
 - **What is an announcement judged against?** The spec compares the live guess with the final route, so that is taken as where the visitor was. A walk file doesn't hold true positions.
+- **Can an announcement be right at a reading that's off the trails?** Here it can't, since the final route puts the visitor nowhere. So it counts as late even if that was one stray reading in the middle of a visit.
 - **Is the wait in readings or in seconds?** It's in readings, since only a new reading can change a guess. The screen also gives it in seconds.
 
 ## Rules that always hold
@@ -18,11 +19,14 @@
 - A later reading can restore an overturned guess, which then counts as held. A split settles all the guesses before it.
 - A rival is a nearby point with no better neighbor. Its odds compare the best explanations that end at the listed points, and so they change when all the points are listed.
 - Of two equally cheap candidates, the nearer one wins, and then the one that was laid first from the park file.
-- The visitor arrives at a place on coming within 20 m of it on foot, and leaves beyond 45 m. It's announced once for each visit. A reading that's off the trails doesn't end a visit.
+- The visitor arrives at a place on coming within 20 m of it on foot, and leaves as soon as the route goes beyond 45 m, even between two readings. It's announced once for each visit. A reading that's off the trails doesn't end a visit.
 - With a wait of N, the guide acts on where the best explanation puts the visitor N readings ago. It never acts on the last N readings of a walk.
-- By the final route, an announcement is right if the visitor is at the place when it plays, late if they were there but have left, and otherwise wrong. A visit that gets no announcement is missed.
+- By the final route, an announcement is right if the visitor is within 45 m of the place on foot when it plays. Otherwise it's late if they were that close on the leg to the reading that the guide acts on, and wrong if they weren't.
+- A visit is missed unless an announcement of that place plays during it, or acts on one of its readings.
 - The starred wait has the fewest wrong, late and missed, then the fewest wrong, and then is the shortest. Only the listed waits are compared, and the list goes 8 beyond the longest that has been chosen.
 - The wait in seconds is at the walk's average rate of readings.
+- Of the readings to come, the first tab knows only how many there are, which sets the header, the timeline's scrolling and the longest wait.
+- The sentences below the timeline get two rows, or up to six if they need them.
 - A junction, or a line that two trails share, takes the name of the trail that comes first in the file.
 - A place has to be within 4 m of a trail point. Readings may share a time, but can't go back in time. Coordinates are rounded to centimeters, and are within 10,000 km of 0,0.
 - A bad file is reported before the screen opens, with exit code 1. A bad command line exits with 2.

@@ -40,7 +40,7 @@ It's laid out for a terminal of 80 by 24 or more, with a font that has Braille d
 | Key | What it does |
 |-|-|
 | ← → Home End, Space | Step through the readings, or play them |
-| n, p | Jump to the next or previous overturn, gap or announcement |
+| n, p | Jump to the next or previous overturn, gap or announcement, or on tabs 2 and 3 a missed visit |
 | 1 | **Explanations:** the rivals at this reading, using only what was known by then. ↑ ↓ select one, and `a` lists every nearby trail point |
 | 2 | **Live and final:** each live guess beside the final route |
 | 3 | **Announcements:** how many are right, wrong, late or missed for each wait |
@@ -70,14 +70,27 @@ Trails have a point every 4 m or less, and those within three times `--noise` (1
 The walk is split at a reading that has no reachable candidate, or no trail nearby.
 
 ## What's proved, and what's tested
-These are proved of the matcher, for every park and walk, whenever it returns an answer:
-- **A matched route follows connected trails.** Each leg starts where the last one ended, goes only from a trail point to its neighbor, and is no longer than the reach. So it can't hop between switchbacks. No leg crosses a split.
-- **The live guess uses no future readings.** Two walks that begin alike get the same candidates and scores for as long as they're alike.
-- **The walk is split only when it has to be:** no path along the trails gets from any previous candidate to any nearby point in time.
+These are proved for every list of trails, every walk and all settings, whenever the code returns an answer. That it doesn't panic is only tested. Distances are rounded down to centimeters, and costs to whole numbers.
 
-Those proofs start from the network of trail points. Building it from a park file, and finding the points near a reading, are only tested. So are these:
-- That the final route is the cheapest explanation. It's compared with a model that tries every sequence of points.
-- Overturns, announcements and their verdicts, and that an announcement uses no future readings.
-- Reading the files, and all that's on the screen, including the gaps.
+**The network of trail points**
+- **Each link lies along a trail.** It joins two consecutive points of a straight line between a trail's corners, which are within a centimeter of that line on each axis. It goes both ways, and is at most 4.03 m long.
+- **Trails join just at the positions that they both list.** One that only crosses another, or itself, doesn't join it there.
+- **Each trail is connected from end to end,** through all of its corners.
+
+**The matcher**
+- **A matched route follows connected trails.** Each leg starts where the last one ended, goes only along links, is no longer than the reach, and ends within three times the noise of its own reading. So it can't hop between switchbacks. No leg crosses a split.
+- **The final route is the cheapest.** In each piece of the walk, no other such route has a lower sum of Near and Walk. The live guess is the end of the cheapest route so far.
+- **The live guess uses no future readings.** Two walks that begin alike get the same candidates and scores for as long as they're alike.
+- **The walk is split exactly when it has to be:** no point of the park is nearby, or no route through the piece so far can get to one in time.
+
+**The star** goes to the wait with the fewest wrong, late and missed, then the fewest wrong, and then to the shortest. The proof takes each wait's verdicts and missed visits as given.
+
+The proofs start after the files and the command line have been read, and stop before the screen. These are only tested:
+- Reading the files, which are compared with generated ones, and passing `--noise` and `--top-speed` to the matcher.
+- Which trail a point is named after, which point a place is put on, how a tie between candidates is broken, and the rivals and their odds.
+- Overturns, and announcements with their verdicts and missed visits. Each is compared with a slow model on generated walks.
+- That an announcement uses no future readings.
+- All that's on the screen. That includes showing each gap and each overturn, and drawing no route across a gap.
+- That the first tab shows nothing of the future. It's compared, colors and all, with a walk that goes on differently: at every reading of the sample, and on generated walks with various waits.
 
 A walk of 30,000 readings, a second apart, on 300 km of trails opens in about a second. Long pauses cost more, since more of the park is in reach: there, an hour's pause takes about 0.4 s.
