@@ -27,6 +27,17 @@ test "a visitor who's matched to the ridge never hears about the waterfall below
   expect verdicts(matching, each(0..5)).is_empty()
 }
 
+test "a waterfall under a bridge is announced on the creek, and not on the bridge" {
+  var area = Park([
+    fixtures.trail("Creek", [(0, 0), (200, 0)]),
+    fixtures.trail("Ridge", [(103, -100), (103, 100)]),
+  ])
+  expect area.add_place("Waterfall", at(102, 0))
+  over = matched(area, List.filled_by(17, index => (103, 12 * index - 96)))
+  under = matched(area, List.filled_by(17, index => (12 * index, 0)))
+  expect verdicts(over, 0) == [] and verdicts(under, 0) == [:right]
+}
+
 test "a longer wait makes a real visit late, and then misses it" {
   matching = along_the_creek([140, 154, 168, 182, 196, 210, 224, 238, 252])
   expect verdicts(matching, 0) == [:right] and verdicts(matching, 3) == [:right]
