@@ -33,6 +33,40 @@ test "a place has to be on a trail" {
   expect area.places == [Place { name: "Bench", point: point_at(area, 40, 0) }]
 }
 
+// Both trails are about 40 m long, at any angle, and pass within 3 m of 0,0.
+type Heading = Int where 0 <= it < 360
+type Shift = Int where -200 <= it <= 200
+type Crossing = [(Heading, Shift, Shift); 2]
+
+fn crossing_trail(heading: Heading, east: Shift, north: Shift) -> Trail {
+  angle = F64(heading).to_radians()
+  (x, y) = ((2000.0 * angle.cos()).to_int_clamped(), (2000.0 * angle.sin()).to_int_clamped())
+  corners = [-1, 1].map(side => Position { x: east + side * x, y: north + side * y })
+  Trail { name: "Trail", corners }
+}
+
+test "a place goes on the trail that it lies on, however close another comes" (
+  crossing: Crossing,
+  along: Shift,
+) {
+  var area = Park(crossing.map(((heading, east, north)) => crossing_trail(heading, east, north)))
+  own = each(0, 1)
+  (ends, others) = (area.trails[own].corners, area.trails[1 - own].corners)
+  spot = geometry.between(ends[0], ends[1], 2000 + along, 4000)
+
+  // A spot that's on both trails, give or take rounding, can go on either.
+  is_on_both = List
+    .filled_by(4001, part => geometry.between(others[0], others[1], part, 4000))
+    .any(position => distance(position, spot) <= 5)
+
+  expect area.add_place("Waterfall", spot)
+  point = area.points[area.places[0].point]
+  expect point.trail == own or is_on_both
+  expect area.points.all(other => {
+    other.trail != point.trail or distance(point.position, spot) <= distance(other.position, spot)
+  })
+}
+
 // The corners are rounded, so this allows a few centimeters.
 fn is_on_line(position: Position, from: Position, to: Position) -> Bool {
   distance(from, position) + distance(position, to) <= distance(from, to) + 3
