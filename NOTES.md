@@ -28,5 +28,6 @@
 - Of the readings to come, the first tab knows only how many there are, which sets the header, the timeline's scrolling and the longest wait.
 - The sentences below the timeline get two rows, or up to six if they need them.
 - A junction, or a line that two trails share, takes the name of the trail that comes first in the file.
-- A place has to be within 4 m of a trail point. Readings may share a time, but can't go back in time. Coordinates are rounded to centimeters, and are within 10,000 km of 0,0.
+- A place has to be within 4 m of a trail point. Of those points, it goes on the one whose trail passes nearest, then on the nearest, and then on the first that was laid. So a place under a bridge stays on its own trail, unless it's exactly at the crossing.
+- Readings may share a time, but can't go back in time. Coordinates are rounded to centimeters, and are within 10,000 km of 0,0.
 - A bad file is reported before the screen opens, with exit code 1. A bad command line exits with 2.

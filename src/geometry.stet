@@ -25,6 +25,17 @@ pub fn distance(from: Position, to: Position) -> Int {
   (east * east + north * north).isqrt()
 }
 
+// How far a position is from the nearest part of a straight line, rounded down.
+pub fn distance_to_line(position: Position, from: Position, to: Position) -> Int {
+  (east, north) = (i128(to.x - from.x), i128(to.y - from.y))
+  (x, y) = (position.x - from.x, position.y - from.y)
+  (along, across) = (x * east + y * north, x * north - y * east)
+  squared_length = east * east + north * north
+  if along <= 0 { return distance(position, from) }
+  if along >= squared_length { return distance(position, to) }
+  Int(across * across / squared_length).isqrt()
+}
+
 // Whether a position is less than a centimeter, on each axis, from `part / whole` of the way along
 // a straight line.
 pub spec fn is_part_way(
@@ -84,8 +95,17 @@ proof fn squares_keep_order(small: Int, large: Int) {
 expect distance(Position { x: 1, y: 1 }, Position { x: -2, y: 5 }) == 5
 expect between(Position { x: 0, y: 8 }, Position { x: 8, y: 0 }, 1, 4) == Position { x: 2, y: 6 }
 
+test "the nearest part of a line is beside a position, or is one of its ends" {
+  (from, to) = (Position { x: 0, y: 0 }, Position { x: 80, y: 60 })
+  (x, y, expected) = each((40, 30, 0), (37, 34, 5), (-5, -12, 13), (88, 66, 10))
+  expect distance_to_line(Position { x, y }, from, to) == expected
+  expect distance_to_line(Position { x, y }, to, from) == expected
+}
+
 test "the corners of the map are in range" {
   south_west = Position { x: -max_coordinate, y: -max_coordinate }
   north_east = Position { x: max_coordinate, y: max_coordinate }
   expect distance(south_west, north_east) == 2_828_427_124
+  north_west = Position { x: -max_coordinate, y: max_coordinate }
+  expect distance_to_line(north_west, south_west, north_east) == 1_414_213_562
 }

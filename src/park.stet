@@ -67,11 +67,24 @@ pub fn Park.new(take trails: List<Trail>) -> Park {
   Park { trails, points, west_to_east, laid: builder.laid, corners: proof_only(corners) }
 }
 
-// Puts a place on the nearest trail point. Returns false if the position isn't on a trail.
+// Puts a place on the trail that passes nearest, which under a bridge may not have the nearest
+// point. Returns false if the position isn't on a trail.
 pub fn Park.add_place(edit self, name: Str, position: Position) -> Bool {
-  point = @points_near(position, spacing).first() else return false
+  nearby = @points_near(position, spacing)
+  point = nearby.min_by(id => @distance_to_links(position, id)) else return false
   @places.push(Place { name, point })
   true
+}
+
+// How close to a position the trail comes, between a point and its neighbors.
+fn Park.distance_to_links(self, position: Position, point: PointId) -> Int {
+  here = @position(point)
+  var nearest = distance(position, here)
+  for neighbor in @points[point].neighbors {
+    nearest = min(nearest, geometry.distance_to_line(position, here, @position(neighbor)))
+  }
+
+  nearest
 }
 
 pub fn Park.position(self, point: PointId) -> Position { @points[point].position }
