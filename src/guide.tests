@@ -88,6 +88,13 @@ test "one reading that's far from a place is enough to end a visit" {
   expect verdicts(Matching(ridge_and_creek(), Settings {}, readings), 0) == [:right, :right]
 }
 
+test "an announcement that plays after a visit has ended doesn't make up for missing it" {
+  // The first visit is announced at the last reading, 90 m after the visitor has passed by again.
+  trial = try_wait(exactly_at([0, 9000, -9000]), 2)
+  expect trial.announcements == [Announcement { place: 0, about: 0, heard: 2, verdict: :late }]
+  expect trial.missed.map(visit => visit.arrival) == [2]
+}
+
 test "a stray reading doesn't repeat an announcement" {
   expect verdicts(matched(ridge_and_creek(), [(180, -8), (180, -90), (180, -8)]), 0) == [:right]
 }
