@@ -208,7 +208,8 @@ fn model_trial(matching: Matching, wait: Size) -> Trial {
       was_there = final_route[about].any(point => away[point] <= 4500)
       verdict: Verdict = if is_there { :right } else if was_there { :late } else { :wrong }
       trial.announcements.push(Announcement { place, about, heard, verdict })
-      covered.extend([about, heard])
+      covered.add(about)
+      if is_there or final_route[heard].is_empty() { covered.add(heard) }
     }
 
     for visit in model_visits(place, away, final_route) {
@@ -235,6 +236,22 @@ test "each wait's announcements, verdicts and missed visits agree with the model
     trial = try_wait(matching, wait)
     expect trial.by_place() == model_trial(matching, wait)
     expect trial.announcements.map(announcement => announcement.heard).is_sorted()
+  }
+}
+
+// Tens of meters along the creek from the waterfall, or none for a reading that's off the trails.
+type Tens = Int where -9 <= it <= 9
+type Pacing = List<Tens?> where it.size <= 8
+
+test "they agree when a whole visit can fit between two readings" (pacing: Pacing) {
+  readings = List.filled_by(pacing.size, index => {
+    position = pacing[index].map(tens => at(180 + 10 * tens, 0)) else at(180, -90)
+    Reading { seconds: u32(1000 * index), position }
+  })
+
+  matching = Matching(ridge_and_creek(), Settings { noise: 1 }, readings)
+  for wait in 0..pacing.size {
+    expect try_wait(matching, wait) == model_trial(matching, wait)
   }
 }
 
