@@ -18,8 +18,8 @@ pub type Verdict =
 // The guide decides that the visitor arrived at the reading `about`, and says so at `heard`.
 pub data Announcement { place: Size, about: Size, heard: Size, verdict: Verdict }
 
-// A visit to a place. The readings from `first` to `last` are in range, and `arrival` is the first
-// that's close enough to announce it.
+// A visit to a place. The legs to the readings from `first` to `last` are at least partly in range,
+// and `arrival` is the first that comes close enough to announce it.
 pub data Visit { place: Size, first: Size, arrival: Size, last: Size }
 
 // `missed` has the final route's visits that were never announced.
@@ -99,7 +99,12 @@ fn trusted_legs(matching: Matching, wait: Size) -> Route {
 }
 
 fn Announcement.covers(self, visit: Visit) -> Bool {
-  @place == visit.place and [@about, @heard].any(reading => visit.first <= reading <= visit.last)
+  acts_on_it = visit.first <= @about <= visit.last
+
+  // The visitor may have left on the way to the visit's last reading.
+  plays_during_it =
+    visit.first <= @heard < visit.last or (@heard == visit.last and @verdict is :right)
+  @place == visit.place and (acts_on_it or plays_during_it)
 }
 
 data InRange { place: Size, walked: Int }
