@@ -283,6 +283,12 @@ test "an announcement is judged only in hindsight" {
     .contains("announces Waterfall, but the visitor is elsewhere, on Ridge Trail.")
 }
 
+test "a stray reading isn't told as the visitor leaving" {
+  walk = fixtures.matched(fixtures.ridge_and_creek(), [(180, -8), (180, -90), (180, -8)])
+  expect told(screen(walk, "3]" + right))
+    .contains("announces Waterfall, at a reading that's off the trails, which counts as late.")
+}
+
 test "a wait as long as the walk misses the waterfall" {
   matched = fixtures.matched(fixtures.ridge_and_creek(), [(140, -8), (160, -8), (180, -8)])
   shown = screen(matched, "3]]]]]n")
