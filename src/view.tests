@@ -5,6 +5,7 @@ import ./geometry { Position }
 import ./guide
 import ./hindsight
 import ./matching { Matching, Reading, Settings }
+import ./paths { Paths }
 import ./sample
 
 const right = "\x1b[C"
@@ -287,6 +288,27 @@ test "a stray reading isn't told as the visitor leaving" {
   walk = fixtures.matched(fixtures.ridge_and_creek(), [(180, -8), (180, -90), (180, -8)])
   expect told(screen(walk, "3]" + right))
     .contains("announces Waterfall, at a reading that's off the trails, which counts as late.")
+}
+
+test "each announcement is told with where the final route puts the visitor" (seed: Int) {
+  var state = App(fixtures.ramble(seed, 24))
+  state.tab = :announcements
+  area = copy state.matching.area
+  for wait in 0..6 {
+    state.set_wait(wait)
+    for said in copy state.trial().announcements {
+      place = area.places[said.place]
+      position = state.review.final_route[said.heard].last()
+      is_there = position is some(point) and Paths(area, place.point, 4500).reached().has(point)
+      state.go_to(said.heard)
+      sentences = story.sentences(state).map(run => run.text).join("")
+      expect sentences.contains("announces {place.name}, ")
+      expect sentences.contains("{place.name}, while the visitor is there") == is_there
+      if sentences.contains("{place.name}, after the visitor has left") {
+        expect position is not none and not is_there
+      }
+    }
+  }
 }
 
 test "a wait as long as the walk misses the waterfall" {
