@@ -12,7 +12,7 @@ const stay_range = arrival_range + hindsight.tolerance
 
 pub type Verdict =
   | right  // By the final route, the visitor is at the place as it's announced.
-  | late   // They were there, but have moved on.
+  | late   // They were there, but have moved on or are off the trails.
   | wrong  // They weren't there.
 
 // The guide decides that the visitor arrived at the reading `about`, and says so at `heard`.
