@@ -14,6 +14,17 @@ test "the scores and limits are as documented" {
   expect [0, 1450, 2900].map(walked => effort(walked, 2900)) == [0, 50, 200]
 }
 
+test "the live guess is the cheapest by README.md's formula for Walk" {
+  // Going from 48 m to 92 m costs 32 + 132 + 32, and going on to 96 m costs 32 + 158 + 8.
+  readings = [
+    Reading { seconds: 0, position: at(40, 0) },
+    Reading { seconds: 20, position: at(100, 0) },
+  ]
+  matching = Matching(Park([trail("Creek", [(0, 0), (200, 0)])]), Settings {}, readings)
+  expect positions(matching, matching.final_route()) == [at(48, 0), at(92, 0)]
+  expect matching.steps[1].candidates[0].effort == 132
+}
+
 test "a reading on the next switchback doesn't pull the route over to it" {
   matching = matched(switchback(), [(20, 0), (32, -2), (44, 12), (56, 1), (68, 0)])
   expect positions(matching, matching.final_route()).all(position => position?.y == 0)
