@@ -98,7 +98,7 @@ fn model_closeness(area: Park, point: PointId, reading: Reading) -> Int? {
   if offset <= 900 { offset * offset / 1800 } else { none }
 }
 
-fn model_effort(walked: Int, reach: Int) -> Int { (walked * 100 / reach).pow(2) / 50 }
+fn model_effort(walked: Int, reach: Int) -> Int { 200 * walked.pow(2) / reach.pow(2) }
 
 // The cost of every sequence of points that explains these readings, with none of them pruned.
 fn every_cost(area: Park, distances: [List<Int?>], readings: [Reading]) -> List<(PointId, Int)> {

@@ -11,8 +11,7 @@ spec fn near_cost(area: Park, settings: Settings, point: PointId, reading: Readi
 
 spec fn walk_cost(walked: Int, reach: Int) -> Int {
   if reach <= 0 { return 0 }
-  percent = 100 * walked / reach
-  percent * percent / 50
+  200 * walked * walked / (reach * reach)
 }
 
 // What a route's piece has cost, from where the piece starts up to the reading `last`.
