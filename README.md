@@ -6,8 +6,8 @@ A park's guide announces the waterfall while the visitor is on the ridge above i
  1 Explanations  2 Live and final  3 Announcements    Reading 18 of 100, at 2:50
 ╭ Map ──────────────────────────────────╮╭ Explanations ───────────────────────╮
 │       ⢀⣀⣀⣀⣀⣀⣀⣀⣀⠤⠤⠤⠤⠜                ⢣ ││Trail            Near Walk Past Odds │
-│  ⡰⠉⠉⠉⠉⠁                             ⠘⡄││1 Ridge Trail       3    3  240  73% │
-│  ⠱⣀⣀⣀⣀⣀⣀⣀⣀⣀               Old Quarry⢠◆││2 Creek Trail     333    3    9  27% │
+│  ⡰⠉⠉⠉⠉⠁                             ⠘⡄││1 Ridge Trail       3    3  241  73% │
+│  ⠱⣀⣀⣀⣀⣀⣀⣀⣀⣀               Old Quarry⢠◆││2 Creek Trail     333    3    8  27% │
 │            ⠉⠉⠉⠉⠉⠉⠉⠉⢹                ⡎ ││                                     │
 │                     ⡇              ⢰⠁ ││                                     │
 │                     ⢣              ⠃  ││                                     │

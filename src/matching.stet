@@ -44,8 +44,7 @@ pub fn Settings.closeness(self, offset: Int) -> Int {
 pub fn effort(walked: Int, reach: Int) -> Int {
   claim if reach > 0 { result == walk_cost(walked, reach) }
 
-  percent = 100 * walked / reach
-  percent * percent / 50
+  Int(200 * i128(walked) * walked / (i128(reach) * reach))
 }
 
 // A trail point where the visitor may have been at a reading, with the best way to have got there.

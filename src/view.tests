@@ -70,15 +70,15 @@ test "the map opens close up and follows the reading, and zooms out to the whole
 
 test "the rivals are listed with their scores, and one can be selected" {
   shown = sample_screen(to_reading(16))
-  expect shown.contains("1 Creek Trail     114   13    4  88%")
-  expect shown.contains("2 Ridge Trail      65   14  251  12%")
+  expect shown.contains("1 Creek Trail     114   14    5  88%")
+  expect shown.contains("2 Ridge Trail      65   14  252  12%")
   expect shown.contains("8 m from Creek Trail.")
   expect sample_screen(to_reading(16) + down).contains("8 m from Ridge Trail.")
   expect sample_screen(to_reading(15) + down + right) == shown
 }
 
 test "a lists every nearby trail point" {
-  expect sample_screen(to_reading(16) + "a").contains("2 Creek Trail      99   30    4  15%")
+  expect sample_screen(to_reading(16) + "a").contains("2 Creek Trail      99   31    5  15%")
 }
 
 test "a point that's out of reach says so, and so does a reading with no trail nearby" {
