@@ -6,6 +6,7 @@ import ./guide
 import ./hindsight
 import ./matching { Matching, Reading, Settings }
 import ./paths { Paths }
+import ./rivals
 import ./sample
 
 const right = "\x1b[C"
@@ -75,6 +76,28 @@ test "the rivals are listed with their scores, and one can be selected" {
   expect shown.contains("8 m from Creek Trail.")
   expect sample_screen(to_reading(16) + down).contains("8 m from Ridge Trail.")
   expect sample_screen(to_reading(15) + down + right) == shown
+}
+
+// The visitor keeps to the creek, so the ridge beside it falls ever further behind.
+fn beside_the_ridge(count: Size) -> Matching {
+  area = formats.parse_park("trail Creek: 0,0 9000,0\ntrail Ridge: 0,20 9000,20")
+  fixtures.matched(area, List.filled_by(count, index => (12 * index, 0)))
+}
+
+// What's left of a candidate's total without its Near, its Walk and the previous reading's best.
+fn past_of(walk: Matching, reading: Size, rank: Size) -> Int {
+  candidate = walk.steps[reading].candidates[rank]
+  candidate.total
+    - candidate.closeness
+    - candidate.effort
+    - walk.steps[reading - 1].candidates[0].total
+}
+
+test "a rival that's far behind has its whole score shown" {
+  walk = beside_the_ridge(70)
+  ridge = rivals.distinct(walk.area, walk.steps[69])[1].rank else panic("the ridge is in reach")
+  past = past_of(walk, 69, ridge)
+  expect past > 9999 and screen(walk, end).contains("207   15 {past}   0%")
 }
 
 test "a lists every nearby trail point" {
@@ -276,6 +299,13 @@ test "each row of the third tab has its wait's own counts, and only the best is 
     expect row.words().filter_map(word => word.to_int()) == [wait][..] + counts
     expect row.contains("★") == (guide.best_wait(trials) == wait)
   }
+}
+
+test "the star is shown when the wait is long" {
+  walk = fixtures.misleading_walk()
+  next_week = Reading { seconds: 604_800, position: fixtures.at(200, 56) }
+  readings = walk.steps.map(step => step.reading) + [next_week]
+  expect screen(Matching(walk.area, walk.settings, readings), "3").contains("★")
 }
 
 test "an announcement is judged only in hindsight" {
