@@ -100,6 +100,19 @@ test "a rival that's far behind has its whole score shown" {
   expect past > 9999 and screen(walk, end).contains("207   15 {past}   0%")
 }
 
+test "each rival's row has its own scores, however large they are" {
+  walk = beside_the_ridge(each(2, 7, 70, 700))
+  last = walk.steps.size - 1
+  lines = screen(walk, end).lines().map(line => Text(line))
+  for row, rival in rivals.distinct(walk.area, walk.steps[last]) {
+    rank = rival.rank else panic("both trails are in reach")
+    candidate = walk.steps[last].candidates[rank]
+    cells = lines[3 + row].cut_text("││").1 else panic("the row is beside the map")
+    expect cells.words().filter_map(word => word.to_int())
+      == [row + 1, candidate.closeness, candidate.effort, past_of(walk, last, rank)]
+  }
+}
+
 test "a lists every nearby trail point" {
   expect sample_screen(to_reading(16) + "a").contains("2 Creek Trail      99   31    5  15%")
 }
@@ -306,6 +319,18 @@ test "the star is shown when the wait is long" {
   next_week = Reading { seconds: 604_800, position: fixtures.at(200, 56) }
   readings = walk.steps.map(step => step.reading) + [next_week]
   expect screen(Matching(walk.area, walk.settings, readings), "3").contains("★")
+}
+
+test "the best wait has its star, however long it is and however slow the readings" {
+  // The guide has to wait for as long as the visitor lingers above the waterfall.
+  (best, pause) = (each(3, 10, 100), each(10, 1000, 10_000_000))
+  positions = List.filled(best - 2, (168, 9)) + [(182, 9), (196, 9), (200, 42), (200, 56)]
+  var readings = fixtures.walk(positions)
+  readings.push(Reading { seconds: u32(pause * readings.size), position: fixtures.at(200, 56) })
+  walk = Matching(fixtures.ridge_and_creek(), Settings {}, readings)
+  shown = screen(walk, "3" + "]".repeat(best))
+  starred = shown.lines().filter(line => line.contains("★"))
+  expect starred.size == 1 and starred[0].contains("││{best} (")
 }
 
 test "an announcement is judged only in hindsight" {
