@@ -25,11 +25,9 @@ pub fn show(edit state: App) {
     height: :weighted(2),
     (wait, column) => {
       style = if best == wait { styles.route } else { Style {} }
-      ui.label(
-        cells(state, trials[wait], best == wait)[column],
-        style: style,
-        align: columns[column].align,
-      )
+      text = cells(state, trials[wait])[column]
+      if best == wait and column == 0 { return starred(text, style) }
+      ui.label(text, style: style, align: columns[column].align)
     },
   )
   if selected != state.wait { state.set_wait(selected) }
@@ -38,10 +36,16 @@ pub fn show(edit state: App) {
   ui.with_size((_, rows) => outcomes(state, rows))
 }
 
-fn cells(state: App, trial: Trial, is_best: Bool) -> [Text; 5] {
-  star = if is_best { " ★" } else { "" }
+// If there isn't room for both, the text is shortened and the star is kept.
+fn starred(text: Str, style: Style) {
+  ui.with_size(height: :fixed(1), (width, _) => {
+    ui.label("{tui.truncate(text, max(width - 2, 0))} ★", style: style)
+  })
+}
+
+fn cells(state: App, trial: Trial) -> [Text; 5] {
   [
-    "{trial.wait} ({state.typical_seconds(trial.wait)} s){star}",
+    "{trial.wait} ({state.typical_seconds(trial.wait)} s)",
     "{trial.count(:right)}",
     "{trial.count(:wrong)}",
     "{trial.count(:late)}",

@@ -7,14 +7,6 @@ import ./rivals { Rival }
 import ./styles
 import ./words
 
-const columns = [
-  ui.TableColumn { title: "Trail" },
-  ui.TableColumn { title: "Near", width: :fixed(4), align: :right },
-  ui.TableColumn { title: "Walk", width: :fixed(4), align: :right },
-  ui.TableColumn { title: "Past", width: :fixed(4), align: :right },
-  ui.TableColumn { title: "Odds", width: :fixed(4), align: :right },
-]
-
 pub fn show(edit state: App) {
   listed = state.rivals()
   if listed.is_empty() {
@@ -22,6 +14,20 @@ pub fn show(edit state: App) {
   }
 
   odds = rivals.odds(state.step(), listed)
+
+  // Past has no limit, since a rival can fall further behind at every reading.
+  largest_past = listed
+      .filter_map(rival => handicap(state, state.step().candidates[try rival.rank]))
+      .max()
+    else panic("the live guess is listed")
+  columns = [
+    ui.TableColumn { title: "Trail" },
+    ui.TableColumn { title: "Near", width: :fixed(4), align: :right },
+    ui.TableColumn { title: "Walk", width: :fixed(4), align: :right },
+    ui.TableColumn { title: "Past", width: :fixed(max("{largest_past}".size, 4)), align: :right },
+    ui.TableColumn { title: "Odds", width: :fixed(4), align: :right },
+  ]
+
   selected = ui.table_list("rivals", columns, listed.size, state.selected, (row, column) => {
     ui.label(
       cells(state, row, listed[row], odds[row])[column],
