@@ -1,3 +1,4 @@
+import tasks
 import ./fixtures { Sketch, Stroll, at, matched, measure, strolled, switchback, trail }
 
 fn positions(matching: Matching, route: Route) -> List<Position?> {
@@ -50,6 +51,32 @@ test "a long pause makes the same jump walkable" {
     Reading { seconds: 120, position: at(160, 0) },
   ]
   expect joins(Matching(switchback(), Settings {}, readings)) == [:starts, :continues]
+}
+
+// 150 km of trails, with a junction every 200 m.
+fn grid() -> Park {
+  var trails = List<park.Trail>()
+  for line in 0..20 {
+    trails.push(trail("Row", List.filled_by(20, index => (200 * index, 200 * line))))
+    trails.push(trail("Column", List.filled_by(20, index => (200 * line, 200 * index))))
+  }
+
+  Park(trails)
+}
+
+// It fails if matching takes more than 32 MB, which is a few times what the grid itself does.
+fn joins_in_little_memory(settings: Settings, readings: [Reading]) -> List<Join> {
+  tasks.isolated(limits: tasks.Limits { memory: 32 << 20 }, () => {
+    joins(Matching(grid(), settings, readings))
+  })
+}
+
+test "an hour's rest doesn't search the whole park from each candidate" {
+  readings = [
+    Reading { seconds: 0, position: at(2000, 2000) },
+    Reading { seconds: 3600, position: at(2000, 2000) },
+  ]
+  expect joins_in_little_memory(Settings { noise: 20 }, readings) == [:starts, :continues]
 }
 
 test "a reading that's far from every trail isn't matched" {
