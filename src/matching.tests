@@ -79,6 +79,18 @@ test "an hour's rest doesn't search the whole park from each candidate" {
   expect joins_in_little_memory(Settings { noise: 20 }, readings) == [:starts, :continues]
 }
 
+test "a short way takes little memory, whatever the pause and the top speed" (
+  pause: u32,
+  top_speed: Positive,
+  way: (i8, i8),
+) {
+  readings = [
+    Reading { seconds: 0, position: at(2000, 2000) },
+    Reading { seconds: pause, position: at(2000 + Int(way.0), 2000 + Int(way.1) / 3) },
+  ]
+  expect joins_in_little_memory(Settings { noise: 20, top_speed }, readings)[1] is not :off_trail
+}
+
 test "a reading that's far from every trail isn't matched" {
   matching = matched(switchback(), [(20, -90), (20, 0), (20, -31), (20, -30)])
   expect joins(matching) == [:off_trail, :starts, :off_trail, :starts]
