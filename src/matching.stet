@@ -200,9 +200,10 @@ fn next_step(area: Park, settings: Settings, previous: Step, reading: Reading) -
   claim result.misses_nothing(area, settings, previous)
 
   reach = settings.reach(previous.reading, reading)
-  searches = previous.candidates.map(candidate => Paths(area, candidate.point, reach))
-  var candidates = List<Candidate>(), out_of_reach = List<PointId>()
   nearby = area.points_near(reading.position, settings.radius())
+  starts = previous.candidates.map(candidate => candidate.point)
+  searches = paths.search_from_each(area, starts, nearby, reach)
+  var candidates = List<Candidate>(), out_of_reach = List<PointId>()
   for done, point in nearby {
     invariant every index in 0..done {
       (any candidate in candidates { candidate.point == nearby[index] })

@@ -120,7 +120,7 @@ proof fn none_is_cheaper(
   require every from, search in searches {
     identical(search.area, area)
       and search.start == previous[from].point
-      and search.limit == reach
+      and (search.limit == reach or search.distance_to(point) is not none)
       and if search.distance_to(point) is some(walked) {
         cost <= previous[from].total + walk_cost(walked, reach)
       }
@@ -136,7 +136,10 @@ proof fn none_is_cheaper(
     }
   } by {
     if connects(area, path, previous[from].point, point) and length(area, path) <= reach {
-      paths.finds_every_path(searches[from], path, point)
+      if length(area, path) <= searches[from].limit {
+        paths.finds_every_path(searches[from], path, point)
+      }
+
       further_costs_more(searches[from].distance_to(point) else 0, length(area, path), reach)
     }
   }

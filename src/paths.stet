@@ -1,5 +1,5 @@
 // Walking along the trails: which points are within a given distance, and by what path.
-import ./geometry { distance }
+import ./geometry { distance, meter }
 import ./park { Park, PointId }
 
 pub spec fn is_link(area: Park, from: PointId, to: PointId) -> Bool {
@@ -88,6 +88,44 @@ pub fn Paths.new(area: Park, start: PointId, limit: Int) -> Paths {
   }
 
   Paths { area, start, limit, search }
+}
+
+// With frequent readings, this is more than the whole reach.
+const first_range = 100 * meter
+
+// A search from each start, which finds every target that's within `limit` of it. After a long
+// pause the whole park may be, so they go only about as far as the furthest target.
+pub fn search_from_each(
+  area: Park,
+  starts: [PointId],
+  targets: [PointId],
+  limit: Int,
+) -> List<Paths> {
+  require limit >= 0
+  claim result.size == starts.size
+  claim every index, search in result {
+    identical(search.area, area)
+      and search.start == starts[index]
+      and search.limit <= limit
+      and (search.limit == limit or search.reaches_all(targets))
+  }
+
+  var searches = List<Paths>(), range = min(first_range, limit)
+  for start in starts {
+    var search = Paths(area, start, range)
+    while range < limit and not search.reaches_all(targets) {
+      range = min(2 * range, limit)
+      search = Paths(area, start, range)
+    }
+
+    searches.push(search)
+  }
+
+  searches
+}
+
+fn Paths.reaches_all(self, targets: [PointId]) -> Bool {
+  targets.all(target => @distance_to(target) is not none)
 }
 
 fn Search.offer(edit self, visit: Visit) {
