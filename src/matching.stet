@@ -108,6 +108,12 @@ pub type Matching {
   claim every index in 1..@steps.size {
     if @steps[index].join is :starts { @steps[index - 1].join is :off_trail }
   }
+  // A gap is reported just where a reading has no candidates, or breaks off a route.
+  claim every index, step in @steps {
+    step.is_split()
+      == (step.candidates.size == 0
+        or (index > 0 and @steps[index - 1].candidates.size > 0 and step.join is not :continues))
+  }
 
 pub fn Matching.new(take area: Park, settings: Settings, readings: [Reading]) -> Matching {
   claim identical(result.area, old area) and result.settings == settings
@@ -167,6 +173,7 @@ fn step_after(area: Park, settings: Settings, previous: Step?, reading: Reading)
   claim result.misses_nothing(area, settings, previous)
   claim if previous is some(before) { result.splits_only_if_stuck(area, settings, before) }
   claim if previous is some(before) and result.join is :starts { before.candidates.is_empty() }
+  claim if result.join is :unreachable { previous is some(before) and before.candidates.size > 0 }
 
   if previous is some(before) and not before.candidates.is_empty() {
     next_step(area, settings, before, reading)
