@@ -96,6 +96,36 @@ test "an overturned guess is crossed out, and the live guess and the final route
   expect symbol_at(state, state.review.final_route[1].last()) == 'F'
 }
 
+// The styles of the lines that are drawn at a route's points. A marker may hide some of them.
+fn styles_along(state: App, route: Route) -> List<Style> {
+  (lines, screen) = (inked(drawn(state)).filter(ink => ink.is_line()), overlay(state))
+  var found = List<Style>()
+  for point in route.join([]) {
+    dot = screen.dot(state.matching.area.position(point))
+    for ink in lines {
+      if (ink.column, ink.row) == (dot.column(), dot.row()) { found.push_unique(ink.style) }
+    }
+  }
+
+  found
+}
+
+test "the whole final route is drawn, whichever reading is shown" {
+  walk = matched(fixtures.ridge_and_creek(), List.filled_by(12, index => (20 * index, -15)))
+  var state = overview(walk, each(Tab.comparison, Tab.announcements))
+  state.go_to(each(0, 5, 11))
+  expect styles_along(state, state.review.final_route) == [styles.route]
+}
+
+test "a rival's route is drawn beside the best one" {
+  walk = matched(fixtures.ridge_and_creek(), List.filled_by(6, index => (80 + 20 * index, 9)))
+  var state = overview(walk, :explanations)
+  state.zoom_by(2)
+  rank = state.rivals()[1].rank else panic("the ridge is in reach")
+  expect styles_along(state, walk.route(0, 5)) == [styles.route]
+  expect styles_along(state, walk.route(0, 5, rank)) == [styles.rival(1, rank)]
+}
+
 test "routes and rivals keep to the trails, and the route to its own legs" (
   sketch: Sketch,
   stroll: Stroll,

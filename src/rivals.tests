@@ -1,4 +1,4 @@
-import ./fixtures { at, matched, ridge_and_creek, switchback }
+import ./fixtures { Sketch, Stroll, at, matched, ridge_and_creek, switchback }
 
 test "there's one rival on each of two trails, and a tie is even odds" {
   matching = matched(ridge_and_creek(), [(100, 10)])
@@ -16,4 +16,15 @@ test "a switchback that can't be reached is listed, with no chance" {
   expect rivals.map(rival => rival.rank) == [some(0), none]
   expect matching.area.position(rivals[1].point) == at(52, 12)
   expect odds(step, rivals) == [100.0, 0.0]
+}
+
+test "every nearby point is listed once, whether or not it's in reach" (
+  sketch: Sketch,
+  stroll: Stroll,
+) {
+  matching = fixtures.strolled(sketch, stroll)
+  for step in matching.steps {
+    nearby = matching.area.points_near(step.reading.position, matching.settings.radius())
+    expect all_points(step).map(rival => rival.point).sorted() == nearby.sorted()
+  }
 }
