@@ -78,10 +78,10 @@ These are proved for every list of trails, every walk and all settings, whenever
 - **Each trail is connected from end to end,** through all of its corners.
 
 **The matcher**
-- **A matched route follows connected trails.** Each leg starts where the last one ended, goes only along links, is no longer than the reach, and ends within three times the noise of its own reading. So it can't hop between switchbacks. No leg crosses a split.
+- **A matched route follows connected trails.** Each leg starts where the last one ended, goes only along links, is no longer than the reach, and ends within three times the noise of its own reading. So it can't hop between switchbacks. No leg crosses a split. The reach's extra 4 m is allowed on every leg, so a whole route can be faster than the top speed.
 - **The final route is the cheapest.** In each piece of the walk, no other such route has a lower sum of Near and Walk. The live guess is the end of the cheapest route so far.
 - **The live guess uses no future readings.** Two walks that begin alike get the same candidates and scores for as long as they're alike.
-- **The walk is split exactly when it has to be:** no point of the park is nearby, or no route through the piece so far can get to one in time.
+- **The walk is split exactly when it has to be:** no point of the park is nearby, or no route through the piece so far can get to one in time. Just those readings are reported as gaps.
 
 **The star** goes to the wait with the fewest wrong, late and missed, then the fewest wrong, and then to the shortest. The proof takes each wait's verdicts and missed visits as given.
 
@@ -93,4 +93,8 @@ The proofs start after the files and the command line have been read, and stop b
 - All that's on the screen. That includes showing each gap and each overturn, and drawing no route across a gap.
 - That the first tab shows nothing of the future. It's compared, colors and all, with a walk that goes on differently: at every reading of the sample, and on generated walks with various waits.
 
-A walk of 30,000 readings, a second apart, on 300 km of trails opens in about a second. Long pauses cost more, since more of the park is in reach: there, an hour's pause takes about 0.4 s.
+A walk of 30,000 readings, a second apart, on 300 km of trails opens in about a second. These cost more:
+- More noise, since each candidate is compared with each previous one. That walk takes about 4 s and 400 MB at `--noise 30`.
+- A long way on foot between two readings' points, since all the trails within that distance are searched from each candidate. On that park, an hour's walk takes 0.05 s, or 7 s and 2.5 GB at `--noise 100`. Beside a trail that joins no other, all that's in reach is searched, which takes 0.6 s.
+- Readings that keep overturning all the earlier ones. If 30,000 of them do, that takes 10 s and 2 GB.
+- Many kilometers of trail that lie due north or south of the readings. With all 300 km in one such line, it takes 13 s.
