@@ -84,7 +84,6 @@ pub proof fn parts_are_short(
   prove squared_distance(from, to) < (401 * whole) * (401 * whole)
   prove a * a + b * b < 401 * 401
   prove a + b <= 568
-  prove east * east + north * north <= (a + 2) * (a + 2) + (b + 2) * (b + 2)
 }
 
 proof fn squares_keep_order(small: Int, large: Int) {

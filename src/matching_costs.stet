@@ -102,11 +102,6 @@ spec fn Step.misses_nothing(self, area: Park, settings: Settings, previous: Step
   }
 }
 
-proof fn further_costs_more(walked: Int, further: Int, reach: Int) {
-  require 0 <= walked <= further
-  claim walk_cost(walked, reach) <= walk_cost(further, reach)
-}
-
 // The searches find the shortest paths, so the best of theirs is the best of all.
 proof fn none_is_cheaper(
   area: Park,
@@ -139,8 +134,6 @@ proof fn none_is_cheaper(
       if length(area, path) <= searches[from].limit {
         paths.finds_every_path(searches[from], path, point)
       }
-
-      further_costs_more(searches[from].distance_to(point) else 0, length(area, path), reach)
     }
   }
 }

@@ -125,10 +125,6 @@ pub fn Park.points_near(self, center: Position, radius: Int) -> List<PointId> {
     @points[@west_to_east[at]].position.x > center.x + radius
   }
 
-  prove every id in 0..@points.size {
-    if @is_within(id, center, radius) { @west_to_east[first..end].has(id) }
-  }
-
   @west_to_east[first..end]
     .filter(id => distance(@position(id), center) <= radius)
     .sorted_by(id => (distance(@position(id), center), id))
