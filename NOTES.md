@@ -2,12 +2,8 @@
 
 ## Open questions
 - **Should a repeated announcement count as a fault?** If the guess flips to the ridge and back, the guide announces the waterfall again. Each time counts as right, so the star can go to a wait that says it three times in one visit, over one that says it once. Counting repeats as faults would favor longer waits.
-- **Should the top speed limit the whole route, or just each leg?** Each leg may be 4 m longer than the top speed allows, and that adds up. With a reading each second it's 14 km/h more, and readings that share a time can go any distance. Limiting the whole route would split more walks, and a candidate's future would depend on more than its point.
-- **Is one wild reading enough to split a walk?** The spec says to split when no candidate is reachable, so a reading with no trail nearby splits it too. A real guide might skip such a reading and carry on.
-- **What is an announcement judged against?** The spec compares the live guess with the final route, so that is taken as where the visitor was. A walk file doesn't hold true positions.
 - **Can an announcement be right at a reading that's off the trails?** Here it can't, since the final route puts the visitor nowhere. So it counts as late even if that was one stray reading in the middle of a visit. It could count as right if the visit goes on afterward, but a visit also lasts through an hour off the trails, so that would need a time limit.
 - **How large may a park be?** There's no limit, and each 1,000 km of trail takes about 60 MB. So a few mistyped corners can use up the memory. A limit on a line's length would report them instead.
-- **Is the wait in readings or in seconds?** It's in readings, since only a new reading can change a guess. The screen also gives it in seconds.
 
 ## Rules that always hold
 1. A matched route follows connected trails. It never hops between switchbacks, and never goes further between two readings than the visitor could have walked at top speed, plus 4 m.
@@ -18,12 +14,16 @@
 6. A place is announced by how far away it is along the trails, so the waterfall isn't announced to someone who is matched to the ridge above it.
 
 ## Other rules
+- The top speed limits each leg, with its extra 4 m, and not the whole route. So with a reading each second a route can be 14 km/h faster, and readings that share a time can go any distance.
+- One reading with no trail nearby is enough to split the walk.
 - A guess is overturned when the best explanation moves that reading more than 25 m from it, on foot. So near a junction, a guess can hold although the trail's name changes.
 - A later reading can restore an overturned guess, which then counts as held. A split settles all the guesses before it.
 - A rival is a nearby point with no better neighbor. Its odds compare the best explanations that end at the listed points, and so they change when all the points are listed.
 - Of two equally cheap candidates, the nearer one wins, and then the one that was laid first from the park file.
 - The visitor arrives at a place on coming within 20 m of it on foot, and leaves as soon as the route goes beyond 45 m, even between two readings. The guide announces it once for each visit that it believes in. A reading that's off the trails doesn't end a visit.
+- The wait is in readings, since only a new reading can change a guess.
 - With a wait of N, the guide acts on where the best explanation puts the visitor N readings ago. It never acts on the last N readings of a walk.
+- Announcements are judged against the final route, since a walk file doesn't hold true positions.
 - By the final route, an announcement is right if the visitor is within 45 m of the place on foot when it plays. Otherwise it's late if they were that close on the leg to the reading that the guide acts on, and wrong if they weren't.
 - A visit is missed unless an announcement of that place plays during it, or acts on one of its readings.
 - The starred wait has the fewest wrong, late and missed, then the fewest wrong, and then is the shortest. Only the listed waits are compared, and the list goes 8 beyond the longest that has been chosen.
