@@ -1,5 +1,6 @@
 // Small parks for the tests. All of their numbers are in meters.
 import random
+import ./formats
 import ./geometry { Position, distance, meter }
 import ./matching { Matching, Reading, Settings }
 import ./park { Park, PointId, Trail }
@@ -105,6 +106,21 @@ pub fn misleading_walk() -> Matching {
   readings = [(140, 9), (154, 9), (168, 9), (182, 9), (196, 9), (200, 28), (200, 42), (200, 56)]
   matched(ridge_and_creek(), readings)
 }
+
+// Two trails that are 20 m apart and never meet, with a waterfall halfway along the first.
+pub fn side_by_side(creek: Str = "Creek", ridge: Str = "Ridge") -> Park {
+  var area = Park([trail(creek, [(0, 0), (200, 0)]), trail(ridge, [(0, 20), (200, 20)])])
+  if not area.add_place("Waterfall", at(100, 0)) { panic("the waterfall is on the creek") }
+  area
+}
+
+// `readings` is a walk file, with semicolons between its lines.
+pub fn walked(readings: Str, area: Park = side_by_side()) -> Matching {
+  Matching(area, Settings {}, formats.parse_walk(readings.replace(";", "\n")))
+}
+
+// The visitor stands at that waterfall, while the live guess flips to the ridge and back twice.
+pub const wavering = "0 100,8; 10 100,14; 20 100,6; 30 100,14; 40 100,6; 50 100,0"
 
 // A loop with a ridge above its creek. Two places are close together, and one is over another.
 fn valley() -> Park {

@@ -1,4 +1,4 @@
-import ./fixtures { at, matched, misleading_walk, ridge_and_creek }
+import ./fixtures { at, matched, misleading_walk, ridge_and_creek, walked, wavering }
 import ./geometry { Position, distance }
 import ./park { Trail }
 import ./matching { Reading, Settings }
@@ -110,6 +110,15 @@ test "announcing one place doesn't make up for missing another" {
 
 test "the best wait is the shortest with the fewest faults" {
   expect best_wait([0, 1, 3, 4].map(wait => try_wait(misleading_walk(), wait))) == 3
+}
+
+fn starred(matching: Matching) -> Size? {
+  best_wait(List.filled_by(matching.steps.size, wait => try_wait(matching, wait)))
+}
+
+test "a guide that repeats itself is right only once, and isn't starred" {
+  expect try_wait(walked(wavering), 0).count(:right) == 1
+  expect starred(walked(wavering)) == 3
 }
 
 fn trial_with(wait: Size, outcomes: [Verdict], missed: Size = 0) -> Trial {
