@@ -164,3 +164,25 @@ pub fn ramble(seed: Int, count: Size) -> Matching {
 
   Matching(area, Settings { noise: 6 }, readings)
 }
+
+// A visitor who loiters by a pond, with many flipped guesses and stray readings. The way round is
+// so short that one leg can go out of a place's range and come back into it from the other side.
+pub fn loiter(seed: Int, count: Size) -> Matching {
+  var area = Park([
+    trail("Pond", [(0, 0), (48, 0), (48, 12), (0, 12), (0, 0)]),
+    trail("Ridge", [(0, -12), (48, -12)]),
+  ])
+  for (name, x, y) in [("Jetty", 24, 0), ("Bench", 48, 4)] {
+    if not area.add_place(name, at(x, y)) { panic("{name} is on a trail") }
+  }
+
+  pauses = [0, 10, 20, 30, 30, 31]
+  var rng = random.new(seed), readings = List<Reading>(), seconds = 0
+  for _ in 0..count {
+    seconds += pauses[rng.below(pauses.size)]
+    y = if rng.chance(0.2) { 500 } else { rng.between(-12, 14) }
+    readings.push(Reading { seconds: u32(seconds), position: at(rng.between(0, 48), y) })
+  }
+
+  Matching(area, Settings { noise: 5 }, readings)
+}

@@ -264,6 +264,22 @@ test "they agree when a whole visit can fit between two readings" (pacing: Pacin
   }
 }
 
+test "while the visitor stays at a place, at most one announcement of it is right" (seed: Int) {
+  matching = each(fixtures.ramble(seed, 24), fixtures.loiter(seed, 24))
+  final_route = matching.final_route()
+  for place, spot in matching.area.places {
+    away = model_distances(matching.area, spot.point)
+    for wait in 0..4 {
+      rights = try_wait(matching, wait).announcements
+        .filter(announcement => announcement.place == place and announcement.verdict is :right)
+      for next in 1..rights.size {
+        between = final_route[rights[next - 1].heard + 1..rights[next].heard + 1]
+        expect between.any(leg => leg.any(point => away[point] > 4500))
+      }
+    }
+  }
+}
+
 test "the rambles have every verdict, and missed visits" {
   trials = List.filled_by(12, seed => try_wait(fixtures.ramble(seed, 24), seed % 4))
   expect Verdict.all.all(verdict => trials.any(trial => trial.count(verdict) > 0))
