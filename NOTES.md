@@ -1,7 +1,6 @@
 # Notes
 
 ## Open questions
-- **Should a repeated announcement count as a fault?** If the guess flips to the ridge and back, the guide announces the waterfall again. Each time counts as right, so the star can go to a wait that says it three times in one visit, over one that says it once. Counting repeats as faults would favor longer waits.
 - **Can an announcement be right at a reading that's off the trails?** Here it can't, since the final route puts the visitor nowhere. So it counts as late even if that was one stray reading in the middle of a visit. It could count as right if the visit goes on afterward, but a visit also lasts through an hour off the trails, so that would need a time limit.
 - **How large may a park be?** There's no limit, and each 1,000 km of trail takes about 60 MB. So a few mistyped corners can use up the memory. A limit on a line's length would report them instead.
 
@@ -12,6 +11,7 @@
 4. The final route is the best-scoring explanation of each piece of the walk.
 5. If the final route disagrees with a live guess, some later reading is shown as overturning it.
 6. A place is announced by how far away it is along the trails, so the waterfall isn't announced to someone who is matched to the ridge above it.
+7. For as long as the visitor stays at a place, at most one announcement of it counts as right.
 
 ## Other rules
 - The top speed limits each leg, with its extra 4 m, and not the whole route. So with a reading each second a route can be 14 km/h faster, and readings that share a time can go any distance.
@@ -25,10 +25,12 @@
 - With a wait of N, the guide acts on where the best explanation puts the visitor N readings ago. It never acts on the last N readings of a walk.
 - Announcements are judged against the final route, since a walk file doesn't hold true positions.
 - By the final route, an announcement is right if the visitor is within 45 m of the place on foot when it plays. Otherwise it's late if they were that close on the leg to the reading that the guide acts on, and wrong if they weren't.
+- An announcement that would be right is "again" if an earlier one of that place was right, and the final route hasn't gone beyond 45 m of it since that one played, even between two readings. A gap isn't by itself leaving. A late or wrong announcement doesn't make a later one "again".
 - A visit is missed unless an announcement of that place plays during it, or acts on one of its readings.
-- The starred wait has the fewest wrong, late and missed, then the fewest wrong, and then is the shortest. Only the listed waits are compared, and the list goes 8 beyond the longest that has been chosen.
+- The starred wait has the fewest wrong, late, again and missed together, then the fewest wrong, and then is the shortest. Only the listed waits are compared, and the list goes 8 beyond the longest that has been chosen.
 - The wait in seconds is at the walk's average rate of readings.
 - Of the readings to come, the first tab knows only how many there are, which sets the header, the timeline's scrolling and the longest wait.
+- The third tab's panel is up to six columns wider than the others, to fit its counts, so its map is narrower.
 - The sentences below the timeline get two rows, or up to six if they need them. Any more are cut off, with an ellipsis.
 - If several announcements play at one reading, the timeline's ♪ has the color of the first one's verdict.
 - A junction, or a line that two trails share, takes the name of the trail that comes first in the file.

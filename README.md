@@ -43,7 +43,7 @@ It's laid out for a terminal of 80 by 24 or more, with a font that has Braille d
 | n, p | Jump to the next or previous overturn, gap or announcement, or on tabs 2 and 3 a missed visit |
 | 1 | **Explanations:** the rivals at this reading, using only what was known by then. ↑ ↓ select one, and `a` lists every nearby trail point |
 | 2 | **Live and final:** each live guess beside the final route |
-| 3 | **Announcements:** how many are right, wrong, late or missed for each wait |
+| 3 | **Announcements:** how many are right, wrong, late, again or missed for each wait |
 | [ ] | Wait for fewer or more readings |
 | + - | Zoom the map |
 | ?, q | Explain the symbols, or quit |
@@ -69,6 +69,16 @@ Trails have a point every 4 m or less, and those within three times `--noise` (1
 
 The walk is split at a reading that has no reachable candidate, or no trail nearby.
 
+## The verdicts
+Each announcement is judged by the final route. The visitor is at a place while they're within 45 m of it on foot.
+
+- **Right:** the visitor is at the place when it plays.
+- **Again:** it would be right, but an earlier announcement of that place was, and the visitor hasn't left since.
+- **Late:** they aren't there, but were on the leg to the reading that the guide acts on.
+- **Wrong:** they weren't there then either.
+
+A visit that isn't announced is **missed**.
+
 ## What's proved, and what's tested
 These are proved for every list of trails, every walk and all settings, whenever the code returns an answer. That it doesn't panic is only tested. Distances are rounded down to centimeters, and costs to whole numbers.
 
@@ -83,7 +93,7 @@ These are proved for every list of trails, every walk and all settings, whenever
 - **The live guess uses no future readings.** Two walks that begin alike get the same candidates and scores for as long as they're alike.
 - **The walk is split exactly when it has to be:** no point of the park is nearby, or no route through the piece so far can get to one in time. Just those readings are reported as gaps.
 
-**The star** goes to the wait with the fewest wrong, late and missed, then the fewest wrong, and then to the shortest. The proof takes each wait's verdicts and missed visits as given.
+**The star** goes to the wait with the fewest wrong, late, again and missed together, then the fewest wrong, and then to the shortest. The proof takes each wait's verdicts and missed visits as given.
 
 The proofs start after the files and the command line have been read, and stop before the screen. These are only tested:
 - Reading the files, which are compared with generated ones, and passing `--noise` and `--top-speed` to the matcher.

@@ -11,6 +11,7 @@ const columns = [
   ui.TableColumn { title: "Right", width: :fixed(5), align: :right },
   ui.TableColumn { title: "Wrong", width: :fixed(5), align: :right },
   ui.TableColumn { title: "Late", width: :fixed(4), align: :right },
+  ui.TableColumn { title: "Again", width: :fixed(5), align: :right },
   ui.TableColumn { title: "Missed", width: :fixed(6), align: :right },
 ]
 
@@ -43,12 +44,13 @@ fn starred(text: Str, style: Style) {
   })
 }
 
-fn cells(state: App, trial: Trial) -> [Text; 5] {
+fn cells(state: App, trial: Trial) -> [Text; 6] {
   [
     "{trial.wait} ({state.typical_seconds(trial.wait)} s)",
     "{trial.count(:right)}",
     "{trial.count(:wrong)}",
     "{trial.count(:late)}",
+    "{trial.count(:again)}",
     "{trial.missed.size}",
   ]
 }

@@ -12,6 +12,7 @@ const stay_range = arrival_range + hindsight.tolerance
 
 pub type Verdict =
   | right  // By the final route, the visitor is at the place as it's announced.
+  | again  // They're there, but it has already been announced rightly and they haven't left since.
   | late   // They were there, but have moved on or are off the trails.
   | wrong  // They weren't there.
 
@@ -37,7 +38,9 @@ pub fn Trial.missed_at(self, reading: Size) -> List<Visit> {
   @missed.filter(visit => visit.arrival == reading)
 }
 
-pub fn Trial.faults(self) -> Int { @count(:late) + @count(:wrong) + @missed.size }
+pub fn Trial.faults(self) -> Int {
+  @count(:wrong) + @count(:late) + @count(:again) + @missed.size
+}
 
 // The wait with the fewest faults. Of those, it has the fewest wrong announcements, and is
 // shortest.
@@ -72,19 +75,8 @@ pub fn try_wait(matching: Matching, wait: Size) -> Trial {
   ranges = Ranges(matching.area)
   final_route = matching.final_route()
   visits = ranges.visits(final_route)
-  announcements = ranges.visits(trusted_legs(matching, wait)).map(supposed => {
-    (place, about, heard) = (supposed.place, supposed.arrival, supposed.arrival + wait)
-    verdict: Verdict = if ranges.touches(place, final_route[heard].last_items(1)) {
-      :right
-    } else if ranges.touches(place, final_route[about]) {
-      :late
-    } else {
-      :wrong
-    }
-
-    Announcement { place, about, heard, verdict }
-  })
-
+  supposed = ranges.visits(trusted_legs(matching, wait))
+  announcements = announce(supposed, wait, ranges, final_route)
   missed = visits.filter(visit => not announcements.any(announcement => announcement.covers(visit)))
   Trial { wait, announcements, missed }
 }
@@ -98,12 +90,36 @@ fn trusted_legs(matching: Matching, wait: Size) -> Route {
   )
 }
 
+// Announces each visit that the guide believes in, and judges that by the final route.
+fn announce(supposed: [Visit], wait: Size, ranges: Ranges, route: Route) -> List<Announcement> {
+  var announcements = List<Announcement>()
+
+  // For each place, the last reading at which the visitor was there to hear it.
+  var last_heard = Map<Size, Size>()
+  for visit in supposed {
+    (place, about, heard) = (visit.place, visit.arrival, visit.arrival + wait)
+    verdict: Verdict = if not ranges.touches(place, route[heard].last_items(1)) {
+      if ranges.touches(place, route[about]) { :late } else { :wrong }
+    } else if last_heard.get(place) is some(earlier)
+        and ranges.encloses(place, route[earlier + 1..heard + 1]) {
+      :again
+    } else {
+      :right
+    }
+
+    if verdict is :right | :again { last_heard[place] = heard }
+    announcements.push(Announcement { place, about, heard, verdict })
+  }
+
+  announcements
+}
+
 fn Announcement.covers(self, visit: Visit) -> Bool {
   acts_on_it = visit.first <= @about <= visit.last
 
   // The visitor may have left on the way to the visit's last reading.
   plays_during_it =
-    visit.first <= @heard < visit.last or (@heard == visit.last and @verdict is :right)
+    visit.first <= @heard < visit.last or (@heard == visit.last and @verdict is :right | :again)
   @place == visit.place and (acts_on_it or plays_during_it)
 }
 
@@ -127,9 +143,18 @@ fn Ranges.new(area: Park) -> Ranges {
 
 fn Ranges.at(self, point: PointId) -> [InRange] { @by_point.get(point) else return [] }
 
+fn Ranges.has(self, place: Size, point: PointId) -> Bool {
+  @at(point).any(near => near.place == place)
+}
+
 // Whether a place is in range of some part of a leg.
 fn Ranges.touches(self, place: Size, leg: [PointId]) -> Bool {
-  leg.any(point => @at(point).any(near => near.place == place))
+  leg.any(point => @has(place, point))
+}
+
+// Whether a place is in range all along these legs. A gap has no points, so it isn't leaving.
+fn Ranges.encloses(self, place: Size, legs: [List<PointId>]) -> Bool {
+  legs.all(leg => leg.all(point => @has(place, point)))
 }
 
 // The reading at which a place came into range, and its index in the visits once it's arrived at.

@@ -1,4 +1,5 @@
 import ./fixtures { at, matched, misleading_walk, ridge_and_creek, walked, wavering }
+import ./formats
 import ./geometry { Position, distance }
 import ./park { Trail }
 import ./matching { Reading, Settings }
@@ -112,13 +113,57 @@ test "the best wait is the shortest with the fewest faults" {
   expect best_wait([0, 1, 3, 4].map(wait => try_wait(misleading_walk(), wait))) == 3
 }
 
+// Each verdict with the reading that it plays at, counting from 1 as the screen does.
+fn played(matching: Matching, wait: Size) -> List<(Int, Verdict)> {
+  try_wait(matching, wait).announcements
+    .map(announcement => (announcement.heard + 1, announcement.verdict))
+}
+
 fn starred(matching: Matching) -> Size? {
   best_wait(List.filled_by(matching.steps.size, wait => try_wait(matching, wait)))
 }
 
 test "a guide that repeats itself is right only once, and isn't starred" {
-  expect try_wait(walked(wavering), 0).count(:right) == 1
-  expect starred(walked(wavering)) == 3
+  matching = walked(wavering)
+  expect played(matching, 0) == [(1, :right), (3, :again), (5, :again)]
+  expect verdicts(matching, 1) == [:right, :again] and verdicts(matching, 2) == [:right, :again]
+  for wait in 3..=5 { expect verdicts(matching, wait) == [:right] }
+  for wait in 0..=5 { expect try_wait(matching, wait).missed.is_empty() }
+  expect starred(matching) == 3
+}
+
+test "an announcement is right once more when the visitor has left and come back" {
+  matching = walked("0 100,0; 30 148,0; 60 160,0; 90 160,0; 120 100,0; 150 100,0")
+  expect verdicts(matching, 0) == [:right, :right] and try_wait(matching, 0).missed.is_empty()
+  expect starred(matching) == 0
+}
+
+test "going beyond 45 m between two readings is leaving" {
+  // The far side of the pond is 60 m from the jetty, and no reading is more than 36 m from it.
+  var area = Park([fixtures.trail("Pond", [(0, 0), (48, 0), (48, 12), (0, 12), (0, 0)])])
+  expect area.add_place("Jetty", at(24, 0))
+  readings = formats.parse_walk("0 24,0\n1000 48,12\n2000 0,12\n3000 24,0")
+  expect verdicts(Matching(area, Settings { noise: 1 }, readings), 0) == [:right, :right]
+}
+
+test "neither kind of gap is leaving" {
+  matching = walked(
+    each(
+      "0 100,0; 10 100,500; 20 100,8; 30 100,14; 40 100,0",
+      "0 82,-29; 0 126,0; 20 100,8; 30 100,24; 40 100,0",
+    )
+  )
+  expect matching.steps[1].is_split() and played(matching, 0) == [(1, :right), (5, :again)]
+}
+
+test "a wrong announcement doesn't make the next one a repeat" {
+  matching = walked("0 100,8; 10 100,20; 20 100,500; 30 100,0")
+  expect verdicts(matching, 0) == [:wrong, :right]
+}
+
+test "a late announcement doesn't make the next one a repeat, though the visitor stays" {
+  matching = walked("0 100,0; 10 100,500; 70 100,8; 80 100,20; 90 100,14; 100 100,-20; 110 100,0")
+  expect verdicts(matching, 1) == [:late, :right]
 }
 
 fn trial_with(wait: Size, outcomes: [Verdict], missed: Size = 0) -> Trial {
@@ -135,11 +180,17 @@ fn trial_with(wait: Size, outcomes: [Verdict], missed: Size = 0) -> Trial {
 }
 
 test "each kind of fault counts against a wait, and a tie goes to the fewest wrong" {
-  faulty = each(trial_with(0, [:wrong]), trial_with(0, [:late]), trial_with(0, [], missed: 1))
+  faulty = each(
+    trial_with(0, [:wrong]),
+    trial_with(0, [:late]),
+    trial_with(0, [:right, :again]),
+    trial_with(0, [], missed: 1),
+  )
   expect best_wait([faulty, trial_with(1, [:right, :right])]) == 1
   expect best_wait([trial_with(0, [:wrong]), trial_with(1, [:late])]) == 1
   expect best_wait([trial_with(0, [:wrong]), trial_with(1, [:late], missed: 1)]) == 0
   expect best_wait([trial_with(2, [:late]), trial_with(1, [], missed: 1)]) == 1
+  expect best_wait([trial_with(0, [:wrong]), trial_with(1, [:right, :again])]) == 1
   expect best_wait([]) is none
 }
 
@@ -215,7 +266,20 @@ fn model_trial(matching: Matching, wait: Size) -> Trial {
       (about, heard) = (supposed.arrival, supposed.arrival + wait)
       is_there = final_route[heard].last() is some(point) and away[point] <= 4500
       was_there = final_route[about].any(point => away[point] <= 4500)
-      verdict: Verdict = if is_there { :right } else if was_there { :late } else { :wrong }
+      is_repeat = trial.announcements.any(earlier => {
+        earlier.place == place
+          and earlier.verdict is :right
+          and not final_route[earlier.heard + 1..heard + 1].any(
+            leg => leg.any(point => away[point] > 4500)
+          )
+      })
+
+      verdict: Verdict = if is_there {
+        if is_repeat { :again } else { :right }
+      } else {
+        if was_there { :late } else { :wrong }
+      }
+
       trial.announcements.push(Announcement { place, about, heard, verdict })
       covered.add(about)
       if is_there or final_route[heard].is_empty() { covered.add(heard) }
@@ -240,7 +304,7 @@ fn Trial.by_place(self) -> Trial {
 }
 
 test "each wait's announcements, verdicts and missed visits agree with the model" (seed: Int) {
-  matching = fixtures.ramble(seed, 24)
+  matching = each(fixtures.ramble(seed, 24), fixtures.loiter(seed, 24))
   for wait in [0, 1, 2, 3, 6, 23, 24] {
     trial = try_wait(matching, wait)
     expect trial.by_place() == model_trial(matching, wait)
@@ -280,8 +344,9 @@ test "while the visitor stays at a place, at most one announcement of it is righ
   }
 }
 
-test "the rambles have every verdict, and missed visits" {
+test "the generated walks have every verdict, and missed visits" {
   trials = List.filled_by(12, seed => try_wait(fixtures.ramble(seed, 24), seed % 4))
+    + List.filled_by(12, seed => try_wait(fixtures.loiter(seed, 24), seed % 4))
   expect Verdict.all.all(verdict => trials.any(trial => trial.count(verdict) > 0))
   expect trials.any(trial => not trial.missed.is_empty())
 }

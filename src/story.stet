@@ -30,6 +30,7 @@ fn announcement(state: App, said: Announcement) -> Run {
   trail = if position is some(point) { state.matching.area.trail_name(point) } else { "no trail" }
   outcome = match said.verdict {
     :right => "while the visitor is there"
+    :again => "again, though the visitor has heard it and hasn't left"
     :late if position is none => "at a reading that's off the trails, which counts as late"
     :late => "after the visitor has left"
     :wrong => "but the visitor is elsewhere, on {trail}"

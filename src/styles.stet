@@ -25,6 +25,7 @@ pub fn trail(index: Size) -> Style { Style { color: trail_colors[index % trail_c
 
 pub table verdict(outcome: Verdict) -> Style {
   :right => Style { color: :green }
+  :again => Style { color: :blue, bold: true }
   :late  => Style { color: :yellow }
   :wrong => Style { color: :red, bold: true }
 }

@@ -21,9 +21,12 @@ pub fn show(edit state: App) {
   if state.is_playing and ui.every("play", play_interval) { state.play_next() }
 
   header(state)
+
+  // The third tab's table has the most columns.
+  min_width = if state.tab is :announcements { 45 } else { 39 }
   ui.with_size((columns, _) => ui.row(height: :fill, () => {
     ui.panel("Map", width: :fill, () => ui.canvas((edit frame) => map.draw(edit frame, state)))
-    ui.panel(state.tab.title, width: :fixed((columns / 3).clamp(39, 52)), () => {
+    ui.panel(state.tab.title, width: :fixed((columns / 3).clamp(min_width, 52)), () => {
       match state.tab {
         :explanations => explanations.show(edit state)
         :comparison => comparison.show(edit state)

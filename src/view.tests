@@ -290,9 +290,10 @@ test "the second tab sets each live guess beside the final route" {
 
 test "the third tab counts each wait's faults, and stars the best" {
   shown = sample_screen("3")
-  expect shown.contains("0 (0 s)          3     1    0      0")
-  expect shown.contains("3 (30 s) ★       3     0    0      0")
-  expect shown.contains("2:20 Waterfall                wrong")
+  expect shown.contains("Wait         Right Wrong Late Again Missed")
+  expect shown.contains("0 (0 s)          3     1    0     0      0")
+  expect shown.contains("3 (30 s) ★       3     0    0     0      0")
+  expect shown.contains("2:20 Waterfall                      wrong")
   expect sample_screen("3" + down.repeat(3)) == sample_screen("3]]]")
   expect sample_screen("]]]][").contains("Wait 3") and sample_screen("[").contains("Wait 0")
   expect not sample_screen("3]]]").contains("wrong")
@@ -308,7 +309,13 @@ test "each row of the third tab has its wait's own counts, and only the best is 
   lines = render(edit session, edit state).lines().map(line => Text(line))
   for wait, trial in trials {
     row = lines[3 + wait].cut_text("││").1 else panic("the row is beside the map")
-    counts = [trial.count(:right), trial.count(:wrong), trial.count(:late), trial.missed.size]
+    counts = [
+      trial.count(:right),
+      trial.count(:wrong),
+      trial.count(:late),
+      trial.count(:again),
+      trial.missed.size,
+    ]
     expect row.words().filter_map(word => word.to_int()) == [wait][..] + counts
     expect row.contains("★") == (guide.best_wait(trials) == wait)
   }
@@ -339,6 +346,36 @@ test "an announcement is judged only in hindsight" {
     .contains("announces Waterfall, but the visitor is elsewhere, on Ridge Trail.")
 }
 
+// The style of each ♪ on the timeline.
+fn note_styles(take walk: Matching, keys: Str) -> List<Style> {
+  var state = App(walk), session = ui.Session.new((80, 24))
+  session.send_keys(keys)
+  frame = session.render((edit provider) => with ui.View = edit provider { show(edit state) })
+  frame.runs().flat_map(row => row.filter(run => run.text.contains("♪")).map(run => run.style))
+}
+
+test "a repeat is counted, listed, told and colored, except on the first tab" {
+  walk = fixtures.walked(fixtures.wavering)
+  shown = screen(walk, "3" + to_reading(3))
+  expect shown.contains("0 (0 s)          1     0    0     2      0")
+  expect shown.contains("3 (30 s) ★       1     0    0     0      0")
+  expect shown.contains("0:20 Waterfall                      again")
+  expect told(shown)
+    .contains("announces Waterfall, again, though the visitor has heard it and hasn't left.")
+  again = styles.verdict(:again)
+  expect note_styles(walk, each("2", "3")) == [styles.verdict(:right), again, again]
+
+  live = screen(walk, to_reading(3))
+  expect told(live).contains("The guide announces Waterfall. ") and not live.contains("again")
+  expect note_styles(walk, end) == List.filled(3, styles.place)
+}
+
+test "each verdict has a color of its own" {
+  used =
+    [styles.place, styles.missed][..] + guide.Verdict.all.map(verdict => styles.verdict(verdict))
+  expect used.all(style => used.count(other => other.color == style.color) == 1)
+}
+
 test "a stray reading isn't told as the visitor leaving" {
   walk = fixtures.matched(fixtures.ridge_and_creek(), [(180, -8), (180, -90), (180, -8)])
   expect told(screen(walk, "3]" + right))
@@ -358,7 +395,10 @@ test "each announcement is told with where the final route puts the visitor" (se
       state.go_to(said.heard)
       sentences = story.sentences(state).map(run => run.text).join("")
       expect sentences.contains("announces {place.name}, ")
-      expect sentences.contains("{place.name}, while the visitor is there") == is_there
+      is_repeat = said.verdict is :again
+      expect sentences.contains("{place.name}, while the visitor is there")
+        == (is_there and not is_repeat)
+      expect sentences.contains("{place.name}, again, ") == (is_there and is_repeat)
       if sentences.contains("{place.name}, after the visitor has left") {
         expect position is not none and not is_there
       }
