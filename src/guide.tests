@@ -100,6 +100,12 @@ test "a stray reading doesn't repeat an announcement" {
   expect verdicts(matched(ridge_and_creek(), [(180, -8), (180, -90), (180, -8)]), 0) == [:right]
 }
 
+test "an announcement at a stray reading is right if the visitor never moved" {
+  matching = walked("0 100,0; 10 100,500; 60 100,0")
+  expect matching.steps[1].is_split()
+  expect played(matching, 1) == [(2, :right)] and try_wait(matching, 1).missed.is_empty()
+}
+
 test "announcing one place doesn't make up for missing another" {
   var area = ridge_and_creek()
   expect area.add_place("Lookout", at(160, 20))
