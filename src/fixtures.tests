@@ -63,6 +63,20 @@ pub fn measure(area: Park, path: [PointId]) -> Int {
   total
 }
 
+// The final route's points at the nearest readings on a trail, at or before `heard` and at or after
+// it. There are none unless both readings exist and are within a minute of each other.
+pub fn whereabouts(matching: Matching, heard: Size) -> List<PointId> {
+  var earlier = List<(Int, PointId)>(), later = List<(Int, PointId)>()
+  for reading, leg in matching.final_route() {
+    seen = (Int(matching.steps[reading].reading.seconds), leg.last() else continue)
+    if reading <= heard { earlier.push(seen) }
+    if reading >= heard { later.push(seen) }
+  }
+
+  (some((start, from)), some((end, to))) = (earlier.last(), later.first()) else return []
+  if end - start > 60 { [] } else { [from, to] }
+}
+
 // Readings that are 10 s apart. With the default settings, the visitor can walk 29 m in that time.
 pub fn walk(positions: [(Int, Int)]) -> List<Reading> {
   List.filled_by(positions.size, index => {

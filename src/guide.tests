@@ -106,6 +106,23 @@ test "an announcement at a stray reading is right if the visitor never moved" {
   expect played(matching, 1) == [(2, :right)] and try_wait(matching, 1).missed.is_empty()
 }
 
+// For each minute, the seconds into it at which a reading strays off the trails.
+type Second = Int where 0 <= it <= 60
+type Strays = List<Second> where it.size <= 4
+
+test "stray readings never cost a visitor who's seen at the place each minute" (
+  minutes: [Strays; 3],
+) {
+  var readings = "0 100,0"
+  for minute, strays in minutes {
+    for second in strays.sorted() { readings.add("; {60 * minute + second} 100,500") }
+    readings.add("; {60 * minute + 60} 100,0")
+  }
+
+  matching = walked(readings)
+  for wait in 0..matching.steps.size { expect verdicts(matching, wait) == [:right] }
+}
+
 test "announcing one place doesn't make up for missing another" {
   var area = ridge_and_creek()
   expect area.add_place("Lookout", at(160, 20))
@@ -270,7 +287,8 @@ fn model_trial(matching: Matching, wait: Size) -> Trial {
     var covered = Set<Int>()
     for supposed in model_visits(place, away, believed) {
       (about, heard) = (supposed.arrival, supposed.arrival + wait)
-      is_there = final_route[heard].last() is some(point) and away[point] <= 4500
+      whereabouts = fixtures.whereabouts(matching, heard)
+      is_there = not whereabouts.is_empty() and whereabouts.all(point => away[point] <= 4500)
       was_there = final_route[about].any(point => away[point] <= 4500)
       is_repeat = trial.announcements.any(earlier => {
         earlier.place == place

@@ -391,7 +391,9 @@ test "each announcement is told with where the final route puts the visitor" (se
     for said in copy state.trial().announcements {
       place = area.places[said.place]
       position = state.review.final_route[said.heard].last()
-      is_there = position is some(point) and Paths(area, place.point, 4500).reached().has(point)
+      in_range = Paths(area, place.point, 4500).reached()
+      whereabouts = fixtures.whereabouts(state.matching.value, said.heard)
+      is_there = not whereabouts.is_empty() and whereabouts.all(point => in_range.has(point))
       state.go_to(said.heard)
       sentences = story.sentences(state).map(run => run.text).join("")
       expect sentences.contains("announces {place.name}, ")
