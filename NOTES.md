@@ -1,7 +1,6 @@
 # Notes
 
 ## Open questions
-- **Can an announcement be right at a reading that's off the trails?** Here it can't, since the final route puts the visitor nowhere. So it counts as late even if that was one stray reading in the middle of a visit. It could count as right if the visit goes on afterward, but a visit also lasts through an hour off the trails, so that would need a time limit.
 - **How large may a park be?** There's no limit, and each 1,000 km of trail takes about 60 MB. So a few mistyped corners can use up the memory. A limit on a line's length would report them instead.
 
 ## Rules that always hold
@@ -25,6 +24,7 @@
 - With a wait of N, the guide acts on where the best explanation puts the visitor N readings ago. It never acts on the last N readings of a walk.
 - Announcements are judged against the final route, since a walk file doesn't hold true positions.
 - By the final route, an announcement is right if the visitor is within 45 m of the place on foot when it plays. Otherwise it's late if they were that close on the leg to the reading that the guide acts on, and wrong if they weren't.
+- At a reading that's off the trails, an announcement is right if the nearest readings on a trail before and after it both exist, are at most 60 seconds apart, and both have the visitor within 45 m of the place on foot. Otherwise it's late or wrong, as above. The reading is still shown as a gap.
 - An announcement that would be right is "again" if an earlier one of that place was right, and the final route hasn't gone beyond 45 m of it since that one played, even between two readings. A gap isn't by itself leaving. A late or wrong announcement doesn't make a later one "again".
 - A visit is missed unless an announcement of that place plays during it, or acts on one of its readings.
 - The starred wait has the fewest wrong, late, again and missed together, then the fewest wrong, and then is the shortest. Only the listed waits are compared, and the list goes 8 beyond the longest that has been chosen.

@@ -72,7 +72,7 @@ The walk is split at a reading that has no reachable candidate, or no trail near
 ## The verdicts
 Each announcement is judged by the final route. The visitor is at a place while they're within 45 m of it on foot.
 
-- **Right:** the visitor is at the place when it plays.
+- **Right:** the visitor is at the place when it plays. If that reading is off the trails, they have to be there at the nearest readings on a trail before and after it, and those can be at most 60 seconds apart.
 - **Again:** it would be right, but an earlier announcement of that place was, and the visitor hasn't left since.
 - **Late:** they aren't there, but were on the leg to the reading that the guide acts on.
 - **Wrong:** they weren't there then either.

@@ -1,7 +1,7 @@
 // What the guide would announce after a given wait, and how that compares with the final route.
 import ./geometry { meter }
 import ./hindsight
-import ./matching { Matching, Route }
+import ./matching { Matching, Route, Step }
 import ./park { Park, PointId }
 import ./paths { Paths }
 
@@ -10,10 +10,14 @@ import ./paths { Paths }
 const arrival_range = 20 * meter
 const stay_range = arrival_range + hindsight.tolerance
 
+// The visitor is taken to have stayed at a place through readings that are off the trails, if
+// they're seen there before and after with no more than this many seconds between.
+const max_unseen_seconds = 60
+
 pub type Verdict =
   | right  // By the final route, the visitor is at the place as it's announced.
   | again  // They're there, but it has already been announced rightly and they haven't left since.
-  | late   // They were there, but have moved on or are off the trails.
+  | late   // They were there, but have moved on or can't be placed.
   | wrong  // They weren't there.
 
 // The guide decides that the visitor arrived at the reading `about`, and says so at `heard`.
@@ -76,7 +80,7 @@ pub fn try_wait(matching: Matching, wait: Size) -> Trial {
   final_route = matching.final_route()
   visits = ranges.visits(final_route)
   supposed = ranges.visits(trusted_legs(matching, wait))
-  announcements = announce(supposed, wait, ranges, final_route)
+  announcements = announce(supposed, wait, ranges, matching.steps, final_route)
   missed = visits.filter(visit => not announcements.any(announcement => announcement.covers(visit)))
   Trial { wait, announcements, missed }
 }
@@ -91,14 +95,20 @@ fn trusted_legs(matching: Matching, wait: Size) -> Route {
 }
 
 // Announces each visit that the guide believes in, and judges that by the final route.
-fn announce(supposed: [Visit], wait: Size, ranges: Ranges, route: Route) -> List<Announcement> {
+fn announce(
+  supposed: [Visit],
+  wait: Size,
+  ranges: Ranges,
+  steps: [Step],
+  route: Route,
+) -> List<Announcement> {
   var announcements = List<Announcement>()
 
   // For each place, the last reading at which the visitor was there to hear it.
   var last_heard = Map<Size, Size>()
   for visit in supposed {
     (place, about, heard) = (visit.place, visit.arrival, visit.arrival + wait)
-    verdict: Verdict = if not ranges.touches(place, route[heard].last_items(1)) {
+    verdict: Verdict = if not ranges.is_at(place, steps, route, heard) {
       if ranges.touches(place, route[about]) { :late } else { :wrong }
     } else if last_heard.get(place) is some(earlier)
         and ranges.encloses(place, route[earlier + 1..heard + 1]) {
@@ -150,6 +160,15 @@ fn Ranges.has(self, place: Size, point: PointId) -> Bool {
 // Whether a place is in range of some part of a leg.
 fn Ranges.touches(self, place: Size, leg: [PointId]) -> Bool {
   leg.any(point => @has(place, point))
+}
+
+// Whether a route has the visitor at a place at this reading. One that's off the trails goes by the
+// nearest readings on either side that aren't.
+fn Ranges.is_at(self, place: Size, steps: [Step], route: Route, reading: Size) -> Bool {
+  before = route[..reading + 1].find_last_where(leg => not leg.is_empty()) else return false
+  after = reading + (route[reading..].find_where(leg => not leg.is_empty()) else return false)
+  steps[after].reading.seconds - steps[before].reading.seconds <= max_unseen_seconds
+    and [before, after].all(seen => @touches(place, route[seen].last_items(1)))
 }
 
 // Whether a place is in range all along these legs. A gap has no points, so it isn't leaving.

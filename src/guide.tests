@@ -106,6 +106,24 @@ test "an announcement at a stray reading is right if the visitor never moved" {
   expect played(matching, 1) == [(2, :right)] and try_wait(matching, 1).missed.is_empty()
 }
 
+test "it's late unless the visitor is seen there again within 60 s" {
+  matching = walked("0 100,0; 10 100,500" + each("; 61 100,0", "; 60 160,0", ""))
+  expect played(matching, 1) == [(2, :late)] and try_wait(matching, 1).missed.is_empty()
+}
+
+test "it's late if the visitor had left before the stray reading" {
+  matching = walked("0 100,0; 100 160,0; 110 100,500; 120 130,0")
+  expect played(matching, 2) == [(3, :late)]
+}
+
+test "an announcement at a stray reading makes a later one a repeat" {
+  matching = walked("0 100,0; 10 100,500; 20 100,8; 30 100,14; 40 100,0")
+  expect played(matching, 0) == [(1, :right), (5, :again)]
+  expect played(matching, 1) == [(2, :right), (5, :again)]
+  expect verdicts(matching, 2) == [:right] and try_wait(matching, 2).missed.is_empty()
+  expect starred(matching) == 2
+}
+
 // For each minute, the seconds into it at which a reading strays off the trails.
 type Second = Int where 0 <= it <= 60
 type Strays = List<Second> where it.size <= 4

@@ -377,9 +377,13 @@ test "each verdict has a color of its own" {
 }
 
 test "a stray reading isn't told as the visitor leaving" {
-  walk = fixtures.matched(fixtures.ridge_and_creek(), [(180, -8), (180, -90), (180, -8)])
-  expect told(screen(walk, "3]" + right))
-    .contains("announces Waterfall, at a reading that's off the trails, which counts as late.")
+  (seconds, outcome) = each(
+    (60, "while the visitor is there"),
+    (61, "at a reading that's off the trails, which counts as late"),
+  )
+  shown = screen(fixtures.walked("0 100,0; 10 100,500; {seconds} 100,0"), "3]" + right)
+  expect told(shown).contains("announces Waterfall, {outcome}.")
+  expect told(shown).starts_with("Gap: ") and timeline_gaps(shown, 3) == [false, true, false]
 }
 
 test "each announcement is told with where the final route puts the visitor" (seed: Int) {
