@@ -99,6 +99,19 @@ test "a bad file is reported before the screen opens" {
   expect Log.lines.any(line => line.contains(message))
 }
 
+test "a park with more than 2,000 km of trail is a bad file" {
+  (park, line) = each(
+    ("trail Creek: 500000,4200000 500100,420000 500200,4200000", 1),
+    ("trail A: 0,0 2000000,0\ntrail B: 0,0 0,1", 2),
+  )
+  prepare(park, "0 0,0", "my.park my.walk")
+  Stdin.after(1s, "q")
+  expect main() == 1 and Stdout.out.is_empty()
+  expect Log.lines == [
+    "which-trail: my.park, line {line}: a park can have at most 2,000 km of trail, and this trail takes it past that",
+  ]
+}
+
 test "a bad command line is refused" {
   prepare("", "", each("my.park", "--noise 0", "--top-speed fast"))
   expect main() == 2
