@@ -1,5 +1,5 @@
 // Reads park files and walk files. README.md describes both.
-import ./geometry { Coordinate, Position, max_coordinate, meter }
+import ./geometry { Coordinate, Position, distance, max_coordinate, meter }
 import ./matching { Reading }
 import ./park { Park, Trail }
 
@@ -19,7 +19,19 @@ pub table Problem  | message: LogLine {
 // `line` counts from 1. It's none if the problem is with the whole file.
 pub data Mistake { line: Int?, problem: Problem }
 
+// The length of the straight lines from each of these corners to the next.
+spec fn length_through(corners: [Position]) -> Int {
+  if corners.size < 2 { return 0 }
+  length_through(corners[..corners.size - 1])
+    + distance(corners[corners.size - 2], corners[corners.size - 1])
+}
+
 pub fn parse_park(text: Str) -> Park {
+  // Laying out trails is what takes memory, and no more than 2,000 km of them are ever laid out.
+  claim before Park.new(laid) {
+    laid.sum(trail => length_through(trail.corners)) <= 200_000_000
+  }
+
   var trails = List<Trail>(), places = List<(Int, Text, Position)>()
   for (line, content) in content_lines(text) {
     match parse_entry(content) catch problem { fail Mistake { line, problem } } {

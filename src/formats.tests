@@ -1,3 +1,4 @@
+import tasks
 import ./fixtures { at, point_at, trail }
 
 test "a park file has trails and places, in any order" {
@@ -52,6 +53,31 @@ test "a mistake in a park file has a line number" {
   }
 
   panic("the line was accepted")
+}
+
+// Reads a park in 4 MB, which is too little to lay out even 100 km of trail.
+fn mistake_in_little_memory(text: Str) -> Mistake? {
+  tasks.isolated(limits: tasks.Limits { memory: 4 << 20 }, () => {
+    _ = parse_park(text) catch mistake { return some(mistake) }
+    none
+  })
+}
+
+test "a park that's too large is refused in little memory, at the trail that makes it so" (
+  drawn: List<List<Position>>,
+) {
+  // The last three trails are the same 800 km, so every park is too large in the end.
+  out_and_back: List<Position> = [at(0, 0), at(240_000, 320_000), at(0, 0)]
+  trails = drawn.map(corners => [at(0, 0), at(1, 0)][..] + corners) + List.filled(3, out_and_back)
+  var text = "# Ours\nplace Gate: 0,0\n", total = 0, culprit: Int? = none
+  for index, corners in trails {
+    text.add("trail Far: {corners.map(written).join(" ")}\n")
+    for end in 1..corners.size { total += distance(corners[end - 1], corners[end]) }
+    if total > 2_000_000 * meter and culprit is none { culprit = index + 3 }
+  }
+
+  mistake = mistake_in_little_memory(text) else panic("the park was accepted")
+  expect mistake.line == culprit and "{mistake.problem.message}".contains("2,000 km")
 }
 
 test "a walk file has times and positions, which are rounded to centimeters" {
