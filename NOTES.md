@@ -1,7 +1,7 @@
 # Notes
 
 ## Open questions
-- **How large may a park be?** There's no limit, and each 1,000 km of trail takes about 60 MB. So a few mistyped corners can use up the memory. A limit on a line's length would report them instead.
+There are none.
 
 ## Rules that always hold
 1. A matched route follows connected trails. It never hops between switchbacks, and never goes further between two readings than the visitor could have walked at top speed, plus 4 m.
@@ -11,6 +11,7 @@
 5. If the final route disagrees with a live guess, some later reading is shown as overturning it.
 6. A place is announced by how far away it is along the trails, so the waterfall isn't announced to someone who is matched to the ridge above it.
 7. For as long as the visitor stays at a place, at most one announcement of it counts as right.
+8. A park that's too large is refused at once and in little memory, however far apart its corners are.
 
 ## Other rules
 - The top speed limits each leg, with its extra 4 m, and not the whole route. So with a reading each second a route can be 14 km/h faster, and readings that share a time can go any distance.
@@ -36,4 +37,5 @@
 - A junction, or a line that two trails share, takes the name of the trail that comes first in the file.
 - A place has to be within 4 m of a trail point. Of those points, it goes on the one whose trail passes nearest, then on the nearest, and then on the first that was laid. So a place under a bridge stays on its own trail, unless it's exactly at the crossing.
 - Readings may share a time, but can't go back in time. Coordinates are rounded to centimeters, and are within 10,000 km of 0,0.
+- Toward a park's 2,000 km, each straight line's length is rounded down to centimeters.
 - A bad file is reported before the screen opens, with exit code 1. A bad command line exits with 2.

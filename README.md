@@ -55,6 +55,8 @@ Positions are `X,Y`, in meters east and north. Blank lines and those that start 
     trail Ridge Trail: 50,6 68,26 205,32
     place Waterfall: 188,8
 
+A park can have at most 2,000 km of trail in all, counting each straight line as often as it's listed. A larger one is refused, with the line of the trail that takes it past that.
+
 A walk has a reading on each line, with its time in whole seconds.
 
     0 1.5,-2

@@ -1,13 +1,17 @@
 // Reads park files and walk files. README.md describes both.
-import ./geometry { Coordinate, Position, distance, max_coordinate, meter }
+import ./geometry { Coordinate, Position, max_coordinate, meter }
 import ./matching { Reading }
-import ./park { Park, Trail }
+import ./park { Park, Trail, length_through }
+
+// The most trail that a park can have in all. Each 1,000 km takes about 60 MB once it's laid out.
+const max_length = 2_000_000 * meter
 
 pub table Problem  | message: LogLine {
   unknown_line     | "expected `trail NAME: X,Y X,Y ...` or `place NAME: X,Y`"
   no_name          | "the name is missing"
   bad_position     | "expected a position such as 12.5,-40, in meters and within 10,000 km of 0,0"
   short_trail      | "a trail needs at least two different positions"
+  too_much_trail   | "a park can have at most 2,000 km of trail, and this trail takes it past that"
   not_one_position | "a place has exactly one position"
   place_off_trail  | "a place has to be within 4 m of a trail point"
   no_trails        | "there are no trails"
@@ -19,23 +23,22 @@ pub table Problem  | message: LogLine {
 // `line` counts from 1. It's none if the problem is with the whole file.
 pub data Mistake { line: Int?, problem: Problem }
 
-// The length of the straight lines from each of these corners to the next.
-spec fn length_through(corners: [Position]) -> Int {
-  if corners.size < 2 { return 0 }
-  length_through(corners[..corners.size - 1])
-    + distance(corners[corners.size - 2], corners[corners.size - 1])
-}
-
 pub fn parse_park(text: Str) -> Park {
   // Laying out trails is what takes memory, and no more than 2,000 km of them are ever laid out.
   claim before Park.new(laid) {
     laid.sum(trail => length_through(trail.corners)) <= 200_000_000
   }
 
-  var trails = List<Trail>(), places = List<(Int, Text, Position)>()
+  var trails = List<Trail>(), places = List<(Int, Text, Position)>(), length = 0
   for (line, content) in content_lines(text) {
+    invariant length == trails.sum(trail => length_through(trail.corners)) and length <= max_length
+
     match parse_entry(content) catch problem { fail Mistake { line, problem } } {
-      :trail(trail) => trails.push(trail)
+      :trail(trail) => {
+        length += trail.length()
+        if length > max_length { fail Mistake { line, problem: :too_much_trail } }
+        trails.push(trail)
+      }
       :place(name, position) => places.push((line, name, position))
     }
   }

@@ -55,6 +55,15 @@ test "a mistake in a park file has a line number" {
   panic("the line was accepted")
 }
 
+test "a park can have exactly 2,000 km of trail, counting a line as often as it's listed" {
+  text = "trail A: 0,0 3000,4000 0,0\n".repeat(200)
+  expect parse_park(text).trails.size == 200
+  expect parse_park(text + "trail B: 0,0 0,0.01") fails Mistake {
+    line: 201,
+    problem: :too_much_trail,
+  }
+}
+
 // Reads a park in 4 MB, which is too little to lay out even 100 km of trail.
 fn mistake_in_little_memory(text: Str) -> Mistake? {
   tasks.isolated(limits: tasks.Limits { memory: 4 << 20 }, () => {
@@ -72,12 +81,11 @@ test "a park that's too large is refused in little memory, at the trail that mak
   var text = "# Ours\nplace Gate: 0,0\n", total = 0, culprit: Int? = none
   for index, corners in trails {
     text.add("trail Far: {corners.map(written).join(" ")}\n")
-    for end in 1..corners.size { total += distance(corners[end - 1], corners[end]) }
+    for end in 1..corners.size { total += geometry.distance(corners[end - 1], corners[end]) }
     if total > 2_000_000 * meter and culprit is none { culprit = index + 3 }
   }
 
-  mistake = mistake_in_little_memory(text) else panic("the park was accepted")
-  expect mistake.line == culprit and "{mistake.problem.message}".contains("2,000 km")
+  expect mistake_in_little_memory(text) == Mistake { line: culprit, problem: :too_much_trail }
 }
 
 test "a walk file has times and positions, which are rounded to centimeters" {

@@ -99,6 +99,12 @@ test "a bad file is reported before the screen opens" {
   expect Log.lines.any(line => line.contains(message))
 }
 
+test "a park with 2,000 km of trail opens" {
+  prepare("trail A: 0,0 2000000,0", "0 0,0", "my.park my.walk")
+  Stdin.after(1s, "q")
+  expect main() == 0 and last_screen().contains("The live guess is A.")
+}
+
 test "a park with more than 2,000 km of trail is a bad file" {
   (park, line) = each(
     ("trail Creek: 500000,4200000 500100,420000 500200,4200000", 1),

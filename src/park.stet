@@ -16,6 +16,20 @@ pub data Point { position: Position, trail: Size, neighbors: List<PointId> = [] 
 // A trail runs in a straight line from each of its corners to the next.
 pub data Trail { name: Text, corners: List<Position> }
 
+// A line counts as often as it's listed.
+pub fn Trail.length(self) -> Int {
+  claim result == length_through(@corners)
+
+  var total = 0
+  for end in 1..@corners.size {
+    invariant total == length_through(@corners[..min(end, @corners.size)])
+
+    total += distance(@corners[end - 1], @corners[end])
+  }
+
+  total
+}
+
 // Something for the guide to announce.
 pub data Place { name: Text, point: PointId }
 

@@ -100,6 +100,13 @@ proof fn follows_corners(area: Park, corners: [Position], count: Size) {
   }
 }
 
+// The length of the straight lines from each of these corners to the next.
+pub spec fn length_through(corners: [Position]) -> Int {
+  if corners.size < 2 { return 0 }
+  length_through(corners[..corners.size - 1])
+    + distance(corners[corners.size - 2], corners[corners.size - 1])
+}
+
 // The points that were laid from one corner to another, in order and including both ends.
 spec data Line { start: Position, end: Position, points: List<PointId> }
 
