@@ -288,6 +288,11 @@ test "the second tab sets each live guess beside the final route" {
   expect sample_screen("2").contains("The live guess of Creek Trail held.")
 }
 
+test "trails whose initials are two columns wide go by their numbers on the timeline" {
+  walk = fixtures.walked(fixtures.wavering, fixtures.side_by_side("滝の道", "尾根道"))
+  expect screen(walk, "2").contains("Live     121211\nFinal    111111\n")
+}
+
 test "the third tab counts each wait's faults, and stars the best" {
   shown = sample_screen("3")
   expect shown.contains("Wait         Right Wrong Late Again Missed")
