@@ -8,6 +8,7 @@ import ./matching { Matching, Reading, Settings }
 import ./paths { Paths }
 import ./rivals
 import ./sample
+import ./park
 
 const right = "\x1b[C"
 const left = "\x1b[D"
@@ -291,6 +292,29 @@ test "the second tab sets each live guess beside the final route" {
 test "trails whose initials are two columns wide go by their numbers on the timeline" {
   walk = fixtures.walked(fixtures.wavering, fixtures.side_by_side("滝の道", "尾根道"))
   expect screen(walk, "2").contains("Live     121211\nFinal    111111\n")
+}
+
+type TrailNumber = Int where 1 <= it <= 25
+
+test "a trail's mark is its initial if that's one column wide, or else its number's last digit" (
+  drawn: Char,
+  number: TrailNumber,
+) {
+  // Few characters have no width, so an accent and a zero-width space are always tried.
+  initial = "{each(drawn, '🌲', '\u{301}', '\u{200b}')}"
+  if initial.is_blank() { return }  // The park's reader trims names.
+  trails = List.filled_by(number, index => {
+    fixtures.trail("{initial} Trail", [(0, 100 * index), (8, 100 * index)])
+  })
+
+  // This is how the initial is drawn, which for a control character is as a question mark.
+  var cell = tui.Frame.new((2, 1))
+  cell.put(0, 0, initial, Style {})
+  mark = if tui.display_width(initial) == 1 { Text(cell.text().trim()) } else { "{number % 10}" }
+  walk = fixtures.matched(park.Park(trails), List.filled(2, (0, 100 * (number - 1))))
+  marks = mark.repeat(2)
+  expect screen(walk, end).contains("Live     {marks}\nNow      {marks}\n")
+  expect screen(walk, "2").contains("Live     {marks}\nFinal    {marks}\n")
 }
 
 test "the third tab counts each wait's faults, and stars the best" {
