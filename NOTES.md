@@ -33,6 +33,7 @@ There are none.
 - Of the readings to come, the first tab knows only how many there are, which sets the header, the timeline's scrolling and the longest wait.
 - The third tab's panel is up to six columns wider than the others, to fit its counts, so its map is narrower.
 - The sentences below the timeline get two rows, or up to six if they need them. Any more are cut off, with an ellipsis.
+- The timeline marks a trail with its name's first character, without any marks that combine with it. If that isn't one column wide, it shows the last digit of the trail's number, counting the file's trails from 1.
 - If several announcements play at one reading, the timeline's ♪ has the color of the first one's verdict.
 - A junction, or a line that two trails share, takes the name of the trail that comes first in the file.
 - A place has to be within 4 m of a trail point. Of those points, it goes on the one whose trail passes nearest, then on the nearest, and then on the first that was laid. So a place under a bridge stays on its own trail, unless it's exactly at the crossing.

@@ -47,10 +47,13 @@ pub fn draw(edit frame: Frame, state: App) {
   frame.put(label_width + state.reading - first, 4, "▲", styles.reading)
 }
 
+// An initial that isn't one column wide is replaced by the last digit of the trail's number.
 fn initial(area: Park, point: PointId?) -> (Text, Style) {
   id = point else return ("·", styles.gap)
-  letter = tui.truncate("{area.trail_name(id).char_list().first() else '?'}", 1)
-  (letter, styles.trail(area.points[id].trail))
+  trail = area.points[id].trail
+  letter = "{area.trail_name(id).char_list().first() else '?'}"
+  mark = if tui.display_width(letter) == 1 { letter } else { "{(trail + 1) % 10}" }
+  (mark, styles.trail(trail))
 }
 
 fn event_symbol(state: App, reading: Size) -> (Str, Style) {
