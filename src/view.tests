@@ -453,6 +453,11 @@ test "? opens the help, and the next key only closes it" {
   expect sample_screen("2?" + down) == sample_screen("2")
 }
 
+test "Ctrl-A, Alt-X, Shift-Tab and Shift-→ only close the help" {
+  key = each("\x01", "\x1bx", "\x1b[Z", "\x1b[1;2C")
+  expect sample_screen("3?" + key) == sample_screen("3")
+}
+
 const moves: List<Text> = [right, right, left, home, end, down, "\x1b[A", "\x1b[6~"]
 const letters = "123\tnpa[]+- ?"
 
