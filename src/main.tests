@@ -21,10 +21,22 @@ test "q quits, and the terminal is put back" {
   expect last_screen().contains("Reading 2 of 100")
 }
 
-test "Ctrl-C isn't a success" {
+test "Ctrl-C isn't a success, with or without the help" {
   run_as_written()
-  Stdin.after(1s, "\x03")
+  Stdin.after(1s, each("\x03", "?\x03"))
   expect main() == 130
+}
+
+test "Ctrl-L redraws and Ctrl-Z suspends while the help is open, and it stays open" {
+  run_as_written()
+  (key, times_left_screen) = each(("\x0c", 1), ("\x1a", 2))
+  Stdin.after(1s, "?")
+  Stdin.after(2s, key)
+  Stdin.after(3s, "\x03")
+  expect main() == 130
+  output = Stdout.out.utf8_lossy()
+  expect output.count("Any key closes this") == 2
+    and output.count("\x1b[?1049l") == times_left_screen
 }
 
 test "the terminal is put back after SIGTERM" {

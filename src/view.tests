@@ -458,6 +458,23 @@ test "Ctrl-A, Alt-X, Shift-Tab and Shift-→ only close the help" {
   expect sample_screen("3?" + key) == sample_screen("3")
 }
 
+test "any key closes the help and does nothing else, but for the terminal's own" (drawn: tui.Key) {
+  key = each(drawn, :tab, :down, :char('q'), :char('c'), :char('l'), :char('z'))
+  var state = App(fixtures.misleading_walk()), session = ui.Session.new((80, 24))
+  state.tab = :announcements
+  without_help = render(edit session, edit state)
+  for mods in tui.Mods.all {
+    if mods is :ctrl and key is :char('c' | 'l' | 'z') { continue }  // main.tests has these.
+    session.send_keys("?")
+    session.send_event(:key(key, mods))
+    expect render(edit session, edit state) == without_help and not session.has_quit()
+  }
+}
+
+test "with the help closed, a key with Ctrl, Alt or Shift isn't taken for the plain one" {
+  expect sample_screen(each("\x0e", "\x1b2", "\x1b?", "\x1b[Z", "\x1b[1;2C")) == sample_screen("")
+}
+
 const moves: List<Text> = [right, right, left, home, end, down, "\x1b[A", "\x1b[6~"]
 const letters = "123\tnpa[]+- ?"
 
