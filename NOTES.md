@@ -35,6 +35,7 @@ There are none.
 - The sentences below the timeline get two rows, or up to six if they need them. Any more are cut off, with an ellipsis.
 - The timeline marks a trail with its name's first character, without any marks that combine with it. If that isn't one column wide, it shows the last digit of the trail's number, counting the file's trails from 1.
 - If several announcements play at one reading, the timeline's ♪ has the color of the first one's verdict.
+- Any key closes the help and does nothing else, whatever is held with it. But Ctrl-C still quits, and Ctrl-L redraws and Ctrl-Z suspends with the help left open.
 - A junction, or a line that two trails share, takes the name of the trail that comes first in the file.
 - A place has to be within 4 m of a trail point. Of those points, it goes on the one whose trail passes nearest, then on the nearest, and then on the first that was laid. So a place under a bridge stays on its own trail, unless it's exactly at the crossing.
 - Readings may share a time, but can't go back in time. Coordinates are rounded to centimeters, and are within 10,000 km of 0,0.

@@ -54,9 +54,12 @@ fn tell_story(state: App) {
 
 fn handle_keys(edit state: App) {
   ui.intercept_keys(event => {
-    :key(key, :plain) = event else return false
+    :key(key, mods) = event else return false
     match key {
+      // `ui.run` interrupts, redraws and suspends at these, even while the help is open.
+      :char('c' | 'l' | 'z') if mods is :ctrl => return false
       _ if state.shows_help => state.shows_help = false
+      _ if mods is not :plain => return false
       :char('?') => state.shows_help = true
       :right => state.go_to(state.reading + 1)
       :left => state.go_to(state.reading - 1)
