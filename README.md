@@ -95,12 +95,16 @@ These are proved for every list of trails, every walk and all settings, whenever
 - **The live guess uses no future readings.** Two walks that begin alike get the same candidates and scores for as long as they're alike.
 - **The walk is split exactly when it has to be:** no point of the park is nearby, or no route through the piece so far can get to one in time. Just those readings are reported as gaps.
 
+**While the visitor stays at a place, at most one announcement of it is right.** And one is "again" only if an earlier one was right and the route hasn't left since. The proof takes the route, and which points are within 45 m of each place, as given. Whether an announcement is late or wrong instead is only tested.
+
 **The star** goes to the wait with the fewest wrong, late, again and missed together, then the fewest wrong, and then to the shortest. The proof takes each wait's verdicts and missed visits as given.
 
-The proofs start after the files and the command line have been read, and stop before the screen. These are only tested:
+**The park's reader never lays out more than 2,000 km of trail.** That a smaller park is accepted, and that a larger one is refused at the right line and in little memory, is only tested.
+
+The other proofs start after the files and the command line have been read, and stop before the screen. These are only tested:
 - Reading the files, which are compared with generated ones, and passing `--noise` and `--top-speed` to the matcher.
 - Which trail a point is named after, which point a place is put on, how a tie between candidates is broken, and the rivals and their odds.
-- Overturns, and announcements with their verdicts and missed visits. Each is compared with a slow model on generated walks.
+- Overturns, announcements, missed visits and the rest of the verdicts' rules, such as the 60 seconds. Each is compared with a slow model on generated walks.
 - That an announcement uses no future readings.
 - All that's on the screen. That includes showing each gap and each overturn, and drawing no route across a gap.
 - That the first tab shows nothing of the future. It's compared, colors and all, with a walk that goes on differently: at every reading of the sample, and on generated walks with various waits.

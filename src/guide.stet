@@ -102,11 +102,37 @@ fn announce(
   steps: [Step],
   route: Route,
 ) -> List<Announcement> {
+  // While the visitor stays at a place, at most one announcement of it is right.
+  claim every index, said in result {
+    if said.verdict is :right { not said.repeats(result[..index], ranges, route) }
+  }
+
+  // Nothing else is called a repeat.
+  claim every index, said in result {
+    if said.verdict is :again { said.repeats(result[..index], ranges, route) }
+  }
+
   var announcements = List<Announcement>()
 
   // For each place, the last reading at which the visitor was there to hear it.
   var last_heard = Map<Size, Size>()
   for visit in supposed {
+    invariant every index, said in announcements {
+      if said.verdict is :right | :again {
+        (said.verdict is :again) == said.repeats(announcements[..index], ranges, route)
+          and last_heard.get(said.place) is some(latest)
+          and said.heard <= latest
+      }
+    }
+
+    invariant every place, latest in last_heard {
+      any said in announcements {
+        said.place == place
+          and said.verdict is :right
+          and ranges.stays(place, route, said.heard, latest)
+      }
+    }
+
     (place, about, heard) = (visit.place, visit.arrival, visit.arrival + wait)
     verdict: Verdict = if not ranges.is_at(place, steps, route, heard) {
       if ranges.touches(place, route[about]) { :late } else { :wrong }
@@ -122,6 +148,24 @@ fn announce(
   }
 
   announcements
+}
+
+// Whether an earlier announcement of this place was right, and the visitor hasn't left since.
+spec fn Announcement.repeats(self, earlier: [Announcement], ranges: Ranges, route: Route) -> Bool {
+  any said in earlier {
+    said.place == @place
+      and said.verdict is :right
+      and ranges.stays(@place, route, said.heard, @heard)
+  }
+}
+
+// Whether a route keeps in range of a place, all the way from one reading to another.
+spec fn Ranges.stays(self, place: Size, route: Route, from: Size, to: Size) -> Bool {
+  every reading, leg in route {
+    if from < reading <= to {
+      every point in leg { @has(place, point) }
+    }
+  }
 }
 
 fn Announcement.covers(self, visit: Visit) -> Bool {
