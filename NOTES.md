@@ -1,7 +1,7 @@
 # Notes
 
 ## Open questions
-There are none.
+- **Should `b` leave a place alone if its Best is `-`, but it has a fault at its own wait?** That takes an own wait beyond the list, such as 100, at which a place that's never visited is announced wrongly. Leaving it alone would break rule 11, so in just that case `b` returns it to the common wait, where it has no faults.
 
 ## Rules that always hold
 1. A matched route follows connected trails. It never hops between switchbacks, and never goes further between two readings than the visitor could have walked at top speed, plus 4 m.
@@ -12,6 +12,9 @@ There are none.
 6. A place is announced by how far away it is along the trails, so the waterfall isn't announced to someone who is matched to the ridge above it.
 7. For as long as the visitor stays at a place, at most one announcement of it counts as right.
 8. A park that's too large is refused at once and in little memory, however far apart its corners are.
+9. Changing one place's own wait never changes another place's announcements, verdicts or missed visits.
+10. Every total is the sum of each walk's own counts, in whatever order the walks are given.
+11. After `b`, no listed wait, given to every place, would have fewer faults.
 
 ## Other rules
 - The top speed limits each leg, with its extra 4 m, and not the whole route. So with a reading each second a route can be 14 km/h faster, and readings that share a time can go any distance.
@@ -22,14 +25,22 @@ There are none.
 - Of two equally cheap candidates, the nearer one wins, and then the one that was laid first from the park file.
 - The visitor arrives at a place on coming within 20 m of it on foot, and leaves as soon as the route goes beyond 45 m, even between two readings. The guide announces it once for each visit that it believes in. A reading that's off the trails doesn't end a visit.
 - The wait is in readings, since only a new reading can change a guess.
-- With a wait of N, the guide acts on where the best explanation puts the visitor N readings ago. It never acts on the last N readings of a walk.
+- With a wait of N, the guide acts on where the best explanation puts the visitor N readings ago. It never acts on the last N readings of a walk, so a walk that's too short for a place's wait never announces it, and its visits are missed.
+- Announcements that play together come in order of arrival, as the guide believes it: by reading, then along that reading's leg, and then in the file's order.
 - Announcements are judged against the final route, since a walk file doesn't hold true positions.
 - By the final route, an announcement is right if the visitor is within 45 m of the place on foot when it plays. Otherwise it's late if they were that close on the leg to the reading that the guide acts on, and wrong if they weren't.
 - At a reading that's off the trails, an announcement is right if the nearest readings on a trail before and after it both exist, are at most 60 seconds apart, and both have the visitor within 45 m of the place on foot. Otherwise it's late or wrong, as above. The reading is still shown as a gap.
 - An announcement that would be right is "again" if an earlier one of that place was right, and the final route hasn't gone beyond 45 m of it since that one played, even between two readings. A gap isn't by itself leaving. A late or wrong announcement doesn't make a later one "again".
-- A visit is missed unless an announcement of that place plays during it, or acts on one of its readings.
-- The starred wait has the fewest wrong, late, again and missed together, then the fewest wrong, and then is the shortest. Only the listed waits are compared, and the list goes 8 beyond the longest that has been chosen.
-- The wait in seconds is at the walk's average rate of readings.
+- A visit is missed unless an announcement of that place saves it. One that plays during a visit saves only that visit. Any other saves each visit that includes the reading that it acts on.
+- If the leg to a reading leaves a place and comes back within 45 m, an announcement there counts as playing during the last visit on that leg.
+- The starred wait has the fewest wrong, late, again and missed together, then the fewest wrong, and then is the shortest. Only the listed waits are compared, each as the common wait with the own waits kept. A place's Best goes by the same rule, on its own totals.
+- The longest wait is the most readings in any walk, less one. The list has the waits from 0 to 60, or to 8 beyond the highest common wait that has been chosen, but none past the longest wait. Own waits never lengthen it.
+- A wait's seconds go by the walks' total duration and total intervals, rounded down.
+- Showing another walk with `.` or `,` goes to its first reading and pauses. The tab, zoom, waits and selected place stay. Past either end, they do nothing.
+- On the fourth tab, `[` does nothing at 0, and `]` does nothing at or beyond the longest wait, so neither then gives the place an own wait.
+- `f` finds an announcement at the reading where it plays, and a missed visit where the visitor arrives. It pauses there, even if it has come round to the shown reading.
+- An own wait in a park file is written in digits alone, and has to fit in 63 bits.
+- In the lines that `q` prints, a control character in a name is printed as `?`, unless it's a tab.
 - Of the readings to come, the first tab knows only how many there are, which sets the header, the timeline's scrolling and the longest wait.
 - The third tab's panel is up to six columns wider than the others, to fit its counts, so its map is narrower.
 - The sentences below the timeline get two rows, or up to six if they need them. Any more are cut off, with an ellipsis.
