@@ -81,8 +81,7 @@ pub fn try_wait(matching: Matching, wait: Size) -> Trial {
   visits = ranges.visits(final_route)
   supposed = ranges.visits(trusted_legs(matching, wait))
   announcements = announce(supposed, wait, ranges, matching.steps, final_route)
-  missed = visits.filter(visit => not announcements.any(announcement => announcement.covers(visit)))
-  Trial { wait, announcements, missed }
+  Trial { wait, announcements, missed: missed_visits(visits, announcements) }
 }
 
 // The leg to each reading, as it looked `wait` readings later. The guide can't know that the walk
@@ -168,13 +167,30 @@ spec fn Ranges.stays(self, place: Size, route: Route, from: Size, to: Size) -> B
   }
 }
 
-fn Announcement.covers(self, visit: Visit) -> Bool {
-  acts_on_it = visit.first <= @about <= visit.last
+fn missed_visits(visits: [Visit], announcements: [Announcement]) -> List<Visit> {
+  var by_place = Map<Size, List<Visit>>(), saved = Set<Visit>()
+  for visit in visits { by_place.get_or_insert(visit.place, []).push(visit) }
+  for said in announcements {
+    saved.extend(said.saves(by_place.get(said.place) else continue))
+  }
+
+  visits.filter(visit => not saved.has(visit))
+}
+
+// Of the visits to its place, an announcement saves just the one that it plays during. If there's
+// none, it saves those that it acts on.
+fn Announcement.saves(self, visits: [Visit]) -> [Visit] {
+  latest = including(visits, @heard).last_items(1)
 
   // The visitor may have left on the way to the visit's last reading.
-  plays_during_it =
-    visit.first <= @heard < visit.last or (@heard == visit.last and @verdict is :right | :again)
-  @place == visit.place and (acts_on_it or plays_during_it)
+  plays_during_it = latest.any(visit => @heard < visit.last or @verdict is :right | :again)
+  if plays_during_it { latest } else { including(visits, @about) }
+}
+
+// Those of one place's visits that include a reading. One leg can end a visit and begin the next.
+fn including(visits: [Visit], reading: Size) -> [Visit] {
+  begun = visits[..visits.partition_point(visit => visit.first <= reading)]
+  begun[begun.partition_point(visit => visit.last < reading)..]
 }
 
 data InRange { place: Size, walked: Int }

@@ -160,6 +160,10 @@ fn played(matching: Matching, wait: Size) -> List<(Int, Verdict)> {
     .map(announcement => (announcement.heard + 1, announcement.verdict))
 }
 
+fn missed_readings(matching: Matching, wait: Size) -> List<Int> {
+  try_wait(matching, wait).missed.map(visit => visit.arrival + 1)
+}
+
 fn starred(matching: Matching) -> Size? {
   best_wait(List.filled_by(matching.steps.size, wait => try_wait(matching, wait)))
 }
@@ -173,18 +177,42 @@ test "a guide that repeats itself is right only once, and isn't starred" {
   expect starred(matching) == 3
 }
 
+const there_and_back = "0 100,0; 30 148,0; 60 160,0; 90 160,0; 120 100,0; 150 100,0"
+
 test "an announcement is right once more when the visitor has left and come back" {
-  matching = walked("0 100,0; 30 148,0; 60 160,0; 90 160,0; 120 100,0; 150 100,0")
+  matching = walked(there_and_back)
   expect verdicts(matching, 0) == [:right, :right] and try_wait(matching, 0).missed.is_empty()
   expect starred(matching) == 0
 }
 
-test "going beyond 45 m between two readings is leaving" {
-  // The far side of the pond is 60 m from the jetty, and no reading is more than 36 m from it.
+test "an announcement that plays during a visit saves only that visit" {
+  matching = walked(there_and_back)
+  expect verdicts(matching, 1) == [:late, :right] and missed_readings(matching, 1).is_empty()
+  for wait in 2..=3 {
+    expect verdicts(matching, wait) == [:late] and missed_readings(matching, wait) == [5]
+  }
+
+  for wait in 4..=5 {
+    expect verdicts(matching, wait) == [:right] and missed_readings(matching, wait) == [1]
+  }
+}
+
+// The far side of the pond is 60 m from the jetty, and no reading is more than 36 m from it.
+fn round_the_pond() -> Matching {
   var area = Park([fixtures.trail("Pond", [(0, 0), (48, 0), (48, 12), (0, 12), (0, 0)])])
-  expect area.add_place("Jetty", at(24, 0))
+  if not area.add_place("Jetty", at(24, 0)) { panic("the jetty is on the pond") }
   readings = formats.parse_walk("0 24,0\n1000 48,12\n2000 0,12\n3000 24,0")
-  expect verdicts(Matching(area, Settings { noise: 1 }, readings), 0) == [:right, :right]
+  Matching(area, Settings { noise: 1 }, readings)
+}
+
+test "going beyond 45 m between two readings is leaving" {
+  expect verdicts(round_the_pond(), 0) == [:right, :right]
+}
+
+test "if one leg ends a visit and begins another, an announcement there saves just the second" {
+  trial = try_wait(round_the_pond(), 2)
+  expect trial.announcements == [Announcement { place: 0, about: 0, heard: 2, verdict: :right }]
+  expect trial.missed == [Visit { place: 0, first: 0, arrival: 0, last: 2 }]
 }
 
 test "neither kind of gap is leaving" {
@@ -302,7 +330,8 @@ fn model_trial(matching: Matching, wait: Size) -> Trial {
 
   for place, spot in matching.area.places {
     away = model_distances(matching.area, spot.point)
-    var covered = Set<Int>()
+    visits = model_visits(place, away, final_route)
+    var saved = List<Visit>()
     for supposed in model_visits(place, away, believed) {
       (about, heard) = (supposed.arrival, supposed.arrival + wait)
       whereabouts = fixtures.whereabouts(matching, heard)
@@ -323,15 +352,15 @@ fn model_trial(matching: Matching, wait: Size) -> Trial {
       }
 
       trial.announcements.push(Announcement { place, about, heard, verdict })
-      covered.add(about)
-      if is_there or final_route[heard].is_empty() { covered.add(heard) }
-    }
-
-    for visit in model_visits(place, away, final_route) {
-      if not covered.any(reading => visit.first <= reading <= visit.last) {
-        trial.missed.push(visit)
+      if (is_there or final_route[heard].is_empty())
+          and visits.last_where(visit => visit.first <= heard <= visit.last) is some(current) {
+        saved.push(current)
+      } else {
+        saved += visits.filter(visit => visit.first <= about <= visit.last)
       }
     }
+
+    trial.missed += visits.filter(visit => not saved.has(visit))
   }
 
   trial
