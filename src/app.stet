@@ -1,6 +1,6 @@
 // The state of the interface, and what the user can do to it. It knows nothing about the screen.
 import ./geometry { meter }
-import ./guide { Trial }
+import ./guide { Ranges, Replay, Trial }
 import ./hindsight { Review }
 import ./matching { Matching, Step }
 import ./park { Park }
@@ -12,7 +12,8 @@ const max_zoom = 12
 // At first the map spans no more than this, so that neighboring trails can be told apart.
 const opening_span = 250 * meter
 
-// How many waits are tried beyond the chosen one.
+// The list of waits goes this far at first, and grows to `waits_ahead` beyond the chosen one.
+const last_opening_wait = 60
 const waits_ahead = 8
 
 pub type Zoom = Int where 0 <= it <= max_zoom
@@ -27,6 +28,7 @@ pub type App {
   // The state is copied at every key, so what's large is shared.
   pub readonly matching: Frozen<Matching>,
   pub readonly review: Frozen<Review>,
+  replay: Frozen<Replay>,
   // The outcome of each wait that has been tried, from 0 up.
   pub readonly trials: Frozen<List<Trial>> = Frozen.of([]),
   // How many readings an announcement waits for.
@@ -47,7 +49,9 @@ pub fn App.new(take matching: Matching) -> App {
 
   review = Review(matching)
   zoom = opening_zoom(matching.area)
-  var state = App { matching: Frozen.of(matching), review: Frozen.of(review), zoom }
+  walk = Frozen.of(matching)
+  replay = Frozen.of(Replay(walk, Frozen.of(Ranges(walk.area))))
+  var state = App { matching: walk, review: Frozen.of(review), replay, zoom }
   state.set_wait(0)
   state
 }
@@ -78,8 +82,11 @@ pub fn App.trial(self) -> read Trial { @trials.value[@wait] }
 // A wait can be at most as long as the walk.
 pub fn App.set_wait(edit self, wait: Int) {
   @wait = wait.clamp(0, @last_reading())
-  for untried in @trials.value.size..=min(@wait + waits_ahead, @last_reading()) {
-    trial = guide.try_wait(@matching.value, untried)
+  for untried in @trials.value.size..=min(
+    max(@wait + waits_ahead, last_opening_wait),
+    @last_reading(),
+  ) {
+    trial = @replay.try_wait(untried)
     @trials.edit_value(trials => trials.push(trial))
   }
 }

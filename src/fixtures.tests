@@ -2,6 +2,7 @@
 import random
 import ./formats
 import ./geometry { Position, distance, meter }
+import ./guide { Ranges, Replay, Trial }
 import ./matching { Matching, Reading, Settings }
 import ./park { Park, PointId, Trail }
 
@@ -87,6 +88,10 @@ pub fn walk(positions: [(Int, Int)]) -> List<Reading> {
 
 pub fn matched(area: Park, positions: [(Int, Int)]) -> Matching {
   Matching(area, Settings {}, walk(positions))
+}
+
+pub fn try_wait(matching: Matching, wait: Size) -> Trial {
+  Replay(Frozen.of(matching), Frozen.of(Ranges(matching.area))).try_wait(wait)
 }
 
 // A generated walk across a sketched park: each reading's pause in seconds, and its x and y.

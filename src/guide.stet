@@ -74,23 +74,49 @@ spec fn Trial.false_alarms(self) -> Int {
   @announcements.count(announcement => announcement.verdict == :wrong)
 }
 
-// Replays the walk with a guide that waits for `wait` more readings before it trusts a position.
-pub fn try_wait(matching: Matching, wait: Size) -> Trial {
-  ranges = Ranges(matching.area)
+// A walk, with all that doesn't depend on the wait worked out once.
+pub type Replay {
+  matching: Frozen<Matching>,
+  ranges: Frozen<Ranges>,
+  final_route: Route,
+  visits: List<Visit>,
+}
+
+pub fn Replay.new(matching: Frozen<Matching>, ranges: Frozen<Ranges>) -> Replay {
   final_route = matching.final_route()
   visits = ranges.visits(final_route)
-  supposed = ranges.visits(trusted_legs(matching, wait))
-  announcements = announce(supposed, wait, ranges, matching.steps, final_route)
-  Trial { wait, announcements, missed: missed_visits(visits, announcements) }
+  Replay { matching, ranges, final_route, visits }
+}
+
+// Replays the walk with a guide that waits for `wait` more readings before it trusts a position.
+pub fn Replay.try_wait(self, wait: Size) -> Trial {
+  supposed = @ranges.visits(trusted_legs(@matching.steps, wait))
+  announcements = announce(supposed, wait, @ranges, @matching.steps, @final_route)
+  Trial { wait, announcements, missed: missed_visits(@visits, announcements) }
 }
 
 // The leg to each reading, as it looked `wait` readings later. The guide can't know that the walk
 // is about to end, so it never gets to trust the last `wait` of them.
-fn trusted_legs(matching: Matching, wait: Size) -> Route {
-  List.filled_by(
-    max(matching.steps.size - wait, 0),
-    about => matching.route(about, about + wait)[0],
-  )
+fn trusted_legs(steps: [Step], wait: Size) -> Route {
+  // From `about` to `now`, these are the ranks in the best explanation so far.
+  var ranks = List<Size?>.filled(steps.size, none), legs = Route()
+  for now in wait..steps.size {
+    about = now - wait
+
+    // Once it meets the previous best explanation, the two are the same all the way back.
+    var rank: Size = 0
+    for reading in reverse about..now + 1 {
+      if ranks[reading] == rank { break }
+      ranks[reading] = rank
+      rank = steps[reading].rank_before(rank)
+    }
+
+    trusted = ranks[about] else panic("the explanation was traced this far back")
+    candidates = steps[about].candidates
+    legs.push(if candidates.is_empty() { [] } else { candidates[trusted].leg })
+  }
+
+  legs
 }
 
 // Announces each visit that the guide believes in, and judges that by the final route.
@@ -196,9 +222,9 @@ fn including(visits: [Visit], reading: Size) -> [Visit] {
 data InRange { place: Size, walked: Int }
 
 // The places that are within `stay_range` of each trail point.
-type Ranges { by_point: Map<PointId, List<InRange>> }
+pub type Ranges { by_point: Map<PointId, List<InRange>> }
 
-fn Ranges.new(area: Park) -> Ranges {
+pub fn Ranges.new(area: Park) -> Ranges {
   var by_point = Map<PointId, List<InRange>>()
   for place, spot in area.places {
     search = Paths(area, spot.point, stay_range)

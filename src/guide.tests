@@ -1,4 +1,4 @@
-import ./fixtures { at, matched, misleading_walk, ridge_and_creek, walked, wavering }
+import ./fixtures { at, matched, misleading_walk, ridge_and_creek, try_wait, walked, wavering }
 import ./formats
 import ./geometry { Position, distance }
 import ./park { Trail }

@@ -1,3 +1,4 @@
+import ./fixtures
 import ./guide
 import ./hindsight
 
@@ -21,7 +22,7 @@ test "the sample has an overturned guess and both kinds of gap" {
 
 test "the sample's guide needs to wait three readings" {
   sample = matched(Settings {})
-  trials = List.filled_by(9, wait => guide.try_wait(sample, wait))
+  trials = List.filled_by(9, wait => fixtures.try_wait(sample, wait))
   expect trials[0].count(:wrong) == 1 and trials[3].faults() == 0 and trials[8].count(:late) == 3
   expect guide.best_wait(trials) == 3
 }

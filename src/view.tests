@@ -332,8 +332,8 @@ test "each row of the third tab has its wait's own counts, and only the best is 
   seed: Int,
 ) {
   walk = fixtures.ramble(seed, 24)
-  trials = List.filled_by(9, wait => guide.try_wait(walk, wait))
-  var state = App(walk), session = ui.Session.new((80, 30))
+  trials = List.filled_by(24, wait => fixtures.try_wait(walk, wait))
+  var state = App(walk), session = ui.Session.new((80, 54))
   session.send_keys("3")
   lines = render(edit session, edit state).lines().map(line => Text(line))
   for wait, trial in trials {
@@ -348,6 +348,36 @@ test "each row of the third tab has its wait's own counts, and only the best is 
     expect row.words().filter_map(word => word.to_int()) == [wait][..] + counts
     expect row.contains("★") == (guide.best_wait(trials) == wait)
   }
+}
+
+// A reading each second, with a guess that flips to the ridge and back after 12 of them.
+fn slow_flip() -> Matching {
+  heights = List.filled(12, 9) + List.filled(3, 20) + List.filled(85, 0)
+  fixtures.walked(List.filled_by(100, second => "{second} 100,{heights[second]}").join(";"))
+}
+
+test "the list of waits starts with 0 to 60, and grows to 8 beyond the chosen one" {
+  var state = App(slow_flip())
+  for (chosen, last_listed) in [(0, 60), (52, 60), (53, 61), (0, 61), (95, 99)] {
+    state.set_wait(chosen)
+    expect state.trials.value.size == last_listed + 1
+  }
+}
+
+// The rows of the panel beside the map, with one space between their words.
+fn panel_rows(shown: Str) -> List<Text> {
+  shown.lines().filter_map(line => {
+    cells = try line.cut_text("││").1
+    cells.replace("│", "").replace("┃", "").words().list().join(" ")
+  })
+}
+
+test "a wait beyond 8 is starred without being chosen" {
+  var state = App(slow_flip()), session = ui.Session.new((80, 40))
+  session.send_keys("3")
+  rows = panel_rows(render(edit session, edit state))
+  for wait in 0..=12 { expect rows[1 + wait] == "{wait} ({wait} s) 1 0 0 1 0" }
+  expect rows[14] == "13 (13 s) ★ 1 0 0 0 0"
 }
 
 test "the star is shown when the wait is long" {
