@@ -87,7 +87,7 @@ pub fn walk(positions: [(Int, Int)]) -> List<Reading> {
 }
 
 pub fn matched(area: Park, positions: [(Int, Int)]) -> Matching {
-  Matching(area, Settings {}, walk(positions))
+  Matching(Frozen.of(area), Settings {}, walk(positions))
 }
 
 pub fn try_wait(matching: Matching, wait: Size) -> Trial {
@@ -107,7 +107,7 @@ pub fn strolled(sketch: Sketch, stroll: [(Pause, Meters, Meters)]) -> Matching {
     readings.push(Reading { seconds: u32(seconds), position: at(x, y) })
   }
 
-  Matching(sketched_park(sketch), Settings { noise: 3 }, readings)
+  Matching(Frozen.of(sketched_park(sketch)), Settings { noise: 3 }, readings)
 }
 
 // The ridge runs 20 m above the creek, and turns north after passing over the waterfall.
@@ -135,7 +135,7 @@ pub fn side_by_side(creek: Str = "Creek", ridge: Str = "Ridge") -> Park {
 
 // `readings` is a walk file, with semicolons between its lines.
 pub fn walked(readings: Str, area: Park = side_by_side()) -> Matching {
-  Matching(area, Settings {}, formats.parse_walk(readings.replace(";", "\n")))
+  Matching(Frozen.of(area), Settings {}, formats.parse_walk(readings.replace(";", "\n")))
 }
 
 // The visitor stands at that waterfall, while the live guess flips to the ridge and back twice.
@@ -181,7 +181,7 @@ pub fn ramble(seed: Int, count: Size) -> Matching {
     readings.push(Reading { seconds: u32(seconds), position })
   }
 
-  Matching(area, Settings { noise: 6 }, readings)
+  Matching(Frozen.of(area), Settings { noise: 6 }, readings)
 }
 
 // A visitor who loiters by a pond, with many flipped guesses and stray readings. The way round is
@@ -203,5 +203,5 @@ pub fn loiter(seed: Int, count: Size) -> Matching {
     readings.push(Reading { seconds: u32(seconds), position: at(rng.between(0, 48), y) })
   }
 
-  Matching(area, Settings { noise: 5 }, readings)
+  Matching(Frozen.of(area), Settings { noise: 5 }, readings)
 }

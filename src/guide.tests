@@ -68,7 +68,7 @@ fn exactly_at(distances: [Int]) -> Matching {
     Reading { seconds: u32(1000 * index), position: Position { x: distances[index], y: 0 } }
   })
 
-  Matching(area, Settings { noise: 1 }, readings)
+  Matching(Frozen.of(area), Settings { noise: 1 }, readings)
 }
 
 test "the visitor arrives within 20 m, and leaves beyond 45 m" {
@@ -86,7 +86,8 @@ test "one reading that's far from a place is enough to end a visit" {
     Reading { seconds: 300, position: at(380, -8) },
     Reading { seconds: 600, position: at(180, -8) },
   ]
-  expect verdicts(Matching(ridge_and_creek(), Settings {}, readings), 0) == [:right, :right]
+  expect verdicts(Matching(Frozen.of(ridge_and_creek()), Settings {}, readings), 0)
+    == [:right, :right]
 }
 
 test "an announcement that plays after a visit has ended doesn't make up for missing it" {
@@ -202,7 +203,7 @@ fn round_the_pond() -> Matching {
   var area = Park([fixtures.trail("Pond", [(0, 0), (48, 0), (48, 12), (0, 12), (0, 0)])])
   if not area.add_place("Jetty", at(24, 0)) { panic("the jetty is on the pond") }
   readings = formats.parse_walk("0 24,0\n1000 48,12\n2000 0,12\n3000 24,0")
-  Matching(area, Settings { noise: 1 }, readings)
+  Matching(Frozen.of(area), Settings { noise: 1 }, readings)
 }
 
 test "going beyond 45 m between two readings is leaving" {
@@ -393,7 +394,7 @@ test "they agree when a whole visit can fit between two readings" (pacing: Pacin
     Reading { seconds: u32(1000 * index), position }
   })
 
-  matching = Matching(ridge_and_creek(), Settings { noise: 1 }, readings)
+  matching = Matching(Frozen.of(ridge_and_creek()), Settings { noise: 1 }, readings)
   for wait in 0..pacing.size {
     expect try_wait(matching, wait) == model_trial(matching, wait)
   }

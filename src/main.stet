@@ -41,7 +41,7 @@ fn load<T: Owned>(file: cli.File, parse: fn(Str) -> T fails formats.Mistake) -> 
 fn match_walk(options: Options) -> Matching {
   settings = Settings { noise: options.noise, top_speed: options.top_speed }
   (some(park), some(walk)) = (options.park, options.walk) else return sample.matched(settings)
-  Matching(load(park, formats.parse_park), settings, load(walk, formats.parse_walk))
+  Matching(Frozen.of(load(park, formats.parse_park)), settings, load(walk, formats.parse_walk))
 }
 
 // How long the program has to finish after a signal such as SIGTERM.

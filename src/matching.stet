@@ -89,7 +89,8 @@ pub fn Step.rank_before(self, rank: Size) -> Size { @candidates.get(rank)?.from 
 pub type Route = List<List<PointId>>
 
 pub type Matching {
-  pub readonly area: Park,
+  // A park can be large, so all of its walks share it.
+  pub readonly area: Frozen<Park>,
   pub readonly settings: Settings,
   pub readonly steps: List<Step> = [],
 }
@@ -115,7 +116,7 @@ pub type Matching {
         or (index > 0 and @steps[index - 1].candidates.size > 0 and step.join is not :continues))
   }
 
-pub fn Matching.new(take area: Park, settings: Settings, readings: [Reading]) -> Matching {
+pub fn Matching.new(take area: Frozen<Park>, settings: Settings, readings: [Reading]) -> Matching {
   claim identical(result.area, old area) and result.settings == settings
   claim result.steps.map(step => step.reading) == readings
 

@@ -21,7 +21,7 @@ test "the live guess is the cheapest by README.md's formula for Walk" {
     Reading { seconds: 0, position: at(40, 0) },
     Reading { seconds: 20, position: at(100, 0) },
   ]
-  matching = Matching(Park([trail("Creek", [(0, 0), (200, 0)])]), Settings {}, readings)
+  matching = Matching(Frozen.of(Park([trail("Creek", [(0, 0), (200, 0)])])), Settings {}, readings)
   expect positions(matching, matching.final_route()) == [at(48, 0), at(92, 0)]
   expect matching.steps[1].candidates[0].effort == 132
 }
@@ -50,7 +50,7 @@ test "a long pause makes the same jump walkable" {
     Reading { seconds: 0, position: at(32, 0) },
     Reading { seconds: 120, position: at(160, 0) },
   ]
-  expect joins(Matching(switchback(), Settings {}, readings)) == [:starts, :continues]
+  expect joins(Matching(Frozen.of(switchback()), Settings {}, readings)) == [:starts, :continues]
 }
 
 // 150 km of trails, with a junction every 200 m.
@@ -67,7 +67,7 @@ fn grid() -> Park {
 // It fails if matching takes more than 32 MB, which is a few times what the grid itself does.
 fn joins_in_little_memory(settings: Settings, readings: [Reading]) -> List<Join> {
   tasks.isolated(limits: tasks.Limits { memory: 32 << 20 }, () => {
-    joins(Matching(grid(), settings, readings))
+    joins(Matching(Frozen.of(grid()), settings, readings))
   })
 }
 

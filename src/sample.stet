@@ -7,7 +7,7 @@ const walk_file: [u8] = embed "../samples/ridge.walk"
 
 pub fn matched(settings: Settings) -> Matching {
   Matching(
-    formats.parse_park(park_file.utf8_lossy()),
+    Frozen.of(formats.parse_park(park_file.utf8_lossy())),
     settings,
     formats.parse_walk(walk_file.utf8_lossy()),
   ) catch _ {

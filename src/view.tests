@@ -393,7 +393,7 @@ test "the best wait has its star, however long it is and however slow the readin
   positions = List.filled(best - 2, (168, 9)) + [(182, 9), (196, 9), (200, 42), (200, 56)]
   var readings = fixtures.walk(positions)
   readings.push(Reading { seconds: u32(pause * readings.size), position: fixtures.at(200, 56) })
-  walk = Matching(fixtures.ridge_and_creek(), Settings {}, readings)
+  walk = Matching(Frozen.of(fixtures.ridge_and_creek()), Settings {}, readings)
   shown = screen(walk, "3" + "]".repeat(best))
   starred = shown.lines().filter(line => line.contains("★"))
   expect starred.size == 1 and starred[0].contains("││{best} (")
@@ -535,11 +535,12 @@ test "the largest times, coordinates and settings can be shown" {
   )
   settings = each(Settings { noise: 1, top_speed: 1 }, Settings { noise: 65535, top_speed: 65535 })
   keys = end + each("", "2", "3]]", "+".repeat(20))
-  expect screen(Matching(area, settings, readings), keys).contains("Reading 3 of 3")
+  expect screen(Matching(Frozen.of(area), settings, readings), keys).contains("Reading 3 of 3")
 }
 
 test "a name can't send commands to the terminal" {
   area = formats.parse_park("trail \x1b[2J滝: 0,0 90,0\nplace 滝\x07: 40,0")
-  shown = screen(Matching(area, Settings {}, fixtures.walk([(40, 5)])), each("1", "2", "3"))
+  shown =
+    screen(Matching(Frozen.of(area), Settings {}, fixtures.walk([(40, 5)])), each("1", "2", "3"))
   expect shown.contains("滝") and not shown.contains("\x1b") and not shown.contains("\x07")
 }
