@@ -2,7 +2,7 @@
 import extra/term_ui as ui
 import extra/tui { Style }
 import ./app { App }
-import ./guide { Trial }
+import ./counts { Counts }
 import ./styles
 import ./words
 
@@ -16,17 +16,17 @@ const columns = [
 ]
 
 pub fn show(edit state: App) {
-  trials = state.trials.value
-  best = guide.best_wait(trials)
+  totals = state.totals()
+  best = counts.best_wait(totals)
   selected = ui.table_list(
     "waits",
     columns,
-    trials.size,
+    totals.size,
     state.wait,
     height: :weighted(2),
     (wait, column) => {
       style = if best == wait { styles.route } else { Style {} }
-      text = cells(state, trials[wait])[column]
+      text = cells(state, wait, totals[wait])[column]
       if best == wait and column == 0 { return starred(text, style) }
       ui.label(text, style: style, align: columns[column].align)
     },
@@ -44,14 +44,14 @@ fn starred(text: Str, style: Style) {
   })
 }
 
-fn cells(state: App, trial: Trial) -> [Text; 6] {
+fn cells(state: App, wait: Size, total: Counts) -> [Text; 6] {
   [
-    "{trial.wait} ({state.typical_seconds(trial.wait)} s)",
-    "{trial.count(:right)}",
-    "{trial.count(:wrong)}",
-    "{trial.count(:late)}",
-    "{trial.count(:again)}",
-    "{trial.missed.size}",
+    "{wait} ({state.typical_seconds(wait)} s)",
+    "{total.right}",
+    "{total.wrong}",
+    "{total.late}",
+    "{total.again}",
+    "{total.missed}",
   ]
 }
 

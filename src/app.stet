@@ -1,4 +1,5 @@
 // The state of the interface, and what the user can do to it. It knows nothing about the screen.
+import ./counts { Counts }
 import ./geometry { meter }
 import ./guide { Ranges, Replay, Trial }
 import ./hindsight { Review }
@@ -78,6 +79,11 @@ pub fn App.typical_seconds(self, wait: Size) -> Int {
 }
 
 pub fn App.trial(self) -> read Trial { @trials.value[@wait] }
+
+// The counts of each listed wait.
+pub fn App.totals(self) -> List<Counts> {
+  @trials.value.map(trial => counts.total(counts.by_place([trial], @matching.area.places.size)))
+}
 
 // A wait can be at most as long as the walk.
 pub fn App.set_wait(edit self, wait: Int) {

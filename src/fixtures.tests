@@ -1,5 +1,6 @@
 // Small parks for the tests. All of their numbers are in meters.
 import random
+import ./counts { Counts }
 import ./formats
 import ./geometry { Position, distance, meter }
 import ./guide { Ranges, Replay, Trial }
@@ -92,6 +93,17 @@ pub fn matched(area: Park, positions: [(Int, Int)]) -> Matching {
 
 pub fn try_wait(matching: Matching, wait: Size) -> Trial {
   Replay(Frozen.of(matching), Frozen.of(Ranges(matching.area))).try_wait(wait)
+}
+
+// A trial's counts, worked out without the program's own counting.
+pub fn tally(trial: Trial) -> Counts {
+  Counts {
+    right: trial.announcements.count(said => said.verdict is :right),
+    wrong: trial.announcements.count(said => said.verdict is :wrong),
+    late: trial.announcements.count(said => said.verdict is :late),
+    again: trial.announcements.count(said => said.verdict is :again),
+    missed: trial.missed.size,
+  }
 }
 
 // A generated walk across a sketched park: each reading's pause in seconds, and its x and y.

@@ -28,11 +28,7 @@ pub data Announcement { place: Size, about: Size, heard: Size, verdict: Verdict 
 pub data Visit { place: Size, first: Size, arrival: Size, last: Size }
 
 // `missed` has the final route's visits that were never announced.
-pub data Trial { wait: Size, announcements: List<Announcement>, missed: List<Visit> }
-
-pub fn Trial.count(self, verdict: Verdict) -> Int {
-  @announcements.count(announcement => announcement.verdict == verdict)
-}
+pub data Trial { announcements: List<Announcement>, missed: List<Visit> }
 
 pub fn Trial.heard_at(self, reading: Size) -> List<Announcement> {
   @announcements.filter(announcement => announcement.heard == reading)
@@ -40,38 +36,6 @@ pub fn Trial.heard_at(self, reading: Size) -> List<Announcement> {
 
 pub fn Trial.missed_at(self, reading: Size) -> List<Visit> {
   @missed.filter(visit => visit.arrival == reading)
-}
-
-pub fn Trial.faults(self) -> Int {
-  @count(:wrong) + @count(:late) + @count(:again) + @missed.size
-}
-
-// The wait with the fewest faults. Of those, it has the fewest wrong announcements, and is
-// shortest.
-pub fn best_wait(trials: [Trial]) -> Size? {
-  claim (result is none) == trials.is_empty()
-  claim if result is some(wait) {
-    any best in trials {
-      best.wait == wait and every other in trials { not other.beats(best) }
-    }
-  }
-
-  trials.min_by(trial => (trial.faults(), trial.count(:wrong), trial.wait))?.wait
-}
-
-// The rule for the star. It does its own counting, so that it also checks `faults` and `count`.
-spec fn Trial.beats(self, other: Trial) -> Bool {
-  if @mistakes() != other.mistakes() { return @mistakes() < other.mistakes() }
-  if @false_alarms() != other.false_alarms() { return @false_alarms() < other.false_alarms() }
-  @wait < other.wait
-}
-
-spec fn Trial.mistakes(self) -> Int {
-  @announcements.count(announcement => announcement.verdict != :right) + @missed.size
-}
-
-spec fn Trial.false_alarms(self) -> Int {
-  @announcements.count(announcement => announcement.verdict == :wrong)
 }
 
 // A walk, with all that doesn't depend on the wait worked out once.
@@ -92,7 +56,7 @@ pub fn Replay.new(matching: Frozen<Matching>, ranges: Frozen<Ranges>) -> Replay 
 pub fn Replay.try_wait(self, wait: Size) -> Trial {
   supposed = @ranges.visits(trusted_legs(@matching.steps, wait))
   announcements = announce(supposed, wait, @ranges, @matching.steps, @final_route)
-  Trial { wait, announcements, missed: missed_visits(@visits, announcements) }
+  Trial { announcements, missed: missed_visits(@visits, announcements) }
 }
 
 // The leg to each reading, as it looked `wait` readings later. The guide can't know that the walk

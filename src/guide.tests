@@ -1,4 +1,7 @@
-import ./fixtures { at, matched, misleading_walk, ridge_and_creek, try_wait, walked, wavering }
+import ./counts
+import ./fixtures {
+  at, matched, misleading_walk, ridge_and_creek, tally, try_wait, walked, wavering,
+}
 import ./formats
 import ./geometry { Position, distance }
 import ./park { Trail }
@@ -20,7 +23,7 @@ test "without a wait, the waterfall is announced to a visitor on the ridge" {
 
 test "a wait that lasts until the ridge turns keeps the guide quiet" {
   expect verdicts(misleading_walk(), 1) == [:wrong]
-  expect try_wait(misleading_walk(), 3) == Trial { wait: 3, announcements: [], missed: [] }
+  expect try_wait(misleading_walk(), 3) == Trial { announcements: [], missed: [] }
 }
 
 test "a visitor who's matched to the ridge never hears about the waterfall below" {
@@ -152,7 +155,7 @@ test "announcing one place doesn't make up for missing another" {
 }
 
 test "the best wait is the shortest with the fewest faults" {
-  expect best_wait([0, 1, 3, 4].map(wait => try_wait(misleading_walk(), wait))) == 3
+  expect starred(misleading_walk()) == 3
 }
 
 // Each verdict with the reading that it plays at, counting from 1 as the screen does.
@@ -166,7 +169,7 @@ fn missed_readings(matching: Matching, wait: Size) -> List<Int> {
 }
 
 fn starred(matching: Matching) -> Size? {
-  best_wait(List.filled_by(matching.steps.size, wait => try_wait(matching, wait)))
+  counts.best_wait(List.filled_by(matching.steps.size, wait => tally(try_wait(matching, wait))))
 }
 
 test "a guide that repeats itself is right only once, and isn't starred" {
@@ -236,34 +239,6 @@ test "a late announcement doesn't make the next one a repeat, though the visitor
   expect verdicts(matching, 1) == [:late, :right]
 }
 
-fn trial_with(wait: Size, outcomes: [Verdict], missed: Size = 0) -> Trial {
-  Trial {
-    wait,
-    announcements: outcomes.map(verdict => Announcement {
-      place: 0,
-      about: 0,
-      heard: wait,
-      verdict,
-    }),
-    missed: List.filled(missed, Visit { place: 0, first: 0, arrival: 0, last: 0 }),
-  }
-}
-
-test "each kind of fault counts against a wait, and a tie goes to the fewest wrong" {
-  faulty = each(
-    trial_with(0, [:wrong]),
-    trial_with(0, [:late]),
-    trial_with(0, [:right, :again]),
-    trial_with(0, [], missed: 1),
-  )
-  expect best_wait([faulty, trial_with(1, [:right, :right])]) == 1
-  expect best_wait([trial_with(0, [:wrong]), trial_with(1, [:late])]) == 1
-  expect best_wait([trial_with(0, [:wrong]), trial_with(1, [:late], missed: 1)]) == 0
-  expect best_wait([trial_with(2, [:late]), trial_with(1, [], missed: 1)]) == 1
-  expect best_wait([trial_with(0, [:wrong]), trial_with(1, [:right, :again])]) == 1
-  expect best_wait([]) is none
-}
-
 // The verdict is left out, since that's hindsight.
 fn said(matching: Matching, wait: Size) -> List<(Size, Size)> {
   try_wait(matching, wait).announcements
@@ -326,7 +301,7 @@ fn model_visits(place: Size, away: [Int], route: Route) -> List<Visit> {
 
 fn model_trial(matching: Matching, wait: Size) -> Trial {
   final_route = matching.final_route()
-  var believed = Route(), trial = Trial { wait, announcements: [], missed: [] }
+  var believed = Route(), trial = Trial { announcements: [], missed: [] }
   for now in wait..matching.steps.size { believed.push(matching.route(0, now)[now - wait]) }
 
   for place, spot in matching.area.places {
@@ -369,7 +344,6 @@ fn model_trial(matching: Matching, wait: Size) -> Trial {
 
 fn Trial.by_place(self) -> Trial {
   Trial {
-    wait: @wait,
     announcements: @announcements.sorted_by(announcement => announcement.place),
     missed: @missed.sorted_by(visit => visit.place),
   }
@@ -419,6 +393,7 @@ test "while the visitor stays at a place, at most one announcement of it is righ
 test "the generated walks have every verdict, and missed visits" {
   trials = List.filled_by(12, seed => try_wait(fixtures.ramble(seed, 24), seed % 4))
     + List.filled_by(12, seed => try_wait(fixtures.loiter(seed, 24), seed % 4))
-  expect Verdict.all.all(verdict => trials.any(trial => trial.count(verdict) > 0))
+  heard = trials.flat_map(trial => trial.announcements.map(announcement => announcement.verdict))
+  expect Verdict.all.all(verdict => heard.has(verdict))
   expect trials.any(trial => not trial.missed.is_empty())
 }

@@ -1,5 +1,5 @@
-import ./fixtures
-import ./guide
+import ./counts
+import ./fixtures { tally, try_wait }
 import ./hindsight
 
 test "the final route takes the trails that the sample walk was made up along" {
@@ -22,7 +22,7 @@ test "the sample has an overturned guess and both kinds of gap" {
 
 test "the sample's guide needs to wait three readings" {
   sample = matched(Settings {})
-  trials = List.filled_by(9, wait => fixtures.try_wait(sample, wait))
-  expect trials[0].count(:wrong) == 1 and trials[3].faults() == 0 and trials[8].count(:late) == 3
-  expect guide.best_wait(trials) == 3
+  by_wait = List.filled_by(61, wait => tally(try_wait(sample, wait)))
+  expect by_wait[0].wrong == 1 and by_wait[3].faults() == 0 and by_wait[8].late == 3
+  expect counts.best_wait(by_wait) == 3
 }

@@ -1,4 +1,5 @@
 // A Session runs the view with no terminal.
+import ./counts
 import ./fixtures
 import ./formats
 import ./geometry { Position }
@@ -332,21 +333,15 @@ test "each row of the third tab has its wait's own counts, and only the best is 
   seed: Int,
 ) {
   walk = fixtures.ramble(seed, 24)
-  trials = List.filled_by(24, wait => fixtures.try_wait(walk, wait))
+  totals = List.filled_by(24, wait => fixtures.tally(fixtures.try_wait(walk, wait)))
   var state = App(walk), session = ui.Session.new((80, 54))
   session.send_keys("3")
   lines = render(edit session, edit state).lines().map(line => Text(line))
-  for wait, trial in trials {
+  for wait, total in totals {
     row = lines[3 + wait].cut_text("││").1 else panic("the row is beside the map")
-    counts = [
-      trial.count(:right),
-      trial.count(:wrong),
-      trial.count(:late),
-      trial.count(:again),
-      trial.missed.size,
-    ]
-    expect row.words().filter_map(word => word.to_int()) == [wait][..] + counts
-    expect row.contains("★") == (guide.best_wait(trials) == wait)
+    expect row.words().filter_map(word => word.to_int())
+      == [wait, total.right, total.wrong, total.late, total.again, total.missed]
+    expect row.contains("★") == (counts.best_wait(totals) == wait)
   }
 }
 
@@ -524,7 +519,7 @@ test "no keys break the screen, at any size" (
     session.advance(play_interval)
     _ = render(edit session, edit state)
     expect state.selected == 0 or state.selected < state.rivals().size
-    expect state.trial().wait == state.wait
+    expect state.trial() == fixtures.try_wait(state.matching, state.wait)
   }
 }
 
