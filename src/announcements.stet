@@ -16,13 +16,13 @@ const columns = [
 ]
 
 pub fn show(edit state: App) {
-  totals = state.totals()
+  totals = state.tuning.totals()
   best = counts.best_wait(totals)
   selected = ui.table_list(
     "waits",
     columns,
     totals.size,
-    state.wait,
+    state.tuning.common,
     height: :weighted(2),
     (wait, column) => {
       style = if best == wait { styles.route } else { Style {} }
@@ -31,7 +31,7 @@ pub fn show(edit state: App) {
       ui.label(text, style: style, align: columns[column].align)
     },
   )
-  if selected != state.wait { state.set_wait(selected) }
+  if selected != state.tuning.common { state.set_wait(selected) }
 
   ui.separator()
   ui.with_size((_, rows) => outcomes(state, rows))
@@ -59,7 +59,7 @@ data Outcome { reading: Size, place: Size, label: Text, style: Style }
 
 // Lists what's announced and what's missed, scrolled to the current reading.
 fn outcomes(state: App, rows: Size) {
-  trial = state.trial()
+  trial = state.trial
   heard = trial.announcements.map(said => Outcome {
     reading: said.heard,
     place: said.place,

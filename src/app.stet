@@ -1,21 +1,17 @@
 // The state of the interface, and what the user can do to it. It knows nothing about the screen.
-import ./counts { Counts }
 import ./geometry { meter }
-import ./guide { Ranges, Replay, Trial }
+import ./guide { Trial }
 import ./hindsight { Review }
 import ./matching { Matching, Step }
 import ./park { Park }
 import ./rivals { Rival }
+import ./tuning { Tuning }
 
 // Each level doubles the map's scale. At 0 it shows the whole park.
 const max_zoom = 12
 
 // At first the map spans no more than this, so that neighboring trails can be told apart.
 const opening_span = 250 * meter
-
-// The list of waits goes this far at first, and grows to `waits_ahead` beyond the chosen one.
-const last_opening_wait = 60
-const waits_ahead = 8
 
 pub type Zoom = Int where 0 <= it <= max_zoom
 
@@ -25,15 +21,25 @@ pub table Tab   | title: Str {
   announcements | "Announcements"
 }
 
+// `name` is the file's, without its folders.
+pub data Walk { name: Text, matching: Frozen<Matching>, review: Frozen<Review> }
+
+pub fn Walk.new(name: Str, take matching: Matching) -> Walk {
+  require matching.steps.size > 0
+
+  review = Review(matching)
+  Walk { name, matching: Frozen.of(matching), review: Frozen.of(review) }
+}
+
 pub type App {
   // The state is copied at every key, so what's large is shared.
+  pub readonly walks: Frozen<List<Walk>>,
+  pub readonly tuning: Tuning,
+  // The index of the walk that's shown. The next three fields are about that walk.
+  pub readonly walk: Size = 0,
   pub readonly matching: Frozen<Matching>,
   pub readonly review: Frozen<Review>,
-  replay: Frozen<Replay>,
-  // The outcome of each wait that has been tried, from 0 up.
-  pub readonly trials: Frozen<List<Trial>> = Frozen.of([]),
-  // How many readings an announcement waits for.
-  pub readonly wait: Size = 0,
+  pub readonly trial: Frozen<Trial>,
   pub tab: Tab = :explanations,
   // The index of the reading that's shown.
   pub readonly reading: Size = 0,
@@ -45,16 +51,15 @@ pub type App {
   pub shows_help: Bool = false,
 }
 
-pub fn App.new(take matching: Matching) -> App {
-  require matching.steps.size > 0
+// The walks all have to be in the same park.
+pub fn App.new(take walks: List<Walk>) -> App {
+  require walks.size > 0
 
-  review = Review(matching)
+  (matching, review) = (walks[0].matching, walks[0].review)
+  tuning = Tuning(matching.area, walks.map(walk => walk.matching))
+  trial = Frozen.of(tuning.trial(0))
   zoom = opening_zoom(matching.area)
-  walk = Frozen.of(matching)
-  replay = Frozen.of(Replay(walk, Frozen.of(Ranges(walk.area))))
-  var state = App { matching: walk, review: Frozen.of(review), replay, zoom }
-  state.set_wait(0)
-  state
+  App { walks: Frozen.of(walks), tuning, matching, review, trial, zoom }
 }
 
 fn opening_zoom(area: Park) -> Zoom {
@@ -69,32 +74,33 @@ pub fn App.step(self) -> read Step { @matching.steps[@reading] }
 
 pub fn App.last_reading(self) -> Size { @matching.steps.size - 1 }
 
-pub fn App.elapsed(self, reading: Size) -> Int {
-  @matching.steps[reading].reading.seconds - @matching.steps[0].reading.seconds
+pub fn App.elapsed(self, reading: Size) -> Int { duration(@matching.steps[..reading + 1]) }
+
+fn duration(steps: [Step]) -> Int {
+  steps[steps.size - 1].reading.seconds - steps[0].reading.seconds
 }
 
-// How long a wait lasts at the walk's average rate of readings.
+// How long a wait lasts at the average rate of readings, over all the walks.
 pub fn App.typical_seconds(self, wait: Size) -> Int {
-  if wait == 0 { 0 } else { @elapsed(@last_reading()) * wait / @last_reading() }
+  seconds = @walks.value.sum(walk => duration(walk.matching.steps))
+  intervals = @walks.value.sum(walk => walk.matching.steps.size - 1)
+  if wait == 0 { 0 } else { seconds * wait / intervals }
 }
 
-pub fn App.trial(self) -> read Trial { @trials.value[@wait] }
-
-// The counts of each listed wait.
-pub fn App.totals(self) -> List<Counts> {
-  @trials.value.map(trial => counts.total(counts.by_place([trial], @matching.area.places.size)))
-}
-
-// A wait can be at most as long as the walk.
+// Sets the common wait.
 pub fn App.set_wait(edit self, wait: Int) {
-  @wait = wait.clamp(0, @last_reading())
-  for untried in @trials.value.size..=min(
-    max(@wait + waits_ahead, last_opening_wait),
-    @last_reading(),
-  ) {
-    trial = @replay.try_wait(untried)
-    @trials.edit_value(trials => trials.push(trial))
-  }
+  @tuning.set_common(wait)
+  @update_trial()
+}
+
+fn App.update_trial(edit self) { @trial = Frozen.of(@tuning.trial(@walk)) }
+
+// Does nothing if there's no such walk.
+pub fn App.show_walk(edit self, index: Int) {
+  walk = @walks.value.get(index) else return
+  (@walk, @matching, @review) = (index, walk.matching, walk.review)
+  @update_trial()
+  @go_to(0)
 }
 
 // The first tab shows only what was known at the current reading.
@@ -113,8 +119,8 @@ pub fn App.go_to(edit self, reading: Int) {
 fn App.has_event(self, reading: Size) -> Bool {
   @matching.steps[reading].is_split()
     or not @review.overturned[reading].is_empty()
-    or not @trial().heard_at(reading).is_empty()
-    or (not @is_live() and not @trial().missed_at(reading).is_empty())
+    or not @trial.heard_at(reading).is_empty()
+    or (not @is_live() and not @trial.missed_at(reading).is_empty())
 }
 
 pub fn App.go_to_next_event(edit self) {

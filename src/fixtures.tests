@@ -1,5 +1,6 @@
 // Small parks for the tests. All of their numbers are in meters.
 import random
+import ./app { App, Walk }
 import ./counts { Counts }
 import ./formats
 import ./geometry { Position, distance, meter }
@@ -91,6 +92,8 @@ pub fn matched(area: Park, positions: [(Int, Int)]) -> Matching {
   Matching(Frozen.of(area), Settings {}, walk(positions))
 }
 
+pub fn opened(take matching: Matching) -> App { App([Walk("only.walk", matching)]) }
+
 pub fn try_wait(matching: Matching, wait: Size) -> Trial {
   Replay(Frozen.of(matching), Frozen.of(Ranges(matching.area))).try_wait(wait)
 }
@@ -152,6 +155,20 @@ pub fn walked(readings: Str, area: Park = side_by_side()) -> Matching {
 
 // The visitor stands at that waterfall, while the live guess flips to the ridge and back twice.
 pub const wavering = "0 100,8; 10 100,14; 20 100,6; 30 100,14; 40 100,6; 50 100,0"
+
+// A park file with that waterfall on its third line, which ends in `ending`.
+pub fn three_places(ending: Str = "") -> Text {
+  """
+    trail Creek: 0,0 400,0
+    trail Ridge: 0,20 200,20
+    place Waterfall: 100,0 {ending}
+    place Bridge: 300.0,1
+    place Bench: 20,20
+    """
+}
+
+// The visitor walks over that park's bridge.
+pub const crossing = "0 260,0; 20 292,0; 40 324,0; 60 356,0"
 
 // A loop with a ridge above its creek. Two places are close together, and one is over another.
 fn valley() -> Park {

@@ -6,6 +6,7 @@ import ./styles
 const keys: List<(Text, Text)> = [
   ("← →", "step to the previous or next reading, and Home and End to the ends"),
   ("n p", "jump to the next or previous overturn, gap or announcement"),
+  (", .", "show the previous or next walk"),
   ("space", "play or pause"),
   ("1 2 3", "choose a tab, as Tab does. Only the first hides the future"),
   ("↑ ↓", "select an explanation, a reading or a wait"),

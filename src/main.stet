@@ -6,7 +6,7 @@ import io
 import screen_io { ScreenIo }
 import terminal
 import extra/term_ui as ui
-import ./app { App }
+import ./app { App, Walk }
 import ./formats
 import ./matching { Matching, Positive, Settings }
 import ./sample
@@ -65,7 +65,7 @@ fn run_on_screen(edit app: App) -> ui.Ending {
 fn main() -> u8 {
   options = cli.read<Options>("which-trail") catch e { return cli.report(e) }
   matched = match_walk(options) catch e { return io.report(1, "which-trail: {e.message}") }
-  var app = App(matched)
+  var app = App([Walk("", matched)])
   ending = run_on_screen(edit app) catch e {
     return io.report(1, "which-trail: can't use the terminal: {e}")
   }

@@ -1,10 +1,10 @@
 import ./app { Tab }
-import ./fixtures { Sketch, Stroll, matched, trail }
+import ./fixtures { Sketch, Stroll, matched, opened, trail }
 import ./matching { Matching }
 
 // The whole park, at the walk's last reading.
 fn overview(take matching: Matching, tab: Tab) -> App {
-  var state = App(matching)
+  var state = opened(matching)
   state.tab = tab
   state.go_to(state.last_reading())
   state.zoom_by(-state.zoom)
@@ -81,7 +81,7 @@ fn symbol_at(state: App, point: PointId?) -> Char? {
 }
 
 test "an overturned guess is crossed out, and the live guess and the final route are marked" {
-  var state = App(fixtures.misleading_walk())
+  var state = opened(fixtures.misleading_walk())
   steps = state.matching.steps
   state.go_to(4)
   expect symbol_at(state, steps[0].live_guess()) != 'x'

@@ -25,7 +25,7 @@ pub fn draw(edit frame: Frame, state: App) {
     "Live",
     if state.is_live() { "Now" } else { "Final" },
     "Events",
-    "Wait {state.wait}",
+    "Wait {state.tuning.common}",
   ]
   for row, label in labels { frame.put(0, row, label, styles.quiet) }
   for offset, leg in legs {
@@ -64,10 +64,10 @@ fn event_symbol(state: App, reading: Size) -> (Str, Style) {
 
 // Verdicts and missed visits are hindsight, so the live tab leaves them out.
 fn guide_symbol(state: App, reading: Size) -> (Str, Style) {
-  if state.trial().heard_at(reading).first() is some(said) {
+  if state.trial.heard_at(reading).first() is some(said) {
     return ("♪", if state.is_live() { styles.place } else { styles.verdict(said.verdict) })
   }
 
-  is_missed = not state.is_live() and not state.trial().missed_at(reading).is_empty()
+  is_missed = not state.is_live() and not state.trial.missed_at(reading).is_empty()
   (if is_missed { "?" } else { " " }, styles.missed)
 }

@@ -25,7 +25,11 @@ pub fn show(edit state: App) {
   // The third tab's table has the most columns.
   min_width = if state.tab is :announcements { 45 } else { 39 }
   ui.with_size((columns, _) => ui.row(height: :fill, () => {
-    ui.panel("Map", width: :fill, () => ui.canvas((edit frame) => map.draw(edit frame, state)))
+    ui.panel(
+      map_title(state),
+      width: :fill,
+      () => ui.canvas((edit frame) => map.draw(edit frame, state)),
+    )
     ui.panel(state.tab.title, width: :fixed((columns / 3).clamp(min_width, 52)), () => {
       match state.tab {
         :explanations => explanations.show(edit state)
@@ -41,6 +45,12 @@ pub fn show(edit state: App) {
   if state.shows_help {
     ui.dialog("help", "Any key closes this", width: :fixed(80), help.show)
   }
+}
+
+fn map_title(state: App) -> Text {
+  walks = state.walks.value
+  if walks.size == 1 { return "Map" }
+  "Walk {state.walk + 1} of {walks.size}: {walks[state.walk].name}"
 }
 
 // Two rows are nearly always enough, so the map seldom moves. A busy reading can have more.
@@ -65,12 +75,14 @@ fn handle_keys(edit state: App) {
       :left => state.go_to(state.reading - 1)
       :home => state.go_to(0)
       :end => state.go_to(state.last_reading())
+      :char('.') => state.show_walk(state.walk + 1)
+      :char(',') => state.show_walk(state.walk - 1)
       :tab => state.next_tab()
       :char('1') => state.tab = :explanations
       :char('2') => state.tab = :comparison
       :char('3') => state.tab = :announcements
-      :char(']') => state.set_wait(state.wait + 1)
-      :char('[') => state.set_wait(state.wait - 1)
+      :char(']') => state.set_wait(state.tuning.common + 1)
+      :char('[') => state.set_wait(state.tuning.common - 1)
       :char('n') => state.go_to_next_event()
       :char('p') => state.go_to_previous_event()
       :char(' ') => state.toggle_playing()

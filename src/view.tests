@@ -1,6 +1,7 @@
 // A Session runs the view with no terminal.
+import ./app { Walk }
 import ./counts
-import ./fixtures
+import ./fixtures { opened }
 import ./formats
 import ./geometry { Position }
 import ./guide
@@ -23,7 +24,7 @@ fn render(edit session: ui.Session, edit state: App) -> Text {
 
 // Returns the text on the screen after these keys are typed.
 fn screen(take matched: Matching, keys: Str) -> Text {
-  var state = App(matched), session = ui.Session.new((80, 24))
+  var state = opened(matched), session = ui.Session.new((80, 24))
   session.send_keys(keys)
   render(edit session, edit state)
 }
@@ -40,7 +41,7 @@ test "the arrows step through the walk, and stop at its ends" {
 }
 
 test "space plays the walk to its end, and then again from the start" {
-  var state = App(fixtures.misleading_walk()), session = ui.Session.new((80, 24))
+  var state = opened(fixtures.misleading_walk()), session = ui.Session.new((80, 24))
   session.send_keys(" ")
   expect render(edit session, edit state).contains("▶ Reading 1 of 8")
   for _ in 0..10 {
@@ -147,7 +148,7 @@ test "a reading with much to tell has none of it cut off" {
 }
 
 test "a guess that the final route disagrees with is marked, and its overturn is told" (seed: Int) {
-  var state = App(fixtures.ramble(seed, 24)), session = ui.Session.new((80, 24))
+  var state = opened(fixtures.ramble(seed, 24)), session = ui.Session.new((80, 24))
   state.tab = :comparison
   frame = session.render((edit provider) => with ui.View = edit provider { show(edit state) })
   row = frame.text().lines().find_where(line => line.starts_with("Live")) else panic("it's missing")
@@ -248,9 +249,9 @@ fn live_screens(state: App, reading: Size, wait: Size, keys: [Text]) -> List<Lis
 
 test "the first tab doesn't depend on the future, at any reading of the sample" {
   set_time_limit(120s)
-  whole = App(sample.matched(Settings {}))
+  whole = opened(sample.matched(Settings {}))
   for reading in 0..=whole.last_reading() {
-    other = App(with_another_future(whole.matching.value, reading, fixtures.at(188, 8)))
+    other = opened(with_another_future(whole.matching.value, reading, fixtures.at(188, 8)))
     for wait in [0, 3] {
       expect live_screens(whole, reading, wait, ["", "-"])
         == live_screens(other, reading, wait, ["", "-"])
@@ -267,8 +268,8 @@ test "the first tab doesn't depend on the future, whatever the wait and the keys
   (reading, wait) = (Int(choice.0) % 16, Int(choice.1) % 7)
   other = with_another_future(walk, reading, fixtures.at(elsewhere.0, elsewhere.1 % 64))
   keys: List<Text> = ["", down, "a", down, "+", "]", left, "p", "p"]
-  expect live_screens(App(walk), reading, wait, keys)
-    == live_screens(App(other), reading, wait, keys)
+  expect live_screens(opened(walk), reading, wait, keys)
+    == live_screens(opened(other), reading, wait, keys)
 }
 
 test "the first tab neither shows a missed visit nor stops at one" {
@@ -334,7 +335,7 @@ test "each row of the third tab has its wait's own counts, and only the best is 
 ) {
   walk = fixtures.ramble(seed, 24)
   totals = List.filled_by(24, wait => fixtures.tally(fixtures.try_wait(walk, wait)))
-  var state = App(walk), session = ui.Session.new((80, 54))
+  var state = opened(walk), session = ui.Session.new((80, 54))
   session.send_keys("3")
   lines = render(edit session, edit state).lines().map(line => Text(line))
   for wait, total in totals {
@@ -352,10 +353,10 @@ fn slow_flip() -> Matching {
 }
 
 test "the list of waits starts with 0 to 60, and grows to 8 beyond the chosen one" {
-  var state = App(slow_flip())
+  var state = opened(slow_flip())
   for (chosen, last_listed) in [(0, 60), (52, 60), (53, 61), (0, 61), (95, 99)] {
     state.set_wait(chosen)
-    expect state.trials.value.size == last_listed + 1
+    expect state.tuning.totals().size == last_listed + 1
   }
 }
 
@@ -368,7 +369,7 @@ fn panel_rows(shown: Str) -> List<Text> {
 }
 
 test "a wait beyond 8 is starred without being chosen" {
-  var state = App(slow_flip()), session = ui.Session.new((80, 40))
+  var state = opened(slow_flip()), session = ui.Session.new((80, 40))
   session.send_keys("3")
   rows = panel_rows(render(edit session, edit state))
   for wait in 0..=12 { expect rows[1 + wait] == "{wait} ({wait} s) 1 0 0 1 0" }
@@ -402,7 +403,7 @@ test "an announcement is judged only in hindsight" {
 
 // The style of each ♪ on the timeline.
 fn note_styles(take walk: Matching, keys: Str) -> List<Style> {
-  var state = App(walk), session = ui.Session.new((80, 24))
+  var state = opened(walk), session = ui.Session.new((80, 24))
   session.send_keys(keys)
   frame = session.render((edit provider) => with ui.View = edit provider { show(edit state) })
   frame.runs().flat_map(row => row.filter(run => run.text.contains("♪")).map(run => run.style))
@@ -441,12 +442,12 @@ test "a stray reading isn't told as the visitor leaving" {
 }
 
 test "each announcement is told with where the final route puts the visitor" (seed: Int) {
-  var state = App(fixtures.ramble(seed, 24))
+  var state = opened(fixtures.ramble(seed, 24))
   state.tab = :announcements
   area = copy state.matching.area
   for wait in 0..6 {
     state.set_wait(wait)
-    for said in copy state.trial().announcements {
+    for said in copy state.trial.announcements {
       place = area.places[said.place]
       position = state.review.final_route[said.heard].last()
       in_range = Paths(area, place.point, 4500).reached()
@@ -485,7 +486,7 @@ test "Ctrl-A, Alt-X, Shift-Tab and Shift-→ only close the help" {
 
 test "any key closes the help and does nothing else, but for the terminal's own" (drawn: tui.Key) {
   key = each(drawn, :tab, :down, :char('q'), :char('c'), :char('l'), :char('z'))
-  var state = App(fixtures.misleading_walk()), session = ui.Session.new((80, 24))
+  var state = opened(fixtures.misleading_walk()), session = ui.Session.new((80, 24))
   state.tab = :announcements
   without_help = render(edit session, edit state)
   for mods in tui.Mods.all {
@@ -513,13 +514,14 @@ test "no keys break the screen, at any size" (
   size: (ScreenSide, ScreenSide),
 ) {
   keys = moves + letters.char_list().map(letter => "{letter}")
-  var state = App(fixtures.strolled(sketch, [(0, 7, 7)] + stroll)), session = ui.Session.new(size)
+  var state = opened(fixtures.strolled(sketch, [(0, 7, 7)] + stroll))
+  var session = ui.Session.new(size)
   for choice in choices {
     session.send_keys(keys[choice % keys.size])
     session.advance(play_interval)
     _ = render(edit session, edit state)
     expect state.selected == 0 or state.selected < state.rivals().size
-    expect state.trial() == fixtures.try_wait(state.matching, state.wait)
+    expect state.trial.value == fixtures.try_wait(state.matching, state.tuning.common)
   }
 }
 
@@ -538,4 +540,62 @@ test "a name can't send commands to the terminal" {
   shown =
     screen(Matching(Frozen.of(area), Settings {}, fixtures.walk([(40, 5)])), each("1", "2", "3"))
   expect shown.contains("滝") and not shown.contains("\x1b") and not shown.contains("\x07")
+}
+
+fn two_walks(park_file: Str = fixtures.three_places()) -> List<Walk> {
+  area = formats.parse_park(park_file) catch _ { panic("the park is valid") }
+  [
+    Walk("a.walk", fixtures.walked(fixtures.wavering, area)),
+    Walk("b.walk", fixtures.walked(fixtures.crossing, area)),
+  ]
+}
+
+// The state and the screen after these keys are typed.
+fn after(keys: Str, take walks: List<Walk> = two_walks()) -> (App, Text) {
+  var state = App(walks), session = ui.Session.new((80, 24))
+  session.send_keys(keys)
+  shown = render(edit session, edit state)
+  (state, shown)
+}
+
+fn rows_after(keys: Str, take walks: List<Walk> = two_walks()) -> List<Text> {
+  panel_rows(after(keys, walks).1).filter(row => not row.is_empty() and not row.starts_with("─"))
+}
+
+test "the third tab totals all the walks, and lists the shown one's announcements" {
+  totals: List<Text> = [
+    "Wait Right Wrong Late Again Missed",
+    "0 (0 s) 2 0 0 2 0",
+    "1 (13 s) ★ 2 0 0 1 0",
+    "2 (27 s) 1 0 1 1 0",
+    "3 (41 s) 1 0 0 0 1",
+    "4 (55 s) 1 0 0 0 1",
+    "5 (68 s) 1 0 0 0 1",
+  ]
+  expect rows_after("3")
+    == totals + ["0:00 Waterfall right", "0:20 Waterfall again", "0:40 Waterfall again"]
+  expect rows_after("3{right}.") == totals + ["0:20 Bridge right"]
+  expect rows_after("3", two_walks().reversed()) == totals + ["0:20 Bridge right"]
+}
+
+test ". and , show the next and previous walk, and do nothing past either end" {
+  (keys, title, reading) = each(
+    ("{right}.", "Walk 2 of 2: b.walk", "  Reading 1 of 4"),
+    ("{right}.{right}.", "Walk 2 of 2: b.walk", "  Reading 2 of 4"),
+    (".{right} ,", "Walk 1 of 2: a.walk", "  Reading 1 of 6"),
+    ("{right} ,", "Walk 1 of 2: a.walk", "▶ Reading 2 of 6"),
+  )
+  shown = after("{Int(each(Tab.all)) + 1}{keys}").1
+  expect shown.contains("╭ {title} ") and shown.contains(reading)
+}
+
+test "the tab, zoom and wait stay when another walk is shown, however short it is" {
+  (state, shown) = after("2+]]]]].")
+  expect state.tab is :comparison and state.zoom == after("+").0.zoom
+  expect shown.contains("Wait 5    ?") and shown.contains("4 of 4 live guesses held.")
+  expect after(".]]]]]]]").0.tuning.common == 5
+}
+
+test "with one walk, the map's title doesn't name it" {
+  expect sample_screen(each("", ".", ",")).contains("╭ Map ")
 }
