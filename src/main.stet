@@ -1,4 +1,4 @@
-// which-trail [PARK WALK]
+// which-trail [PARK WALK...]
 //
 // Steps through a walk's noisy readings on a park's trail map.
 import cli
@@ -15,14 +15,14 @@ import ./view
 // Steps a walk's noisy readings onto a park's trails. With no files, it shows a sample.
 data Options {
   park: cli.File?,                              // the trails and places
-  walk: cli.File?,                              // the readings
+  walks: List<cli.File>,                        // the readings, with a file for each walk
   noise: Positive = Settings {}.noise,          // how far a reading typically strays
   top_speed: Positive = Settings {}.top_speed,  // the fastest that the visitor can go
-} where (park is none) == (walk is none), "name both a park and a walk, or neither"
+} where (park is none) == walks.is_empty(), "name both a park and a walk, or neither"
 
 Options is cli.Cli {
   park as "PARK"
-  walk as "WALK"
+  walks as "WALK"
   noise as "--noise METERS"
   top_speed as "--top-speed KMH"
 }
@@ -38,11 +38,17 @@ fn load<T: Owned>(file: cli.File, parse: fn(Str) -> T fails formats.Mistake) -> 
   }
 }
 
-fn match_walk(options: Options) -> Matching {
+fn match_walks(options: Options) -> List<Walk> {
   settings = Settings { noise: options.noise, top_speed: options.top_speed }
-  (some(park), some(walk)) = (options.park, options.walk) else return sample.matched(settings)
-  Matching(Frozen.of(load(park, formats.parse_park)), settings, load(walk, formats.parse_walk))
+  park = options.park else return [Walk("sample", sample.matched(settings))]
+  area = Frozen.of(load(park, formats.parse_park))
+
+  // Matching takes much longer than reading, so a bad file is found before any of it.
+  loaded = options.walks.map(file => (name_of(file), load(file, formats.parse_walk)))
+  loaded.map(((name, readings)) => Walk(name, Matching(area, settings, readings)))
 }
+
+fn name_of(file: cli.File) -> Text { file.text().cut_last('/').1 else file.text() }
 
 // How long the program has to finish after a signal such as SIGTERM.
 const time_to_stop = 5s
@@ -64,8 +70,8 @@ fn run_on_screen(edit app: App) -> ui.Ending {
 
 fn main() -> u8 {
   options = cli.read<Options>("which-trail") catch e { return cli.report(e) }
-  matched = match_walk(options) catch e { return io.report(1, "which-trail: {e.message}") }
-  var app = App([Walk("", matched)])
+  walks = match_walks(options) catch e { return io.report(1, "which-trail: {e.message}") }
+  var app = App(walks)
   ending = run_on_screen(edit app) catch e {
     return io.report(1, "which-trail: can't use the terminal: {e}")
   }

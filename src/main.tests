@@ -94,7 +94,7 @@ test "--noise and --top-speed reach the matcher" {
 test "--noise and --top-speed apply to the sample too" {
   prepare("", "", "--noise 7 --top-speed 18")
   options = cli.read<Options>("which-trail")
-  expect match_walk(options).settings == Settings { noise: 7, top_speed: 18 }
+  expect match_walks(options)[0].matching.settings == Settings { noise: 7, top_speed: 18 }
 }
 
 test "a bad file is reported before the screen opens" {
@@ -109,6 +109,27 @@ test "a bad file is reported before the screen opens" {
   prepare("trail Loop: 0,0 90,0", "10 5,5\n0 15,5", arguments)
   expect main() == 1 and Stdout.out.is_empty()
   expect Log.lines.any(line => line.contains(message))
+}
+
+test "several walks may follow the park, and are named without their folders" {
+  prepare("trail Loop: 0,0 90,0", "0 5,5\n10 15,5", "my.park my.walk may/3/b.walk my.walk")
+  io.make_folders("may/3")
+  io.save("may/3/b.walk", "0 5,5")
+  (keys, title, readings) = each(("q", "Walk 1 of 3: my.walk", 2), (".q", "Walk 2 of 3: b.walk", 1))
+  type_slowly(keys)
+  expect main() == 0
+  expect last_screen().contains(title) and last_screen().contains("Reading 1 of {readings}")
+}
+
+fn type_slowly(keys: Str) {
+  for index, key in keys.char_list() { Stdin.after(1s * (index + 1), "{key}") }
+}
+
+test "of several bad walks, only the first is reported" {
+  prepare("trail Loop: 0,0 90,0", "0 5,5", "my.park my.walk bad.walk none.walk")
+  io.save("bad.walk", "0 5,5\noops")
+  expect main() == 1 and Stdout.out.is_empty()
+  expect Log.lines.size == 1 and Log.lines[0].starts_with("which-trail: bad.walk, line 2: expected")
 }
 
 test "a park with 2,000 km of trail opens" {
