@@ -1,7 +1,7 @@
 // Reads park files and walk files. README.md describes both.
 import ./geometry { Coordinate, Position, max_coordinate, meter }
 import ./matching { Reading }
-import ./park { Park, Trail, length_through }
+import ./park { Park, Trail, Wait, length_through }
 
 // The most trail that a park can have in all. Each 1,000 km takes about 60 MB once it's laid out.
 const max_length = 2_000_000 * meter
@@ -13,6 +13,7 @@ pub table Problem  | message: LogLine {
   short_trail      | "a trail needs at least two different positions"
   too_much_trail   | "a park can have at most 2,000 km of trail, and this trail takes it past that"
   not_one_position | "a place has exactly one position"
+  bad_wait         | "a place's position can only be followed by `wait N`, with a whole number from 0"
   place_off_trail  | "a place has to be within 4 m of a trail point"
   no_trails        | "there are no trails"
   bad_reading      | "expected `SECONDS X,Y`, where SECONDS is a whole number from 0 to 4294967295"
@@ -29,7 +30,7 @@ pub fn parse_park(text: Str) -> Park {
     laid.sum(trail => length_through(trail.corners)) <= 200_000_000
   }
 
-  var trails = List<Trail>(), places = List<(Int, Text, Position)>(), length = 0
+  var trails = List<Trail>(), places = List<(Int, ListedPlace)>(), length = 0
   for (line, content) in content_lines(text) {
     invariant length == trails.sum(trail => length_through(trail.corners)) and length <= max_length
 
@@ -39,14 +40,16 @@ pub fn parse_park(text: Str) -> Park {
         if length > max_length { fail Mistake { line, problem: :too_much_trail } }
         trails.push(trail)
       }
-      :place(name, position) => places.push((line, name, position))
+      :place(place) => places.push((line, place))
     }
   }
 
   if trails.is_empty() { fail Mistake { line: none, problem: :no_trails } }
   var area = Park(trails)
-  for (line, name, position) in places {
-    if not area.add_place(name, position) { fail Mistake { line, problem: :place_off_trail } }
+  for (line, place) in places {
+    if not area.add_place(place.name, place.position, place.wait) {
+      fail Mistake { line, problem: :place_off_trail }
+    }
   }
 
   area
@@ -80,7 +83,8 @@ fn content_lines(text: Str) -> List<(Int, Str)> {
   lines
 }
 
-type Entry = trail(Trail) | place(Text, Position)
+data ListedPlace { name: Text, position: Position, wait: Wait? }
+type Entry = trail(Trail) | place(ListedPlace)
 
 fn parse_entry(line: Str) -> Entry {
   (heading, some(rest)) = line.cut_last(':') else fail Problem.unknown_line
@@ -89,14 +93,29 @@ fn parse_entry(line: Str) -> Entry {
   name = heading.trim_prefix(keyword).trim()
   if name.is_empty() { fail Problem.no_name }
 
-  positions = rest.words().list().map(word => parse_position(word))
-  if keyword == "place" {
-    [position] = positions else fail Problem.not_one_position
-    return :place(name, position)
-  }
+  words = rest.words().list()
+  if keyword == "place" { return :place(parse_place(name, words)) }
 
+  positions = words.map(word => parse_position(word))
   if positions.all(position => position == positions[0]) { fail Problem.short_trail }
   :trail(Trail { name, corners: positions })
+}
+
+fn parse_place(name: Str, words: [Str]) -> ListedPlace {
+  position = parse_position(words.first() else fail Problem.not_one_position)
+  wait: Wait? = match words[1..] {
+    [] => none
+    ["wait", digits] => parse_wait(digits)
+    [other, ..] if other.has(',') => fail Problem.not_one_position
+    else => fail Problem.bad_wait
+  }
+
+  ListedPlace { name, position, wait }
+}
+
+fn parse_wait(digits: Str) -> Wait {
+  number = digits.to_u64() else fail Problem.bad_wait
+  Wait.of(number) else fail Problem.bad_wait
 }
 
 fn parse_reading(line: Str) -> Reading {

@@ -8,6 +8,12 @@ test "a park file has trails and places, in any order" {
   expect area.places == [park.Place { name: "Gate #2: the arch", point: point_at(area, 8, 0) }]
 }
 
+test "a place's line may end in its own wait" (drawn: Wait) {
+  wait = each(drawn, 0, Int.max_value())
+  area = parse_park("trail Creek: 0,0 8,0\nplace wait 2: 0,0\twait  {wait}\nplace Gate: 8,0")
+  expect area.places.map(place => place.wait) == [wait, none]
+}
+
 // Long enough to have many corners, and small enough to lay out quickly.
 type Centimeters = Int where -20_000 <= it <= 20_000
 type Corners = List<(Centimeters, Centimeters)> where it.size <= 30
@@ -45,6 +51,17 @@ test "a mistake in a park file has a line number" {
     ("trail A:", Problem.short_trail),
     ("trail A: 1,1 1,1", Problem.short_trail),
     ("place A: 0,0 4,0", Problem.not_one_position),
+    ("place A:", Problem.not_one_position),
+    ("place A: wait 3", Problem.bad_position),
+    ("place A: 0,0 3", Problem.bad_wait),
+    ("place A: 0,0 wait", Problem.bad_wait),
+    ("place A: 0,0 wait -1", Problem.bad_wait),
+    ("place A: 0,0 wait +1", Problem.bad_wait),
+    ("place A: 0,0 wait 1.5", Problem.bad_wait),
+    ("place A: 0,0 wait 3 4", Problem.bad_wait),
+    ("place A: 0,0 Wait 3", Problem.bad_wait),
+    ("place A: 0,0 wait 9223372036854775808", Problem.bad_wait),
+    ("trail A: 0,0 4,0 wait 3", Problem.bad_position),
     ("place A: 4,5", Problem.place_off_trail),
   )
   _ = parse_park("trail Creek: 0,0 8,0\n\n{line}") catch mistake {
@@ -109,5 +126,6 @@ test "a reading needs a whole number of seconds and one position" {
 test "no text makes the readers panic" (text: Text) {
   _ = parse_park(text) catch _ {}
   _ = parse_park("trail {text}") catch _ {}
+  _ = parse_park("place A: 0,0 wait {text}") catch _ {}
   _ = parse_walk(text) catch _ {}
 }

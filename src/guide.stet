@@ -2,7 +2,7 @@
 import ./geometry { meter }
 import ./hindsight
 import ./matching { Matching, Route, Step }
-import ./park { Park, PointId }
+import ./park { Park, PointId, Wait }
 import ./paths { Paths }
 
 // Both are walking distances. The visitor arrives at a place on coming within the first, and is
@@ -53,15 +53,23 @@ pub fn Replay.new(matching: Frozen<Matching>, ranges: Frozen<Ranges>) -> Replay 
 }
 
 // Replays the walk with a guide that waits for `wait` more readings before it trusts a position.
-pub fn Replay.try_wait(self, wait: Size) -> Trial {
+pub fn Replay.try_wait(self, wait: Wait) -> Trial {
   supposed = @ranges.visits(trusted_legs(@matching.steps, wait))
-  announcements = announce(supposed, wait, @ranges, @matching.steps, @final_route)
-  Trial { announcements, missed: missed_visits(@visits, announcements) }
+  @trial_of(announce(supposed, wait, @ranges, @matching.steps, @final_route))
+}
+
+// The trial in which just these announcements play. Those that play together go in order of
+// arrival.
+pub fn Replay.trial_of(self, announcements: [Announcement]) -> Trial {
+  Trial {
+    announcements: announcements.sorted_by(said => (said.heard, said.about)),
+    missed: missed_visits(@visits, announcements),
+  }
 }
 
 // The leg to each reading, as it looked `wait` readings later. The guide can't know that the walk
 // is about to end, so it never gets to trust the last `wait` of them.
-fn trusted_legs(steps: [Step], wait: Size) -> Route {
+fn trusted_legs(steps: [Step], wait: Wait) -> Route {
   // From `about` to `now`, these are the ranks in the best explanation so far.
   var ranks = List<Size?>.filled(steps.size, none), legs = Route()
   for now in wait..steps.size {
@@ -86,7 +94,7 @@ fn trusted_legs(steps: [Step], wait: Size) -> Route {
 // Announces each visit that the guide believes in, and judges that by the final route.
 fn announce(
   supposed: [Visit],
-  wait: Size,
+  wait: Wait,
   ranges: Ranges,
   steps: [Step],
   route: Route,

@@ -30,8 +30,11 @@ pub fn Trail.length(self) -> Int {
   total
 }
 
-// Something for the guide to announce.
-pub data Place { name: Text, point: PointId }
+// How many readings an announcement waits for.
+pub type Wait = Int where it >= 0
+
+// Something for the guide to announce. Without a wait of its own, it follows the common one.
+pub data Place { name: Text, point: PointId, wait: Wait? = none }
 
 pub type Park {
   pub readonly trails: List<Trail>,
@@ -83,10 +86,10 @@ pub fn Park.new(take trails: List<Trail>) -> Park {
 
 // Puts a place on the trail that passes nearest, which under a bridge may not have the nearest
 // point. Returns false if the position isn't on a trail.
-pub fn Park.add_place(edit self, name: Str, position: Position) -> Bool {
+pub fn Park.add_place(edit self, name: Str, position: Position, wait: Wait? = none) -> Bool {
   nearby = @points_near(position, spacing)
   point = nearby.min_by(id => @distance_to_links(position, id)) else return false
-  @places.push(Place { name, point })
+  @places.push(Place { name, point, wait })
   true
 }
 

@@ -1,8 +1,8 @@
-// The chosen wait, and how each wait does over all the walks.
+// The waits that are chosen, and how each wait does over all the walks.
 import ./counts { Counts }
 import ./guide { Ranges, Replay, Trial }
 import ./matching { Matching }
-import ./park { Park }
+import ./park { Park, Wait }
 
 // The list of waits goes this far at first, and grows to `waits_ahead` beyond the chosen one.
 const last_opening_wait = 60
@@ -14,25 +14,26 @@ type Outcome { trials: List<Trial>, by_place: List<Counts> }
 pub type Tuning {
   // This is copied at every key, so what's large is shared.
   replays: Frozen<List<Replay>>,
-  tried: Map<Size, Frozen<Outcome>> = Map(),
-  place_count: Size,
+  tried: Map<Wait, Frozen<Outcome>> = Map(),
   // With any longer wait, no walk announces anything.
   pub readonly longest: Size,
   // How many waits are listed, from 0 up.
   pub readonly listed: Size = 0,
-  // How many readings an announcement waits for.
   pub readonly common: Size = 0,
+  // Each place's own wait, or none if it follows the common one.
+  pub readonly own: List<Wait?>,
 }
 
 pub fn Tuning.new(area: Park, walks: [Frozen<Matching>]) -> Tuning {
   ranges = Frozen.of(Ranges(area))
   var tuning = Tuning {
     replays: Frozen.of(walks.map(walk => Replay(walk, ranges))),
-    place_count: area.places.size,
+    own: area.places.map(place => place.wait),
     longest: walks.map(walk => walk.steps.size - 1).max() else panic("there's a walk"),
   }
 
   tuning.set_common(0)
+  for place in area.places { tuning.try_wait(place.wait else continue) }
   tuning
 }
 
@@ -44,20 +45,40 @@ pub fn Tuning.set_common(edit self, wait: Int) {
   (@common, @listed) = (common, max(@listed, last + 1))
 }
 
-fn Tuning.try_wait(edit self, wait: Size) {
+pub fn Tuning.set_own(edit self, place: Size, own: Wait?) {
+  if own is some(wait) { @try_wait(wait) }
+  @own[place] = own
+}
+
+pub fn Tuning.wait_of(self, place: Size) -> Wait { @own[place] else @common }
+
+fn Tuning.try_wait(edit self, wait: Wait) {
+  if @tried.has(wait) { return }
   trials = @replays.value.map(replay => replay.try_wait(wait))
-  by_place = counts.by_place(trials, @place_count)
+  by_place = counts.by_place(trials, @own.size)
   @tried[wait] = Frozen.of(Outcome { trials, by_place })
 }
 
-fn Tuning.outcome(self, wait: Size) -> read Frozen<Outcome> {
+fn Tuning.outcome(self, wait: Wait) -> read Frozen<Outcome> {
   @tried.get(wait) else panic("a wait is tried before it's listed or chosen")
 }
 
-// What the guide announces and misses on one walk.
-pub fn Tuning.trial(self, walk: Size) -> Trial { @outcome(@common).trials[walk] }
+// What the guide announces and misses on one walk, with each place at its wait.
+pub fn Tuning.trial(self, walk: Size) -> Trial {
+  waits = Set.of(List.filled_by(@own.size, place => @wait_of(place))).keys()
+  announcements = waits.flat_map(wait => {
+    @outcome(wait).trials[walk].announcements.filter(said => @wait_of(said.place) == wait)
+  })
 
-// The counts of each listed wait.
+  @replays.value[walk].trial_of(announcements)
+}
+
+// A place's counts over all the walks. The wait has to be its present one, or a listed one.
+pub fn Tuning.counts_at(self, place: Size, wait: Wait) -> Counts { @outcome(wait).by_place[place] }
+
+// The counts with each listed wait as the common one.
 pub fn Tuning.totals(self) -> List<Counts> {
-  List.filled_by(@listed, wait => counts.total(@outcome(wait).by_place))
+  List.filled_by(@listed, common => {
+    counts.total(List.filled_by(@own.size, place => @counts_at(place, @own[place] else common)))
+  })
 }

@@ -1,4 +1,5 @@
 import ./fixtures { tally, try_wait }
+import ./formats
 
 fn tuned(walks: [Matching]) -> Tuning { Tuning(walks[0].area, walks.map(walk => Frozen.of(walk))) }
 
@@ -21,4 +22,61 @@ test "each total is the sum of the walks' own counts, in any order" (seeds: [Int
   for order in [[0, 1, 2], [0, 2, 1], [1, 0, 2], [1, 2, 0], [2, 0, 1], [2, 1, 0]] {
     expect tuned(order.map(index => walks[index])).totals() == expected
   }
+}
+
+fn Trial.only(self, place: Size) -> Trial {
+  Trial {
+    announcements: @announcements.filter(said => said.place == place),
+    missed: @missed.filter(visit => visit.place == place),
+  }
+}
+
+type PlaceIndex = Size where it < 4
+type ShortWait = Size where it <= 21
+type Change = common(ShortWait) | own(PlaceIndex, ShortWait?)
+type Changes = List<Change> where it.size <= 8
+
+fn Tuning.apply(edit self, change: Change) {
+  match change {
+    :common(wait) => @set_common(wait)
+    :own(place, wait) => @set_own(place, wait)
+  }
+}
+
+test "a place does just as it would if all had its wait, whatever the others' are" (
+  seeds: [Int; 3],
+  changes: Changes,
+) {
+  walks = rambles(seeds)
+  var tuning = tuned(walks)
+  for change in changes {
+    tuning.apply(change)
+    for index, walk in walks {
+      for place in 0..4 {
+        expect tuning.trial(index).only(place) == try_wait(walk, tuning.wait_of(place)).only(place)
+      }
+
+      expect tuning.trial(index).announcements.map(said => (said.heard, said.about)).is_sorted()
+    }
+
+    expect tuning.totals()[tuning.common]
+      == counts.total(List.filled_by(3, index => tally(tuning.trial(index))))
+  }
+}
+
+test "announcements that play together come in order of arrival" {
+  area = formats.parse_park("""
+    trail Creek: 0,0 400,0
+    place Third: 180,0
+    place Second: 160,0 wait 0
+    place First: 100,0 wait 1
+    """)
+  trial = tuned([fixtures.walked("0 100,0; 60 180,0", area)]).trial(0)
+  expect trial.heard_at(1).map(said => area.places[said.place].name) == ["First", "Second", "Third"]
+}
+
+test "an own wait never lengthens the list" {
+  var tuning = tuned([fixtures.ramble(1, 100)])
+  tuning.set_own(0, each(60, 70, Int.max_value()))
+  expect tuning.totals().size == 61
 }

@@ -599,3 +599,20 @@ test "the tab, zoom and wait stay when another walk is shown, however short it i
 test "with one walk, the map's title doesn't name it" {
   expect sample_screen(each("", ".", ",")).contains("╭ Map ")
 }
+
+test "the timeline, the sentences and n go by a place's own wait, and the label by the common one" {
+  walks = two_walks(fixtures.three_places("wait 3"))
+  expect after(end, walks).1.contains("Wait 0       ♪\n")
+  expect after("]{end}", walks).1.contains("Wait 1       ♪\n")
+  expect told(after(to_reading(5), walks).1).contains("The guide announces Waterfall.")
+  expect rows_after("3", walks)[7..] == ["0:40 Waterfall right"]
+
+  slow_bridge = two_walks(fixtures.three_places().replace("300.0,1", "300.0,1 wait 2"))
+  expect after(".n", slow_bridge).1.contains("Reading 4 of 4")
+}
+
+test "an own wait may exceed the longest wait, and each row of the third tab keeps it" {
+  rows = rows_after("3", two_walks(fixtures.three_places("wait 500")))
+  expect rows[1] == "0 (0 s) ★ 1 0 0 0 1"
+  expect rows[6..] == ["5 (68 s) 0 0 0 0 2", "0:00 Waterfall missed"]
+}
