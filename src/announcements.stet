@@ -2,18 +2,12 @@
 import extra/term_ui as ui
 import extra/tui { Style }
 import ./app { App }
+import ./count_columns
 import ./counts { Counts }
 import ./styles
 import ./words
 
-const columns = [
-  ui.TableColumn { title: "Wait" },
-  ui.TableColumn { title: "Right", width: :fixed(5), align: :right },
-  ui.TableColumn { title: "Wrong", width: :fixed(5), align: :right },
-  ui.TableColumn { title: "Late", width: :fixed(4), align: :right },
-  ui.TableColumn { title: "Again", width: :fixed(5), align: :right },
-  ui.TableColumn { title: "Missed", width: :fixed(6), align: :right },
-]
+const columns = [ui.TableColumn { title: "Wait" }][..] + count_columns.all
 
 pub fn show(edit state: App) {
   totals = state.tuning.totals()
@@ -44,15 +38,8 @@ fn starred(text: Str, style: Style) {
   })
 }
 
-fn cells(state: App, wait: Size, total: Counts) -> [Text; 6] {
-  [
-    "{wait} ({state.typical_seconds(wait)} s)",
-    "{total.right}",
-    "{total.wrong}",
-    "{total.late}",
-    "{total.again}",
-    "{total.missed}",
-  ]
+fn cells(state: App, wait: Size, total: Counts) -> List<Text> {
+  ["{wait} ({state.typical_seconds(wait)} s)"] + count_columns.cells(total)
 }
 
 data Outcome { reading: Size, place: Size, label: Text, style: Style }

@@ -15,10 +15,12 @@ const opening_span = 250 * meter
 
 pub type Zoom = Int where 0 <= it <= max_zoom
 
-pub table Tab   | title: Str {
-  explanations  | "Explanations"
-  comparison    | "Live and final"
-  announcements | "Announcements"
+// `label` is short enough for the header.
+pub table Tab   | label: Str | title: Str {
+  explanations  | "Rivals"   | "Explanations"
+  comparison    | "Routes"   | "Live and final"
+  announcements | "Waits"    | "Announcements"
+  places        | "Places"   | "Places"
 }
 
 // `name` is the file's, without its folders.
@@ -45,6 +47,8 @@ pub type App {
   pub readonly reading: Size = 0,
   // A row of `rivals()`.
   pub readonly selected: Size = 0,
+  // The index of the place that's selected on the fourth tab, if the park has any.
+  pub readonly place: Size = 0,
   pub readonly lists_all_points: Bool = false,
   pub readonly zoom: Zoom,
   pub readonly is_playing: Bool = false,
@@ -157,6 +161,8 @@ pub fn App.rivals(self) -> List<Rival> {
 }
 
 pub fn App.select(edit self, row: Size) { @selected = row }
+
+pub fn App.select_place(edit self, place: Size) { @place = place }
 
 pub fn App.toggle_all_points(edit self) {
   @lists_all_points = not @lists_all_points

@@ -8,8 +8,8 @@ const keys: List<(Text, Text)> = [
   ("n p", "jump to the next or previous overturn, gap or announcement"),
   (", .", "show the previous or next walk"),
   ("space", "play or pause"),
-  ("1 2 3", "choose a tab, as Tab does. Only the first hides the future"),
-  ("↑ ↓", "select an explanation, a reading or a wait"),
+  ("1-4", "choose a tab, as Tab does. Only the first hides the future"),
+  ("↑ ↓", "select an explanation, a reading, a wait or a place"),
   ("a", "list all nearby trail points, or just the distinct rivals"),
   ("[ ]", "make announcements wait for fewer or more readings"),
   ("+ -", "zoom the map"),

@@ -82,3 +82,9 @@ pub fn Tuning.totals(self) -> List<Counts> {
     counts.total(List.filled_by(@own.size, place => @counts_at(place, @own[place] else common)))
   })
 }
+
+// The listed wait that's best for a place alone, or none if none of them has anything to count.
+pub fn Tuning.best(self, place: Size) -> Size? {
+  by_wait = List.filled_by(@listed, wait => @counts_at(place, wait))
+  if by_wait.all(total => total == Counts {}) { none } else { counts.best_wait(by_wait) }
+}

@@ -7,6 +7,7 @@ import ./comparison
 import ./explanations
 import ./help
 import ./map
+import ./places
 import ./story
 import ./styles
 import ./timeline
@@ -21,20 +22,18 @@ pub fn show(edit state: App) {
   if state.is_playing and ui.every("play", play_interval) { state.play_next() }
 
   header(state)
-
-  // The third tab's table has the most columns.
-  min_width = if state.tab is :announcements { 45 } else { 39 }
   ui.with_size((columns, _) => ui.row(height: :fill, () => {
     ui.panel(
       map_title(state),
       width: :fill,
       () => ui.canvas((edit frame) => map.draw(edit frame, state)),
     )
-    ui.panel(state.tab.title, width: :fixed((columns / 3).clamp(min_width, 52)), () => {
+    ui.panel(state.tab.title, width: :fixed(panel_width(state, columns)), () => {
       match state.tab {
         :explanations => explanations.show(edit state)
         :comparison => comparison.show(edit state)
         :announcements => announcements.show(edit state)
+        :places => places.show(edit state)
       }
     })
   }))
@@ -44,6 +43,15 @@ pub fn show(edit state: App) {
   ui.label(key_hints, style: styles.quiet)
   if state.shows_help {
     ui.dialog("help", "Any key closes this", width: :fixed(80), help.show)
+  }
+}
+
+// The later tabs' tables have more columns. The map gets what's left.
+fn panel_width(state: App, columns: Size) -> Size {
+  match state.tab {
+    :explanations | :comparison => (columns / 3).clamp(39, 52)
+    :announcements => (columns / 3).clamp(45, 52)
+    :places => max(min(places.full_width(state), columns * 7 / 10), 53)
   }
 }
 
@@ -81,6 +89,7 @@ fn handle_keys(edit state: App) {
       :char('1') => state.tab = :explanations
       :char('2') => state.tab = :comparison
       :char('3') => state.tab = :announcements
+      :char('4') => state.tab = :places
       :char(']') => state.set_wait(state.tuning.common + 1)
       :char('[') => state.set_wait(state.tuning.common - 1)
       :char('n') => state.go_to_next_event()
@@ -100,7 +109,7 @@ fn handle_keys(edit state: App) {
 fn header(state: App) {
   tabs = Tab.all.map(tab => {
     style = if tab == state.tab { Style { bold: true, reverse: true } } else { styles.quiet }
-    Run { text: " {Int(tab) + 1} {tab.title} ", style }
+    Run { text: " {Int(tab) + 1} {tab.label} ", style }
   })
 
   playing = if state.is_playing { "▶ " } else { "" }

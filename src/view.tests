@@ -15,6 +15,7 @@ import ./park
 const right = "\x1b[C"
 const left = "\x1b[D"
 const down = "\x1b[B"
+const up = "\x1b[A"
 const home = "\x1b[H"
 const end = "\x1b[F"
 
@@ -187,7 +188,7 @@ test "both kinds of gap are on every tab's timeline, and in the second tab's lis
   readings = [(20, 0), (32, 0), (160, 0), (172, 0), (172, -90), (172, 0)]
   walk = fixtures.matched(fixtures.switchback(), readings)
   gaps = [false, false, true, false, true, false]
-  expect timeline_gaps(screen(walk, each("1", "2", "3") + end), 6) == gaps
+  expect timeline_gaps(screen(walk, each("1", "2", "3", "4") + end), 6) == gaps
   expect listed_gaps(screen(walk, "2"), 6) == gaps
 }
 
@@ -199,7 +200,7 @@ test "a gap is shown at each split, and nowhere else" (
   splits = walk.steps.map(step => step.join is :unreachable | :off_trail)
   listed = splits.first_items(11)  // The list has room for this many.
   expect listed_gaps(screen(walk, "2"), listed.size) == listed
-  for tab in ["1", "2", "3"] {
+  for tab in ["1", "2", "3", "4"] {
     shown = screen(walk, tab + end)
     expect timeline_gaps(shown, splits.size) == splits
     expect shown.contains("Gap: ") == splits.last()
@@ -418,7 +419,7 @@ test "a repeat is counted, listed, told and colored, except on the first tab" {
   expect told(shown)
     .contains("announces Waterfall, again, though the visitor has heard it and hasn't left.")
   again = styles.verdict(:again)
-  expect note_styles(walk, each("2", "3")) == [styles.verdict(:right), again, again]
+  expect note_styles(walk, each("2", "3", "4")) == [styles.verdict(:right), again, again]
 
   live = screen(walk, to_reading(3))
   expect told(live).contains("The guide announces Waterfall. ") and not live.contains("again")
@@ -501,7 +502,7 @@ test "with the help closed, a key with Ctrl, Alt or Shift isn't taken for the pl
   expect sample_screen(each("\x0e", "\x1b2", "\x1b?", "\x1b[Z", "\x1b[1;2C")) == sample_screen("")
 }
 
-const moves: List<Text> = [right, right, left, home, end, down, "\x1b[A", "\x1b[6~"]
+const moves: List<Text> = [right, right, left, home, end, down, up, "\x1b[6~"]
 const letters = "123\tnpa[]+- ?"
 
 type Choices = List<u8> where it.size <= 20
@@ -531,14 +532,16 @@ test "the largest times, coordinates and settings can be shown" {
     "0 -10000000,-10000000\n4294967295 -9999990,-9999995\n4294967295 10000000,10000000"
   )
   settings = each(Settings { noise: 1, top_speed: 1 }, Settings { noise: 65535, top_speed: 65535 })
-  keys = end + each("", "2", "3]]", "+".repeat(20))
+  keys = end + each("", "2", "3]]", "4", "+".repeat(20))
   expect screen(Matching(Frozen.of(area), settings, readings), keys).contains("Reading 3 of 3")
 }
 
 test "a name can't send commands to the terminal" {
   area = formats.parse_park("trail \x1b[2J滝: 0,0 90,0\nplace 滝\x07: 40,0")
-  shown =
-    screen(Matching(Frozen.of(area), Settings {}, fixtures.walk([(40, 5)])), each("1", "2", "3"))
+  shown = screen(
+    Matching(Frozen.of(area), Settings {}, fixtures.walk([(40, 5)])),
+    each("1", "2", "3", "4"),
+  )
   expect shown.contains("滝") and not shown.contains("\x1b") and not shown.contains("\x07")
 }
 
@@ -615,4 +618,51 @@ test "an own wait may exceed the longest wait, and each row of the third tab kee
   rows = rows_after("3", two_walks(fixtures.three_places("wait 500")))
   expect rows[1] == "0 (0 s) ★ 1 0 0 0 1"
   expect rows[6..] == ["5 (68 s) 0 0 0 0 2", "0:00 Waterfall missed"]
+}
+
+const place_titles = "Place Wait Best Right Wrong Late Again Missed"
+
+test "the fourth tab has each place's wait, Best and counts over all the walks" {
+  expect rows_after(each("4", "\t\t\t", "4.")) == [
+    place_titles,
+    "Waterfall (0) 3 1 0 0 2 0",
+    "Bridge (0) 0 1 0 0 0 0",
+    "Bench (0) - 0 0 0 0 0",
+  ]
+  expect rows_after("]]4")[1..3] == ["Waterfall (2) 3 1 0 0 1 0", "Bridge (2) 0 0 0 1 0 0"]
+  expect rows_after("4", two_walks(fixtures.three_places("wait 500")))[1]
+    == "Waterfall 500 3 0 0 0 0 1"
+  expect after("4\t").0.tab is :explanations
+}
+
+test "the arrows select a place, which stays selected at other readings, walks and tabs" {
+  expect after("4").0.place == 0 and after("4" + down.repeat(5) + up).0.place == 1
+  expect after("4{down}{right}.3{down}4").0.place == 1
+}
+
+test "the sample's header, and its fourth tab's titles and names, fit in 80 by 24" {
+  shown = sample_screen("4" + end)
+  expect shown.lines()[0].words().list().join(" ")
+    == "1 Rivals 2 Routes 3 Waits 4 Places Reading 100 of 100, at 16:30"
+  expect panel_rows(shown)[..5] == [
+    place_titles,
+    "Waterfall (0) 3 1 1 0 0 0",
+    "Lookout (0) 0 1 0 0 0 0",
+    "Old Quarry (0) 0 1 0 0 0 0",
+    "Footbridge (0) - 0 0 0 0 0",
+  ]
+}
+
+test "a park with no places says so" {
+  expect rows_after("4" + down, two_walks("trail Creek: 0,0 400,0")) == ["This park has no places."]
+}
+
+test "the fourth tab's panel widens for a long name or wait, as far as the map allows" {
+  (place, row) = each(
+    ("Little Bridge: 300,0", "Little Bridge (0) 0 1 0 0 0 0"),
+    ("Footbridge: 300,0 wait 1000000", "Footbridge 1000000 0 0 0 0 0 1"),
+    ("The Bridge of Sighs: 300,0", "The Bridge o… (0) 0 1 0 0 0 0"),
+    ("Bridge: 300,0 wait {Int.max_value()}", "Bridge 922337203… 0 0 0 0 0 1"),
+  )
+  expect rows_after("4", two_walks("trail Creek: 0,0 400,0\nplace {place}")) == [place_titles, row]
 }
