@@ -97,6 +97,21 @@ pub fn App.set_wait(edit self, wait: Int) {
   @update_trial()
 }
 
+pub type Adjustment = shorter | longer | common | best_for_all
+
+// Changes the selected place's own wait, or every place's.
+pub fn App.adjust(edit self, adjustment: Adjustment) {
+  if @matching.area.places.is_empty() { return }
+  match adjustment {
+    :shorter => @tuning.shorten(@place)
+    :longer => @tuning.lengthen(@place)
+    :common => @tuning.set_own(@place, none)
+    :best_for_all => @tuning.take_best()
+  }
+
+  @update_trial()
+}
+
 fn App.update_trial(edit self) { @trial = Frozen.of(@tuning.trial(@walk)) }
 
 // Does nothing if there's no such walk.

@@ -11,8 +11,14 @@ const keys: List<(Text, Text)> = [
   ("1-4", "choose a tab, as Tab does. Only the first hides the future"),
   ("↑ ↓", "select an explanation, a reading, a wait or a place"),
   ("a", "list all nearby trail points, or just the distinct rivals"),
-  ("[ ]", "make announcements wait for fewer or more readings"),
+  ("[ ]", "make the common wait fewer or more readings, on tabs 1 to 3"),
   ("+ -", "zoom the map"),
+]
+
+const place_keys: List<(Text, Text)> = [
+  ("[ ]", "on tab 4, give the selected place a shorter or longer wait of its own"),
+  ("c", "on tab 4, return it to the common wait"),
+  ("b", "on tab 4, give every place its Best as its own wait"),
 ]
 
 const scores: List<(Text, Text)> = [
@@ -23,6 +29,8 @@ const scores: List<(Text, Text)> = [
 
 pub fn show() {
   for (name, meaning) in keys { entry(name, meaning) }
+  ui.separator()
+  for (name, meaning) in place_keys { entry(name, meaning) }
   ui.separator()
   for (name, meaning) in scores { entry(name, meaning) }
   ui.separator()

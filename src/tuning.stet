@@ -50,6 +50,28 @@ pub fn Tuning.set_own(edit self, place: Size, own: Wait?) {
   @own[place] = own
 }
 
+pub fn Tuning.shorten(edit self, place: Size) {
+  wait = @wait_of(place)
+  if wait > 0 { @set_own(place, wait - 1) }
+}
+
+pub fn Tuning.lengthen(edit self, place: Size) {
+  wait = @wait_of(place)
+  if wait < @longest { @set_own(place, wait + 1) }
+}
+
+// Gives each place its best wait as its own.
+pub fn Tuning.take_best(edit self) {
+  for place in 0..@own.size {
+    if @best(place) is some(best) {
+      @own[place] = best
+    } else if @counts_at(place, @wait_of(place)).faults() > 0 {
+      // Its own wait is beyond the list, and does worse than every listed one. See NOTES.md.
+      @own[place] = none
+    }
+  }
+}
+
 pub fn Tuning.wait_of(self, place: Size) -> Wait { @own[place] else @common }
 
 fn Tuning.try_wait(edit self, wait: Wait) {

@@ -80,3 +80,30 @@ test "an own wait never lengthens the list" {
   tuning.set_own(0, each(60, 70, Int.max_value()))
   expect tuning.totals().size == 61
 }
+
+test "once each place has its best wait, no listed wait for all would have fewer faults" (
+  seeds: [Int; 3],
+  changes: Changes,
+) {
+  walks = rambles(seeds)
+  var tuning = tuned(walks)
+  for change in changes { tuning.apply(change) }
+  tuning.take_best()
+  faults = [0, 1, 2].sum(walk => tally(tuning.trial(walk)).faults())
+  for wait in 0..tuning.listed {
+    expect faults <= walks.sum(walk => tally(try_wait(walk, wait)).faults())
+  }
+}
+
+test "a place with no best wait keeps its own, unless that has a fault" {
+  // The visitor starts above the waterfall, and lingers between the trails far from it. Much later,
+  // the best explanation flips to the creek for one reading.
+  heights = List.filled(68, 10) + [5, 20, 20]
+  readings = [(100, 12), (120, 10), (140, 10)][..] + heights.map(y => (160, y))
+  var tuning = tuned([fixtures.matched(fixtures.side_by_side(), readings)])
+  (own, wrong, kept) = each((69, 0, some(Wait(69))), (71, 1, none))
+  tuning.set_own(0, own)
+  expect tuning.best(0) is none and tuning.counts_at(0, own).wrong == wrong
+  tuning.take_best()
+  expect tuning.own[0] == kept and tally(tuning.trial(0)) == Counts {}
+}

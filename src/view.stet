@@ -15,6 +15,7 @@ import ./words
 
 const play_interval = 400ms
 const key_hints = "←→ step  n/p event  space play  ↑↓ select  [ ] wait  +- zoom  ? help  q quit"
+const place_hints = "←→ step  ↑↓ place  [ ] own wait  c common  b best  ? help  q quit"
 
 // This runs again after every key or timer, so it changes the state only inside a handler.
 pub fn show(edit state: App) {
@@ -40,7 +41,7 @@ pub fn show(edit state: App) {
 
   ui.canvas(height: :fixed(timeline.height), (edit frame) => timeline.draw(edit frame, state))
   tell_story(state)
-  ui.label(key_hints, style: styles.quiet)
+  ui.label(if state.tab is :places { place_hints } else { key_hints }, style: styles.quiet)
   if state.shows_help {
     ui.dialog("help", "Any key closes this", width: :fixed(80), help.show)
   }
@@ -73,6 +74,7 @@ fn tell_story(state: App) {
 fn handle_keys(edit state: App) {
   ui.intercept_keys(event => {
     :key(key, mods) = event else return false
+    on_places = state.tab is :places
     match key {
       // `ui.run` interrupts, redraws and suspends at these, even while the help is open.
       :char('c' | 'l' | 'z') if mods is :ctrl => return false
@@ -90,6 +92,10 @@ fn handle_keys(edit state: App) {
       :char('2') => state.tab = :comparison
       :char('3') => state.tab = :announcements
       :char('4') => state.tab = :places
+      :char(']') if on_places => state.adjust(:longer)
+      :char('[') if on_places => state.adjust(:shorter)
+      :char('c') if on_places => state.adjust(:common)
+      :char('b') if on_places => state.adjust(:best_for_all)
       :char(']') => state.set_wait(state.tuning.common + 1)
       :char('[') => state.set_wait(state.tuning.common - 1)
       :char('n') => state.go_to_next_event()

@@ -666,3 +666,38 @@ test "the fourth tab's panel widens for a long name or wait, as far as the map a
   )
   expect rows_after("4", two_walks("trail Creek: 0,0 400,0\nplace {place}")) == [place_titles, row]
 }
+
+test "b gives every place its Best, and leaves one that has none alone" {
+  expect rows_after("4b")[1..]
+    == ["Waterfall 3 3 1 0 0 0 0", "Bridge 0 0 1 0 0 0 0", "Bench (0) - 0 0 0 0 0"]
+  waits = rows_after("4b3")[1..7]
+  expect waits.all(row => row.ends_with(" 2 0 0 0 0")) and waits[0].contains("★")
+  expect after("4b1" + end).1.contains("Wait 0       ♪\n")
+  expect rows_after("4{down}{down}]b")[3] == "Bench 1 - 0 0 0 0 0"
+  expect rows_after("4", [Walk("slow.walk", slow_flip())])[1] == "Waterfall (0) 13 1 0 0 1 0"
+}
+
+test "on the fourth tab, [, ] and c change just the selected place's wait" {
+  (keys, bridge) = each(
+    ("[", "Bridge (0) 0 1 0 0 0 0"),
+    ("][", "Bridge 0 0 1 0 0 0 0"),
+    ("]]", "Bridge 2 0 0 0 1 0 0"),
+    ("]]]", "Bridge 3 0 0 0 0 0 1"),
+    ("]]]]]]", "Bridge 5 0 0 0 0 0 1"),
+    ("]]c", "Bridge (0) 0 1 0 0 0 0"),
+  )
+  expect rows_after("4{down}{keys}")[1..]
+    == ["Waterfall (0) 3 1 0 0 2 0", bridge, "Bench (0) - 0 0 0 0 0"]
+}
+
+test "[ and ] start from the common wait, and ] does nothing at the longest" {
+  (keys, wait) = each(("]]4]", "3"), ("]]4[", "1"), ("]]]]]4]", "(5)"), ("4]3]]]4", "1"))
+  expect rows_after(keys)[1].starts_with("Waterfall {wait} ")
+}
+
+test "the fourth tab's keys do nothing on the others, or in a park with no places" {
+  tab = each("1", "2", "3")
+  for key in ["b", "c"] { expect rows_after("4]{tab}{key}4") == rows_after("4]") }
+  no_places = two_walks("trail Creek: 0,0 400,0")
+  expect after("4]][cb", no_places).1 == after("4", no_places).1
+}
