@@ -154,6 +154,13 @@ pub fn App.go_to_previous_event(edit self) {
   }
 }
 
+pub fn App.go_to_next_fault(edit self) {
+  if @matching.area.places.is_empty() { return }
+  (walk, reading) = @tuning.next_fault(@place, @walk, @reading) else return
+  @show_walk(walk)
+  @go_to(reading)
+}
+
 // At the end of the walk, this plays it again from the start.
 pub fn App.toggle_playing(edit self) {
   if @reading == @last_reading() { @go_to(0) }

@@ -38,6 +38,13 @@ pub fn Trial.missed_at(self, reading: Size) -> List<Visit> {
   @missed.filter(visit => visit.arrival == reading)
 }
 
+// The readings at which a place is missed, or has an announcement that isn't right.
+pub fn Trial.faults_of(self, place: Size) -> List<Size> {
+  faulty = @announcements.filter(said => said.place == place and said.verdict is not :right)
+  missed = @missed.filter(visit => visit.place == place)
+  faulty.map(said => said.heard) + missed.map(visit => visit.arrival)
+}
+
 // A walk, with all that doesn't depend on the wait worked out once.
 pub type Replay {
   matching: Frozen<Matching>,

@@ -95,6 +95,19 @@ pub fn Tuning.trial(self, walk: Size) -> Trial {
   @replays.value[walk].trial_of(announcements)
 }
 
+// The walk and the reading of a place's next fault after these. The search goes through the later
+// walks and round from the first, as far as the reading where it began.
+pub fn Tuning.next_fault(self, place: Size, walk: Size, reading: Size) -> (Size, Size)? {
+  trials = @outcome(@wait_of(place)).trials
+  for ahead in 0..=trials.size {
+    index = (walk + ahead) % trials.size
+    faults = trials[index].faults_of(place).filter(fault => ahead > 0 or fault > reading)
+    if faults.min() is some(first) { return (index, first) }
+  }
+
+  none
+}
+
 // A place's counts over all the walks. The wait has to be its present one, or a listed one.
 pub fn Tuning.counts_at(self, place: Size, wait: Wait) -> Counts { @outcome(wait).by_place[place] }
 

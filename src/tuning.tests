@@ -107,3 +107,28 @@ test "a place with no best wait keeps its own, unless that has a fault" {
   tuning.take_best()
   expect tuning.own[0] == kept and tally(tuning.trial(0)) == Counts {}
 }
+
+test "the next fault is the first that's met by going round, one reading at a time" (
+  seeds: [Int; 3],
+  changes: Changes,
+) {
+  walks = rambles(seeds)
+  var tuning = tuned(walks)
+  for change in changes { tuning.apply(change) }
+  for place in 0..4 {
+    var round = List<(Size, Size)>(), faulty = Set<(Size, Size)>()
+    for index, walk in walks {
+      trial = tuning.trial(index).only(place)
+      for reading in 0..walk.steps.size {
+        round.push((index, reading))
+        here = Trial { announcements: trial.heard_at(reading), missed: trial.missed_at(reading) }
+        if tally(here).faults() > 0 { faulty.add((index, reading)) }
+      }
+    }
+
+    for at, (walk, reading) in round {
+      onward = round[at + 1..] + round[..at + 1]
+      expect tuning.next_fault(place, walk, reading) == onward.first_where(stop => faulty.has(stop))
+    }
+  }
+}

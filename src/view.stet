@@ -15,7 +15,7 @@ import ./words
 
 const play_interval = 400ms
 const key_hints = "←→ step  n/p event  space play  ↑↓ select  [ ] wait  +- zoom  ? help  q quit"
-const place_hints = "←→ step  ↑↓ place  [ ] own wait  c common  b best  ? help  q quit"
+const place_hints = "←→ step  ↑↓ place  [ ] own wait  c common  b best  f fault  ? help  q quit"
 
 // This runs again after every key or timer, so it changes the state only inside a handler.
 pub fn show(edit state: App) {
@@ -96,6 +96,7 @@ fn handle_keys(edit state: App) {
       :char('[') if on_places => state.adjust(:shorter)
       :char('c') if on_places => state.adjust(:common)
       :char('b') if on_places => state.adjust(:best_for_all)
+      :char('f') if on_places => state.go_to_next_fault()
       :char(']') => state.set_wait(state.tuning.common + 1)
       :char('[') => state.set_wait(state.tuning.common - 1)
       :char('n') => state.go_to_next_event()

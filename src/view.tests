@@ -503,7 +503,7 @@ test "with the help closed, a key with Ctrl, Alt or Shift isn't taken for the pl
 }
 
 const moves: List<Text> = [right, right, left, home, end, down, up, "\x1b[6~"]
-const letters = "123\tnpa[]+- ?"
+const letters = "1234\tnpa[]+- ?.,cbf"
 
 type Choices = List<u8> where it.size <= 20
 type ScreenSide = Int where 0 <= it <= 100
@@ -523,6 +523,25 @@ test "no keys break the screen, at any size" (
     _ = render(edit session, edit state)
     expect state.selected == 0 or state.selected < state.rivals().size
     expect state.trial.value == fixtures.try_wait(state.matching, state.tuning.common)
+  }
+}
+
+test "no keys break the screen with several walks and places, or leave it out of date" (
+  seeds: [Int; 3],
+  choices: Choices,
+  size: (ScreenSide, ScreenSide),
+) {
+  keys = moves + letters.char_list().map(letter => "{letter}")
+  walks = seeds.map(seed => Walk("{seed}", fixtures.ramble(seed, 1 + seed.floor_mod(16))))
+  var state = App(walks), session = ui.Session.new(size)
+  state.tab = :places
+  for choice in choices {
+    session.send_keys(keys[choice % keys.size])
+    session.advance(play_interval)
+    _ = render(edit session, edit state)
+    expect state.matching.steps == walks[state.walk].matching.steps
+    expect state.review.value == walks[state.walk].review.value
+    expect state.trial.value == state.tuning.trial(state.walk)
   }
 }
 
@@ -699,5 +718,37 @@ test "the fourth tab's keys do nothing on the others, or in a park with no place
   tab = each("1", "2", "3")
   for key in ["b", "c"] { expect rows_after("4]{tab}{key}4") == rows_after("4]") }
   no_places = two_walks("trail Creek: 0,0 400,0")
-  expect after("4]][cb", no_places).1 == after("4", no_places).1
+  expect after("4]][cbf", no_places).1 == after("4", no_places).1
+}
+
+test "f shows the selected place's next fault, through the later walks and round" {
+  (keys, walk, reading) = each(
+    ("4f", "a", 3),
+    ("4ff", "a", 5),
+    ("4fff", "a", 3),
+    ("4.f", "a", 3),
+    ("4{right}{down}f", "a", 2),
+    ("4{down}]]f", "b", 4),
+    ("4{down}]]f]f", "b", 2),
+    ("4{down}]]f]f f", "b", 2),
+    ("1f2f3f", "a", 1),
+  )
+  shown = after(keys).1
+  expect shown.contains(": {walk}.walk") and shown.contains("  Reading {reading} of")
+}
+
+test "f goes to where a missed place is reached" {
+  expect told(after("4{down}]]]f").1).contains("Bridge is reached, but never announced.")
+}
+
+test "with no fault, f doesn't even pause" { expect after("4{down} f").0.is_playing }
+
+test "the whole help fits in 80 by 24" {
+  shown = sample_screen(each("?", "4?"))
+  for entry in ["← →   step", ", .   show", "1-4   choose", "zoom the map", "? missed"] {
+    expect shown.contains(entry)
+  }
+
+  for key in ["[ ]", "c", "b", "f"] { expect shown.contains(key.pad_end(6) + "on tab 4, ") }
+  expect not shown.contains("…")
 }
