@@ -1,4 +1,5 @@
 // The state of the interface, and what the user can do to it. It knows nothing about the screen.
+import ./formats
 import ./geometry { meter }
 import ./guide { Trial }
 import ./hindsight { Review }
@@ -189,4 +190,15 @@ pub fn App.select_place(edit self, place: Size) { @place = place }
 pub fn App.toggle_all_points(edit self) {
   @lists_all_points = not @lists_all_points
   @selected = 0
+}
+
+// A park file's line for each place whose own wait, or lack of one, isn't what the file says.
+pub fn App.changed_lines(self) -> List<Text> {
+  var lines = List<Text>()
+  for index, place in @matching.area.places {
+    own = @tuning.own[index]
+    if own != place.wait { lines.push(formats.place_line(place, own)) }
+  }
+
+  lines
 }

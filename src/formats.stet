@@ -1,7 +1,7 @@
-// Reads park files and walk files. README.md describes both.
+// Reads park files and walk files, and writes a place's line. README.md describes both.
 import ./geometry { Coordinate, Position, max_coordinate, meter }
 import ./matching { Reading }
-import ./park { Park, Trail, Wait, length_through }
+import ./park { Park, Place, Trail, Wait, length_through }
 
 // The most trail that a park can have in all. Each 1,000 km takes about 60 MB once it's laid out.
 const max_length = 2_000_000 * meter
@@ -47,7 +47,7 @@ pub fn parse_park(text: Str) -> Park {
   if trails.is_empty() { fail Mistake { line: none, problem: :no_trails } }
   var area = Park(trails)
   for (line, place) in places {
-    if not area.add_place(place.name, place.position, place.wait) {
+    if not area.add_place(place.name, place.position, place.written, place.wait) {
       fail Mistake { line, problem: :place_off_trail }
     }
   }
@@ -72,6 +72,20 @@ pub fn parse_walk(text: Str) -> List<Reading> {
   readings
 }
 
+// A place's line in a park file, with this wait. It's for printing on a terminal, so the name loses
+// any control characters but tabs.
+pub fn place_line(place: Place, wait: Wait?) -> Text {
+  var line = "place "
+  for letter in place.name.chars {
+    is_control = letter != '\t' and letter is '\u{0}'..='\u{1f}' | '\u{7f}'..='\u{9f}'
+    line.push_char(if is_control { '?' } else { letter })
+  }
+
+  line.add(": {place.written}")
+  if wait is some(own) { line.add(" wait {own}") }
+  line
+}
+
 // The lines that aren't blank or comments, with their numbers.
 fn content_lines(text: Str) -> List<(Int, Str)> {
   var lines = List<(Int, Str)>()
@@ -83,7 +97,7 @@ fn content_lines(text: Str) -> List<(Int, Str)> {
   lines
 }
 
-data ListedPlace { name: Text, position: Position, wait: Wait? }
+data ListedPlace { name: Text, position: Position, written: Text, wait: Wait? }
 type Entry = trail(Trail) | place(ListedPlace)
 
 fn parse_entry(line: Str) -> Entry {
@@ -102,7 +116,8 @@ fn parse_entry(line: Str) -> Entry {
 }
 
 fn parse_place(name: Str, words: [Str]) -> ListedPlace {
-  position = parse_position(words.first() else fail Problem.not_one_position)
+  written = words.first() else fail Problem.not_one_position
+  position = parse_position(written)
   wait: Wait? = match words[1..] {
     [] => none
     ["wait", digits] => parse_wait(digits)
@@ -110,7 +125,7 @@ fn parse_place(name: Str, words: [Str]) -> ListedPlace {
     else => fail Problem.bad_wait
   }
 
-  ListedPlace { name, position, wait }
+  ListedPlace { name, position, written, wait }
 }
 
 fn parse_wait(digits: Str) -> Wait {

@@ -5,13 +5,26 @@ test "a park file has trails and places, in any order" {
   area =
     parse_park("# Ours\r\n\r\nplace Gate #2: the arch: 8,0\r\n  trail  Creek Trail : 0,0  8,0\r\n")
   expect area.trails == [trail("Creek Trail", [(0, 0), (8, 0)])]
-  expect area.places == [park.Place { name: "Gate #2: the arch", point: point_at(area, 8, 0) }]
+  expect area.places
+    == [Place { name: "Gate #2: the arch", point: point_at(area, 8, 0), written: "8,0" }]
 }
 
 test "a place's line may end in its own wait" (drawn: Wait) {
   wait = each(drawn, 0, Int.max_value())
   area = parse_park("trail Creek: 0,0 8,0\nplace wait 2: 0,0\twait  {wait}\nplace Gate: 8,0")
   expect area.places.map(place => place.wait) == [wait, none]
+}
+
+test "a place's line reads back as the same place, with the new wait" (wait: Wait?) {
+  creek = "trail Creek: 0,0 8,0\n"
+  place = parse_park(creek + "place  Gate #2:\t滝 :  +8.000,-0  wait 07").places[0]
+  expect place_line(place, none) == "place Gate #2:\t滝: +8.000,-0"
+  expect parse_park(creek + place_line(place, wait)).places == [Place { ..place, wait }]
+}
+
+test "a place's line can't send commands to the terminal" {
+  place = Place { name: "\x1b[2J\u{9b}滝\x07\r", point: 0, written: "0,0" }
+  expect place_line(place, 1) == "place ?[2J?滝??: 0,0 wait 1"
 }
 
 // Long enough to have many corners, and small enough to lay out quickly.

@@ -64,8 +64,9 @@ fn run_on_screen(edit app: App) -> ui.Ending {
   })
 
   // If a signal stopped the program, it exits by that signal once main has returned.
-  if received is some(signal) { Signals.exit_with_signal(signal) }
-  ending
+  signal = received else return ending
+  Signals.exit_with_signal(signal)
+  :interrupted
 }
 
 fn main() -> u8 {
@@ -77,7 +78,10 @@ fn main() -> u8 {
   }
 
   match ending {
-    :quit => 0
+    :quit => {
+      for line in app.changed_lines() { Console.print(line) }
+      0
+    }
     :interrupted => 130  // as a shell reports Ctrl-C
   }
 }

@@ -3,6 +3,7 @@ import sockets { FakeSignals }
 import system { FakeDisk, FakeEnv, FakeLog, FakeStdin, FakeStdout }
 import unix { FakeTerminal }
 import extra/tui
+import ./fixtures
 
 with Env = FakeEnv.new(),
   Fs, Disk = FakeDisk.new(),
@@ -154,4 +155,58 @@ test "a park with more than 2,000 km of trail is a bad file" {
 test "a bad command line is refused" {
   prepare("", "", each("my.park", "--noise 0", "--top-speed fast"))
   expect main() == 2
+}
+
+fn prepare_two_walks(waterfall_ending: Str = "") {
+  park = fixtures.three_places(waterfall_ending)
+  prepare(park, fixtures.wavering.replace(";", "\n"), "my.park my.walk b.walk")
+  io.save("b.walk", fixtures.crossing.replace(";", "\n"))
+}
+
+// What the program prints once it has left the full screen.
+fn printed() -> Text {
+  rest = Stdout.out.cut_bytes("\x1b[?1049l").1 else panic("it leaves the full screen")
+  rest.utf8_lossy()
+}
+
+test "q prints a line for each place whose own wait isn't the file's" {
+  (ending, keys, lines) = each(
+    ("", "3].q", ""),
+    ("", "4]cq", ""),
+    ("", "4bq", "place Waterfall: 100,0 wait 3\nplace Bridge: 300.0,1 wait 0\n"),
+    ("wait 3", "4bq", "place Bridge: 300.0,1 wait 0\n"),
+    ("wait 500", "4]q", ""),
+    ("wait 500", "4[q", "place Waterfall: 100,0 wait 499\n"),
+    ("wait 500", "4cq", "place Waterfall: 100,0\n"),
+  )
+  prepare_two_walks(ending)
+  files = copy Fs.files
+  Stdin.after(1s, keys)
+  expect main() == 0 and printed() == lines and Fs.files == files
+}
+
+test "q prints the sample's lines too" {
+  run_as_written()
+  Stdin.after(1s, "4bq")
+  expect main() == 0
+  expect printed().lines() == [
+    "place Waterfall: 188,8 wait 3",
+    "place Lookout: 190,170 wait 0",
+    "place Old Quarry: 304,90 wait 0",
+  ]
+}
+
+test "Ctrl-C and a signal print no lines" {
+  prepare_two_walks()
+  Stdin.after(1s, "4b")
+  if each(true, false) { Stdin.after(2s, "\x03") } else { Signals.after(2s, :term) }
+  expect main() == 130 and printed() == ""
+}
+
+test "a park with a bad wait is a bad file" {
+  prepare_two_walks(each("wait", "wait -1", "wait 1.5", "wait 3 4"))
+  expect main() == 1 and Stdout.out.is_empty()
+  expect Log.lines == [
+    "which-trail: my.park, line 3: a place's position can only be followed by `wait N`, with a whole number from 0",
+  ]
 }

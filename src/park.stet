@@ -33,8 +33,15 @@ pub fn Trail.length(self) -> Int {
 // How many readings an announcement waits for.
 pub type Wait = Int where it >= 0
 
-// Something for the guide to announce. Without a wait of its own, it follows the common one.
-pub data Place { name: Text, point: PointId, wait: Wait? = none }
+// Something for the guide to announce.
+pub data Place {
+  name: Text,
+  point: PointId,
+  // Its position, as the park file spells it.
+  written: Text,
+  // The wait that the file gives it. Without one, it follows the common wait.
+  wait: Wait? = none,
+}
 
 pub type Park {
   pub readonly trails: List<Trail>,
@@ -86,10 +93,16 @@ pub fn Park.new(take trails: List<Trail>) -> Park {
 
 // Puts a place on the trail that passes nearest, which under a bridge may not have the nearest
 // point. Returns false if the position isn't on a trail.
-pub fn Park.add_place(edit self, name: Str, position: Position, wait: Wait? = none) -> Bool {
+pub fn Park.add_place(
+  edit self,
+  name: Str,
+  position: Position,
+  written: Str = "",
+  wait: Wait? = none,
+) -> Bool {
   nearby = @points_near(position, spacing)
   point = nearby.min_by(id => @distance_to_links(position, id)) else return false
-  @places.push(Place { name, point, wait })
+  @places.push(Place { name, point, written, wait })
   true
 }
 

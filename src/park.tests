@@ -30,7 +30,7 @@ test "a line that two trails share is laid once" {
 test "a place has to be on a trail" {
   var area = switchback()
   expect area.add_place("Bench", at(41, 1)) and not area.add_place("Cave", at(40, 6))
-  expect area.places == [Place { name: "Bench", point: point_at(area, 40, 0) }]
+  expect area.places == [Place { name: "Bench", point: point_at(area, 40, 0), written: "" }]
 }
 
 // Both trails are about 40 m long, at any angle, and pass within 3 m of 0,0.
