@@ -1,16 +1,10 @@
 #!/usr/bin/env python3
 """Runs the built program on a day's walk, with a reading each second, in a park with 300 km of
 trails and 200 places. It has to open, reach the last reading on each tab, and quit."""
-import fcntl
 import math
-import os
-import pty
 import random
-import re
-import select
-import struct
-import subprocess
-import termios
+
+from driver import Program
 
 SIDE = 40
 READINGS = 30_000
@@ -51,41 +45,10 @@ with open("day.walk", "w") as walk:
     for second, (x, y) in zip(range(READINGS), positions()):
         print(f"{second} {x:.1f},{y:.1f}", file=walk)
 
-ours, theirs = pty.openpty()
-fcntl.ioctl(theirs, termios.TIOCSWINSZ, struct.pack("HHHH", 40, 140, 0, 0))
-program = subprocess.Popen(
-    [os.environ["PROGRAM"], "grid.park", "day.walk"],
-    stdin=theirs,
-    stdout=theirs,
-    stderr=theirs,
-    start_new_session=True,
-    preexec_fn=lambda: fcntl.ioctl(0, termios.TIOCSCTTY, 0),
-)
-
-
-def expect(keys, text):
-    """Types keys and then Ctrl-L, so that the whole screen is sent and not just what changed."""
-    if keys:
-        os.write(ours, keys + b"\x0c")
-    output = b""
-    while text.replace(" ", "").encode() not in re.sub(rb"\x1b\[[0-9;?]*[A-Za-z]| ", b"", output):
-        assert select.select([ours], [], [], 45)[0], f"it didn't show {text!r}"
-        output += os.read(ours, 1 << 16)
-
-
-try:
-    expect(b"", "Reading 1 of 30000")
-    expect(b"\x1b[F", "Reading 30000 of 30000")
-    expect(b"2", "live guesses held")
-    expect(b"3" + b"]" * 12, "Wait 12")
-    os.write(ours, b"q")
-
-    # Keep reading, since it can't end while the terminal's buffer is full.
-    for _ in range(300):
-        if program.poll() is not None:
-            break
-        if select.select([ours], [], [], 0.1)[0]:
-            os.read(ours, 1 << 16)
-    assert program.wait(10) == 0
-finally:
-    program.kill()
+with Program(["grid.park", "day.walk"], 140, 40) as program:
+    program.expect(b"", "Reading 1 of 30000")
+    program.expect(b"\x1b[F", "Reading 30000 of 30000")
+    program.expect(b"2", "live guesses held")
+    program.expect(b"3" + b"]" * 62, "Wait 62")
+    program.expect(b"4bf", "Place Wait Best")
+    assert program.finish(b"q")[0] == 0
