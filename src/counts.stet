@@ -1,5 +1,5 @@
 // Counts verdicts and missed visits, and picks the wait that does best by them.
-import ./guide { Trial, Verdict }
+import ./guide { Announcement, Trial, Verdict, Visit }
 
 pub data Counts {
   right: Size = 0,
@@ -22,13 +22,77 @@ fn Counts.add(edit self, verdict: Verdict) {
 
 // Each place's counts, over all of these trials.
 pub fn by_place(trials: [Trial], place_count: Size) -> List<Counts> {
+  claim result.size == place_count
+  claim every place, total in result { total.adds_up(trials, place) }
+
   var totals = List.filled(place_count, Counts {})
-  for trial in trials {
-    for said in trial.announcements { totals[said.place].add(said.verdict) }
-    for visit in trial.missed { totals[visit.place].missed += 1 }
+  for done, trial in trials {
+    invariant totals.size == place_count
+    invariant every place, total in totals { total.adds_up(trials[..done], place) }
+
+    add_verdicts(edit totals, trial.announcements)
+    add_missed(edit totals, trial.missed)
   }
 
   totals
+}
+
+// Whether each count is the sum of the trials' own counts for a place.
+pub spec fn Counts.adds_up(self, trials: [Trial], place: Int) -> Bool {
+  @right == trials.sum(trial => judged(trial.announcements, place, :right))
+    and @wrong == trials.sum(trial => judged(trial.announcements, place, :wrong))
+    and @late == trials.sum(trial => judged(trial.announcements, place, :late))
+    and @again == trials.sum(trial => judged(trial.announcements, place, :again))
+    and @missed == trials.sum(trial => visits_to(trial.missed, place))
+}
+
+spec fn judged(announcements: [Announcement], place: Int, verdict: Verdict) -> Int {
+  announcements.count(said => said.place == place and said.verdict == verdict)
+}
+
+spec fn visits_to(visits: [Visit], place: Int) -> Int {
+  visits.count(visit => visit.place == place)
+}
+
+fn add_verdicts(edit totals: [Counts], announcements: [Announcement]) {
+  claim every place, total in totals { total.has_gained((old totals)[place], announcements, place) }
+
+  for done, said in announcements {
+    invariant every place, total in totals {
+      total.has_gained((old totals)[place], announcements[..done], place)
+    }
+
+    totals[said.place].add(said.verdict)
+  }
+}
+
+spec fn Counts.has_gained(self, before: Counts, announcements: [Announcement], place: Int) -> Bool {
+  @right == before.right + judged(announcements, place, :right)
+    and @wrong == before.wrong + judged(announcements, place, :wrong)
+    and @late == before.late + judged(announcements, place, :late)
+    and @again == before.again + judged(announcements, place, :again)
+    and @missed == before.missed
+}
+
+fn add_missed(edit totals: [Counts], missed: [Visit]) {
+  claim every place, total in totals {
+    total == Counts { ..(old totals)[place], missed: total.missed }
+      and total.missed == (old totals)[place].missed + visits_to(missed, place)
+  }
+
+  for done, visit in missed {
+    invariant every place, total in totals {
+      total == Counts { ..(old totals)[place], missed: total.missed }
+        and total.missed == (old totals)[place].missed + visits_to(missed[..done], place)
+    }
+
+    totals[visit.place].missed += 1
+  }
+}
+
+pub proof fn order_is_ignored(total: Counts, trials: [Trial], shuffled: [Trial], place: Size) {
+  require is_permutation(trials, shuffled)
+  claim total.adds_up(trials, place) == total.adds_up(shuffled, place)
 }
 
 pub fn total(parts: [Counts]) -> Counts {

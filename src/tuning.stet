@@ -10,6 +10,7 @@ const waits_ahead = 8
 
 // What happens if every place has the same wait: each walk's trial, and each place's totals.
 type Outcome { trials: List<Trial>, by_place: List<Counts> }
+  claim every place, total in @by_place { total.adds_up(@trials, place) }
 
 pub type Tuning {
   // This is copied at every key, so what's large is shared.
