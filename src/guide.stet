@@ -68,6 +68,8 @@ pub fn Replay.try_wait(self, wait: Wait) -> Trial {
 // The trial in which just these announcements play. Those that play together go in order of
 // arrival.
 pub fn Replay.trial_of(self, announcements: [Announcement]) -> Trial {
+  claim every said: Announcement { result.announcements.has(said) == announcements.has(said) }
+
   Trial {
     announcements: announcements.sorted_by(said => (said.heard, said.about)),
     missed: missed_visits(@visits, announcements),

@@ -1,6 +1,6 @@
 // The waits that are chosen, and how each wait does over all the walks.
 import ./counts { Counts }
-import ./guide { Ranges, Replay, Trial }
+import ./guide { Announcement, Ranges, Replay, Trial }
 import ./matching { Matching }
 import ./park { Park, Wait }
 
@@ -19,11 +19,12 @@ pub type Tuning {
   // With any longer wait, no walk announces anything.
   pub readonly longest: Size,
   // How many waits are listed, from 0 up.
-  pub readonly listed: Size = 0,
+  pub readonly listed: Size = 1,
   pub readonly common: Size = 0,
   // Each place's own wait, or none if it follows the common one.
   pub readonly own: List<Wait?>,
 }
+  claim @common < @listed
 
 pub fn Tuning.new(area: Park, walks: [Frozen<Matching>]) -> Tuning {
   ranges = Frozen.of(Ranges(area))
@@ -42,11 +43,19 @@ pub fn Tuning.new(area: Park, walks: [Frozen<Matching>]) -> Tuning {
 pub fn Tuning.set_common(edit self, wait: Int) {
   common = wait.clamp(0, @longest)
   last = min(max(common + waits_ahead, last_opening_wait), @longest)
-  for unlisted in @listed..last + 1 { @try_wait(unlisted) }
+  for listed in 0..=last { @try_wait(listed) }
   (@common, @listed) = (common, max(@listed, last + 1))
 }
 
 pub fn Tuning.set_own(edit self, place: Size, own: Wait?) {
+  // Every other place keeps its wait, and all that happens at that wait.
+  claim @common == old @common and @own.size == (old @own).size
+  claim every other, wait in @own {
+    wait == if other == place { own } else { (old @own)[other] }
+  }
+
+  claim every wait, outcome in old @tried { identical(@tried.get(wait), some(outcome)) }
+
   if own is some(wait) { @try_wait(wait) }
   @own[place] = own
 }
@@ -63,7 +72,17 @@ pub fn Tuning.lengthen(edit self, place: Size) {
 
 // Gives each place its best wait as its own.
 pub fn Tuning.take_best(edit self) {
+  // No listed wait, given to every place, would have fewer faults.
+  claim every wait in 0..@listed {
+    range_list(0, @own.size).sum(place => @present_faults(place))
+      <= range_list(0, @own.size).sum(place => faults_at(@tried, place, wait))
+  }
+
   for place in 0..@own.size {
+    invariant every done in 0..place {
+      every wait in 0..@listed { @present_faults(done) <= faults_at(@tried, done, wait) }
+    }
+
     if @best(place) is some(best) {
       @own[place] = best
     } else if @counts_at(place, @wait_of(place)).faults() > 0 {
@@ -71,6 +90,17 @@ pub fn Tuning.take_best(edit self) {
       @own[place] = none
     }
   }
+}
+
+spec fn faults_at(tried: Map<Wait, Frozen<Outcome>>, place: Int, wait: Wait) -> Int {
+  outcome = tried.get(wait) else return 0
+  total = outcome.by_place.get(place) else return 0
+  total.wrong + total.late + total.again + total.missed
+}
+
+spec fn Tuning.present_faults(self, place: Int) -> Int {
+  own = @own.get(place) else return 0
+  faults_at(@tried, place, own else @common)
 }
 
 pub fn Tuning.wait_of(self, place: Size) -> Wait { @own[place] else @common }
@@ -88,12 +118,36 @@ fn Tuning.outcome(self, wait: Wait) -> read Frozen<Outcome> {
 
 // What the guide announces and misses on one walk, with each place at its wait.
 pub fn Tuning.trial(self, walk: Size) -> Trial {
-  waits = Set.of(List.filled_by(@own.size, place => @wait_of(place))).keys()
-  announcements = waits.flat_map(wait => {
-    @outcome(wait).trials[walk].announcements.filter(said => @wait_of(said.place) == wait)
-  })
+  // Whether a place is announced, and its verdict, go by its wait and no other's.
+  claim every said: Announcement {
+    if said.place < @own.size {
+      result.announcements.has(said) == @is_heard(said, walk, @own[said.place] else @common)
+    }
+  }
+
+  waits = @own.map(own => own else @common)
+  var announcements = List<Announcement>()
+  distinct = Set.of(waits).keys()
+  for done, wait in distinct {
+    invariant every said: Announcement {
+      announcements.has(said)
+        == (waits.get(said.place) is some(its)
+          and distinct[..done].has(its)
+          and @is_heard(said, walk, its))
+    }
+
+    announcements += @outcome(wait).trials[walk].announcements
+      .filter(said => waits[said.place] == wait)
+  }
 
   @replays.value[walk].trial_of(announcements)
+}
+
+// Whether an announcement plays on a walk, if every place has this wait.
+spec fn Tuning.is_heard(self, said: Announcement, walk: Size, wait: Wait) -> Bool {
+  @tried.get(wait) is some(outcome)
+    and outcome.trials.get(walk) is some(trial)
+    and trial.announcements.has(said)
 }
 
 // The walk and the reading of a place's next fault after these. The search goes through the later
@@ -121,6 +175,16 @@ pub fn Tuning.totals(self) -> List<Counts> {
 
 // The listed wait that's best for a place alone, or none if none of them has anything to count.
 pub fn Tuning.best(self, place: Size) -> Size? {
+  claim if result is some(best) {
+    best < @listed and every wait in 0..@listed {
+      faults_at(@tried, place, best) <= faults_at(@tried, place, wait)
+    }
+  }
+
+  claim if result is none {
+    every wait in 0..@listed { faults_at(@tried, place, wait) == 0 }
+  }
+
   by_wait = List.filled_by(@listed, wait => @counts_at(place, wait))
   if by_wait.all(total => total == Counts {}) { none } else { counts.best_wait(by_wait) }
 }
