@@ -96,6 +96,10 @@ pub proof fn order_is_ignored(total: Counts, trials: [Trial], shuffled: [Trial],
 }
 
 pub fn total(parts: [Counts]) -> Counts {
+  // The star goes by these, so no fault may be lost or counted twice.
+  claim result.mistakes() == parts.sum(part => part.mistakes())
+  claim result.wrong == parts.sum(part => part.wrong)
+
   Counts {
     right: parts.sum(part => part.right),
     wrong: parts.sum(part => part.wrong),
