@@ -32,7 +32,7 @@
 - At a reading that's off the trails, an announcement is right if the nearest readings on a trail before and after it both exist, are at most 60 seconds apart, and both have the visitor within 45 m of the place on foot. Otherwise it's late or wrong, as above. The reading is still shown as a gap.
 - An announcement that would be right is "again" if an earlier one of that place was right, and the final route hasn't gone beyond 45 m of it since that one played, even between two readings. A gap isn't by itself leaving. A late or wrong announcement doesn't make a later one "again".
 - A visit is missed unless an announcement of that place saves it. One that plays during a visit saves only that visit. Any other saves each visit that includes the reading that it acts on.
-- If the leg to a reading leaves a place and comes back within 45 m, an announcement there counts as playing during the last visit on that leg.
+- If the leg to a reading leaves a place and comes back within 45 m, an announcement there counts as playing during the last visit on that leg. One at a reading that's off the trails plays during a visit only if that visit goes on afterward.
 - The starred wait has the fewest wrong, late, again and missed together, then the fewest wrong, and then is the shortest. Only the listed waits are compared, each as the common wait with the own waits kept. A place's Best goes by the same rule, on its own totals.
 - The longest wait is the most readings in any walk, less one. The list has the waits from 0 to 60, or to 8 beyond the highest common wait that has been chosen, but none past the longest wait. Own waits never lengthen it.
 - A wait's seconds go by the walks' total duration and total intervals, rounded down.
@@ -43,6 +43,7 @@
 - In the lines that `q` prints, a control character in a name is printed as `?`, unless it's a tab.
 - Of the readings to come, the first tab knows only how many there are, which sets the header, the timeline's scrolling and the longest wait.
 - The third tab's panel is up to six columns wider than the others, to fit its counts, so its map is narrower.
+- The fourth tab's panel is 53 columns wide, and grows for long names and waits to seven tenths of the screen. A name or a map's title that still doesn't fit is cut off with an ellipsis, and so is a wait of more than ten digits.
 - The sentences below the timeline get two rows, or up to six if they need them. Any more are cut off, with an ellipsis.
 - The timeline marks a trail with its name's first character, without any marks that combine with it. If that isn't one column wide, it shows the last digit of the trail's number, counting the file's trails from 1.
 - If several announcements play at one reading, the timeline's ♪ has the color of the first one's verdict.

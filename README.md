@@ -1,9 +1,9 @@
 # Which Trail Was That
 
-A park's guide announces the waterfall while the visitor is on the ridge above it. This terminal program shows why. It steps a walk's noisy readings onto the trail map with the Viterbi algorithm, lists the rival explanations of each, and shows when a later reading overturns an earlier guess. Then it helps you choose how long announcements should wait.
+A park's guide announces the waterfall while the visitor is on the ridge above it. This terminal program shows why. It steps a walk's noisy readings onto the trail map with the Viterbi algorithm, lists the rival explanations of each, and shows when a later reading overturns an earlier guess. Then it helps you choose how long each place's announcements should wait, over as many walks as you have.
 
 ```
- 1 Explanations  2 Live and final  3 Announcements    Reading 18 of 100, at 2:50
+ 1 Rivals  2 Routes  3 Waits  4 Places                Reading 18 of 100, at 2:50
 ╭ Map ──────────────────────────────────╮╭ Explanations ───────────────────────╮
 │       ⢀⣀⣀⣀⣀⣀⣀⣀⣀⠤⠤⠤⠤⠜                ⢣ ││Trail            Near Walk Past Odds │
 │  ⡰⠉⠉⠉⠉⠁                             ⠘⡄││1 Ridge Trail       3    3  241  73% │
@@ -34,30 +34,47 @@ guess is Ridge Trail.
     stet build
     tmp/main                # the built-in sample
     tmp/main samples/alder-falls.park samples/ridge.walk --noise 8 --top-speed 7
+    tmp/main my.park walks/*.walk
 
-It's laid out for a terminal of 80 by 24 or more, with a font that has Braille dots. In the sample, press `n` twice to hear the waterfall announced, and once more to see that guess overturned. Then press `3`, and `]` until the wrong announcement goes away.
+It's laid out for a terminal of 80 by 24 or more, with a font that has Braille dots. In the sample, press `n` twice to hear the waterfall announced, and once more to see that guess overturned. Then press `3`, and `]` until the wrong announcement goes away. Or press `4` and `b`, so that only the waterfall waits.
 
 | Key | What it does |
 |-|-|
 | ← → Home End, Space | Step through the readings, or play them |
 | n, p | Jump to the next or previous overturn, gap or announcement, or on tabs 2 and 3 a missed visit |
-| 1 | **Explanations:** the rivals at this reading, using only what was known by then. ↑ ↓ select one, and `a` lists every nearby trail point |
-| 2 | **Live and final:** each live guess beside the final route |
-| 3 | **Announcements:** how many are right, wrong, late, again or missed for each wait |
-| [ ] | Wait for fewer or more readings |
+| , . | Show the previous or next walk |
+| 1 | **Rivals:** the explanations at this reading, using only what was known by then. ↑ ↓ select one, and `a` lists every nearby trail point |
+| 2 | **Routes:** each live guess beside the final route |
+| 3 | **Waits:** how many announcements are right, wrong, late, again or missed for each common wait, over all the walks. The shown walk's are listed below |
+| 4 | **Places:** each place's wait, its Best and its counts, over all the walks |
+| [ ] | On tabs 1 to 3, make the common wait fewer or more readings |
 | + - | Zoom the map |
 | ?, q | Explain the symbols, or quit |
 
+## Tuning each place
+A place follows the common wait unless it has one of its own. The fourth tab shows a common one in parentheses. A place's **Best** is the listed wait that the star's rule picks from its totals alone, or `-` if it has nothing to count at any of them.
+
+| Key on tab 4 | What it does |
+|-|-|
+| ↑ ↓ | Select a place |
+| [ ] | Give it its own wait, one below or above its present one |
+| c | Return it to the common wait |
+| b | Give every place its Best as its own wait |
+| f | Show its next fault, going on through the later walks and round from the first |
+
+No file is written. After `q`, the program prints a line for each place whose own wait, or lack of one, differs from the park file's, for you to paste in. Any other ending prints none.
+
 ## The files
-Positions are `X,Y`, in meters east and north. Blank lines and those that start with `#` are skipped. In a park, trails join only where they list the same position, so one can bridge another. A place is the spot on a trail where it should be announced.
+Positions are `X,Y`, in meters east and north. Blank lines and those that start with `#` are skipped. In a park, trails join only where they list the same position, so one can bridge another. A place is the spot on a trail where it should be announced, and its line may end in its own wait, in readings.
 
     trail Creek Trail: 0,0 50,6 200,8
     trail Ridge Trail: 50,6 68,26 205,32
-    place Waterfall: 188,8
+    place Waterfall: 188,8 wait 3
+    place Fork: 50,6
 
 A park can have at most 2,000 km of trail in all, counting each straight line as often as it's listed. A larger one is refused, with the line of the trail that takes it past that.
 
-A walk has a reading on each line, with its time in whole seconds.
+A walk has a reading on each line, with its time in whole seconds. Each walk is matched and judged alone.
 
     0 1.5,-2
     10 14,3.2
@@ -79,7 +96,7 @@ Each announcement is judged by the final route. The visitor is at a place while 
 - **Late:** they aren't there, but were on the leg to the reading that the guide acts on.
 - **Wrong:** they weren't there then either.
 
-A visit that isn't announced is **missed**.
+A visit that isn't announced is **missed**. An announcement that plays during a visit stands for that visit only.
 
 ## What's proved, and what's tested
 These are proved for every list of trails, every walk and all settings, whenever the code returns an answer. That it doesn't panic is only tested. Distances are rounded down to centimeters, and costs to whole numbers.
@@ -97,7 +114,12 @@ These are proved for every list of trails, every walk and all settings, whenever
 
 **While the visitor stays at a place, at most one announcement of it is right.** And one is "again" only if an earlier one was right and the route hasn't left since. The proof takes the route, and which points are within 45 m of each place, as given. Whether an announcement is late or wrong instead is only tested.
 
-**The star** goes to the wait with the fewest wrong, late, again and missed together, then the fewest wrong, and then to the shortest. The proof takes each wait's verdicts and missed visits as given.
+**The star** goes to the wait with the fewest wrong, late, again and missed together, then the fewest wrong, and then to the shortest. The proof takes each row's counts as given. Counting each place's verdicts and adding up their faults are proved, but that a row takes each place at the right wait is only tested.
+
+**Tuning.** These proofs take as given what each wait announces and misses on each walk, when every place has it.
+- **A place's totals are the sum of each walk's own counts,** in whatever order the walks are given.
+- **Changing one place's own wait never changes another place's announcements, verdicts or totals.** That it leaves the same visits shown as missed is only tested, and so is the order of announcements.
+- **After `b`, no listed wait, given to every place, would have fewer faults.**
 
 **The park's reader never lays out more than 2,000 km of trail.** That a smaller park is accepted, and that a larger one is refused at the right line and in little memory, is only tested.
 
@@ -106,11 +128,14 @@ The other proofs start after the files and the command line have been read, and 
 - Which trail a point is named after, which point a place is put on, how a tie between candidates is broken, and the rivals and their odds.
 - Overturns, announcements, missed visits and the rest of the verdicts' rules, such as the 60 seconds. Each is compared with a slow model on generated walks.
 - That an announcement uses no future readings.
+- Which waits are listed, their seconds, where `f` goes, and the lines that `q` prints.
 - All that's on the screen. That includes showing each gap and each overturn, and drawing no route across a gap.
 - That the first tab shows nothing of the future. It's compared, colors and all, with a walk that goes on differently: at every reading of the sample, and on generated walks with various waits.
 
-A walk of 30,000 readings, a second apart, on 300 km of trails opens in about a second. These cost more:
-- More noise, since each candidate is compared with each previous one. That walk takes about 4 s and 400 MB at `--noise 30`.
+A walk of 30,000 readings, a second apart, on 300 km of trails opens in about a second, and 100 copies of the sample's in 0.3 s. These cost more:
+- More walks, since they're all matched before the screen opens. Thirty of that long one take 33 s and 2 GB.
+- Many different own waits beyond the list, since each is tried on every walk. With 200 of them, that walk takes 2.6 s.
+- More noise, since each candidate is compared with each previous one. The long walk takes about 4 s and 400 MB at `--noise 30`.
 - A long way on foot between two readings' points, since all the trails within that distance are searched from each candidate. On that park, an hour's walk takes 0.05 s, or 7 s and 2.5 GB at `--noise 100`. Beside a trail that joins no other, all that's in reach is searched, which takes 0.6 s.
 - Readings that keep overturning all the earlier ones. If 30,000 of them do, that takes 10 s and 2 GB.
 - Many kilometers of trail that lie due north or south of the readings. With all 300 km in one such line, it takes 13 s.
