@@ -27,7 +27,6 @@ pub fn by_place(trials: [Trial], place_count: Size) -> List<Counts> {
 
   var totals = List.filled(place_count, Counts {})
   for done, trial in trials {
-    invariant totals.size == place_count
     invariant every place, total in totals { total.adds_up(trials[..done], place) }
 
     add_verdicts(edit totals, trial.announcements)
@@ -57,13 +56,7 @@ spec fn visits_to(visits: [Visit], place: Int) -> Int {
 fn add_verdicts(edit totals: [Counts], announcements: [Announcement]) {
   claim every place, total in totals { total.has_gained((old totals)[place], announcements, place) }
 
-  for done, said in announcements {
-    invariant every place, total in totals {
-      total.has_gained((old totals)[place], announcements[..done], place)
-    }
-
-    totals[said.place].add(said.verdict)
-  }
+  for said in announcements { totals[said.place].add(said.verdict) }
 }
 
 spec fn Counts.has_gained(self, before: Counts, announcements: [Announcement], place: Int) -> Bool {
@@ -80,14 +73,7 @@ fn add_missed(edit totals: [Counts], missed: [Visit]) {
       and total.missed == (old totals)[place].missed + visits_to(missed, place)
   }
 
-  for done, visit in missed {
-    invariant every place, total in totals {
-      total == Counts { ..(old totals)[place], missed: total.missed }
-        and total.missed == (old totals)[place].missed + visits_to(missed[..done], place)
-    }
-
-    totals[visit.place].missed += 1
-  }
+  for visit in missed { totals[visit.place].missed += 1 }
 }
 
 pub proof fn order_is_ignored(total: Counts, trials: [Trial], shuffled: [Trial], place: Size) {
