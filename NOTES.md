@@ -1,7 +1,7 @@
 # Notes
 
 ## Open questions
-- **Should `b` leave a place alone if its Best is `-`, but it has a fault at its own wait?** That takes an own wait beyond the list, such as 100, at which a place that's never visited is announced wrongly. Leaving it alone would break rule 11, so in just that case `b` returns it to the common wait, where it has no faults.
+- **What should a wait in seconds do on a walk whose readings aren't evenly spaced?** The ticket turns it into readings "at that walk's rate". But such a walk's average rate depends on readings that are still to come, so a long pause at its end would move or add an announcement at its start, which breaks rule 2. So the guide goes by the readings' own times: it acts on a reading at the first one that's at least that many seconds later. On an evenly spaced walk, that's exactly the ticket's number of readings.
 
 ## Rules that always hold
 1. A matched route follows connected trails. It never hops between switchbacks, and never goes further between two readings than the visitor could have walked at top speed, plus 4 m.
@@ -15,6 +15,7 @@
 9. Changing one place's own wait never changes another place's announcements, verdicts or missed visits.
 10. Every total is the sum of each walk's own counts, in whatever order the walks are given.
 11. After `b`, no listed wait, given to every place, would have fewer faults.
+12. A line that `q` prints, put back into the park, gives that place the same own wait, or lack of one.
 
 ## Other rules
 - The top speed limits each leg, with its extra 4 m, and not the whole route. So with a reading each second a route can be 14 km/h faster, and readings that share a time can go any distance.
@@ -24,8 +25,9 @@
 - A rival is a nearby point with no better neighbor. Its odds compare the best explanations that end at the listed points, and so they change when all the points are listed.
 - Of two equally cheap candidates, the nearer one wins, and then the one that was laid first from the park file.
 - The visitor arrives at a place on coming within 20 m of it on foot, and leaves as soon as the route goes beyond 45 m, even between two readings. The guide announces it once for each visit that it believes in. A reading that's off the trails doesn't end a visit.
-- The wait is in readings, since only a new reading can change a guess.
+- The common wait, the listed waits and Best are in readings. Only an own wait can be in seconds, and it too ends at a reading, since only a new reading can change a guess.
 - With a wait of N, the guide acts on where the best explanation puts the visitor N readings ago. It never acts on the last N readings of a walk, so a walk that's too short for a place's wait never announces it, and its visits are missed.
+- With a wait in seconds on an unevenly spaced walk, one reading can end the wait for several earlier ones, or for none. The guide acts on each of them once, in order, by the best explanation at that time. `0s` acts on each reading at once, even if readings share a time.
 - Announcements that play together come in order of arrival, as the guide believes it: by reading, then along that reading's leg, and then in the file's order.
 - Announcements are judged against the final route, since a walk file doesn't hold true positions.
 - By the final route, an announcement is right if the visitor is within 45 m of the place on foot when it plays. Otherwise it's late if they were that close on the leg to the reading that the guide acts on, and wrong if they weren't.
@@ -37,13 +39,15 @@
 - The longest wait is the most readings in any walk, less one. The list has the waits from 0 to 60, or to 8 beyond the highest common wait that has been chosen, but none past the longest wait. Own waits never lengthen it.
 - A wait's seconds go by the walks' total duration and total intervals, rounded down.
 - Showing another walk with `.` or `,` goes to its first reading and pauses. The tab, zoom, waits and selected place stay. Past either end, they do nothing.
-- On the fourth tab, `[` does nothing at 0, and `]` does nothing at or beyond the longest wait, so neither then gives the place an own wait.
+- On the fourth tab, `[` does nothing at 0, and `]` does nothing at or beyond the longest wait, so neither then gives the place an own wait. For a wait in seconds, `]` goes by the greatest duration of any walk, from its first reading to its last.
+- `b` keeps a wait in seconds at which the place has no more faults than at its Best, even if more of them are wrong.
+- `b` leaves a place whose Best is `-` alone, unless it has a fault at its own wait, of either kind. Then it returns to the common wait.
 - `f` finds an announcement at the reading where it plays, and a missed visit where the visitor arrives. It pauses there, even if it has come round to the shown reading.
-- An own wait in a park file is written in digits alone, and has to fit in 63 bits.
+- An own wait in a park file is written in digits alone, with an `s` after them for seconds, and has to fit in 63 bits.
 - In the lines that `q` prints, a control character in a name is printed as `?`, unless it's a tab.
 - Of the readings to come, the first tab knows only how many there are, which sets the header, the timeline's scrolling and the longest wait.
 - The third tab's panel is up to six columns wider than the others, to fit its counts, so its map is narrower.
-- The fourth tab's panel is 53 columns wide, and grows for long names and waits to seven tenths of the screen. A name or a map's title that still doesn't fit is cut off with an ellipsis, and so is a wait of more than ten digits.
+- The fourth tab's panel is 53 columns wide, and grows for long names and waits to seven tenths of the screen. A name or a map's title that still doesn't fit is cut off with an ellipsis, and so is a wait of more than ten characters, counting its `s`.
 - The sentences below the timeline get two rows, or up to six if they need them. Any more are cut off, with an ellipsis.
 - The timeline marks a trail with its name's first character, without any marks that combine with it. If that isn't one column wide, it shows the last digit of the trail's number, counting the file's trails from 1.
 - If several announcements play at one reading, the timeline's ♪ has the color of the first one's verdict.
