@@ -3,7 +3,7 @@ import ./formats
 import ./geometry { meter }
 import ./guide { Trial }
 import ./hindsight { Review }
-import ./matching { Matching, Step }
+import ./matching { Matching, Step, duration }
 import ./park { Park }
 import ./rivals { Rival }
 import ./tuning { Tuning }
@@ -80,10 +80,6 @@ pub fn App.step(self) -> read Step { @matching.steps[@reading] }
 pub fn App.last_reading(self) -> Size { @matching.steps.size - 1 }
 
 pub fn App.elapsed(self, reading: Size) -> Int { duration(@matching.steps[..reading + 1]) }
-
-fn duration(steps: [Step]) -> Int {
-  steps[steps.size - 1].reading.seconds - steps[0].reading.seconds
-}
 
 // How long a wait lasts at the average rate of readings, over all the walks.
 pub fn App.typical_seconds(self, wait: Size) -> Int {

@@ -6,7 +6,7 @@ import ./formats
 import ./geometry { Position, distance, meter }
 import ./guide { Ranges, Replay, Trial }
 import ./matching { Matching, Reading, Settings }
-import ./park { Park, PointId, Trail }
+import ./park { Park, PointId, Trail, Wait }
 
 pub fn at(x: Int, y: Int) -> Position { Position { x: x * meter, y: y * meter } }
 
@@ -94,7 +94,11 @@ pub fn matched(area: Park, positions: [(Int, Int)]) -> Matching {
 
 pub fn opened(take matching: Matching) -> App { App([Walk("only.walk", matching)]) }
 
-pub fn try_wait(matching: Matching, wait: Size) -> Trial {
+pub fn try_wait(matching: Matching, readings: Size) -> Trial {
+  trial_with(matching, :readings(readings))
+}
+
+pub fn trial_with(matching: Matching, wait: Wait) -> Trial {
   Replay(Frozen.of(matching), Frozen.of(Ranges(matching.area))).try_wait(wait)
 }
 

@@ -1,7 +1,7 @@
 // Reads park files and walk files, and writes a place's line. README.md describes both.
 import ./geometry { Coordinate, Position, max_coordinate, meter }
 import ./matching { Reading }
-import ./park { Park, Place, Trail, Wait, length_through }
+import ./park { Amount, Park, Place, Trail, Wait, length_through }
 
 // The most trail that a park can have in all. Each 1,000 km takes about 60 MB once it's laid out.
 const max_length = 2_000_000 * meter
@@ -130,7 +130,7 @@ fn parse_place(name: Str, words: [Str]) -> ListedPlace {
 
 fn parse_wait(digits: Str) -> Wait {
   number = digits.to_u64() else fail Problem.bad_wait
-  Wait.of(number) else fail Problem.bad_wait
+  :readings(Amount.of(number) else fail Problem.bad_wait)
 }
 
 fn parse_reading(line: Str) -> Reading {

@@ -9,13 +9,14 @@ test "a park file has trails and places, in any order" {
     == [Place { name: "Gate #2: the arch", point: point_at(area, 8, 0), written: "8,0" }]
 }
 
-test "a place's line may end in its own wait" (drawn: Wait) {
-  wait = each(drawn, 0, Int.max_value())
+test "a place's line may end in its own wait" (drawn: Amount) {
+  wait = Wait.readings(each(drawn, 0, Int.max_value()))
   area = parse_park("trail Creek: 0,0 8,0\nplace wait 2: 0,0\twait  {wait}\nplace Gate: 8,0")
   expect area.places.map(place => place.wait) == [wait, none]
 }
 
-test "a place's line reads back as the same place, with the new wait" (wait: Wait?) {
+test "a place's line reads back as the same place, with the new wait" (count: Amount?) {
+  wait = count.map(readings => Wait.readings(readings))
   creek = "trail Creek: 0,0 8,0\n"
   place = parse_park(creek + "place  Gate #2:\t滝 :  +8.000,-0  wait 07").places[0]
   expect place_line(place, none) == "place Gate #2:\t滝: +8.000,-0"
@@ -24,7 +25,7 @@ test "a place's line reads back as the same place, with the new wait" (wait: Wai
 
 test "a place's line can't send commands to the terminal" {
   place = Place { name: "\x1b[2J\u{9b}滝\x07\r", point: 0, written: "0,0" }
-  expect place_line(place, 1) == "place ?[2J?滝??: 0,0 wait 1"
+  expect place_line(place, :readings(1)) == "place ?[2J?滝??: 0,0 wait 1"
 }
 
 // Long enough to have many corners, and small enough to lay out quickly.

@@ -59,7 +59,7 @@ pub fn Replay.new(matching: Frozen<Matching>, ranges: Frozen<Ranges>) -> Replay 
   Replay { matching, ranges, final_route, visits }
 }
 
-// Replays the walk with a guide that waits for `wait` more readings before it trusts a position.
+// Replays the walk with a guide that waits this long before it trusts a position.
 pub fn Replay.try_wait(self, wait: Wait) -> Trial {
   supposed = @ranges.visits(trusted_legs(@matching.steps, wait))
   @trial_of(announce(supposed, wait, @ranges, @matching.steps, @final_route))
@@ -76,13 +76,28 @@ pub fn Replay.trial_of(self, announcements: [Announcement]) -> Trial {
   }
 }
 
-// The leg to each reading, as it looked `wait` readings later. The guide can't know that the walk
-// is about to end, so it never gets to trust the last `wait` of them.
+// The reading at which the guide acts on the reading `about`, or none if the walk ends first.
+// Seconds go by the readings' own times, since the walk's average rate depends on its future.
+fn wait_end(steps: [Step], about: Size, wait: Wait) -> Size? {
+  require about < steps.size
+
+  start = Int(steps[about].reading.seconds)
+  ahead = match wait {
+    :readings(count) => count
+    :seconds(seconds) =>
+      steps[about..].partition_point(step => step.reading.seconds - start < seconds)
+  }
+
+  if ahead < steps.size - about { about + ahead } else { none }
+}
+
+// The leg to each reading, as it looked when its wait ended. The guide can't know that the walk is
+// about to end, so it never gets to trust those that it's still waiting on.
 fn trusted_legs(steps: [Step], wait: Wait) -> Route {
   // From `about` to `now`, these are the ranks in the best explanation so far.
   var ranks = List<Size?>.filled(steps.size, none), legs = Route()
-  for now in wait..steps.size {
-    about = now - wait
+  for about in 0..steps.size {
+    now = wait_end(steps, about, wait) else break
 
     // Once it meets the previous best explanation, the two are the same all the way back.
     var rank: Size = 0
@@ -139,7 +154,8 @@ fn announce(
       }
     }
 
-    (place, about, heard) = (visit.place, visit.arrival, visit.arrival + wait)
+    (place, about) = (visit.place, visit.arrival)
+    heard = wait_end(steps, about, wait) else panic("a leg is only trusted once its wait has ended")
     verdict: Verdict = if not ranges.is_at(place, steps, route, heard) {
       if ranges.touches(place, route[about]) { :late } else { :wrong }
     } else if last_heard.get(place) is some(earlier)

@@ -1,6 +1,6 @@
 import ./counts
 import ./fixtures {
-  at, matched, misleading_walk, ridge_and_creek, tally, try_wait, walked, wavering,
+  at, matched, misleading_walk, ridge_and_creek, tally, trial_with, try_wait, walked, wavering,
 }
 import ./formats
 import ./geometry { Position, distance }
@@ -240,8 +240,8 @@ test "a late announcement doesn't make the next one a repeat, though the visitor
 }
 
 // The verdict is left out, since that's hindsight.
-fn said(matching: Matching, wait: Size) -> List<(Size, Size)> {
-  try_wait(matching, wait).announcements
+fn said(matching: Matching, wait: Wait) -> List<(Size, Size)> {
+  trial_with(matching, wait).announcements
     .map(announcement => (announcement.place, announcement.heard))
 }
 
@@ -257,10 +257,52 @@ test "later readings don't change what has been announced" (strides: Strides, wa
     readings.push((x, height))
   }
 
-  whole = said(matched(ridge_and_creek(), readings), wait)
+  whole = said(matched(ridge_and_creek(), readings), :readings(wait))
   for count in 0..readings.size {
-    expect said(matched(ridge_and_creek(), readings[..count]), wait)
+    expect said(matched(ridge_and_creek(), readings[..count]), :readings(wait))
       == whole.filter(((_, heard)) => heard < count)
+  }
+}
+
+test "nor do they with a wait in seconds, however unevenly they come" (seed: Int) {
+  walk = each(fixtures.ramble(seed, 12), fixtures.loiter(seed, 12))
+  readings = walk.steps.map(step => step.reading)
+  for count in 0..readings.size {
+    so_far = Matching(walk.area, walk.settings, readings[..count])
+    for seconds in [0, 1, 25, 30, 61] {
+      expect said(so_far, :seconds(seconds))
+        == said(walk, :seconds(seconds)).filter(((_, heard)) => heard < count)
+    }
+  }
+}
+
+test "a pause or a burst of readings at the end of a walk doesn't move an earlier announcement" {
+  ending = each("", "; 1000 100,0", "; 51 100,0".repeat(20))
+  expect said(walked(wavering + ending), :seconds(30)) == [(0, 4)]
+}
+
+test "a wait in seconds ends at the first reading that's at least that much later" {
+  (seconds, heard) = each((0, 0), (1, 2), (2, 3), (3, 4), (60, 4), (61, 6))
+  walk = walked("7 100,0; 7 100,0; 8 100,0; 9 100,0; 67 100,0; 67 100,0; 68 100,0")
+  expect said(walk, :seconds(seconds)) == [(0, heard)]
+  expect said(walk, :seconds(each(62, Int.max_value()))).is_empty()
+}
+
+type Interval = Int where 1 <= it <= 40
+
+test "on an evenly spaced walk, seconds are as many readings as cover them" (
+  seed: Int,
+  interval: Interval,
+  drawn: u8,
+) {
+  ramble = fixtures.ramble(seed, 24)
+  readings = List.filled_by(24, index => {
+    Reading { ..ramble.steps[index].reading, seconds: u32(5 + interval * index) }
+  })
+
+  even = Matching(ramble.area, ramble.settings, readings)
+  for seconds in [Int(drawn), 0, 1, interval, interval + 1, 23 * interval, 23 * interval + 1] {
+    expect trial_with(even, :seconds(seconds)) == try_wait(even, seconds.ceil_div(interval))
   }
 }
 
@@ -299,17 +341,30 @@ fn model_visits(place: Size, away: [Int], route: Route) -> List<Visit> {
   visits
 }
 
-fn model_trial(matching: Matching, wait: Size) -> Trial {
+fn model_has_waited(steps: [Step], about: Size, now: Size, wait: Wait) -> Bool {
+  match wait {
+    :readings(count) => now - about >= count
+    :seconds(seconds) => steps[now].reading.seconds - steps[about].reading.seconds >= seconds
+  }
+}
+
+fn model_trial(matching: Matching, wait: Wait) -> Trial {
   final_route = matching.final_route()
   var believed = Route(), trial = Trial { announcements: [], missed: [] }
-  for now in wait..matching.steps.size { believed.push(matching.route(0, now)[now - wait]) }
+  var believed_at = List<Size>()
+  for now in 0..matching.steps.size {
+    while believed.size <= now and model_has_waited(matching.steps, believed.size, now, wait) {
+      believed.push(matching.route(0, now)[believed.size])
+      believed_at.push(now)
+    }
+  }
 
   for place, spot in matching.area.places {
     away = model_distances(matching.area, spot.point)
     visits = model_visits(place, away, final_route)
     var saved = List<Visit>()
     for supposed in model_visits(place, away, believed) {
-      (about, heard) = (supposed.arrival, supposed.arrival + wait)
+      (about, heard) = (supposed.arrival, believed_at[supposed.arrival])
       whereabouts = fixtures.whereabouts(matching, heard)
       is_there = not whereabouts.is_empty() and whereabouts.all(point => away[point] <= 4500)
       was_there = final_route[about].any(point => away[point] <= 4500)
@@ -351,8 +406,10 @@ fn Trial.by_place(self) -> Trial {
 
 test "each wait's announcements, verdicts and missed visits agree with the model" (seed: Int) {
   matching = each(fixtures.ramble(seed, 24), fixtures.loiter(seed, 24))
-  for wait in [0, 1, 2, 3, 6, 23, 24] {
-    trial = try_wait(matching, wait)
+  waits = [0, 1, 2, 3, 6, 23, 24].map(count => Wait.readings(count))
+    + [0, 1, 30, 31, 75, 300].map(seconds => Wait.seconds(seconds))
+  for wait in waits {
+    trial = trial_with(matching, wait)
     expect trial.by_place() == model_trial(matching, wait)
     expect trial.announcements.map(announcement => announcement.heard).is_sorted()
   }
@@ -370,7 +427,7 @@ test "they agree when a whole visit can fit between two readings" (pacing: Pacin
 
   matching = Matching(Frozen.of(ridge_and_creek()), Settings { noise: 1 }, readings)
   for wait in 0..pacing.size {
-    expect try_wait(matching, wait) == model_trial(matching, wait)
+    expect try_wait(matching, wait) == model_trial(matching, :readings(wait))
   }
 }
 

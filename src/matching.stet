@@ -85,6 +85,11 @@ pub fn Step.is_split(self) -> Bool { @join is :unreachable | :off_trail }
 // earlier piece of the walk is settled, so across a gap that's its best one.
 pub fn Step.rank_before(self, rank: Size) -> Size { @candidates.get(rank)?.from else 0 }
 
+// The seconds from the first of these readings to the last.
+pub fn duration(steps: [Step]) -> Int {
+  steps[steps.size - 1].reading.seconds - steps[0].reading.seconds
+}
+
 // The visitor's path to each of a run of readings. It's empty where they were off the trails.
 pub type Route = List<List<PointId>>
 

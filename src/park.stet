@@ -30,8 +30,19 @@ pub fn Trail.length(self) -> Int {
   total
 }
 
-// How many readings an announcement waits for.
-pub type Wait = Int where it >= 0
+// How long an announcement waits.
+pub type Wait = readings(Amount) | seconds(Amount)
+pub type Amount = Int where it >= 0
+
+// A wait is shown as a park file spells it.
+pub Wait is Shown {
+  fn text(self) -> Text {
+    match self {
+      :readings(count) => "{count}"
+      :seconds(seconds) => "{seconds}s"
+    }
+  }
+}
 
 // Something for the guide to announce.
 pub data Place {

@@ -1,7 +1,7 @@
 // The waits that are chosen, and how each wait does over all the walks.
 import ./counts { Counts }
 import ./guide { Announcement, Ranges, Replay, Trial }
-import ./matching { Matching }
+import ./matching { Matching, duration }
 import ./park { Park, Wait }
 
 // The list of waits goes this far at first, and grows to `waits_ahead` beyond the chosen one.
@@ -16,8 +16,9 @@ pub type Tuning {
   // This is copied at every key, so what's large is shared.
   replays: Frozen<List<Replay>>,
   tried: Map<Wait, Frozen<Outcome>> = Map(),
-  // With any longer wait, no walk announces anything.
+  // With any longer wait, in readings or in seconds, no walk announces anything.
   pub readonly longest: Size,
+  longest_seconds: Int,
   // How many waits are listed, from 0 up.
   pub readonly listed: Size = 1,
   pub readonly common: Size = 0,
@@ -32,6 +33,7 @@ pub fn Tuning.new(area: Park, walks: [Frozen<Matching>]) -> Tuning {
     replays: Frozen.of(walks.map(walk => Replay(walk, ranges))),
     own: area.places.map(place => place.wait),
     longest: walks.map(walk => walk.steps.size - 1).max() else panic("there's a walk"),
+    longest_seconds: walks.map(walk => duration(walk.steps)).max() else panic("there's a walk"),
   }
 
   tuning.set_common(0)
@@ -43,7 +45,7 @@ pub fn Tuning.new(area: Park, walks: [Frozen<Matching>]) -> Tuning {
 pub fn Tuning.set_common(edit self, wait: Int) {
   common = wait.clamp(0, @longest)
   last = min(max(common + waits_ahead, last_opening_wait), @longest)
-  for listed in 0..=last { @try_wait(listed) }
+  for listed in 0..=last { @try_wait(:readings(listed)) }
   (@common, @listed) = (common, max(@listed, last + 1))
 }
 
@@ -61,13 +63,17 @@ pub fn Tuning.set_own(edit self, place: Size, own: Wait?) {
 }
 
 pub fn Tuning.shorten(edit self, place: Size) {
-  wait = @wait_of(place)
-  if wait > 0 { @set_own(place, wait - 1) }
+  match @wait_of(place) {
+    :readings(count) => if count > 0 { @set_own(place, :readings(count - 1)) }
+    :seconds(seconds) => if seconds > 0 { @set_own(place, :seconds(seconds - 1)) }
+  }
 }
 
 pub fn Tuning.lengthen(edit self, place: Size) {
-  wait = @wait_of(place)
-  if wait < @longest { @set_own(place, wait + 1) }
+  match @wait_of(place) {
+    :readings(count) => if count < @longest { @set_own(place, :readings(count + 1)) }
+    :seconds(seconds) => if seconds < @longest_seconds { @set_own(place, :seconds(seconds + 1)) }
+  }
 }
 
 // Gives each place its best wait as its own.
@@ -75,16 +81,18 @@ pub fn Tuning.take_best(edit self) {
   // No listed wait, given to every place, would have fewer faults.
   claim every wait in 0..@listed {
     range_list(0, @own.size).sum(place => @present_faults(place))
-      <= range_list(0, @own.size).sum(place => faults_at(@tried, place, wait))
+      <= range_list(0, @own.size).sum(place => faults_at(@tried, place, :readings(wait)))
   }
 
   for place in 0..@own.size {
     invariant every done in 0..place {
-      every wait in 0..@listed { @present_faults(done) <= faults_at(@tried, done, wait) }
+      every wait in 0..@listed {
+        @present_faults(done) <= faults_at(@tried, done, :readings(wait))
+      }
     }
 
     if @best(place) is some(best) {
-      @own[place] = best
+      @own[place] = :readings(best)
     } else if @counts_at(place, @wait_of(place)).faults() > 0 {
       // Its own wait is beyond the list, and does worse than every listed one. See NOTES.md.
       @own[place] = none
@@ -100,10 +108,10 @@ spec fn faults_at(tried: Map<Wait, Frozen<Outcome>>, place: Int, wait: Wait) -> 
 
 spec fn Tuning.present_faults(self, place: Int) -> Int {
   own = @own.get(place) else return 0
-  faults_at(@tried, place, own else @common)
+  faults_at(@tried, place, own else :readings(@common))
 }
 
-pub fn Tuning.wait_of(self, place: Size) -> Wait { @own[place] else @common }
+pub fn Tuning.wait_of(self, place: Size) -> Wait { @own[place] else :readings(@common) }
 
 fn Tuning.try_wait(edit self, wait: Wait) {
   if @tried.has(wait) { return }
@@ -121,11 +129,12 @@ pub fn Tuning.trial(self, walk: Size) -> Trial {
   // Whether a place is announced, and its verdict, go by its wait and no other's.
   claim every said: Announcement {
     if said.place < @own.size {
-      result.announcements.has(said) == @is_heard(said, walk, @own[said.place] else @common)
+      result.announcements.has(said)
+        == @is_heard(said, walk, @own[said.place] else :readings(@common))
     }
   }
 
-  waits = @own.map(own => own else @common)
+  waits = @own.map(own => own else :readings(@common))
   var announcements = List<Announcement>()
   distinct = Set.of(waits).keys()
   for done, wait in distinct {
@@ -169,7 +178,9 @@ pub fn Tuning.counts_at(self, place: Size, wait: Wait) -> Counts { @outcome(wait
 // The counts with each listed wait as the common one.
 pub fn Tuning.totals(self) -> List<Counts> {
   List.filled_by(@listed, common => {
-    counts.total(List.filled_by(@own.size, place => @counts_at(place, @own[place] else common)))
+    counts.total(
+      List.filled_by(@own.size, place => @counts_at(place, @own[place] else :readings(common)))
+    )
   })
 }
 
@@ -177,14 +188,14 @@ pub fn Tuning.totals(self) -> List<Counts> {
 pub fn Tuning.best(self, place: Size) -> Size? {
   claim if result is some(best) {
     best < @listed and every wait in 0..@listed {
-      faults_at(@tried, place, best) <= faults_at(@tried, place, wait)
+      faults_at(@tried, place, :readings(best)) <= faults_at(@tried, place, :readings(wait))
     }
   }
 
   claim if result is none {
-    every wait in 0..@listed { faults_at(@tried, place, wait) == 0 }
+    every wait in 0..@listed { faults_at(@tried, place, :readings(wait)) == 0 }
   }
 
-  by_wait = List.filled_by(@listed, wait => @counts_at(place, wait))
+  by_wait = List.filled_by(@listed, wait => @counts_at(place, :readings(wait)))
   if by_wait.all(total => total == Counts {}) { none } else { counts.best_wait(by_wait) }
 }

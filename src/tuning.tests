@@ -1,4 +1,4 @@
-import ./fixtures { tally, try_wait }
+import ./fixtures { tally, trial_with, try_wait }
 import ./formats
 
 fn tuned(walks: [Matching]) -> Tuning { Tuning(walks[0].area, walks.map(walk => Frozen.of(walk))) }
@@ -33,13 +33,15 @@ fn Trial.only(self, place: Size) -> Trial {
 
 type PlaceIndex = Size where it < 4
 type ShortWait = Size where it <= 21
-type Change = common(ShortWait) | own(PlaceIndex, ShortWait?)
+type ShortTime = Size where it <= 300
+type Change = common(ShortWait) | own(PlaceIndex, ShortWait?) | own_seconds(PlaceIndex, ShortTime)
 type Changes = List<Change> where it.size <= 8
 
 fn Tuning.apply(edit self, change: Change) {
   match change {
     :common(wait) => @set_common(wait)
-    :own(place, wait) => @set_own(place, wait)
+    :own(place, wait) => @set_own(place, wait.map(count => Wait.readings(count)))
+    :own_seconds(place, seconds) => @set_own(place, :seconds(seconds))
   }
 }
 
@@ -53,7 +55,8 @@ test "a place does just as it would if all had its wait, whatever the others' ar
     tuning.apply(change)
     for index, walk in walks {
       for place in 0..4 {
-        expect tuning.trial(index).only(place) == try_wait(walk, tuning.wait_of(place)).only(place)
+        expect tuning.trial(index).only(place)
+          == trial_with(walk, tuning.wait_of(place)).only(place)
       }
 
       expect tuning.trial(index).announcements.map(said => (said.heard, said.about)).is_sorted()
@@ -77,7 +80,8 @@ test "announcements that play together come in order of arrival" {
 
 test "an own wait never lengthens the list" {
   var tuning = tuned([fixtures.ramble(1, 100)])
-  tuning.set_own(0, each(60, 70, Int.max_value()))
+  amount = each(60, 70, 900, Int.max_value())
+  tuning.set_own(0, each(Wait.readings(amount), Wait.seconds(amount)))
   expect tuning.totals().size == 61
 }
 
@@ -101,7 +105,9 @@ test "a place with no best wait keeps its own, unless that has a fault" {
   heights = List.filled(68, 10) + [5, 20, 20]
   readings = [(100, 12), (120, 10), (140, 10)][..] + heights.map(y => (160, y))
   var tuning = tuned([fixtures.matched(fixtures.side_by_side(), readings)])
-  (own, wrong, kept) = each((69, 0, some(Wait(69))), (71, 1, none))
+  (count, wrong, is_kept) = each((69, 0, true), (71, 1, false))
+  own = each(Wait.readings(count), Wait.seconds(10 * count))
+  kept: Wait? = if is_kept { own } else { none }
   tuning.set_own(0, own)
   expect tuning.best(0) is none and tuning.counts_at(0, own).wrong == wrong
   tuning.take_best()
