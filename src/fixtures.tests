@@ -160,6 +160,13 @@ pub fn walked(readings: Str, area: Park = side_by_side()) -> Matching {
 // The visitor stands at that waterfall, while the live guess flips to the ridge and back twice.
 pub const wavering = "0 100,8; 10 100,14; 20 100,6; 30 100,14; 40 100,6; 50 100,0"
 
+// The same with a reading each second, and a guess that flips to the ridge and back after 12 of
+// them.
+pub fn slow_flip() -> Text {
+  heights = List.filled(12, 9) + List.filled(3, 20) + List.filled(85, 0)
+  List.filled_by(100, second => "{second} 100,{heights[second]}").join(";")
+}
+
 // A park file with that waterfall on its third line, which ends in `ending`.
 pub fn three_places(ending: Str = "") -> Text {
   """

@@ -13,7 +13,7 @@ pub table Problem  | message: LogLine {
   short_trail      | "a trail needs at least two different positions"
   too_much_trail   | "a park can have at most 2,000 km of trail, and this trail takes it past that"
   not_one_position | "a place has exactly one position"
-  bad_wait         | "a place's position can only be followed by `wait N`, with a whole number from 0"
+  bad_wait         | "a place's position can only be followed by `wait N` (readings) or `wait Ns` (seconds), with a whole number from 0"
   place_off_trail  | "a place has to be within 4 m of a trail point"
   no_trails        | "there are no trails"
   bad_reading      | "expected `SECONDS X,Y`, where SECONDS is a whole number from 0 to 4294967295"
@@ -120,7 +120,7 @@ fn parse_place(name: Str, words: [Str]) -> ListedPlace {
   position = parse_position(written)
   wait: Wait? = match words[1..] {
     [] => none
-    ["wait", digits] => parse_wait(digits)
+    ["wait", word] => parse_wait(word)
     [other, ..] if other.has(',') => fail Problem.not_one_position
     else => fail Problem.bad_wait
   }
@@ -128,9 +128,10 @@ fn parse_place(name: Str, words: [Str]) -> ListedPlace {
   ListedPlace { name, position, written, wait }
 }
 
-fn parse_wait(digits: Str) -> Wait {
-  number = digits.to_u64() else fail Problem.bad_wait
-  :readings(Amount.of(number) else fail Problem.bad_wait)
+fn parse_wait(word: Str) -> Wait {
+  number = word.trim_suffix("s").to_u64() else fail Problem.bad_wait
+  amount = Amount.of(number) else fail Problem.bad_wait
+  if word.ends_with("s") { :seconds(amount) } else { :readings(amount) }
 }
 
 fn parse_reading(line: Str) -> Reading {

@@ -10,13 +10,14 @@ test "a park file has trails and places, in any order" {
 }
 
 test "a place's line may end in its own wait" (drawn: Amount) {
-  wait = Wait.readings(each(drawn, 0, Int.max_value()))
-  area = parse_park("trail Creek: 0,0 8,0\nplace wait 2: 0,0\twait  {wait}\nplace Gate: 8,0")
+  amount = each(drawn, 0, Int.max_value())
+  (unit, wait) = each(("", Wait.readings(amount)), ("s", Wait.seconds(amount)))
+  area =
+    parse_park("trail Creek: 0,0 8,0\nplace wait 2: 0,0\twait  {amount}{unit}\nplace Gate: 8,0")
   expect area.places.map(place => place.wait) == [wait, none]
 }
 
-test "a place's line reads back as the same place, with the new wait" (count: Amount?) {
-  wait = count.map(readings => Wait.readings(readings))
+test "a place's line reads back as the same place, with the new wait" (wait: Wait?) {
   creek = "trail Creek: 0,0 8,0\n"
   place = parse_park(creek + "place  Gate #2:\t滝 :  +8.000,-0  wait 07").places[0]
   expect place_line(place, none) == "place Gate #2:\t滝: +8.000,-0"
@@ -75,6 +76,10 @@ test "a mistake in a park file has a line number" {
     ("place A: 0,0 wait 3 4", Problem.bad_wait),
     ("place A: 0,0 Wait 3", Problem.bad_wait),
     ("place A: 0,0 wait 9223372036854775808", Problem.bad_wait),
+    ("place A: 0,0 wait 9223372036854775808s", Problem.bad_wait),
+    ("place A: 0,0 wait +1s", Problem.bad_wait),
+    ("place A: 0,0 wait 30ss", Problem.bad_wait),
+    ("place A: 0,0 wait 30ms", Problem.bad_wait),
     ("trail A: 0,0 4,0 wait 3", Problem.bad_position),
     ("place A: 4,5", Problem.place_off_trail),
   )

@@ -157,10 +157,10 @@ test "a bad command line is refused" {
   expect main() == 2
 }
 
-fn prepare_two_walks(waterfall_ending: Str = "") {
+fn prepare_two_walks(waterfall_ending: Str = "", second_walk: Str = fixtures.crossing) {
   park = fixtures.three_places(waterfall_ending)
   prepare(park, fixtures.wavering.replace(";", "\n"), "my.park my.walk b.walk")
-  io.save("b.walk", fixtures.crossing.replace(";", "\n"))
+  io.save("b.walk", second_walk.replace(";", "\n"))
 }
 
 // What the program prints once it has left the full screen.
@@ -185,6 +185,28 @@ test "q prints a line for each place whose own wait isn't the file's" {
   expect main() == 0 and printed() == lines and Fs.files == files
 }
 
+test "q prints a wait in seconds with its s" {
+  (wait, keys, lines) = each(
+    ("21s", "4[q", "place Waterfall: 100,0 wait 20s\n"),
+    ("21s", "4[]q", ""),
+    ("21s", "4cq", "place Waterfall: 100,0\n"),
+    ("100s", "4]q", ""),
+    ("100s", "4[q", "place Waterfall: 100,0 wait 99s\n"),
+  )
+  prepare_two_walks("wait {wait}", fixtures.slow_flip())
+  Stdin.after(1s, keys)
+  expect main() == 0 and printed() == lines
+}
+
+test "0s isn't the same own wait as 0" {
+  park = fixtures.three_places()
+    .replace("300.0,1", "300.0,1 wait 0s")
+    .replace("Bench: 20,20", "Bench: 20,20 wait 5s")
+  prepare(park, fixtures.crossing.replace(";", "\n"), "my.park my.walk")
+  Stdin.after(1s, "4\x1b[Bc][q")
+  expect main() == 0 and printed() == "place Bridge: 300.0,1 wait 0\n"
+}
+
 test "q prints the sample's lines too" {
   run_as_written()
   Stdin.after(1s, "4bq")
@@ -204,9 +226,10 @@ test "Ctrl-C and a signal print no lines" {
 }
 
 test "a park with a bad wait is a bad file" {
-  prepare_two_walks(each("wait", "wait -1", "wait 1.5", "wait 3 4"))
+  wait = each("", "-1", "1.5", "3 4", "s", "30 s", "30S", "1.5s", "-1s", "2m")
+  prepare_two_walks("wait {wait}")
   expect main() == 1 and Stdout.out.is_empty()
   expect Log.lines == [
-    "which-trail: my.park, line 3: a place's position can only be followed by `wait N`, with a whole number from 0",
+    "which-trail: my.park, line 3: a place's position can only be followed by `wait N` (readings) or `wait Ns` (seconds), with a whole number from 0",
   ]
 }

@@ -273,6 +273,16 @@ test "the first tab doesn't depend on the future, whatever the wait and the keys
     == live_screens(opened(other), reading, wait, keys)
 }
 
+test "the first tab doesn't depend on the future with a wait in seconds" {
+  area = formats.parse_park(fixtures.three_places("wait {each(1, 20, 30)}s"))
+  walk = fixtures.walked(fixtures.wavering, area)
+  for reading in 0..walk.steps.size {
+    other = with_another_future(walk, reading, fixtures.at(100, 20))
+    expect live_screens(opened(walk), reading, 0, ["", "p"])
+      == live_screens(opened(other), reading, 0, ["", "p"])
+  }
+}
+
 test "the first tab neither shows a missed visit nor stops at one" {
   walk = fixtures.matched(fixtures.ridge_and_creek(), [(140, -8), (164, -8), (180, -8)])
   (third, live) = (screen(walk, "3]]" + right), screen(walk, "1]]" + right))
@@ -347,11 +357,7 @@ test "each row of the third tab has its wait's own counts, and only the best is 
   }
 }
 
-// A reading each second, with a guess that flips to the ridge and back after 12 of them.
-fn slow_flip() -> Matching {
-  heights = List.filled(12, 9) + List.filled(3, 20) + List.filled(85, 0)
-  fixtures.walked(List.filled_by(100, second => "{second} 100,{heights[second]}").join(";"))
-}
+fn slow_flip() -> Matching { fixtures.walked(fixtures.slow_flip()) }
 
 test "the list of waits starts with 0 to 60, and grows to 8 beyond the chosen one" {
   var state = opened(slow_flip())
@@ -742,6 +748,81 @@ test "f goes to where a missed place is reached" {
 }
 
 test "with no fault, f doesn't even pause" { expect after("4{down} f").0.is_playing }
+
+fn walks_in(park_file: Str, files: [Text]) -> List<Walk> {
+  area = formats.parse_park(park_file) catch _ { panic("the park is valid") }
+  files.map(readings => Walk("my.walk", fixtures.walked(readings, area)))
+}
+
+// One walk has a reading every 10 seconds, and the other has one each second.
+fn two_rates(waterfall_wait: Str) -> List<Walk> {
+  walks_in(fixtures.three_places("wait {waterfall_wait}"), [
+    fixtures.wavering,
+    fixtures.slow_flip(),
+  ])
+}
+
+// The readings with an announcement in the shown walk, counting from 1 as the screen does.
+fn announced(state: App) -> List<Int> { state.trial.announcements.map(said => said.heard + 1) }
+
+test "a wait in seconds suits walks with different rates of readings" {
+  walks = two_rates("30s")
+  expect rows_after("4", walks)[1] == "Waterfall 30s 3 2 0 0 0 0"
+  expect rows_after("3", walks)[1] == "0 (0 s) ★ 2 0 0 0 0"
+  (state, shown) = after(end, walks)
+  expect state.tuning.totals() == List.filled(61, counts.Counts { right: 2 })
+  expect announced(state) == [5] and shown.contains("Wait 0       ♪\n")
+  expect announced(after(".", walks).0) == [31]
+}
+
+test "[ and ] change a wait in seconds by one, from 0s to the greatest duration, and c drops it" {
+  (wait, keys, row) = each(
+    ("21s", "", "21s 3 2 0 0 0 0"),
+    ("21s", "[", "20s 3 2 0 0 1 0"),
+    ("21s", "c3]]]4", "(3) 3 2 0 0 1 0"),
+    ("1s", "[[", "0s 3 2 0 0 3 0"),
+    ("98s", "]]]", "99s 3 1 0 0 0 1"),
+    ("100s", "]", "100s 3 0 0 0 0 2"),
+    ("100s", "[", "99s 3 1 0 0 0 1"),
+  )
+  expect rows_after("4{keys}", two_rates(wait))[1] == "Waterfall {row}"
+}
+
+test "] goes by the walk that lasts longest, and not the one with the most readings or latest end" {
+  walks = walks_in(fixtures.three_places("wait 58s"), [
+    fixtures.wavering,
+    "100 100,0; 160 100,0",
+    "900 100,0",
+  ])
+  expect rows_after("4]]]", walks)[1].starts_with("Waterfall 60s ")
+}
+
+test "a wait as long as a walk lasts is announced at its last reading" {
+  expect announced(after("4]]].", two_rates("98s")).0) == [100]
+}
+
+test "f goes by a wait in seconds" {
+  state = after("4[f", two_rates("21s")).0
+  expect (state.walk, state.reading + 1) == (0, 5)
+}
+
+test "seconds are rounded up to a reading, and a walk that lasts less misses the place" {
+  (seconds, outcome) = each(
+    (20, "0:40 Bridge right"),
+    (21, "1:00 Bridge late"),
+    (40, "1:00 Bridge late"),
+    (41, "0:20 Bridge missed"),
+  )
+  park_file = fixtures.three_places().replace("300.0,1", "300.0,1 wait {seconds}s")
+  expect rows_after("3", walks_in(park_file, [fixtures.crossing]))[5..] == [outcome]
+}
+
+test "a walk that takes no time announces a place at 0s, and misses it at 1s" {
+  readings = each("0 100,0", "5 100,0; 5 100,0; 5 100,0")
+  (wait, totals) = each(("0s", "1 0 0 0 0"), ("1s", "0 0 0 0 1"))
+  walks = walks_in(fixtures.three_places("wait {wait}"), [readings])
+  expect rows_after("4", walks)[1] == "Waterfall {wait} 0 {totals}"
+}
 
 test "the whole help fits in 80 by 24" {
   shown = sample_screen(each("?", "4?"))
