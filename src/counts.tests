@@ -5,10 +5,11 @@ fn trial_with(heard: [(Size, Verdict)], missed: [Size]) -> Trial {
     announcements: heard.map(((place, verdict)) => Announcement {
       place,
       about: 0,
+      along: 0,
       heard: 0,
       verdict,
     }),
-    missed: missed.map(place => Visit { place, first: 0, arrival: 0, last: 0 }),
+    missed: missed.map(place => Visit { place, first: 0, arrival: 0, along: 0, last: 0 }),
   }
 }
 

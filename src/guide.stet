@@ -20,12 +20,13 @@ pub type Verdict =
   | late   // They were there, but have moved on or can't be placed.
   | wrong  // They weren't there.
 
-// The guide decides that the visitor arrived at the reading `about`, and says so at `heard`.
-pub data Announcement { place: Size, about: Size, heard: Size, verdict: Verdict }
+// The guide decides that the visitor arrived at the reading `about`, `along` points into its leg,
+// and says so at `heard`.
+pub data Announcement { place: Size, about: Size, along: Size, heard: Size, verdict: Verdict }
 
 // A visit to a place. The legs to the readings from `first` to `last` are at least partly in range,
-// and `arrival` is the first that comes close enough to announce it.
-pub data Visit { place: Size, first: Size, arrival: Size, last: Size }
+// and `arrival` is the first that comes close enough to announce it, `along` points into its leg.
+pub data Visit { place: Size, first: Size, arrival: Size, along: Size, last: Size }
 
 // `missed` has the final route's visits that were never announced.
 pub data Trial { announcements: List<Announcement>, missed: List<Visit> }
@@ -71,7 +72,9 @@ pub fn Replay.trial_of(self, announcements: [Announcement]) -> Trial {
   claim every said: Announcement { result.announcements.has(said) == announcements.has(said) }
 
   Trial {
-    announcements: announcements.sorted_by(said => (said.heard, said.about)),
+    announcements: announcements.sorted_by(
+      said => (said.heard, said.about, said.along, said.place)
+    ),
     missed: missed_visits(@visits, announcements),
   }
 }
@@ -166,7 +169,7 @@ fn announce(
     }
 
     if verdict is :right | :again { last_heard[place] = heard }
-    announcements.push(Announcement { place, about, heard, verdict })
+    announcements.push(Announcement { place, about, along: visit.along, heard, verdict })
   }
 
   announcements
@@ -267,7 +270,7 @@ fn Ranges.visits(self, route: Route) -> List<Visit> {
   var visits = List<Visit>(), approaches = Map<Size, Approach>()
   for reading, leg in route {
     // A stray reading has no points, so it doesn't end a visit and have the place announced again.
-    for point in leg {
+    for along, point in leg {
       nearby = @at(point)
       approaches.retain((place, _) => nearby.any(near => near.place == place))
       for near in nearby {
@@ -280,6 +283,7 @@ fn Ranges.visits(self, route: Route) -> List<Visit> {
             place: near.place,
             first: approach.first,
             arrival: reading,
+            along,
             last: reading,
           })
         }

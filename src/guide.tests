@@ -18,7 +18,7 @@ fn along_the_creek(distances: [Int]) -> Matching {
 
 test "without a wait, the waterfall is announced to a visitor on the ridge" {
   expect try_wait(misleading_walk(), 0).announcements
-    == [Announcement { place: 0, about: 2, heard: 2, verdict: :wrong }]
+    == [Announcement { place: 0, about: 2, along: 2, heard: 2, verdict: :wrong }]
 }
 
 test "a wait that lasts until the ridge turns keeps the guide quiet" {
@@ -47,7 +47,8 @@ test "a longer wait makes a real visit late, and then misses it" {
   expect verdicts(matching, 0) == [:right] and verdicts(matching, 3) == [:right]
   expect verdicts(matching, 5) == [:late] and try_wait(matching, 5).missed.is_empty()
   expect verdicts(matching, 7).is_empty()
-  expect try_wait(matching, 7).missed == [Visit { place: 0, first: 0, arrival: 2, last: 7 }]
+  expect try_wait(matching, 7).missed
+    == [Visit { place: 0, first: 0, arrival: 2, along: 1, last: 7 }]
 }
 
 test "a place that's passed between two readings is announced, but late" {
@@ -96,7 +97,8 @@ test "one reading that's far from a place is enough to end a visit" {
 test "an announcement that plays after a visit has ended doesn't make up for missing it" {
   // The first visit is announced at the last reading, 90 m after the visitor has passed by again.
   trial = try_wait(exactly_at([0, 9000, -9000]), 2)
-  expect trial.announcements == [Announcement { place: 0, about: 0, heard: 2, verdict: :late }]
+  expect trial.announcements
+    == [Announcement { place: 0, about: 0, along: 0, heard: 2, verdict: :late }]
   expect trial.missed.map(visit => visit.arrival) == [2]
 }
 
@@ -150,7 +152,7 @@ test "announcing one place doesn't make up for missing another" {
   expect area.add_place("Lookout", at(160, 20))
   trial = try_wait(matched(area, [(140, 9), (154, 9), (168, 9), (182, 9), (200, 45)]), 0)
   expect trial.announcements.first()
-    == Announcement { place: 0, about: 2, heard: 2, verdict: :wrong }
+    == Announcement { place: 0, about: 2, along: 2, heard: 2, verdict: :wrong }
   expect trial.missed.map(visit => visit.place) == [1]
 }
 
@@ -215,8 +217,9 @@ test "going beyond 45 m between two readings is leaving" {
 
 test "if one leg ends a visit and begins another, an announcement there saves just the second" {
   trial = try_wait(round_the_pond(), 2)
-  expect trial.announcements == [Announcement { place: 0, about: 0, heard: 2, verdict: :right }]
-  expect trial.missed == [Visit { place: 0, first: 0, arrival: 0, last: 2 }]
+  expect trial.announcements
+    == [Announcement { place: 0, about: 0, along: 0, heard: 2, verdict: :right }]
+  expect trial.missed == [Visit { place: 0, first: 0, arrival: 0, along: 0, last: 2 }]
 }
 
 test "neither kind of gap is leaving" {
@@ -328,14 +331,14 @@ fn model_distances(area: Park, start: PointId) -> List<Int> {
 
 // A visit is an unbroken run of points within 45 m, of which one is within 20 m.
 fn model_visits(place: Size, away: [Int], route: Route) -> List<Visit> {
-  var track = List<(Size, Int)>(), visits = List<Visit>()
+  var track = List<(Size, Size, Int)>(), visits = List<Visit>()
   for reading, leg in route {
-    for point in leg { track.push((reading, away[point])) }
+    for along, point in leg { track.push((reading, along, away[point])) }
   }
 
-  for run in track.split_where(((_, walked)) => walked > 4500) {
-    (arrival, _) = run.first_where(((_, walked)) => walked <= 2000) else continue
-    visits.push(Visit { place, first: run[0].0, arrival, last: run[run.size - 1].0 })
+  for run in track.split_where(((_, _, walked)) => walked > 4500) {
+    (arrival, along, _) = run.first_where(((_, _, walked)) => walked <= 2000) else continue
+    visits.push(Visit { place, first: run[0].0, arrival, along, last: run[run.size - 1].0 })
   }
 
   visits
@@ -382,7 +385,7 @@ fn model_trial(matching: Matching, wait: Wait) -> Trial {
         if was_there { :late } else { :wrong }
       }
 
-      trial.announcements.push(Announcement { place, about, heard, verdict })
+      trial.announcements.push(Announcement { place, about, along: supposed.along, heard, verdict })
       if (is_there or final_route[heard].is_empty())
           and visits.last_where(visit => visit.first <= heard <= visit.last) is some(current) {
         saved.push(current)

@@ -78,6 +78,19 @@ test "announcements that play together come in order of arrival" {
   expect trial.heard_at(1).map(said => area.places[said.place].name) == ["First", "Second", "Third"]
 }
 
+test "so do those that act on one leg after different waits, and then in the file's order" {
+  area = formats.parse_park("""
+    trail Creek: 0,0 400,0
+    place Fourth: 180,0 wait 1
+    place Second: 160,0 wait 60s
+    place Third: 160,0 wait 1
+    place First: 140,0 wait 5s
+    """)
+  trial = tuned([fixtures.walked("0 100,0; 60 180,0; 120 180,0", area)]).trial(0)
+  expect trial.heard_at(2).map(said => area.places[said.place].name)
+    == ["First", "Second", "Third", "Fourth"]
+}
+
 test "an own wait never lengthens the list" {
   var tuning = tuned([fixtures.ramble(1, 100)])
   amount = each(60, 70, 900, Int.max_value())
