@@ -18,7 +18,7 @@ const keys: List<(Text, Text)> = [
 const place_keys: List<(Text, Text)> = [
   ("[ ]", "on tab 4, give the selected place a shorter or longer wait of its own"),
   ("c", "on tab 4, return it to the common wait"),
-  ("b", "on tab 4, give every place its Best as its own wait"),
+  ("b", "on tab 4, give every place its Best, unless its seconds do as well"),
   ("f", "on tab 4, show the selected place's next fault, in any walk"),
 ]
 

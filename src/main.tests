@@ -190,6 +190,8 @@ test "q prints a wait in seconds with its s" {
     ("21s", "4[q", "place Waterfall: 100,0 wait 20s\n"),
     ("21s", "4[]q", ""),
     ("21s", "4cq", "place Waterfall: 100,0\n"),
+    ("30s", "4bq", ""),
+    ("12s", "4bq", "place Waterfall: 100,0 wait 3\n"),
     ("100s", "4]q", ""),
     ("100s", "4[q", "place Waterfall: 100,0 wait 99s\n"),
   )
@@ -203,8 +205,9 @@ test "0s isn't the same own wait as 0" {
     .replace("300.0,1", "300.0,1 wait 0s")
     .replace("Bench: 20,20", "Bench: 20,20 wait 5s")
   prepare(park, fixtures.crossing.replace(";", "\n"), "my.park my.walk")
-  Stdin.after(1s, "4\x1b[Bc][q")
-  expect main() == 0 and printed() == "place Bridge: 300.0,1 wait 0\n"
+  (keys, lines) = each(("4bq", ""), ("4\x1b[Bc][q", "place Bridge: 300.0,1 wait 0\n"))
+  Stdin.after(1s, keys)
+  expect main() == 0 and printed() == lines
 }
 
 test "q prints the sample's lines too" {

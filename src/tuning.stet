@@ -76,7 +76,7 @@ pub fn Tuning.lengthen(edit self, place: Size) {
   }
 }
 
-// Gives each place its best wait as its own.
+// Gives each place its best wait as its own, unless it has one in seconds that does as well.
 pub fn Tuning.take_best(edit self) {
   // No listed wait, given to every place, would have fewer faults.
   claim every wait in 0..@listed {
@@ -91,10 +91,13 @@ pub fn Tuning.take_best(edit self) {
       }
     }
 
+    present = @wait_of(place)
+    faults = @counts_at(place, present).faults()
     if @best(place) is some(best) {
-      @own[place] = :readings(best)
-    } else if @counts_at(place, @wait_of(place)).faults() > 0 {
-      // Its own wait is beyond the list, and does worse than every listed one. See NOTES.md.
+      is_kept = present is :seconds(_) and faults <= @counts_at(place, :readings(best)).faults()
+      if not is_kept { @own[place] = :readings(best) }
+    } else if faults > 0 {
+      // Its own wait isn't in the list, and does worse than every listed one.
       @own[place] = none
     }
   }

@@ -824,6 +824,39 @@ test "a walk that takes no time announces a place at 0s, and misses it at 1s" {
   expect rows_after("4", walks)[1] == "Waterfall {wait} 0 {totals}"
 }
 
+test "b keeps a wait in seconds that has no more faults than Best, and replaces any other" {
+  (wait, before, row) = each(
+    ("30s", "2 0 0 0 0", "30s 3 2 0 0 0 0"),
+    ("20s", "2 0 0 1 0", "20s 3 2 0 0 1 0"),
+    ("12s", "2 0 0 2 0", "3 3 2 0 0 1 0"),
+    ("4", "2 0 0 1 0", "3 3 2 0 0 1 0"),
+  )
+  expect rows_after("4", two_rates(wait))[1] == "Waterfall {wait} 3 {before}"
+  expect rows_after("4b", two_rates(wait))[1] == "Waterfall {row}"
+}
+
+test "the sample's waterfall needs more than 20 seconds, and no more than 30" {
+  (wait, totals) = each(("20s", "1 1 0 0 0"), ("30s", "1 0 0 0 0"), ("31s", "0 0 1 0 0"))
+  expect rows_after("4", sample_with(wait))[1] == "Waterfall {wait} 3 {totals}"
+}
+
+test "b keeps the sample's waterfall at 30s" {
+  state = after("4b", sample_with("30s")).0
+  expect state.trial.announcements.filter(said => said.place == 0).map(said => said.heard + 1)
+    == [88]
+  expect state.changed_lines()
+    == ["place Lookout: 190,170 wait 0", "place Old Quarry: 304,90 wait 0"]
+}
+
+const sample_park: [u8] = embed "../samples/alder-falls.park"
+
+fn sample_with(waterfall_wait: Str) -> List<Walk> {
+  area =
+    formats.parse_park(sample_park.utf8_lossy().replace("188,8", "188,8 wait {waterfall_wait}"))
+  readings = sample.matched(Settings {}).steps.map(step => step.reading)
+  [Walk("sample", Matching(Frozen.of(area), Settings {}, readings))]
+}
+
 test "the whole help fits in 80 by 24" {
   shown = sample_screen(each("?", "4?"))
   for entry in ["← →   step", ", .   show", "1-4   choose", "zoom the map", "? missed"] {
