@@ -81,32 +81,50 @@ pub fn Tuning.take_best(edit self) {
   // No listed wait, given to every place, would have fewer faults.
   claim every wait in 0..@listed {
     range_list(0, @own.size).sum(place => @present_faults(place))
-      <= range_list(0, @own.size).sum(place => faults_at(@tried, place, :readings(wait)))
+      <= range_list(0, @own.size).sum(place => listed_faults(@tried, place, wait))
   }
 
   for place in 0..@own.size {
     invariant every done in 0..place {
-      every wait in 0..@listed {
-        @present_faults(done) <= faults_at(@tried, done, :readings(wait))
-      }
+      every wait in 0..@listed { @present_faults(done) <= listed_faults(@tried, done, wait) }
     }
 
-    present = @wait_of(place)
-    faults = @counts_at(place, present).faults()
-    if @best(place) is some(best) {
-      is_kept = present is :seconds(_) and faults <= @counts_at(place, :readings(best)).faults()
-      if not is_kept { @own[place] = :readings(best) }
-    } else if faults > 0 {
-      // Its own wait isn't in the list, and does worse than every listed one.
-      @own[place] = none
+    @own[place] = @best_own(place)
+  }
+}
+
+fn Tuning.best_own(self, place: Size) -> Wait? {
+  claim every wait in 0..@listed {
+    faults_at(@tried, place, result else :readings(@common)) <= listed_faults(@tried, place, wait)
+  }
+
+  // A wait in seconds is given up only if some listed wait has fewer faults.
+  claim if @own[place] is some(own) and own is :seconds(_) and result != own {
+    any wait in 0..@listed {
+      listed_faults(@tried, place, wait) < faults_at(@tried, place, own)
     }
   }
+
+  present = @wait_of(place)
+  faults = @counts_at(place, present).faults()
+  best = @best(place) else {
+    // No listed wait has a fault, and the common wait is one of them.
+    prove listed_faults(@tried, place, @common) == 0
+    return if faults == 0 { @own[place] } else { none }
+  }
+
+  is_kept = present is :seconds(_) and faults <= @counts_at(place, :readings(best)).faults()
+  if is_kept { present } else { :readings(best) }
 }
 
 spec fn faults_at(tried: Map<Wait, Frozen<Outcome>>, place: Int, wait: Wait) -> Int {
   outcome = tried.get(wait) else return 0
   total = outcome.by_place.get(place) else return 0
   total.wrong + total.late + total.again + total.missed
+}
+
+spec fn listed_faults(tried: Map<Wait, Frozen<Outcome>>, place: Int, readings: Size) -> Int {
+  faults_at(tried, place, :readings(readings))
 }
 
 spec fn Tuning.present_faults(self, place: Int) -> Int {
@@ -191,12 +209,12 @@ pub fn Tuning.totals(self) -> List<Counts> {
 pub fn Tuning.best(self, place: Size) -> Size? {
   claim if result is some(best) {
     best < @listed and every wait in 0..@listed {
-      faults_at(@tried, place, :readings(best)) <= faults_at(@tried, place, :readings(wait))
+      listed_faults(@tried, place, best) <= listed_faults(@tried, place, wait)
     }
   }
 
   claim if result is none {
-    every wait in 0..@listed { faults_at(@tried, place, :readings(wait)) == 0 }
+    every wait in 0..@listed { listed_faults(@tried, place, wait) == 0 }
   }
 
   by_wait = List.filled_by(@listed, wait => @counts_at(place, :readings(wait)))
