@@ -1,6 +1,7 @@
 #!/usr/bin/env python3
 """Runs the built program on a day's walk, with a reading each second, in a park with 300 km of
-trails and 200 places. It has to open, reach the last reading on each tab, and quit."""
+trails and 200 places. It has to open, reach the last reading on each tab, and quit. Then it's run
+with a different wait in seconds at every place."""
 import math
 import random
 
@@ -52,3 +53,15 @@ with Program(["grid.park", "day.walk"], 140, 40) as program:
     program.expect(b"3" + b"]" * 62, "Wait 62")
     program.expect(b"4bf", "Place Wait Best")
     assert program.finish(b"q")[0] == 0
+
+with open("grid.park") as plain, open("timed.park", "w") as park:
+    seconds = iter(range(30, READINGS, 150))
+    for line in plain:
+        wait = f" wait {next(seconds)}s" if line.startswith("place") else ""
+        print(line.rstrip() + wait, file=park)
+
+with Program(["timed.park", "day.walk"], 140, 40) as program:
+    program.expect(b"", "Reading 1 of 30000")
+    program.expect(b"4]", "Sight 0 31s")
+    code, output = program.finish(b"q")
+    assert code == 0 and output.endswith(b" wait 31s\r\n"), output
