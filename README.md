@@ -57,20 +57,25 @@ A place follows the common wait unless it has one of its own. The fourth tab sho
 | Key on tab 4 | What it does |
 |-|-|
 | ↑ ↓ | Select a place |
-| [ ] | Give it its own wait, one below or above its present one |
+| [ ] | Give it its own wait, one below or above its present one. A wait in seconds changes by a second |
 | c | Return it to the common wait |
-| b | Give every place its Best as its own wait |
+| b | Give every place its Best as its own wait, but keep a wait in seconds that has no more faults |
 | f | Show its next fault, going on through the later walks and round from the first |
 
-No file is written. After `q`, the program prints a line for each place whose own wait, or lack of one, differs from the park file's, for you to paste in. Any other ending prints none.
+`b` leaves a place whose Best is `-` alone, unless it has a fault at its own wait, in readings or in seconds. Then it returns to the common wait, where it has none.
+
+No file is written. After `q`, the program prints a line for each place whose own wait, or lack of one, differs from the park file's, for you to paste in. A wait in seconds differs from every wait in readings, so `0s` isn't `0`. Any other ending prints none.
 
 ## The files
-Positions are `X,Y`, in meters east and north. Blank lines and those that start with `#` are skipped. In a park, trails join only where they list the same position, so one can bridge another. A place is the spot on a trail where it should be announced, and its line may end in its own wait, in readings.
+Positions are `X,Y`, in meters east and north. Blank lines and those that start with `#` are skipped. In a park, trails join only where they list the same position, so one can bridge another. A place is the spot on a trail where it should be announced, and its line may end in its own wait: a whole number of readings, or of seconds if an `s` follows it.
 
     trail Creek Trail: 0,0 50,6 200,8
     trail Ridge Trail: 50,6 68,26 205,32
     place Waterfall: 188,8 wait 3
+    place Overlook: 205,32 wait 30s
     place Fork: 50,6
+
+A wait in seconds suits walks with different rates of readings. It lasts for as many readings as cover that time, so `21s` and `30s` are both 3 readings on a walk with one every 10 seconds. If they're unevenly spaced, it ends at the first reading that's at least that much later, since the guide can't know the walk's average rate in advance. A walk that lasts less than the wait never announces the place. The common wait, the listed waits and Best are always in readings.
 
 A park can have at most 2,000 km of trail in all, counting each straight line as often as it's listed. A larger one is refused, with the line of the trail that takes it past that.
 
@@ -116,10 +121,13 @@ These are proved for every list of trails, every walk and all settings, whenever
 
 **The star** goes to the wait with the fewest wrong, late, again and missed together, then the fewest wrong, and then to the shortest. The proof takes each row's counts as given. Counting each place's verdicts and adding up their faults are proved, but that a row takes each place at the right wait is only tested.
 
+**A wait ends at the first reading that's at least that many readings or seconds later,** or never if the walk has none. Later readings can't change where it ends. On an evenly spaced walk, a wait in seconds ends just where the wait in readings that covers it does. These proofs take as given that the walk's times never go back. What the guide then announces is only tested.
+
 **Tuning.** These proofs take as given what each wait announces and misses on each walk, when every place has it.
 - **A place's totals are the sum of each walk's own counts,** in whatever order the walks are given.
 - **Changing one place's own wait never changes another place's announcements, verdicts or totals.** That it leaves the same visits shown as missed is only tested, and so is the order of announcements.
 - **After `b`, no listed wait, given to every place, would have fewer faults.**
+- **The rule that `b` applies to each place gives up a wait in seconds only if a listed wait has fewer faults.**
 
 **The park's reader never lays out more than 2,000 km of trail.** That a smaller park is accepted, and that a larger one is refused at the right line and in little memory, is only tested.
 
@@ -128,13 +136,14 @@ The other proofs start after the files and the command line have been read, and 
 - Which trail a point is named after, which point a place is put on, how a tie between candidates is broken, and the rivals and their odds.
 - Overturns, announcements, missed visits and the rest of the verdicts' rules, such as the 60 seconds. Each is compared with a slow model on generated walks.
 - That an announcement uses no future readings.
-- Which waits are listed, their seconds, where `f` goes, and the lines that `q` prints.
+- Which waits are listed, their seconds, where `[` and `]` stop, and where `f` goes.
+- The lines that `q` prints, and that each reads back with the same wait.
 - All that's on the screen. That includes showing each gap and each overturn, and drawing no route across a gap.
 - That the first tab shows nothing of the future. It's compared, colors and all, with a walk that goes on differently: at every reading of the sample, and on generated walks with various waits.
 
 A walk of 30,000 readings, a second apart, on 300 km of trails opens in about a second, and 100 copies of the sample's in 0.3 s. These cost more:
 - More walks, since they're all matched before the screen opens. Thirty of that long one take 33 s and 2 GB.
-- Many different own waits beyond the list, since each is tried on every walk. With 200 of them, that walk takes 2.6 s.
+- Many different own waits in seconds or beyond the list, since each is tried on every walk. With 200 of them, that walk takes 2.6 s.
 - More noise, since each candidate is compared with each previous one. The long walk takes about 4 s and 400 MB at `--noise 30`.
 - A long way on foot between two readings' points, since all the trails within that distance are searched from each candidate. On that park, an hour's walk takes 0.05 s, or 7 s and 2.5 GB at `--noise 100`. Beside a trail that joins no other, all that's in reach is searched, which takes 0.6 s.
 - Readings that keep overturning all the earlier ones. If 30,000 of them do, that takes 10 s and 2 GB.
