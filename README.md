@@ -117,17 +117,17 @@ These are proved for every list of trails, every walk and all settings, whenever
 - **The live guess uses no future readings.** Two walks that begin alike get the same candidates and scores for as long as they're alike.
 - **The walk is split exactly when it has to be:** no point of the park is nearby, or no route through the piece so far can get to one in time. Just those readings are reported as gaps.
 
-**While the visitor stays at a place, at most one announcement of it is right.** And one is "again" only if an earlier one was right and the route hasn't left since. The proof takes the route, and which points are within 45 m of each place, as given. Whether an announcement is late or wrong instead is only tested.
+**While the visitor stays at a place, at most one announcement of it is right.** And one is "again" only if an earlier one was right and the route hasn't left since. The proof takes the route, and which points are within 45 m of each place, as given. That the visitor is there when one is called right, and which are late or wrong, is only tested.
 
-**The star** goes to the wait with the fewest wrong, late, again and missed together, then the fewest wrong, and then to the shortest. The proof takes each row's counts as given. Counting each place's verdicts and adding up their faults are proved, but that a row takes each place at the right wait is only tested.
+**The star** goes to the wait with the fewest wrong, late, again and missed together, then the fewest wrong, and then to the shortest. The proof takes each row's counts as given. Adding up the places' faults for a row is proved too, but taking each place at the right wait is only tested.
 
-**A wait ends at the first reading that's at least that many readings or seconds later,** or never if the walk has none. Later readings can't change where it ends. On an evenly spaced walk, a wait in seconds ends just where the wait in readings that covers it does. These proofs take as given that the walk's times never go back. What the guide then announces is only tested.
+**A wait ends at the first reading that's at least that many readings or seconds later,** or never if the walk has none. Later readings can't change where it ends. On an evenly spaced walk, a wait in seconds lasts for as many readings as cover that time, rounded up. These proofs take as given that the walk's times never go back. That the guide then acts at that reading, and what it announces, is only tested.
 
-**Tuning.** These proofs take as given what each wait announces and misses on each walk, when every place has it.
+**Tuning.** These proofs take as given what each wait announces and misses on each walk, when every place has it. That the keys change the right place's wait, and that a place's row shows the totals for its wait, is only tested.
 - **A place's totals are the sum of each walk's own counts,** in whatever order the walks are given.
 - **Changing one place's own wait never changes another place's announcements, verdicts or totals.** That it leaves the same visits shown as missed is only tested, and so is the order of announcements.
 - **After `b`, no listed wait, given to every place, would have fewer faults.**
-- **The rule that `b` applies to each place gives up a wait in seconds only if a listed wait has fewer faults.**
+- **`b` keeps a wait in seconds unless a listed wait has fewer faults.** The choice for each place is proved, but that `b` gives the place that choice is only tested.
 
 **The park's reader never lays out more than 2,000 km of trail.** That a smaller park is accepted, and that a larger one is refused at the right line and in little memory, is only tested.
 
