@@ -54,3 +54,56 @@ Each of these was seen. The park is the ticket's p.park.
 - **The tuning is easy to lose.** Ctrl-C prints none of it, and `> changes.txt` is refused with "there's no terminal to read keys from or to draw on".
 - **Time off the trails never ends a visit.** On `0 100,0; 60 100,500; 7200 100,500; 7260 100,0`, the visitor is 500 m away for two hours. Their return isn't announced, and isn't counted as missed.
 - **Readings that share a time can go any distance.** 101 of them, all at second 0 and spread along the 400 m of Creek, are matched with no gap.
+
+## 2027-01-08, a second look at the same code
+I looked at whether the matcher's answers are sensible on walks whose true route is known, which the last review didn't. I found three more bugs, numbered on from its two, which are still open. Bugs 3 and 4 keep to the letter of README.md's scores, so no claim or slow model catches them. Counts are in the order right, wrong, late, again, missed.
+
+**Tried, and found right:**
+- 300 random parks with junctions, each with one to three walks, against a separate model of README.md's and NOTES.md's rules. They had strays, jumps, uneven times, both kinds of own wait, and various noises and speeds. Every live guess's and final route's trail, gap, overturn, total, star and Best on the screen agreed.
+- Files through links and a named pipe, a file name that isn't UTF-8, and parks in Latin-1 and UTF-16, which are refused.
+- Page Up and Down, Esc, pasted keys, resizing and the help while playing, `NO_COLOR`, and closing the terminal.
+- 5,000 places, a garden with 2,000 close together, a plaza of paths 4 m apart, and a whole day spent standing still. Each opened within 3 s. 3,000 walks took 13 s.
+
+### Bug 3: one stray reading moves the whole walk to the wrong trail, with no gap
+    trail Creek: 0,0 400,0
+    trail Ridge: 0,20 400,20
+    place Waterfall: 200,0
+
+The walk has 29 readings, 10 s apart, and the settings are the defaults. All are exactly on Creek, but for one that's 31 m north of it:
+
+    for i in range(29): print(10 * i, f"{14 * i},{31 if i == 21 else 0}")
+
+**Right:** the route keeps to Creek, perhaps with a gap at the stray, and Waterfall has 1 0 0 0 0. That's what the program says if the stray is a little better or much worse. By its own scores, the Ridge explanation is over 4,000 behind when the stray comes, and being 31 m from a reading would cost 480.
+
+| The stray is north by | Final route | Waterfall | Best |
+|-|-|-|-|
+| 29 m | Creek | 1 0 0 0 0 | 0 |
+| **31 or 49 m** | **Ridge, at all 29 readings** | **0 1 0 0 0** | **8** |
+| 51 m | Creek, with a gap | 1 0 0 0 0 | 0 |
+
+**Seen:** "Overturns 21 guesses, back to reading 1: Ridge, not Creek." The live guess then stays on Ridge to the end, though every later reading is exactly on Creek. A correct announcement is called wrong, and `4bq` prints `place Waterfall: 200,0 wait 8`. With the stray at `i == 8`, Waterfall is neither announced nor counted as missed. Joining the trails at both ends doesn't help. The sample's park does it too, for a walk along Creek Trail with one reading 32 m north of it at x = 112.
+
+Ordinary noise is enough. I made 100 walks along Creek, at 1.4 m/s with a reading each second and Gaussian noise of 10 m on each axis. Of the 36 that had such a stray, the final route passed the waterfall on Ridge in 1 with the trails 20 m apart, 6 at 10 m, and 20 at 5 m. Of the other 64, it did in 0, 0 and 3.
+
+### Bug 4: a walk with no noise at all is matched to the next trail, if that has closer corners
+    trail Creek: 0,0 400,0
+    trail Ridge: 0,5 2,5 4,5 and so on, every 2 m, to 400,5
+    place Waterfall: 200,0
+
+The walk has a reading each second, exactly on Creek: `0 0,0`, `1 2,0` and so on to `200 400,0`.
+
+**Right:** Creek, and 1 0 0 0 0, as when the same straight Ridge is written `0,5 400,5`.
+
+**Seen:** the final route is Ridge at all 201 readings, and the last lists Ridge at 100% and Creek at 0%. Waterfall has 0 0 0 0 0. Corners 1, 1.5 or 5 m apart also put the route on Ridge, and so does a Ridge that's 10 m away at `--noise 20`, or 15 m at `--noise 30`. Unlike bug 2, this changes the route and the verdicts. It didn't happen with readings 10 s apart, and on 20 noisy walks the corners made little difference.
+
+### Bug 5, a small one: "no trail is within 3 m" of a reading that's 2.5 m from one
+The park is `trail Creek: 0,0 400,0`, and the walk is `0 96,0`, `1 98,2.5` and `2 100,0`, with `--noise 1`.
+
+**Right:** no gap at reading 2, or else a true reason for it. **Seen:** "Gap: no trail is within 3 m, so the walk is split." It's only the trail's points that are further than that.
+
+### For the owner to decide
+Each of these was seen, and none gives a warning.
+- **Two trails that share a stretch become separate paths if one lists an extra corner on it.** Take `trail Creek: 0,0 400,0`, `trail Loop: 0,0 150,0 400,0 400,200` and Waterfall at `200,0`. A walk exactly along that line, 14 m every 10 s, goes right over the waterfall, which is neither announced nor missed. Twenty noisy ones give 5 8 0 3 1 and a Best of 15. Without `150,0`, they give 20 0 0 0 0 and a Best of 0. README.md does say that trails join only where they list the same position, but this is easy to write by accident, and the map shows one line. I'd join them, or warn.
+- **A spur that starts in the middle of another trail's line isn't joined to it.** With `trail Spur: 200,0 200,200` off that Creek, a visitor who turns there gets a gap three readings later. The map shows a junction.
+- **A missing line break loses a trail.** `trail Creek: 0,0 400,0trail Ridge: 0,20 200,20`, as `cat` makes of two files if the first has no final newline, is read as Ridge alone under a long name. So are two trails' lines that end in a bare CR.
+- **Longitude and latitude are accepted as meters.** Two trails a kilometer apart are then a centimeter apart, and a reading exactly on one gives it 50%.
