@@ -1,7 +1,7 @@
 # Notes
 
 ## Open questions
-- **What should a wait in seconds do on a walk whose readings aren't evenly spaced?** The ticket turns it into readings "at that walk's rate". But such a walk's average rate depends on readings that are still to come, so a long pause at its end would move or add an announcement at its start, which breaks rule 2. So the guide goes by the readings' own times: it acts on a reading at the first one that's at least that many seconds later. On an evenly spaced walk, that's exactly the ticket's number of readings.
+None.
 
 ## Rules that always hold
 1. A matched route follows connected trails. It never hops between switchbacks, and never goes further between two readings than the visitor could have walked at top speed, plus 4 m.
@@ -27,7 +27,7 @@
 - The visitor arrives at a place on coming within 20 m of it on foot, and leaves as soon as the route goes beyond 45 m, even between two readings. The guide announces it once for each visit that it believes in. A reading that's off the trails doesn't end a visit.
 - The common wait, the listed waits and Best are in readings. Only an own wait can be in seconds, and it too ends at a reading, since only a new reading can change a guess.
 - With a wait of N, the guide acts on where the best explanation puts the visitor N readings ago. It never acts on the last N readings of a walk, so a walk that's too short for a place's wait never announces it, and its visits are missed.
-- With a wait in seconds on an unevenly spaced walk, one reading can end the wait for several earlier ones, or for none. The guide acts on each of them once, in order, by the best explanation at that time. `0s` acts on each reading at once, even if readings share a time.
+- A wait in seconds ends at the first reading that's at least that much later. So on an unevenly spaced walk, one reading can end the wait for several earlier ones, or for none. The guide acts on each of them once, in order, by the best explanation at that time. `0s` acts on each reading at once, even if readings share a time.
 - Announcements that play together come in order of arrival, as the guide believes it: by reading, then along that reading's leg, and then in the file's order.
 - Announcements are judged against the final route, since a walk file doesn't hold true positions.
 - By the final route, an announcement is right if the visitor is within 45 m of the place on foot when it plays. Otherwise it's late if they were that close on the leg to the reading that the guide acts on, and wrong if they weren't.
