@@ -1,4 +1,4 @@
-import ./counts
+import ./counts { Counts }
 import ./fixtures { tally, try_wait }
 import ./hindsight
 
@@ -25,4 +25,17 @@ test "the sample's guide needs to wait three readings" {
   by_wait = List.filled_by(61, wait => tally(try_wait(sample, wait)))
   expect by_wait[0].wrong == 1 and by_wait[3].faults() == 0 and by_wait[8].late == 3
   expect counts.best_wait(by_wait) == 3
+}
+
+test "the sample has just these overturns, gaps and totals" {
+  sample = matched(Settings {})
+  var overturns = List<(Int, Int)>(), gaps = List<Int>()
+  for reading, guesses in hindsight.Review(sample).overturned {
+    if not guesses.is_empty() { overturns.push((reading + 1, guesses.size)) }
+    if sample.steps[reading].is_split() { gaps.push(reading + 1) }
+  }
+
+  expect overturns == [(14, 8), (18, 4), (40, 1), (51, 1)] and gaps == [58, 59, 60, 61, 78]
+  expect tally(try_wait(sample, 0)) == Counts { right: 3, wrong: 1 }
+  expect tally(try_wait(sample, 3)) == Counts { right: 3 }
 }
