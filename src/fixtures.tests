@@ -113,6 +113,10 @@ pub fn tally(trial: Trial) -> Counts {
   }
 }
 
+pub fn starred(matching: Matching) -> Size? {
+  counts.best_wait(List.filled_by(matching.steps.size, wait => tally(try_wait(matching, wait))))
+}
+
 // A generated walk across a sketched park: each reading's pause in seconds, and its x and y.
 pub type Pause = Int where 0 <= it <= 12
 pub type Meters = Int where 0 <= it <= 32
@@ -180,6 +184,14 @@ pub fn three_places(ending: Str = "") -> Text {
 
 // The visitor walks over that park's bridge.
 pub const crossing = "0 260,0; 20 292,0; 40 324,0; 60 356,0"
+
+// A park with a waterfall halfway along its creek, and these lines between the two.
+pub fn creek_with(lines: Str) -> Park {
+  formats.parse_park("trail Creek: 0,0 400,0\n{lines}\nplace Waterfall: 200,0")
+}
+
+// 29 positions that are exactly on that creek.
+pub fn creek_stroll() -> List<(Int, Int)> { List.filled_by(29, index => (14 * index, 0)) }
 
 // A loop with a ridge above its creek. Two places are close together, and one is over another.
 fn valley() -> Park {

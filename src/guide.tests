@@ -1,6 +1,5 @@
-import ./counts
 import ./fixtures {
-  at, matched, misleading_walk, ridge_and_creek, tally, trial_with, try_wait, walked, wavering,
+  at, matched, misleading_walk, ridge_and_creek, starred, trial_with, try_wait, walked, wavering,
 }
 import ./formats
 import ./geometry { Position, distance }
@@ -168,10 +167,6 @@ fn played(matching: Matching, wait: Size) -> List<(Int, Verdict)> {
 
 fn missed_readings(matching: Matching, wait: Size) -> List<Int> {
   try_wait(matching, wait).missed.map(visit => visit.arrival + 1)
-}
-
-fn starred(matching: Matching) -> Size? {
-  counts.best_wait(List.filled_by(matching.steps.size, wait => tally(try_wait(matching, wait))))
 }
 
 test "a guide that repeats itself is right only once, and isn't starred" {

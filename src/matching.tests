@@ -1,5 +1,8 @@
 import tasks
-import ./fixtures { Sketch, Stroll, at, matched, measure, strolled, switchback, trail }
+import ./counts { Counts }
+import ./fixtures {
+  Sketch, Stroll, at, matched, measure, strolled, switchback, tally, trail, try_wait,
+}
 
 fn positions(matching: Matching, route: Route) -> List<Position?> {
   route.map(leg => leg.last().map(point => matching.area.position(point)))
@@ -95,6 +98,22 @@ test "a reading that's far from every trail isn't matched" {
   matching = matched(switchback(), [(20, -90), (20, 0), (20, -31), (20, -30)])
   expect joins(matching) == [:off_trail, :starts, :off_trail, :starts]
   expect positions(matching, matching.final_route()) == [none, at(20, 0), none, at(20, 0)]
+}
+
+// Whether every live guess, and all of the final route, is on this trail.
+fn keeps_to(matching: Matching, name: Str) -> Bool {
+  points = matching.steps.filter_map(step => step.live_guess()) + matching.final_route().join([])
+  points.all(point => matching.area.trail_name(point) == name)
+}
+
+test "one stray reading doesn't move a walk to the next trail" {
+  (stray, north) = each((21, 29), (21, 31), (21, 49), (8, 31), (21, 51))
+  var stroll = fixtures.creek_stroll()
+  stroll[stray].1 = north
+  matching = matched(fixtures.creek_with("trail Ridge: 0,20 400,20"), stroll)
+  expect keeps_to(matching, "Creek")
+  for index, step in matching.steps { expect step.is_split() == (index == stray and north == 51) }
+  expect tally(try_wait(matching, 0)) == Counts { right: 1 } and fixtures.starred(matching) == 0
 }
 
 test "a tie between two trails goes the same way each time" {
