@@ -116,6 +116,19 @@ test "one stray reading doesn't move a walk to the next trail" {
   expect tally(try_wait(matching, 0)) == Counts { right: 1 } and fixtures.starred(matching) == 0
 }
 
+type Apart = Int where 5 <= it <= 30
+type Aside = Int where -70 <= it <= 70
+
+test "nor does any stray to the side, if the trails are within three times the noise" (
+  apart: Apart,
+  north: Aside,
+) {
+  var stroll = fixtures.creek_stroll()
+  stroll[each(0, 8, 28)].1 = each(north, 31, apart + 29)
+  matching = matched(fixtures.creek_with("trail Ridge: 0,{apart} 400,{apart}"), stroll)
+  expect matching.final_route().join([]).all(point => matching.area.trail_name(point) == "Creek")
+}
+
 test "a tie between two trails goes the same way each time" {
   area = Park([trail("South", [(0, 0), (80, 0)]), trail("North", [(0, 20), (80, 20)])])
   matching = matched(area, [(20, 10), (20, 10), (20, 10)])
