@@ -16,6 +16,7 @@ None.
 10. Every total is the sum of each walk's own counts, in whatever order the walks are given.
 11. After `b`, no listed wait, given to every place, would have fewer faults.
 12. A line that `q` prints, put back into the park, gives that place the same own wait, or lack of one.
+13. If a reading is on the trails, no point is left out that's at most three times the noise further from it than the nearest.
 
 ## Other rules
 - The top speed limits each leg, with its extra 4 m, and not the whole route. So with a reading each second a route can be 14 km/h faster, and readings that share a time can go any distance.

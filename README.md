@@ -85,13 +85,15 @@ A walk has a reading on each line, with its time in whole seconds. Each walk is 
     10 14,3.2
 
 ## The scores
-Trails have a point every 4 m or less, and those within three times `--noise` (10 m) of a reading are its candidates. Each has three costs, and the lowest sum is the live guess.
+Trails have a point every 4 m or less. A reading is off the trails if none is within three times `--noise` (10 m) of it. Otherwise its nearby points are all those that are at most three times the noise further from it than the nearest, and they're its candidates. Each has three costs, and the lowest sum is the live guess.
 
 - **Near** is 50 × (distance from the reading ÷ noise)².
 - **Walk** is 200 × (distance along the trails from the previous candidate ÷ reach)². The reach is how far `--top-speed` (9 km/h) goes between the two readings, plus 4 m. Anything further is unreachable.
 - **Past** is how far that previous candidate was behind the best one.
 
-The walk is split at a reading that has no reachable candidate, or no trail nearby.
+The walk is split at a reading that has no reachable candidate, or is off the trails.
+
+A stray far ahead or behind can still mislead. If it's near another trail that could have been reached in time, and the visitor's own couldn't, the route is moved to that trail with no gap. So can a stray that's more than three times the noise closer to another trail than to their own.
 
 ## The verdicts
 Each announcement is judged by the final route. The visitor is at a place while they're within 45 m of it on foot.
@@ -112,10 +114,11 @@ These are proved for every list of trails, every walk and all settings, whenever
 - **Each trail is connected from end to end,** through all of its corners.
 
 **The matcher**
-- **A matched route follows connected trails.** Each leg starts where the last one ended, goes only along links, is no longer than the reach, and ends within three times the noise of its own reading. So it can't hop between switchbacks. No leg crosses a split. The reach's extra 4 m is allowed on every leg, so a whole route can be faster than the top speed.
+- **A matched route follows connected trails.** Each leg starts where the last one ended, goes only along links, is no longer than the reach, and ends at one of its own reading's nearby points. So it can't hop between switchbacks. No leg crosses a split. The reach's extra 4 m is allowed on every leg, so a whole route can be faster than the top speed.
+- **No nearby point is left out.** If a reading is on the trails, each point that's at most three times the noise further from it than the nearest is a candidate, unless it can't be reached in time.
 - **The final route is the cheapest.** In each piece of the walk, no other such route has a lower sum of Near and Walk. The live guess is the end of the cheapest route so far.
 - **The live guess uses no future readings.** Two walks that begin alike get the same candidates and scores for as long as they're alike.
-- **The walk is split exactly when it has to be:** no point of the park is nearby, or no route through the piece so far can get to one in time. Just those readings are reported as gaps.
+- **The walk is split exactly when it has to be:** the reading is off the trails, or no route through the piece so far can get to a nearby point in time. Just those readings are reported as gaps.
 
 **While the visitor stays at a place, at most one announcement of it is right.** And one is "again" only if an earlier one was right and the route hasn't left since. The proof takes the route, and which points are within 45 m of each place, as given. That the visitor is there when one is called right, and which are late or wrong, is only tested.
 

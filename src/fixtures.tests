@@ -18,9 +18,9 @@ pub fn point_at(area: Park, x: Int, y: Int) -> PointId {
   area.points_near(at(x, y), 0).first() else panic("there's no trail point at {x},{y}")
 }
 
-// Two legs that are 12 m apart, and meet only at their east ends.
-pub fn switchback() -> Park {
-  Park([trail("Zigzag", [(0, 0), (200, 0), (200, 12), (0, 12)])])
+// Two legs that are side by side, and meet only at their east ends.
+pub fn switchback(apart: Int = 12) -> Park {
+  Park([trail("Zigzag", [(0, 0), (200, 0), (200, apart), (0, apart)])])
 }
 
 // Generated trails have their corners on a 5 by 5 grid, so they often meet, cross and overlap.

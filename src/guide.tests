@@ -221,7 +221,7 @@ test "neither kind of gap is leaving" {
   matching = walked(
     each(
       "0 100,0; 10 100,500; 20 100,8; 30 100,14; 40 100,0",
-      "0 82,-29; 0 126,0; 20 100,8; 30 100,24; 40 100,0",
+      "0 80,0; 0 144,0; 20 100,8; 30 100,24; 40 100,0",
     )
   )
   expect matching.steps[1].is_split() and played(matching, 0) == [(1, :right), (5, :again)]

@@ -19,7 +19,7 @@ pub data Settings {
   top_speed: Positive = 9,
 }
 
-// How far from a reading a trail point can be and still count as nearby.
+// A reading is off the trails unless a trail point is this close to it.
 pub fn Settings.radius(self) -> Int { 3 * Int(@noise) * meter }
 
 // The furthest that the visitor can walk between two readings. The visitor is usually between two
@@ -188,6 +188,24 @@ fn step_after(area: Park, settings: Settings, previous: Step?, reading: Reading)
   }
 }
 
+// The points that may explain a reading, nearest first. They go a radius beyond the nearest, so
+// that a reading which strays toward the next trail doesn't rule out the visitor's own.
+fn nearby_points(area: Park, settings: Settings, reading: Reading) -> List<PointId> {
+  claim every point in result { is_nearby(area, settings, point, reading) }
+  claim every point in 0..area.points.size {
+    if is_nearby(area, settings, point, reading) { result.has(point) }
+  }
+
+  claim every point in result {
+    distance(area.points[result[0]].position, reading.position)
+      <= distance(area.points[point].position, reading.position)
+  }
+
+  nearest = area.points_near(reading.position, settings.radius()).first() else return []
+  offset = distance(area.position(nearest), reading.position)
+  area.points_near(reading.position, offset + settings.radius())
+}
+
 // Starts a piece of the walk. There's nowhere to have walked from, so only closeness counts.
 fn first_step(area: Park, settings: Settings, reading: Reading, join: Join) -> Step {
   proved require join is :starts | :unreachable
@@ -197,7 +215,7 @@ fn first_step(area: Park, settings: Settings, reading: Reading, join: Join) -> S
   claim every candidate in result.candidates { candidate.leg == [candidate.point] }
 
   var candidates = List<Candidate>()
-  for point in area.points_near(reading.position, settings.radius()) {
+  for point in nearby_points(area, settings, reading) {
     closeness = settings.closeness(distance(area.position(point), reading.position))
     candidates.push(Candidate { point, closeness, total: closeness, leg: [point] })
   }
@@ -213,7 +231,7 @@ fn next_step(area: Park, settings: Settings, previous: Step, reading: Reading) -
   claim result.misses_nothing(area, settings, previous)
 
   reach = settings.reach(previous.reading, reading)
-  nearby = area.points_near(reading.position, settings.radius())
+  nearby = nearby_points(area, settings, reading)
   starts = previous.candidates.map(candidate => candidate.point)
   searches = paths.search_from_each(area, starts, nearby, reach)
   var candidates = List<Candidate>(), out_of_reach = List<PointId>()

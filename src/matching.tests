@@ -166,7 +166,8 @@ fn model_reach(earlier: Reading, later: Reading) -> Int {
 
 fn model_closeness(area: Park, point: PointId, reading: Reading) -> Int? {
   offset = distance(area.points[point].position, reading.position)
-  if offset <= 900 { offset * offset / 1800 } else { none }
+  nearest = try area.points.map(other => distance(other.position, reading.position)).min()
+  if nearest <= 900 and offset <= nearest + 900 { offset * offset / 1800 } else { none }
 }
 
 fn model_effort(walked: Int, reach: Int) -> Int { 200 * walked.pow(2) / reach.pow(2) }

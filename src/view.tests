@@ -122,8 +122,9 @@ test "a lists every nearby trail point" {
 }
 
 test "a point that's out of reach says so, and so does a reading with no trail nearby" {
-  shown = screen(fixtures.matched(fixtures.switchback(), [(40, -25), (52, 12)]), right + down)
-  expect shown.contains("2 Zigzag            0  far    -    -") and shown.contains("too far")
+  shown =
+    screen(fixtures.matched(fixtures.switchback(apart: 40), [(40, 0), (52, 30)]), right + down)
+  expect shown.contains("2 Zigzag           50  far    -    -") and shown.contains("too far")
   expect sample_screen(to_reading(58)).contains("No trail is within 30 m.")
 }
 
