@@ -91,6 +91,24 @@ test "a mistake in a park file has a line number" {
   panic("the line was accepted")
 }
 
+const creek_line = "trail Creek: 0,0 400,0; "
+
+// `text` is a park file, with semicolons between its lines.
+fn mistake_in(text: Str) -> Mistake? {
+  _ = parse_park(text.replace(";", "\n")) catch mistake { return mistake }
+  none
+}
+
+test "a park is refused if two lines share a stretch but not their corners" {
+  (text, line) = each(
+    (creek_line + "trail Loop: 0,0 150,0 400,0 400,200; place Waterfall: 200,0", 2),
+    (creek_line + "trail Loop: 500,0 300,0", 2),
+    ("trail A: 0,0 300,150; trail B: 100,50 200,100", 2),
+    ("trail A: 0,0 100,0 50,0", 1),
+  )
+  expect mistake_in(text)?.line == line
+}
+
 test "a park can have exactly 2,000 km of trail, counting a line as often as it's listed" {
   text = "trail A: 0,0 3000,4000 0,0\n".repeat(200)
   expect parse_park(text).trails.size == 200

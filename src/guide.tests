@@ -41,6 +41,17 @@ test "a waterfall under a bridge is announced on the creek, and not on the bridg
   expect verdicts(over, 0) == [] and verdicts(under, 0) == [:right]
 }
 
+test "a waterfall is announced if another trail shares its line, or only crosses it" {
+  trails = each(
+    "trail Creek: 0,0 150,0 400,0\ntrail Loop: 0,0 150,0 400,0 400,200",
+    "trail Creek: 0,0 400,0\ntrail Loop: 400,200 400,0 0,0",
+    "trail Creek: 0,0 400,0\ntrail Bridge: 100,-50 100,0 100,50",
+  )
+  area = formats.parse_park(trails + "\nplace Waterfall: 200,0")
+  trial = try_wait(matched(area, fixtures.creek_stroll()), 0)
+  expect trial.announcements.map(said => said.verdict) == [:right] and trial.missed.is_empty()
+}
+
 test "a longer wait makes a real visit late, and then misses it" {
   matching = along_the_creek([140, 154, 168, 182, 196, 210, 224, 238, 252])
   expect verdicts(matching, 0) == [:right] and verdicts(matching, 3) == [:right]
