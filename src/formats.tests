@@ -1,3 +1,4 @@
+import random
 import tasks
 import ./fixtures { at, point_at, trail }
 
@@ -107,6 +108,62 @@ test "a park is refused if two lines share a stretch but not their corners" {
     ("trail A: 0,0 100,0 50,0", 1),
   )
   expect mistake_in(text)?.line == line
+}
+
+fn is_on(spot: Position, line: [Position]) -> Bool {
+  (ax, ay) = (line[0].x - spot.x, line[0].y - spot.y)
+  (bx, by) = (line[1].x - spot.x, line[1].y - spot.y)
+  ax * by == ay * bx and ax * bx + ay * by <= 0
+}
+
+// A slow model. Two straight lines share a stretch if two different positions are on both, and they
+// have the same ends if there are only two in all.
+fn lay_ground_twice(one: [Position], other: [Position]) -> Bool {
+  for ours in 2..=one.size {
+    for theirs in 2..=other.size {
+      (first, second) = (one[ours - 2..ours], other[theirs - 2..theirs])
+      ends = Set.of(first + second)
+      if ends.size > 2 and ends.count(end => is_on(end, first) and is_on(end, second)) >= 2 {
+        return true
+      }
+    }
+  }
+
+  false
+}
+
+// Up to four trails on a small, skewed grid that's anywhere on the map. About half of these parks
+// have lines along each other.
+fn crowded_trails(edit rng: random.Rng) -> List<List<Position>> {
+  far = max_coordinate - 20 * meter
+  (x, y, skew) = (rng.between(-far, far), rng.between(-far, far), rng.between(-1, 1))
+  grid = List.filled_by(12, cell => {
+    Position { x: x + cell % 3 * 70 + cell / 3 * skew, y: y + cell / 3 * 301 }
+  })
+
+  var trails = List<List<Position>>()
+  while trails.size < 4 and (trails.is_empty() or rng.chance(0.8)) {
+    corners = List.filled_by(rng.between(2, 6), _ => grid[rng.below(grid.size)])
+    if Set.of(corners).size > 1 { trails.push(corners) }
+  }
+
+  trails
+}
+
+test "a park is refused just when it lays ground twice, at the first line that does" (seed: Int) {
+  var rng = random.new(seed)
+  for _ in 0..20 {
+    trails = crowded_trails(edit rng)
+    var text = "# Ours", expected: Int? = none
+    for later, corners in trails {
+      text.add("; trail T{later}: {corners.map(written).join(" ")}")
+      if expected is none and trails[..later + 1].any(other => lay_ground_twice(other, corners)) {
+        expected = later + 2
+      }
+    }
+
+    expect mistake_in(text)?.line == expected
+  }
 }
 
 test "a park can have exactly 2,000 km of trail, counting a line as often as it's listed" {
