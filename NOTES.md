@@ -17,6 +17,7 @@ None.
 11. After `b`, no listed wait, given to every place, would have fewer faults.
 12. A line that `q` prints, put back into the park, gives that place the same own wait, or lack of one.
 13. If a reading is on the trails, no point is left out that's at most three times the noise further from it than the nearest.
+14. No park opens with one stretch of ground laid twice, on lines exactly along each other.
 
 ## Other rules
 - The top speed limits each leg, with its extra 4 m, and not the whole route. So with a reading each second a route can be 14 km/h faster, and readings that share a time can go any distance.
@@ -57,4 +58,6 @@ None.
 - A place has to be within 4 m of a trail point. Of those points, it goes on the one whose trail passes nearest, then on the nearest, and then on the first that was laid. So a place under a bridge stays on its own trail, unless it's exactly at the crossing.
 - Readings may share a time, but can't go back in time. Coordinates are rounded to centimeters, and are within 10,000 km of 0,0.
 - Toward a park's 2,000 km, each straight line's length is rounded down to centimeters.
+- A park that lays ground twice is refused at the earliest line of the file that makes it so, and only if nothing else is wrong with the park. The message names that line's trail, and the first trail in the file that it lies along, which may be itself.
+- Whether two lines lie exactly along each other goes by their rounded corners. So an extra corner that rounds to just off a slanting line makes a separate path, and isn't refused.
 - A bad file is reported before the screen opens, with exit code 1. A bad command line exits with 2.

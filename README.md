@@ -79,6 +79,8 @@ A wait in seconds suits walks with different rates of readings. It lasts for as 
 
 A park can have at most 2,000 km of trail in all, counting each straight line as often as it's listed. A larger one is refused, with the line of the trail that takes it past that.
 
+Trails that share a stretch have to list the same corners along it, and so does one that doubles back. A park is refused if two straight lines lie exactly along each other for some length, unless they have the same two ends. Lines that are even a centimeter apart are separate paths.
+
 A walk has a reading on each line, with its time in whole seconds. Each walk is matched and judged alone.
 
     0 1.5,-2

@@ -1,24 +1,44 @@
 // Reads park files and walk files, and writes a place's line. README.md describes both.
 import ./geometry { Coordinate, Position, max_coordinate, meter }
 import ./matching { Reading }
+import ./overlaps
 import ./park { Amount, Park, Place, Trail, Wait, length_through }
 
 // The most trail that a park can have in all. Each 1,000 km takes about 60 MB once it's laid out.
 const max_length = 2_000_000 * meter
 
-pub table Problem  | message: LogLine {
-  unknown_line     | "expected `trail NAME: X,Y X,Y ...` or `place NAME: X,Y`"
-  no_name          | "the name is missing"
-  bad_position     | "expected a position such as 12.5,-40, in meters and within 10,000 km of 0,0"
-  short_trail      | "a trail needs at least two different positions"
-  too_much_trail   | "a park can have at most 2,000 km of trail, and this trail takes it past that"
-  not_one_position | "a place has exactly one position"
-  bad_wait         | "a place's position can only be followed by `wait N` (readings) or `wait Ns` (seconds), with a whole number from 0"
-  place_off_trail  | "a place has to be within 4 m of a trail point"
-  no_trails        | "there are no trails"
-  bad_reading      | "expected `SECONDS X,Y`, where SECONDS is a whole number from 0 to 4294967295"
-  out_of_order     | "this reading is earlier than the one before it"
-  no_readings      | "there are no readings"
+pub type Problem =
+  | unknown_line
+  | no_name
+  | bad_position
+  | short_trail
+  | too_much_trail
+  | laid_twice(later: Text, earlier: Text)  // These are the trails' names.
+  | not_one_position
+  | bad_wait
+  | place_off_trail
+  | no_trails
+  | bad_reading
+  | out_of_order
+  | no_readings
+
+pub fn Problem.message(self) -> LogLine {
+  match self {
+    :unknown_line => "expected `trail NAME: X,Y X,Y ...` or `place NAME: X,Y`"
+    :no_name => "the name is missing"
+    :bad_position => "expected a position such as 12.5,-40, in meters and within 10,000 km of 0,0"
+    :short_trail => "a trail needs at least two different positions"
+    :too_much_trail =>
+      "a park can have at most 2,000 km of trail, and this trail takes it past that"
+    :laid_twice(later, earlier) => "a stretch of {later} lies along one of {earlier}, and they have to list the same corners there"
+    :not_one_position => "a place has exactly one position"
+    :bad_wait => "a place's position can only be followed by `wait N` (readings) or `wait Ns` (seconds), with a whole number from 0"
+    :place_off_trail => "a place has to be within 4 m of a trail point"
+    :no_trails => "there are no trails"
+    :bad_reading => "expected `SECONDS X,Y`, where SECONDS is a whole number from 0 to 4294967295"
+    :out_of_order => "this reading is earlier than the one before it"
+    :no_readings => "there are no readings"
+  }
 }
 
 // `line` counts from 1. It's none if the problem is with the whole file.
@@ -30,7 +50,8 @@ pub fn parse_park(text: Str) -> Park {
     laid.sum(trail => length_through(trail.corners)) <= 200_000_000
   }
 
-  var trails = List<Trail>(), places = List<(Int, ListedPlace)>(), length = 0
+  var trails = List<Trail>(), trail_lines = List<Int>(), length = 0
+  var places = List<(Int, ListedPlace)>()
   for (line, content) in content_lines(text) {
     invariant length == trails.sum(trail => length_through(trail.corners)) and length <= max_length
 
@@ -39,6 +60,7 @@ pub fn parse_park(text: Str) -> Park {
         length += trail.length()
         if length > max_length { fail Mistake { line, problem: :too_much_trail } }
         trails.push(trail)
+        trail_lines.push(line)
       }
       :place(place) => places.push((line, place))
     }
@@ -49,6 +71,15 @@ pub fn parse_park(text: Str) -> Park {
   for (line, place) in places {
     if not area.add_place(place.name, place.position, place.written, place.wait) {
       fail Mistake { line, problem: :place_off_trail }
+    }
+  }
+
+  // Every other reason to refuse a park comes before this one.
+  if overlaps.first(area.trails) is some(overlap) {
+    (later, earlier) = (area.trails[overlap.later], area.trails[overlap.earlier])
+    fail Mistake {
+      line: trail_lines[overlap.later],
+      problem: :laid_twice(later.name, earlier.name),
     }
   }
 

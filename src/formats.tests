@@ -39,10 +39,14 @@ fn written(position: Position) -> Text {
 }
 
 test "a park has just the trails that its file lists" (drawn: [Corners; 3]) {
-  trails = List.filled_by(3, index => Trail {
-    name: "Trail {index}",
-    corners: [at(0, 0), at(1, 0)][..] + drawn[index].map(((x, y)) => Position { x, y }),
-  })
+  var trails = List.filled_by(3, index => trail("Trail {index}", [(0, 0), (1, 0)]))
+  for index, corners in drawn {
+    for (x, y) in corners {
+      line = trails[index].corners.last_items(1) + [Position { x, y }]
+      if trails.any(other => lay_ground_twice(other.corners, line)) { continue }
+      trails[index].corners.push(line[1])
+    }
+  }
 
   lines = trails.map(listed => "trail {listed.name}: {listed.corners.map(written).join(" ")}")
   expect parse_park(lines.join("\n")).trails == trails
@@ -110,6 +114,15 @@ test "a park is refused if two lines share a stretch but not their corners" {
   expect mistake_in(text)?.line == line
 }
 
+test "every other reason to refuse a park comes before that, even on a later line" {
+  (line, problem) = each(
+    ("oops", Problem.unknown_line),
+    ("trail Far: 0,9 2000000,9", Problem.too_much_trail),
+    ("place Cave: 50,50", Problem.place_off_trail),
+  )
+  expect mistake_in("trail A: 0,0 100,0 50,0; {line}") == Mistake { line: 2, problem }
+}
+
 fn is_on(spot: Position, line: [Position]) -> Bool {
   (ax, ay) = (line[0].x - spot.x, line[0].y - spot.y)
   (bx, by) = (line[1].x - spot.x, line[1].y - spot.y)
@@ -132,7 +145,7 @@ fn lay_ground_twice(one: [Position], other: [Position]) -> Bool {
   false
 }
 
-// Up to four trails on a small, skewed grid that's anywhere on the map. About half of these parks
+// Up to four trails on a small, skewed grid that's anywhere on the map. Many of these parks
 // have lines along each other.
 fn crowded_trails(edit rng: random.Rng) -> List<List<Position>> {
   far = max_coordinate - 20 * meter
@@ -154,15 +167,17 @@ test "a park is refused just when it lays ground twice, at the first line that d
   var rng = random.new(seed)
   for _ in 0..20 {
     trails = crowded_trails(edit rng)
-    var text = "# Ours", expected: Int? = none
+    var text = "# Ours", expected: Mistake? = none
     for later, corners in trails {
       text.add("; trail T{later}: {corners.map(written).join(" ")}")
-      if expected is none and trails[..later + 1].any(other => lay_ground_twice(other, corners)) {
-        expected = later + 2
+      earlier =
+        trails[..later + 1].find_where(other => lay_ground_twice(other, corners)) else continue
+      if expected is none {
+        expected = Mistake { line: later + 2, problem: :laid_twice("T{later}", "T{earlier}") }
       }
     }
 
-    expect mistake_in(text)?.line == expected
+    expect mistake_in(text) == expected
   }
 }
 

@@ -32,7 +32,7 @@ type BadFile { message: LogLine }
 fn load<T: Owned>(file: cli.File, parse: fn(Str) -> T fails formats.Mistake) -> T {
   text = io.read_text(file.path()) catch e { fail BadFile { message: "{e}" } }
   parse(text) catch mistake {
-    reason = mistake.problem.message
+    reason = mistake.problem.message()
     line = mistake.line else fail BadFile { message: "{file}: {reason}" }
     fail BadFile { message: "{file}, line {line}: {reason}" }
   }

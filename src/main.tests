@@ -152,6 +152,17 @@ test "a park with more than 2,000 km of trail is a bad file" {
   ]
 }
 
+test "a park that lays a stretch twice is a bad file, and both trails are named" {
+  (name, shown) = each(("Loop", "Loop"), ("滝 Loop", `"滝 Loop"`), ("\x1b[2J", `"\x1b[2J"`))
+  park = "trail Creek: 0,0 400,0\ntrail {name}: 0,0 150,0 400,0 400,200\nplace Waterfall: 200,0"
+  prepare(park, "0 0,0", "my.park my.walk")
+  Stdin.after(1s, "q")
+  expect main() == 1 and Stdout.out.is_empty()
+  expect Log.lines == [
+    "which-trail: my.park, line 2: a stretch of {shown} lies along one of Creek, and they have to list the same corners there",
+  ]
+}
+
 test "a bad command line is refused" {
   prepare("", "", each("my.park", "--noise 0", "--top-speed fast"))
   expect main() == 2
