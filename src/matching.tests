@@ -129,6 +129,25 @@ test "nor does any stray to the side, if the trails are within three times the n
   expect matching.final_route().join([]).all(point => matching.area.trail_name(point) == "Creek")
 }
 
+test "a walk with no noise isn't matched to the next trail for its closer corners" {
+  (apart, settings) = each((5, Settings {}), (10, Settings { noise: 20 }))
+  ridge = List.filled_by(201, index => "{2 * index},{apart}").join(" ")
+  readings =
+    List.filled_by(201, second => Reading { seconds: u32(second), position: at(2 * second, 0) })
+  matching = Matching(Frozen.of(fixtures.creek_with("trail Ridge: {ridge}")), settings, readings)
+  expect keeps_to(matching, "Creek") and tally(try_wait(matching, 0)) == Counts { right: 1 }
+}
+
+test "a leg that's shorter than 4 m costs its share of a 4 m leg" {
+  area = Frozen.of(Park([trail("Creek", [(0, 0), (2, 0), (4, 0)])]))
+  readings = [
+    Reading { seconds: 0, position: at(0, 0) },
+    Reading { seconds: 1, position: at(2, 0) },
+  ]
+  guess = Matching(area, Settings { noise: 1 }, readings).steps[1].candidates[0]
+  expect guess.closeness == 0 and guess.effort == 37 and guess.from == 0
+}
+
 test "a tie between two trails goes the same way each time" {
   area = Park([trail("South", [(0, 0), (80, 0)]), trail("North", [(0, 20), (80, 20)])])
   matching = matched(area, [(20, 10), (20, 10), (20, 10)])
