@@ -14,6 +14,13 @@ spec fn walk_cost(walked: Int, reach: Int) -> Int {
   200 * walked * walked / (reach * reach)
 }
 
+// Closer corners don't make a trail cheaper to walk. Up to 4 m costs the same in two legs as in
+// one, but for rounding.
+pub proof fn short_legs_save_nothing(first: Int, second: Int, reach: Int) {
+  require first >= 0, second >= 0, first + second <= park.spacing, reach > 0
+  claim 0 <= effort(first + second, reach) - effort(first, reach) - effort(second, reach) <= 1
+}
+
 // What a route's piece has cost, from where the piece starts up to the reading `last`.
 spec fn Matching.cost(self, route: [List<PointId>], last: Int) -> Int {
   decreases last
