@@ -90,7 +90,7 @@ A walk has a reading on each line, with its time in whole seconds. Each walk is 
 Trails have a point every 4 m or less. A reading is off the trails if none is within three times `--noise` (10 m) of it. Otherwise its nearby points are all those that are at most three times the noise further from it than the nearest, and they're its candidates. Each has three costs, and the lowest sum is the live guess.
 
 - **Near** is 50 × (distance from the reading ÷ noise)².
-- **Walk** is 200 × (distance along the trails from the previous candidate ÷ reach)². The reach is how far `--top-speed` (9 km/h) goes between the two readings, plus 4 m. Anything further is unreachable.
+- **Walk** is 200 × distance × the greater of distance and 4 m ÷ reach², where the distance is along the trails from the previous candidate. So a leg that's shorter than 4 m costs its share of a 4 m one. The reach is how far `--top-speed` (9 km/h) goes between the two readings, plus 4 m. Anything further is unreachable.
 - **Past** is how far that previous candidate was behind the best one.
 
 The walk is split at a reading that has no reachable candidate, or is off the trails.

@@ -41,10 +41,11 @@ pub fn Settings.closeness(self, offset: Int) -> Int {
 }
 
 // The cost of walking some way between two readings: 0 for standing still, and 200 at top speed.
+// A leg under 4 m costs its share of a 4 m one, or a trail with closer points would be cheaper.
 pub fn effort(walked: Int, reach: Int) -> Int {
   claim if reach > 0 { result == walk_cost(walked, reach) }
 
-  Int(200 * i128(walked) * walked / (i128(reach) * reach))
+  Int(200 * i128(walked) * max(walked, park.spacing) / (i128(reach) * reach))
 }
 
 // A trail point where the visitor may have been at a reading, with the best way to have got there.

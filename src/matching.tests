@@ -189,7 +189,9 @@ fn model_closeness(area: Park, point: PointId, reading: Reading) -> Int? {
   if nearest <= 900 and offset <= nearest + 900 { offset * offset / 1800 } else { none }
 }
 
-fn model_effort(walked: Int, reach: Int) -> Int { 200 * walked.pow(2) / reach.pow(2) }
+fn model_effort(walked: Int, reach: Int) -> Int {
+  if walked < 400 { 80_000 * walked / reach.pow(2) } else { 200 * walked.pow(2) / reach.pow(2) }
+}
 
 // The cost of every sequence of points that explains these readings, with none of them pruned.
 fn every_cost(area: Park, distances: [List<Int?>], readings: [Reading]) -> List<(PointId, Int)> {

@@ -11,7 +11,7 @@ spec fn near_cost(area: Park, settings: Settings, point: PointId, reading: Readi
 
 spec fn walk_cost(walked: Int, reach: Int) -> Int {
   if reach <= 0 { return 0 }
-  200 * walked * walked / (reach * reach)
+  200 * walked * max(walked, 400) / (reach * reach)
 }
 
 // Closer corners don't make a trail cheaper to walk. Up to 4 m costs the same in two legs as in
