@@ -26,6 +26,7 @@ None.
 - A later reading can restore an overturned guess, which then counts as held. A split settles all the guesses before it.
 - A rival is a nearby point with no better neighbor. Its odds compare the best explanations that end at the listed points, and so they change when all the points are listed.
 - Of two equally cheap candidates, the nearer one wins, and then the one that was laid first from the park file.
+- Of two equally short ways between points, a leg takes the one with fewer links, and then the one whose link was laid first where they part.
 - The visitor arrives at a place on coming within 20 m of it on foot, and leaves as soon as the route goes beyond 45 m, even between two readings. The guide announces it once for each visit that it believes in. A reading that's off the trails doesn't end a visit.
 - The common wait, the listed waits and Best are in readings. Only an own wait can be in seconds, and it too ends at a reading, since only a new reading can change a guess.
 - With a wait of N, the guide acts on where the best explanation puts the visitor N readings ago. It never acts on the last N readings of a walk, so a walk that's too short for a place's wait never announces it, and its visits are missed.

@@ -1,4 +1,5 @@
-import ./fixtures { Sketch, all_distances, measure, point_at, sketched_park, switchback }
+import random
+import ./fixtures { Sketch, all_distances, measure, point_at, sketched_park, switchback, trail }
 
 test "the next switchback is as far away as the walk around the bend" {
   area = switchback()
@@ -22,5 +23,40 @@ test "the search finds the shortest path to all that's in range" (sketch: Sketch
         expect paths.distance_to(end) is none
       }
     }
+  }
+}
+
+// Rows and columns that are 12 m apart, in any order. Each has a corner every 1, 2 or 12 m.
+fn mixed_grid(seed: Int, blocks: Int) -> Park {
+  var rng = random.new(seed), trails = List<park.Trail>()
+  for line in 0..=blocks {
+    for is_row in [true, false] {
+      step = [1, 2, 12][rng.below(3)]
+      corners = List.filled_by(12 * blocks / step + 1, index => {
+        if is_row { (index * step, 12 * line) } else { (12 * line, index * step) }
+      })
+
+      trails.push(trail("Trail", corners))
+    }
+  }
+
+  rng.shuffle(edit trails)
+  Park(trails)
+}
+
+// All the shortest paths to the point that `away` measures from, in the order of their links.
+fn shortest_paths(area: Park, away: [Int?], from: PointId) -> List<List<PointId>> {
+  if away[from] == 0 { return [[from]] }
+  area.points[from].neighbors
+    .filter(next => away[next].map(rest => measure(area, [from, next]) + rest) == away[from])
+    .flat_map(next => shortest_paths(area, away, next).map(rest => [from][..] + rest))
+}
+
+test "of equally short paths, it takes the fewest links, and then the first laid" (seed: Int) {
+  area = mixed_grid(seed, 2)
+  start = seed.floor_mod(area.points.size)
+  paths = Paths(area, start, 100 * meter)
+  for end, away in all_distances(area) {
+    expect shortest_paths(area, away, start).min_by(path => path.size) == paths.path_to(end)
   }
 }
