@@ -60,3 +60,11 @@ test "of equally short paths, it takes the fewest links, and then the first laid
     expect shortest_paths(area, away, start).min_by(path => path.size) == paths.path_to(end)
   }
 }
+
+test "the search comes to a point at most once by each link, on any mix of corners" (seed: Int) {
+  area = mixed_grid(seed, 6)
+  paths = Paths(area, seed.floor_mod(area.points.size), 1000 * meter)
+  var times = List.filled(area.points.size, 0)
+  for visit in paths.search.visits { times[visit.point] += 1 }
+  for id, point in area.points { expect 1 <= times[id] <= point.neighbors.size }
+}
