@@ -46,10 +46,10 @@ pub type Paths {
 }
   claim @search.is_sound(@area, @start, @limit)
   claim @search.has_reached(@start, 0)
-  claim @search.is_expanded(@area, @limit, @search.visits.size)
+  claim @search.is_expanded(@area, @limit, [])
 
-// Links are all about as long as each other, so a breadth-first search seldom has to visit a point
-// again, and needs no priority queue. `visits` is its queue.
+// This is Dijkstra's algorithm on the junctions. It goes on from the nearest one first, so it never
+// has to go on from one twice, however the links differ in length.
 pub fn Paths.new(area: Park, start: PointId, limit: Int) -> Paths {
   require limit >= 0
   claim identical(result.area, area) and result.start == start and result.limit == limit
@@ -61,30 +61,26 @@ pub fn Paths.new(area: Park, start: PointId, limit: Int) -> Paths {
 
   search.shortest[start] = 0
 
-  var next: Size = 0
-  while next < search.visits.size {
-    invariant next <= search.visits.size
+  var queue = Queue { along_trails: [0] }
+  while queue.pop() is some(next) {
     invariant search.is_sound(area, start, limit) and search.has_reached(start, 0)
-    invariant search.is_expanded(area, limit, next)
+    invariant search.is_expanded(area, limit, queue.waiting())
 
     visit = search.visits[next]
-    if search.shortest.get(visit.point) == next {
-      for done, neighbor in area.points[visit.point].neighbors {
-        invariant next < search.visits.size and search.visits[next] == visit
-        invariant search.is_sound(area, start, limit) and search.has_reached(start, 0)
-        invariant search.is_expanded(area, limit, next)
-        invariant every i in 0..done {
-          search.has_tried(area, limit, visit, area.points[visit.point].neighbors[i])
-        }
+    if search.shortest.get(visit.point) != next { continue }
+    for done, neighbor in area.points[visit.point].neighbors {
+      invariant next < search.visits.size and search.visits[next] == visit
+      invariant search.is_sound(area, start, limit) and search.has_reached(start, 0)
+      invariant search.is_expanded(area, limit, queue.waiting() + [next])
+      invariant every i in 0..done {
+        search.has_tried(area, limit, visit, area.points[visit.point].neighbors[i])
+      }
 
-        walked = visit.walked + distance(area.position(visit.point), area.position(neighbor))
-        if walked <= limit {
-          search.offer(Visit { point: neighbor, walked, previous: next })
-        }
+      walked = visit.walked + distance(area.position(visit.point), area.position(neighbor))
+      if walked <= limit and search.offer(neighbor, walked, next) {
+        queue.push(search.visits.size - 1, walked, area.points[neighbor].neighbors.size > 2)
       }
     }
-
-    next += 1
   }
 
   Paths { area, start, limit, search }
@@ -128,11 +124,59 @@ fn Paths.reaches_all(self, targets: [PointId]) -> Bool {
   targets.all(target => @distance_to(target) is not none)
 }
 
-fn Search.offer(edit self, visit: Visit) {
-  if @shortest.get(visit.point) is some(index) and @visits[index].walked <= visit.walked { return }
-  @shortest[visit.point] = @visits.size
-  @visits.push(visit)
+// Adds a visit, or returns false if there's already a better way to its point.
+fn Search.offer(edit self, point: PointId, walked: Int, previous: Size) -> Bool {
+  if @shortest.get(point) is some(index) {
+    known = @visits[index]
+    is_better = walked < known.walked
+      or (walked == known.walked and known.previous is some(other) and @wins_tie(previous, other))
+    if not is_better { return false }
+  }
+
+  @shortest[point] = @visits.size
+  @visits.push(Visit { point, walked, previous })
+  true
 }
+
+// Whether the way to one visit has fewer links than the way to another, or as many and the link
+// that was laid first where they part. The start is the first visit, and those that extend the same
+// visit are in the order of their links.
+fn Search.wins_tie(self, one: Size, other: Size) -> Bool {
+  var ours = one, theirs = other
+  while @visits[ours].previous is some(our_last)
+      and @visits[theirs].previous is some(their_last)
+      and our_last != their_last {
+    (ours, theirs) = (our_last, their_last)
+  }
+
+  ours < theirs
+}
+
+// The indexes of the visits that a search has yet to go on from. Only those at junctions have to
+// wait their turn, and it's quicker to keep the rest out of the heap.
+type Queue { along_trails: List<Size>, junctions: Heap<Turn> = Heap() }
+data Turn { walked: Int, index: Size }
+
+fn is_nearer(one: Turn, other: Turn) -> Bool { one.walked < other.walked }
+
+fn Queue.push(edit self, index: Size, walked: Int, is_junction: Bool) {
+  claim @waiting().has(index) and every other in (old self).waiting() { @waiting().has(other) }
+
+  if is_junction {
+    @junctions.push(Turn { walked, index }, is_nearer)
+  } else {
+    @along_trails.push(index)
+  }
+}
+
+fn Queue.pop(edit self) -> Size? {
+  claim every index in (old self).waiting() { result == index or @waiting().has(index) }
+  claim if result is none { @waiting().size == 0 }
+
+  @along_trails.pop() else @junctions.pop(is_nearer)?.index
+}
+
+spec fn Queue.waiting(self) -> [Size] { @along_trails + @junctions.items().map(turn => turn.index) }
 
 pub fn Paths.reached(self) -> List<PointId> { @search.shortest.keys() }
 
@@ -197,10 +241,10 @@ spec fn Search.has_tried(self, area: Park, limit: Int, visit: Visit, neighbor: P
   walked > limit or @has_reached(neighbor, walked)
 }
 
-// Every link has been tried from each of the first `count` visits that's still a shortest one.
-spec fn Search.is_expanded(self, area: Park, limit: Int, count: Int) -> Bool {
+// Every link has been tried from each visit that's still a shortest one, unless it's waiting.
+spec fn Search.is_expanded(self, area: Park, limit: Int, waiting: [Size]) -> Bool {
   every index, visit in @visits {
-    if index < count and @shortest.get(visit.point) == index {
+    if not waiting.has(index) and @shortest.get(visit.point) == index {
       visit.point < area.points.size and every neighbor in area.points[visit.point].neighbors {
         @has_tried(area, limit, visit, neighbor)
       }
@@ -213,7 +257,7 @@ proof fn follows_path(search: Search, area: Park, limit: Int, path: [PointId], w
     index < search.visits.size and search.visits[index].point == point
   }
 
-  require search.is_expanded(area, limit, search.visits.size)
+  require search.is_expanded(area, limit, [])
   require path.size > 0 and connects(area, path, path[0], path[path.size - 1])
   require search.has_reached(path[0], walked) and walked + length(area, path) <= limit
   claim search.has_reached(path[path.size - 1], walked + length(area, path))
