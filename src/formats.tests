@@ -104,6 +104,15 @@ fn mistake_in(text: Str) -> Mistake? {
   none
 }
 
+test "a line that runs on into a comment or another trail is refused" {
+  (text, line) = each(
+    (creek_line + "place Waterfall: 100,0 # was: 200,0", 2),
+    ("trail Creek: 0,0 400,0trail Ridge: 0,20 200,20", 1),
+    ("trail Creek: 0,0 400,0\rtrail Ridge: 0,20 200,20", 1),
+  )
+  expect mistake_in(text)?.line == line
+}
+
 test "a park is refused if two lines share a stretch but not their corners" {
   (text, line) = each(
     (creek_line + "trail Loop: 0,0 150,0 400,0 400,200; place Waterfall: 200,0", 2),
