@@ -113,6 +113,21 @@ test "a line that runs on into a comment or another trail is refused" {
   expect mistake_in(text)?.line == line
 }
 
+test "no trail or place is lost in the name of what follows it on its line" (position: Position) {
+  first = each(written(position), "+.5,-.5", "1e2,3.", "7,8")
+  space = each("", " ", "\t ")
+  entry = each(
+    "trail A:{space}{first} 9,9",
+    "place A: b:{space}{first}",
+    "place A:{space}{first} wait 3s",
+  )
+  for joint in ["", " ", "\r"] {
+    for next in ["trail B: 0,20 8,20", "place B: 4,0", "# was: 4,0", "# see: the map"] {
+      expect mistake_in(creek_line + entry + joint + next)?.line == 2
+    }
+  }
+}
+
 test "a park is refused if two lines share a stretch but not their corners" {
   (text, line) = each(
     (creek_line + "trail Loop: 0,0 150,0 400,0 400,200; place Waterfall: 200,0", 2),
