@@ -75,6 +75,8 @@ Positions are `X,Y`, in meters east and north. Blank lines and those that start 
     place Overlook: 205,32 wait 30s
     place Fork: 50,6
 
+Each trail, place and comment needs its own line. A name may have colons and `#`, but it's refused if a colon is followed, after any spaces or tabs, by text that begins with a position, as in `Stairs: 1,200 steps`.
+
 A wait in seconds suits walks with different rates of readings. It lasts for as many readings as cover that time, so `21s` and `30s` are both 3 readings on a walk with one every 10 seconds. If they're unevenly spaced, it ends at the first reading that's at least that much later, since the guide can't know the walk's average rate in advance. A walk that lasts less than the wait never announces the place. The common wait, the listed waits and Best are always in readings.
 
 A park can have at most 2,000 km of trail in all, counting each straight line as often as it's listed. A larger one is refused, with the line of the trail that takes it past that.

@@ -10,6 +10,7 @@ const max_length = 2_000_000 * meter
 pub type Problem =
   | unknown_line
   | no_name
+  | runs_on
   | bad_position
   | short_trail
   | too_much_trail
@@ -26,6 +27,7 @@ pub fn Problem.message(self) -> LogLine {
   match self {
     :unknown_line => "expected `trail NAME: X,Y X,Y ...` or `place NAME: X,Y`"
     :no_name => "the name is missing"
+    :runs_on => "each trail, place and comment needs its own line"
     :bad_position => "expected a position such as 12.5,-40, in meters and within 10,000 km of 0,0"
     :short_trail => "a trail needs at least two different positions"
     :too_much_trail =>
@@ -137,6 +139,7 @@ fn parse_entry(line: Str) -> Entry {
   if keyword is not "trail" | "place" { fail Problem.unknown_line }
   name = heading.trim_prefix(keyword).trim()
   if name.is_empty() { fail Problem.no_name }
+  if hides_an_entry(name) { fail Problem.runs_on }
 
   words = rest.words().list()
   if keyword == "place" { return :place(parse_place(name, words)) }
@@ -144,6 +147,22 @@ fn parse_entry(line: Str) -> Entry {
   positions = words.map(word => parse_position(word))
   if positions.all(position => position == positions[0]) { fail Problem.short_trail }
   :trail(Trail { name, corners: positions })
+}
+
+const spaces_and_tabs = ascii_set(" \t")
+
+// A name goes up to its line's last colon, so it takes in a whole entry if the line runs on.
+fn hides_an_entry(name: Str) -> Bool {
+  name.split(':').list()[1..].any(rest => begins_with_position(rest.trim_chars(spaces_and_tabs)))
+}
+
+fn begins_with_position(text: Str) -> Bool {
+  (x, some(rest)) = text.cut(',') else return false
+
+  // Anything may follow, so it's enough to read Y as far as its first digit, as in `5`, `-5` or
+  // `-.5`.
+  parse_coordinate(x) is not none
+    and [1, 2, 3].any(size => parse_coordinate(rest.first_bytes(size)) is not none)
 }
 
 fn parse_place(name: Str, words: [Str]) -> ListedPlace {
@@ -174,11 +193,13 @@ fn parse_reading(line: Str) -> Reading {
 
 fn parse_position(word: Str) -> Position {
   (x, some(y)) = word.cut(',') else fail Problem.bad_position
-  Position { x: parse_coordinate(x), y: parse_coordinate(y) }
+  Position {
+    x: parse_coordinate(x) else fail Problem.bad_position,
+    y: parse_coordinate(y) else fail Problem.bad_position,
+  }
 }
 
-fn parse_coordinate(text: Str) -> Coordinate {
-  meters = text.to_float() else fail Problem.bad_position
+fn parse_coordinate(text: Str) -> Coordinate? {
+  meters = try text.to_float()
   (meters * F64(meter)).round().to_int(-max_coordinate, max_coordinate)
-    else fail Problem.bad_position
 }

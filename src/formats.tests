@@ -1,5 +1,6 @@
 import random
 import tasks
+import ./counts { Counts }
 import ./fixtures { at, point_at, trail }
 
 test "a park file has trails and places, in any order" {
@@ -110,7 +111,7 @@ test "a line that runs on into a comment or another trail is refused" {
     ("trail Creek: 0,0 400,0trail Ridge: 0,20 200,20", 1),
     ("trail Creek: 0,0 400,0\rtrail Ridge: 0,20 200,20", 1),
   )
-  expect mistake_in(text)?.line == line
+  expect mistake_in(text) == Mistake { line, problem: :runs_on }
 }
 
 test "no trail or place is lost in the name of what follows it on its line" (position: Position) {
@@ -123,9 +124,25 @@ test "no trail or place is lost in the name of what follows it on its line" (pos
   )
   for joint in ["", " ", "\r"] {
     for next in ["trail B: 0,20 8,20", "place B: 4,0", "# was: 4,0", "# see: the map"] {
-      expect mistake_in(creek_line + entry + joint + next)?.line == 2
+      expect mistake_in(creek_line + entry + joint + next) == Mistake { line: 2, problem: :runs_on }
     }
   }
+}
+
+test "any other name keeps its colons and #" {
+  name = each(
+    "Gate #2: the arch",
+    "1,2: east",
+    "Open 9:30, daily",
+    "Post: 1, 2",
+    "A: 1,-x",
+    "A: at 1,2",
+    "A:",
+  )
+  area = parse_park("trail {name}: 0,0 400,0\nplace {name}: 200,0")
+  expect area.trails[0].name == name and area.places[0].name == name
+  trial = fixtures.try_wait(fixtures.matched(area, fixtures.creek_stroll()), 0)
+  expect fixtures.tally(trial) == Counts { right: 1 }
 }
 
 test "a park is refused if two lines share a stretch but not their corners" {

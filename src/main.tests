@@ -163,6 +163,14 @@ test "a park that lays a stretch twice is a bad file, and both trails are named"
   ]
 }
 
+test "a park with a comment that would move a place is a bad file" {
+  prepare("trail Creek: 0,0 400,0\nplace Waterfall: 100,0 # was: 200,0", "0 0,0", "my.park my.walk")
+  Stdin.after(1s, "q")
+  expect main() == 1 and Stdout.out.is_empty()
+  expect Log.lines
+    == ["which-trail: my.park, line 2: each trail, place and comment needs its own line"]
+}
+
 test "a bad command line is refused" {
   prepare("", "", each("my.park", "--noise 0", "--top-speed fast"))
   expect main() == 2
