@@ -176,6 +176,11 @@ test "a bad command line is refused" {
   expect main() == 2
 }
 
+test "--noise 65536 is told the true range" {
+  prepare("", "", "--noise 65536")
+  expect main() == 2 and Log.lines == ["which-trail: --noise must be from 1 to 65535 (see --help)"]
+}
+
 fn prepare_two_walks(waterfall_ending: Str = "", second_walk: Str = fixtures.crossing) {
   park = fixtures.three_places(waterfall_ending)
   prepare(park, fixtures.wavering.replace(";", "\n"), "my.park my.walk b.walk")
