@@ -181,6 +181,19 @@ test "--noise 65536 is told the true range" {
   expect main() == 2 and Log.lines == ["which-trail: --noise must be from 1 to 65535 (see --help)"]
 }
 
+test "a number for --noise or --top-speed is accepted, or else told the true range" (drawn: Int) {
+  option = each("--noise", "--top-speed")
+  number = each(drawn, -1, 0, 1, 65535, 65536)
+  prepare("trail Creek: 0,0 8,0", "0 0,0", "my.park my.walk {option} {number}")
+  Stdin.after(1s, "q")
+  if 1 <= number <= 65535 {
+    expect main() == 0
+  } else {
+    expect main() == 2
+    expect Log.lines == ["which-trail: {option} must be from 1 to 65535 (see --help)"]
+  }
+}
+
 fn prepare_two_walks(waterfall_ending: Str = "", second_walk: Str = fixtures.crossing) {
   park = fixtures.three_places(waterfall_ending)
   prepare(park, fixtures.wavering.replace(";", "\n"), "my.park my.walk b.walk")
