@@ -178,7 +178,7 @@ test "a bad command line is refused" {
 
 test "--noise 65536 is told the true range" {
   prepare("", "", "--noise 65536")
-  expect main() == 2 and Log.lines == ["which-trail: --noise must be from 1 to 65535 (see --help)"]
+  expect main() == 2 and Log.lines == ["which-trail: --noise must be 1 to 65535 (see --help)"]
 }
 
 test "a number for --noise or --top-speed is accepted, or else told the true range" (drawn: Int) {
@@ -190,7 +190,7 @@ test "a number for --noise or --top-speed is accepted, or else told the true ran
     expect main() == 0
   } else {
     expect main() == 2
-    expect Log.lines == ["which-trail: {option} must be from 1 to 65535 (see --help)"]
+    expect Log.lines == ["which-trail: {option} must be 1 to 65535 (see --help)"]
   }
 }
 

@@ -10,7 +10,7 @@ import ./paths { Paths, connects, length }
 
 pub data Reading { seconds: u32, position: Position }
 
-pub type Positive = u16 where it > 0
+pub type Positive = Int where 1 <= it <= 65535
 
 pub data Settings {
   // The standard deviation of a reading's error, in meters.
@@ -20,23 +20,23 @@ pub data Settings {
 }
 
 // A reading is off the trails unless a trail point is this close to it.
-pub fn Settings.radius(self) -> Int { 3 * Int(@noise) * meter }
+pub fn Settings.radius(self) -> Int { 3 * @noise * meter }
 
 // The furthest that the visitor can walk between two readings. The visitor is usually between two
 // trail points, so this allows for one more link.
 pub fn Settings.reach(self, earlier: Reading, later: Reading) -> Int {
   // It's the distance at top speed, in whole centimeters, and 4 m more.
   claim if later.seconds >= earlier.seconds {
-    result == (Int(later.seconds) - Int(earlier.seconds)) * Int(@top_speed) * 250 / 9 + 400
+    result == (Int(later.seconds) - Int(earlier.seconds)) * @top_speed * 250 / 9 + 400
   }
 
   seconds = max(Int(later.seconds) - Int(earlier.seconds), 0)
-  seconds * Int(@top_speed) * (10 * meter) / 36 + park.spacing  // 1 km/h is 10 m in 36 s.
+  seconds * @top_speed * (10 * meter) / 36 + park.spacing  // 1 km/h is 10 m in 36 s.
 }
 
 // The cost of a trail point that's `offset` away from the reading: 50 at one standard deviation.
 pub fn Settings.closeness(self, offset: Int) -> Int {
-  deviation = Int(@noise) * meter
+  deviation = @noise * meter
   50 * offset * offset / (deviation * deviation)
 }
 

@@ -5,7 +5,7 @@ part of matching
 spec fn near_cost(area: Park, settings: Settings, point: PointId, reading: Reading) -> Int {
   if point >= area.points.size { return 0 }
   offset = distance(area.points[point].position, reading.position)
-  deviation = 100 * Int(settings.noise)
+  deviation = 100 * settings.noise
   50 * offset * offset / (deviation * deviation)
 }
 

@@ -78,7 +78,7 @@ spec fn Step.splits_only_if_stuck(self, area: Park, settings: Settings, previous
 // Whether some point is within three times the noise of a reading, and this one is at most that
 // much further from it than any other.
 spec fn is_nearby(area: Park, settings: Settings, point: Int, reading: Reading) -> Bool {
-  margin = 300 * Int(settings.noise)
+  margin = 300 * settings.noise
   0 <= point < area.points.size
     and (any other in 0..area.points.size { area.is_within(other, reading.position, margin) })
     and every other in 0..area.points.size {
