@@ -228,6 +228,18 @@ test "if one leg ends a visit and begins another, an announcement there saves ju
   expect trial.missed == [Visit { place: 0, first: 0, arrival: 0, along: 0, last: 2 }]
 }
 
+test "a late announcement that acts on such a leg saves just the second too" {
+  area = formats.parse_park("""
+    trail Loop: 0,0 44,8 48,0 44,-8 0,0
+    trail Spur: 0,0 -200,0
+    trail Ridge: -20,14 30,14
+    place P: 0,0 wait 1
+    """)
+  readings = formats.parse_walk("0 3,7\n10 19,12\n20 36,9\n50 18,-8\n110 -63,0\n140 -150,0")
+  matching = Matching(Frozen.of(area), Settings { noise: 3 }, readings)
+  expect played(matching, 1) == [(5, :late)] and missed_readings(matching, 1) == [1]
+}
+
 test "neither kind of gap is leaving" {
   matching = walked(
     each(
