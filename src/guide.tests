@@ -240,6 +240,21 @@ test "a late announcement that acts on such a leg saves just the second too" {
   expect played(matching, 1) == [(5, :late)] and missed_readings(matching, 1) == [1]
 }
 
+test "one announcement saves at most one visit, whatever it acts on and whenever it plays" (
+  seed: Int,
+) {
+  matching = each(round_the_pond(), fixtures.loiter(seed, 12))
+  replay = Replay(Frozen.of(matching), Frozen.of(Ranges(matching.area)))
+  for heard in 0..matching.steps.size {
+    for about in 0..=heard {
+      for verdict in Verdict.all {
+        trial = replay.trial_of([Announcement { place: 0, about, along: 0, heard, verdict }])
+        expect trial.missed.size >= replay.visits.size - 1
+      }
+    }
+  }
+}
+
 test "neither kind of gap is leaving" {
   matching = walked(
     each(
