@@ -18,6 +18,7 @@ None.
 12. A line that `q` prints, put back into the park, gives that place the same own wait, or lack of one.
 13. If a reading is on the trails, no point is left out that's at most three times the noise further from it than the nearest.
 14. No park opens with one stretch of ground laid twice, on lines exactly along each other.
+15. One announcement saves at most one visit.
 
 ## Other rules
 - The top speed limits each leg, with its extra 4 m, and not the whole route. So with a reading each second a route can be 14 km/h faster, and readings that share a time can go any distance.
@@ -36,7 +37,7 @@ None.
 - By the final route, an announcement is right if the visitor is within 45 m of the place on foot when it plays. Otherwise it's late if they were that close on the leg to the reading that the guide acts on, and wrong if they weren't.
 - At a reading that's off the trails, an announcement is right if the nearest readings on a trail before and after it both exist, are at most 60 seconds apart, and both have the visitor within 45 m of the place on foot. Otherwise it's late or wrong, as above. The reading is still shown as a gap.
 - An announcement that would be right is "again" if an earlier one of that place was right, and the final route hasn't gone beyond 45 m of it since that one played, even between two readings. A gap isn't by itself leaving. A late or wrong announcement doesn't make a later one "again".
-- A visit is missed unless an announcement of that place saves it. One that plays during a visit saves only that visit. Any other saves each visit that includes the reading that it acts on.
+- A visit is missed unless an announcement of that place saves it. One that plays during a visit saves only that visit. Any other saves the visit that includes the reading that it acts on, even if the visitor is still approaching. If that reading's leg has several visits, it saves only the last at which the visitor had arrived by that reading.
 - If the leg to a reading leaves a place and comes back within 45 m, an announcement there counts as playing during the last visit on that leg. One at a reading that's off the trails plays during a visit only if that visit goes on afterward.
 - The starred wait has the fewest wrong, late, again and missed together, then the fewest wrong, and then is the shortest. Only the listed waits are compared, each as the common wait with the own waits kept. A place's Best goes by the same rule, on its own totals.
 - The longest wait is the most readings in any walk, less one. The list has the waits from 0 to 60, or to 8 beyond the highest common wait that has been chosen, but none past the longest wait. Own waits never lengthen it.

@@ -107,7 +107,7 @@ Each announcement is judged by the final route. The visitor is at a place while 
 - **Late:** they aren't there, but were on the leg to the reading that the guide acts on.
 - **Wrong:** they weren't there then either.
 
-A visit that isn't announced is **missed**. An announcement that plays during a visit stands for that visit only.
+A visit that isn't announced is **missed**. An announcement stands for one visit at most: the one that it plays during, or else the one that the guide acts on. If the leg to that reading has several, it's the last at which the visitor had arrived by then.
 
 ## What's proved, and what's tested
 These are proved for every list of trails, every walk and all settings, whenever the code returns an answer. That it doesn't panic is only tested. Distances are rounded down to centimeters, and costs to whole numbers.

@@ -243,20 +243,24 @@ fn missed_visits(visits: [Visit], announcements: [Announcement]) -> List<Visit> 
   var by_place = Map<Size, List<Visit>>(), saved = Set<Visit>()
   for visit in visits { by_place.get_or_insert(visit.place, []).push(visit) }
   for said in announcements {
-    saved.extend(said.saves(by_place.get(said.place) else continue))
+    if said.saves(by_place.get(said.place) else continue) is some(visit) { saved.add(visit) }
   }
 
   visits.filter(visit => not saved.has(visit))
 }
 
-// Of the visits to its place, an announcement saves just the one that it plays during. If there's
-// none, it saves those that it acts on.
-fn Announcement.saves(self, visits: [Visit]) -> [Visit] {
-  latest = including(visits, @heard).last_items(1)
-
+// Of the visits to its place, an announcement saves the one that it plays during. If there's none,
+// it saves the one that it acts on, or of several, the last that the visitor had arrived at by
+// then.
+fn Announcement.saves(self, visits: [Visit]) -> Visit? {
   // The visitor may have left on the way to the visit's last reading.
-  plays_during_it = latest.any(visit => @heard < visit.last or @verdict is :right | :again)
-  if plays_during_it { latest } else { including(visits, @about) }
+  if including(visits, @heard).last() is some(latest)
+      and (@heard < latest.last or @verdict is :right | :again) {
+    return latest
+  }
+
+  acted_on = including(visits, @about)
+  acted_on.last_where(visit => visit.arrival <= @about) else acted_on.first()
 }
 
 // Those of one place's visits that include a reading. One leg can end a visit and begin the next.

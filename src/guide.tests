@@ -240,6 +240,14 @@ test "a late announcement that acts on such a leg saves just the second too" {
   expect played(matching, 1) == [(5, :late)] and missed_readings(matching, 1) == [1]
 }
 
+test "it saves a visit that the visitor hadn't arrived at yet only if it acts on no other" {
+  first = Visit { place: 0, first: 0, arrival: 0, along: 0, last: 2 }
+  second = Visit { place: 0, first: 2, arrival: 3, along: 0, last: 4 }
+  late = Announcement { place: 0, about: 2, along: 0, heard: 5, verdict: :late }
+  expect missed_visits([first, second], [late]) == [second]
+  expect missed_visits([second], [late]).is_empty()
+}
+
 test "one announcement saves at most one visit, whatever it acts on and whenever it plays" (
   seed: Int,
 ) {
@@ -423,7 +431,9 @@ fn model_trial(matching: Matching, wait: Wait) -> Trial {
           and visits.last_where(visit => visit.first <= heard <= visit.last) is some(current) {
         saved.push(current)
       } else {
-        saved += visits.filter(visit => visit.first <= about <= visit.last)
+        var acted_on = visits.filter(visit => visit.first <= about <= visit.last)
+        if acted_on.size > 1 { acted_on.retain(visit => visit.arrival <= about) }
+        saved.extend(acted_on.last_items(1))
       }
     }
 
