@@ -202,9 +202,11 @@ fn nearby_points(area: Park, settings: Settings, reading: Reading) -> List<Point
       <= distance(area.points[point].position, reading.position)
   }
 
-  nearest = area.points_near(reading.position, settings.radius()).first() else return []
-  offset = distance(area.position(nearest), reading.position)
-  area.points_near(reading.position, offset + settings.radius())
+  radius = settings.radius()
+  points = area.points_near(reading.position, 2 * radius)
+  nearest = distance(area.position(points.first() else return []), reading.position)
+  if nearest > radius { return [] }
+  points.filter(point => distance(area.position(point), reading.position) <= nearest + radius)
 }
 
 // Starts a piece of the walk. There's nowhere to have walked from, so only closeness counts.
