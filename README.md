@@ -121,6 +121,7 @@ These are proved for every list of trails, every walk and all settings, whenever
 - **A matched route follows connected trails.** Each leg starts where the last one ended, goes only along links, is no longer than the reach, and ends at one of its own reading's nearby points. So it can't hop between switchbacks. No leg crosses a split. The reach's extra 4 m is allowed on every leg, so a whole route can be faster than the top speed.
 - **No nearby point is left out.** If a reading is on the trails, each point that's at most three times the noise further from it than the nearest is a candidate, unless it can't be reached in time.
 - **The final route is the cheapest.** In each piece of the walk, no other such route has a lower sum of Near and Walk. The live guess is the end of the cheapest route so far.
+- **Cutting a short leg in two saves nothing.** With the same reach, up to 4 m has the same Walk in two legs as in one, but for 1 of rounding.
 - **The live guess uses no future readings.** Two walks that begin alike get the same candidates and scores for as long as they're alike.
 - **The walk is split exactly when it has to be:** the reading is off the trails, or no route through the piece so far can get to a nearby point in time. Just those readings are reported as gaps.
 
@@ -140,18 +141,22 @@ These are proved for every list of trails, every walk and all settings, whenever
 
 The other proofs start after the files and the command line have been read, and stop before the screen. These are only tested:
 - Reading the files, which are compared with generated ones, and passing `--noise` and `--top-speed` to the matcher.
-- Which trail a point is named after, which point a place is put on, how a tie between candidates is broken, and the rivals and their odds.
+- That a park is refused just when it lays ground twice, which is compared with a slow model, and that a line which runs on is refused.
+- Which trail a point is named after, which point a place is put on, how a tie between candidates or between equally short ways is broken, and the rivals and their odds.
 - Overturns, announcements, missed visits and the rest of the verdicts' rules, such as the 60 seconds. Each is compared with a slow model on generated walks.
-- That an announcement uses no future readings.
+- That an announcement uses no future readings, and saves at most one visit.
+- That one stray to the side, or the next trail's closer corners, doesn't move a walk that has no other noise.
+- That a search comes to each point at most once by each of its links, however the corners are spaced.
 - Which waits are listed, their seconds, where `[` and `]` stop, and where `f` goes.
 - The lines that `q` prints, and that each reads back with the same wait.
 - All that's on the screen. That includes showing each gap and each overturn, and drawing no route across a gap.
 - That the first tab shows nothing of the future. It's compared, colors and all, with a walk that goes on differently: at every reading of the sample, and on generated walks with various waits.
 
-A walk of 30,000 readings, a second apart, on 300 km of trails opens in about a second, and 100 copies of the sample's in 0.3 s. These cost more:
-- More walks, since they're all matched before the screen opens. Thirty of that long one take 33 s and 2 GB.
-- Many different own waits in seconds or beyond the list, since each is tried on every walk. With 200 of them, that walk takes 2.6 s.
-- More noise, since each candidate is compared with each previous one. The long walk takes about 4 s and 400 MB at `--noise 30`.
-- A long way on foot between two readings' points, since all the trails within that distance are searched from each candidate. On that park, an hour's walk takes 0.05 s, or 7 s and 2.5 GB at `--noise 100`. Beside a trail that joins no other, all that's in reach is searched, which takes 0.6 s.
-- Readings that keep overturning all the earlier ones. If 30,000 of them do, that takes 10 s and 2 GB.
-- Many kilometers of trail that lie due north or south of the readings. With all 300 km in one such line, it takes 13 s.
+A walk of 30,000 readings, a second apart, on 300 km of trails opens in about 1.5 s, and 100 copies of the sample's in 0.5 s. These cost more:
+- More walks, since they're all matched before the screen opens. Thirty of that long one take 45 s and 2.5 GB.
+- Many different own waits in seconds or beyond the list, since each is tried on every walk. With 200 of them, that walk takes up to 2.5 s.
+- More noise, since each candidate is compared with each previous one. The long walk takes about 8 s and 420 MB at `--noise 30`.
+- A long way on foot between two readings' points, since all the trails within that distance are searched from each candidate. On that park, two readings that are an hour and 4.3 km apart take 0.3 s, or 8 s and 3.8 GB at `--noise 100`. Beside a trail that joins no other, all that's in reach is searched, which takes 0.3 s even for an hour's rest.
+- Close corners, since each is a trail point. Those two readings take 3 s and 1.3 GB with a corner every 1.3 m on all the trails, and 1.5 s and 0.7 GB with that on about half.
+- Readings that keep overturning all the earlier ones. If 30,000 of them do, that takes 30 s and 2 GB.
+- Many kilometers of trail that lie due north or south of the readings. With all 300 km in one such line, it takes 18 s.
