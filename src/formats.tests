@@ -2,6 +2,8 @@ import random
 import tasks
 import ./counts { Counts }
 import ./fixtures { at, point_at, trail }
+import ./models
+import ./trials
 
 test "a park file has trails and places, in any order" {
   area =
@@ -141,8 +143,8 @@ test "any other name keeps its colons and #" {
   )
   area = parse_park("trail {name}: 0,0 400,0\nplace {name}: 200,0")
   expect area.trails[0].name == name and area.places[0].name == name
-  trial = fixtures.try_wait(fixtures.matched(area, fixtures.creek_stroll()), 0)
-  expect fixtures.tally(trial) == Counts { right: 1 }
+  trial = trials.try_wait(fixtures.matched(area, fixtures.creek_stroll()), 0)
+  expect models.tally(trial) == Counts { right: 1 }
 }
 
 test "a park is refused if two lines share a stretch but not their corners" {

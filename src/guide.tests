@@ -1,10 +1,11 @@
-import ./fixtures {
-  at, matched, misleading_walk, ridge_and_creek, starred, trial_with, try_wait, walked, wavering,
-}
+import ./fixtures { at, matched, misleading_walk, ridge_and_creek, walked, wavering }
 import ./formats
+import ./generators
 import ./geometry { Position, distance }
-import ./park { Trail }
 import ./matching { Reading, Settings }
+import ./models
+import ./park { Trail }
+import ./trials { starred, trial_with, try_wait }
 
 fn verdicts(matching: Matching, wait: Size) -> List<Verdict> {
   try_wait(matching, wait).announcements.map(announcement => announcement.verdict)
@@ -251,7 +252,7 @@ test "it saves a visit that the visitor hadn't arrived at yet only if it acts on
 test "one announcement saves at most one visit, whatever it acts on and whenever it plays" (
   seed: Int,
 ) {
-  matching = each(round_the_pond(), fixtures.loiter(seed, 12))
+  matching = each(round_the_pond(), generators.loiter(seed, 12))
   replay = Replay(Frozen.of(matching), Frozen.of(Ranges(matching.area)))
   for heard in 0..matching.steps.size {
     for about in 0..=heard {
@@ -309,7 +310,7 @@ test "later readings don't change what has been announced" (strides: Strides, wa
 }
 
 test "nor do they with a wait in seconds, however unevenly they come" (seed: Int) {
-  walk = each(fixtures.ramble(seed, 12), fixtures.loiter(seed, 12))
+  walk = each(generators.ramble(seed, 12), generators.loiter(seed, 12))
   readings = walk.steps.map(step => step.reading)
   for count in 0..readings.size {
     so_far = Matching(walk.area, walk.settings, readings[..count])
@@ -339,7 +340,7 @@ test "on an evenly spaced walk, seconds are as many readings as cover them" (
   interval: Interval,
   drawn: u8,
 ) {
-  ramble = fixtures.ramble(seed, 24)
+  ramble = generators.ramble(seed, 24)
   readings = List.filled_by(24, index => {
     Reading { ..ramble.steps[index].reading, seconds: u32(5 + interval * index) }
   })
@@ -409,7 +410,7 @@ fn model_trial(matching: Matching, wait: Wait) -> Trial {
     var saved = List<Visit>()
     for supposed in model_visits(place, away, believed) {
       (about, heard) = (supposed.arrival, believed_at[supposed.arrival])
-      whereabouts = fixtures.whereabouts(matching, heard)
+      whereabouts = models.whereabouts(matching, heard)
       is_there = not whereabouts.is_empty() and whereabouts.all(point => away[point] <= 4500)
       was_there = final_route[about].any(point => away[point] <= 4500)
       is_repeat = trial.announcements.any(earlier => {
@@ -451,7 +452,7 @@ fn Trial.by_place(self) -> Trial {
 }
 
 test "each wait's announcements, verdicts and missed visits agree with the model" (seed: Int) {
-  matching = each(fixtures.ramble(seed, 24), fixtures.loiter(seed, 24))
+  matching = each(generators.ramble(seed, 24), generators.loiter(seed, 24))
   waits = [0, 1, 2, 3, 6, 23, 24].map(count => Wait.readings(count))
     + [0, 1, 30, 31, 75, 300].map(seconds => Wait.seconds(seconds))
   for wait in waits {
@@ -478,7 +479,7 @@ test "they agree when a whole visit can fit between two readings" (pacing: Pacin
 }
 
 test "while the visitor stays at a place, at most one announcement of it is right" (seed: Int) {
-  matching = each(fixtures.ramble(seed, 24), fixtures.loiter(seed, 24))
+  matching = each(generators.ramble(seed, 24), generators.loiter(seed, 24))
   final_route = matching.final_route()
   for place, spot in matching.area.places {
     away = model_distances(matching.area, spot.point)
@@ -494,8 +495,8 @@ test "while the visitor stays at a place, at most one announcement of it is righ
 }
 
 test "the generated walks have every verdict, and missed visits" {
-  trials = List.filled_by(12, seed => try_wait(fixtures.ramble(seed, 24), seed % 4))
-    + List.filled_by(12, seed => try_wait(fixtures.loiter(seed, 24), seed % 4))
+  trials = List.filled_by(12, seed => try_wait(generators.ramble(seed, 24), seed % 4))
+    + List.filled_by(12, seed => try_wait(generators.loiter(seed, 24), seed % 4))
   heard = trials.flat_map(trial => trial.announcements.map(announcement => announcement.verdict))
   expect Verdict.all.all(verdict => heard.has(verdict))
   expect trials.any(trial => not trial.missed.is_empty())

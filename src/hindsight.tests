@@ -1,4 +1,6 @@
-import ./fixtures { Sketch, Stroll, matched, point_at, ridge_and_creek, strolled }
+import ./fixtures { matched, point_at, ridge_and_creek }
+import ./generators { Sketch, Stroll, strolled }
+import ./models
 
 fn overturns(matching: Matching) -> List<List<Size>> { Review(matching).overturned }
 
@@ -23,7 +25,7 @@ test "a guess is overturned just when the best route stops agreeing" (
   stroll: Stroll,
 ) {
   matching = strolled(sketch, stroll)
-  distances = fixtures.all_distances(matching.area)
+  distances = models.all_distances(matching.area)
   overturned = overturns(matching)
   var stood = List<Bool>()
   for latest in 0..matching.steps.size {

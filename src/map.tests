@@ -1,5 +1,6 @@
 import ./app { Tab }
-import ./fixtures { Sketch, Stroll, matched, opened, trail }
+import ./fixtures { matched, opened, trail }
+import ./generators { Sketch, Stroll }
 import ./matching { Matching }
 
 // The whole park, at the walk's last reading.
@@ -132,7 +133,7 @@ test "routes and rivals keep to the trails, and the route to its own legs" (
   tab: Tab,
   row: u8,
 ) {
-  var state = overview(fixtures.strolled(sketch, [(0, 7, 7)] + stroll), tab)
+  var state = overview(generators.strolled(sketch, [(0, 7, 7)] + stroll), tab)
   state.select(Int(row) % max(state.rivals().size, 1))
   area = state.matching.area
   var links = overlay(state), legs = overlay(state)

@@ -1,8 +1,9 @@
 import tasks
 import ./counts { Counts }
-import ./fixtures {
-  Sketch, Stroll, at, matched, measure, strolled, switchback, tally, trail, try_wait,
-}
+import ./fixtures { at, matched, switchback, trail }
+import ./generators { Sketch, Stroll, strolled }
+import ./models { measure, tally }
+import ./trials { try_wait }
 
 fn positions(matching: Matching, route: Route) -> List<Position?> {
   route.map(leg => leg.last().map(point => matching.area.position(point)))
@@ -113,7 +114,7 @@ test "one stray reading doesn't move a walk to the next trail" {
   matching = matched(fixtures.creek_with("trail Ridge: 0,20 400,20"), stroll)
   expect keeps_to(matching, "Creek")
   for index, step in matching.steps { expect step.is_split() == (index == stray and north == 51) }
-  expect tally(try_wait(matching, 0)) == Counts { right: 1 } and fixtures.starred(matching) == 0
+  expect tally(try_wait(matching, 0)) == Counts { right: 1 } and trials.starred(matching) == 0
 }
 
 type Apart = Int where 5 <= it <= 30
@@ -155,7 +156,7 @@ test "a tie between two trails goes the same way each time" {
 }
 
 test "of equally cheap candidates, the nearer is first, and then the first laid" (seed: Int) {
-  matching = fixtures.ramble(seed, 12)
+  matching = generators.ramble(seed, 12)
   for step in matching.steps {
     order = step.candidates.map(candidate => {
       offset = distance(matching.area.position(candidate.point), step.reading.position)
@@ -217,7 +218,7 @@ fn every_cost(area: Park, distances: [List<Int?>], readings: [Reading]) -> List<
 test "splits and best costs agree with trying every sequence" (sketch: Sketch, stroll: Stroll) {
   matching = strolled(sketch, stroll.first_items(5))
   readings = matching.steps.map(step => step.reading)
-  distances = fixtures.all_distances(matching.area)
+  distances = models.all_distances(matching.area)
   var piece_start = 0
   for index, step in matching.steps {
     var costs = every_cost(matching.area, distances, readings[piece_start..index + 1])

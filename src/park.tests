@@ -1,4 +1,5 @@
-import ./fixtures { Sketch, at, point_at, sketched_park, switchback, trail }
+import ./fixtures { at, point_at, switchback, trail }
+import ./generators { Sketch, sketched_park }
 
 fn neighbors_at(area: Park, x: Int, y: Int) -> List<Position> {
   area.points[point_at(area, x, y)].neighbors.map(id => area.position(id))

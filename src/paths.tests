@@ -1,5 +1,7 @@
 import random
-import ./fixtures { Sketch, all_distances, measure, point_at, sketched_park, switchback, trail }
+import ./fixtures { point_at, switchback, trail }
+import ./generators { Sketch, sketched_park }
+import ./models { all_distances, measure }
 
 test "the next switchback is as far away as the walk around the bend" {
   area = switchback()

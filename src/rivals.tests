@@ -1,4 +1,5 @@
-import ./fixtures { Sketch, Stroll, at, matched, ridge_and_creek, switchback }
+import ./fixtures { at, matched, ridge_and_creek, switchback }
+import ./generators { Sketch, Stroll }
 import ./geometry { distance }
 
 test "there's one rival on each of two trails, and a tie is even odds" {
@@ -23,7 +24,7 @@ test "every nearby point is listed once, whether or not it's in reach" (
   sketch: Sketch,
   stroll: Stroll,
 ) {
-  matching = fixtures.strolled(sketch, stroll)
+  matching = generators.strolled(sketch, stroll)
   for step in matching.steps {
     (position, radius) = (step.reading.position, matching.settings.radius())
     offsets = matching.area.points.map(point => distance(point.position, position))

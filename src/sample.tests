@@ -1,6 +1,7 @@
 import ./counts { Counts }
-import ./fixtures { tally, try_wait }
 import ./hindsight
+import ./models { tally }
+import ./trials { try_wait }
 
 test "the final route takes the trails that the sample walk was made up along" {
   sample = matched(Settings {})

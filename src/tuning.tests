@@ -1,12 +1,15 @@
-import ./fixtures { tally, trial_with, try_wait }
+import ./fixtures
 import ./formats
+import ./generators
+import ./models { tally }
+import ./trials { trial_with, try_wait }
 
 fn tuned(walks: [Matching]) -> Tuning { Tuning(walks[0].area, walks.map(walk => Frozen.of(walk))) }
 
 // Three walks in one park, of which the second is the longest.
 fn rambles(seeds: [Int; 3]) -> List<Matching> {
   lengths = [9, 20, 1]
-  List.filled_by(3, index => fixtures.ramble(seeds[index], lengths[index]))
+  List.filled_by(3, index => generators.ramble(seeds[index], lengths[index]))
 }
 
 test "each total is the sum of the walks' own counts, in any order" (seeds: [Int; 3]) {
@@ -92,7 +95,7 @@ test "so do those that act on one leg after different waits, and then in the fil
 }
 
 test "an own wait never lengthens the list" {
-  var tuning = tuned([fixtures.ramble(1, 100)])
+  var tuning = tuned([generators.ramble(1, 100)])
   amount = each(60, 70, 900, Int.max_value())
   tuning.set_own(0, each(Wait.readings(amount), Wait.seconds(amount)))
   expect tuning.totals().size == 61

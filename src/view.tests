@@ -3,14 +3,17 @@ import ./app { Walk }
 import ./counts
 import ./fixtures { opened }
 import ./formats
+import ./generators
 import ./geometry { Position }
 import ./guide
 import ./hindsight
 import ./matching { Matching, Reading, Settings }
+import ./models
+import ./park
 import ./paths { Paths }
 import ./rivals
 import ./sample
-import ./park
+import ./trials
 
 const right = "\x1b[C"
 const left = "\x1b[D"
@@ -144,13 +147,13 @@ fn told(shown: Str) -> Text {
 }
 
 test "a reading with much to tell has none of it cut off" {
-  shown = screen(fixtures.ramble(12, 24), "2" + to_reading(22))
+  shown = screen(generators.ramble(12, 24), "2" + to_reading(22))
   expect told(shown).starts_with("Overturns the guess at reading 21: Ridge, not Creek. The guide")
   expect told(shown).contains("Reading 23 overturned this guess: Creek, not Ridge. ←→ step")
 }
 
 test "a guess that the final route disagrees with is marked, and its overturn is told" (seed: Int) {
-  var state = opened(fixtures.ramble(seed, 24)), session = ui.Session.new((80, 24))
+  var state = opened(generators.ramble(seed, 24)), session = ui.Session.new((80, 24))
   state.tab = :comparison
   frame = session.render((edit provider) => with ui.View = edit provider { show(edit state) })
   row = frame.text().lines().find_where(line => line.starts_with("Live")) else panic("it's missing")
@@ -194,10 +197,10 @@ test "both kinds of gap are on every tab's timeline, and in the second tab's lis
 }
 
 test "a gap is shown at each split, and nowhere else" (
-  sketch: fixtures.Sketch,
-  stroll: fixtures.Stroll,
+  sketch: generators.Sketch,
+  stroll: generators.Stroll,
 ) {
-  walk = fixtures.strolled(sketch, [(0, 7, 7)] + stroll)
+  walk = generators.strolled(sketch, [(0, 7, 7)] + stroll)
   splits = walk.steps.map(step => step.join is :unreachable | :off_trail)
   listed = splits.first_items(11)  // The list has room for this many.
   expect listed_gaps(screen(walk, "2"), listed.size) == listed
@@ -266,7 +269,7 @@ test "the first tab doesn't depend on the future, whatever the wait and the keys
   choice: (u8, u8),
   elsewhere: (u8, u8),
 ) {
-  walk = fixtures.ramble(seed, 16)
+  walk = generators.ramble(seed, 16)
   (reading, wait) = (Int(choice.0) % 16, Int(choice.1) % 7)
   other = with_another_future(walk, reading, fixtures.at(elsewhere.0, elsewhere.1 % 64))
   keys: List<Text> = ["", down, "a", down, "+", "]", left, "p", "p"]
@@ -345,8 +348,8 @@ test "the third tab counts each wait's faults, and stars the best" {
 test "each row of the third tab has its wait's own counts, and only the best is starred" (
   seed: Int,
 ) {
-  walk = fixtures.ramble(seed, 24)
-  totals = List.filled_by(24, wait => fixtures.tally(fixtures.try_wait(walk, wait)))
+  walk = generators.ramble(seed, 24)
+  totals = List.filled_by(24, wait => models.tally(trials.try_wait(walk, wait)))
   var state = opened(walk), session = ui.Session.new((80, 54))
   session.send_keys("3")
   lines = render(edit session, edit state).lines().map(line => Text(line))
@@ -450,7 +453,7 @@ test "a stray reading isn't told as the visitor leaving" {
 }
 
 test "each announcement is told with where the final route puts the visitor" (seed: Int) {
-  var state = opened(fixtures.ramble(seed, 24))
+  var state = opened(generators.ramble(seed, 24))
   state.tab = :announcements
   area = copy state.matching.area
   for wait in 0..6 {
@@ -459,7 +462,7 @@ test "each announcement is told with where the final route puts the visitor" (se
       place = area.places[said.place]
       position = state.review.final_route[said.heard].last()
       in_range = Paths(area, place.point, 4500).reached()
-      whereabouts = fixtures.whereabouts(state.matching.value, said.heard)
+      whereabouts = models.whereabouts(state.matching.value, said.heard)
       is_there = not whereabouts.is_empty() and whereabouts.all(point => in_range.has(point))
       state.go_to(said.heard)
       sentences = story.sentences(state).map(run => run.text).join("")
@@ -516,20 +519,20 @@ type Choices = List<u8> where it.size <= 20
 type ScreenSide = Int where 0 <= it <= 100
 
 test "no keys break the screen, at any size" (
-  sketch: fixtures.Sketch,
-  stroll: fixtures.Stroll,
+  sketch: generators.Sketch,
+  stroll: generators.Stroll,
   choices: Choices,
   size: (ScreenSide, ScreenSide),
 ) {
   keys = moves + letters.char_list().map(letter => "{letter}")
-  var state = opened(fixtures.strolled(sketch, [(0, 7, 7)] + stroll))
+  var state = opened(generators.strolled(sketch, [(0, 7, 7)] + stroll))
   var session = ui.Session.new(size)
   for choice in choices {
     session.send_keys(keys[choice % keys.size])
     session.advance(play_interval)
     _ = render(edit session, edit state)
     expect state.selected == 0 or state.selected < state.rivals().size
-    expect state.trial.value == fixtures.try_wait(state.matching, state.tuning.common)
+    expect state.trial.value == trials.try_wait(state.matching, state.tuning.common)
   }
 }
 
@@ -539,7 +542,7 @@ test "no keys break the screen with several walks and places, or leave it out of
   size: (ScreenSide, ScreenSide),
 ) {
   keys = moves + letters.char_list().map(letter => "{letter}")
-  walks = seeds.map(seed => Walk("{seed}", fixtures.ramble(seed, 1 + seed.floor_mod(16))))
+  walks = seeds.map(seed => Walk("{seed}", generators.ramble(seed, 1 + seed.floor_mod(16))))
   var state = App(walks), session = ui.Session.new(size)
   state.tab = :places
   for choice in choices {
