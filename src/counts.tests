@@ -1,6 +1,7 @@
 import ./guide { Announcement, Visit }
 
-fn trial_with(heard: [(Size, Verdict)], missed: [Size]) -> Trial {
+// A trial with these verdicts and missed visits, each with its place.
+fn made_up_trial(heard: [(Size, Verdict)], missed: [Size]) -> Trial {
   Trial {
     announcements: heard.map(((place, verdict)) => Announcement {
       place,
@@ -15,8 +16,8 @@ fn trial_with(heard: [(Size, Verdict)], missed: [Size]) -> Trial {
 
 test "each verdict and missed visit is counted for its own place" {
   trials = [
-    trial_with([(0, :right), (2, :wrong), (0, :again), (0, :again)], [2]),
-    trial_with([(2, :late), (0, :right), (0, :right)], [0, 2]),
+    made_up_trial([(0, :right), (2, :wrong), (0, :again), (0, :again)], [2]),
+    made_up_trial([(2, :late), (0, :right), (0, :right)], [0, 2]),
   ]
   totals = by_place(trials, 3)
   expect totals == [

@@ -143,7 +143,7 @@ test "any other name keeps its colons and #" {
   )
   area = parse_park("trail {name}: 0,0 400,0\nplace {name}: 200,0")
   expect area.trails[0].name == name and area.places[0].name == name
-  trial = trials.try_wait(fixtures.matched(area, fixtures.creek_stroll()), 0)
+  trial = trials.try_wait(fixtures.matched(area, fixtures.creek_stroll()), :readings(0))
   expect models.tally(trial) == Counts { right: 1 }
 }
 

@@ -5,10 +5,10 @@ import ./geometry { Position, distance }
 import ./matching { Reading, Settings }
 import ./models
 import ./park { Trail }
-import ./trials { starred, trial_with, try_wait }
+import ./trials { starred, try_wait }
 
 fn verdicts(matching: Matching, wait: Size) -> List<Verdict> {
-  try_wait(matching, wait).announcements.map(announcement => announcement.verdict)
+  try_wait(matching, :readings(wait)).announcements.map(announcement => announcement.verdict)
 }
 
 // A walk along the creek, with a reading at each of these distances. The waterfall is at 180.
@@ -17,13 +17,13 @@ fn along_the_creek(distances: [Int]) -> Matching {
 }
 
 test "without a wait, the waterfall is announced to a visitor on the ridge" {
-  expect try_wait(misleading_walk(), 0).announcements
+  expect try_wait(misleading_walk(), :readings(0)).announcements
     == [Announcement { place: 0, about: 2, along: 2, heard: 2, verdict: :wrong }]
 }
 
 test "a wait that lasts until the ridge turns keeps the guide quiet" {
   expect verdicts(misleading_walk(), 1) == [:wrong]
-  expect try_wait(misleading_walk(), 3) == Trial { announcements: [], missed: [] }
+  expect try_wait(misleading_walk(), :readings(3)) == Trial { announcements: [], missed: [] }
 }
 
 test "a visitor who's matched to the ridge never hears about the waterfall below" {
@@ -49,16 +49,16 @@ test "a waterfall is announced if another trail shares its line, or only crosses
     "trail Creek: 0,0 400,0\ntrail Bridge: 100,-50 100,0 100,50",
   )
   area = formats.parse_park(trails + "\nplace Waterfall: 200,0")
-  trial = try_wait(matched(area, fixtures.creek_stroll()), 0)
+  trial = try_wait(matched(area, fixtures.creek_stroll()), :readings(0))
   expect trial.announcements.map(said => said.verdict) == [:right] and trial.missed.is_empty()
 }
 
 test "a longer wait makes a real visit late, and then misses it" {
   matching = along_the_creek([140, 154, 168, 182, 196, 210, 224, 238, 252])
   expect verdicts(matching, 0) == [:right] and verdicts(matching, 3) == [:right]
-  expect verdicts(matching, 5) == [:late] and try_wait(matching, 5).missed.is_empty()
+  expect verdicts(matching, 5) == [:late] and try_wait(matching, :readings(5)).missed.is_empty()
   expect verdicts(matching, 7).is_empty()
-  expect try_wait(matching, 7).missed
+  expect try_wait(matching, :readings(7)).missed
     == [Visit { place: 0, first: 0, arrival: 2, along: 1, last: 7 }]
 }
 
@@ -107,7 +107,7 @@ test "one reading that's far from a place is enough to end a visit" {
 
 test "an announcement that plays after a visit has ended doesn't make up for missing it" {
   // The first visit is announced at the last reading, 90 m after the visitor has passed by again.
-  trial = try_wait(exactly_at([0, 9000, -9000]), 2)
+  trial = try_wait(exactly_at([0, 9000, -9000]), :readings(2))
   expect trial.announcements
     == [Announcement { place: 0, about: 0, along: 0, heard: 2, verdict: :late }]
   expect trial.missed.map(visit => visit.arrival) == [2]
@@ -120,12 +120,12 @@ test "a stray reading doesn't repeat an announcement" {
 test "an announcement at a stray reading is right if the visitor never moved" {
   matching = walked("0 100,0; 10 100,500; 60 100,0")
   expect matching.steps[1].is_split()
-  expect played(matching, 1) == [(2, :right)] and try_wait(matching, 1).missed.is_empty()
+  expect played(matching, 1) == [(2, :right)] and try_wait(matching, :readings(1)).missed.is_empty()
 }
 
 test "it's late unless the visitor is seen there again within 60 s" {
   matching = walked("0 100,0; 10 100,500" + each("; 61 100,0", "; 60 160,0", ""))
-  expect played(matching, 1) == [(2, :late)] and try_wait(matching, 1).missed.is_empty()
+  expect played(matching, 1) == [(2, :late)] and try_wait(matching, :readings(1)).missed.is_empty()
 }
 
 test "it's late if the visitor had left before the stray reading" {
@@ -137,7 +137,7 @@ test "an announcement at a stray reading makes a later one a repeat" {
   matching = walked("0 100,0; 10 100,500; 20 100,8; 30 100,14; 40 100,0")
   expect played(matching, 0) == [(1, :right), (5, :again)]
   expect played(matching, 1) == [(2, :right), (5, :again)]
-  expect verdicts(matching, 2) == [:right] and try_wait(matching, 2).missed.is_empty()
+  expect verdicts(matching, 2) == [:right] and try_wait(matching, :readings(2)).missed.is_empty()
   expect starred(matching) == 2
 }
 
@@ -161,7 +161,7 @@ test "stray readings never cost a visitor who's seen at the place each minute" (
 test "announcing one place doesn't make up for missing another" {
   var area = ridge_and_creek()
   expect area.add_place("Lookout", at(160, 20))
-  trial = try_wait(matched(area, [(140, 9), (154, 9), (168, 9), (182, 9), (200, 45)]), 0)
+  trial = try_wait(matched(area, [(140, 9), (154, 9), (168, 9), (182, 9), (200, 45)]), :readings(0))
   expect trial.announcements.first()
     == Announcement { place: 0, about: 2, along: 2, heard: 2, verdict: :wrong }
   expect trial.missed.map(visit => visit.place) == [1]
@@ -173,12 +173,12 @@ test "the best wait is the shortest with the fewest faults" {
 
 // Each verdict with the reading that it plays at, counting from 1 as the screen does.
 fn played(matching: Matching, wait: Size) -> List<(Int, Verdict)> {
-  try_wait(matching, wait).announcements
+  try_wait(matching, :readings(wait)).announcements
     .map(announcement => (announcement.heard + 1, announcement.verdict))
 }
 
 fn missed_readings(matching: Matching, wait: Size) -> List<Int> {
-  try_wait(matching, wait).missed.map(visit => visit.arrival + 1)
+  try_wait(matching, :readings(wait)).missed.map(visit => visit.arrival + 1)
 }
 
 test "a guide that repeats itself is right only once, and isn't starred" {
@@ -186,7 +186,7 @@ test "a guide that repeats itself is right only once, and isn't starred" {
   expect played(matching, 0) == [(1, :right), (3, :again), (5, :again)]
   expect verdicts(matching, 1) == [:right, :again] and verdicts(matching, 2) == [:right, :again]
   for wait in 3..=5 { expect verdicts(matching, wait) == [:right] }
-  for wait in 0..=5 { expect try_wait(matching, wait).missed.is_empty() }
+  for wait in 0..=5 { expect try_wait(matching, :readings(wait)).missed.is_empty() }
   expect starred(matching) == 3
 }
 
@@ -194,7 +194,8 @@ const there_and_back = "0 100,0; 30 148,0; 60 160,0; 90 160,0; 120 100,0; 150 10
 
 test "an announcement is right once more when the visitor has left and come back" {
   matching = walked(there_and_back)
-  expect verdicts(matching, 0) == [:right, :right] and try_wait(matching, 0).missed.is_empty()
+  expect verdicts(matching, 0) == [:right, :right]
+    and try_wait(matching, :readings(0)).missed.is_empty()
   expect starred(matching) == 0
 }
 
@@ -223,7 +224,7 @@ test "going beyond 45 m between two readings is leaving" {
 }
 
 test "if one leg ends a visit and begins another, an announcement there saves just the second" {
-  trial = try_wait(round_the_pond(), 2)
+  trial = try_wait(round_the_pond(), :readings(2))
   expect trial.announcements
     == [Announcement { place: 0, about: 0, along: 0, heard: 2, verdict: :right }]
   expect trial.missed == [Visit { place: 0, first: 0, arrival: 0, along: 0, last: 2 }]
@@ -286,7 +287,7 @@ test "a late announcement doesn't make the next one a repeat, though the visitor
 
 // The verdict is left out, since that's hindsight.
 fn said(matching: Matching, wait: Wait) -> List<(Size, Size)> {
-  trial_with(matching, wait).announcements
+  try_wait(matching, wait).announcements
     .map(announcement => (announcement.place, announcement.heard))
 }
 
@@ -347,7 +348,8 @@ test "on an evenly spaced walk, seconds are as many readings as cover them" (
 
   even = Matching(ramble.area, ramble.settings, readings)
   for seconds in [Int(drawn), 0, 1, interval, interval + 1, 23 * interval, 23 * interval + 1] {
-    expect trial_with(even, :seconds(seconds)) == try_wait(even, seconds.ceil_div(interval))
+    expect try_wait(even, :seconds(seconds))
+      == try_wait(even, :readings(seconds.ceil_div(interval)))
   }
 }
 
@@ -456,7 +458,7 @@ test "each wait's announcements, verdicts and missed visits agree with the model
   waits = [0, 1, 2, 3, 6, 23, 24].map(count => Wait.readings(count))
     + [0, 1, 30, 31, 75, 300].map(seconds => Wait.seconds(seconds))
   for wait in waits {
-    trial = trial_with(matching, wait)
+    trial = try_wait(matching, wait)
     expect trial.by_place() == model_trial(matching, wait)
     expect trial.announcements.map(announcement => announcement.heard).is_sorted()
   }
@@ -474,7 +476,7 @@ test "they agree when a whole visit can fit between two readings" (pacing: Pacin
 
   matching = Matching(Frozen.of(ridge_and_creek()), Settings { noise: 1 }, readings)
   for wait in 0..pacing.size {
-    expect try_wait(matching, wait) == model_trial(matching, :readings(wait))
+    expect try_wait(matching, :readings(wait)) == model_trial(matching, :readings(wait))
   }
 }
 
@@ -484,7 +486,7 @@ test "while the visitor stays at a place, at most one announcement of it is righ
   for place, spot in matching.area.places {
     away = model_distances(matching.area, spot.point)
     for wait in 0..4 {
-      rights = try_wait(matching, wait).announcements
+      rights = try_wait(matching, :readings(wait)).announcements
         .filter(announcement => announcement.place == place and announcement.verdict is :right)
       for next in 1..rights.size {
         between = final_route[rights[next - 1].heard + 1..rights[next].heard + 1]
@@ -495,8 +497,8 @@ test "while the visitor stays at a place, at most one announcement of it is righ
 }
 
 test "the generated walks have every verdict, and missed visits" {
-  trials = List.filled_by(12, seed => try_wait(generators.ramble(seed, 24), seed % 4))
-    + List.filled_by(12, seed => try_wait(generators.loiter(seed, 24), seed % 4))
+  trials = List.filled_by(12, seed => try_wait(generators.ramble(seed, 24), :readings(seed % 4)))
+    + List.filled_by(12, seed => try_wait(generators.loiter(seed, 24), :readings(seed % 4)))
   heard = trials.flat_map(trial => trial.announcements.map(announcement => announcement.verdict))
   expect Verdict.all.all(verdict => heard.has(verdict))
   expect trials.any(trial => not trial.missed.is_empty())

@@ -114,7 +114,8 @@ test "one stray reading doesn't move a walk to the next trail" {
   matching = matched(fixtures.creek_with("trail Ridge: 0,20 400,20"), stroll)
   expect keeps_to(matching, "Creek")
   for index, step in matching.steps { expect step.is_split() == (index == stray and north == 51) }
-  expect tally(try_wait(matching, 0)) == Counts { right: 1 } and trials.starred(matching) == 0
+  expect tally(try_wait(matching, :readings(0))) == Counts { right: 1 }
+    and trials.starred(matching) == 0
 }
 
 type Apart = Int where 5 <= it <= 30
@@ -136,7 +137,8 @@ test "a walk with no noise isn't matched to the next trail for its closer corner
   readings =
     List.filled_by(201, second => Reading { seconds: u32(second), position: at(2 * second, 0) })
   matching = Matching(Frozen.of(fixtures.creek_with("trail Ridge: {ridge}")), settings, readings)
-  expect keeps_to(matching, "Creek") and tally(try_wait(matching, 0)) == Counts { right: 1 }
+  expect keeps_to(matching, "Creek")
+    and tally(try_wait(matching, :readings(0))) == Counts { right: 1 }
 }
 
 test "a leg that's shorter than 4 m costs its share of a 4 m leg" {

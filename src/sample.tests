@@ -23,7 +23,7 @@ test "the sample has an overturned guess and both kinds of gap" {
 
 test "the sample's guide needs to wait three readings" {
   sample = matched(Settings {})
-  by_wait = List.filled_by(61, wait => tally(try_wait(sample, wait)))
+  by_wait = List.filled_by(61, wait => tally(try_wait(sample, :readings(wait))))
   expect by_wait[0].wrong == 1 and by_wait[3].faults() == 0 and by_wait[8].late == 3
   expect counts.best_wait(by_wait) == 3
 }
@@ -37,6 +37,6 @@ test "the sample has just these overturns, gaps and totals" {
   }
 
   expect overturns == [(14, 8), (18, 4), (40, 1), (51, 1)] and gaps == [58, 59, 60, 61, 78]
-  expect tally(try_wait(sample, 0)) == Counts { right: 3, wrong: 1 }
-  expect tally(try_wait(sample, 3)) == Counts { right: 3 }
+  expect tally(try_wait(sample, :readings(0))) == Counts { right: 3, wrong: 1 }
+  expect tally(try_wait(sample, :readings(3))) == Counts { right: 3 }
 }

@@ -5,14 +5,12 @@ import ./matching { Matching }
 import ./models { tally }
 import ./park { Wait }
 
-pub fn try_wait(matching: Matching, readings: Size) -> Trial {
-  trial_with(matching, :readings(readings))
-}
-
-pub fn trial_with(matching: Matching, wait: Wait) -> Trial {
+pub fn try_wait(matching: Matching, wait: Wait) -> Trial {
   Replay(Frozen.of(matching), Frozen.of(Ranges(matching.area))).try_wait(wait)
 }
 
 pub fn starred(matching: Matching) -> Size? {
-  counts.best_wait(List.filled_by(matching.steps.size, wait => tally(try_wait(matching, wait))))
+  counts.best_wait(
+    List.filled_by(matching.steps.size, wait => tally(try_wait(matching, :readings(wait))))
+  )
 }

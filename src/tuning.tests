@@ -2,7 +2,7 @@ import ./fixtures
 import ./formats
 import ./generators
 import ./models { tally }
-import ./trials { trial_with, try_wait }
+import ./trials { try_wait }
 
 fn tuned(walks: [Matching]) -> Tuning { Tuning(walks[0].area, walks.map(walk => Frozen.of(walk))) }
 
@@ -15,7 +15,7 @@ fn rambles(seeds: [Int; 3]) -> List<Matching> {
 test "each total is the sum of the walks' own counts, in any order" (seeds: [Int; 3]) {
   walks = rambles(seeds)
   expected = List.filled_by(20, wait => {
-    trials = walks.map(walk => try_wait(walk, wait))
+    trials = walks.map(walk => try_wait(walk, :readings(wait)))
     tally(Trial {
       announcements: trials.flat_map(trial => trial.announcements),
       missed: trials.flat_map(trial => trial.missed),
@@ -58,8 +58,7 @@ test "a place does just as it would if all had its wait, whatever the others' ar
     tuning.apply(change)
     for index, walk in walks {
       for place in 0..4 {
-        expect tuning.trial(index).only(place)
-          == trial_with(walk, tuning.wait_of(place)).only(place)
+        expect tuning.trial(index).only(place) == try_wait(walk, tuning.wait_of(place)).only(place)
       }
 
       expect tuning.trial(index).announcements.map(said => (said.heard, said.about)).is_sorted()
@@ -111,7 +110,7 @@ test "once each place has its best wait, no listed wait for all would have fewer
   tuning.take_best()
   faults = [0, 1, 2].sum(walk => tally(tuning.trial(walk)).faults())
   for wait in 0..tuning.listed {
-    expect faults <= walks.sum(walk => tally(try_wait(walk, wait)).faults())
+    expect faults <= walks.sum(walk => tally(try_wait(walk, :readings(wait))).faults())
   }
 }
 

@@ -349,7 +349,7 @@ test "each row of the third tab has its wait's own counts, and only the best is 
   seed: Int,
 ) {
   walk = generators.ramble(seed, 24)
-  totals = List.filled_by(24, wait => models.tally(trials.try_wait(walk, wait)))
+  totals = List.filled_by(24, wait => models.tally(trials.try_wait(walk, :readings(wait))))
   var state = opened(walk), session = ui.Session.new((80, 54))
   session.send_keys("3")
   lines = render(edit session, edit state).lines().map(line => Text(line))
@@ -532,7 +532,7 @@ test "no keys break the screen, at any size" (
     session.advance(play_interval)
     _ = render(edit session, edit state)
     expect state.selected == 0 or state.selected < state.rivals().size
-    expect state.trial.value == trials.try_wait(state.matching, state.tuning.common)
+    expect state.trial.value == trials.try_wait(state.matching, :readings(state.tuning.common))
   }
 }
 
