@@ -15,6 +15,15 @@ pub fn point_at(area: Park, x: Int, y: Int) -> PointId {
   area.points_near(at(x, y), 0).first() else panic("there's no trail point at {x},{y}")
 }
 
+// Each place has a name, an x and a y.
+pub fn with_places(take area: Park, places: [(Str, Int, Int)]) -> Park {
+  for (name, x, y) in places {
+    if not area.add_place(name, at(x, y)) { panic("{name} isn't on a trail") }
+  }
+
+  area
+}
+
 // Two legs that are side by side, and meet only at their east ends.
 pub fn switchback(apart: Int = 12) -> Park {
   Park([trail("Zigzag", [(0, 0), (200, 0), (200, apart), (0, apart)])])
@@ -28,20 +37,46 @@ pub fn walk(positions: [(Int, Int)]) -> List<Reading> {
   })
 }
 
-pub fn matched(area: Park, positions: [(Int, Int)]) -> Matching {
-  Matching(Frozen.of(area), Settings {}, walk(positions))
+// The text of a park or walk file, given with semicolons between its lines.
+pub fn file_text(lines: Str) -> Text { lines.replace(";", "\n") }
+
+// A walk with a reading at each of these positions, 10 s apart.
+pub fn matched(area: Park, positions: [(Int, Int)], settings: Settings = Settings {}) -> Matching {
+  recorded(area, walk(positions), settings)
+}
+
+// A walk from the text of its file, with semicolons between its lines.
+pub fn walked(
+  lines: Str,
+  area: Park = side_by_side(),
+  settings: Settings = Settings {},
+) -> Matching {
+  recorded(area, formats.parse_walk(file_text(lines)), settings)
+}
+
+// A walk with just these readings.
+pub fn recorded(
+  take area: Park,
+  readings: [Reading],
+  settings: Settings = Settings {},
+) -> Matching {
+  Matching(Frozen.of(area), settings, readings)
+}
+
+// Other readings, matched in the same park and with the same settings.
+pub fn rematched(original: Matching, readings: [Reading]) -> Matching {
+  Matching(original.area, original.settings, readings)
 }
 
 pub fn opened(take matching: Matching) -> App { App([Walk("only.walk", matching)]) }
 
 // The ridge runs 20 m above the creek, and turns north after passing over the waterfall.
 pub fn ridge_and_creek() -> Park {
-  var area = Park([
+  area = Park([
     trail("Creek", [(0, 0), (400, 0)]),
     trail("Ridge", [(0, 0), (0, 20), (200, 20), (200, 200)]),
   ])
-  if not area.add_place("Waterfall", at(180, 0)) { panic("the waterfall is on the creek") }
-  area
+  with_places(area, [("Waterfall", 180, 0)])
 }
 
 // A walk along the ridge, whose readings are nearer to the creek until the ridge turns north.
@@ -52,14 +87,8 @@ pub fn misleading_walk() -> Matching {
 
 // Two trails that are 20 m apart and never meet, with a waterfall halfway along the first.
 pub fn side_by_side(creek: Str = "Creek", ridge: Str = "Ridge") -> Park {
-  var area = Park([trail(creek, [(0, 0), (200, 0)]), trail(ridge, [(0, 20), (200, 20)])])
-  if not area.add_place("Waterfall", at(100, 0)) { panic("the waterfall is on the creek") }
-  area
-}
-
-// `readings` is a walk file, with semicolons between its lines.
-pub fn walked(readings: Str, area: Park = side_by_side()) -> Matching {
-  Matching(Frozen.of(area), Settings {}, formats.parse_walk(readings.replace(";", "\n")))
+  area = Park([trail(creek, [(0, 0), (200, 0)]), trail(ridge, [(0, 20), (200, 20)])])
+  with_places(area, [("Waterfall", 100, 0)])
 }
 
 // The visitor stands at that waterfall, while the live guess flips to the ridge and back twice.

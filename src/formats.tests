@@ -103,7 +103,7 @@ const creek_line = "trail Creek: 0,0 400,0; "
 
 // `text` is a park file, with semicolons between its lines.
 fn mistake_in(text: Str) -> Mistake? {
-  _ = parse_park(text.replace(";", "\n")) catch mistake { return mistake }
+  _ = parse_park(fixtures.file_text(text)) catch mistake { return mistake }
   none
 }
 

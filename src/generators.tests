@@ -1,6 +1,6 @@
 // Parks and walks that are generated from a test's parameters. Their numbers are in meters.
 import random
-import ./fixtures { at, trail }
+import ./fixtures { at, recorded, trail, with_places }
 import ./geometry { Position, meter }
 import ./matching { Matching, Reading, Settings }
 import ./park { Park }
@@ -26,22 +26,18 @@ pub fn strolled(sketch: Sketch, stroll: [(Pause, Meters, Meters)]) -> Matching {
     readings.push(Reading { seconds: u32(seconds), position: at(x, y) })
   }
 
-  Matching(Frozen.of(sketched_park(sketch)), Settings { noise: 3 }, readings)
+  recorded(sketched_park(sketch), readings, Settings { noise: 3 })
 }
 
 // A loop with a ridge above its creek. Two places are close together, and one is over another.
 fn valley() -> Park {
-  var area = Park([
+  area = Park([
     trail("Creek", [(0, 0), (53, 2), (101, -3), (150, 0)]),
     trail("Ridge", [(0, 0), (3, 17), (70, 19), (108, 16), (150, 0)]),
     trail("Spur", [(70, 19), (75, 90)]),
   ])
   places = [("Waterfall", 80, -1), ("Pool", 101, -3), ("Lookout", 70, 19), ("Gate", 0, 0)]
-  for (name, x, y) in places {
-    if not area.add_place(name, at(x, y)) { panic("{name} is on a trail") }
-  }
-
-  area
+  with_places(area, places)
 }
 
 // A visitor who wanders in the valley. The readings are pulled north or south for a while, and now
@@ -69,20 +65,17 @@ pub fn ramble(seed: Int, count: Size) -> Matching {
     readings.push(Reading { seconds: u32(seconds), position })
   }
 
-  Matching(Frozen.of(area), Settings { noise: 6 }, readings)
+  recorded(area, readings, Settings { noise: 6 })
 }
 
 // A visitor who loiters by a pond, with many flipped guesses and stray readings. The way round is
 // so short that one leg can go out of a place's range and come back into it from the other side.
 pub fn loiter(seed: Int, count: Size) -> Matching {
-  var area = Park([
+  trails = Park([
     trail("Pond", [(0, 0), (48, 0), (48, 12), (0, 12), (0, 0)]),
     trail("Ridge", [(0, -12), (48, -12)]),
   ])
-  for (name, x, y) in [("Jetty", 24, 0), ("Bench", 48, 4)] {
-    if not area.add_place(name, at(x, y)) { panic("{name} is on a trail") }
-  }
-
+  area = with_places(trails, [("Jetty", 24, 0), ("Bench", 48, 4)])
   pauses = [0, 10, 20, 30, 30, 31]
   var rng = random.new(seed), readings = List<Reading>(), seconds = 0
   for _ in 0..count {
@@ -91,5 +84,5 @@ pub fn loiter(seed: Int, count: Size) -> Matching {
     readings.push(Reading { seconds: u32(seconds), position: at(rng.between(0, 48), y) })
   }
 
-  Matching(Frozen.of(area), Settings { noise: 5 }, readings)
+  recorded(area, readings, Settings { noise: 5 })
 }

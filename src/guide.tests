@@ -1,4 +1,6 @@
-import ./fixtures { at, matched, misleading_walk, ridge_and_creek, walked, wavering }
+import ./fixtures {
+  at, matched, misleading_walk, ridge_and_creek, recorded, rematched, walked, wavering, with_places,
+}
 import ./formats
 import ./generators
 import ./geometry { Position, distance }
@@ -32,11 +34,11 @@ test "a visitor who's matched to the ridge never hears about the waterfall below
 }
 
 test "a waterfall under a bridge is announced on the creek, and not on the bridge" {
-  var area = Park([
+  trails = Park([
     fixtures.trail("Creek", [(0, 0), (200, 0)]),
     fixtures.trail("Ridge", [(103, -100), (103, 100)]),
   ])
-  expect area.add_place("Waterfall", at(102, 0))
+  area = with_places(trails, [("Waterfall", 102, 0)])
   over = matched(area, List.filled_by(17, index => (103, 12 * index - 96)))
   under = matched(area, List.filled_by(17, index => (12 * index, 0)))
   expect verdicts(over, 0) == [] and verdicts(under, 0) == [:right]
@@ -75,15 +77,14 @@ test "a place is announced once for each visit" {
 // A walk with a reading exactly at each of these distances from a place, in centimeters.
 fn exactly_at(distances: [Int]) -> Matching {
   corners = ([0] + distances).sorted().map(x => Position { x, y: 0 })
-  var area = Park([Trail { name: "Creek", corners }])
-  if not area.add_place("Waterfall", at(0, 0)) { panic("the waterfall is on the creek") }
+  area = with_places(Park([Trail { name: "Creek", corners }]), [("Waterfall", 0, 0)])
 
   // With little noise and much time, the route goes to the point that's at each reading.
   readings = List.filled_by(distances.size, index => {
     Reading { seconds: u32(1000 * index), position: Position { x: distances[index], y: 0 } }
   })
 
-  Matching(Frozen.of(area), Settings { noise: 1 }, readings)
+  recorded(area, readings, Settings { noise: 1 })
 }
 
 test "the visitor arrives within 20 m, and leaves beyond 45 m" {
@@ -96,13 +97,8 @@ test "the visitor arrives within 20 m, and leaves beyond 45 m" {
 }
 
 test "one reading that's far from a place is enough to end a visit" {
-  readings = [
-    Reading { seconds: 0, position: at(180, -8) },
-    Reading { seconds: 300, position: at(380, -8) },
-    Reading { seconds: 600, position: at(180, -8) },
-  ]
-  expect verdicts(Matching(Frozen.of(ridge_and_creek()), Settings {}, readings), 0)
-    == [:right, :right]
+  matching = walked("0 180,-8; 300 380,-8; 600 180,-8", ridge_and_creek())
+  expect verdicts(matching, 0) == [:right, :right]
 }
 
 test "an announcement that plays after a visit has ended doesn't make up for missing it" {
@@ -159,8 +155,7 @@ test "stray readings never cost a visitor who's seen at the place each minute" (
 }
 
 test "announcing one place doesn't make up for missing another" {
-  var area = ridge_and_creek()
-  expect area.add_place("Lookout", at(160, 20))
+  area = with_places(ridge_and_creek(), [("Lookout", 160, 20)])
   trial = try_wait(matched(area, [(140, 9), (154, 9), (168, 9), (182, 9), (200, 45)]), :readings(0))
   expect trial.announcements.first()
     == Announcement { place: 0, about: 2, along: 2, heard: 2, verdict: :wrong }
@@ -213,10 +208,9 @@ test "an announcement that plays during a visit saves only that visit" {
 
 // The far side of the pond is 60 m from the jetty, and no reading is more than 36 m from it.
 fn round_the_pond() -> Matching {
-  var area = Park([fixtures.trail("Pond", [(0, 0), (48, 0), (48, 12), (0, 12), (0, 0)])])
-  if not area.add_place("Jetty", at(24, 0)) { panic("the jetty is on the pond") }
-  readings = formats.parse_walk("0 24,0\n1000 48,12\n2000 0,12\n3000 24,0")
-  Matching(Frozen.of(area), Settings { noise: 1 }, readings)
+  pond = Park([fixtures.trail("Pond", [(0, 0), (48, 0), (48, 12), (0, 12), (0, 0)])])
+  area = with_places(pond, [("Jetty", 24, 0)])
+  walked("0 24,0; 1000 48,12; 2000 0,12; 3000 24,0", area, Settings { noise: 1 })
 }
 
 test "going beyond 45 m between two readings is leaving" {
@@ -237,8 +231,8 @@ test "a late announcement that acts on such a leg saves just the second too" {
     trail Ridge: -20,14 30,14
     place P: 0,0 wait 1
     """)
-  readings = formats.parse_walk("0 3,7\n10 19,12\n20 36,9\n50 18,-8\n110 -63,0\n140 -150,0")
-  matching = Matching(Frozen.of(area), Settings { noise: 3 }, readings)
+  readings = "0 3,7; 10 19,12; 20 36,9; 50 18,-8; 110 -63,0; 140 -150,0"
+  matching = walked(readings, area, Settings { noise: 3 })
   expect played(matching, 1) == [(5, :late)] and missed_readings(matching, 1) == [1]
 }
 
@@ -314,7 +308,7 @@ test "nor do they with a wait in seconds, however unevenly they come" (seed: Int
   walk = each(generators.ramble(seed, 12), generators.loiter(seed, 12))
   readings = walk.steps.map(step => step.reading)
   for count in 0..readings.size {
-    so_far = Matching(walk.area, walk.settings, readings[..count])
+    so_far = rematched(walk, readings[..count])
     for seconds in [0, 1, 25, 30, 61] {
       expect said(so_far, :seconds(seconds))
         == said(walk, :seconds(seconds)).filter(((_, heard)) => heard < count)
@@ -346,7 +340,7 @@ test "on an evenly spaced walk, seconds are as many readings as cover them" (
     Reading { ..ramble.steps[index].reading, seconds: u32(5 + interval * index) }
   })
 
-  even = Matching(ramble.area, ramble.settings, readings)
+  even = rematched(ramble, readings)
   for seconds in [Int(drawn), 0, 1, interval, interval + 1, 23 * interval, 23 * interval + 1] {
     expect try_wait(even, :seconds(seconds))
       == try_wait(even, :readings(seconds.ceil_div(interval)))
@@ -474,7 +468,7 @@ test "they agree when a whole visit can fit between two readings" (pacing: Pacin
     Reading { seconds: u32(1000 * index), position }
   })
 
-  matching = Matching(Frozen.of(ridge_and_creek()), Settings { noise: 1 }, readings)
+  matching = recorded(ridge_and_creek(), readings, Settings { noise: 1 })
   for wait in 0..pacing.size {
     expect try_wait(matching, :readings(wait)) == model_trial(matching, :readings(wait))
   }

@@ -3,7 +3,7 @@ import sockets { FakeSignals }
 import system { FakeDisk, FakeEnv, FakeLog, FakeStdin, FakeStdout }
 import unix { FakeTerminal }
 import extra/tui
-import ./fixtures
+import ./fixtures { file_text }
 
 with Env = FakeEnv.new(),
   Fs, Disk = FakeDisk.new(),
@@ -196,8 +196,8 @@ test "a number for --noise or --top-speed is accepted, or else told the true ran
 
 fn prepare_two_walks(waterfall_ending: Str = "", second_walk: Str = fixtures.crossing) {
   park = fixtures.three_places(waterfall_ending)
-  prepare(park, fixtures.wavering.replace(";", "\n"), "my.park my.walk b.walk")
-  io.save("b.walk", second_walk.replace(";", "\n"))
+  prepare(park, file_text(fixtures.wavering), "my.park my.walk b.walk")
+  io.save("b.walk", file_text(second_walk))
 }
 
 // What the program prints once it has left the full screen.
@@ -241,7 +241,7 @@ test "0s isn't the same own wait as 0" {
   park = fixtures.three_places()
     .replace("300.0,1", "300.0,1 wait 0s")
     .replace("Bench: 20,20", "Bench: 20,20 wait 5s")
-  prepare(park, fixtures.crossing.replace(";", "\n"), "my.park my.walk")
+  prepare(park, file_text(fixtures.crossing), "my.park my.walk")
   (keys, lines) = each(("4bq", ""), ("4\x1b[Bc][q", "place Bridge: 300.0,1 wait 0\n"))
   Stdin.after(1s, keys)
   expect main() == 0 and printed() == lines

@@ -1,6 +1,6 @@
 import tasks
 import ./counts { Counts }
-import ./fixtures { at, matched, switchback, trail }
+import ./fixtures { at, matched, recorded, switchback, trail }
 import ./generators { Sketch, Stroll, strolled }
 import ./models { measure, tally }
 import ./trials { try_wait }
@@ -21,11 +21,7 @@ test "the scores and limits are as documented" {
 
 test "the live guess is the cheapest by README.md's formula for Walk" {
   // Going from 48 m to 92 m costs 32 + 132 + 32, and going on to 96 m costs 32 + 158 + 8.
-  readings = [
-    Reading { seconds: 0, position: at(40, 0) },
-    Reading { seconds: 20, position: at(100, 0) },
-  ]
-  matching = Matching(Frozen.of(Park([trail("Creek", [(0, 0), (200, 0)])])), Settings {}, readings)
+  matching = fixtures.walked("0 40,0; 20 100,0", Park([trail("Creek", [(0, 0), (200, 0)])]))
   expect positions(matching, matching.final_route()) == [at(48, 0), at(92, 0)]
   expect matching.steps[1].candidates[0].effort == 132
 }
@@ -50,11 +46,7 @@ test "the walk is split where no candidate is reachable" {
 }
 
 test "a long pause makes the same jump walkable" {
-  readings = [
-    Reading { seconds: 0, position: at(32, 0) },
-    Reading { seconds: 120, position: at(160, 0) },
-  ]
-  expect joins(Matching(Frozen.of(switchback()), Settings {}, readings)) == [:starts, :continues]
+  expect joins(fixtures.walked("0 32,0; 120 160,0", switchback())) == [:starts, :continues]
 }
 
 // 150 km of trails, with a junction every 200 m.
@@ -71,7 +63,7 @@ fn grid() -> Park {
 // It fails if matching takes more than 32 MB, which is a few times what the grid itself does.
 fn joins_in_little_memory(settings: Settings, readings: [Reading]) -> List<Join> {
   tasks.isolated(limits: tasks.Limits { memory: 32 << 20 }, () => {
-    joins(Matching(Frozen.of(grid()), settings, readings))
+    joins(recorded(grid(), readings, settings))
   })
 }
 
@@ -136,18 +128,14 @@ test "a walk with no noise isn't matched to the next trail for its closer corner
   ridge = List.filled_by(201, index => "{2 * index},{apart}").join(" ")
   readings =
     List.filled_by(201, second => Reading { seconds: u32(second), position: at(2 * second, 0) })
-  matching = Matching(Frozen.of(fixtures.creek_with("trail Ridge: {ridge}")), settings, readings)
+  matching = recorded(fixtures.creek_with("trail Ridge: {ridge}"), readings, settings)
   expect keeps_to(matching, "Creek")
     and tally(try_wait(matching, :readings(0))) == Counts { right: 1 }
 }
 
 test "a leg that's shorter than 4 m costs its share of a 4 m leg" {
-  area = Frozen.of(Park([trail("Creek", [(0, 0), (2, 0), (4, 0)])]))
-  readings = [
-    Reading { seconds: 0, position: at(0, 0) },
-    Reading { seconds: 1, position: at(2, 0) },
-  ]
-  guess = Matching(area, Settings { noise: 1 }, readings).steps[1].candidates[0]
+  area = Park([trail("Creek", [(0, 0), (2, 0), (4, 0)])])
+  guess = fixtures.walked("0 0,0; 1 2,0", area, Settings { noise: 1 }).steps[1].candidates[0]
   expect guess.closeness == 0 and guess.effort == 37 and guess.from == 0
 }
 

@@ -220,7 +220,7 @@ test "n and p go from one event to the next" {
 test "the screen shows nothing of the readings to come" {
   whole = sample.matched(Settings {})
   count = each(14, 17, 36)
-  start = Matching(whole.area, whole.settings, whole.steps[..count].map(step => step.reading))
+  start = fixtures.rematched(whole, whole.steps[..count].map(step => step.reading))
 
   // The first line has the number of readings.
   expect screen(start, end).lines()[1..] == screen(whole, to_reading(count)).lines()[1..]
@@ -238,7 +238,7 @@ fn with_another_future(walk: Matching, last: Size, elsewhere: Position) -> Match
     }
   })
 
-  Matching(walk.area, walk.settings, readings)
+  fixtures.rematched(walk, readings)
 }
 
 // The first tab, with its colors, at a reading and after each of these keys.
@@ -391,7 +391,7 @@ test "the star is shown when the wait is long" {
   walk = fixtures.misleading_walk()
   next_week = Reading { seconds: 604_800, position: fixtures.at(200, 56) }
   readings = walk.steps.map(step => step.reading) + [next_week]
-  expect screen(Matching(walk.area, walk.settings, readings), "3").contains("★")
+  expect screen(fixtures.rematched(walk, readings), "3").contains("★")
 }
 
 test "the best wait has its star, however long it is and however slow the readings" {
@@ -400,7 +400,7 @@ test "the best wait has its star, however long it is and however slow the readin
   positions = List.filled(best - 2, (168, 9)) + [(182, 9), (196, 9), (200, 42), (200, 56)]
   var readings = fixtures.walk(positions)
   readings.push(Reading { seconds: u32(pause * readings.size), position: fixtures.at(200, 56) })
-  walk = Matching(Frozen.of(fixtures.ridge_and_creek()), Settings {}, readings)
+  walk = fixtures.recorded(fixtures.ridge_and_creek(), readings)
   shown = screen(walk, "3" + "]".repeat(best))
   starred = shown.lines().filter(line => line.contains("★"))
   expect starred.size == 1 and starred[0].contains("││{best} (")
@@ -557,20 +557,15 @@ test "no keys break the screen with several walks and places, or leave it out of
 
 test "the largest times, coordinates and settings can be shown" {
   area = formats.parse_park("trail Edge: -10000000,-10000000 -9999980,-9999990")
-  readings = formats.parse_walk(
-    "0 -10000000,-10000000\n4294967295 -9999990,-9999995\n4294967295 10000000,10000000"
-  )
+  readings = "0 -10000000,-10000000; 4294967295 -9999990,-9999995; 4294967295 10000000,10000000"
   settings = each(Settings { noise: 1, top_speed: 1 }, Settings { noise: 65535, top_speed: 65535 })
   keys = end + each("", "2", "3]]", "4", "+".repeat(20))
-  expect screen(Matching(Frozen.of(area), settings, readings), keys).contains("Reading 3 of 3")
+  expect screen(fixtures.walked(readings, area, settings), keys).contains("Reading 3 of 3")
 }
 
 test "a name can't send commands to the terminal" {
   area = formats.parse_park("trail \x1b[2J滝: 0,0 90,0\nplace 滝\x07: 40,0")
-  shown = screen(
-    Matching(Frozen.of(area), Settings {}, fixtures.walk([(40, 5)])),
-    each("1", "2", "3", "4"),
-  )
+  shown = screen(fixtures.matched(area, [(40, 5)]), each("1", "2", "3", "4"))
   expect shown.contains("滝") and not shown.contains("\x1b") and not shown.contains("\x07")
 }
 
@@ -858,7 +853,7 @@ fn sample_with(waterfall_wait: Str) -> List<Walk> {
   area =
     formats.parse_park(sample_park.utf8_lossy().replace("188,8", "188,8 wait {waterfall_wait}"))
   readings = sample.matched(Settings {}).steps.map(step => step.reading)
-  [Walk("sample", Matching(Frozen.of(area), Settings {}, readings))]
+  [Walk("sample", fixtures.recorded(area, readings))]
 }
 
 test "the whole help fits in 80 by 24" {
