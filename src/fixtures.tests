@@ -122,3 +122,16 @@ pub fn creek_with(lines: Str) -> Park {
 
 // 29 positions that are exactly on that creek.
 pub fn creek_stroll() -> List<(Int, Int)> { List.filled_by(29, index => (14 * index, 0)) }
+
+// Opens a park file with these walk files, which are named a.walk, b.walk and so on.
+pub fn walks_in(park_file: Str, walk_files: [Text]) -> App {
+  area = formats.parse_park(file_text(park_file)) catch _ { panic("the park is valid") }
+  letters = "abcdefghijklmnopqrstuvwxyz".char_list()
+  App(List.filled_by(walk_files.size, index => {
+    Walk("{letters[index]}.walk", walked(walk_files[index], area))
+  }))
+}
+
+pub fn two_walks(park_file: Str = three_places()) -> App {
+  walks_in(park_file, [wavering, crossing])
+}

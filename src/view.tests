@@ -1,7 +1,6 @@
-// A Session runs the view with no terminal.
 import ./app { Walk }
 import ./counts
-import ./fixtures { opened }
+import ./fixtures { opened, two_walks, walks_in }
 import ./formats
 import ./generators
 import ./geometry { Position }
@@ -13,30 +12,8 @@ import ./park
 import ./paths { Paths }
 import ./rivals
 import ./sample
+import ./screens { Screen, down, end, home, left, right, sample_screen, screen, to_reading, up }
 import ./trials
-
-const right = "\x1b[C"
-const left = "\x1b[D"
-const down = "\x1b[B"
-const up = "\x1b[A"
-const home = "\x1b[H"
-const end = "\x1b[F"
-
-fn render(edit session: ui.Session, edit state: App) -> Text {
-  session.render((edit provider) => with ui.View = edit provider { show(edit state) }).text()
-}
-
-// Returns the text on the screen after these keys are typed.
-fn screen(take matched: Matching, keys: Str) -> Text {
-  var state = opened(matched), session = ui.Session.new((80, 24))
-  session.send_keys(keys)
-  render(edit session, edit state)
-}
-
-fn sample_screen(keys: Str) -> Text { screen(sample.matched(Settings {}), keys) }
-
-// The keys that go to a reading, counting from 1 as the screen does.
-fn to_reading(number: Int) -> Text { home + right.repeat(number - 1) }
 
 test "the arrows step through the walk, and stop at its ends" {
   expect sample_screen(left).contains("Reading 1 of 100, at 0:00")
@@ -45,17 +22,16 @@ test "the arrows step through the walk, and stop at its ends" {
 }
 
 test "space plays the walk to its end, and then again from the start" {
-  var state = opened(fixtures.misleading_walk()), session = ui.Session.new((80, 24))
-  session.send_keys(" ")
-  expect render(edit session, edit state).contains("▶ Reading 1 of 8")
+  var shown = screen(fixtures.misleading_walk(), " ")
+  expect shown.contains("▶ Reading 1 of 8")
   for _ in 0..10 {
-    session.advance(play_interval)
-    _ = render(edit session, edit state)
+    shown.session.advance(play_interval)
+    shown.draw()
   }
 
-  expect state.reading == 7 and not state.is_playing
-  session.send_keys(" ")
-  expect render(edit session, edit state).contains("▶ Reading 1 of 8")
+  expect shown.state.reading == 7 and not shown.state.is_playing
+  shown.press(" ")
+  expect shown.contains("▶ Reading 1 of 8")
 }
 
 test "the map shows a gap once the walk has reached it" {
@@ -73,7 +49,7 @@ test "the map opens close up and follows the reading, and zooms out to the whole
   expect not sample_screen("").contains("Lookout") and sample_screen("-").contains("Lookout")
   expect sample_screen(to_reading(53)).contains("Lookout")
   expect sample_screen(to_reading(53) + "++").contains("Lookout")
-  expect sample_screen("+---") == sample_screen("-")
+  expect sample_screen("+---").text() == sample_screen("-").text()
 }
 
 test "the rivals are listed with their scores, and one can be selected" {
@@ -82,7 +58,7 @@ test "the rivals are listed with their scores, and one can be selected" {
   expect shown.contains("2 Ridge Trail      65   14  252  12%")
   expect shown.contains("8 m from Creek Trail.")
   expect sample_screen(to_reading(16) + down).contains("8 m from Ridge Trail.")
-  expect sample_screen(to_reading(15) + down + right) == shown
+  expect sample_screen(to_reading(15) + down + right).text() == shown.text()
 }
 
 // The visitor keeps to the creek, so the ridge beside it falls ever further behind.
@@ -110,12 +86,11 @@ test "a rival that's far behind has its whole score shown" {
 test "each rival's row has its own scores, however large they are" {
   walk = beside_the_ridge(each(2, 7, 70, 700))
   last = walk.steps.size - 1
-  lines = screen(walk, end).lines().map(line => Text(line))
+  shown = screen(walk, end)
   for row, rival in rivals.distinct(walk.area, walk.steps[last]) {
     rank = rival.rank else panic("both trails are in reach")
     candidate = walk.steps[last].candidates[rank]
-    cells = lines[3 + row].cut_text("││").1 else panic("the row is beside the map")
-    expect cells.words().filter_map(word => word.to_int())
+    expect shown.numbers_in(row)
       == [row + 1, candidate.closeness, candidate.effort, past_of(walk, last, rank)]
   }
 }
@@ -140,35 +115,29 @@ test "an overturn is told, and the timeline keeps the guesses that it overturned
   expect shown.contains("Events   ─────────────!───!")
 }
 
-// The sentences below the timeline, on one line.
-fn told(shown: Str) -> Text {
-  below = shown.cut_text("▲").1 else panic("the timeline points to the reading")
-  below.words().list().join(" ")
-}
-
 test "a reading with much to tell has none of it cut off" {
   shown = screen(generators.ramble(12, 24), "2" + to_reading(22))
-  expect told(shown).starts_with("Overturns the guess at reading 21: Ridge, not Creek. The guide")
-  expect told(shown).contains("Reading 23 overturned this guess: Creek, not Ridge. ←→ step")
+  expect shown.told().starts_with("Overturns the guess at reading 21: Ridge, not Creek. The guide")
+  expect shown.told().contains("Reading 23 overturned this guess: Creek, not Ridge. ←→ step")
 }
 
 test "a guess that the final route disagrees with is marked, and its overturn is told" (seed: Int) {
-  var state = opened(generators.ramble(seed, 24)), session = ui.Session.new((80, 24))
-  state.tab = :comparison
-  frame = session.render((edit provider) => with ui.View = edit provider { show(edit state) })
-  row = frame.text().lines().find_where(line => line.starts_with("Live")) else panic("it's missing")
-  guesses = frame.runs()[row].flat_map(run => run.text.char_list().map(_ => run.style))[9..]
-  for reading, leg in copy state.review.final_route {
+  state = opened(generators.ramble(seed, 24))
+  var shown = Screen(state, "2")
+  row = shown.lines().find_where(line => line.starts_with("Live")) else panic("it's missing")
+  guesses = shown.frame.runs()[row].flat_map(run => run.text.char_list().map(_ => run.style))[9..]
+  for reading, leg in state.review.final_route {
     is_mistaken = hindsight.is_mistaken(state.matching, reading, leg)
     expect (guesses[reading] == styles.mistaken) == is_mistaken
     if not is_mistaken { continue }
 
     latest = state.review.mistaken.get(reading) else panic("nothing overturned it")
-    state.go_to(reading)
-    expect told(render(edit session, edit state))
-      .contains("Reading {latest + 1} overturned this guess")
-    state.go_to(latest)
-    expect latest > reading and told(render(edit session, edit state)).starts_with("Overturns ")
+    shown.state.go_to(reading)
+    shown.draw()
+    expect shown.told().contains("Reading {latest + 1} overturned this guess")
+    shown.state.go_to(latest)
+    shown.draw()
+    expect latest > reading and shown.told().starts_with("Overturns ")
   }
 }
 
@@ -177,22 +146,16 @@ test "each kind of gap is told" {
   expect sample_screen(to_reading(78)).contains("Gap: no nearby point is within a 29 m walk")
 }
 
-// Whether there's a ╳ in each of the timeline's first `count` columns.
-fn timeline_gaps(shown: Str, count: Size) -> List<Bool> {
-  line = shown.lines().first_where(line => line.starts_with("Events")) else panic("it's missing")
-  line.char_list()[9..][..count].map(symbol => symbol == '╳')
-}
-
 // Whether there's a ╳ in each of the first `count` rows on the second tab.
-fn listed_gaps(shown: Str, count: Size) -> List<Bool> {
-  shown.lines()[3..][..count].map(line => line.cut_text("││").1?.contains("╳") == true)
+fn listed_gaps(shown: Screen, count: Size) -> List<Bool> {
+  shown.panel()[1..][..count].map(row => row.contains("╳"))
 }
 
 test "both kinds of gap are on every tab's timeline, and in the second tab's list" {
   readings = [(20, 0), (32, 0), (160, 0), (172, 0), (172, -90), (172, 0)]
   walk = fixtures.matched(fixtures.switchback(), readings)
   gaps = [false, false, true, false, true, false]
-  expect timeline_gaps(screen(walk, each("1", "2", "3", "4") + end), 6) == gaps
+  expect screen(walk, each("1", "2", "3", "4") + end).timeline_gaps(6) == gaps
   expect listed_gaps(screen(walk, "2"), 6) == gaps
 }
 
@@ -206,7 +169,7 @@ test "a gap is shown at each split, and nowhere else" (
   expect listed_gaps(screen(walk, "2"), listed.size) == listed
   for tab in ["1", "2", "3", "4"] {
     shown = screen(walk, tab + end)
-    expect timeline_gaps(shown, splits.size) == splits
+    expect shown.timeline_gaps(splits.size) == splits
     expect shown.contains("Gap: ") == splits.last()
   }
 }
@@ -242,13 +205,13 @@ fn with_another_future(walk: Matching, last: Size, elsewhere: Position) -> Match
 }
 
 // The first tab, with its colors, at a reading and after each of these keys.
-fn live_screens(state: App, reading: Size, wait: Size, keys: [Text]) -> List<List<List<Run>>> {
-  var shown = copy state, session = ui.Session.new((80, 24))
-  shown.go_to(reading)
-  shown.set_wait(wait)
+fn live_screens(take state: App, reading: Size, wait: Size, keys: [Text]) -> List<List<List<Run>>> {
+  state.go_to(reading)
+  state.set_wait(wait)
+  var shown = Screen(state)
   keys.map(key => {
-    session.send_keys(key)
-    session.render((edit provider) => with ui.View = edit provider { show(edit shown) }).runs()
+    shown.press(key)
+    shown.frame.runs()
   })
 }
 
@@ -340,7 +303,7 @@ test "the third tab counts each wait's faults, and stars the best" {
   expect shown.contains("0 (0 s)          3     1    0     0      0")
   expect shown.contains("3 (30 s) ★       3     0    0     0      0")
   expect shown.contains("2:20 Waterfall                      wrong")
-  expect sample_screen("3" + down.repeat(3)) == sample_screen("3]]]")
+  expect sample_screen("3" + down.repeat(3)).text() == sample_screen("3]]]").text()
   expect sample_screen("]]]][").contains("Wait 3") and sample_screen("[").contains("Wait 0")
   expect not sample_screen("3]]]").contains("wrong")
 }
@@ -350,39 +313,24 @@ test "each row of the third tab has its wait's own counts, and only the best is 
 ) {
   walk = generators.ramble(seed, 24)
   totals = List.filled_by(24, wait => models.tally(trials.try_wait(walk, :readings(wait))))
-  var state = opened(walk), session = ui.Session.new((80, 54))
-  session.send_keys("3")
-  lines = render(edit session, edit state).lines().map(line => Text(line))
+  shown = screen(walk, "3", (80, 54))
   for wait, total in totals {
-    row = lines[3 + wait].cut_text("││").1 else panic("the row is beside the map")
-    expect row.words().filter_map(word => word.to_int())
+    expect shown.numbers_in(wait)
       == [wait, total.right, total.wrong, total.late, total.again, total.missed]
-    expect row.contains("★") == (counts.best_wait(totals) == wait)
+    expect shown.panel()[1 + wait].contains("★") == (counts.best_wait(totals) == wait)
   }
 }
 
-fn slow_flip() -> Matching { fixtures.walked(fixtures.slow_flip()) }
-
 test "the list of waits starts with 0 to 60, and grows to 8 beyond the chosen one" {
-  var state = opened(slow_flip())
+  var state = opened(fixtures.walked(fixtures.slow_flip()))
   for (chosen, last_listed) in [(0, 60), (52, 60), (53, 61), (0, 61), (95, 99)] {
     state.set_wait(chosen)
     expect state.tuning.totals().size == last_listed + 1
   }
 }
 
-// The rows of the panel beside the map, with one space between their words.
-fn panel_rows(shown: Str) -> List<Text> {
-  shown.lines().filter_map(line => {
-    cells = try line.cut_text("││").1
-    cells.replace("│", "").replace("┃", "").words().list().join(" ")
-  })
-}
-
 test "a wait beyond 8 is starred without being chosen" {
-  var state = opened(slow_flip()), session = ui.Session.new((80, 40))
-  session.send_keys("3")
-  rows = panel_rows(render(edit session, edit state))
+  rows = screen(fixtures.walked(fixtures.slow_flip()), "3", (80, 40)).panel()
   for wait in 0..=12 { expect rows[1 + wait] == "{wait} ({wait} s) 1 0 0 1 0" }
   expect rows[14] == "13 (13 s) ★ 1 0 0 0 0"
 }
@@ -402,8 +350,8 @@ test "the best wait has its star, however long it is and however slow the readin
   readings.push(Reading { seconds: u32(pause * readings.size), position: fixtures.at(200, 56) })
   walk = fixtures.recorded(fixtures.ridge_and_creek(), readings)
   shown = screen(walk, "3" + "]".repeat(best))
-  starred = shown.lines().filter(line => line.contains("★"))
-  expect starred.size == 1 and starred[0].contains("││{best} (")
+  expect shown.text().count("★") == 1
+  expect shown.panel().any(row => row.starts_with("{best} (") and row.contains("★"))
 }
 
 test "an announcement is judged only in hindsight" {
@@ -412,28 +360,20 @@ test "an announcement is judged only in hindsight" {
     .contains("announces Waterfall, but the visitor is elsewhere, on Ridge Trail.")
 }
 
-// The style of each ♪ on the timeline.
-fn note_styles(take walk: Matching, keys: Str) -> List<Style> {
-  var state = opened(walk), session = ui.Session.new((80, 24))
-  session.send_keys(keys)
-  frame = session.render((edit provider) => with ui.View = edit provider { show(edit state) })
-  frame.runs().flat_map(row => row.filter(run => run.text.contains("♪")).map(run => run.style))
-}
-
 test "a repeat is counted, listed, told and colored, except on the first tab" {
   walk = fixtures.walked(fixtures.wavering)
   shown = screen(walk, "3" + to_reading(3))
   expect shown.contains("0 (0 s)          1     0    0     2      0")
   expect shown.contains("3 (30 s) ★       1     0    0     0      0")
   expect shown.contains("0:20 Waterfall                      again")
-  expect told(shown)
+  expect shown.told()
     .contains("announces Waterfall, again, though the visitor has heard it and hasn't left.")
   again = styles.verdict(:again)
-  expect note_styles(walk, each("2", "3", "4")) == [styles.verdict(:right), again, again]
+  expect screen(walk, each("2", "3", "4")).note_styles() == [styles.verdict(:right), again, again]
 
   live = screen(walk, to_reading(3))
-  expect told(live).contains("The guide announces Waterfall. ") and not live.contains("again")
-  expect note_styles(walk, end) == List.filled(3, styles.place)
+  expect live.told().contains("The guide announces Waterfall. ") and not live.contains("again")
+  expect screen(walk, end).note_styles() == List.filled(3, styles.place)
 }
 
 test "each verdict has a color of its own" {
@@ -448,8 +388,8 @@ test "a stray reading isn't told as the visitor leaving" {
     (61, "at a reading that's off the trails, which counts as late"),
   )
   shown = screen(fixtures.walked("0 100,0; 10 100,500; {seconds} 100,0"), "3]" + right)
-  expect told(shown).contains("announces Waterfall, {outcome}.")
-  expect told(shown).starts_with("Gap: ") and timeline_gaps(shown, 3) == [false, true, false]
+  expect shown.told().contains("announces Waterfall, {outcome}.")
+  expect shown.told().starts_with("Gap: ") and shown.timeline_gaps(3) == [false, true, false]
 }
 
 test "each announcement is told with where the final route puts the visitor" (seed: Int) {
@@ -486,34 +426,43 @@ test "a wait as long as the walk misses the waterfall" {
 
 test "? opens the help, and the next key only closes it" {
   expect sample_screen("?").contains("zoom the map") and sample_screen("?").contains("? missed")
-  expect sample_screen("?" + right) == sample_screen("")
-  expect sample_screen("2?" + down) == sample_screen("2")
+  expect sample_screen("?" + right).text() == sample_screen("").text()
+  expect sample_screen("2?" + down).text() == sample_screen("2").text()
 }
 
 test "Ctrl-A, Alt-X, Shift-Tab and Shift-→ only close the help" {
   key = each("\x01", "\x1bx", "\x1b[Z", "\x1b[1;2C")
-  expect sample_screen("3?" + key) == sample_screen("3")
+  expect sample_screen("3?" + key).text() == sample_screen("3").text()
 }
 
 test "any key closes the help and does nothing else, but for the terminal's own" (drawn: tui.Key) {
   key = each(drawn, :tab, :down, :char('q'), :char('c'), :char('l'), :char('z'))
-  var state = opened(fixtures.misleading_walk()), session = ui.Session.new((80, 24))
-  state.tab = :announcements
-  without_help = render(edit session, edit state)
+  var shown = screen(fixtures.misleading_walk(), "3")
+  without_help = shown.text()
   for mods in tui.Mods.all {
     if mods is :ctrl and key is :char('c' | 'l' | 'z') { continue }  // main.tests has these.
-    session.send_keys("?")
-    session.send_event(:key(key, mods))
-    expect render(edit session, edit state) == without_help and not session.has_quit()
+    shown.session.send_keys("?")
+    shown.session.send_event(:key(key, mods))
+    shown.draw()
+    expect shown.text() == without_help and not shown.session.has_quit()
   }
 }
 
 test "with the help closed, a key with Ctrl, Alt or Shift isn't taken for the plain one" {
-  expect sample_screen(each("\x0e", "\x1b2", "\x1b?", "\x1b[Z", "\x1b[1;2C")) == sample_screen("")
+  expect sample_screen(each("\x0e", "\x1b2", "\x1b?", "\x1b[Z", "\x1b[1;2C")).text()
+    == sample_screen("").text()
 }
 
 const moves: List<Text> = [right, right, left, home, end, down, up, "\x1b[6~"]
 const letters = "1234\tnpa[]+- ?.,cbf"
+
+// Presses one of those keys, and lets enough time pass for a playing walk to go on.
+fn press_chosen(edit shown: Screen, choice: u8) {
+  keys = moves + letters.char_list().map(letter => "{letter}")
+  shown.session.send_keys(keys[choice % keys.size])
+  shown.session.advance(play_interval)
+  shown.draw()
+}
 
 type Choices = List<u8> where it.size <= 20
 type ScreenSide = Int where 0 <= it <= 100
@@ -524,13 +473,10 @@ test "no keys break the screen, at any size" (
   choices: Choices,
   size: (ScreenSide, ScreenSide),
 ) {
-  keys = moves + letters.char_list().map(letter => "{letter}")
-  var state = opened(generators.strolled(sketch, [(0, 7, 7)] + stroll))
-  var session = ui.Session.new(size)
+  var shown = screen(generators.strolled(sketch, [(0, 7, 7)] + stroll), "", size)
   for choice in choices {
-    session.send_keys(keys[choice % keys.size])
-    session.advance(play_interval)
-    _ = render(edit session, edit state)
+    press_chosen(edit shown, choice)
+    state = shown.state
     expect state.selected == 0 or state.selected < state.rivals().size
     expect state.trial.value == trials.try_wait(state.matching, :readings(state.tuning.common))
   }
@@ -541,14 +487,11 @@ test "no keys break the screen with several walks and places, or leave it out of
   choices: Choices,
   size: (ScreenSide, ScreenSide),
 ) {
-  keys = moves + letters.char_list().map(letter => "{letter}")
   walks = seeds.map(seed => Walk("{seed}", generators.ramble(seed, 1 + seed.floor_mod(16))))
-  var state = App(walks), session = ui.Session.new(size)
-  state.tab = :places
+  var shown = Screen(App(walks), "4", size)
   for choice in choices {
-    session.send_keys(keys[choice % keys.size])
-    session.advance(play_interval)
-    _ = render(edit session, edit state)
+    press_chosen(edit shown, choice)
+    state = shown.state
     expect state.matching.steps == walks[state.walk].matching.steps
     expect state.review.value == walks[state.walk].review.value
     expect state.trial.value == state.tuning.trial(state.walk)
@@ -569,26 +512,6 @@ test "a name can't send commands to the terminal" {
   expect shown.contains("滝") and not shown.contains("\x1b") and not shown.contains("\x07")
 }
 
-fn two_walks(park_file: Str = fixtures.three_places()) -> List<Walk> {
-  area = formats.parse_park(park_file) catch _ { panic("the park is valid") }
-  [
-    Walk("a.walk", fixtures.walked(fixtures.wavering, area)),
-    Walk("b.walk", fixtures.walked(fixtures.crossing, area)),
-  ]
-}
-
-// The state and the screen after these keys are typed.
-fn after(keys: Str, take walks: List<Walk> = two_walks()) -> (App, Text) {
-  var state = App(walks), session = ui.Session.new((80, 24))
-  session.send_keys(keys)
-  shown = render(edit session, edit state)
-  (state, shown)
-}
-
-fn rows_after(keys: Str, take walks: List<Walk> = two_walks()) -> List<Text> {
-  panel_rows(after(keys, walks).1).filter(row => not row.is_empty() and not row.starts_with("─"))
-}
-
 test "the third tab totals all the walks, and lists the shown one's announcements" {
   totals: List<Text> = [
     "Wait Right Wrong Late Again Missed",
@@ -599,10 +522,11 @@ test "the third tab totals all the walks, and lists the shown one's announcement
     "4 (55 s) 1 0 0 0 1",
     "5 (68 s) 1 0 0 0 1",
   ]
-  expect rows_after("3")
+  expect Screen(two_walks(), "3").rows()
     == totals + ["0:00 Waterfall right", "0:20 Waterfall again", "0:40 Waterfall again"]
-  expect rows_after("3{right}.") == totals + ["0:20 Bridge right"]
-  expect rows_after("3", two_walks().reversed()) == totals + ["0:20 Bridge right"]
+  expect Screen(two_walks(), "3{right}.").rows() == totals + ["0:20 Bridge right"]
+  reversed = walks_in(fixtures.three_places(), [fixtures.crossing, fixtures.wavering])
+  expect Screen(reversed, "3").rows() == totals + ["0:20 Bridge right"]
 }
 
 test ". and , show the next and previous walk, and do nothing past either end" {
@@ -612,15 +536,15 @@ test ". and , show the next and previous walk, and do nothing past either end" {
     (".{right} ,", "Walk 1 of 2: a.walk", "  Reading 1 of 6"),
     ("{right} ,", "Walk 1 of 2: a.walk", "▶ Reading 2 of 6"),
   )
-  shown = after("{Int(each(Tab.all)) + 1}{keys}").1
+  shown = Screen(two_walks(), "{Int(each(Tab.all)) + 1}{keys}")
   expect shown.contains("╭ {title} ") and shown.contains(reading)
 }
 
 test "the tab, zoom and wait stay when another walk is shown, however short it is" {
-  (state, shown) = after("2+]]]]].")
-  expect state.tab is :comparison and state.zoom == after("+").0.zoom
+  shown = Screen(two_walks(), "2+]]]]].")
+  expect shown.state.tab is :comparison and shown.state.zoom == Screen(two_walks(), "+").state.zoom
   expect shown.contains("Wait 5    ?") and shown.contains("4 of 4 live guesses held.")
-  expect after(".]]]]]]]").0.tuning.common == 5
+  expect Screen(two_walks(), ".]]]]]]]").state.tuning.common == 5
 }
 
 test "with one walk, the map's title doesn't name it" {
@@ -629,17 +553,17 @@ test "with one walk, the map's title doesn't name it" {
 
 test "the timeline, the sentences and n go by a place's own wait, and the label by the common one" {
   walks = two_walks(fixtures.three_places("wait 3"))
-  expect after(end, walks).1.contains("Wait 0       ♪\n")
-  expect after("]{end}", walks).1.contains("Wait 1       ♪\n")
-  expect told(after(to_reading(5), walks).1).contains("The guide announces Waterfall.")
-  expect rows_after("3", walks)[7..] == ["0:40 Waterfall right"]
+  expect Screen(walks, end).contains("Wait 0       ♪\n")
+  expect Screen(walks, "]{end}").contains("Wait 1       ♪\n")
+  expect Screen(walks, to_reading(5)).told().contains("The guide announces Waterfall.")
+  expect Screen(walks, "3").rows()[7..] == ["0:40 Waterfall right"]
 
   slow_bridge = two_walks(fixtures.three_places().replace("300.0,1", "300.0,1 wait 2"))
-  expect after(".n", slow_bridge).1.contains("Reading 4 of 4")
+  expect Screen(slow_bridge, ".n").contains("Reading 4 of 4")
 }
 
 test "an own wait may exceed the longest wait, and each row of the third tab keeps it" {
-  rows = rows_after("3", two_walks(fixtures.three_places("wait 500")))
+  rows = Screen(two_walks(fixtures.three_places("wait 500")), "3").rows()
   expect rows[1] == "0 (0 s) ★ 1 0 0 0 1"
   expect rows[6..] == ["5 (68 s) 0 0 0 0 2", "0:00 Waterfall missed"]
 }
@@ -647,28 +571,30 @@ test "an own wait may exceed the longest wait, and each row of the third tab kee
 const place_titles = "Place Wait Best Right Wrong Late Again Missed"
 
 test "the fourth tab has each place's wait, Best and counts over all the walks" {
-  expect rows_after(each("4", "\t\t\t", "4.")) == [
+  expect Screen(two_walks(), each("4", "\t\t\t", "4.")).rows() == [
     place_titles,
     "Waterfall (0) 3 1 0 0 2 0",
     "Bridge (0) 0 1 0 0 0 0",
     "Bench (0) - 0 0 0 0 0",
   ]
-  expect rows_after("]]4")[1..3] == ["Waterfall (2) 3 1 0 0 1 0", "Bridge (2) 0 0 0 1 0 0"]
-  expect rows_after("4", two_walks(fixtures.three_places("wait 500")))[1]
+  expect Screen(two_walks(), "]]4").rows()[1..3]
+    == ["Waterfall (2) 3 1 0 0 1 0", "Bridge (2) 0 0 0 1 0 0"]
+  expect Screen(two_walks(fixtures.three_places("wait 500")), "4").rows()[1]
     == "Waterfall 500 3 0 0 0 0 1"
-  expect after("4\t").0.tab is :explanations
+  expect Screen(two_walks(), "4\t").state.tab is :explanations
 }
 
 test "the arrows select a place, which stays selected at other readings, walks and tabs" {
-  expect after("4").0.place == 0 and after("4" + down.repeat(5) + up).0.place == 1
-  expect after("4{down}{right}.3{down}4").0.place == 1
+  expect Screen(two_walks(), "4").state.place == 0
+    and Screen(two_walks(), "4" + down.repeat(5) + up).state.place == 1
+  expect Screen(two_walks(), "4{down}{right}.3{down}4").state.place == 1
 }
 
 test "the sample's header, and its fourth tab's titles and names, fit in 80 by 24" {
   shown = sample_screen("4" + end)
-  expect shown.lines()[0].words().list().join(" ")
+  expect screens.squeezed(shown.lines()[0])
     == "1 Rivals 2 Routes 3 Waits 4 Places Reading 100 of 100, at 16:30"
-  expect panel_rows(shown)[..5] == [
+  expect shown.panel()[..5] == [
     place_titles,
     "Waterfall (0) 3 1 1 0 0 0",
     "Lookout (0) 0 1 0 0 0 0",
@@ -678,7 +604,8 @@ test "the sample's header, and its fourth tab's titles and names, fit in 80 by 2
 }
 
 test "a park with no places says so" {
-  expect rows_after("4" + down, two_walks("trail Creek: 0,0 400,0")) == ["This park has no places."]
+  expect Screen(two_walks("trail Creek: 0,0 400,0"), "4" + down).rows()
+    == ["This park has no places."]
 }
 
 test "the fourth tab's panel widens for a long name or wait, as far as the map allows" {
@@ -688,17 +615,19 @@ test "the fourth tab's panel widens for a long name or wait, as far as the map a
     ("The Bridge of Sighs: 300,0", "The Bridge o… (0) 0 1 0 0 0 0"),
     ("Bridge: 300,0 wait {Int.max_value()}", "Bridge 922337203… 0 0 0 0 0 1"),
   )
-  expect rows_after("4", two_walks("trail Creek: 0,0 400,0\nplace {place}")) == [place_titles, row]
+  expect Screen(two_walks("trail Creek: 0,0 400,0\nplace {place}"), "4").rows()
+    == [place_titles, row]
 }
 
 test "b gives every place its Best, and leaves one that has none alone" {
-  expect rows_after("4b")[1..]
+  expect Screen(two_walks(), "4b").rows()[1..]
     == ["Waterfall 3 3 1 0 0 0 0", "Bridge 0 0 1 0 0 0 0", "Bench (0) - 0 0 0 0 0"]
-  waits = rows_after("4b3")[1..7]
+  waits = Screen(two_walks(), "4b3").rows()[1..7]
   expect waits.all(row => row.ends_with(" 2 0 0 0 0")) and waits[0].contains("★")
-  expect after("4b1" + end).1.contains("Wait 0       ♪\n")
-  expect rows_after("4{down}{down}]b")[3] == "Bench 1 - 0 0 0 0 0"
-  expect rows_after("4", [Walk("slow.walk", slow_flip())])[1] == "Waterfall (0) 13 1 0 0 1 0"
+  expect Screen(two_walks(), "4b1" + end).contains("Wait 0       ♪\n")
+  expect Screen(two_walks(), "4{down}{down}]b").rows()[3] == "Bench 1 - 0 0 0 0 0"
+  expect screen(fixtures.walked(fixtures.slow_flip()), "4").rows()[1]
+    == "Waterfall (0) 13 1 0 0 1 0"
 }
 
 test "on the fourth tab, [, ] and c change just the selected place's wait" {
@@ -710,20 +639,23 @@ test "on the fourth tab, [, ] and c change just the selected place's wait" {
     ("]]]]]]", "Bridge 5 0 0 0 0 0 1"),
     ("]]c", "Bridge (0) 0 1 0 0 0 0"),
   )
-  expect rows_after("4{down}{keys}")[1..]
+  expect Screen(two_walks(), "4{down}{keys}").rows()[1..]
     == ["Waterfall (0) 3 1 0 0 2 0", bridge, "Bench (0) - 0 0 0 0 0"]
 }
 
 test "[ and ] start from the common wait, and ] does nothing at the longest" {
   (keys, wait) = each(("]]4]", "3"), ("]]4[", "1"), ("]]]]]4]", "(5)"), ("4]3]]]4", "1"))
-  expect rows_after(keys)[1].starts_with("Waterfall {wait} ")
+  expect Screen(two_walks(), keys).rows()[1].starts_with("Waterfall {wait} ")
 }
 
 test "the fourth tab's keys do nothing on the others, or in a park with no places" {
   tab = each("1", "2", "3")
-  for key in ["b", "c"] { expect rows_after("4]{tab}{key}4") == rows_after("4]") }
+  for key in ["b", "c"] {
+    expect Screen(two_walks(), "4]{tab}{key}4").rows() == Screen(two_walks(), "4]").rows()
+  }
+
   no_places = two_walks("trail Creek: 0,0 400,0")
-  expect after("4]][cbf", no_places).1 == after("4", no_places).1
+  expect Screen(no_places, "4]][cbf").text() == Screen(no_places, "4").text()
 }
 
 test "f shows the selected place's next fault, through the later walks and round" {
@@ -738,23 +670,22 @@ test "f shows the selected place's next fault, through the later walks and round
     ("4{down}]]f]f f", "b", 2),
     ("1f2f3f", "a", 1),
   )
-  shown = after(keys).1
+  shown = Screen(two_walks(), keys)
   expect shown.contains(": {walk}.walk") and shown.contains("  Reading {reading} of")
 }
 
 test "f goes to where a missed place is reached" {
-  expect told(after("4{down}]]]f").1).contains("Bridge is reached, but never announced.")
+  expect Screen(two_walks(), "4{down}]]]f")
+    .told()
+    .contains("Bridge is reached, but never announced.")
 }
 
-test "with no fault, f doesn't even pause" { expect after("4{down} f").0.is_playing }
-
-fn walks_in(park_file: Str, files: [Text]) -> List<Walk> {
-  area = formats.parse_park(park_file) catch _ { panic("the park is valid") }
-  files.map(readings => Walk("my.walk", fixtures.walked(readings, area)))
+test "with no fault, f doesn't even pause" {
+  expect Screen(two_walks(), "4{down} f").state.is_playing
 }
 
 // One walk has a reading every 10 seconds, and the other has one each second.
-fn two_rates(waterfall_wait: Str) -> List<Walk> {
+fn two_rates(waterfall_wait: Str) -> App {
   walks_in(fixtures.three_places("wait {waterfall_wait}"), [
     fixtures.wavering,
     fixtures.slow_flip(),
@@ -766,12 +697,12 @@ fn announced(state: App) -> List<Int> { state.trial.announcements.map(said => sa
 
 test "a wait in seconds suits walks with different rates of readings" {
   walks = two_rates("30s")
-  expect rows_after("4", walks)[1] == "Waterfall 30s 3 2 0 0 0 0"
-  expect rows_after("3", walks)[1] == "0 (0 s) ★ 2 0 0 0 0"
-  (state, shown) = after(end, walks)
-  expect state.tuning.totals() == List.filled(61, counts.Counts { right: 2 })
-  expect announced(state) == [5] and shown.contains("Wait 0       ♪\n")
-  expect announced(after(".", walks).0) == [31]
+  expect Screen(walks, "4").rows()[1] == "Waterfall 30s 3 2 0 0 0 0"
+  expect Screen(walks, "3").rows()[1] == "0 (0 s) ★ 2 0 0 0 0"
+  shown = Screen(walks, end)
+  expect shown.state.tuning.totals() == List.filled(61, counts.Counts { right: 2 })
+  expect announced(shown.state) == [5] and shown.contains("Wait 0       ♪\n")
+  expect announced(Screen(walks, ".").state) == [31]
 }
 
 test "[ and ] change a wait in seconds by one, from 0s to the greatest duration, and c drops it" {
@@ -784,7 +715,7 @@ test "[ and ] change a wait in seconds by one, from 0s to the greatest duration,
     ("100s", "]", "100s 3 0 0 0 0 2"),
     ("100s", "[", "99s 3 1 0 0 0 1"),
   )
-  expect rows_after("4{keys}", two_rates(wait))[1] == "Waterfall {row}"
+  expect Screen(two_rates(wait), "4{keys}").rows()[1] == "Waterfall {row}"
 }
 
 test "] goes by the walk that lasts longest, and not the one with the most readings or latest end" {
@@ -793,15 +724,15 @@ test "] goes by the walk that lasts longest, and not the one with the most readi
     "100 100,0; 160 100,0",
     "900 100,0",
   ])
-  expect rows_after("4]]]", walks)[1].starts_with("Waterfall 60s ")
+  expect Screen(walks, "4]]]").rows()[1].starts_with("Waterfall 60s ")
 }
 
 test "a wait as long as a walk lasts is announced at its last reading" {
-  expect announced(after("4]]].", two_rates("98s")).0) == [100]
+  expect announced(Screen(two_rates("98s"), "4]]].").state) == [100]
 }
 
 test "f goes by a wait in seconds" {
-  state = after("4[f", two_rates("21s")).0
+  state = Screen(two_rates("21s"), "4[f").state
   expect (state.walk, state.reading + 1) == (0, 5)
 }
 
@@ -813,14 +744,14 @@ test "seconds are rounded up to a reading, and a walk that lasts less misses the
     (41, "0:20 Bridge missed"),
   )
   park_file = fixtures.three_places().replace("300.0,1", "300.0,1 wait {seconds}s")
-  expect rows_after("3", walks_in(park_file, [fixtures.crossing]))[5..] == [outcome]
+  expect Screen(walks_in(park_file, [fixtures.crossing]), "3").rows()[5..] == [outcome]
 }
 
 test "a walk that takes no time announces a place at 0s, and misses it at 1s" {
   readings = each("0 100,0", "5 100,0; 5 100,0; 5 100,0")
   (wait, totals) = each(("0s", "1 0 0 0 0"), ("1s", "0 0 0 0 1"))
   walks = walks_in(fixtures.three_places("wait {wait}"), [readings])
-  expect rows_after("4", walks)[1] == "Waterfall {wait} 0 {totals}"
+  expect Screen(walks, "4").rows()[1] == "Waterfall {wait} 0 {totals}"
 }
 
 test "b keeps a wait in seconds that has no more faults than Best, and replaces any other" {
@@ -830,17 +761,17 @@ test "b keeps a wait in seconds that has no more faults than Best, and replaces 
     ("12s", "2 0 0 2 0", "3 3 2 0 0 1 0"),
     ("4", "2 0 0 1 0", "3 3 2 0 0 1 0"),
   )
-  expect rows_after("4", two_rates(wait))[1] == "Waterfall {wait} 3 {before}"
-  expect rows_after("4b", two_rates(wait))[1] == "Waterfall {row}"
+  expect Screen(two_rates(wait), "4").rows()[1] == "Waterfall {wait} 3 {before}"
+  expect Screen(two_rates(wait), "4b").rows()[1] == "Waterfall {row}"
 }
 
 test "the sample's waterfall needs more than 20 seconds, and no more than 30" {
   (wait, totals) = each(("20s", "1 1 0 0 0"), ("30s", "1 0 0 0 0"), ("31s", "0 0 1 0 0"))
-  expect rows_after("4", sample_with(wait))[1] == "Waterfall {wait} 3 {totals}"
+  expect Screen(sample_with(wait), "4").rows()[1] == "Waterfall {wait} 3 {totals}"
 }
 
 test "b keeps the sample's waterfall at 30s" {
-  state = after("4b", sample_with("30s")).0
+  state = Screen(sample_with("30s"), "4b").state
   expect state.trial.announcements.filter(said => said.place == 0).map(said => said.heard + 1)
     == [88]
   expect state.changed_lines()
@@ -849,11 +780,11 @@ test "b keeps the sample's waterfall at 30s" {
 
 const sample_park: [u8] = embed "../samples/alder-falls.park"
 
-fn sample_with(waterfall_wait: Str) -> List<Walk> {
+fn sample_with(waterfall_wait: Str) -> App {
   area =
     formats.parse_park(sample_park.utf8_lossy().replace("188,8", "188,8 wait {waterfall_wait}"))
   readings = sample.matched(Settings {}).steps.map(step => step.reading)
-  [Walk("sample", fixtures.recorded(area, readings))]
+  opened(fixtures.recorded(area, readings))
 }
 
 test "the whole help fits in 80 by 24" {
