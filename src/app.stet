@@ -17,11 +17,11 @@ const opening_span = 250 * meter
 pub type Zoom = Int where 0 <= it <= max_zoom
 
 // `label` is short enough for the header.
-pub table Tab   | label: Str | title: Str {
-  explanations  | "Rivals"   | "Explanations"
-  comparison    | "Routes"   | "Live and final"
-  announcements | "Waits"    | "Announcements"
-  places        | "Places"   | "Places"
+pub table Tab | label: Str | title: Str {
+  rivals      | "Rivals"   | "Explanations"
+  routes      | "Routes"   | "Live and final"
+  waits       | "Waits"    | "Announcements"
+  places      | "Places"   | "Places"
 }
 
 // `name` is the file's, without its folders.
@@ -43,7 +43,7 @@ pub type App {
   pub readonly matching: Frozen<Matching>,
   pub readonly review: Frozen<Review>,
   pub readonly trial: Frozen<Trial>,
-  pub tab: Tab = :explanations,
+  pub tab: Tab = :rivals,
   // The index of the reading that's shown.
   pub readonly reading: Size = 0,
   // A row of `rivals()`.
@@ -120,7 +120,7 @@ pub fn App.show_walk(edit self, index: Int) {
 }
 
 // The first tab shows only what was known at the current reading.
-pub fn App.is_live(self) -> Bool { @tab is :explanations }
+pub fn App.is_live(self) -> Bool { @tab is :rivals }
 
 pub fn App.next_tab(edit self) { @tab = Tab.all[(Int(@tab) + 1) % Tab.all.size] }
 

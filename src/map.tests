@@ -89,7 +89,7 @@ test "an overturned guess is crossed out, and the live guess and the final route
   state.go_to(5)
   expect [0, 1, 2].all(reading => symbol_at(state, steps[reading].live_guess()) == 'x')
 
-  state.tab = :comparison
+  state.tab = :routes
   state.zoom_by(1)
   state.go_to(1)
   expect symbol_at(state, steps[0].live_guess()) == 'x'
@@ -113,14 +113,14 @@ fn styles_along(state: App, route: Route) -> List<Style> {
 
 test "the whole final route is drawn, whichever reading is shown" {
   walk = matched(fixtures.ridge_and_creek(), List.filled_by(12, index => (20 * index, -15)))
-  var state = overview(walk, each(Tab.comparison, Tab.announcements))
+  var state = overview(walk, each(Tab.routes, Tab.waits))
   state.go_to(each(0, 5, 11))
   expect styles_along(state, state.review.final_route) == [styles.route]
 }
 
 test "a rival's route is drawn beside the best one" {
   walk = matched(fixtures.ridge_and_creek(), List.filled_by(6, index => (80 + 20 * index, 9)))
-  var state = overview(walk, :explanations)
+  var state = overview(walk, :rivals)
   state.zoom_by(2)
   rank = state.rivals()[1].rank else panic("the ridge is in reach")
   expect styles_along(state, walk.route(0, 5)) == [styles.route]

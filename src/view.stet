@@ -1,16 +1,16 @@
 // What the screen shows, and what each key does.
 import extra/term_ui as ui
 import extra/tui { Run, Style }
-import ./announcements
 import ./app { App, Tab }
-import ./comparison
-import ./explanations
 import ./help
 import ./map
-import ./places
+import ./places_tab
+import ./rivals_tab
+import ./routes_tab
 import ./story
 import ./styles
 import ./timeline
+import ./waits_tab
 import ./words
 
 const play_interval = 400ms
@@ -31,10 +31,10 @@ pub fn show(edit state: App) {
     )
     ui.panel(state.tab.title, width: :fixed(panel_width(state, columns)), () => {
       match state.tab {
-        :explanations => explanations.show(edit state)
-        :comparison => comparison.show(edit state)
-        :announcements => announcements.show(edit state)
-        :places => places.show(edit state)
+        :rivals => rivals_tab.show(edit state)
+        :routes => routes_tab.show(edit state)
+        :waits => waits_tab.show(edit state)
+        :places => places_tab.show(edit state)
       }
     })
   }))
@@ -50,9 +50,9 @@ pub fn show(edit state: App) {
 // The later tabs' tables have more columns. The map gets what's left.
 fn panel_width(state: App, columns: Size) -> Size {
   match state.tab {
-    :explanations | :comparison => (columns / 3).clamp(39, 52)
-    :announcements => (columns / 3).clamp(45, 52)
-    :places => max(min(places.full_width(state), columns * 7 / 10), 53)
+    :rivals | :routes => (columns / 3).clamp(39, 52)
+    :waits => (columns / 3).clamp(45, 52)
+    :places => max(min(places_tab.full_width(state), columns * 7 / 10), 53)
   }
 }
 
@@ -88,9 +88,9 @@ fn handle_keys(edit state: App) {
       :char('.') => state.show_walk(state.walk + 1)
       :char(',') => state.show_walk(state.walk - 1)
       :tab => state.next_tab()
-      :char('1') => state.tab = :explanations
-      :char('2') => state.tab = :comparison
-      :char('3') => state.tab = :announcements
+      :char('1') => state.tab = :rivals
+      :char('2') => state.tab = :routes
+      :char('3') => state.tab = :waits
       :char('4') => state.tab = :places
       :char(']') if on_places => state.adjust(:longer)
       :char('[') if on_places => state.adjust(:shorter)

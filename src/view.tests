@@ -394,7 +394,7 @@ test "a stray reading isn't told as the visitor leaving" {
 
 test "each announcement is told with where the final route puts the visitor" (seed: Int) {
   var state = opened(generators.ramble(seed, 24))
-  state.tab = :announcements
+  state.tab = :waits
   area = copy state.matching.area
   for wait in 0..6 {
     state.set_wait(wait)
@@ -542,7 +542,7 @@ test ". and , show the next and previous walk, and do nothing past either end" {
 
 test "the tab, zoom and wait stay when another walk is shown, however short it is" {
   shown = Screen(two_walks(), "2+]]]]].")
-  expect shown.state.tab is :comparison and shown.state.zoom == Screen(two_walks(), "+").state.zoom
+  expect shown.state.tab is :routes and shown.state.zoom == Screen(two_walks(), "+").state.zoom
   expect shown.contains("Wait 5    ?") and shown.contains("4 of 4 live guesses held.")
   expect Screen(two_walks(), ".]]]]]]]").state.tuning.common == 5
 }
@@ -581,7 +581,7 @@ test "the fourth tab has each place's wait, Best and counts over all the walks" 
     == ["Waterfall (2) 3 1 0 0 1 0", "Bridge (2) 0 0 0 1 0 0"]
   expect Screen(two_walks(fixtures.three_places("wait 500")), "4").rows()[1]
     == "Waterfall 500 3 0 0 0 0 1"
-  expect Screen(two_walks(), "4\t").state.tab is :explanations
+  expect Screen(two_walks(), "4\t").state.tab is :rivals
 }
 
 test "the arrows select a place, which stays selected at other readings, walks and tabs" {

@@ -1,4 +1,4 @@
-// The panel that sets the live guesses beside the final route.
+// The second tab's panel, which sets the live guesses beside the final route.
 import extra/term_ui as ui
 import extra/tui { Style }
 import ./app { App }

@@ -1,4 +1,4 @@
-// The panel for tuning each place's own wait.
+// The fourth tab's panel, for tuning each place's own wait.
 import extra/term_ui as ui
 import extra/tui { Style }
 import ./app { App }

@@ -1,4 +1,4 @@
-// The panel for tuning the wait: how each wait does, and what the chosen one announces.
+// The third tab's panel: how each common wait does, and what the chosen one announces.
 import extra/term_ui as ui
 import extra/tui { Style }
 import ./app { App }

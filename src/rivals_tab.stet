@@ -1,4 +1,4 @@
-// The panel that lists the rival explanations of a reading, with their scores.
+// The first tab's panel, which lists the rival explanations of a reading, with their scores.
 import extra/term_ui as ui
 import ./app { App }
 import ./geometry { distance }
