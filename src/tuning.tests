@@ -93,6 +93,14 @@ test "so do those that act on one leg after different waits, and then in the fil
     == ["First", "Second", "Third", "Fourth"]
 }
 
+test "the list of waits starts with 0 to 60, and grows to 8 beyond the chosen one" {
+  var tuning = tuned([fixtures.walked(fixtures.slow_flip())])
+  for (chosen, last_listed) in [(0, 60), (52, 60), (53, 61), (0, 61), (95, 99)] {
+    tuning.set_common(chosen)
+    expect tuning.totals().size == last_listed + 1
+  }
+}
+
 test "an own wait never lengthens the list" {
   var tuning = tuned([generators.ramble(1, 100)])
   amount = each(60, 70, 900, Int.max_value())
