@@ -1,0 +1,34 @@
+import ./fixtures { opened }
+import ./generators
+import ./hindsight
+import ./screens { Screen, down, sample_screen, to_reading }
+
+test "the second tab sets each live guess beside the final route" {
+  shown = sample_screen("2" + to_reading(15))
+  expect shown.contains(" 15 Creek Trail    Ridge Trail     x")
+    and shown.contains("Final    CCCCRRRRRRRRRRRRRRRRZ")
+  expect shown.contains("Reading 18 overturned this guess: Ridge Trail, not Creek Trail.")
+  expect shown.contains("90 of 96 live guesses held.")
+  expect sample_screen("\t" + down).contains("Reading 2 of")
+  expect sample_screen("2").contains("The live guess of Creek Trail held.")
+}
+
+test "a guess that the final route disagrees with is marked, and its overturn is told" (seed: Int) {
+  state = opened(generators.ramble(seed, 24))
+  var shown = Screen(state, "2")
+  row = shown.lines().find_where(line => line.starts_with("Live")) else panic("it's missing")
+  guesses = shown.frame.runs()[row].flat_map(run => run.text.char_list().map(_ => run.style))[9..]
+  for reading, leg in state.review.final_route {
+    is_mistaken = hindsight.is_mistaken(state.matching, reading, leg)
+    expect (guesses[reading] == styles.mistaken) == is_mistaken
+    if not is_mistaken { continue }
+
+    latest = state.review.mistaken.get(reading) else panic("nothing overturned it")
+    shown.state.go_to(reading)
+    shown.draw()
+    expect shown.told().contains("Reading {latest + 1} overturned this guess")
+    shown.state.go_to(latest)
+    shown.draw()
+    expect latest > reading and shown.told().starts_with("Overturns ")
+  }
+}
