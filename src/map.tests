@@ -2,6 +2,7 @@ import ./app { Tab }
 import ./fixtures { matched, opened, trail }
 import ./generators { Sketch, Stroll }
 import ./matching { Matching }
+import ./screens { sample_screen, screen, to_reading }
 
 // The whole park, at the walk's last reading.
 fn overview(take matching: Matching, tab: Tab) -> App {
@@ -99,10 +100,10 @@ test "an overturned guess is crossed out, and the live guess and the final route
 
 // The styles of the lines that are drawn at a route's points. A marker may hide some of them.
 fn styles_along(state: App, route: Route) -> List<Style> {
-  (lines, screen) = (inked(drawn(state)).filter(ink => ink.is_line()), overlay(state))
+  (lines, blank) = (inked(drawn(state)).filter(ink => ink.is_line()), overlay(state))
   var found = List<Style>()
   for point in route.join([]) {
-    dot = screen.dot(state.matching.area.position(point))
+    dot = blank.dot(state.matching.area.position(point))
     for ink in lines {
       if (ink.column, ink.row) == (dot.column(), dot.row()) { found.push_unique(ink.style) }
     }
@@ -155,4 +156,22 @@ test "routes and rivals keep to the trails, and the route to its own legs" (
     expect links.has_dots_at(ink)
     if ink.style == styles.route { expect legs.has_dots_at(ink) }
   }
+}
+
+test "the map opens close up and follows the reading, and zooms out to the whole park" {
+  expect not sample_screen("").contains("Lookout") and sample_screen("-").contains("Lookout")
+  expect sample_screen(to_reading(53)).contains("Lookout")
+  expect sample_screen(to_reading(53) + "++").contains("Lookout")
+  expect sample_screen("+---").text() == sample_screen("-").text()
+}
+
+test "the map shows a gap once the walk has reached it" {
+  (number, gaps) = each((57, 0), (58, 1), (77, 1), (78, 2))
+  panels =
+    sample_screen("-" + to_reading(number)).lines().filter(line => line.starts_with("│")).join("")
+  expect panels.count("╳") == gaps
+}
+
+test "a reading that's off the map is pointed to" {
+  expect screen(fixtures.matched(fixtures.switchback(), [(100, -9000)]), "-").contains(" ↓ ")
 }
