@@ -86,8 +86,8 @@ pub fn misleading_walk() -> Matching {
 }
 
 // Two trails that are 20 m apart and never meet, with a waterfall halfway along the first.
-pub fn side_by_side(creek: Str = "Creek", ridge: Str = "Ridge") -> Park {
-  area = Park([trail(creek, [(0, 0), (200, 0)]), trail(ridge, [(0, 20), (200, 20)])])
+pub fn side_by_side(creek_name: Str = "Creek", ridge_name: Str = "Ridge") -> Park {
+  area = Park([trail(creek_name, [(0, 0), (200, 0)]), trail(ridge_name, [(0, 20), (200, 20)])])
   with_places(area, [("Waterfall", 100, 0)])
 }
 
@@ -115,9 +115,12 @@ pub fn three_places(ending: Str = "") -> Text {
 // The visitor walks over that park's bridge.
 pub const crossing = "0 260,0; 20 292,0; 40 324,0; 60 356,0"
 
+// A park file's first line, for a straight creek.
+pub const creek = "trail Creek: 0,0 400,0"
+
 // A park with a waterfall halfway along its creek, and these lines between the two.
 pub fn creek_with(lines: Str) -> Park {
-  formats.parse_park("trail Creek: 0,0 400,0\n{lines}\nplace Waterfall: 200,0")
+  formats.parse_park("{creek}\n{lines}\nplace Waterfall: 200,0")
 }
 
 // 29 positions that are exactly on that creek.

@@ -247,6 +247,13 @@ test "0s isn't the same own wait as 0" {
   expect main() == 0 and printed() == lines
 }
 
+test "q prints a line for each listing of a place that's listed twice" {
+  park = "{fixtures.creek}; place Waterfall: 100,0; place Waterfall: 100,0 wait 1"
+  prepare(file_text(park), "0 100,0\n10 100,0", "my.park my.walk")
+  Stdin.after(1s, "4bq")
+  expect main() == 0 and printed() == "place Waterfall: 100,0 wait 0\n".repeat(2)
+}
+
 test "q prints the sample's lines too" {
   run_as_written()
   Stdin.after(1s, "4bq")

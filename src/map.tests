@@ -2,7 +2,7 @@ import ./app { Tab }
 import ./fixtures { matched, opened, trail }
 import ./generators { Sketch, Stroll }
 import ./matching { Matching }
-import ./screens { sample_screen, screen, to_reading }
+import ./screens { Screen, sample_screen, screen, to_reading }
 
 // The whole park, at the walk's last reading.
 fn overview(take matching: Matching, tab: Tab) -> App {
@@ -167,11 +167,23 @@ test "the map opens close up and follows the reading, and zooms out to the whole
 
 test "the map shows a gap once the walk has reached it" {
   (number, gaps) = each((57, 0), (58, 1), (77, 1), (78, 2))
-  panels =
-    sample_screen("-" + to_reading(number)).lines().filter(line => line.starts_with("│")).join("")
-  expect panels.count("╳") == gaps
+  expect sample_screen("-" + to_reading(number)).boxes().count("╳") == gaps
 }
 
 test "a reading that's off the map is pointed to" {
   expect screen(fixtures.matched(fixtures.switchback(), [(100, -9000)]), "-").contains(" ↓ ")
+}
+
+test "the arrow to a reading that's off the map points its way, or up if it's off a top corner" {
+  (number, arrow) = each((1, "↑"), (2, "→"), (3, "←"), (4, "↑"))
+  state = fixtures.walks_in(fixtures.creek, ["0 200,9000; 10 9000,0; 20 -9000,0; 30 9000,9000"])
+  map_text = Screen(state, "-".repeat(20) + to_reading(number)).boxes()
+  expect ["↑", "↓", "←", "→", "●"].filter(symbol => map_text.contains(symbol)) == [arrow]
+}
+
+test "the scale halves with + or =, and zooming in has a limit" {
+  closest = "+".repeat(20)
+  (keys, scale) =
+    each(("", "31"), ("+", "16"), ("=", "16"), (closest, "0.1"), (closest + "-".repeat(11), "31"))
+  expect sample_screen(keys).contains("├────┤ {scale} m│")
 }

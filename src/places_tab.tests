@@ -58,6 +58,20 @@ test "the arrows select a place, which stays selected at other readings, walks a
   expect Screen(two_walks(), "4{down}{right}.3{down}4").state.place == 1
 }
 
+test "time off the trails never ends a visit" {
+  walk = "0 100,0; 60 100,500; 7200 100,500; 7260 100,0"
+  shown = Screen(walks_in("{fixtures.creek}; place Waterfall: 100,0", [walk]), "4")
+  expect shown.timeline_gaps(4) == [false, true, true, false] and shown.guide_marks() == "♪"
+  expect shown.rows() == [place_titles, "Waterfall (0) 0 1 0 0 0 0"]
+}
+
+test "a place that's listed twice counts twice" {
+  park_file = "{fixtures.creek}; place Waterfall: 100,0; place Waterfall: 100,0 wait 1"
+  state = walks_in(park_file, ["0 100,0; 10 100,0"])
+  expect Screen(state, "4").rows()[1..] == ["Waterfall (0) 0 1 0 0 0 0", "Waterfall 1 0 1 0 0 0 0"]
+  expect Screen(state, "3").numbers_in(0) == [0, 2, 0, 0, 0, 0]
+}
+
 // Changing one place's wait
 
 test "on the fourth tab, [, ] and c change just the selected place's wait" {

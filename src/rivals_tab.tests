@@ -1,5 +1,5 @@
 import extra/tui { Run }
-import ./fixtures { opened }
+import ./fixtures { opened, walks_in }
 import ./formats
 import ./generators
 import ./geometry { Position }
@@ -25,6 +25,17 @@ test "a point that's out of reach says so, and so does a reading with no trail n
     screen(fixtures.matched(fixtures.switchback(apart: 40), [(40, 0), (52, 30)]), right + down)
   expect shown.contains("2 Zigzag           50  far    -    -") and shown.contains("too far")
   expect sample_screen(to_reading(58)).contains("No trail is within 30 m.")
+}
+
+test "very close corners list one explanation as several rivals" {
+  close_corners = List.filled_by(401, half => "{F64(half) / 2.0},0").join(" ")
+  (corners, listed) = each(
+    ("0,0 200,0", "Ridge 60%, Creek 40%"),
+    (close_corners, "Ridge 33%, Creek 23%, Creek 22%, Creek 22%"),
+  )
+  park_file = "trail Creek: {corners}; trail Ridge: 0,20 200,20"
+  shown = Screen(walks_in(park_file, ["0 100,11; 10 111,10; 20 127,11"]), end)
+  expect shown.rivals_and_odds().join(", ") == listed
 }
 
 // The visitor keeps to the creek, so the ridge beside it falls ever further behind.

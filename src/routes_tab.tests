@@ -1,4 +1,4 @@
-import ./fixtures { opened }
+import ./fixtures { opened, walks_in }
 import ./generators
 import ./hindsight
 import ./screens { Screen, down, sample_screen, to_reading }
@@ -31,4 +31,24 @@ test "a guess that the final route disagrees with is marked, and its overturn is
     shown.draw()
     expect latest > reading and shown.told().starts_with("Overturns ")
   }
+}
+
+// The visitor walks east along the creek, and turns north at 200,0.
+fn up_the_spur(creek_corners: Str) -> Screen {
+  park_file = "trail Creek: {creek_corners}; trail Spur: 200,0 200,200"
+  walk = "0 172,0; 10 186,0; 20 200,0; 30 200,14; 40 200,28; 50 200,42; 60 200,56"
+  Screen(walks_in(park_file, [walk]), "2")
+}
+
+test "a spur that starts away from the creek's corners isn't joined, and takes the whole route" {
+  shown = up_the_spur("0,0 400,0")
+  expect shown.timeline_gaps(7) == List.filled(7, false) and shown.contains("Final    SSSSSSS\n")
+  expect shown.state.review.overturned[4] == [0, 1, 2, 3]
+  expect shown.contains("3 of 7 live guesses held.")
+}
+
+test "a spur that starts at one of the creek's corners is joined to it" {
+  shown = up_the_spur("0,0 200,0 400,0")
+  expect shown.timeline_gaps(7) == List.filled(7, false) and shown.contains("Final    CCCSSSS\n")
+  expect shown.contains("7 of 7 live guesses held.")
 }

@@ -50,6 +50,9 @@ pub fn Screen.contains(self, part: Str) -> Bool { @text().contains(part) }
 
 pub fn Screen.lines(self) -> List<Text> { @text().lines().map(line => Text(line)) }
 
+// The text inside the map's box and the panel's.
+pub fn Screen.boxes(self) -> Text { @lines().filter(line => line.starts_with("│")).join("\n") }
+
 // Each row of the panel beside the map, from its titles down, with one space between its words.
 pub fn Screen.panel(self) -> List<Text> {
   @lines().filter_map(line => {
@@ -68,6 +71,14 @@ pub fn Screen.numbers_in(self, row: Size) -> List<Int> {
   @panel()[1 + row].words().filter_map(word => word.to_int())
 }
 
+// Each row of the first tab's table, as its trail's name and its odds. The name has to be one word.
+pub fn Screen.rivals_and_odds(self) -> List<Text> {
+  @rows().filter_map(row => {
+    [_, name, _, _, _, odds] = row.words().list() else return none
+    if odds.ends_with("%") { "{name} {odds}" } else { none }
+  })
+}
+
 // The sentences below the timeline, on one line.
 pub fn Screen.told(self) -> Text {
   squeezed(@text().cut_text("▲").1 else panic("the timeline points to the reading"))
@@ -79,6 +90,12 @@ pub fn squeezed(text: Str) -> Text { text.words().list().join(" ") }
 pub fn Screen.timeline_gaps(self, count: Size) -> List<Bool> {
   line = @lines().first_where(line => line.starts_with("Events")) else panic("it's missing")
   line.char_list()[9..][..count].map(symbol => symbol == '╳')
+}
+
+// The marks in the timeline's row for the guide, after its label.
+pub fn Screen.guide_marks(self) -> Text {
+  line = @lines().first_where(line => line.starts_with("Wait ")) else panic("it's missing")
+  line[9..].trim_end()
 }
 
 // The style of each ♪ on the timeline.

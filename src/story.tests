@@ -1,8 +1,10 @@
-import ./fixtures { opened }
+import ./fixtures { opened, walks_in }
+import ./formats
 import ./generators
+import ./matching { Settings }
 import ./models
 import ./paths { Paths }
-import ./screens { right, sample_screen, screen, to_reading }
+import ./screens { Screen, right, sample_screen, screen, to_reading }
 
 test "each kind of gap is told" {
   expect sample_screen(to_reading(58)).contains("Gap: no trail is within 30 m")
@@ -64,4 +66,25 @@ test "each announcement is told with where the final route puts the visitor" (se
       }
     }
   }
+}
+
+test "a guess that moves to another part of its own trail is told as that" {
+  state = walks_in("trail Zigzag: 0,0 200,0 200,12 0,12", ["0 100,5; 10 100,12"])
+  first = Screen(state)
+  expect first.rivals_and_odds() == ["Zigzag 53%", "Zigzag 47%"]
+  expect first.contains("A piece of the walk starts here.")
+  expect Screen(state, right)
+    .told()
+    .contains("Overturns the guess at reading 1: another part of Zigzag.")
+  expect Screen(state, "2")
+    .told()
+    .contains("Reading 2 overturned this guess: another part of Zigzag.")
+  expect Screen(state, "3").rows().last() == "Nothing is announced."
+}
+
+test "a gap is told as no trail nearby when it's only the trail's points that are too far" {
+  area = formats.parse_park(fixtures.creek)
+  shown = screen(fixtures.walked("0 96,0; 1 98,2.5; 2 100,0", area, Settings { noise: 1 }), right)
+  expect shown.state.matching.steps.map(step => step.is_split()) == [false, true, false]
+  expect shown.told().contains("Gap: no trail is within 3 m, so the walk is split.")
 }

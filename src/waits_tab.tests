@@ -109,3 +109,12 @@ test "seconds are rounded up to a reading, and a walk that lasts less misses the
   park_file = fixtures.three_places().replace("300.0,1", "300.0,1 wait {seconds}s")
   expect Screen(walks_in(park_file, [fixtures.crossing]), "3").rows()[5..] == [outcome]
 }
+
+test "two places that are passed on one leg are listed in order, and share the first one's mark" {
+  state = walks_in("{fixtures.creek}; place Far: 200,0; place Near: 100,0", ["0 20,0; 600 200,0"])
+  (at_once, waiting) = (Screen(state, "3"), Screen(state, "3]"))
+  expect at_once.rows()[3..] == ["10:00 Near late", "10:00 Far right"]
+  expect at_once.guide_marks() == " ♪" and at_once.note_styles() == [styles.verdict(:late)]
+  expect waiting.rows()[3..] == ["10:00 Near missed", "10:00 Far missed"]
+  expect waiting.guide_marks() == " ?"
+}
