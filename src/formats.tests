@@ -131,7 +131,7 @@ test "no trail or place is lost in the name of what follows it on its line" (pos
   }
 }
 
-test "any other name keeps its colons and #" {
+test "a name that hides no entry keeps its colons and #" {
   name = each(
     "Gate #2: the arch",
     "1,2: east",
@@ -157,7 +157,7 @@ test "a park is refused if two lines share a stretch but not their corners" {
   expect mistake_in(text)?.line == line
 }
 
-test "every other reason to refuse a park comes before that, even on a later line" {
+test "ground that's laid twice is the last reason to refuse a park, even on an earlier line" {
   (line, problem) = each(
     ("oops", Problem.unknown_line),
     ("trail Far: 0,9 2000000,9", Problem.too_much_trail),

@@ -119,12 +119,12 @@ test "an announcement at a stray reading is right if the visitor never moved" {
   expect played(matching, 1) == [(2, :right)] and try_wait(matching, :readings(1)).missed.is_empty()
 }
 
-test "it's late unless the visitor is seen there again within 60 s" {
+test "an announcement at a stray reading is late unless the visitor is seen there within 60 s" {
   matching = walked("0 100,0; 10 100,500" + each("; 61 100,0", "; 60 160,0", ""))
   expect played(matching, 1) == [(2, :late)] and try_wait(matching, :readings(1)).missed.is_empty()
 }
 
-test "it's late if the visitor had left before the stray reading" {
+test "an announcement at a stray reading is late if the visitor had already left" {
   matching = walked("0 100,0; 100 160,0; 110 100,500; 120 130,0")
   expect played(matching, 2) == [(3, :late)]
 }
@@ -224,7 +224,7 @@ test "if one leg ends a visit and begins another, an announcement there saves ju
   expect trial.missed == [Visit { place: 0, first: 0, arrival: 0, along: 0, last: 2 }]
 }
 
-test "a late announcement that acts on such a leg saves just the second too" {
+test "a late announcement that acts on a leg with two visits saves just the second" {
   area = formats.parse_park("""
     trail Loop: 0,0 44,8 48,0 44,-8 0,0
     trail Spur: 0,0 -200,0
@@ -236,7 +236,7 @@ test "a late announcement that acts on such a leg saves just the second too" {
   expect played(matching, 1) == [(5, :late)] and missed_readings(matching, 1) == [1]
 }
 
-test "it saves a visit that the visitor hadn't arrived at yet only if it acts on no other" {
+test "an announcement saves a visit that's still being approached only if it acts on no other" {
   first = Visit { place: 0, first: 0, arrival: 0, along: 0, last: 2 }
   second = Visit { place: 0, first: 2, arrival: 3, along: 0, last: 4 }
   late = Announcement { place: 0, about: 2, along: 0, heard: 5, verdict: :late }
@@ -259,7 +259,7 @@ test "one announcement saves at most one visit, whatever it acts on and whenever
   }
 }
 
-test "neither kind of gap is leaving" {
+test "neither kind of gap counts as leaving a place" {
   matching = walked(
     each(
       "0 100,0; 10 100,500; 20 100,8; 30 100,14; 40 100,0",
@@ -304,7 +304,7 @@ test "later readings don't change what has been announced" (strides: Strides, wa
   }
 }
 
-test "nor do they with a wait in seconds, however unevenly they come" (seed: Int) {
+test "with a wait in seconds, later readings don't change what has been announced" (seed: Int) {
   walk = each(generators.ramble(seed, 12), generators.loiter(seed, 12))
   readings = walk.steps.map(step => step.reading)
   for count in 0..readings.size {
@@ -462,7 +462,9 @@ test "each wait's announcements, verdicts and missed visits agree with the model
 type Tens = Int where -9 <= it <= 9
 type Pacing = List<Tens?> where it.size <= 8
 
-test "they agree when a whole visit can fit between two readings" (pacing: Pacing) {
+test "the guide agrees with the model when a whole visit can fit between two readings" (
+  pacing: Pacing,
+) {
   readings = List.filled_by(pacing.size, index => {
     position = pacing[index].map(tens => at(180 + 10 * tens, 0)) else at(180, -90)
     Reading { seconds: u32(1000 * index), position }

@@ -47,7 +47,7 @@ test "the terminal is put back after SIGTERM" {
   expect Terminal.mode is :normal and Signals.exit_signal == :term
 }
 
-test "it says so if there's no terminal" {
+test "a missing terminal is reported" {
   Terminal.attached = false
   expect main() == 1 and Log.lines.any(line => line.contains("can't use the terminal"))
 }
@@ -66,7 +66,7 @@ fn last_screen() -> Text {
   pane.frame(0).text()
 }
 
-test "it shows the files that are named" {
+test "the files that are named are shown" {
   prepare("trail Loop: 0,0 90,0\nplace Pond: 40,0", "0 5,5\n10 15,5", "my.park my.walk")
   Stdin.after(1s, "q")
   expect main() == 0
@@ -92,7 +92,7 @@ test "--noise and --top-speed reach the matcher" {
   expect main() == 0 and last_screen().contains(told)
 }
 
-test "--noise and --top-speed apply to the sample too" {
+test "--noise and --top-speed apply to the sample" {
   prepare("", "", "--noise 7 --top-speed 18")
   options = cli.read<Options>("which-trail")
   expect match_walks(options)[0].matching.settings == Settings { noise: 7, top_speed: 18 }
@@ -254,7 +254,7 @@ test "q prints a line for each listing of a place that's listed twice" {
   expect main() == 0 and printed() == "place Waterfall: 100,0 wait 0\n".repeat(2)
 }
 
-test "q prints the sample's lines too" {
+test "q prints the sample's changed lines" {
   run_as_written()
   Stdin.after(1s, "4bq")
   expect main() == 0

@@ -45,7 +45,7 @@ test "the walk is split where no candidate is reachable" {
   expect matching.final_route()[2].size == 1
 }
 
-test "a long pause makes the same jump walkable" {
+test "a long pause makes a far jump walkable" {
   expect joins(fixtures.walked("0 32,0; 120 160,0", switchback())) == [:starts, :continues]
 }
 
@@ -113,7 +113,7 @@ test "one stray reading doesn't move a walk to the next trail" {
 type Apart = Int where 5 <= it <= 30
 type Aside = Int where -70 <= it <= 70
 
-test "nor does any stray to the side, if the trails are within three times the noise" (
+test "no stray to the side moves a walk to a trail that's within three times the noise" (
   apart: Apart,
   north: Aside,
 ) {

@@ -54,7 +54,9 @@ fn shortest_paths(area: Park, away: [Int?], from: PointId) -> List<List<PointId>
     .flat_map(next => shortest_paths(area, away, next).map(rest => [from][..] + rest))
 }
 
-test "of equally short paths, it takes the fewest links, and then the first laid" (seed: Int) {
+test "of equally short paths, a search takes the fewest links, and then the first laid" (
+  seed: Int,
+) {
   area = mixed_grid(seed, 2)
   start = seed.floor_mod(area.points.size)
   paths = Paths(area, start, 100 * meter)

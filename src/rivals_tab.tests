@@ -16,7 +16,7 @@ test "the rivals are listed with their scores, and one can be selected" {
   expect sample_screen(to_reading(15) + down + right).text() == shown.text()
 }
 
-test "a lists every nearby trail point" {
+test "the key a lists every nearby trail point" {
   expect sample_screen(to_reading(16) + "a").contains("2 Creek Trail      99   31    5  15%")
 }
 

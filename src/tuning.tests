@@ -80,7 +80,7 @@ test "announcements that play together come in order of arrival" {
   expect trial.heard_at(1).map(said => area.places[said.place].name) == ["First", "Second", "Third"]
 }
 
-test "so do those that act on one leg after different waits, and then in the file's order" {
+test "announcements that act on one leg come in order of arrival, and then in the file's order" {
   area = formats.parse_park("""
     trail Creek: 0,0 400,0
     place Fourth: 180,0 wait 1
