@@ -5,26 +5,20 @@ import math
 import random
 import resource
 
+import grid
 from driver import Program
-
-SIDE = 40
 
 
 def write_park(spacings):
     rng = random.Random(1)
-    junctions = [
-        [(100 * i + rng.randint(-30, 30), 100 * j + rng.randint(-30, 30)) for j in range(SIDE)]
-        for i in range(SIDE)
-    ]
     with open("grid.park", "w") as park:
-        for i in range(SIDE):
-            for name, line in ("Row", [column[i] for column in junctions]), ("Column", junctions[i]):
-                spacing, corners = rng.choice(spacings), [line[0]]
-                for (a, b), (c, d) in zip(line, line[1:]):
-                    parts = max(1, round(math.dist((a, b), (c, d)) / spacing))
-                    for part in range(1, parts + 1):
-                        corners.append((a + (c - a) * part / parts, b + (d - b) * part / parts))
-                print(f"trail {name} {i}:", *("%.2f,%.2f" % at for at in corners), file=park)
+        for name, line in grid.trails(grid.make_junctions(rng)):
+            spacing, corners = rng.choice(spacings), [line[0]]
+            for (a, b), (c, d) in zip(line, line[1:]):
+                parts = max(1, round(math.dist((a, b), (c, d)) / spacing))
+                for part in range(1, parts + 1):
+                    corners.append((a + (c - a) * part / parts, b + (d - b) * part / parts))
+            print(f"trail {name}:", *("%.2f,%.2f" % at for at in corners), file=park)
 
 
 def run(spacings, leg):

@@ -5,33 +5,23 @@ with a different wait in seconds at every place."""
 import math
 import random
 
+import grid
 from driver import Program
 
-SIDE = 40
 READINGS = 30_000
 
 rng = random.Random(1)
-junctions = {
-    (i, j): (100 * i + rng.randint(-30, 30), 100 * j + rng.randint(-30, 30))
-    for i in range(SIDE)
-    for j in range(SIDE)
-}
-
-
-def corners(keys):
-    return " ".join("%d,%d" % junctions[key] for key in keys)
-
+junctions = grid.make_junctions(rng)
 
 with open("grid.park", "w") as park:
-    for i in range(SIDE):
-        print(f"trail Row {i}: {corners((j, i) for j in range(SIDE))}", file=park)
-        print(f"trail Column {i}: {corners((i, j) for j in range(SIDE))}", file=park)
+    for name, corners in grid.trails(junctions):
+        print(f"trail {name}:", *("%d,%d" % at for at in corners), file=park)
     for number, key in enumerate(rng.sample(sorted(junctions), 200)):
-        print(f"place Sight {number}: {corners([key])}", file=park)
+        print(f"place Sight {number}:", "%d,%d" % junctions[key], file=park)
 
 
 def positions():
-    here = (SIDE // 2, SIDE // 2)
+    here = (grid.SIDE // 2, grid.SIDE // 2)
     while True:
         turns = [(here[0] + i, here[1] + j) for i, j in [(1, 0), (-1, 0), (0, 1), (0, -1)]]
         there = rng.choice([key for key in turns if key in junctions])
