@@ -1,5 +1,7 @@
 // Counts verdicts and missed visits, and picks the wait that does best by them.
-import ./guide { Announcement, Trial, Verdict, Visit }
+import ./guide { Trial }
+import ./verdicts { Announcement, Verdict }
+import ./visits { Visit }
 
 pub data Counts {
   right: Size = 0,

@@ -1,5 +1,3 @@
-import ./guide { Announcement, Visit }
-
 // A trial with these verdicts and missed visits, each with its place.
 fn made_up_trial(heard: [(Size, Verdict)], missed: [Size]) -> Trial {
   Trial {

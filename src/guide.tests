@@ -4,12 +4,14 @@ import ./fixtures {
 import ./formats
 import ./generators
 import ./geometry { Position, distance }
-import ./matching { Reading, Settings }
+import ./matching { Reading, Settings, Step }
 import ./models
-import ./park { Trail }
+import ./park { Park, PointId, Trail }
 import ./trials { starred, try_wait }
+import ./verdicts { Verdict }
+import ./visits { Ranges, Visit }
 
-fn verdicts(matching: Matching, wait: Size) -> List<Verdict> {
+fn verdicts_of(matching: Matching, wait: Size) -> List<Verdict> {
   try_wait(matching, :readings(wait)).announcements.map(announcement => announcement.verdict)
 }
 
@@ -24,13 +26,13 @@ test "without a wait, the waterfall is announced to a visitor on the ridge" {
 }
 
 test "a wait that lasts until the ridge turns keeps the guide quiet" {
-  expect verdicts(misleading_walk(), 1) == [:wrong]
+  expect verdicts_of(misleading_walk(), 1) == [:wrong]
   expect try_wait(misleading_walk(), :readings(3)) == Trial { announcements: [], missed: [] }
 }
 
 test "a visitor who's matched to the ridge never hears about the waterfall below" {
   matching = matched(ridge_and_creek(), [(152, 20), (166, 20), (180, 20), (194, 20)])
-  expect verdicts(matching, each(0..5)).is_empty()
+  expect verdicts_of(matching, each(0..5)).is_empty()
 }
 
 test "a waterfall under a bridge is announced on the creek, and not on the bridge" {
@@ -41,7 +43,7 @@ test "a waterfall under a bridge is announced on the creek, and not on the bridg
   area = with_places(trails, [("Waterfall", 102, 0)])
   over = matched(area, List.filled_by(17, index => (103, 12 * index - 96)))
   under = matched(area, List.filled_by(17, index => (12 * index, 0)))
-  expect verdicts(over, 0) == [] and verdicts(under, 0) == [:right]
+  expect verdicts_of(over, 0) == [] and verdicts_of(under, 0) == [:right]
 }
 
 test "a waterfall is announced if another trail shares its line, or only crosses it" {
@@ -57,21 +59,21 @@ test "a waterfall is announced if another trail shares its line, or only crosses
 
 test "a longer wait makes a real visit late, and then misses it" {
   matching = along_the_creek([140, 154, 168, 182, 196, 210, 224, 238, 252])
-  expect verdicts(matching, 0) == [:right] and verdicts(matching, 3) == [:right]
-  expect verdicts(matching, 5) == [:late] and try_wait(matching, :readings(5)).missed.is_empty()
-  expect verdicts(matching, 7).is_empty()
+  expect verdicts_of(matching, 0) == [:right] and verdicts_of(matching, 3) == [:right]
+  expect verdicts_of(matching, 5) == [:late] and try_wait(matching, :readings(5)).missed.is_empty()
+  expect verdicts_of(matching, 7).is_empty()
   expect try_wait(matching, :readings(7)).missed
     == [Visit { place: 0, first: 0, arrival: 2, along: 1, last: 7 }]
 }
 
 test "a place that's passed between two readings is announced, but late" {
-  expect verdicts(exactly_at([9000, -9000]), 0) == [:late]
+  expect verdicts_of(exactly_at([9000, -9000]), 0) == [:late]
 }
 
 test "a place is announced once for each visit" {
   lingering = along_the_creek([170, 180, 204, 214, 204, 180])
   returning = along_the_creek([180, 200, 220, 240, 260, 260, 240, 220, 200, 180])
-  expect verdicts(lingering, 0) == [:right] and verdicts(returning, 0) == [:right, :right]
+  expect verdicts_of(lingering, 0) == [:right] and verdicts_of(returning, 0) == [:right, :right]
 }
 
 // A walk with a reading exactly at each of these distances from a place, in centimeters.
@@ -88,17 +90,17 @@ fn exactly_at(distances: [Int]) -> Matching {
 }
 
 test "the visitor arrives within 20 m, and leaves beyond 45 m" {
-  expect verdicts(exactly_at([9000, 2000]), 0) == [:right]
-  expect verdicts(exactly_at([9000, 2001]), 0).is_empty()
-  expect verdicts(exactly_at([0, 4500, 0]), 0) == [:right]
-  expect verdicts(exactly_at([0, 4501, 0]), 0) == [:right, :right]
-  expect verdicts(exactly_at([0, 4500]), 1) == [:right]
-  expect verdicts(exactly_at([0, 4501]), 1) == [:late]
+  expect verdicts_of(exactly_at([9000, 2000]), 0) == [:right]
+  expect verdicts_of(exactly_at([9000, 2001]), 0).is_empty()
+  expect verdicts_of(exactly_at([0, 4500, 0]), 0) == [:right]
+  expect verdicts_of(exactly_at([0, 4501, 0]), 0) == [:right, :right]
+  expect verdicts_of(exactly_at([0, 4500]), 1) == [:right]
+  expect verdicts_of(exactly_at([0, 4501]), 1) == [:late]
 }
 
 test "one reading that's far from a place is enough to end a visit" {
   matching = walked("0 180,-8; 300 380,-8; 600 180,-8", ridge_and_creek())
-  expect verdicts(matching, 0) == [:right, :right]
+  expect verdicts_of(matching, 0) == [:right, :right]
 }
 
 test "an announcement that plays after a visit has ended doesn't make up for missing it" {
@@ -110,7 +112,7 @@ test "an announcement that plays after a visit has ended doesn't make up for mis
 }
 
 test "a stray reading doesn't repeat an announcement" {
-  expect verdicts(matched(ridge_and_creek(), [(180, -8), (180, -90), (180, -8)]), 0) == [:right]
+  expect verdicts_of(matched(ridge_and_creek(), [(180, -8), (180, -90), (180, -8)]), 0) == [:right]
 }
 
 test "an announcement at a stray reading is right if the visitor never moved" {
@@ -133,7 +135,7 @@ test "an announcement at a stray reading makes a later one a repeat" {
   matching = walked("0 100,0; 10 100,500; 20 100,8; 30 100,14; 40 100,0")
   expect played(matching, 0) == [(1, :right), (5, :again)]
   expect played(matching, 1) == [(2, :right), (5, :again)]
-  expect verdicts(matching, 2) == [:right] and try_wait(matching, :readings(2)).missed.is_empty()
+  expect verdicts_of(matching, 2) == [:right] and try_wait(matching, :readings(2)).missed.is_empty()
   expect starred(matching) == 2
 }
 
@@ -151,7 +153,7 @@ test "stray readings never cost a visitor who's seen at the place each minute" (
   }
 
   matching = walked(readings)
-  for wait in 0..matching.steps.size { expect verdicts(matching, wait) == [:right] }
+  for wait in 0..matching.steps.size { expect verdicts_of(matching, wait) == [:right] }
 }
 
 test "announcing one place doesn't make up for missing another" {
@@ -179,8 +181,9 @@ fn missed_readings(matching: Matching, wait: Size) -> List<Int> {
 test "a guide that repeats itself is right only once, and isn't starred" {
   matching = walked(wavering)
   expect played(matching, 0) == [(1, :right), (3, :again), (5, :again)]
-  expect verdicts(matching, 1) == [:right, :again] and verdicts(matching, 2) == [:right, :again]
-  for wait in 3..=5 { expect verdicts(matching, wait) == [:right] }
+  expect verdicts_of(matching, 1) == [:right, :again]
+    and verdicts_of(matching, 2) == [:right, :again]
+  for wait in 3..=5 { expect verdicts_of(matching, wait) == [:right] }
   for wait in 0..=5 { expect try_wait(matching, :readings(wait)).missed.is_empty() }
   expect starred(matching) == 3
 }
@@ -189,20 +192,20 @@ const there_and_back = "0 100,0; 30 148,0; 60 160,0; 90 160,0; 120 100,0; 150 10
 
 test "an announcement is right once more when the visitor has left and come back" {
   matching = walked(there_and_back)
-  expect verdicts(matching, 0) == [:right, :right]
+  expect verdicts_of(matching, 0) == [:right, :right]
     and try_wait(matching, :readings(0)).missed.is_empty()
   expect starred(matching) == 0
 }
 
 test "an announcement that plays during a visit saves only that visit" {
   matching = walked(there_and_back)
-  expect verdicts(matching, 1) == [:late, :right] and missed_readings(matching, 1).is_empty()
+  expect verdicts_of(matching, 1) == [:late, :right] and missed_readings(matching, 1).is_empty()
   for wait in 2..=3 {
-    expect verdicts(matching, wait) == [:late] and missed_readings(matching, wait) == [5]
+    expect verdicts_of(matching, wait) == [:late] and missed_readings(matching, wait) == [5]
   }
 
   for wait in 4..=5 {
-    expect verdicts(matching, wait) == [:right] and missed_readings(matching, wait) == [1]
+    expect verdicts_of(matching, wait) == [:right] and missed_readings(matching, wait) == [1]
   }
 }
 
@@ -214,7 +217,7 @@ fn round_the_pond() -> Matching {
 }
 
 test "going beyond 45 m between two readings is leaving" {
-  expect verdicts(round_the_pond(), 0) == [:right, :right]
+  expect verdicts_of(round_the_pond(), 0) == [:right, :right]
 }
 
 test "if one leg ends a visit and begins another, an announcement there saves just the second" {
@@ -271,12 +274,12 @@ test "neither kind of gap counts as leaving a place" {
 
 test "a wrong announcement doesn't make the next one a repeat" {
   matching = walked("0 100,8; 10 100,20; 20 100,500; 30 100,0")
-  expect verdicts(matching, 0) == [:wrong, :right]
+  expect verdicts_of(matching, 0) == [:wrong, :right]
 }
 
 test "a late announcement doesn't make the next one a repeat, though the visitor stays" {
   matching = walked("0 100,0; 10 100,500; 70 100,8; 80 100,20; 90 100,14; 100 100,-20; 110 100,0")
-  expect verdicts(matching, 1) == [:late, :right]
+  expect verdicts_of(matching, 1) == [:late, :right]
 }
 
 // The verdict is left out, since that's hindsight.

@@ -1,9 +1,9 @@
 // Says in words what happened at the current reading.
 import extra/tui { Run }
 import ./app { App }
-import ./guide { Announcement }
 import ./park { Park, PointId }
 import ./styles
+import ./verdicts { Announcement }
 import ./words
 
 pub fn sentences(state: App) -> List<Run> {

@@ -1,6 +1,6 @@
 // What the colors mean, wherever they're used.
 import extra/tui { Color, Style }
-import ./guide { Verdict }
+import ./verdicts { Verdict }
 
 pub const quiet = Style { dim: true }
 pub const strong = Style { bold: true }

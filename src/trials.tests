@@ -1,9 +1,10 @@
 // Runs the guide on one walk, with the same wait at every place.
 import ./counts
-import ./guide { Ranges, Replay, Trial }
+import ./guide { Replay, Trial }
 import ./matching { Matching }
 import ./models { tally }
 import ./park { Wait }
+import ./visits { Ranges }
 
 pub fn try_wait(matching: Matching, wait: Wait) -> Trial {
   Replay(Frozen.of(matching), Frozen.of(Ranges(matching.area))).try_wait(wait)

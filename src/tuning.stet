@@ -1,8 +1,10 @@
 // The waits that are chosen, and how each wait does over all the walks.
 import ./counts { Counts }
-import ./guide { Announcement, Ranges, Replay, Trial }
+import ./guide { Replay, Trial }
 import ./matching { Matching, duration }
 import ./park { Park, Wait }
+import ./verdicts { Announcement }
+import ./visits { Ranges }
 
 // The list of waits goes this far at first, and grows to `waits_ahead` beyond the chosen one.
 const last_opening_wait = 60
