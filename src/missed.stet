@@ -12,18 +12,30 @@ pub fn missed_visits(visits: [Visit], announcements: [Announcement]) -> List<Vis
   visits.filter(visit => not saved.has(visit))
 }
 
-// Of the visits to its place, an announcement saves the one that it plays during. If there's none,
-// it saves the one that it acts on, or of several, the last that the visitor had arrived at by
-// then.
+// Of the visits to its place, an announcement saves the one that it plays during, or else the one
+// that it acts on.
 fn saved_by(said: Announcement, visits: [Visit]) -> Visit? {
-  // The visitor may have left on the way to the visit's last reading.
-  if including(visits, said.heard).last() is some(latest)
-      and (said.heard < latest.last or said.verdict is :right | :again) {
-    return latest
-  }
+  played_during(said, visits) else acted_on(said, visits)
+}
 
-  acted_on = including(visits, said.about)
-  acted_on.last_where(visit => visit.arrival <= said.about) else acted_on.first()
+fn played_during(said: Announcement, visits: [Visit]) -> Visit? {
+  latest = try including(visits, said.heard).last()
+
+  // An announcement plays at the end of its reading's leg. A visit that goes on to a later reading
+  // is still under way then. But on its last leg the visitor may already have left, and a visit
+  // doesn't record that. The verdict does, since it was judged at the end of that leg.
+  if said.heard < latest.last or said.verdict.is_visitor_there() { latest } else { none }
+}
+
+// If the leg that the guide acts on has several visits, this is the last that the visitor had
+// arrived at by then.
+fn acted_on(said: Announcement, visits: [Visit]) -> Visit? {
+  on_leg = including(visits, said.about)
+
+  // The guide may believe in an arrival while the final route is still approaching. That visit is
+  // saved too, since it's announced, if a little early. It's then the only one on the leg, because
+  // the visitor would have arrived at any that came before it.
+  on_leg.last_where(visit => visit.arrival <= said.about) else on_leg.first()
 }
 
 // Those of one place's visits that include a reading. One leg can end a visit and begin the next.

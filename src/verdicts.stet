@@ -14,6 +14,9 @@ pub type Verdict =
   | late   // They were there, but have moved on or can't be placed.
   | wrong  // They weren't there.
 
+// Whether the final route has the visitor at the place as the announcement plays.
+pub fn Verdict.is_visitor_there(self) -> Bool { self is :right | :again }
+
 // The guide decides that the visitor arrived at the reading `about`, `along` points into its leg,
 // and says so at `heard`.
 pub data Announcement { place: Size, about: Size, along: Size, heard: Size, verdict: Verdict }
@@ -68,7 +71,7 @@ pub fn announce(
       :right
     }
 
-    if verdict is :right | :again { last_heard[place] = heard }
+    if verdict.is_visitor_there() { last_heard[place] = heard }
     announcements.push(Announcement { place, about, along: visit.along, heard, verdict })
   }
 
@@ -84,11 +87,14 @@ spec fn Announcement.repeats(self, earlier: [Announcement], ranges: Ranges, rout
   }
 }
 
-// Whether a route has the visitor at a place at this reading. One that's off the trails goes by the
-// nearest readings on either side that aren't.
+// Whether a route has the visitor at a place at this reading, which is at the end of its leg.
 fn is_at(ranges: Ranges, place: Size, steps: [Step], route: Route, reading: Size) -> Bool {
-  before = route[..reading + 1].find_last_where(leg => not leg.is_empty()) else return false
+  if not route[reading].is_empty() { return ranges.has_end_of(place, route[reading]) }
+
+  // The reading is off the trails, so this goes by the nearest ones on either side that aren't.
+  before = route[..reading].find_last_where(leg => not leg.is_empty()) else return false
   after = reading + (route[reading..].find_where(leg => not leg.is_empty()) else return false)
   steps[after].reading.seconds - steps[before].reading.seconds <= max_unseen_seconds
-    and [before, after].all(seen => ranges.touches(place, route[seen].last_items(1)))
+    and ranges.has_end_of(place, route[before])
+    and ranges.has_end_of(place, route[after])
 }

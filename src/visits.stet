@@ -43,6 +43,11 @@ pub fn Ranges.touches(self, place: Size, leg: [PointId]) -> Bool {
   leg.any(point => @has(place, point))
 }
 
+// Whether a place is in range of the point where a leg ends.
+pub fn Ranges.has_end_of(self, place: Size, leg: [PointId]) -> Bool {
+  leg.last() is some(end) and @has(place, end)
+}
+
 // Whether a place is in range all along these legs. A gap has no points, so it isn't leaving.
 pub fn Ranges.encloses(self, place: Size, legs: [List<PointId>]) -> Bool {
   legs.all(leg => leg.all(point => @has(place, point)))
