@@ -126,6 +126,34 @@ pub fn creek_with(lines: Str) -> Park {
 // 29 positions that are exactly on that creek.
 pub fn creek_stroll() -> List<(Int, Int)> { List.filled_by(29, index => (14 * index, 0)) }
 
+// A walk along the creek of `ridge_and_creek`, with a reading at each of these distances.
+pub fn along_the_creek(distances: [Int]) -> Matching {
+  matched(ridge_and_creek(), distances.map(x => (x, -8)))
+}
+
+// A walk with a reading exactly at each of these distances from a place, in centimeters.
+pub fn exactly_at(distances: [Int]) -> Matching {
+  corners = ([0] + distances).sorted().map(x => Position { x, y: 0 })
+  area = with_places(Park([Trail { name: "Creek", corners }]), [("Waterfall", 0, 0)])
+
+  // With little noise and much time, the route goes to the point that's at each reading.
+  readings = List.filled_by(distances.size, index => {
+    Reading { seconds: u32(1000 * index), position: Position { x: distances[index], y: 0 } }
+  })
+
+  recorded(area, readings, Settings { noise: 1 })
+}
+
+// The far side of the pond is 60 m from the jetty, and no reading is more than 36 m from it.
+pub fn round_the_pond() -> Matching {
+  pond = Park([trail("Pond", [(0, 0), (48, 0), (48, 12), (0, 12), (0, 0)])])
+  area = with_places(pond, [("Jetty", 24, 0)])
+  walked("0 24,0; 1000 48,12; 2000 0,12; 3000 24,0", area, Settings { noise: 1 })
+}
+
+// The visitor leaves the waterfall of `side_by_side`, and comes back to it.
+pub const there_and_back = "0 100,0; 30 148,0; 60 160,0; 90 160,0; 120 100,0; 150 100,0"
+
 // Opens a park file with these walk files, which are named a.walk, b.walk and so on.
 pub fn walks_in(park_file: Str, walk_files: [Text]) -> App {
   area = formats.parse_park(file_text(park_file)) catch _ { panic("the park is valid") }
