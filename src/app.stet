@@ -3,10 +3,11 @@ import ./formats
 import ./geometry { meter }
 import ./guide { Trial }
 import ./hindsight { Review }
-import ./matching { Matching, Step, duration }
+import ./matching { Matching, Route, Step, duration }
 import ./park { Park }
 import ./rivals { Rival }
 import ./tuning { Tuning }
+import ./walks { Walk }
 
 // Each level doubles the map's scale. At 0 it shows the whole park.
 const max_zoom = 12
@@ -22,16 +23,6 @@ pub table Tab | label: Str | title: Str {
   routes      | "Routes"   | "Live and final"
   waits       | "Waits"    | "Announcements"
   places      | "Places"   | "Places"
-}
-
-// `name` is the file's, without its folders.
-pub data Walk { name: Text, matching: Frozen<Matching>, review: Frozen<Review> }
-
-pub fn Walk.new(name: Str, take matching: Matching) -> Walk {
-  require matching.steps.size > 0
-
-  review = Review(matching)
-  Walk { name, matching: Frozen.of(matching), review: Frozen.of(review) }
 }
 
 pub type App {
@@ -58,10 +49,10 @@ pub type App {
 
 // The walks all have to be in the same park.
 pub fn App.new(take walks: List<Walk>) -> App {
-  require walks.size > 0
+  require walks.size > 0, walks.all(walk => walk.matching.steps.size > 0)
 
   (matching, review) = (walks[0].matching, walks[0].review)
-  tuning = Tuning(matching.area, walks.map(walk => walk.matching))
+  tuning = Tuning(matching.area, walks)
   trial = Frozen.of(tuning.trial(0))
   zoom = opening_zoom(matching.area)
   App { walks: Frozen.of(walks), tuning, matching, review, trial, zoom }
@@ -74,6 +65,8 @@ fn opening_zoom(area: Park) -> Zoom {
   while zoom < max_zoom and (span >> zoom) > opening_span { zoom += 1 }
   zoom
 }
+
+pub fn App.final_route(self) -> read Route { @walks.value[@walk].final_route.value }
 
 pub fn App.step(self) -> read Step { @matching.steps[@reading] }
 

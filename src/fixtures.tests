@@ -1,9 +1,10 @@
 // Small parks and walks for the tests, made by hand. All of their numbers are in meters.
-import ./app { App, Walk }
+import ./app { App }
 import ./formats
 import ./geometry { Position, meter }
 import ./matching { Matching, Reading, Settings }
 import ./park { Park, PointId, Trail }
+import ./walks { Walk }
 
 pub fn at(x: Int, y: Int) -> Position { Position { x: x * meter, y: y * meter } }
 

@@ -1,10 +1,10 @@
 // What the guide would announce after a given wait, and how that compares with the final route.
-import ./matching { Matching, Route }
 import ./missed { missed_visits }
 import ./park { Wait }
 import ./verdicts { Announcement, announce }
 import ./visits { Ranges, Visit }
 import ./waiting { trusted_legs }
+import ./walks { Walk }
 
 // `missed` has the final route's visits that were never announced.
 pub data Trial { announcements: List<Announcement>, missed: List<Visit> }
@@ -25,23 +25,17 @@ pub fn Trial.faults_of(self, place: Size) -> List<Size> {
 }
 
 // A walk, with all that doesn't depend on the wait worked out once.
-pub type Replay {
-  matching: Frozen<Matching>,
-  ranges: Frozen<Ranges>,
-  final_route: Route,
-  visits: List<Visit>,
-}
+pub type Replay { walk: Walk, ranges: Frozen<Ranges>, visits: List<Visit> }
 
-pub fn Replay.new(matching: Frozen<Matching>, ranges: Frozen<Ranges>) -> Replay {
-  final_route = matching.final_route()
-  visits = ranges.visits(final_route)
-  Replay { matching, ranges, final_route, visits }
+pub fn Replay.new(walk: Walk, ranges: Frozen<Ranges>) -> Replay {
+  Replay { walk, ranges, visits: ranges.visits(walk.final_route.value) }
 }
 
 // Replays the walk with a guide that waits this long before it trusts a position.
 pub fn Replay.try_wait(self, wait: Wait) -> Trial {
-  supposed = @ranges.visits(trusted_legs(@matching.steps, wait))
-  @trial_of(announce(supposed, wait, @ranges, @matching.steps, @final_route))
+  steps = @walk.matching.steps
+  supposed = @ranges.visits(trusted_legs(steps, wait))
+  @trial_of(announce(supposed, wait, @ranges, steps, @walk.final_route.value))
 }
 
 // The trial in which just these announcements play. Those that play together go in order of

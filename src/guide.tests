@@ -1,7 +1,7 @@
 import ./fixtures { along_the_creek, at, misleading_walk, recorded, ridge_and_creek }
 import ./generators
 import ./geometry { distance }
-import ./matching { Reading, Settings, Step }
+import ./matching { Matching, Reading, Route, Settings, Step }
 import ./models
 import ./park { Park, PointId }
 import ./trials { starred, try_wait, verdicts_of }

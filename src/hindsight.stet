@@ -43,7 +43,6 @@ pub fn is_mistaken(matching: Matching, reading: Size, leg: [PointId]) -> Bool {
 
 // What's known once the walk is over.
 pub data Review {
-  final_route: Route,
   // For each reading, the earlier ones whose live guess it overturns.
   overturned: List<List<Size>>,
   // The readings whose live guess differs from the final route, each with the last reading that
@@ -51,8 +50,7 @@ pub data Review {
   mistaken: Map<Size, Size>,
 }
 
-pub fn Review.new(matching: Matching) -> Review {
-  final_route = matching.final_route()
+pub fn Review.new(matching: Matching, final_route: Route) -> Review {
   agreements = matching.steps.map(step => agreement(matching.area, step))
   overturned = List.filled_by(matching.steps.size, latest => {
     overturned_by(matching.steps, agreements, latest)
@@ -65,7 +63,7 @@ pub fn Review.new(matching: Matching) -> Review {
   }
 
   mistaken.retain((reading, _) => is_mistaken(matching, reading, final_route[reading]))
-  Review { final_route, overturned, mistaken }
+  Review { overturned, mistaken }
 }
 
 pub fn Review.is_mistaken(self, reading: Size) -> Bool { @mistaken.has(reading) }

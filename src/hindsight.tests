@@ -2,7 +2,9 @@ import ./fixtures { matched, point_at, ridge_and_creek }
 import ./generators { Sketch, Stroll, strolled }
 import ./models
 
-fn overturns(matching: Matching) -> List<List<Size>> { Review(matching).overturned }
+fn review_of(matching: Matching) -> Review { Review(matching, matching.final_route()) }
+
+fn overturns(matching: Matching) -> List<List<Size>> { review_of(matching).overturned }
 
 test "a guess stands if it moves a little along its trail, but not if it moves to the next one" {
   area = ridge_and_creek()
@@ -50,8 +52,8 @@ test "every mistaken guess names a later reading that overturned it" (
   stroll: Stroll,
 ) {
   matching = strolled(sketch, stroll)
-  review = Review(matching)
-  for reading, leg in review.final_route {
+  review = review_of(matching)
+  for reading, leg in matching.final_route() {
     expect review.is_mistaken(reading) == is_mistaken(matching, reading, leg)
     if review.mistaken.get(reading) is some(latest) {
       expect latest > reading and review.overturned[latest].has(reading)
@@ -61,12 +63,12 @@ test "every mistaken guess names a later reading that overturned it" (
 
 test "a guess that's overturned twice names the second time" {
   readings = [(100, 8), (112, 16), (124, 0), (136, 30)]
-  review = Review(matched(ridge_and_creek(), readings))
+  review = review_of(matched(ridge_and_creek(), readings))
   expect review.overturned[1].has(0) and review.overturned[3].has(0)
   expect review.mistaken.get(0) == 3
 }
 
 test "a guess that's overturned and then restored isn't mistaken" {
-  review = Review(matched(ridge_and_creek(), [(100, 8), (112, 16), (124, 0)]))
+  review = review_of(matched(ridge_and_creek(), [(100, 8), (112, 16), (124, 0)]))
   expect review.overturned == [[], [0], [1]] and review.mistaken.keys() == [1]
 }

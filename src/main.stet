@@ -6,11 +6,12 @@ import io
 import screen_io { ScreenIo }
 import terminal
 import extra/term_ui as ui
-import ./app { App, Walk }
+import ./app { App }
 import ./formats
 import ./matching { Matching, Positive, Settings }
 import ./sample
 import ./view
+import ./walks { Walk }
 
 // Steps a walk's noisy readings onto a park's trails. With no files, it shows a sample.
 data Options {

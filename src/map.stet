@@ -108,7 +108,7 @@ fn Picture.add_explanations(edit self, state: App) {
 // Adds the final route and the guesses that it proved wrong. At the current reading, L marks the
 // live guess and F the final route.
 fn Picture.add_comparison(edit self, state: App) {
-  @add_route(state.matching.steps, state.review.final_route)
+  @add_route(state.matching.steps, state.final_route())
   for reading, _ in state.review.mistaken { @mark_mistake(state.matching.steps[reading]) }
 
   if state.step().live_guess() is some(guess) {
@@ -116,7 +116,7 @@ fn Picture.add_comparison(edit self, state: App) {
     @mark(@area.position(guess), "L", style)
   }
 
-  if state.review.final_route[state.reading].last() is some(point) {
+  if state.final_route()[state.reading].last() is some(point) {
     @mark(@area.position(point), "F", Style { ..styles.route, reverse: true })
   }
 }

@@ -95,7 +95,7 @@ test "an overturned guess is crossed out, and the live guess and the final route
   state.go_to(1)
   expect symbol_at(state, steps[0].live_guess()) == 'x'
   expect symbol_at(state, steps[1].live_guess()) == 'L'
-  expect symbol_at(state, state.review.final_route[1].last()) == 'F'
+  expect symbol_at(state, state.final_route()[1].last()) == 'F'
 }
 
 // The styles of the lines that are drawn at a route's points. A marker may hide some of them.
@@ -116,7 +116,7 @@ test "the whole final route is drawn, whichever reading is shown" {
   walk = matched(fixtures.ridge_and_creek(), List.filled_by(12, index => (20 * index, -15)))
   var state = overview(walk, each(Tab.routes, Tab.waits))
   state.go_to(each(0, 5, 11))
-  expect styles_along(state, state.review.final_route) == [styles.route]
+  expect styles_along(state, state.final_route()) == [styles.route]
 }
 
 test "a rival's route is drawn beside the best one" {

@@ -3,11 +3,9 @@ import ./fixtures {
 }
 import ./formats
 import ./generators
-import ./guide { Replay }
 import ./matching { Settings }
 import ./trials { missed_readings, played, try_wait, verdicts_of }
 import ./verdicts { Verdict }
-import ./visits { Ranges }
 
 test "an announcement that plays after a visit has ended doesn't make up for missing it" {
   // The first visit is announced at the last reading, 90 m after the visitor has passed by again.
@@ -68,7 +66,7 @@ test "one announcement saves at most one visit, whatever it acts on and whenever
   seed: Int,
 ) {
   matching = each(round_the_pond(), generators.loiter(seed, 12))
-  replay = Replay(Frozen.of(matching), Frozen.of(Ranges(matching.area)))
+  replay = trials.replay_of(matching)
   for heard in 0..matching.steps.size {
     for about in 0..=heard {
       for verdict in Verdict.all {

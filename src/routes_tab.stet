@@ -31,7 +31,7 @@ fn cells(state: App, reading: Size) -> [Text; 4] {
   [
     "{reading + 1}",
     name(state.matching.area, step.live_guess()),
-    name(state.matching.area, state.review.final_route[reading].last()),
+    name(state.matching.area, state.final_route()[reading].last()),
     if step.is_split() { "╳" } else if state.review.is_mistaken(reading) { "x" } else { "" },
   ]
 }

@@ -18,7 +18,7 @@ test "a guess that the final route disagrees with is marked, and its overturn is
   var shown = Screen(state, "2")
   row = shown.lines().find_where(line => line.starts_with("Live")) else panic("it's missing")
   guesses = shown.frame.runs()[row].flat_map(run => run.text.char_list().map(_ => run.style))[9..]
-  for reading, leg in state.review.final_route {
+  for reading, leg in state.final_route() {
     is_mistaken = hindsight.is_mistaken(state.matching, reading, leg)
     expect (guesses[reading] == styles.mistaken) == is_mistaken
     if not is_mistaken { continue }

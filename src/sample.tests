@@ -16,7 +16,7 @@ test "the final route takes the trails that the sample walk was made up along" {
 
 test "the sample has an overturned guess and both kinds of gap" {
   sample = matched(Settings {})
-  expect hindsight.Review(sample).overturned[17] == [13, 14, 15, 16]
+  expect hindsight.Review(sample, sample.final_route()).overturned[17] == [13, 14, 15, 16]
   expect sample.steps.count(step => step.join is :unreachable) == 1
   expect sample.steps.count(step => step.join is :off_trail) == 4
 }
@@ -31,7 +31,7 @@ test "the sample's guide needs to wait three readings" {
 test "the sample has just these overturns, gaps and totals" {
   sample = matched(Settings {})
   var overturns = List<(Int, Int)>(), gaps = List<Int>()
-  for reading, guesses in hindsight.Review(sample).overturned {
+  for reading, guesses in hindsight.Review(sample, sample.final_route()).overturned {
     if not guesses.is_empty() { overturns.push((reading + 1, guesses.size)) }
     if sample.steps[reading].is_split() { gaps.push(reading + 1) }
   }

@@ -26,7 +26,7 @@ fn announcement(state: App, said: Announcement) -> Run {
   text = "The guide announces {state.matching.area.places[said.place].name}"
   if state.is_live() { return Run { text: "{text}. ", style: styles.place } }
 
-  position = state.review.final_route[said.heard].last()
+  position = state.final_route()[said.heard].last()
   trail = if position is some(point) { state.matching.area.trail_name(point) } else { "no trail" }
   outcome = match said.verdict {
     :right => "while the visitor is there"
@@ -48,7 +48,7 @@ fn verdict_on(state: App, guess: PointId) -> Run {
   latest = state.review.mistaken.get(state.reading)
     else return Run { text: "The live guess of {area.trail_name(guess)} held." }
 
-  change = correction(area, guess, state.review.final_route[state.reading])
+  change = correction(area, guess, state.final_route()[state.reading])
   Run { text: "Reading {latest + 1} overturned this guess: {change}.", style: styles.overturn }
 }
 

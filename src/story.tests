@@ -50,7 +50,7 @@ test "each announcement is told with where the final route puts the visitor" (se
     state.set_wait(wait)
     for said in copy state.trial.announcements {
       place = area.places[said.place]
-      position = state.review.final_route[said.heard].last()
+      position = state.final_route()[said.heard].last()
       in_range = Paths(area, place.point, 4500).reached()
       whereabouts = models.whereabouts(state.matching.value, said.heard)
       is_there = not whereabouts.is_empty() and whereabouts.all(point => in_range.has(point))

@@ -18,7 +18,7 @@ pub fn draw(edit frame: Frame, state: App) {
   legs = if state.is_live() {
     state.matching.route(first, state.reading)
   } else {
-    copy state.review.final_route[first..].first_items(width)
+    copy state.final_route()[first..].first_items(width)
   }
 
   labels: [Text; 4] = [

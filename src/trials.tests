@@ -6,10 +6,13 @@ import ./models { tally }
 import ./park { Wait }
 import ./verdicts { Verdict }
 import ./visits { Ranges }
+import ./walks { Walk }
 
-pub fn try_wait(matching: Matching, wait: Wait) -> Trial {
-  Replay(Frozen.of(matching), Frozen.of(Ranges(matching.area))).try_wait(wait)
+pub fn replay_of(matching: Matching) -> Replay {
+  Replay(Walk("only.walk", matching), Frozen.of(Ranges(matching.area)))
 }
+
+pub fn try_wait(matching: Matching, wait: Wait) -> Trial { replay_of(matching).try_wait(wait) }
 
 pub fn starred(matching: Matching) -> Size? {
   counts.best_wait(

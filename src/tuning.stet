@@ -1,10 +1,11 @@
 // The waits that are chosen, and how each wait does over all the walks.
 import ./counts { Counts }
 import ./guide { Replay, Trial }
-import ./matching { Matching, duration }
+import ./matching { duration }
 import ./park { Park, Wait }
 import ./verdicts { Announcement }
 import ./visits { Ranges }
+import ./walks { Walk }
 
 // The list of waits goes this far at first, and grows to `waits_ahead` beyond the chosen one.
 const last_opening_wait = 60
@@ -29,13 +30,14 @@ pub type Tuning {
 }
   claim @common < @listed
 
-pub fn Tuning.new(area: Park, walks: [Frozen<Matching>]) -> Tuning {
+pub fn Tuning.new(area: Park, walks: [Walk]) -> Tuning {
   ranges = Frozen.of(Ranges(area))
   var tuning = Tuning {
     replays: Frozen.of(walks.map(walk => Replay(walk, ranges))),
     own: area.places.map(place => place.wait),
-    longest: walks.map(walk => walk.steps.size - 1).max() else panic("there's a walk"),
-    longest_seconds: walks.map(walk => duration(walk.steps)).max() else panic("there's a walk"),
+    longest: walks.map(walk => walk.matching.steps.size - 1).max() else panic("there's a walk"),
+    longest_seconds: walks.map(walk => duration(walk.matching.steps)).max()
+      else panic("there's a walk"),
   }
 
   tuning.set_common(0)

@@ -1,10 +1,13 @@
 import ./fixtures
 import ./formats
 import ./generators
+import ./matching { Matching }
 import ./models { tally }
 import ./trials { try_wait }
 
-fn tuned(walks: [Matching]) -> Tuning { Tuning(walks[0].area, walks.map(walk => Frozen.of(walk))) }
+fn tuned(walks: [Matching]) -> Tuning {
+  Tuning(walks[0].area, walks.map(walk => Walk("my.walk", walk)))
+}
 
 // Three walks in one park, of which the second is the longest.
 fn rambles(seeds: [Int; 3]) -> List<Matching> {

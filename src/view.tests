@@ -1,11 +1,11 @@
 // What's the same on every tab. Each tab, and each other part of the screen, has its own tests.
-import ./app { Walk }
 import ./fixtures { two_walks }
 import ./formats
 import ./generators
 import ./matching { Settings }
 import ./screens { Screen, down, end, home, left, right, sample_screen, screen, to_reading, up }
 import ./trials
+import ./walks { Walk }
 
 test "the arrows step through the walk, and stop at its ends" {
   expect sample_screen(left).contains("Reading 1 of 100, at 0:00")
