@@ -29,10 +29,9 @@ pub type App {
   // The state is copied at every key, so what's large is shared.
   pub readonly walks: Frozen<List<Walk>>,
   pub readonly tuning: Tuning,
-  // The index of the walk that's shown. The next three fields are about that walk.
-  pub readonly walk: Size = 0,
-  pub readonly matching: Frozen<Matching>,
-  pub readonly review: Frozen<Review>,
+  // The index of the walk that's shown.
+  pub readonly walk_index: Size = 0,
+  // What the guide does on that walk, with the present waits.
   pub readonly trial: Frozen<Trial>,
   pub tab: Tab = :rivals,
   // The index of the reading that's shown.
@@ -51,11 +50,11 @@ pub type App {
 pub fn App.new(take walks: List<Walk>) -> App {
   require walks.size > 0, walks.all(walk => walk.matching.steps.size > 0)
 
-  (matching, review) = (walks[0].matching, walks[0].review)
-  tuning = Tuning(matching.area, walks)
+  area = walks[0].matching.area
+  tuning = Tuning(area, walks)
   trial = Frozen.of(tuning.trial(0))
-  zoom = opening_zoom(matching.area)
-  App { walks: Frozen.of(walks), tuning, matching, review, trial, zoom }
+  zoom = opening_zoom(area)
+  App { walks: Frozen.of(walks), tuning, trial, zoom }
 }
 
 fn opening_zoom(area: Park) -> Zoom {
@@ -66,13 +65,19 @@ fn opening_zoom(area: Park) -> Zoom {
   zoom
 }
 
-pub fn App.final_route(self) -> read Route { @walks.value[@walk].final_route.value }
+// These are all about the walk that's shown.
+pub fn App.walk(self) -> read Walk { @walks.value[@walk_index] }
+pub fn App.matching(self) -> read Matching { @walk().matching.value }
+pub fn App.final_route(self) -> read Route { @walk().final_route.value }
+pub fn App.review(self) -> read Review { @walk().review.value }
 
-pub fn App.step(self) -> read Step { @matching.steps[@reading] }
+pub fn App.area(self) -> read Park { @matching().area.value }
 
-pub fn App.last_reading(self) -> Size { @matching.steps.size - 1 }
+pub fn App.step(self) -> read Step { @matching().steps[@reading] }
 
-pub fn App.elapsed(self, reading: Size) -> Int { duration(@matching.steps[..reading + 1]) }
+pub fn App.last_reading(self) -> Size { @matching().steps.size - 1 }
+
+pub fn App.elapsed(self, reading: Size) -> Int { duration(@matching().steps[..reading + 1]) }
 
 // How long a wait lasts at the average rate of readings, over all the walks.
 pub fn App.typical_seconds(self, wait: Size) -> Int {
@@ -91,7 +96,7 @@ pub type Adjustment = shorter | longer | common | best_for_all
 
 // Changes the selected place's own wait, or every place's.
 pub fn App.adjust(edit self, adjustment: Adjustment) {
-  if @matching.area.places.is_empty() { return }
+  if @area().places.is_empty() { return }
   match adjustment {
     :shorter => @tuning.shorten(@place)
     :longer => @tuning.lengthen(@place)
@@ -102,12 +107,12 @@ pub fn App.adjust(edit self, adjustment: Adjustment) {
   @update_trial()
 }
 
-fn App.update_trial(edit self) { @trial = Frozen.of(@tuning.trial(@walk)) }
+fn App.update_trial(edit self) { @trial = Frozen.of(@tuning.trial(@walk_index)) }
 
 // Does nothing if there's no such walk.
 pub fn App.show_walk(edit self, index: Int) {
-  walk = @walks.value.get(index) else return
-  (@walk, @matching, @review) = (index, walk.matching, walk.review)
+  if not (0 <= index < @walks.value.size) { return }
+  @walk_index = index
   @update_trial()
   @go_to(0)
 }
@@ -126,14 +131,14 @@ pub fn App.go_to(edit self, reading: Int) {
 
 // A missed visit is hindsight, so the live tab doesn't stop at one.
 fn App.has_event(self, reading: Size) -> Bool {
-  @matching.steps[reading].is_split()
-    or not @review.overturned[reading].is_empty()
+  @matching().steps[reading].is_split()
+    or not @review().overturned[reading].is_empty()
     or not @trial.heard_at(reading).is_empty()
     or (not @is_live() and not @trial.missed_at(reading).is_empty())
 }
 
 pub fn App.go_to_next_event(edit self) {
-  for reading in @reading + 1..@matching.steps.size {
+  for reading in @reading + 1..@matching().steps.size {
     if @has_event(reading) { return @go_to(reading) }
   }
 }
@@ -145,8 +150,8 @@ pub fn App.go_to_previous_event(edit self) {
 }
 
 pub fn App.go_to_next_fault(edit self) {
-  if @matching.area.places.is_empty() { return }
-  (walk, reading) = @tuning.next_fault(@place, @walk, @reading) else return
+  if @area().places.is_empty() { return }
+  (walk, reading) = @tuning.next_fault(@place, @walk_index, @reading) else return
   @show_walk(walk)
   @go_to(reading)
 }
@@ -165,11 +170,7 @@ pub fn App.play_next(edit self) {
 pub fn App.zoom_by(edit self, levels: Int) { @zoom = (@zoom + levels).clamp(0, max_zoom) }
 
 pub fn App.rivals(self) -> List<Rival> {
-  if @lists_all_points {
-    rivals.all_points(@step())
-  } else {
-    rivals.distinct(@matching.area, @step())
-  }
+  if @lists_all_points { rivals.all_points(@step()) } else { rivals.distinct(@area(), @step()) }
 }
 
 pub fn App.select(edit self, row: Size) { @selected = row }
@@ -184,7 +185,7 @@ pub fn App.toggle_all_points(edit self) {
 // A park file's line for each place whose own wait, or lack of one, isn't what the file says.
 pub fn App.changed_lines(self) -> List<Text> {
   var lines = List<Text>()
-  for index, place in @matching.area.places {
+  for index, place in @area().places {
     own = @tuning.own[index]
     if own != place.wait { lines.push(formats.place_line(place, own)) }
   }

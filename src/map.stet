@@ -21,7 +21,7 @@ data Marker { position: Position, text: Text, style: Style }
 type Picture { area: read Park, plot: Plot, markers: List<Marker> = [] }
 
 pub fn draw(edit frame: Frame, state: App) {
-  area = state.matching.area
+  area = state.area()
   (center, scale) = viewpoint(state, frame.columns, frame.rows)
   var picture = Picture { area, plot: Plot(frame.columns, frame.rows, center, scale) }
   picture.add_park()
@@ -33,7 +33,7 @@ pub fn draw(edit frame: Frame, state: App) {
 
 // The center of the map, and the centimeters to a dot. A map that's zoomed in follows the reading.
 fn viewpoint(state: App, columns: Size, rows: Size) -> (Position, Int) {
-  (south_west, north_east) = state.matching.area.bounds()
+  (south_west, north_east) = state.area().bounds()
 
   // The margins leave room for readings that stray, and for the scale.
   whole_park = max(
@@ -83,15 +83,15 @@ fn Picture.add_leg(edit self, leg: [PointId], style: Style) {
 
 // Adds the best explanation so far, and its rivals back to where they part from it.
 fn Picture.add_explanations(edit self, state: App) {
-  best = state.matching.route(0, state.reading)
+  best = state.matching().route(0, state.reading)
   listed = state.rivals()
   for row, rival in listed.first_items(numbered_rivals) {
     @add_rival(state, best, rival, styles.rival(row, rival.rank))
   }
 
-  @add_route(state.matching.steps, best)
-  for reading in state.review.overturned[state.reading] {
-    @mark_mistake(state.matching.steps[reading])
+  @add_route(state.matching().steps, best)
+  for reading in state.review().overturned[state.reading] {
+    @mark_mistake(state.matching().steps[reading])
   }
 
   for row, rival in reverse listed.first_items(numbered_rivals) {
@@ -108,11 +108,11 @@ fn Picture.add_explanations(edit self, state: App) {
 // Adds the final route and the guesses that it proved wrong. At the current reading, L marks the
 // live guess and F the final route.
 fn Picture.add_comparison(edit self, state: App) {
-  @add_route(state.matching.steps, state.final_route())
-  for reading, _ in state.review.mistaken { @mark_mistake(state.matching.steps[reading]) }
+  @add_route(state.matching().steps, state.final_route())
+  for reading, _ in state.review().mistaken { @mark_mistake(state.matching().steps[reading]) }
 
   if state.step().live_guess() is some(guess) {
-    style = if state.review.is_mistaken(state.reading) { styles.mistaken } else { styles.strong }
+    style = if state.review().is_mistaken(state.reading) { styles.mistaken } else { styles.strong }
     @mark(@area.position(guess), "L", style)
   }
 
@@ -126,7 +126,7 @@ fn Picture.mark_mistake(edit self, step: Step) {
 }
 
 fn Picture.add_rival(edit self, state: App, best: Route, rival: Rival, style: Style) {
-  for index, leg in state.matching.route(0, state.reading, rival.rank else return) {
+  for index, leg in state.matching().route(0, state.reading, rival.rank else return) {
     if leg != best[index] { @add_leg(leg, style) }
   }
 }
@@ -185,7 +185,7 @@ fn Picture.paint_name(self, edit frame: Frame, edit taken: Set<(Int, Int)>, plac
 }
 
 fn mark_past_readings(edit frame: Frame, lines: Plot, state: App) {
-  for step in state.matching.steps[..state.reading].last_items(trailing_readings) {
+  for step in state.matching().steps[..state.reading].last_items(trailing_readings) {
     dot = lines.dot(step.reading.position)
     frame.put(dot.column(), dot.row(), "·", styles.past_reading)
   }

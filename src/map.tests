@@ -78,13 +78,13 @@ fn Plot.has_dots_at(self, ink: Ink) -> Bool { not @is_blank(ink.column, ink.row,
 
 // The symbol that's drawn at a trail point.
 fn symbol_at(state: App, point: PointId?) -> Char? {
-  dot = overlay(state).dot(state.matching.area.position(try point))
+  dot = overlay(state).dot(state.area().position(try point))
   inked(drawn(state)).first_where(ink => (ink.column, ink.row) == (dot.column(), dot.row()))?.symbol
 }
 
 test "an overturned guess is crossed out, and the live guess and the final route are marked" {
   var state = opened(fixtures.misleading_walk())
-  steps = state.matching.steps
+  steps = state.matching().steps
   state.go_to(4)
   expect symbol_at(state, steps[0].live_guess()) != 'x'
   state.go_to(5)
@@ -103,7 +103,7 @@ fn styles_along(state: App, route: Route) -> List<Style> {
   (lines, blank) = (inked(drawn(state)).filter(ink => ink.is_line()), overlay(state))
   var found = List<Style>()
   for point in route.join([]) {
-    dot = blank.dot(state.matching.area.position(point))
+    dot = blank.dot(state.area().position(point))
     for ink in lines {
       if (ink.column, ink.row) == (dot.column(), dot.row()) { found.push_unique(ink.style) }
     }
@@ -136,7 +136,7 @@ test "routes and rivals keep to the trails, and the route to its own legs" (
 ) {
   var state = overview(generators.strolled(sketch, [(0, 7, 7)] + stroll), tab)
   state.select(Int(row) % max(state.rivals().size, 1))
-  area = state.matching.area
+  area = state.area()
   var links = overlay(state), legs = overlay(state)
   for point in area.points {
     links.line(point.position, point.position, Style {})
@@ -145,7 +145,7 @@ test "routes and rivals keep to the trails, and the route to its own legs" (
     }
   }
 
-  for leg in state.matching.final_route() {
+  for leg in state.matching().final_route() {
     for index, point in leg {
       legs.line(area.position(point), area.position(leg.get(index + 1) else point), Style {})
     }

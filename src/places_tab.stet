@@ -17,7 +17,7 @@ const other_width = 39
 // How wide the panel has to be to show every name and wait in full.
 pub fn full_width(state: App) -> Size {
   var name_width = columns[0].title.size, wait_width = columns[1].title.size
-  for index, place in state.matching.area.places {
+  for index, place in state.area().places {
     name_width = max(name_width, tui.display_width(place.name))
     wait_width = max(wait_width, wait_cell(state, index).size)
   }
@@ -26,7 +26,7 @@ pub fn full_width(state: App) -> Size {
 }
 
 pub fn show(edit state: App) {
-  count = state.matching.area.places.size
+  count = state.area().places.size
   if count == 0 {
     return ui.label("This park has no places.", style: styles.quiet)
   }
@@ -40,7 +40,7 @@ pub fn show(edit state: App) {
 
 fn cells(state: App, place: Size) -> List<Text> {
   settings: List<Text> = [
-    state.matching.area.places[place].name,
+    state.area().places[place].name,
     wait_cell(state, place),
     if state.tuning.best(place) is some(best) { "{best}" } else { "-" },
   ]

@@ -234,5 +234,5 @@ test "with no fault, f doesn't even pause" {
 
 test "f goes by a wait in seconds" {
   state = Screen(two_rates("21s"), "4[f").state
-  expect (state.walk, state.reading + 1) == (0, 5)
+  expect (state.walk_index, state.reading + 1) == (0, 5)
 }

@@ -10,7 +10,7 @@ import ./words
 pub fn show(edit state: App) {
   listed = state.rivals()
   if listed.is_empty() {
-    return ui.text("No trail is within {words.meters(state.matching.settings.radius())}.")
+    return ui.text("No trail is within {words.meters(state.matching().settings.radius())}.")
   }
 
   odds = rivals.odds(state.step(), listed)
@@ -43,21 +43,21 @@ pub fn show(edit state: App) {
 }
 
 fn cells(state: App, row: Size, rival: Rival, odds: F64) -> [Text; 5] {
-  name = "{row + 1} {state.matching.area.trail_name(rival.point)}"
-  near = "{state.matching.settings.closeness(offset(state, rival))}"
+  name = "{row + 1} {state.area().trail_name(rival.point)}"
+  near = "{state.matching().settings.closeness(offset(state, rival))}"
   rank = rival.rank else return [name, near, "far", "-", "-"]
   candidate = state.step().candidates[rank]
   [name, near, "{candidate.effort}", "{handicap(state, candidate)}", "{odds.to_fixed(0)}%"]
 }
 
 fn offset(state: App, rival: Rival) -> Int {
-  distance(state.matching.area.position(rival.point), state.step().reading.position)
+  distance(state.area().position(rival.point), state.step().reading.position)
 }
 
 // How far a candidate's explanation was behind the best one at the previous reading.
 fn handicap(state: App, candidate: Candidate) -> Int {
   from = candidate.from else return 0
-  previous = state.matching.steps[state.reading - 1].candidates
+  previous = state.matching().steps[state.reading - 1].candidates
   previous[from].total - previous[0].total
 }
 
@@ -66,6 +66,6 @@ fn details(state: App, rival: Rival) -> Text {
   rank = rival.rank else return near + "It's too far to walk to from every previous candidate."
   candidate = state.step().candidates[rank]
   if candidate.from is none { return near + "A piece of the walk starts here." }
-  start = state.matching.area.trail_name(candidate.leg[0])
+  start = state.area().trail_name(candidate.leg[0])
   near + "Walked {words.meters(candidate.walked)} from {start}."
 }

@@ -111,7 +111,7 @@ test "the first tab doesn't depend on the future, at any reading of the sample" 
   set_time_limit(120s)
   whole = opened(sample.matched(Settings {}))
   for reading in 0..=whole.last_reading() {
-    other = opened(with_another_future(whole.matching.value, reading, fixtures.at(188, 8)))
+    other = opened(with_another_future(whole.matching(), reading, fixtures.at(188, 8)))
     for wait in [0, 3] {
       expect live_screens(whole, reading, wait, ["", "-"])
         == live_screens(other, reading, wait, ["", "-"])

@@ -15,24 +15,24 @@ pub fn show(edit state: App) {
   ]
 
   selected = ui.table_list("readings", columns, count, state.reading, (reading, column) => {
-    style = if state.review.is_mistaken(reading) { styles.overturn } else { Style {} }
+    style = if state.review().is_mistaken(reading) { styles.overturn } else { Style {} }
     ui.label(cells(state, reading)[column], style: style, align: columns[column].align)
   })
 
   if selected != state.reading { state.go_to(selected) }
 
-  guesses = state.matching.steps.count(step => step.live_guess() is not none)
-  held = guesses - state.review.mistaken.size
+  guesses = state.matching().steps.count(step => step.live_guess() is not none)
+  held = guesses - state.review().mistaken.size
   ui.label("{held} of {guesses} live guesses held.", style: styles.strong)
 }
 
 fn cells(state: App, reading: Size) -> [Text; 4] {
-  step = state.matching.steps[reading]
+  step = state.matching().steps[reading]
   [
     "{reading + 1}",
-    name(state.matching.area, step.live_guess()),
-    name(state.matching.area, state.final_route()[reading].last()),
-    if step.is_split() { "╳" } else if state.review.is_mistaken(reading) { "x" } else { "" },
+    name(state.area(), step.live_guess()),
+    name(state.area(), state.final_route()[reading].last()),
+    if step.is_split() { "╳" } else if state.review().is_mistaken(reading) { "x" } else { "" },
   ]
 }
 

@@ -19,11 +19,11 @@ test "a guess that the final route disagrees with is marked, and its overturn is
   row = shown.lines().find_where(line => line.starts_with("Live")) else panic("it's missing")
   guesses = shown.frame.runs()[row].flat_map(run => run.text.char_list().map(_ => run.style))[9..]
   for reading, leg in state.final_route() {
-    is_mistaken = hindsight.is_mistaken(state.matching, reading, leg)
+    is_mistaken = hindsight.is_mistaken(state.matching(), reading, leg)
     expect (guesses[reading] == styles.mistaken) == is_mistaken
     if not is_mistaken { continue }
 
-    latest = state.review.mistaken.get(reading) else panic("nothing overturned it")
+    latest = state.review().mistaken.get(reading) else panic("nothing overturned it")
     shown.state.go_to(reading)
     shown.draw()
     expect shown.told().contains("Reading {latest + 1} overturned this guess")
@@ -43,7 +43,7 @@ fn up_the_spur(creek_corners: Str) -> Screen {
 test "a spur that starts away from the creek's corners isn't joined, and takes the whole route" {
   shown = up_the_spur("0,0 400,0")
   expect shown.timeline_gaps(7) == List.filled(7, false) and shown.contains("Final    SSSSSSS\n")
-  expect shown.state.review.overturned[4] == [0, 1, 2, 3]
+  expect shown.state.review().overturned[4] == [0, 1, 2, 3]
   expect shown.contains("3 of 7 live guesses held.")
 }
 

@@ -13,7 +13,7 @@ pub fn sentences(state: App) -> List<Run> {
   for said in state.trial.heard_at(state.reading) { runs.push(announcement(state, said)) }
   if not state.is_live() {
     for visit in state.trial.missed_at(state.reading) {
-      name = state.matching.area.places[visit.place].name
+      name = state.area().places[visit.place].name
       runs.push(Run { text: "{name} is reached, but never announced. ", style: styles.missed })
     }
   }
@@ -23,11 +23,11 @@ pub fn sentences(state: App) -> List<Run> {
 }
 
 fn announcement(state: App, said: Announcement) -> Run {
-  text = "The guide announces {state.matching.area.places[said.place].name}"
+  text = "The guide announces {state.area().places[said.place].name}"
   if state.is_live() { return Run { text: "{text}. ", style: styles.place } }
 
   position = state.final_route()[said.heard].last()
-  trail = if position is some(point) { state.matching.area.trail_name(point) } else { "no trail" }
+  trail = if position is some(point) { state.area().trail_name(point) } else { "no trail" }
   outcome = match said.verdict {
     :right => "while the visitor is there"
     :again => "again, though the visitor has heard it and hasn't left"
@@ -40,12 +40,12 @@ fn announcement(state: App, said: Announcement) -> Run {
 }
 
 fn verdict_on(state: App, guess: PointId) -> Run {
-  area = state.matching.area
+  area = state.area()
   if state.is_live() {
     return Run { text: "The live guess is {area.trail_name(guess)}." }
   }
 
-  latest = state.review.mistaken.get(state.reading)
+  latest = state.review().mistaken.get(state.reading)
     else return Run { text: "The live guess of {area.trail_name(guess)} held." }
 
   change = correction(area, guess, state.final_route()[state.reading])
@@ -54,11 +54,11 @@ fn verdict_on(state: App, guess: PointId) -> Run {
 
 fn gap(state: App) -> Text? {
   step = state.step()
-  settings = state.matching.settings
+  settings = state.matching().settings
   match step.join {
     :off_trail => "Gap: no trail is within {words.meters(settings.radius())}, so the walk is split."
     :unreachable => {
-      reach = settings.reach(state.matching.steps[state.reading - 1].reading, step.reading)
+      reach = settings.reach(state.matching().steps[state.reading - 1].reading, step.reading)
       "Gap: no nearby point is within a {words.meters(reach)} walk, so the walk is split."
     }
     :starts | :continues => none
@@ -66,11 +66,11 @@ fn gap(state: App) -> Text? {
 }
 
 fn overturn(state: App) -> Text? {
-  overturned = state.review.overturned[state.reading]
+  overturned = state.review().overturned[state.reading]
   first = try overturned.first()
-  guess = state.matching.steps[first].live_guess() else panic("only a guess is overturned")
-  leg = state.matching.route(first, state.reading)[0]
-  change = correction(state.matching.area, guess, leg)
+  guess = state.matching().steps[first].live_guess() else panic("only a guess is overturned")
+  leg = state.matching().route(first, state.reading)[0]
+  change = correction(state.area(), guess, leg)
   if overturned.size == 1 {
     return "Overturns the guess at reading {first + 1}: {change}."
   }

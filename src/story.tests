@@ -45,14 +45,14 @@ test "a stray reading isn't told as the visitor leaving" {
 test "each announcement is told with where the final route puts the visitor" (seed: Int) {
   var state = opened(generators.ramble(seed, 24))
   state.tab = :waits
-  area = copy state.matching.area
+  area = copy state.area()
   for wait in 0..6 {
     state.set_wait(wait)
     for said in copy state.trial.announcements {
       place = area.places[said.place]
       position = state.final_route()[said.heard].last()
       in_range = Paths(area, place.point, 4500).reached()
-      whereabouts = models.whereabouts(state.matching.value, said.heard)
+      whereabouts = models.whereabouts(state.matching(), said.heard)
       is_there = not whereabouts.is_empty() and whereabouts.all(point => in_range.has(point))
       state.go_to(said.heard)
       sentences = sentences(state).map(run => run.text).join("")
@@ -85,6 +85,6 @@ test "a guess that moves to another part of its own trail is told as that" {
 test "a gap is told as no trail nearby when it's only the trail's points that are too far" {
   area = formats.parse_park(fixtures.creek)
   shown = screen(fixtures.walked("0 96,0; 1 98,2.5; 2 100,0", area, Settings { noise: 1 }), right)
-  expect shown.state.matching.steps.map(step => step.is_split()) == [false, true, false]
+  expect shown.state.matching().steps.map(step => step.is_split()) == [false, true, false]
   expect shown.told().contains("Gap: no trail is within 3 m, so the walk is split.")
 }

@@ -16,7 +16,7 @@ pub fn draw(edit frame: Frame, state: App) {
   // The current reading is kept in the middle, except near the ends of the walk.
   first = max(min(state.reading - width / 2, state.last_reading() + 1 - width), 0)
   legs = if state.is_live() {
-    state.matching.route(first, state.reading)
+    state.matching().route(first, state.reading)
   } else {
     copy state.final_route()[first..].first_items(width)
   }
@@ -30,11 +30,11 @@ pub fn draw(edit frame: Frame, state: App) {
   for row, label in labels { frame.put(0, row, label, styles.quiet) }
   for offset, leg in legs {
     (reading, column) = (first + offset, label_width + offset)
-    (guess, guess_style) = initial(state.matching.area, state.matching.steps[reading].live_guess())
-    is_mistaken = hindsight.is_mistaken(state.matching, reading, leg)
+    (guess, guess_style) = initial(state.area(), state.matching().steps[reading].live_guess())
+    is_mistaken = hindsight.is_mistaken(state.matching(), reading, leg)
     frame.put(column, 0, guess, if is_mistaken { styles.mistaken } else { guess_style })
 
-    (revised, revised_style) = initial(state.matching.area, leg.last())
+    (revised, revised_style) = initial(state.area(), leg.last())
     frame.put(column, 1, revised, revised_style)
 
     (event, event_style) = event_symbol(state, reading)
@@ -57,8 +57,8 @@ fn initial(area: Park, point: PointId?) -> (Text, Style) {
 }
 
 fn event_symbol(state: App, reading: Size) -> (Str, Style) {
-  if state.matching.steps[reading].is_split() { return ("╳", styles.gap) }
-  if not state.review.overturned[reading].is_empty() { return ("!", styles.overturn) }
+  if state.matching().steps[reading].is_split() { return ("╳", styles.gap) }
+  if not state.review().overturned[reading].is_empty() { return ("!", styles.overturn) }
   ("─", styles.quiet)
 }
 

@@ -57,9 +57,12 @@ fn panel_width(state: App, columns: Size) -> Size {
 }
 
 fn map_title(state: App) -> Text {
-  walks = state.walks.value
-  if walks.size == 1 { return "Map" }
-  "Walk {state.walk + 1} of {walks.size}: {walks[state.walk].name}"
+  count = state.walks.value.size
+  if count == 1 {
+    "Map"
+  } else {
+    "Walk {state.walk_index + 1} of {count}: {state.walk().name}"
+  }
 }
 
 // Two rows are nearly always enough, so the map seldom moves. A busy reading can have more.
@@ -85,8 +88,8 @@ fn handle_keys(edit state: App) {
       :left => state.go_to(state.reading - 1)
       :home => state.go_to(0)
       :end => state.go_to(state.last_reading())
-      :char('.') => state.show_walk(state.walk + 1)
-      :char(',') => state.show_walk(state.walk - 1)
+      :char('.') => state.show_walk(state.walk_index + 1)
+      :char(',') => state.show_walk(state.walk_index - 1)
       :tab => state.next_tab()
       :char('1') => state.tab = :rivals
       :char('2') => state.tab = :routes

@@ -112,7 +112,7 @@ test "no keys break the screen, at any size" (
     press_chosen(edit shown, choice)
     state = shown.state
     expect state.selected == 0 or state.selected < state.rivals().size
-    expect state.trial.value == trials.try_wait(state.matching, :readings(state.tuning.common))
+    expect state.trial.value == trials.try_wait(state.matching(), :readings(state.tuning.common))
   }
 }
 
@@ -126,9 +126,9 @@ test "no keys break the screen with several walks and places, or leave it out of
   for choice in choices {
     press_chosen(edit shown, choice)
     state = shown.state
-    expect state.matching.steps == walks[state.walk].matching.steps
-    expect state.review.value == walks[state.walk].review.value
-    expect state.trial.value == state.tuning.trial(state.walk)
+    expect state.matching().steps == walks[state.walk_index].matching.steps
+    expect state.review() == walks[state.walk_index].review.value
+    expect state.trial.value == state.tuning.trial(state.walk_index)
   }
 }
 

@@ -69,7 +69,7 @@ fn outcomes(state: App, rows: Size) {
     style = Style { ..outcome.style, reverse: outcome.reading == state.reading }
     ui.row(gap: 1, () => {
       ui.label(words.clock(state.elapsed(outcome.reading)).pad_start(6), style: styles.quiet)
-      ui.label(state.matching.area.places[outcome.place].name, width: :fill)
+      ui.label(state.area().places[outcome.place].name, width: :fill)
       ui.label(outcome.label, style: style)
     })
   }
