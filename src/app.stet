@@ -7,6 +7,7 @@ import ./matching { Matching, Route, Step, duration }
 import ./park { Park }
 import ./rivals { Rival }
 import ./tuning { Tuning }
+import ./visits { Visit }
 import ./walks { Walk }
 
 // Each level doubles the map's scale. At 0 it shows the whole park.
@@ -120,6 +121,11 @@ pub fn App.show_walk(edit self, index: Int) {
 // The first tab shows only what was known at the current reading.
 pub fn App.is_live(self) -> Bool { @tab is :rivals }
 
+// The missed visits to show at a reading. They're hindsight, so the first tab has none.
+pub fn App.missed_at(self, reading: Size) -> List<Visit> {
+  if @is_live() { [] } else { @trial.missed_at(reading) }
+}
+
 pub fn App.next_tab(edit self) { @tab = Tab.all[(Int(@tab) + 1) % Tab.all.size] }
 
 // Stops at either end of the walk.
@@ -129,12 +135,11 @@ pub fn App.go_to(edit self, reading: Int) {
   @is_playing = false
 }
 
-// A missed visit is hindsight, so the live tab doesn't stop at one.
 fn App.has_event(self, reading: Size) -> Bool {
   @matching().steps[reading].is_split()
     or not @review().overturned[reading].is_empty()
     or not @trial.heard_at(reading).is_empty()
-    or (not @is_live() and not @trial.missed_at(reading).is_empty())
+    or not @missed_at(reading).is_empty()
 }
 
 pub fn App.go_to_next_event(edit self) {

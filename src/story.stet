@@ -11,11 +11,9 @@ pub fn sentences(state: App) -> List<Run> {
   if gap(state) is some(text) { runs.push(Run { text: text + " ", style: styles.gap }) }
   if overturn(state) is some(text) { runs.push(Run { text: text + " ", style: styles.overturn }) }
   for said in state.trial.heard_at(state.reading) { runs.push(announcement(state, said)) }
-  if not state.is_live() {
-    for visit in state.trial.missed_at(state.reading) {
-      name = state.area().places[visit.place].name
-      runs.push(Run { text: "{name} is reached, but never announced. ", style: styles.missed })
-    }
+  for visit in state.missed_at(state.reading) {
+    name = state.area().places[visit.place].name
+    runs.push(Run { text: "{name} is reached, but never announced. ", style: styles.missed })
   }
 
   if state.step().live_guess() is some(guess) { runs.push(verdict_on(state, guess)) }

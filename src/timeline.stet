@@ -62,12 +62,11 @@ fn event_symbol(state: App, reading: Size) -> (Str, Style) {
   ("─", styles.quiet)
 }
 
-// Verdicts and missed visits are hindsight, so the live tab leaves them out.
+// A verdict is hindsight, so the first tab leaves out its color.
 fn guide_symbol(state: App, reading: Size) -> (Str, Style) {
   if state.trial.heard_at(reading).first() is some(said) {
     return ("♪", if state.is_live() { styles.place } else { styles.verdict(said.verdict) })
   }
 
-  is_missed = not state.is_live() and not state.trial.missed_at(reading).is_empty()
-  (if is_missed { "?" } else { " " }, styles.missed)
+  (if state.missed_at(reading).is_empty() { " " } else { "?" }, styles.missed)
 }
