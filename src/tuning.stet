@@ -136,7 +136,10 @@ spec fn Tuning.present_faults(self, place: Int) -> Int {
   faults_at(@tried, place, own else :readings(@common))
 }
 
-pub fn Tuning.wait_of(self, place: Size) -> Wait { @own[place] else :readings(@common) }
+pub fn Tuning.wait_of(self, place: Size) -> Wait { @wait_under(place, @common) }
+
+// A place's own wait, or else this common one. The claims spell that out for themselves.
+fn Tuning.wait_under(self, place: Size, common: Size) -> Wait { @own[place] else :readings(common) }
 
 fn Tuning.try_wait(edit self, wait: Wait) {
   if @tried.has(wait) { return }
@@ -159,7 +162,7 @@ pub fn Tuning.trial(self, walk: Size) -> Trial {
     }
   }
 
-  waits = @own.map(own => own else :readings(@common))
+  waits = List.filled_by(@own.size, place => @wait_of(place))
   var announcements = List<Announcement>()
   distinct = Set.of(waits).keys()
   for done, wait in distinct {
@@ -203,9 +206,7 @@ pub fn Tuning.counts_at(self, place: Size, wait: Wait) -> Counts { @outcome(wait
 // The counts with each listed wait as the common one.
 pub fn Tuning.totals(self) -> List<Counts> {
   List.filled_by(@listed, common => {
-    counts.total(
-      List.filled_by(@own.size, place => @counts_at(place, @own[place] else :readings(common)))
-    )
+    counts.total(List.filled_by(@own.size, place => @counts_at(place, @wait_under(place, common))))
   })
 }
 
