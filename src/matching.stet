@@ -34,16 +34,16 @@ pub fn Settings.reach(self, earlier: Reading, later: Reading) -> Int {
   seconds * @top_speed * (10 * meter) / 36 + park.spacing  // 1 km/h is 10 m in 36 s.
 }
 
-// The cost of a trail point that's `offset` away from the reading: 50 at one standard deviation.
-pub fn Settings.closeness(self, offset: Int) -> Int {
+// Near is the cost of a trail point that's `offset` from the reading: 50 at one standard deviation.
+pub fn Settings.near_cost(self, offset: Int) -> Int {
   deviation = @noise * meter
   50 * offset * offset / (deviation * deviation)
 }
 
-// The cost of walking some way between two readings: 0 for standing still, and 200 at top speed.
+// Walk is the cost of going some way between two readings: 0 for standing still, 200 at top speed.
 // A leg under 4 m costs its share of a 4 m one, or a trail with closer points would be cheaper.
-pub fn effort(walked: Int, reach: Int) -> Int {
-  claim if reach > 0 { result == walk_cost(walked, reach) }
+pub fn walk_cost(walked: Int, reach: Int) -> Int {
+  claim if reach > 0 { result == spec_walk_cost(walked, reach) }
 
   Int(200 * i128(walked) * max(walked, park.spacing) / (i128(reach) * reach))
 }
@@ -51,8 +51,8 @@ pub fn effort(walked: Int, reach: Int) -> Int {
 // A trail point where the visitor may have been at a reading, with the best way to have got there.
 pub data Candidate {
   point: PointId,
-  closeness: Int,
-  effort: Int = 0,
+  near_cost: Int,
+  walk_cost: Int = 0,
   // The cost of the whole explanation that ends here, since the walk was last split.
   total: Int,
   // The rank of the previous reading's candidate that this follows, or none if it starts a piece.
@@ -209,7 +209,7 @@ fn nearby_points(area: Park, settings: Settings, reading: Reading) -> List<Point
   points.filter(point => distance(area.position(point), reading.position) <= nearest + radius)
 }
 
-// Starts a piece of the walk. There's nowhere to have walked from, so only closeness counts.
+// Starts a piece of the walk. There's nowhere to have walked from, so only Near counts.
 fn first_step(area: Park, settings: Settings, reading: Reading, join: Join) -> Step {
   proved require join is :starts | :unreachable
   claim result.is_scored(area, settings, none) and result.misses_nothing(area, settings, none)
@@ -219,8 +219,8 @@ fn first_step(area: Park, settings: Settings, reading: Reading, join: Join) -> S
 
   var candidates = List<Candidate>()
   for point in nearby_points(area, settings, reading) {
-    closeness = settings.closeness(distance(area.position(point), reading.position))
-    candidates.push(Candidate { point, closeness, total: closeness, leg: [point] })
+    near_cost = settings.near_cost(distance(area.position(point), reading.position))
+    candidates.push(Candidate { point, near_cost, total: near_cost, leg: [point] })
   }
 
   Step { reading, join: if candidates.is_empty() { :off_trail } else { join }, candidates }
@@ -245,18 +245,18 @@ fn next_step(area: Park, settings: Settings, previous: Step, reading: Reading) -
     }
 
     invariant every candidate in candidates {
-      candidate.closeness == near_cost(area, settings, candidate.point, reading)
+      candidate.near_cost == spec_near_cost(area, settings, candidate.point, reading)
         and candidate.took_best_way(area, previous.candidates, reach)
     }
 
     if best_arrival(previous.candidates, searches, point, reach) is some(arrival) {
       proof none_is_cheaper(area, previous.candidates, searches, point, reach, arrival.cost)
-      closeness = settings.closeness(distance(area.position(point), reading.position))
+      near_cost = settings.near_cost(distance(area.position(point), reading.position))
       candidates.push(Candidate {
         point,
-        closeness,
-        effort: effort(arrival.walked, reach),
-        total: arrival.cost + closeness,
+        near_cost,
+        walk_cost: walk_cost(arrival.walked, reach),
+        total: arrival.cost + near_cost,
         from: arrival.from,
         leg: searches[arrival.from].path_to(point),
         walked: arrival.walked,
@@ -279,7 +279,7 @@ fn next_step(area: Park, settings: Settings, previous: Step, reading: Reading) -
   Step { reading, join: :continues, candidates, out_of_reach }
 }
 
-// `cost` is the total of the candidate with the rank `from`, plus the effort of walking from it.
+// `cost` is the total of the candidate with the rank `from`, plus the cost of walking from it.
 data Arrival { from: Size, walked: Int, cost: Int }
 
 // The cheapest way to get to a point, given a search from each of the previous candidates.
@@ -292,10 +292,11 @@ fn best_arrival(previous: [Candidate], searches: [Paths], point: PointId, reach:
 
   claim if result is some(arrival) {
     arrival.from < previous.size
-      and arrival.cost == previous[arrival.from].total + walk_cost(arrival.walked, reach)
+      and arrival.cost == previous[arrival.from].total + spec_walk_cost(arrival.walked, reach)
       and every from, search in searches {
         if search.distance_to(point) is some(walked) {
-          from < previous.size and arrival.cost <= previous[from].total + walk_cost(walked, reach)
+          from < previous.size
+            and arrival.cost <= previous[from].total + spec_walk_cost(walked, reach)
         }
       }
   }
@@ -303,7 +304,7 @@ fn best_arrival(previous: [Candidate], searches: [Paths], point: PointId, reach:
   var best: Arrival? = none
   for from, search in searches {
     walked = search.distance_to(point) else continue
-    cost = previous[from].total + effort(walked, reach)
+    cost = previous[from].total + walk_cost(walked, reach)
     if best is some(known) and known.cost <= cost { continue }
     best = Arrival { from, walked, cost }
   }

@@ -15,15 +15,15 @@ test "the scores and limits are as documented" {
   settings = Settings {}
   [earlier, later] = fixtures.walk([(0, 0), (0, 0)]) else panic("there are two readings")
   expect settings.radius() == 3000 and settings.reach(earlier, later) == 2900
-  expect [0, 1000, 3000].map(offset => settings.closeness(offset)) == [0, 50, 450]
-  expect [0, 1450, 2900].map(walked => effort(walked, 2900)) == [0, 50, 200]
+  expect [0, 1000, 3000].map(offset => settings.near_cost(offset)) == [0, 50, 450]
+  expect [0, 1450, 2900].map(walked => walk_cost(walked, 2900)) == [0, 50, 200]
 }
 
 test "the live guess is the cheapest by README.md's formula for Walk" {
   // Going from 48 m to 92 m costs 32 + 132 + 32, and going on to 96 m costs 32 + 158 + 8.
   matching = fixtures.walked("0 40,0; 20 100,0", Park([trail("Creek", [(0, 0), (200, 0)])]))
   expect positions(matching, matching.final_route()) == [at(48, 0), at(92, 0)]
-  expect matching.steps[1].candidates[0].effort == 132
+  expect matching.steps[1].candidates[0].walk_cost == 132
 }
 
 test "a reading on the next switchback doesn't pull the route over to it" {
@@ -136,7 +136,7 @@ test "a walk with no noise isn't matched to the next trail for its closer corner
 test "a leg that's shorter than 4 m costs its share of a 4 m leg" {
   area = Park([trail("Creek", [(0, 0), (2, 0), (4, 0)])])
   guess = fixtures.walked("0 0,0; 1 2,0", area, Settings { noise: 1 }).steps[1].candidates[0]
-  expect guess.closeness == 0 and guess.effort == 37 and guess.from == 0
+  expect guess.near_cost == 0 and guess.walk_cost == 37 and guess.from == 0
 }
 
 test "a tie between two trails goes the same way each time" {
@@ -174,13 +174,13 @@ fn model_reach(earlier: Reading, later: Reading) -> Int {
   (Int(later.seconds) - Int(earlier.seconds)) * 250 + 400
 }
 
-fn model_closeness(area: Park, point: PointId, reading: Reading) -> Int? {
+fn model_near_cost(area: Park, point: PointId, reading: Reading) -> Int? {
   offset = distance(area.points[point].position, reading.position)
   nearest = try area.points.map(other => distance(other.position, reading.position)).min()
   if nearest <= 900 and offset <= nearest + 900 { offset * offset / 1800 } else { none }
 }
 
-fn model_effort(walked: Int, reach: Int) -> Int {
+fn model_walk_cost(walked: Int, reach: Int) -> Int {
   if walked < 400 { 80_000 * walked / reach.pow(2) } else { 200 * walked.pow(2) / reach.pow(2) }
 }
 
@@ -191,12 +191,12 @@ fn every_cost(area: Park, distances: [List<Int?>], readings: [Reading]) -> List<
   before = if earlier.is_empty() { [] } else { every_cost(area, distances, earlier) }
   var costs = List<(PointId, Int)>()
   for point in 0..area.points.size {
-    closeness = model_closeness(area, point, latest) else continue
-    if earlier.is_empty() { costs.push((point, closeness)) }
+    near_cost = model_near_cost(area, point, latest) else continue
+    if earlier.is_empty() { costs.push((point, near_cost)) }
     for (from, cost) in before {
       reach = model_reach(earlier[earlier.size - 1], latest)
       if distances[from][point] is some(walked) and walked <= reach {
-        costs.push((point, cost + model_effort(walked, reach) + closeness))
+        costs.push((point, cost + model_walk_cost(walked, reach) + near_cost))
       }
     }
   }
@@ -241,13 +241,13 @@ test "the final route is walkable, and has each piece's best cost" (
     if step.join is :continues {
       reach = model_reach(matching.steps[index - 1].reading, step.reading)
       expect leg.first() == route[index - 1].last() and measure(matching.area, leg) <= reach
-      cost += model_effort(measure(matching.area, leg), reach)
+      cost += model_walk_cost(measure(matching.area, leg), reach)
     } else {
       expect leg.size == 1
       cost = 0
     }
 
-    cost += model_closeness(matching.area, end, step.reading) else panic("it isn't nearby")
+    cost += model_near_cost(matching.area, end, step.reading) else panic("it isn't nearby")
     if matching.steps.get(index + 1)?.join != :continues { expect cost == step.candidates[0].total }
   }
 }

@@ -2,14 +2,14 @@
 part of matching
 
 // README.md's Near and Walk, written apart from the code that works them out.
-spec fn near_cost(area: Park, settings: Settings, point: PointId, reading: Reading) -> Int {
+spec fn spec_near_cost(area: Park, settings: Settings, point: PointId, reading: Reading) -> Int {
   if point >= area.points.size { return 0 }
   offset = distance(area.points[point].position, reading.position)
   deviation = 100 * settings.noise
   50 * offset * offset / (deviation * deviation)
 }
 
-spec fn walk_cost(walked: Int, reach: Int) -> Int {
+spec fn spec_walk_cost(walked: Int, reach: Int) -> Int {
   if reach <= 0 { return 0 }
   200 * walked * max(walked, 400) / (reach * reach)
 }
@@ -18,7 +18,9 @@ spec fn walk_cost(walked: Int, reach: Int) -> Int {
 // one, but for rounding.
 pub proof fn short_legs_save_nothing(first: Int, second: Int, reach: Int) {
   require first >= 0, second >= 0, first + second <= park.spacing, reach > 0
-  claim 0 <= effort(first + second, reach) - effort(first, reach) - effort(second, reach) <= 1
+  claim 0
+    <= walk_cost(first + second, reach) - walk_cost(first, reach) - walk_cost(second, reach)
+    <= 1
 }
 
 // What a route's piece has cost, from where the piece starts up to the reading `last`.
@@ -27,10 +29,10 @@ spec fn Matching.cost(self, route: [List<PointId>], last: Int) -> Int {
 
   if not (0 <= last < route.size and last < @steps.size) or route[last].size == 0 { return 0 }
   (step, leg) = (@steps[last], route[last])
-  near = near_cost(@area, @settings, leg[leg.size - 1], step.reading)
+  near = spec_near_cost(@area, @settings, leg[leg.size - 1], step.reading)
   if last == 0 or step.join is not :continues { return near }
   reach = @settings.reach(@steps[last - 1].reading, step.reading)
-  @cost(route, last - 1) + walk_cost(length(@area, leg), reach) + near
+  @cost(route, last - 1) + spec_walk_cost(length(@area, leg), reach) + near
 }
 
 // Whether no other way to walk past the same readings is cheaper, in any piece.
@@ -50,7 +52,7 @@ pub spec fn Matching.is_cheapest(self, route: [List<PointId>]) -> Bool {
 spec fn Step.is_scored(self, area: Park, settings: Settings, previous: Step?) -> Bool {
   every candidate in @candidates {
     @candidates[0].total <= candidate.total
-      and candidate.closeness == near_cost(area, settings, candidate.point, @reading)
+      and candidate.near_cost == spec_near_cost(area, settings, candidate.point, @reading)
       and if @join is :continues {
         previous is some(before)
           and candidate.took_best_way(
@@ -59,7 +61,7 @@ spec fn Step.is_scored(self, area: Park, settings: Settings, previous: Step?) ->
             settings.reach(before.reading, @reading),
           )
       } else {
-        candidate.from is none and candidate.total == candidate.closeness
+        candidate.from is none and candidate.total == candidate.near_cost
       }
   }
 }
@@ -70,9 +72,9 @@ spec fn Candidate.took_best_way(self, area: Park, previous: [Candidate], reach: 
 
   @from is some(from)
     and from < previous.size
-    and @effort == walk_cost(length(area, @leg), reach)
-    and @total == previous[from].total + @effort + @closeness
-    and costs_at_least(area, previous, @point, reach, @total - @closeness)
+    and @walk_cost == spec_walk_cost(length(area, @leg), reach)
+    and @total == previous[from].total + @walk_cost + @near_cost
+    and costs_at_least(area, previous, @point, reach, @total - @near_cost)
 }
 
 // Whether every way to walk from a previous candidate to a point costs this much or more.
@@ -86,7 +88,7 @@ spec fn costs_at_least(
   every start in previous {
     every path: List<PointId> {
       if connects(area, path, start.point, point) and length(area, path) <= reach {
-        cost <= start.total + walk_cost(length(area, path), reach)
+        cost <= start.total + spec_walk_cost(length(area, path), reach)
       }
     }
   }
@@ -124,7 +126,7 @@ proof fn none_is_cheaper(
       and search.start == previous[from].point
       and (search.limit == reach or search.distance_to(point) is not none)
       and if search.distance_to(point) is some(walked) {
-        cost <= previous[from].total + walk_cost(walked, reach)
+        cost <= previous[from].total + spec_walk_cost(walked, reach)
       }
   }
 
@@ -133,7 +135,7 @@ proof fn none_is_cheaper(
   prove every from in 0..previous.size {
     every path: List<PointId> {
       if connects(area, path, previous[from].point, point) and length(area, path) <= reach {
-        cost <= previous[from].total + walk_cost(length(area, path), reach)
+        cost <= previous[from].total + spec_walk_cost(length(area, path), reach)
       }
     }
   } by {
@@ -213,8 +215,8 @@ proof fn goes_on(
     candidate.point == leg[leg.size - 1]
       and candidate.total
         <= start.total
-          + walk_cost(length(area, leg), settings.reach(before.reading, step.reading))
-          + near_cost(area, settings, leg[leg.size - 1], step.reading)
+          + spec_walk_cost(length(area, leg), settings.reach(before.reading, step.reading))
+          + spec_near_cost(area, settings, leg[leg.size - 1], step.reading)
   }
 }
 

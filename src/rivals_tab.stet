@@ -17,7 +17,7 @@ pub fn show(edit state: App) {
 
   // Past has no limit, since a rival can fall further behind at every reading.
   largest_past = listed
-      .filter_map(rival => handicap(state, state.step().candidates[try rival.rank]))
+      .filter_map(rival => past_cost(state, state.step().candidates[try rival.rank]))
       .max()
     else panic("the live guess is listed")
   columns = [
@@ -44,18 +44,18 @@ pub fn show(edit state: App) {
 
 fn cells(state: App, row: Size, rival: Rival, odds: F64) -> [Text; 5] {
   name = "{row + 1} {state.area().trail_name(rival.point)}"
-  near = "{state.matching().settings.closeness(offset(state, rival))}"
+  near = "{state.matching().settings.near_cost(offset(state, rival))}"
   rank = rival.rank else return [name, near, "far", "-", "-"]
   candidate = state.step().candidates[rank]
-  [name, near, "{candidate.effort}", "{handicap(state, candidate)}", "{odds.to_fixed(0)}%"]
+  [name, near, "{candidate.walk_cost}", "{past_cost(state, candidate)}", "{odds.to_fixed(0)}%"]
 }
 
 fn offset(state: App, rival: Rival) -> Int {
   distance(state.area().position(rival.point), state.step().reading.position)
 }
 
-// How far a candidate's explanation was behind the best one at the previous reading.
-fn handicap(state: App, candidate: Candidate) -> Int {
+// Past is how far a candidate's explanation was behind the best one at the previous reading.
+fn past_cost(state: App, candidate: Candidate) -> Int {
   from = candidate.from else return 0
   previous = state.matching().steps[state.reading - 1].candidates
   previous[from].total - previous[0].total

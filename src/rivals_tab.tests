@@ -48,8 +48,8 @@ fn beside_the_ridge(count: Size) -> Matching {
 fn past_of(walk: Matching, reading: Size, rank: Size) -> Int {
   candidate = walk.steps[reading].candidates[rank]
   candidate.total
-    - candidate.closeness
-    - candidate.effort
+    - candidate.near_cost
+    - candidate.walk_cost
     - walk.steps[reading - 1].candidates[0].total
 }
 
@@ -68,7 +68,7 @@ test "each rival's row has its own scores, however large they are" {
     rank = rival.rank else panic("both trails are in reach")
     candidate = walk.steps[last].candidates[rank]
     expect shown.numbers_in(row)
-      == [row + 1, candidate.closeness, candidate.effort, past_of(walk, last, rank)]
+      == [row + 1, candidate.near_cost, candidate.walk_cost, past_of(walk, last, rank)]
   }
 }
 
