@@ -87,8 +87,7 @@ pub fn App.typical_seconds(self, wait: Size) -> Int {
   if wait == 0 { 0 } else { seconds * wait / intervals }
 }
 
-// Sets the common wait.
-pub fn App.set_wait(edit self, wait: Int) {
+pub fn App.set_common_wait(edit self, wait: Int) {
   @tuning.set_common(wait)
   @update_trial()
 }

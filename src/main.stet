@@ -8,17 +8,17 @@ import terminal
 import extra/term_ui as ui
 import ./app { App }
 import ./formats
-import ./matching { Matching, Positive, Settings }
+import ./matching { Matching, SettingValue, Settings }
 import ./sample
 import ./view
 import ./walks { Walk }
 
 // Steps a walk's noisy readings onto a park's trails. With no files, it shows a sample.
 data Options {
-  park: cli.File?,                              // the trails and places
-  walks: List<cli.File>,                        // the readings, with a file for each walk
-  noise: Positive = Settings {}.noise,          // how far a reading typically strays
-  top_speed: Positive = Settings {}.top_speed,  // the fastest that the visitor can go
+  park: cli.File?,                                  // the trails and places
+  walks: List<cli.File>,                            // the readings, with a file for each walk
+  noise: SettingValue = Settings {}.noise,          // how far a reading typically strays
+  top_speed: SettingValue = Settings {}.top_speed,  // the fastest that the visitor can go
 } where (park is none) == walks.is_empty(), "name both a park and a walk, or neither"
 
 Options is cli.Cli {

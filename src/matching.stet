@@ -10,16 +10,18 @@ import ./paths { Paths, connects, length }
 
 pub data Reading { seconds: u32, position: Position }
 
-pub type Positive = Int where 1 <= it <= 65535
+// The range of both settings.
+pub type SettingValue = Int where 1 <= it <= 65535
 
 pub data Settings {
   // The standard deviation of a reading's error, in meters.
-  noise: Positive = 10,
+  noise: SettingValue = 10,
   // The fastest that the visitor can go, in km/h.
-  top_speed: Positive = 9,
+  top_speed: SettingValue = 9,
 }
 
-// A reading is off the trails unless a trail point is this close to it.
+// A reading is off the trails unless a trail point is this close to it. Otherwise, its nearby
+// points are those that are at most this much further from it than the nearest.
 pub fn Settings.radius(self) -> Int { 3 * @noise * meter }
 
 // The furthest that the visitor can walk between two readings. The visitor is usually between two

@@ -77,7 +77,7 @@ test "an hour's rest doesn't search the whole park from each candidate" {
 
 test "a short way takes little memory, whatever the pause and the top speed" (
   pause: u32,
-  top_speed: Positive,
+  top_speed: SettingValue,
   way: (i8, i8),
 ) {
   readings = [

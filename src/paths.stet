@@ -31,11 +31,11 @@ pub spec fn connects(area: Park, path: [PointId], from: PointId, to: PointId) ->
     and every i in 1..path.size { is_link(area, path[i - 1], path[i]) }
 }
 
-// A way to get to `point`, which extends the earlier visit at the index `previous`.
-data Visit { point: PointId, walked: Int, previous: Size? }
+// A way to get to `point`, which extends the earlier way at the index `previous`.
+data Way { point: PointId, walked: Int, previous: Size? }
 
-// `shortest` has the index of each point's shortest visit.
-type Search { visits: List<Visit>, shortest: Map<PointId, Size> }
+// `shortest` has the index of each point's shortest way.
+type Search { ways: List<Way>, shortest: Map<PointId, Size> }
 
 // The shortest paths from one point to all those within a limit.
 pub type Paths {
@@ -54,10 +54,7 @@ pub fn Paths.new(area: Park, start: PointId, limit: Int) -> Paths {
   require limit >= 0
   claim identical(result.area, area) and result.start == start and result.limit == limit
 
-  var search = Search {
-    visits: [Visit { point: start, walked: 0, previous: none }],
-    shortest: Map(),
-  }
+  var search = Search { ways: [Way { point: start, walked: 0, previous: none }], shortest: Map() }
 
   search.shortest[start] = 0
 
@@ -66,19 +63,19 @@ pub fn Paths.new(area: Park, start: PointId, limit: Int) -> Paths {
     invariant search.is_sound(area, start, limit) and search.has_reached(start, 0)
     invariant search.is_expanded(area, limit, queue.waiting())
 
-    visit = search.visits[next]
-    if search.shortest.get(visit.point) != next { continue }
-    for done, neighbor in area.points[visit.point].neighbors {
-      invariant next < search.visits.size and search.visits[next] == visit
+    way = search.ways[next]
+    if search.shortest.get(way.point) != next { continue }
+    for done, neighbor in area.points[way.point].neighbors {
+      invariant next < search.ways.size and search.ways[next] == way
       invariant search.is_sound(area, start, limit) and search.has_reached(start, 0)
       invariant search.is_expanded(area, limit, queue.waiting() + [next])
       invariant every i in 0..done {
-        search.has_tried(area, limit, visit, area.points[visit.point].neighbors[i])
+        search.has_tried(area, limit, way, area.points[way.point].neighbors[i])
       }
 
-      walked = visit.walked + distance(area.position(visit.point), area.position(neighbor))
+      walked = way.walked + distance(area.position(way.point), area.position(neighbor))
       if walked <= limit and search.offer(neighbor, walked, next) {
-        queue.push(search.visits.size - 1, walked, area.points[neighbor].neighbors.size > 2)
+        queue.push(search.ways.size - 1, walked, area.points[neighbor].neighbors.size > 2)
       }
     }
   }
@@ -124,27 +121,27 @@ fn Paths.reaches_all(self, targets: [PointId]) -> Bool {
   targets.all(target => @distance_to(target) is not none)
 }
 
-// Adds a visit, or returns false if there's already a better way to its point.
+// Adds a way, or returns false if there's already a better one to its point.
 fn Search.offer(edit self, point: PointId, walked: Int, previous: Size) -> Bool {
   if @shortest.get(point) is some(index) {
-    known = @visits[index]
+    known = @ways[index]
     is_better = walked < known.walked
       or (walked == known.walked and known.previous is some(other) and @wins_tie(previous, other))
     if not is_better { return false }
   }
 
-  @shortest[point] = @visits.size
-  @visits.push(Visit { point, walked, previous })
+  @shortest[point] = @ways.size
+  @ways.push(Way { point, walked, previous })
   true
 }
 
-// Whether the way to one visit has fewer links than the way to another, or as many and the link
-// that was laid first where they part. The start is the first visit, and those that extend the same
-// visit are in the order of their links.
+// Whether one way has fewer links than another, or as many and the link that was laid first where
+// they part. The first way is just the start, and those that extend the same way are in the order
+// of their links.
 fn Search.wins_tie(self, one: Size, other: Size) -> Bool {
   var ours = one, theirs = other
-  while @visits[ours].previous is some(our_last)
-      and @visits[theirs].previous is some(their_last)
+  while @ways[ours].previous is some(our_last)
+      and @ways[theirs].previous is some(their_last)
       and our_last != their_last {
     (ours, theirs) = (our_last, their_last)
   }
@@ -152,7 +149,7 @@ fn Search.wins_tie(self, one: Size, other: Size) -> Bool {
   ours < theirs
 }
 
-// The indexes of the visits that a search has yet to go on from. Only those at junctions have to
+// The indexes of the ways that a search has yet to go on from. Only those at junctions have to
 // wait their turn, and it's quicker to keep the rest out of the heap.
 type Queue { along_trails: List<Size>, junctions: Heap<Turn> = Heap() }
 data Turn { walked: Int, index: Size }
@@ -184,7 +181,7 @@ pub fn Paths.reached(self) -> List<PointId> { @search.shortest.keys() }
 pub fn Paths.distance_to(self, point: PointId) -> Int? {
   claim if result is some(walked) { 0 <= walked <= @limit }
 
-  @search.visits[try @search.shortest.get(point)].walked
+  @search.ways[try @search.shortest.get(point)].walked
 }
 
 // The points on the way, including both ends.
@@ -192,16 +189,16 @@ pub fn Paths.path_to(self, point: PointId) -> List<PointId> {
   claim connects(@area, result, @start, point)
   claim @distance_to(point) is some(walked) and walked == length(@area, result)
 
-  visits = @search.visits
+  ways = @search.ways
   var index = @search.shortest.get(point) else panic("the point is within the limit")
-  spec total = visits[index].walked
+  spec total = ways[index].walked
   var path: List<PointId> = [point]
-  while visits[index].previous is some(previous) {
-    invariant index < visits.size and connects(@area, path.reversed(), visits[index].point, point)
-    invariant visits[index].walked + length(@area, path.reversed()) == total
+  while ways[index].previous is some(previous) {
+    invariant index < ways.size and connects(@area, path.reversed(), ways[index].point, point)
+    invariant ways[index].walked + length(@area, path.reversed()) == total
 
     index = previous
-    path.push(visits[index].point)
+    path.push(ways[index].point)
   }
 
   path.reversed()
@@ -216,37 +213,37 @@ pub proof fn finds_every_path(paths: Paths, path: [PointId], end: PointId) {
   follows_path(paths.search, paths.area, paths.limit, path, 0)
 }
 
-// Each visit is the start, or is one link on from an earlier visit.
+// Each way is just the start, or goes one link further than an earlier one.
 spec fn Search.is_sound(self, area: Park, start: PointId, limit: Int) -> Bool {
-  (every point, index in @shortest { index < @visits.size and @visits[index].point == point })
-    and every index, visit in @visits {
-      0 <= visit.walked <= limit
-        and if visit.previous is some(previous) {
+  (every point, index in @shortest { index < @ways.size and @ways[index].point == point })
+    and every index, way in @ways {
+      0 <= way.walked <= limit
+        and if way.previous is some(previous) {
           previous < index
-            and is_link(area, @visits[previous].point, visit.point)
-            and visit.walked
-              == @visits[previous].walked + link_length(area, @visits[previous].point, visit.point)
+            and is_link(area, @ways[previous].point, way.point)
+            and way.walked
+              == @ways[previous].walked + link_length(area, @ways[previous].point, way.point)
         } else {
-          visit.point == start and visit.walked == 0
+          way.point == start and way.walked == 0
         }
     }
 }
 
 spec fn Search.has_reached(self, point: PointId, walked: Int) -> Bool {
-  @shortest.get(point) is some(index) and index < @visits.size and @visits[index].walked <= walked
+  @shortest.get(point) is some(index) and index < @ways.size and @ways[index].walked <= walked
 }
 
-spec fn Search.has_tried(self, area: Park, limit: Int, visit: Visit, neighbor: PointId) -> Bool {
-  walked = visit.walked + link_length(area, visit.point, neighbor)
+spec fn Search.has_tried(self, area: Park, limit: Int, way: Way, neighbor: PointId) -> Bool {
+  walked = way.walked + link_length(area, way.point, neighbor)
   walked > limit or @has_reached(neighbor, walked)
 }
 
-// Every link has been tried from each visit that's still a shortest one, unless it's waiting.
+// Every link has been tried from each way that's still a shortest one, unless it's waiting.
 spec fn Search.is_expanded(self, area: Park, limit: Int, waiting: [Size]) -> Bool {
-  every index, visit in @visits {
-    if not waiting.has(index) and @shortest.get(visit.point) == index {
-      visit.point < area.points.size and every neighbor in area.points[visit.point].neighbors {
-        @has_tried(area, limit, visit, neighbor)
+  every index, way in @ways {
+    if not waiting.has(index) and @shortest.get(way.point) == index {
+      way.point < area.points.size and every neighbor in area.points[way.point].neighbors {
+        @has_tried(area, limit, way, neighbor)
       }
     }
   }
@@ -254,7 +251,7 @@ spec fn Search.is_expanded(self, area: Park, limit: Int, waiting: [Size]) -> Boo
 
 proof fn follows_path(search: Search, area: Park, limit: Int, path: [PointId], walked: Int) {
   require every point, index in search.shortest {
-    index < search.visits.size and search.visits[index].point == point
+    index < search.ways.size and search.ways[index].point == point
   }
 
   require search.is_expanded(area, limit, [])

@@ -69,6 +69,6 @@ test "the search comes to a point at most once by each link, on any mix of corne
   area = mixed_grid(seed, 6)
   paths = Paths(area, seed.floor_mod(area.points.size), 1000 * meter)
   var times = List.filled(area.points.size, 0)
-  for visit in paths.search.visits { times[visit.point] += 1 }
+  for way in paths.search.ways { times[way.point] += 1 }
   for id, point in area.points { expect 1 <= times[id] <= point.neighbors.size }
 }

@@ -99,7 +99,7 @@ fn with_another_future(walk: Matching, last: Size, elsewhere: Position) -> Match
 // The first tab, with its colors, at a reading and after each of these keys.
 fn live_screens(take state: App, reading: Size, wait: Size, keys: [Text]) -> List<List<List<Run>>> {
   state.go_to(reading)
-  state.set_wait(wait)
+  state.set_common_wait(wait)
   var shown = Screen(state)
   keys.map(key => {
     shown.press(key)

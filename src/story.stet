@@ -16,7 +16,7 @@ pub fn sentences(state: App) -> List<Run> {
     runs.push(Run { text: "{name} is reached, but never announced. ", style: styles.missed })
   }
 
-  if state.step().live_guess() is some(guess) { runs.push(verdict_on(state, guess)) }
+  if state.step().live_guess() is some(guess) { runs.push(guess_sentence(state, guess)) }
   runs
 }
 
@@ -37,7 +37,8 @@ fn announcement(state: App, said: Announcement) -> Run {
   Run { text: "{text}, {outcome}. ", style: styles.verdict(said.verdict) }
 }
 
-fn verdict_on(state: App, guess: PointId) -> Run {
+// Names the live guess, and in hindsight says whether it held.
+fn guess_sentence(state: App, guess: PointId) -> Run {
   area = state.area()
   if state.is_live() {
     return Run { text: "The live guess is {area.trail_name(guess)}." }

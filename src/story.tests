@@ -47,7 +47,7 @@ test "each announcement is told with where the final route puts the visitor" (se
   state.tab = :waits
   area = copy state.area()
   for wait in 0..6 {
-    state.set_wait(wait)
+    state.set_common_wait(wait)
     for said in copy state.trial.announcements {
       place = area.places[said.place]
       position = state.final_route()[said.heard].last()

@@ -20,7 +20,7 @@ pub type Tuning {
   replays: Frozen<List<Replay>>,
   tried: Map<Wait, Frozen<Outcome>> = Map(),
   // With any longer wait, in readings or in seconds, no walk announces anything.
-  pub readonly longest: Size,
+  pub readonly longest_readings: Size,
   longest_seconds: Int,
   // How many waits are listed, from 0 up.
   pub readonly listed: Size = 1,
@@ -35,7 +35,8 @@ pub fn Tuning.new(area: Park, walks: [Walk]) -> Tuning {
   var tuning = Tuning {
     replays: Frozen.of(walks.map(walk => Replay(walk, ranges))),
     own: area.places.map(place => place.wait),
-    longest: walks.map(walk => walk.matching.steps.size - 1).max() else panic("there's a walk"),
+    longest_readings: walks.map(walk => walk.matching.steps.size - 1).max()
+      else panic("there's a walk"),
     longest_seconds: walks.map(walk => duration(walk.matching.steps)).max()
       else panic("there's a walk"),
   }
@@ -47,8 +48,8 @@ pub fn Tuning.new(area: Park, walks: [Walk]) -> Tuning {
 
 // Stops at 0 and at the longest wait.
 pub fn Tuning.set_common(edit self, wait: Int) {
-  common = wait.clamp(0, @longest)
-  last = min(max(common + waits_ahead, last_opening_wait), @longest)
+  common = wait.clamp(0, @longest_readings)
+  last = min(max(common + waits_ahead, last_opening_wait), @longest_readings)
   for listed in 0..=last { @try_wait(:readings(listed)) }
   (@common, @listed) = (common, max(@listed, last + 1))
 }
@@ -75,7 +76,7 @@ pub fn Tuning.shorten(edit self, place: Size) {
 
 pub fn Tuning.lengthen(edit self, place: Size) {
   match @wait_of(place) {
-    :readings(count) => if count < @longest { @set_own(place, :readings(count + 1)) }
+    :readings(count) => if count < @longest_readings { @set_own(place, :readings(count + 1)) }
     :seconds(seconds) => if seconds < @longest_seconds { @set_own(place, :seconds(seconds + 1)) }
   }
 }

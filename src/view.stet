@@ -100,8 +100,8 @@ fn handle_keys(edit state: App) {
       :char('c') if on_places => state.adjust(:common)
       :char('b') if on_places => state.adjust(:best_for_all)
       :char('f') if on_places => state.go_to_next_fault()
-      :char(']') => state.set_wait(state.tuning.common + 1)
-      :char('[') => state.set_wait(state.tuning.common - 1)
+      :char(']') => state.set_common_wait(state.tuning.common + 1)
+      :char('[') => state.set_common_wait(state.tuning.common - 1)
       :char('n') => state.go_to_next_event()
       :char('p') => state.go_to_previous_event()
       :char(' ') => state.toggle_playing()

@@ -25,10 +25,10 @@ pub fn show(edit state: App) {
       ui.label(text, style: style, align: columns[column].align)
     },
   )
-  if selected != state.tuning.common { state.set_wait(selected) }
+  if selected != state.tuning.common { state.set_common_wait(selected) }
 
   ui.separator()
-  ui.with_size((_, rows) => outcomes(state, rows))
+  ui.with_size((_, rows) => list_trial(state, rows))
 }
 
 // If there isn't room for both, the text is shortened and the star is kept.
@@ -42,12 +42,13 @@ fn cells(state: App, wait: Size, total: Counts) -> List<Text> {
   ["{wait} ({state.typical_seconds(wait)} s)"] + count_columns.cells(total)
 }
 
-data Outcome { reading: Size, place: Size, label: Text, style: Style }
+// A row of the list below the table: an announcement, or a missed visit.
+data Listing { reading: Size, place: Size, label: Text, style: Style }
 
 // Lists what's announced and what's missed, scrolled to the current reading.
-fn outcomes(state: App, rows: Size) {
+fn list_trial(state: App, rows: Size) {
   trial = state.trial
-  heard = trial.announcements.map(said => Outcome {
+  heard = trial.announcements.map(said => Listing {
     reading: said.heard,
     place: said.place,
     label: said.verdict.name,
@@ -55,22 +56,22 @@ fn outcomes(state: App, rows: Size) {
   })
 
   missed = trial.missed.map(visit => {
-    Outcome { reading: visit.arrival, place: visit.place, label: "missed", style: styles.missed }
+    Listing { reading: visit.arrival, place: visit.place, label: "missed", style: styles.missed }
   })
 
-  all = (heard + missed).sorted_by(outcome => outcome.reading)
+  all = (heard + missed).sorted_by(listing => listing.reading)
   if all.is_empty() {
     return ui.label("Nothing is announced.", style: styles.quiet)
   }
 
-  passed = all.count(outcome => outcome.reading < state.reading)
+  passed = all.count(listing => listing.reading < state.reading)
   first = max(min(passed - rows / 2, all.size - rows), 0)
-  for outcome in all[first..].first_items(rows) {
-    style = Style { ..outcome.style, reverse: outcome.reading == state.reading }
+  for listing in all[first..].first_items(rows) {
+    style = Style { ..listing.style, reverse: listing.reading == state.reading }
     ui.row(gap: 1, () => {
-      ui.label(words.clock(state.elapsed(outcome.reading)).pad_start(6), style: styles.quiet)
-      ui.label(state.area().places[outcome.place].name, width: :fill)
-      ui.label(outcome.label, style: style)
+      ui.label(words.clock(state.elapsed(listing.reading)).pad_start(6), style: styles.quiet)
+      ui.label(state.area().places[listing.place].name, width: :fill)
+      ui.label(listing.label, style: style)
     })
   }
 }
