@@ -1,7 +1,7 @@
 import random
 import tasks
 import ./counts { Counts }
-import ./fixtures { at, point_at, trail }
+import ./fixtures { at, creek, point_at, trail }
 import ./models
 import ./trials
 
@@ -22,10 +22,10 @@ test "a place's line may end in its own wait" (drawn: Amount) {
 }
 
 test "a place's line reads back as the same place, with the new wait" (wait: Wait?) {
-  creek = "trail Creek: 0,0 8,0\n"
-  place = parse_park(creek + "place  Gate #2:\t滝 :  +8.000,-0  wait 07").places[0]
+  first_line = "trail Creek: 0,0 8,0\n"
+  place = parse_park(first_line + "place  Gate #2:\t滝 :  +8.000,-0  wait 07").places[0]
   expect place_line(place, none) == "place Gate #2:\t滝: +8.000,-0"
-  expect parse_park(creek + place_line(place, wait)).places == [Place { ..place, wait }]
+  expect parse_park(first_line + place_line(place, wait)).places == [Place { ..place, wait }]
 }
 
 test "a place's line can't send commands to the terminal" {
@@ -99,8 +99,6 @@ test "a mistake in a park file has a line number" {
   panic("the line was accepted")
 }
 
-const creek_line = "trail Creek: 0,0 400,0; "
-
 // `text` is a park file, with semicolons between its lines.
 fn mistake_in(text: Str) -> Mistake? {
   _ = parse_park(fixtures.file_text(text)) catch mistake { return mistake }
@@ -109,7 +107,7 @@ fn mistake_in(text: Str) -> Mistake? {
 
 test "a line that runs on into a comment or another trail is refused" {
   (text, line) = each(
-    (creek_line + "place Waterfall: 100,0 # was: 200,0", 2),
+    ("{creek}; place Waterfall: 100,0 # was: 200,0", 2),
     ("trail Creek: 0,0 400,0trail Ridge: 0,20 200,20", 1),
     ("trail Creek: 0,0 400,0\rtrail Ridge: 0,20 200,20", 1),
   )
@@ -126,7 +124,7 @@ test "no trail or place is lost in the name of what follows it on its line" (pos
   )
   for joint in ["", " ", "\r"] {
     for next in ["trail B: 0,20 8,20", "place B: 4,0", "# was: 4,0", "# see: the map"] {
-      expect mistake_in(creek_line + entry + joint + next) == Mistake { line: 2, problem: :runs_on }
+      expect mistake_in("{creek}; {entry}{joint}{next}") == Mistake { line: 2, problem: :runs_on }
     }
   }
 }
@@ -149,8 +147,8 @@ test "a name that hides no entry keeps its colons and #" {
 
 test "a park is refused if two lines share a stretch but not their corners" {
   (text, line) = each(
-    (creek_line + "trail Loop: 0,0 150,0 400,0 400,200; place Waterfall: 200,0", 2),
-    (creek_line + "trail Loop: 500,0 300,0", 2),
+    ("{creek}; trail Loop: 0,0 150,0 400,0 400,200; place Waterfall: 200,0", 2),
+    ("{creek}; trail Loop: 500,0 300,0", 2),
     ("trail A: 0,0 300,150; trail B: 100,50 200,100", 2),
     ("trail A: 0,0 100,0 50,0", 1),
   )
@@ -164,6 +162,17 @@ test "ground that's laid twice is the last reason to refuse a park, even on an e
     ("place Cave: 50,50", Problem.place_off_trail),
   )
   expect mistake_in("trail A: 0,0 100,0 50,0; {line}") == Mistake { line: 2, problem }
+}
+
+test "a park with several faults is refused for a bad line, then no trails, then a place" {
+  (far, cave) = ("trail Far: 0,9 2000001,9", "place Cave: 50,50")
+  expect mistake_in("{far}; oops") == Mistake { line: 1, problem: :too_much_trail }
+  expect mistake_in("oops; {far}") == Mistake { line: 1, problem: :unknown_line }
+  expect mistake_in("{cave}; oops") == Mistake { line: 2, problem: :unknown_line }
+  expect mistake_in("{cave}; {far}") == Mistake { line: 2, problem: :too_much_trail }
+  expect mistake_in(cave) == Mistake { line: none, problem: :no_trails }
+  expect mistake_in("place Gate: 0,0; {cave}; {creek}; {cave}")
+    == Mistake { line: 2, problem: :place_off_trail }
 }
 
 fn is_on(spot: Position, line: [Position]) -> Bool {
