@@ -19,7 +19,7 @@ pub fn point_at(area: Park, x: Int, y: Int) -> PointId {
 // Each place has a name, an x and a y.
 pub fn with_places(take area: Park, places: [(Str, Int, Int)]) -> Park {
   for (name, x, y) in places {
-    if not area.add_place(name, at(x, y)) { panic("{name} isn't on a trail") }
+    if not area.add_place(name, at(x, y), "{x},{y}", none) { panic("{name} isn't on a trail") }
   }
 
   area

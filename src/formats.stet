@@ -46,46 +46,68 @@ pub fn Problem.message(self) -> LogLine {
 // `line` counts from 1. It's none if the problem is with the whole file.
 pub data Mistake { line: Int?, problem: Problem }
 
+// Each step can refuse the park. Their order is a rule, which decides the fault that's reported.
 pub fn parse_park(text: Str) -> Park {
   // Laying out trails is what takes memory, and no more than 2,000 km of them are ever laid out.
   claim before Park.new(laid) {
     laid.sum(trail => length_through(trail.corners)) <= 200_000_000
   }
 
-  var trails = List<Trail>(), trail_lines = List<Int>(), length = 0
-  var places = List<(Int, ListedPlace)>()
+  Entries { trails, places } = read_entries(text)
+  if trails.items.is_empty() { fail Mistake { line: none, problem: :no_trails } }
+  var area = Park(take trails.items)
+  put_places(edit area, places)
+  refuse_overlaps(area.trails, trails.lines)
+  area
+}
+
+// Some of a file's entries, with the line of each. The lines are kept apart, so that a large park's
+// trails can be handed to it without a copy.
+type Numbered<T> { items: List<T> = [], lines: List<Int> = [] }
+
+fn Numbered.push(edit self, line: Int, take item: T) {
+  @items.push(item)
+  @lines.push(line)
+}
+
+type Entries { trails: Numbered<Trail>, places: Numbered<ListedPlace> }
+
+// Stops at the first line that can't be read, or that makes the park too large.
+fn read_entries(text: Str) -> Entries {
+  claim if succeeds {
+    result.trails.items.sum(trail => length_through(trail.corners)) <= max_length
+  }
+
+  var trails = Numbered<Trail> {}, places = Numbered<ListedPlace> {}, length = 0
   for (line, content) in content_lines(text) {
-    invariant length == trails.sum(trail => length_through(trail.corners)) and length <= max_length
+    invariant length == trails.items.sum(trail => length_through(trail.corners))
+    invariant length <= max_length
 
     match parse_entry(content) catch problem { fail Mistake { line, problem } } {
       :trail(trail) => {
         length += trail.length()
         if length > max_length { fail Mistake { line, problem: :too_much_trail } }
-        trails.push(trail)
-        trail_lines.push(line)
+        trails.push(line, trail)
       }
-      :place(place) => places.push((line, place))
+      :place(place) => places.push(line, place)
     }
   }
 
-  if trails.is_empty() { fail Mistake { line: none, problem: :no_trails } }
-  var area = Park(trails)
-  for (line, place) in places {
+  Entries { trails, places }
+}
+
+fn put_places(edit area: Park, places: Numbered<ListedPlace>) {
+  for index, place in places.items {
     if not area.add_place(place.name, place.position, place.written, place.wait) {
-      fail Mistake { line, problem: :place_off_trail }
+      fail Mistake { line: places.lines[index], problem: :place_off_trail }
     }
   }
+}
 
-  // Every other reason to refuse a park comes before this one.
-  if overlaps.first(area.trails) is some(overlap) {
-    (later, earlier) = (area.trails[overlap.later], area.trails[overlap.earlier])
-    fail Mistake {
-      line: trail_lines[overlap.later],
-      problem: :laid_twice(later.name, earlier.name),
-    }
-  }
-
-  area
+fn refuse_overlaps(trails: [Trail], lines: [Int]) {
+  overlap = overlaps.first(trails) else return
+  (later, earlier) = (trails[overlap.later], trails[overlap.earlier])
+  fail Mistake { line: lines[overlap.later], problem: :laid_twice(later.name, earlier.name) }
 }
 
 pub fn parse_walk(text: Str) -> List<Reading> {

@@ -104,13 +104,7 @@ pub fn Park.new(take trails: List<Trail>) -> Park {
 
 // Puts a place on the trail that passes nearest, which under a bridge may not have the nearest
 // point. Returns false if the position isn't on a trail.
-pub fn Park.add_place(
-  edit self,
-  name: Str,
-  position: Position,
-  written: Str = "",
-  wait: Wait? = none,
-) -> Bool {
+pub fn Park.add_place(edit self, name: Str, position: Position, written: Str, wait: Wait?) -> Bool {
   nearby = @points_near(position, spacing)
   point = nearby.min_by(id => @distance_to_links(position, id)) else return false
   @places.push(Place { name, point, written, wait })

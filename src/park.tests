@@ -30,8 +30,9 @@ test "a line that two trails share is laid once" {
 
 test "a place has to be on a trail" {
   var area = switchback()
-  expect area.add_place("Bench", at(41, 1)) and not area.add_place("Cave", at(40, 6))
-  expect area.places == [Place { name: "Bench", point: point_at(area, 40, 0), written: "" }]
+  expect area.add_place("Bench", at(41, 1), "41,1", none)
+  expect not area.add_place("Cave", at(40, 6), "40,6", none)
+  expect area.places == [Place { name: "Bench", point: point_at(area, 40, 0), written: "41,1" }]
 }
 
 // Both trails are about 40 m long, at any angle, and pass within 3 m of 0,0.
@@ -60,7 +61,7 @@ test "a place goes on the trail that it lies on, however close another comes" (
     .filled_by(4001, part => geometry.between(others[0], others[1], part, 4000))
     .any(position => distance(position, spot) <= 5)
 
-  expect area.add_place("Waterfall", spot)
+  expect area.add_place("Waterfall", spot, "", none)
   point = area.points[area.places[0].point]
   expect point.trail == own or is_on_both
   expect area.points.all(other => {
