@@ -21,14 +21,13 @@
 These are the rules that neither SPEC.md nor README.md gives.
 
 ### Matching
-- Since each leg has its extra 4 m, a route with a reading each second can be 14 km/h over the top speed, and readings that share a time can go any distance.
 - A guess is overturned when the best explanation moves that reading more than 25 m from it, on foot. So near a junction, a guess can hold although the trail's name changes. A later reading can restore an overturned guess, which then counts as held. A split settles all the guesses before it.
 - A rival is a nearby point with no better neighbor. Its odds compare the best explanations that end at the listed points, and so they change when all the points are listed.
 - Of two equally cheap candidates, the nearer one wins, and then the one that was laid first from the park file.
 - Of two equally short ways between points, a leg takes the one with fewer links, and then the one whose link was laid first where they part.
 
 ### Announcements
-- The visitor arrives at a place on coming within 20 m of it on foot, and leaves as soon as the route goes beyond 45 m, even between two readings. A gap of either kind isn't by itself leaving. The guide announces a place once for each visit that it believes in.
+- The visitor arrives at a place on coming within 20 m of it on foot, and leaves as soon as the route goes beyond 45 m, even between two readings. A split in the walk isn't by itself leaving. The guide announces a place once for each visit that it believes in.
 - When a reading's wait ends, the guide acts on where the best explanation then puts the visitor at that reading. It acts on each reading once, in order, and never on those that it's still waiting on when the walk ends. On an unevenly spaced walk, one reading can end a wait in seconds for several earlier ones, or for none. `0s` acts on each reading at once, even if readings share a time.
 - Announcements that play together come in order of arrival, as the guide believes it: by reading, then along that reading's leg, and then in the file's order. The timeline's ♪ has the color of the first one's verdict.
 - A visit includes the readings at which the visitor is still approaching, so an announcement at or about one of those can save it. If the leg to a reading leaves a place and comes back within 45 m, an announcement there plays during the last visit on that leg. One at a reading that's off the trails plays during a visit only if that visit goes on afterward.

@@ -1,6 +1,8 @@
 # Which Trail Was That
 
-A park's guide announces the waterfall while the visitor is on the ridge above it. This terminal program shows why. It steps a walk's noisy readings onto the trail map with the Viterbi algorithm, lists the rival explanations of each, and shows when a later reading overturns an earlier guess. Then it helps you choose how long each place's announcements should wait, over as many walks as you have.
+A park's offline guide sometimes announces the waterfall while the visitor is on the ridge above it. This terminal program shows the guide's developer why that happens, and helps her choose how long each announcement should wait.
+
+It reads a map of the park's trails and one or more walks, which are lists of noisy position readings. It matches the readings to the trails one at a time, with the Viterbi algorithm. Its best answer so far is the **live guess**, and its answer once the whole walk is known is the **final route**. A later reading can overturn a live guess, so a guide that waits makes fewer wrong announcements, but more late ones.
 
 ```
  1 Rivals  2 Routes  3 Waits  4 Places                Reading 18 of 100, at 2:50
@@ -29,15 +31,33 @@ guess is Ridge Trail.
 ←→ step  n/p event  space play  ↑↓ select  [ ] wait  +- zoom  ? help  q quit
 ```
 
-## Running it
+## A first run
+You need a terminal of 80 by 24 or more, with a font that has Braille dots. Build the program, and open the sample park and walk:
 
     stet build
-    tmp/main                # the built-in sample
-    tmp/main samples/alder-falls.park samples/ridge.walk --noise 8 --top-speed 7
-    tmp/main my.park walks/*.walk
+    tmp/main samples/alder-falls.park samples/ridge.walk
 
-It's laid out for a terminal of 80 by 24 or more, with a font that has Braille dots. In the sample, press `n` twice to hear the waterfall announced, and once more to see that guess overturned. Then press `3`, and `]` until the wrong announcement goes away. Or press `4` and `b`, so that only the waterfall waits.
+1. Press `n` twice. At reading 15, the guide announces the waterfall.
+2. Press `n` again. Reading 18 overturns that guess, as in the picture above: the visitor was on the ridge.
+3. Press `3` to compare the waits. With no wait, one announcement is wrong. The star is on a wait of 3 readings, at which none is.
+4. Press `4` to see the places, and `b` to give each its best wait. Only the waterfall has to wait.
+5. Press `q`. The program quits, and prints a line for each place whose wait you changed:
 
+```
+place Waterfall: 188,8 wait 3
+place Lookout: 190,170 wait 0
+place Old Quarry: 304,90 wait 0
+```
+
+The program writes no file. To keep these waits, copy the lines into the park file, where **each one replaces that place's old line**.
+
+To tune your own park, name its file and then as many walks as you have. With no files, the program opens the sample.
+
+    tmp/main my.park walks/*.walk --noise 8 --top-speed 7
+
+`--noise` is how far a reading typically strays, and is 10 m by default. `--top-speed` is the fastest that the visitor can go, and is 9 km/h by default.
+
+## The keys
 | Key | What it does |
 |-|-|
 | ← → Home End, Space | Step through the readings, or play them |
@@ -52,6 +72,8 @@ It's laid out for a terminal of 80 by 24 or more, with a font that has Braille d
 | ?, q | Explain the symbols, or quit |
 
 ## Tuning each place
+A **fault** is a missed visit, or an announcement that's wrong, late or again (see [The verdicts](#the-verdicts)). On the third tab, the star goes to the listed wait with the fewest faults, then the fewest wrong, and then to the shortest.
+
 A place follows the common wait unless it has one of its own. The fourth tab shows a common one in parentheses. A place's **Best** is the listed wait that the star's rule picks from its totals alone, or `-` if it has nothing to count at any of them.
 
 | Key on tab 4 | What it does |
@@ -64,7 +86,7 @@ A place follows the common wait unless it has one of its own. The fourth tab sho
 
 `b` leaves a place whose Best is `-` alone, unless it has a fault at its own wait, in readings or in seconds. Then it returns to the common wait, where it has none.
 
-No file is written. After `q`, the program prints a line for each place whose own wait, or lack of one, differs from the park file's, for you to paste in. A wait in seconds differs from every wait in readings, so `0s` isn't `0`. Any other ending prints none.
+After `q`, the program prints a line for each place whose own wait, or lack of one, differs from the park file's. A wait in seconds differs from every wait in readings, so `0s` isn't `0`.
 
 ## The files
 Positions are `X,Y`, in meters east and north. Blank lines and those that start with `#` are skipped. In a park, trails join only where they list the same position, so one can bridge another. A place is the spot on a trail where it should be announced, and its line may end in its own wait: a whole number of readings, or of seconds if an `s` follows it.
@@ -78,8 +100,6 @@ Positions are `X,Y`, in meters east and north. Blank lines and those that start 
 Each trail, place and comment needs its own line. A name may have colons and `#`, but it's refused if a colon is followed, after any spaces or tabs, by text that begins with a position, as in `Stairs: 1,200 steps`.
 
 A wait in seconds suits walks with different rates of readings. It lasts for as many readings as cover that time, so `21s` and `30s` are both 3 readings on a walk with one every 10 seconds. If they're unevenly spaced, it ends at the first reading that's at least that much later, since the guide can't know the walk's average rate in advance. A walk that lasts less than the wait never announces the place. The common wait, the listed waits and Best are always in readings.
-
-A park can have at most 2,000 km of trail in all, counting each straight line as often as it's listed. A larger one is refused, with the line of the trail that takes it past that.
 
 Trails that share a stretch have to list the same corners along it, and so does one that doubles back. A park is refused if two straight lines lie exactly along each other for some length, unless they have the same two ends. Lines that are even a centimeter apart are separate paths.
 
@@ -97,10 +117,8 @@ Trails have a point every 4 m or less. A reading is off the trails if none is wi
 
 The walk is split at a reading that has no reachable candidate, or is off the trails.
 
-A stray far ahead or behind can still mislead. If it's near another trail that could have been reached in time, and the visitor's own couldn't, the route is moved to that trail with no gap. So can a stray that's more than three times the noise closer to another trail than to their own.
-
 ## The verdicts
-Each announcement is judged by the final route. The visitor is at a place while they're within 45 m of it on foot.
+Each announcement is judged by the final route, since a walk file doesn't hold true positions. The visitor is at a place while they're within 45 m of it on foot.
 
 - **Right:** the visitor is at the place when it plays. If that reading is off the trails, they have to be there at the nearest readings on a trail before and after it, and those can be at most 60 seconds apart.
 - **Again:** it would be right, but an earlier announcement of that place was, and the visitor hasn't left since.
@@ -109,8 +127,38 @@ Each announcement is judged by the final route. The visitor is at a place while 
 
 A visit that isn't announced is **missed**. An announcement stands for one visit at most: the one that it plays during, or else the one that the guide acts on. If the leg to that reading has several, it's the last at which the visitor had arrived by then.
 
+## Limits
+**The park**
+- A park can have at most 2,000 km of trail in all, counting each straight line as often as it's listed. A larger one is refused, with the line of the trail that takes it past that.
+- A spur that starts away from another trail's corners looks joined to it on the map, but isn't. That can move the route to the wrong trail with no gap. To join them, list the spur's first position in both trails.
+- A place that's listed twice counts twice, and there's no warning.
+- Degrees of longitude and latitude are taken as meters, so convert them first.
+
+**Matching**
+- A stray reading far ahead or behind can mislead. If it's near another trail that could have been reached in time, and the visitor's own couldn't, the route is moved to that trail with no gap. A stray that's more than three times the noise closer to another trail than to their own can do that too.
+- The top speed limits each leg, with its extra 4 m, and not the whole route. So with a reading each second a route can be 14 km/h faster, and readings that share a time can go any distance.
+- Very close corners, such as one every half meter, can list one explanation as several rivals, which skews the odds.
+- "No trail is within 3 m" means that no trail *point* is. The points are up to 4 m apart, so the trail itself can be a little nearer, which matters at a very low `--noise`.
+
+**Tuning**
+- Time off the trails never ends a visit. If a visitor leaves the trails at a place and comes back there hours later, their return is neither announced nor missed.
+- The lines that `q` prints can't be redirected to a file, since the program needs its output to be a terminal. Copy them from the screen. Any other ending, such as Ctrl-C, prints none.
+
+**Time and memory**
+
+A walk of 30,000 readings, a second apart, on 300 km of trails opens in about 1.5 s, and 100 copies of the sample's in 0.5 s. These cost more:
+- More walks, since they're all matched before the screen opens. Thirty of that long one take 45 s and 2.5 GB.
+- Many different own waits in seconds or beyond the list, since each is tried on every walk. With 200 of them, that walk takes up to 2.5 s.
+- More noise, since each candidate is compared with each previous one. The long walk takes about 8 s and 420 MB at `--noise 30`.
+- A long way on foot between two readings' points, since all the trails within that distance are searched from each candidate. On that park, two readings that are an hour and 4.3 km apart take 0.3 s, or 8 s and 3.8 GB at `--noise 100`. Beside a trail that joins no other, all that's in reach is searched, which takes 0.3 s even for an hour's rest.
+- Close corners, since each is a trail point. Those two readings take 3 s and 1.3 GB with a corner every 1.3 m on all the trails, and 1.5 s and 0.7 GB with that on about half.
+- Readings that keep overturning all the earlier ones. If 30,000 of them do, that takes 30 s and 2 GB.
+- Many kilometers of trail that lie due north or south of the readings. With all 300 km in one such line, it takes 18 s.
+
 ## What's proved, and what's tested
-These are proved for every list of trails, every walk and all settings, whenever the code returns an answer. That it doesn't panic is only tested. Distances are rounded down to centimeters, and costs to whole numbers.
+In short, the matcher's rules are proved. A route follows connected trails, the final route is the cheapest, the live guess uses no future readings, and the walk is split exactly when it has to be. A few rules of the announcements and the tuning are proved too, but those proofs take their inputs as given. Reading the files, most of the verdicts' rules, the keys and everything on the screen are only tested. The rest of this section gives each proof with what it leaves out.
+
+The proofs hold for every list of trails, every walk and all settings, whenever the code returns an answer. That it doesn't panic is only tested. Distances are rounded down to centimeters, and costs to whole numbers.
 
 **The network of trail points**
 - **Each link lies along a trail.** It joins two consecutive points of a straight line between a trail's corners, which are within a centimeter of that line on each axis. It goes both ways, and is at most 4.03 m long.
@@ -127,7 +175,7 @@ These are proved for every list of trails, every walk and all settings, whenever
 
 **While the visitor stays at a place, at most one announcement of it is right.** And one is "again" only if an earlier one was right and the route hasn't left since. The proof takes the route, and which points are within 45 m of each place, as given. That the visitor is there when one is called right, and which are late or wrong, is only tested.
 
-**The star** goes to the wait with the fewest wrong, late, again and missed together, then the fewest wrong, and then to the shortest. The proof takes each row's counts as given. Adding up the places' faults for a row is proved too, but taking each place at the right wait is only tested.
+**The star** goes to the wait with the fewest faults, then the fewest wrong, and then to the shortest. The proof takes each row's counts as given. Adding up the places' faults for a row is proved too, but taking each place at the right wait is only tested.
 
 **A wait ends at the first reading that's at least that many readings or seconds later,** or never if the walk has none. Later readings can't change where it ends. On an evenly spaced walk, a wait in seconds lasts for as many readings as cover that time, rounded up. These proofs take as given that the walk's times never go back. That the guide then acts at that reading, and what it announces, is only tested.
 
@@ -141,7 +189,7 @@ These are proved for every list of trails, every walk and all settings, whenever
 
 The other proofs start after the files and the command line have been read, and stop before the screen. These are only tested:
 - Reading the files, which are compared with generated ones, and passing `--noise` and `--top-speed` to the matcher.
-- That a park is refused just when it lays ground twice, which is compared with a slow model, and that a line which runs on is refused.
+- That a park is refused just when it lays ground twice, which is compared with a slow model, that a line which runs on is refused, and the order of the refusals.
 - Which trail a point is named after, which point a place is put on, how a tie between candidates or between equally short ways is broken, and the rivals and their odds.
 - Overturns, announcements, missed visits and the rest of the verdicts' rules, such as the 60 seconds. Each is compared with a slow model on generated walks.
 - That an announcement uses no future readings, and saves at most one visit.
@@ -151,12 +199,3 @@ The other proofs start after the files and the command line have been read, and 
 - The lines that `q` prints, and that each reads back with the same wait.
 - All that's on the screen. That includes showing each gap and each overturn, and drawing no route across a gap.
 - That the first tab shows nothing of the future. It's compared, colors and all, with a walk that goes on differently: at every reading of the sample, and on generated walks with various waits.
-
-A walk of 30,000 readings, a second apart, on 300 km of trails opens in about 1.5 s, and 100 copies of the sample's in 0.5 s. These cost more:
-- More walks, since they're all matched before the screen opens. Thirty of that long one take 45 s and 2.5 GB.
-- Many different own waits in seconds or beyond the list, since each is tried on every walk. With 200 of them, that walk takes up to 2.5 s.
-- More noise, since each candidate is compared with each previous one. The long walk takes about 8 s and 420 MB at `--noise 30`.
-- A long way on foot between two readings' points, since all the trails within that distance are searched from each candidate. On that park, two readings that are an hour and 4.3 km apart take 0.3 s, or 8 s and 3.8 GB at `--noise 100`. Beside a trail that joins no other, all that's in reach is searched, which takes 0.3 s even for an hour's rest.
-- Close corners, since each is a trail point. Those two readings take 3 s and 1.3 GB with a corner every 1.3 m on all the trails, and 1.5 s and 0.7 GB with that on about half.
-- Readings that keep overturning all the earlier ones. If 30,000 of them do, that takes 30 s and 2 GB.
-- Many kilometers of trail that lie due north or south of the readings. With all 300 km in one such line, it takes 18 s.
