@@ -1,6 +1,6 @@
 // The fourth tab's panel, for tuning each place's own wait.
 import extra/term_ui as ui
-import extra/tui { Style }
+import extra/tui
 import ./app { App }
 import ./count_columns
 import ./styles
