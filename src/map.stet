@@ -133,7 +133,7 @@ fn Picture.add_rival(edit self, state: App, best: Route, rival: Rival, style: St
 
 // Adds a route that starts at the first reading. Its gaps are dashed, by way of any readings that
 // were off the trails.
-fn Picture.add_route(edit self, steps: [Step], route: Route) {
+fn Picture.add_route(edit self, steps: [Step], route: [List<PointId>]) {
   var previous: Position? = none
   for index, leg in route {
     step = steps[index]
